@@ -1,0 +1,104 @@
+// What the estimator enters, and the cutting sizes that follow from it.
+import ./measure { Dimension, Length, Mm, Shape, Thickness }
+
+pub type Quantity = Int where 1 <= it <= 99_999
+
+// Which of a part's dimensions the grain has to run along.
+pub type Grain = length | width | free
+
+// The edges that get a strip. The sides run along the part's length, and the ends run across it.
+pub data Edging {
+  first_side: Bool = false,
+  second_side: Bool = false,
+  first_end: Bool = false,
+  second_end: Bool = false,
+}
+
+pub data Part {
+  name: Text = "",
+  finished: Shape,
+  quantity: Quantity = 1,
+  grain: Grain = :length,
+  edging: Edging = Edging {},
+}
+
+pub data Setup {
+  sheet: Shape = Shape { length: 2440, width: 1220 },
+  blade: Thickness = 3.2,
+  strip: Thickness = 1,
+}
+
+// Every part of a job has a size to be cut to.
+pub data Job { setup: Setup = Setup {}, parts: List<Part> = [] }
+  where parts.all(part => part.has_wood_left(setup.strip)), "a part is no larger than its strips"
+
+// Returns none if the strips would take up all of some part.
+pub fn Job.checked(setup: Setup, take parts: List<Part>) -> Job? {
+  if parts.all(part => part.has_wood_left(setup.strip)) { Job { setup, parts } } else { none }
+}
+
+// The strips on the ends add to the length, and those on the sides add to the width.
+fn Part.size_without_strips(self, dimension: Dimension, strip: Thickness) -> Mm {
+  (first, second) = match dimension {
+    :length => (@edging.first_end, @edging.second_end)
+    :width => (@edging.first_side, @edging.second_side)
+  }
+
+  var size: Mm = @finished.along(dimension)
+  if first { size -= strip }
+  if second { size -= strip }
+  size
+}
+
+pub fn Part.has_wood_left(self, strip: Thickness) -> Bool {
+  @size_without_strips(:length, strip) > 0 and @size_without_strips(:width, strip) > 0
+}
+
+spec fn thickness_if(is_covered: Bool, strip: Thickness) -> Thickness {
+  if is_covered { strip } else { 0 }
+}
+
+pub fn Part.cutting_size(self, strip: Thickness) -> Shape {
+  require @has_wood_left(strip)
+
+  // With its strips on, the part has its finished size.
+  claim @finished.length
+    == result.length
+      + thickness_if(@edging.first_end, strip)
+      + thickness_if(@edging.second_end, strip)
+  claim @finished.width
+    == result.width
+      + thickness_if(@edging.first_side, strip)
+      + thickness_if(@edging.second_side, strip)
+
+  Shape { length: @size_without_strips(:length, strip), width: @size_without_strips(:width, strip) }
+}
+
+pub fn Job.cutting_size(self, row: Size) -> Shape { @parts[row].cutting_size(@setup.strip) }
+
+// Whether a piece of a sheet with this shape is the part in this row, with its grain the right way.
+pub fn Job.accepts(self, row: Size, piece: Shape) -> Bool {
+  size = @cutting_size(row)
+  match @parts[row].grain {
+    :length => piece == size
+    :width => piece == size.turned()
+    :free => piece == size or piece == size.turned()
+  }
+}
+
+// The shapes that the part in this row may have on a sheet.
+pub fn Job.orientations(self, row: Size) -> List<Shape> {
+  claim every piece: Shape {
+    result.has(piece) == (@accepts(row, piece) and piece.fits_in(@setup.sheet))
+  }
+
+  size = @cutting_size(row)
+  var shapes = List<Shape>()
+  for shape in [size, size.turned()] {
+    if @accepts(row, shape) and shape.fits_in(@setup.sheet) { shapes.push_unique(shape) }
+  }
+
+  shapes
+}
+
+pub fn Job.is_too_large(self, row: Size) -> Bool { @orientations(row).is_empty() }
