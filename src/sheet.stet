@@ -1,0 +1,109 @@
+// One sheet of plywood as it goes through the saw. It starts as a single piece, and the only way to
+// get another is to cut one from edge to edge, so every Sheet is one that the workshop can make.
+import ./measure { Dimension, Length, Mm, Shape, Thickness }
+
+// A place on the sheet. `x` is measured along the sheet's length, and `y` across its width.
+pub data Rect { x: Mm, y: Mm, shape: Shape }
+
+// `row` is the part that this piece is, or none for an offcut.
+pub data Piece { rect: Rect, row: Size? = none }
+
+// The piece numbered `from`, which covered `board`, is sawn so that the wood before the blade
+// measures `size` in `dimension`. That wood is the piece numbered `made`. The wood beyond the blade
+// keeps the number `from`. If there's none, the cut is a trim, and `made` is `from`.
+pub data Cut { from: Size, board: Rect, dimension: Dimension, size: Length, made: Size }
+
+pub type Sheet {
+  pub readonly shape: Shape,
+  pub readonly blade: Thickness,
+  pub readonly pieces: List<Piece>,
+  pub readonly cuts: List<Cut> = [],
+}
+  // No piece hangs off the sheet.
+  claim every piece in @pieces { is_inside(piece.rect, @shape) }
+  // There's room for the blade between any two pieces, so they never overlap.
+  claim every i in 0..@pieces.size {
+    every j in 0..@pieces.size {
+      if i != j { are_apart(@pieces[i].rect, @pieces[j].rect, @blade) }
+    }
+  }
+  // The blade has taken no wood from where any piece is supposed to be.
+  claim every cut in @cuts {
+    every piece in @pieces { is_clear_of(piece.rect, cut, @blade) }
+  }
+
+spec fn is_inside(rect: Rect, sheet: Shape) -> Bool {
+  rect.x >= 0
+    and rect.y >= 0
+    and rect.x + rect.shape.length <= sheet.length
+    and rect.y + rect.shape.width <= sheet.width
+}
+
+spec fn are_apart(a: Rect, b: Rect, gap: Thickness) -> Bool {
+  a.x + a.shape.length + gap <= b.x
+    or b.x + b.shape.length + gap <= a.x
+    or a.y + a.shape.width + gap <= b.y
+    or b.y + b.shape.width + gap <= a.y
+}
+
+// Whether `rect` is outside the slot that a blade of this width leaves when it makes the cut.
+spec fn is_clear_of(rect: Rect, cut: Cut, blade: Thickness) -> Bool {
+  board = cut.board
+  match cut.dimension {
+    :length => rect.x + rect.shape.length <= board.x + cut.size
+      or rect.x >= board.x + cut.size + blade
+      or rect.y + rect.shape.width <= board.y
+      or rect.y >= board.y + board.shape.width
+    :width => rect.y + rect.shape.width <= board.y + cut.size
+      or rect.y >= board.y + cut.size + blade
+      or rect.x + rect.shape.length <= board.x
+      or rect.x >= board.x + board.shape.length
+  }
+}
+
+pub fn Sheet.new(shape: Shape, blade: Thickness) -> Sheet {
+  Sheet { shape, blade, pieces: [Piece { rect: Rect { x: 0, y: 0, shape } }] }
+}
+
+// What's left of a board beyond the blade, once `size` has been cut off it.
+pub fn rest_after(board: Rect, dimension: Dimension, size: Length, blade: Thickness) -> Rect? {
+  used: Mm = size + blade
+  shape = board.shape.resized(dimension, try Length.of(board.shape.along(dimension) - used))
+  match dimension {
+    :length => Rect { x: board.x + used, y: board.y, shape }
+    :width => Rect { x: board.x, y: board.y + used, shape }
+  }
+}
+
+// Returns the number of a piece that measures `size` in `dimension`, and is cut off the piece
+// `from`. If that one already does, no cut is needed.
+pub fn Sheet.cut(edit self, from: Size, dimension: Dimension, size: Length) -> Size {
+  require from < @pieces.size and @pieces[from].row is none
+  require size <= @pieces[from].rect.shape.along(dimension)
+
+  board = @pieces[from].rect
+  if size == board.shape.along(dimension) { return from }
+
+  near = Piece { rect: Rect { ..board, shape: board.shape.resized(dimension, size) } }
+  var made = from
+  if rest_after(board, dimension, size, @blade) is some(rect) {
+    made = @pieces.size
+    @pieces[from] = Piece { rect }
+    @pieces.push(near)
+  } else {
+    @pieces[from] = near
+  }
+
+  @cuts.push(Cut { from, board, dimension, size, made })
+  made
+}
+
+// Sets a piece aside as the part in this row.
+pub fn Sheet.mark(edit self, number: Size, row: Size) {
+  require number < @pieces.size and @pieces[number].row is none
+
+  @pieces[number].row = row
+}
+
+// How many of the part in this row the sheet yields.
+pub fn Sheet.count(self, row: Size) -> Int { @pieces.count(piece => piece.row == row) }
