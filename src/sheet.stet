@@ -106,4 +106,4 @@ pub fn Sheet.mark(edit self, number: Size, row: Size) {
 }
 
 // How many of the part in this row the sheet yields.
-pub fn Sheet.count(self, row: Size) -> Int { @pieces.count(piece => piece.row == row) }
+pub fn Sheet.count(self, row: Size) -> Size { @pieces.count(piece => piece.row == row) }

@@ -1,0 +1,84 @@
+// The sheets that a job is cut from. This module keeps count of the parts, so that a search can
+// propose whatever sheets it likes without losing a part or making a spare.
+import ./job { Job }
+import ./sheet { Sheet }
+
+// An order repeats its parts, so several sheets are often cut the same way.
+pub data Pattern { sheet: Sheet, repeats: Size }
+
+// `missing` has how many of each row's part are still to be placed.
+pub type Layout {
+  pub readonly job: Job,
+  pub readonly patterns: List<Pattern> = [],
+  pub readonly missing: List<Size>,
+}
+  claim @missing.size == @job.parts.size
+  // No part is lost or made twice.
+  claim every row, part in @job.parts {
+    made(@patterns, row) + @missing[row] == if @job.is_too_large(row) { 0 } else { part.quantity }
+  }
+  claim every pattern in @patterns { pattern.repeats >= 1 and is_cut_for(@job, pattern.sheet) }
+
+// How many of the part in this row the patterns yield.
+pub spec fn made(patterns: [Pattern], row: Size) -> Int {
+  patterns.sum(pattern => pattern.repeats * pattern.sheet.pieces.count(piece => piece.row == row))
+}
+
+// Whether this is one of the job's sheets, and each piece that's marked as a part really is one.
+pub fn is_cut_for(job: Job, sheet: Sheet) -> Bool {
+  sheet.shape == job.setup.sheet and sheet.blade == job.setup.blade and sheet.pieces.all(piece => {
+    if piece.row is some(row) {
+      row < job.parts.size and job.accepts(row, piece.rect.shape)
+    } else {
+      true
+    }
+  })
+}
+
+pub fn Layout.new(take job: Job) -> Layout {
+  missing: List<Size> = List.filled_by(job.parts.size, row => {
+    if job.is_too_large(row) { 0 } else { job.parts[row].quantity }
+  })
+
+  Layout { job, missing }
+}
+
+pub fn Layout.is_complete(self) -> Bool { @missing.all(count => count == 0) }
+
+// Adds as many sheets like this one as can be cut without making a spare part.
+pub fn Layout.add(edit self, take sheet: Sheet) {
+  require is_cut_for(@job, sheet)
+
+  yields = List.filled_by(@missing.size, row => sheet.count(row))
+  repeats = most_repeats(yields, @missing) else panic("a proposed sheet has a part on it")
+  if repeats == 0 { panic("a proposed sheet has no spare parts") }
+
+  @missing = List.filled_by(@missing.size, row => Size(@missing[row] - repeats * yields[row]))
+  @patterns.push(Pattern { sheet, repeats })
+}
+
+// Returns none if the sheet yields nothing.
+fn most_repeats(yields: [Size], missing: [Size]) -> Size? {
+  var most: Size? = none
+  for row, count in yields {
+    if count == 0 { continue }
+    enough = missing[row] / count
+    most = min(most else enough, enough)
+  }
+
+  most
+}
+
+pub fn Layout.sheet_count(self) -> Int { @patterns.sum(pattern => pattern.repeats) }
+
+// The rows whose parts can't be cut from a sheet.
+pub fn Layout.too_large(self) -> List<Size> {
+  claim every row in 0..@job.parts.size { result.has(row) == @job.is_too_large(row) }
+
+  var rows = List<Size>()
+  for row in 0..@job.parts.size {
+    if @job.is_too_large(row) { rows.push(row) }
+  }
+
+  rows
+}

@@ -1,0 +1,31 @@
+import ./samples { job_of, plain_part }
+
+// Crosscuts a sheet into the parts in these rows, which are as wide as it is.
+fn sheet_with(job: Job, rows: [Size]) -> Sheet {
+  var sheet = Sheet.new(job.setup.sheet, job.setup.blade)
+  for row in rows {
+    sheet.mark(sheet.cut(0, :length, job.cutting_size(row).length), row)
+  }
+
+  sheet
+}
+
+test "a sheet is repeated until it would make a spare" {
+  job = job_of([plain_part(700, 1220, quantity: 7), plain_part(900, 1220, quantity: 4)])
+  var layout = Layout.new(job)
+  layout.add(sheet_with(job, [0, 0, 1]))
+  expect layout.sheet_count() == 3 and layout.missing == [1, 1] and not layout.is_complete()
+  layout.add(sheet_with(job, [0, 1]))
+  expect layout.sheet_count() == 4 and layout.is_complete()
+}
+
+test "a part that's too large is listed, and isn't waited for" {
+  layout = Layout.new(job_of([plain_part(700, 400), plain_part(3000, 400, quantity: 2)]))
+  expect layout.too_large() == [1] and layout.missing == [1, 0]
+}
+
+test "a sheet isn't accepted for a job whose part it has turned" {
+  sheet = sheet_with(job_of([plain_part(700, 1220)]), [0])
+  expect is_cut_for(job_of([plain_part(1220, 700, grain: :free)]), sheet)
+  expect not is_cut_for(job_of([plain_part(1220, 700, grain: :length)]), sheet)
+}
