@@ -1,6 +1,6 @@
 // Jobs that several modules' tests use.
 import ./job { Edging, Grain, Job, Part, Quantity, Setup }
-import ./measure { Length, Shape }
+import ./measure { Length, Mm, Shape }
 
 pub const all_edges = Edging {
   first_side: true,
@@ -20,3 +20,52 @@ pub fn plain_part(
 
 // The sheets are 2440 × 1220, the blade is 3.2 wide and the strips are 1 thick.
 pub fn job_of(take parts: List<Part>) -> Job { Job { setup: Setup {}, parts } }
+
+fn edged(name: Str, length: Length, width: Length, quantity: Quantity, edging: Edging) -> Part {
+  Part { name, finished: Shape { length, width }, quantity, edging }
+}
+
+// An order for this many kitchens, each with four base cabinets and three wall cabinets.
+pub fn kitchens(count: Int) -> Job {
+  front = Edging { first_side: true }
+  job_of([
+    edged("Base side", 720, 560, 8 * count, front),
+    edged("Base bottom", 564, 560, 4 * count, front),
+    edged("Base shelf", 562, 500, 4 * count, front),
+    Part { ..edged("Rail", 564, 100, 8 * count, front), grain: :free },
+    edged("Base door", 716, 297, 8 * count, all_edges),
+    edged("Wall side", 900, 320, 6 * count, front),
+    edged("Wall top", 764, 320, 6 * count, front),
+    edged("Wall shelf", 762, 290, 6 * count, front),
+    edged("Wall door", 896, 397, 6 * count, all_edges),
+    Part { ..edged("Drawer front", 140, 597, 4 * count, all_edges), grain: :width },
+  ])
+}
+
+// Generated parts are a few millimetres in size, as is their sheet. That makes exact fits, slivers
+// and parts that are too large common.
+pub type Few = Int where 1 <= it <= 12
+pub type Little = Int where 0 <= it <= 3
+pub data SmallPart { length: Few, width: Few, quantity: Few, grain: Grain, edging: Edging }
+pub data SmallJob { length: Few, width: Few, blade: Little, strip: Little, parts: List<SmallPart> }
+
+fn small_shape(length: Int, width: Int) -> Shape {
+  Shape { length: Mm.units(100 * length), width: Mm.units(100 * width) }
+}
+
+pub fn SmallJob.job(self) -> Job {
+  setup = Setup {
+    sheet: small_shape(2 * @length, @width + 4),
+    blade: Mm.units(50 * @blade),
+    strip: Mm.units(15 * @strip),
+  }
+
+  parts = @parts.map(part => Part {
+    finished: small_shape(part.length, part.width),
+    quantity: part.quantity,
+    grain: part.grain,
+    edging: part.edging,
+  })
+
+  Job { setup, parts }
+}

@@ -1,0 +1,41 @@
+import ./job { Part, Setup }
+import ./samples { SmallJob, job_of, kitchens, plain_part }
+
+fn sheets_for(take parts: List<Part>) -> Int { lay_out(job_of(parts)).sheet_count() }
+
+test "an empty job needs no sheets" { expect sheets_for([]) == 0 }
+
+test "two halves only fit one sheet if there's room for the blade between them" {
+  expect sheets_for([plain_part(2440, 608.4, quantity: 2)]) == 1
+  expect sheets_for([plain_part(2440, 608.41, quantity: 2)]) == 2
+}
+
+test "a fixed grain is kept even though it costs a sheet" {
+  expect sheets_for([plain_part(1200, 800, quantity: 3, grain: :width)]) == 1
+  expect sheets_for([plain_part(1200, 800, quantity: 3, grain: :length)]) == 2
+}
+
+test "a part that's too large doesn't hold up the others" {
+  layout = lay_out(job_of([plain_part(2500, 600), plain_part(2440, 1220, quantity: 3)]))
+  expect layout.sheet_count() == 3 and layout.too_large() == [0]
+}
+
+test "a large quantity becomes a repeated pattern" {
+  layout = lay_out(job_of([plain_part(1200, 600, quantity: 99_999)]))
+  expect layout.patterns.map(pattern => pattern.repeats) == [24_999, 1]
+}
+
+test "the order of the rows doesn't change the sheet count" {
+  job = kitchens(each(1, 7))
+  expect lay_out(Job { ..job, parts: job.parts.reversed() }).sheet_count()
+    == lay_out(job).sheet_count()
+}
+
+test "every job gets a layout with all of the parts that fit" (small: SmallJob) {
+  job = small.job()
+  layout = lay_out(job)
+  for row, part in job.parts {
+    made = layout.patterns.sum(pattern => pattern.repeats * pattern.sheet.count(row))
+    expect made == if layout.too_large().has(row) { 0 } else { part.quantity }
+  }
+}
