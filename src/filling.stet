@@ -1,4 +1,5 @@
 // Fills one sheet, by cutting a strip of equal parts off it and doing the same with each offcut.
+import random { Rng }
 import ./job { Job }
 import ./measure { Dimension, Shape, Thickness }
 import ./sheet { Sheet }
@@ -10,13 +11,14 @@ pub data Choice { row: Size, shape: Shape, value: F64 }
 // in the other.
 data Strip { choice: Choice, dimension: Dimension, count: Size }
 
-// The sheet yields no more of any row than is `missing`.
-pub fn fill(job: Job, choices: [Choice], missing: [Size]) -> Sheet {
+// The sheet yields no more of any row than is `missing`. Each call tries another arrangement.
+pub fn fill(job: Job, choices: [Choice], missing: [Size], edit rng: Rng) -> Sheet {
   var sheet = Sheet.new(job.setup.sheet, job.setup.blade)
   var left = copy missing
   var offcuts: List<Size> = [0]
   while offcuts.pop() is some(board) {
-    strip = best_strip(sheet.pieces[board].rect.shape, sheet.blade, choices, left) else continue
+    shape = sheet.pieces[board].rect.shape
+    strip = pick_strip(shape, sheet.blade, choices, left, edit rng) else continue
     left[strip.choice.row] -= strip.count
     cut_strip(edit sheet, board, strip, edit offcuts)
   }
@@ -38,11 +40,32 @@ fn cut_strip(edit sheet: Sheet, board: Size, strip: Strip, edit offcuts: List<Si
   if sheet.pieces[line].row is none { offcuts.push(line) }
 }
 
+// Picks a strip at random, and favors those that yield the most for the wood that they take.
 // Returns none if no part that's left fits the board.
-fn best_strip(board: Shape, blade: Thickness, choices: [Choice], left: [Size]) -> Strip? {
-  choice = try choices.first_where(choice => left[choice.row] > 0 and choice.shape.fits_in(board))
+fn pick_strip(
+  board: Shape,
+  blade: Thickness,
+  choices: [Choice],
+  left: [Size],
+  edit rng: Rng,
+) -> Strip? {
+  var best: Strip? = none, best_score = 0.0
+  for choice in choices {
+    if left[choice.row] == 0 or not choice.shape.fits_in(board) { continue }
+    for dimension in Dimension.all {
+      count = min(room_for(choice.shape, board, dimension.other(), blade), left[choice.row])
+      wood = board.resized(dimension, choice.shape.along(dimension)).area()
+      score = choice.value * F64(count) / F64(wood) * (1.0 + rng.float())
+      if best is none or score > best_score {
+        (best, best_score) = (Strip { choice, dimension, count }, score)
+      }
+    }
+  }
 
-  // The last part of a line needs no blade after it.
-  room = (board.length + blade).units / (choice.shape.length + blade).units
-  Strip { choice, dimension: :width, count: min(room, left[choice.row]) }
+  best
+}
+
+// How many parts fit in a line. The last one needs no blade after it.
+fn room_for(part: Shape, board: Shape, dimension: Dimension, blade: Thickness) -> Size {
+  (board.along(dimension) + blade).units / (part.along(dimension) + blade).units
 }

@@ -1,24 +1,76 @@
-// Finds a layout for a whole job.
+// Searches for a layout with few sheets.
+//
+// A round lays out the whole job, a sheet at a time, and takes the most valuable of several random
+// fillings for each. A part that lands on a wasteful sheet gains in value, so later rounds place it
+// sooner, while there are still small parts to go around it.
+//
+// The seed is fixed, and effort is counted in steps and not in time, so that a job gets the same
+// quote whenever it's opened.
+import random { Rng }
 import ./filling { Choice }
 import ./job { Job }
-import ./layout { Layout }
+import ./layout { Layout, Pattern }
+import ./measure { Shape }
+import ./sheet { Sheet }
+
+// A step is one choice weighed for one piece. This many take about 35 ms, which keeps up with
+// typing.
+const max_steps = 15_000_000
+
+// Cutting a piece takes about as long as this many steps.
+const steps_per_cut = 10
+
+// The steps are shared so that there are about this many rounds, or more for a small job.
+const target_rounds = 10
+const max_tries = 200
+
+// How far a value moves in one round toward what its part turned out to cost.
+const learning_rate = 0.4
+
+type Search { choices: List<Choice>, rng: Rng, steps: Int = 0 }
 
 pub fn lay_out(job: Job) -> Layout {
   claim result.job == job and result.is_complete()
 
-  choices = list_choices(job)
-  var layout = Layout.new(job)
-  while not layout.is_complete() { layout.add(filling.fill(job, choices, layout.missing)) }
-  layout
+  var search = Search { choices: list_choices(job), rng: random.new(1) }
+  var best = search.run_round(job, tries: 1)
+  fewest = fewest_sheets(job)
+
+  // The first round has shown what one try for each sheet costs.
+  tries = (max_steps / (target_rounds * search.steps + 1)).clamp(1, max_tries)
+  while best.sheet_count() > fewest and search.steps < max_steps {
+    layout = search.run_round(job, tries)
+    if cost(layout) < cost(best) { best = layout }
+  }
+
+  best
 }
 
-// The largest parts come first. The order doesn't depend on how the table is arranged, so neither
-// does the sheet count.
+// No layout has fewer sheets than this, going by area alone.
+pub fn fewest_sheets(job: Job) -> i128 {
+  var total: i128 = 0
+  for row, part in job.parts {
+    if job.is_too_large(row) { continue }
+    total += area_with_blade(job.cutting_size(row), job) * part.quantity
+  }
+
+  sheet = area_with_blade(job.setup.sheet, job)
+  (total + sheet - 1) / sheet
+}
+
+fn area_with_blade(shape: Shape, job: Job) -> i128 {
+  (shape.length + job.setup.blade).units * (shape.width + job.setup.blade).units
+}
+
+// Each pattern means setting up the saw again, so that breaks a tie.
+fn cost(layout: Layout) -> (Int, Int) { (layout.sheet_count(), layout.patterns.size) }
+
+// The order doesn't depend on how the table is arranged, so neither does the sheet count.
 fn list_choices(job: Job) -> List<Choice> {
   var choices = List<Choice>()
   for row in 0..job.parts.size {
     for shape in job.orientations(row) {
-      choices.push(Choice { row, shape, value: F64(shape.area()) })
+      choices.push(Choice { row, shape, value: base_value(shape) })
     }
   }
 
@@ -28,4 +80,55 @@ fn list_choices(job: Job) -> List<Choice> {
   })
 
   choices
+}
+
+// A large part is worth more than its area, since it's harder to place later. Unlike `pow`, `sqrt`
+// gives the same answer on every machine.
+fn base_value(shape: Shape) -> F64 {
+  area = F64(shape.area())
+  area * area.sqrt().sqrt()
+}
+
+fn Search.run_round(edit self, job: Job, tries: Int) -> Layout {
+  var layout = Layout.new(job)
+  while not layout.is_complete() {
+    layout.add(@best_sheet(job, layout.missing, tries))
+    @revalue(job, layout.patterns[layout.patterns.size - 1])
+  }
+
+  layout
+}
+
+fn Search.best_sheet(edit self, job: Job, missing: [Size], tries: Int) -> Sheet {
+  choices = @choices.filter(choice => missing[choice.row] > 0)
+  var values = List.filled(missing.size, 0.0)
+  for choice in choices { values[choice.row] = choice.value }
+
+  var best = filling.fill(job, choices, missing, edit @rng)
+  for _ in 1..tries {
+    sheet = filling.fill(job, choices, missing, edit @rng)
+    if value_of(sheet, values) > value_of(best, values) { best = sheet }
+  }
+
+  @steps += tries * best.pieces.size * (choices.size + steps_per_cut)
+  best
+}
+
+fn value_of(sheet: Sheet, values: [F64]) -> F64 {
+  var total = 0.0
+  for piece in sheet.pieces {
+    if piece.row is some(row) { total += values[row] }
+  }
+
+  total
+}
+
+fn Search.revalue(edit self, job: Job, pattern: Pattern) {
+  // The last sheet may be nearly empty, which says little about its parts.
+  used = max(pattern.sheet.used_share(), 0.5)
+  for edit choice in @choices {
+    made = pattern.repeats * pattern.sheet.count(choice.row)
+    share = F64(made) / F64(job.parts[choice.row].quantity)
+    choice.value += learning_rate * share * (base_value(choice.shape) / used - choice.value)
+  }
 }

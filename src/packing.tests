@@ -39,3 +39,31 @@ test "every job gets a layout with all of the parts that fit" (small: SmallJob) 
     expect made == if layout.too_large().has(row) { 0 } else { part.quantity }
   }
 }
+
+test "no layout beats the lower bound" (small: SmallJob) {
+  expect lay_out(small.job()).sheet_count() >= fewest_sheets(small.job())
+}
+
+test "parts that tile their sheets exactly are put back together" {
+  // One sheet was ripped in two and another crosscut in two, and then each half was cut again.
+  parts = [
+    plain_part(1500, 700),
+    plain_part(936.8, 700),
+    plain_part(811.2, 516.8, quantity: 3),
+    plain_part(1000, 800),
+    plain_part(1000, 416.8),
+    plain_part(1436.8, 608.4, quantity: 2),
+  ]
+
+  expect sheets_for(parts) == 2
+}
+
+test "a free grain lets parts lie both ways on one sheet" {
+  expect sheets_for([plain_part(800, 400, quantity: 9, grain: :free)]) == 1
+  expect sheets_for([plain_part(700, 500, quantity: 7, grain: :free)]) == 1
+}
+
+test "an order of kitchens takes at most a tenth more sheets than its area needs" {
+  job = kitchens(each(3, 20, 500))
+  expect lay_out(job).sheet_count() * 10 <= fewest_sheets(job) * 11
+}

@@ -107,3 +107,9 @@ pub fn Sheet.mark(edit self, number: Size, row: Size) {
 
 // How many of the part in this row the sheet yields.
 pub fn Sheet.count(self, row: Size) -> Size { @pieces.count(piece => piece.row == row) }
+
+// How much of the sheet becomes parts, from 0 to 1.
+pub fn Sheet.used_share(self) -> F64 {
+  used = @pieces.sum(piece => if piece.row is none { 0 } else { piece.rect.shape.area() })
+  F64(used) / F64(@shape.area())
+}
