@@ -1,6 +1,7 @@
 // What the estimator enters, and the cutting sizes that follow from it.
 import ./measure { Dimension, Length, Mm, Shape, Thickness }
 
+pub type Name = Text where is_printable(it), "can't have a control character"
 pub type Quantity = Int where 1 <= it <= 99_999
 
 // Which of a part's dimensions the grain has to run along.
@@ -15,7 +16,7 @@ pub data Edging {
 }
 
 pub data Part {
-  name: Text = "",
+  name: Name = "",
   finished: Shape,
   quantity: Quantity = 1,
   grain: Grain = :length,
@@ -31,6 +32,19 @@ pub data Setup {
 // Every part of a job has a size to be cut to.
 pub data Job { setup: Setup = Setup {}, parts: List<Part> = [] }
   where parts.all(part => part.has_wood_left(setup.strip)), "a part is no larger than its strips"
+
+pub fn is_printable(text: Str) -> Bool { text.chars.all(char => not char.is_unsafe_to_print()) }
+
+// L marks a strip that runs along the length and W one that runs along the width, as in "L·WW".
+pub Edging is Shown {
+  fn text(self) -> Text {
+    marks = [(@first_side, "L"), (@second_side, "L"), (@first_end, "W"), (@second_end, "W")]
+    marks.map(((is_covered, letter)) => if is_covered { letter } else { "·" }).join("")
+  }
+}
+
+// How a part is referred to, as in "#3 Shelf". Names may be missing or repeated.
+pub fn Job.label(self, row: Size) -> Text { "#{row + 1} {@parts[row].name}".trim() }
 
 // Returns none if the strips would take up all of some part.
 pub fn Job.checked(setup: Setup, take parts: List<Part>) -> Job? {

@@ -1,0 +1,103 @@
+// The cutting list, in the words that the person at the saw reads.
+import unicode
+import ./job { Job }
+import ./layout { Layout }
+import ./measure { Dimension }
+import ./sheet { Sheet }
+
+const how_to_read = """
+  Sizes are in mm. A board's first size runs with the grain, and so does a rip.
+  Set the fence to the size given, so that the blade eats into the rest.
+  Each sheet starts as board A, and the rest of a board keeps its letter.
+  """
+
+pub fn cutting_list(layout: Layout) -> Text {
+  var sections: List<Text> = [summary(layout), parts_table(layout.job), how_to_read]
+  for index, pattern in layout.patterns {
+    sections.push(([heading(layout, index)] + cut_lines(layout.job, pattern.sheet)).join("\n"))
+  }
+
+  sections.join("\n\n") + "\n"
+}
+
+fn summary(layout: Layout) -> Text {
+  setup = layout.job.setup
+  var text = "Cutting list: {layout.sheet_count().with_noun("sheet", "sheets")} of {setup.sheet}"
+  text.add("\nBlade {measure.show(setup.blade)}, strips {measure.show(setup.strip)}")
+  for row in layout.too_large() {
+    text.add("\nTOO LARGE for a sheet, and not counted: {layout.job.label(row)}")
+  }
+
+  text
+}
+
+fn parts_table(job: Job) -> Text {
+  var rows: List<List<Text>> = [["Part", "Quantity", "Finished", "Grain", "Edges", "Cutting size"]]
+  for row, part in job.parts {
+    rows.push([
+      job.label(row),
+      "{part.quantity}",
+      "{part.finished}",
+      part.grain.name,
+      "{part.edging}",
+      "{job.cutting_size(row)}",
+    ])
+  }
+
+  unicode.format_table(rows, [:left, :right]).trim_end()
+}
+
+pub fn heading(layout: Layout, index: Size) -> Text {
+  sheets = layout.patterns[index].repeats.with_noun("sheet", "sheets")
+  "Pattern {index + 1} of {layout.patterns.size}: {sheets}"
+}
+
+table cut_name(dimension: Dimension) -> Str {
+  :length => "crosscut"
+  :width  => "rip"
+}
+
+// A line for each cut, in order.
+pub fn cut_lines(job: Job, sheet: Sheet) -> List<Text> {
+  if sheet.cuts.is_empty() {
+    return ["No cuts: the whole sheet is {final_use(job, sheet, 0)}"]
+  }
+
+  var last_cut_of = Map<Size, Size>()
+  for index, cut in sheet.cuts { last_cut_of[cut.from] = index }
+
+  // Only a piece that goes back to the saw gets a letter, and they're given out in order.
+  var letters = Map<Size, Text>()
+  for number in last_cut_of.keys() { letters[number] = board_letter(letters.size) }
+
+  var rows = List<List<Text>>()
+  for index, cut in sheet.cuts {
+    is_cut_again = last_cut_of.get(cut.made) is some(last) and last > index
+    var outcome: Text = if is_cut_again {
+      "board {letters[cut.made]}"
+    } else {
+      final_use(job, sheet, cut.made)
+    }
+
+    if cut.made != cut.from and last_cut_of[cut.from] == index {
+      outcome.add("; rest: {final_use(job, sheet, cut.from)}")
+    }
+
+    action = "{cut_name(cut.dimension)} at {measure.show(cut.size)}"
+    rows.push(["{index + 1}.", letters[cut.from], "{cut.board.shape}", action, "→ {outcome}"])
+  }
+
+  unicode.format_table(rows, [:right]).lines().map(line => Text(line))
+}
+
+// What a piece is once it has had its last cut.
+fn final_use(job: Job, sheet: Sheet, number: Size) -> Text {
+  piece = sheet.pieces[number]
+  if piece.row is some(row) { job.label(row) } else { "offcut {piece.rect.shape}" }
+}
+
+// Counts A to Z, and then AA, AB and so on.
+fn board_letter(index: Size) -> Text {
+  letter = "{Char(u8('A' + index % 26))}"
+  if index < 26 { letter } else { board_letter(index / 26 - 1) + letter }
+}
