@@ -1,0 +1,165 @@
+// The table as the estimator sees it: which cells it has, and what typing in each one means.
+import ./job { Edging, Grain, Job, Name, Part, Quantity, Setup }
+import ./measure { Length, Shape, Thickness }
+
+pub table Setting | title: Str {
+  sheet_length    | "Sheet"
+  sheet_width     | "×"
+  blade           | "Blade"
+  strip           | "Strip"
+}
+
+pub table Column | title: Str {
+  part           | "Part"
+  length         | "Length"
+  width          | "Width"
+  quantity       | "Qty"
+  grain          | "Grain"
+  edges          | "Edges"
+}
+
+pub type Cell = setting(Setting) | entry(row: Size, column: Column)
+
+// A row becomes a part once it has both of its sizes.
+pub data Row {
+  name: Name = "",
+  length: Length? = none,
+  width: Length? = none,
+  quantity: Quantity = 1,
+  grain: Grain = :length,
+  edging: Edging = Edging {},
+}
+
+// `new_row` is the row below the job's parts.
+pub data Table { job: Job, new_row: Row = Row {} }
+
+pub table Refusal | message: Str {
+  bad_name        | "A name can't have a control character."
+  bad_length      | "A size is from 0.01 to 99999.99 mm, with at most two decimals."
+  bad_thickness   | "A thickness is from 0 to 99.99 mm, with at most two decimals."
+  bad_quantity    | "A quantity is a whole number from 1 to 99999."
+  bad_grain       | "Press L, W or F."
+  bad_edge        | "Press 1, 2, 3 or 4."
+  no_wood_left    | "That would leave a part no larger than its strips."
+}
+
+// In these cells each key is a choice by itself, and not a piece of the value.
+pub fn Cell.takes_single_keys(self) -> Bool { self is :entry(_, :grain | :edges) }
+
+pub fn Table.row(self, index: Size) -> Row {
+  if index == @job.parts.size { return @new_row }
+  Part { name, finished, quantity, grain, edging } = @job.parts[index]
+  Row { name, length: finished.length, width: finished.width, quantity, grain, edging }
+}
+
+fn Row.part(self) -> Part? {
+  finished = Shape { length: try @length, width: try @width }
+  Part { name: @name, finished, quantity: @quantity, grain: @grain, edging: @edging }
+}
+
+pub fn Table.text_at(self, cell: Cell) -> Text {
+  match cell {
+    :setting(setting) => setting_text(@job.setup, setting)
+    :entry(index, column) => column_text(@row(index), column)
+  }
+}
+
+table setting_text(setup: Setup, setting: Setting) -> Text {
+  _ | :sheet_length => measure.show(setup.sheet.length)
+  _ | :sheet_width  => measure.show(setup.sheet.width)
+  _ | :blade        => measure.show(setup.blade)
+  _ | :strip        => measure.show(setup.strip)
+}
+
+fn column_text(row: Row, column: Column) -> Text {
+  match column {
+    :part => row.name
+    :length => row.length.map(size => measure.show(size)) else ""
+    :width => row.width.map(size => measure.show(size)) else ""
+    :quantity => "{row.quantity}"
+    :grain => row.grain.name
+    :edges => "{row.edging}"
+  }
+}
+
+// Returns the table as it is once `typed` has been typed in the cell. Only a name can be emptied.
+pub fn Table.with_typed(self, cell: Cell, typed: Str) -> Table {
+  if typed.is_empty() and cell is not :entry(_, :part) { return self }
+
+  var setup = @job.setup, parts = copy @job.parts, new_row = copy @new_row
+  match cell {
+    :setting(setting) => set_setting(edit setup, setting, typed)
+    :entry(index, column) => {
+      var row = @row(index)
+      set_column(edit row, column, typed)
+      match row.part() {
+        none => new_row = row
+        some(part) if index < parts.size => parts[index] = part
+        some(part) => {
+          parts.push(part)
+          new_row = Row {}
+        }
+      }
+    }
+  }
+
+  Table { job: Job.checked(setup, parts) else fail Refusal.no_wood_left, new_row }
+}
+
+pub fn Table.without_row(self, index: Size) -> Table {
+  if index == @job.parts.size { return Table { job: @job } }
+  parts = @job.parts[..index] + @job.parts[index + 1..]
+  Table { ..self, job: Job { setup: @job.setup, parts } }
+}
+
+fn set_setting(edit setup: Setup, setting: Setting, typed: Str) {
+  match setting {
+    :sheet_length => setup.sheet.length = read_length(typed)
+    :sheet_width => setup.sheet.width = read_length(typed)
+    :blade => setup.blade = read_thickness(typed)
+    :strip => setup.strip = read_thickness(typed)
+  }
+}
+
+fn set_column(edit row: Row, column: Column, typed: Str) {
+  match column {
+    :part => row.name = Name.of(typed) else fail Refusal.bad_name
+    :length => row.length = read_length(typed)
+    :width => row.width = read_length(typed)
+    :quantity => row.quantity = read_quantity(typed)
+    :grain => for key in typed.chars { row.grain = grain_for(key) else fail Refusal.bad_grain }
+    :edges => for key in typed.chars { toggle_edge(edit row.edging, key) }
+  }
+}
+
+fn read_length(typed: Str) -> Length {
+  Length.of(measure.parse(typed) else fail Refusal.bad_length) else fail Refusal.bad_length
+}
+
+fn read_thickness(typed: Str) -> Thickness {
+  size = measure.parse(typed) else fail Refusal.bad_thickness
+  Thickness.of(size) else fail Refusal.bad_thickness
+}
+
+fn read_quantity(typed: Str) -> Quantity {
+  number = typed.parse_digits(10) else fail Refusal.bad_quantity
+  Quantity.of(number) else fail Refusal.bad_quantity
+}
+
+// A Vietnamese keyboard in Telex mode turns W into Ư.
+table grain_for(key: Char) -> Grain? {
+  'l' or 'L'               => :length
+  'w' or 'W' or 'ư' or 'Ư' => :width
+  'f' or 'F'               => :free
+  else                     => none
+}
+
+fn toggle_edge(edit edging: Edging, key: Char) {
+  match key {
+    '1' => edging.first_side = not edging.first_side
+    '2' => edging.second_side = not edging.second_side
+    '3' => edging.first_end = not edging.first_end
+    '4' => edging.second_end = not edging.second_end
+    else => fail Refusal.bad_edge
+  }
+}
