@@ -1,0 +1,127 @@
+// The cursor, typing and undo. Each key changes the table at once, so that the layout can follow
+// it.
+import ./cells { Cell, Column, Refusal, Setting, Table }
+import ./job { Job }
+
+pub type Direction = up | down | left | right
+
+// `before` is the table without `text`, and is what's shown while `text` is refused.
+data Typing { before: Frozen<Table>, text: Text }
+
+data UndoStep { table: Frozen<Table>, cursor: Cell }
+
+pub type Editor {
+  pub readonly table: Table,
+  pub readonly cursor: Cell,
+  pub readonly refusal: Refusal? = none,
+  typing: Typing? = none,
+  undo_steps: List<UndoStep> = [],
+}
+
+pub fn Editor.new(take job: Job) -> Editor {
+  Editor { cursor: :entry(job.parts.size, :part), table: Table { job } }
+}
+
+// What the cursor's cell shows in place of its value, if the estimator is partway through typing.
+pub fn Editor.typed(self) -> Text? {
+  if @cursor.takes_single_keys() { none } else { @typing?.text }
+}
+
+// The first key in a cell replaces its value.
+pub fn Editor.type_text(edit self, text: Str) { @retype((@typing?.text else "") + text) }
+
+pub fn Editor.backspace(edit self) {
+  var text: Text = @typing?.text
+    else if @cursor.takes_single_keys() { "" } else { @table.text_at(@cursor) }
+  _ = text.pop()
+  @retype(text)
+}
+
+fn Editor.retype(edit self, take text: Text) {
+  before = @typing?.before else Frozen.of(@table)
+  @refusal = none
+  @table = before.value.with_typed(@cursor, text) catch refusal {
+    @refusal = refusal
+
+    // A wrong choice is dropped, but a number may yet come right, as 0 does on the way to 0.5.
+    if @cursor.takes_single_keys() { return }
+    before.value
+  }
+
+  @typing = Typing { before, text }
+}
+
+// Keeps what was typed. Returns false, and changes nothing, if that has been refused.
+pub fn Editor.finish_typing(edit self) -> Bool {
+  if @refusal is not none and @typed() is not none { return false }
+  @refusal = none
+  if @typing.take() is some(typing) and typing.before.value != @table {
+    @undo_steps.push(UndoStep { table: typing.before, cursor: @cursor })
+  }
+
+  true
+}
+
+pub fn Editor.cancel_typing(edit self) {
+  @refusal = none
+  if @typing.take() is some(typing) { @table = typing.before.value }
+}
+
+pub fn Editor.undo(edit self) {
+  if @typing is not none { return @cancel_typing() }
+  @refusal = none
+  step = @undo_steps.pop() else return
+  (@table, @cursor) = (step.table.value, step.cursor)
+}
+
+pub fn Editor.remove_row(edit self) {
+  :entry(index, _) = @cursor else return
+  if @finish_typing() { @change_to(@table.without_row(index)) }
+}
+
+fn Editor.change_to(edit self, take table: Table) {
+  if table == @table { return }
+  @undo_steps.push(UndoStep { table: Frozen.of(replace(edit @table, table)), cursor: @cursor })
+}
+
+// Left and right go round to the neighboring line. The settings are the line above the first row.
+pub fn Editor.move(edit self, direction: Direction) {
+  if not @finish_typing() { return }
+  new_row = @table.job.parts.size
+  @cursor = match @cursor {
+    :setting(setting) => from_setting(setting, direction)
+    :entry(row, column) => from_entry(row, column, direction, new_row)
+  }
+}
+
+fn from_setting(setting: Setting, direction: Direction) -> Cell {
+  match direction {
+    :up => :setting(setting)
+    :down => :entry(0, :part)
+    :left => :setting(Setting.all.get(Int(setting) - 1) else setting)
+    :right => if Setting.all.get(Int(setting) + 1) is some(next) {
+      :setting(next)
+    } else {
+      :entry(0, :part)
+    }
+  }
+}
+
+fn from_entry(row: Size, column: Column, direction: Direction, new_row: Size) -> Cell {
+  below = min(row + 1, new_row)
+  match direction {
+    :up => if row == 0 { :setting(:sheet_length) } else { :entry(row - 1, column) }
+    :down => :entry(below, column)
+    :left if column is :part => if row == 0 { :setting(:strip) } else { :entry(row - 1, :edges) }
+    :left => :entry(row, Column.all[Int(column) - 1])
+    :right if column is :edges => :entry(below, :part)
+    :right => :entry(row, Column.all[Int(column) + 1])
+  }
+}
+
+// Moves down this many rows, or up if it's negative, as far as the table goes.
+pub fn Editor.jump(edit self, rows: Int) {
+  if @finish_typing() and @cursor is :entry(row, column) {
+    @cursor = :entry((row + rows).clamp(0, @table.job.parts.size), column)
+  }
+}
