@@ -9,14 +9,7 @@ pub table Setting | title: Str {
   strip           | "Strip"
 }
 
-pub table Column | title: Str {
-  part           | "Part"
-  length         | "Length"
-  width          | "Width"
-  quantity       | "Qty"
-  grain          | "Grain"
-  edges          | "Edges"
-}
+pub type Column = part | length | width | quantity | grain | edges
 
 pub type Cell = setting(Setting) | entry(row: Size, column: Column)
 
@@ -43,6 +36,10 @@ pub table Refusal | message: Str {
   no_wood_left    | "That would leave a part no larger than its strips."
 }
 
+pub fn Cell.row(self) -> Size? {
+  if self is :entry(row, _) { row } else { none }
+}
+
 // In these cells each key is a choice by itself, and not a piece of the value.
 pub fn Cell.takes_single_keys(self) -> Bool { self is :entry(_, :grain | :edges) }
 
@@ -51,6 +48,8 @@ pub fn Table.row(self, index: Size) -> Row {
   Part { name, finished, quantity, grain, edging } = @job.parts[index]
   Row { name, length: finished.length, width: finished.width, quantity, grain, edging }
 }
+
+pub fn Table.has_unfinished_row(self) -> Bool { @new_row != Row {} }
 
 fn Row.part(self) -> Part? {
   finished = Shape { length: try @length, width: try @width }

@@ -82,3 +82,8 @@ pub fn Layout.too_large(self) -> List<Size> {
 
   rows
 }
+
+// How much of the sheets becomes parts, from 0 to 1. There has to be a sheet.
+pub fn Layout.used_share(self) -> F64 {
+  @patterns.sum(pattern => F64(pattern.repeats) * pattern.sheet.used_share()) / F64(@sheet_count())
+}

@@ -1,0 +1,120 @@
+// The table of parts with the settings above it, and the keys that edit them.
+import extra/term_ui as ui
+import extra/tui { Event, Style }
+import ./app { App }
+import ./cells { Cell, Column, Setting, Table }
+import ./editor { Editor }
+
+const page_rows = 10
+
+table heading(column: Column) -> (Str, ui.Align) {
+  :part     => ("Part", :left)
+  :length   => ("Length", :right)
+  :width    => ("Width", :right)
+  :quantity => ("Qty", :right)
+  :grain    => ("Grain ", :left)
+  :edges    => ("Edges", :left)
+}
+
+pub fn settings_line(editor: Editor) {
+  ui.row(gap: 1, padding: (1, 0), () => {
+    for setting in Setting.all {
+      ui.label(setting.title, style: Style { dim: true })
+      cell(editor, :setting(setting), :left)
+    }
+
+    ui.label("(all in mm)", style: Style { dim: true })
+  })
+}
+
+// The library's table highlights a whole row, and this one has a cursor on a single cell.
+pub fn parts_table(editor: Editor) {
+  ui.with_size((_, height) => ui.row(gap: 1, () => {
+    rows = visible_rows(editor, max(height - 1, 0))
+    table_column("#", :right, :fit, rows, row => row_number(editor.table, row))
+    for column in Column.all {
+      (title, align) = heading(column)
+      width: ui.Length = if column is :part { :fill } else { :fit }
+      table_column(title, align, width, rows, row => cell(editor, :entry(row, column), align))
+    }
+
+    table_column("Cutting size", :left, :fit, rows, row => cutting_size(editor.table, row))
+  }))
+}
+
+// Returns the first row and the one after the last. The cursor stays near the middle.
+fn visible_rows(editor: Editor, room: Size) -> (Size, Size) {
+  count = editor.table.job.parts.size + 1
+  if count <= room { return (0, count) }
+  first = ((editor.cursor.row() else 0) - room / 2).clamp(0, count - room)
+  (first, first + room)
+}
+
+fn table_column(title: Str, align: ui.Align, width: ui.Length, rows: (Size, Size), draw: fn(Size)) {
+  ui.column(width: width, () => {
+    ui.label(title, style: Style { bold: true }, align: align)
+    for row in rows.0..rows.1 { draw(row) }
+  })
+}
+
+fn row_number(table: Table, row: Size) {
+  text = if row == table.job.parts.size { "+" } else { "{row + 1}" }
+  ui.label(text, style: Style { dim: true }, align: :right)
+}
+
+fn cutting_size(table: Table, row: Size) {
+  if row == table.job.parts.size {
+    ui.label(if table.has_unfinished_row() { "needs a size" } else { "" }, style: Style {
+      color: :yellow,
+    })
+  } else if table.job.is_too_large(row) {
+    ui.label("too large", style: Style { color: :red, bold: true })
+  } else {
+    ui.label("{table.job.cutting_size(row)}", style: Style { color: :cyan })
+  }
+}
+
+fn cell(editor: Editor, place: Cell, align: ui.Align) {
+  if place != editor.cursor {
+    is_new = place.row() == editor.table.job.parts.size
+    return ui.label(editor.table.text_at(place), style: Style { dim: is_new }, align: align)
+  }
+
+  text = if editor.typed() is some(typed) { "{typed}_" } else { editor.table.text_at(place) }
+  style = Style { reverse: true, color: if editor.refusal is none { :usual } else { :red } }
+  ui.label(if text.is_empty() { "_" } else { text }, style: style, align: align)
+}
+
+pub table hint(place: Cell) -> Str {
+  :setting(:sheet_length) => "The sheet's length, along its grain."
+  :setting(:sheet_width)  => "The sheet's width, across its grain."
+  :setting(:blade)        => "The width of the wood that a cut removes."
+  :setting(:strip)        => "The thickness of an edging strip."
+  :entry(_, :part)        => "Type a name. Enter goes on to the next cell, and the arrows move."
+  :entry(_, :length)      => "The finished length, with its strips."
+  :entry(_, :width)       => "The finished width, with its strips."
+  :entry(_, :quantity)    => "How many of this part the order needs."
+  :entry(_, :grain)       => "L: grain along the length. W: along the width. F: free to be turned."
+  :entry(_, :edges)       => "1, 2: strips along the length (L). 3, 4: strips along the width (W)."
+}
+
+// Returns false for an event that doesn't edit the table.
+pub fn handle(edit app: App, event: Event) -> Bool {
+  match event {
+    :key(:char(char), :plain) => app.change(editor => editor.type_text("{char}"))
+    :paste(text) => app.change(editor => editor.type_text(text.trim()))
+    :key(:backspace, _) => app.change(editor => editor.backspace())
+    :key(:escape, _) => app.change(editor => editor.cancel_typing())
+    :key(:left, _) | :key(:tab, :shift) => app.change(editor => editor.move(:left))
+    :key(:right | :tab | :enter, _) => app.change(editor => editor.move(:right))
+    :key(:up, _) => app.change(editor => editor.move(:up))
+    :key(:down, _) => app.change(editor => editor.move(:down))
+    :key(:page_up, _) => app.change(editor => editor.jump(-page_rows))
+    :key(:page_down, _) => app.change(editor => editor.jump(page_rows))
+    :key(:home, _) => app.change(editor => editor.jump(-editor.table.job.parts.size))
+    :key(:end, _) => app.change(editor => editor.jump(editor.table.job.parts.size))
+    else => return false
+  }
+
+  true
+}
