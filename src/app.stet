@@ -18,3 +18,10 @@ pub fn App.change(edit self, action: fn(edit Editor)) {
   action(edit @editor)
   if @editor.table.job != @layout.job { @layout = Frozen.of(packing.lay_out(@editor.table.job)) }
 }
+
+// The first pattern with the cursor's part on it, or else the first of all.
+pub fn App.pattern_at_cursor(self) -> Size? {
+  if @layout.patterns.is_empty() { return none }
+  row = @editor.cursor.row() else return 0
+  @layout.patterns.find_where(pattern => pattern.sheet.count(row) > 0) else 0
+}

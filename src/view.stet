@@ -3,7 +3,9 @@
 import extra/term_ui as ui
 import extra/tui { Style }
 import ./app { App }
+import ./diagram
 import ./layout { Layout }
+import ./report
 import ./table_view
 
 pub fn show(edit app: App) {
@@ -14,6 +16,7 @@ pub fn show(edit app: App) {
     ui.panel("Sheets", width: :fixed(16), () => totals(app.layout.value))
   })
 
+  ui.row(height: :percent(42), () => preview(app))
   status_line(app)
   if ui.is_pressed(:char('d'), mods: :ctrl, help: "delete row") {
     app.change(editor => editor.remove_row())
@@ -37,6 +40,19 @@ fn totals(layout: Layout) {
   if count > 0 {
     ui.label("{(100.0 * layout.used_share()).to_fixed(0)}% used")
   }
+}
+
+fn preview(app: App) {
+  index = app.pattern_at_cursor() else return ui.panel(
+    "Layout",
+    width: :fill,
+    () => ui.text("Parts appear here as you type them."),
+  )
+
+  ui.panel(report.heading(app.layout.value, index), width: :fill, () => ui.canvas((edit frame) => {
+    sheet = app.layout.patterns[index].sheet
+    diagram.draw(edit frame, app.layout.job, sheet, app.editor.cursor.row())
+  }))
 }
 
 fn status_line(app: App) {

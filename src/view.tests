@@ -57,14 +57,23 @@ test "a row can be deleted and brought back" {
   expect screen.press(undo).contains("720 × 559")
 }
 
-test "only the cursor's cell is highlighted, and a long table scrolls to it" {
+test "only the cursor's cell is highlighted in the table, and a long one scrolls to it" {
   var screen = Screen.new(job_of(List.filled_by(60, row => plain_part(700, 400, row + 1))))
   expect screen.press("{up}\r\r\r").contains("│60 ")
-  expect ui.highlighted_text(screen.frame()).trim() == "60"
+
+  // The picture highlights the part too.
+  expect ui.highlighted_text(screen.frame()).words().filter(word => word != "#60") == ["60"]
 }
 
 test "a screen of any size can be drawn" (columns: u8, rows: u8) {
   var screen =
     Screen.new(job_of([plain_part(700, 400, 3), plain_part(600, 2000)]), (Int(columns), Int(rows)))
   _ = screen.frame()
+}
+
+test "the picture is of a sheet with the cursor's part on it" {
+  var screen = Screen.new(job_of([plain_part(2440, 1220, 3), plain_part(2400, 1200)]))
+  expect screen.press(up).contains(" of 2: 1 sheet ")
+  expect ui.highlighted_text(screen.frame()).contains("#2")
+  expect screen.press(up).contains(" of 2: 3 sheets ")
 }
