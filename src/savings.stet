@@ -1,0 +1,120 @@
+// Looks for small reductions in size that save a sheet. Each one is tried by laying out the reduced
+// job exactly as the table would, so it isn't an estimate.
+import ./job { Job }
+import ./measure { Dimension, Length, Mm }
+import ./packing
+
+// A reduction is a whole number of millimetres, and at most this or a twentieth of the size.
+const max_millimetres = 10
+
+pub type Millimetres = Int where 1 <= it <= max_millimetres
+
+pub data Place { row: Size, dimension: Dimension }
+
+// Each of the `places` has the finished size `from`. Parts that share a size, such as a cabinet's
+// depth, often have to keep sharing it, and may only save a sheet together.
+pub data Reduction { places: List<Place>, from: Length, millimetres: Millimetres }
+
+pub data Saving { reduction: Reduction, sheet_count: Int }
+
+// Trying every reduction takes seconds, so it's done a step at a time, between keys.
+pub type Search {
+  pub readonly job: Job,
+  pub readonly sheet_count: Int,
+  // The most sheets saved come first, and then the smallest reductions.
+  pub readonly found: List<Saving> = [],
+  untried: Deque<Reduction>,
+}
+  // Making a reduction that was found gives the sheet count that it promises, which is lower.
+  claim every saving in @found {
+    saving.sheet_count < @sheet_count and count_after(@job, saving.reduction) == saving.sheet_count
+  }
+
+pub fn Reduction.to(self) -> Mm { @from - Mm.units(100 * @millimetres) }
+
+// Returns none if a part would be no larger than its strips.
+pub fn reduce(job: Job, reduction: Reduction) -> Job? {
+  size = try Length.of(reduction.to())
+  var parts = copy job.parts
+  for place in reduction.places {
+    parts[place.row].finished = parts[place.row].finished.resized(place.dimension, size)
+  }
+
+  Job.checked(job.setup, parts)
+}
+
+pub fn count_after(job: Job, reduction: Reduction) -> Int? {
+  packing.lay_out(try reduce(job, reduction)).sheet_count()
+}
+
+// `sheet_count` is the count to beat.
+pub fn Search.new(take job: Job, sheet_count: Int) -> Search {
+  Search { untried: largest_reductions(job), job, sheet_count }
+}
+
+fn most_millimetres(size: Length) -> Millimetres? {
+  Millimetres.of(min(size.units / (100 * 20), max_millimetres))
+}
+
+// There's one for each size that's shared, and then one for each size of each part.
+fn largest_reductions(job: Job) -> Deque<Reduction> {
+  var places_by_size = Map<Length, List<Place>>()
+  for row, part in job.parts {
+    if job.is_too_large(row) { continue }
+    for dimension in Dimension.all {
+      places_by_size.get_or_insert(part.finished.along(dimension), [])
+        .push(Place { row, dimension })
+    }
+  }
+
+  var reductions = Deque<Reduction>()
+  for from, places in places_by_size {
+    millimetres = most_millimetres(from) else continue
+    if places.size > 1 {
+      reductions.push_front(Reduction { places, from, millimetres })
+    }
+
+    for place in places {
+      reductions.push_back(Reduction { places: [place], from, millimetres })
+    }
+  }
+
+  reductions
+}
+
+pub fn Search.is_done(self) -> Bool { @untried.is_empty() }
+
+// Tries one reduction. The smaller ones of the same sizes are only tried if the largest helps.
+pub fn Search.step(edit self) {
+  reduction = @untried.pop_front() else return
+  if packing.fewest_sheets(reduce(@job, reduction) else return) >= @sheet_count { return }
+  sheet_count = count_after(@job, reduction) else return
+  if sheet_count >= @sheet_count { return }
+
+  if reduction.millimetres == most_millimetres(reduction.from) {
+    for millimetres in 1..reduction.millimetres {
+      @untried.push_back(Reduction { ..reduction, millimetres })
+    }
+  }
+
+  saving = Saving { reduction, sheet_count }
+  if @found.any(other => other.is_as_good_as(saving)) { return }
+  @found.retain(other => not saving.is_as_good_as(other))
+  @found.push(saving)
+  @found.sort_by(each => (each.sheet_count, each.reduction.millimetres, each.reduction.places.size))
+}
+
+// Whether this saves as much as `other`, by taking no more off the same sizes or some of them.
+fn Saving.is_as_good_as(self, other: Saving) -> Bool {
+  @sheet_count <= other.sheet_count
+    and @reduction.millimetres <= other.reduction.millimetres
+    and @reduction.places.all(place => other.reduction.places.has(place))
+}
+
+// As in "Saves 2: 610 → 608, width of #1 Side, length of #4 Shelf".
+pub fn Search.describe(self, saving: Saving) -> Text {
+  reduction = saving.reduction
+  places = reduction.places.map(place => "{place.dimension.name} of {@job.label(place.row)}")
+  change = "{measure.show(reduction.from)} → {measure.show(reduction.to())}"
+  "Saves {@sheet_count - saving.sheet_count}: {change}, {places.join(", ")}"
+}
