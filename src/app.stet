@@ -3,20 +3,54 @@ import ./editor { Editor }
 import ./job { Job }
 import ./layout { Layout }
 import ./packing
+import ./savings { Search }
+
+// What's in front. `savings` holds the one that's selected.
+pub type Mode = editing | savings(Size)
 
 // The state is copied for every event, which `Frozen` makes cheap.
-pub type App { pub readonly editor: Editor, pub readonly layout: Frozen<Layout> }
+pub type App {
+  pub readonly editor: Editor,
+  pub readonly layout: Frozen<Layout>,
+  pub readonly search: Search,
+  pub mode: Mode = :editing,
+}
   // The layout is for the table as it is now, and leaves out no part that fits.
   claim @layout.job == @editor.table.job and @layout.value.is_complete()
+  // The savings are for that table too, and are measured against the count on the screen.
+  claim @search.job == @editor.table.job and @search.sheet_count == @layout.value.sheet_count()
 
-pub fn App.new(take job: Job) -> App {
-  App { layout: Frozen.of(packing.lay_out(job)), editor: Editor.new(job) }
+pub fn App.new(take job: Job) -> App { App.from_editor(Editor.new(job)) }
+
+fn App.from_editor(take editor: Editor) -> App {
+  layout = packing.lay_out(editor.table.job)
+  search = Search.new(editor.table.job, layout.sheet_count())
+  App { editor, layout: Frozen.of(layout), search }
 }
 
 // All edits go through here, so that the layout follows them.
 pub fn App.change(edit self, action: fn(edit Editor)) {
   action(edit @editor)
-  if @editor.table.job != @layout.job { @layout = Frozen.of(packing.lay_out(@editor.table.job)) }
+  if @editor.table.job != @layout.job { self = App.from_editor(@editor) }
+}
+
+pub fn App.search_further(edit self) { @search.step() }
+
+// Does nothing while the cursor's cell holds something that's refused.
+pub fn App.open(edit self, mode: Mode) {
+  @change(editor => _ = editor.finish_typing())
+  if @editor.refusal is none { @mode = mode }
+}
+
+pub fn App.make_saving(edit self, index: Size) {
+  require index < @search.found.size
+  claim @layout.value.sheet_count() == (old @search).found[index].sheet_count
+  claim @layout.value.sheet_count() < (old @layout).value.sheet_count()
+
+  job = savings.reduce(@search.job, @search.found[index].reduction) else panic("it has been tried")
+  var editor = @editor
+  editor.replace_job(job)
+  self = App.from_editor(editor)
 }
 
 // The first pattern with the cursor's part on it, or else the first of all.

@@ -79,6 +79,14 @@ pub fn Editor.remove_row(edit self) {
   if @finish_typing() { @change_to(@table.without_row(index)) }
 }
 
+// This is one step for undo. The job has to have the same rows.
+pub fn Editor.replace_job(edit self, take job: Job) {
+  require job.parts.size == @table.job.parts.size
+
+  if not @finish_typing() { @cancel_typing() }
+  @change_to(Table { ..@table, job })
+}
+
 fn Editor.change_to(edit self, take table: Table) {
   if table == @table { return }
   @undo_steps.push(UndoStep { table: Frozen.of(replace(edit @table, table)), cursor: @cursor })

@@ -6,18 +6,24 @@ import ./app { App }
 import ./diagram
 import ./layout { Layout }
 import ./report
+import ./savings_view
 import ./table_view
 
 pub fn show(edit app: App) {
-  ui.intercept_keys(event => table_view.handle(edit app, event))
+  ui.intercept_keys(event => app.mode is :editing and table_view.handle(edit app, event))
   table_view.settings_line(app.editor)
   ui.row(height: :fill, () => {
     ui.panel("Parts", width: :fill, () => table_view.parts_table(app.editor))
     ui.panel("Sheets", width: :fixed(16), () => totals(app.layout.value))
   })
 
-  ui.row(height: :percent(42), () => preview(app))
+  ui.row(height: :percent(42), () => {
+    preview(app)
+    savings_view.panel(edit app)
+  })
+
   status_line(app)
+  if ui.is_pressed(:char('r'), mods: :ctrl, help: "reduce") { app.open(:savings(0)) }
   if ui.is_pressed(:char('d'), mods: :ctrl, help: "delete row") {
     app.change(editor => editor.remove_row())
   }
@@ -25,6 +31,7 @@ pub fn show(edit app: App) {
   if ui.is_pressed(:char('z'), mods: :ctrl, help: "undo") { app.change(editor => editor.undo()) }
   if ui.is_pressed(:char('q'), mods: :ctrl, help: "quit") { ui.quit() }
   ui.key_help()
+  if app.mode is :savings(selected) { savings_view.dialog(edit app, selected) }
 }
 
 fn totals(layout: Layout) {

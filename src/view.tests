@@ -3,9 +3,11 @@ import ./job { Job }
 import ./samples { job_of, kitchens, plain_part }
 
 const up = "\x1b[A"
+const down = "\x1b[B"
 const home = "\x1b[H"
 const escape = "\x1b"
 const delete_row = "\x04"
+const reduce = "\x12"
 const undo = "\x1a"
 
 type Screen { app: App, session: ui.Session }
@@ -76,4 +78,36 @@ test "the picture is of a sheet with the cursor's part on it" {
   expect screen.press(up).contains(" of 2: 1 sheet ")
   expect ui.highlighted_text(screen.frame()).contains("#2")
   expect screen.press(up).contains(" of 2: 3 sheets ")
+}
+
+fn Screen.wait_for_savings(edit self) -> Text {
+  while @press("").contains("still looking") { @session.advance(1s) }
+  @press("")
+}
+
+test "a saving is pointed out, can be made, and can be undone" {
+  var screen = Screen.new(job_of([plain_part(2400, 612, 2), plain_part(1225, 1220, 4)]))
+  text = screen.wait_for_savings()
+  expect text.contains("6 sheets") and text.contains("Saves 2: 1225 → 1218, length of #2")
+  expect text.contains("Saves 1: 612 → 608, width of #1")
+
+  _ = screen.press(reduce)
+  reduced = screen.press(down + "\r")
+  expect reduced.contains("│5 sheets") and reduced.contains("2400 × 608")
+  expect screen.press(undo).contains("│6 sheets")
+}
+
+test "an edit withdraws the savings that were found before it" {
+  var screen = Screen.new(job_of([plain_part(2400, 612, 2)]))
+  expect screen.wait_for_savings().contains("Saves 1")
+  expect not screen.press("{up}\r\r700").contains("Saves")
+  expect screen.wait_for_savings().contains("Found no small reduction")
+}
+
+test "the table is left alone while the dialog is open" {
+  var screen = Screen.new(job_of([plain_part(700, 400)]))
+  _ = screen.press(up + reduce)
+  expect screen.press("x\r" + delete_row).contains("None has been found.")
+  expect not screen.press(escape).contains("Make a reduction")
+  expect screen.app.editor.table.job == job_of([plain_part(700, 400)])
 }

@@ -1,0 +1,45 @@
+// The reductions that save a sheet: a panel that fills as they're found, and a dialog to make one.
+import extra/term_ui as ui
+import extra/tui { Style }
+import ./app { App }
+
+// Keys are read between the steps of the search.
+const step_interval = 5ms
+
+pub fn panel(edit app: App) {
+  // The search waits while the dialog is open, so that the list doesn't move under the cursor.
+  is_searching = not app.search.is_done() and app.mode is not :savings(_)
+  if is_searching and ui.every("search", step_interval) { app.search_further() }
+
+  search = app.search
+  ui.panel(
+    if search.is_done() { "Savings" } else { "Savings (still looking)" },
+    width: :fill,
+    () => {
+      if search.is_done() and search.found.is_empty() {
+        ui.text("Found no small reduction that saves a sheet.", style: Style { dim: true })
+      }
+
+      for saving in search.found {
+        ui.text(search.describe(saving), style: Style { color: :yellow })
+      }
+    },
+  )
+}
+
+pub fn dialog(edit app: App, selected: Size) {
+  ui.dialog("savings", "Make a reduction", width: :percent(90), height: :percent(70), () => {
+    found = app.search.found
+    if found.is_empty() { ui.text("None has been found.") }
+    chosen =
+      ui.list("found", found.size, selected, index => ui.text(app.search.describe(found[index])))
+    app.mode = :savings(chosen)
+
+    if chosen < found.size and ui.is_pressed(:enter, help: "change the table") {
+      app.make_saving(chosen)
+    }
+
+    if ui.is_pressed(:escape, help: "back") { app.mode = :editing }
+    ui.key_help()
+  })
+}
