@@ -1,4 +1,5 @@
 // What the estimator enters, and the cutting sizes that follow from it.
+import json { Json }
 import ./measure { Dimension, Length, Mm, Shape, Thickness }
 
 pub type Name = Text where is_printable(it), "can't have a control character"
@@ -32,6 +33,9 @@ pub data Setup {
 // Every part of a job has a size to be cut to.
 pub data Job { setup: Setup = Setup {}, parts: List<Part> = [] }
   where parts.all(part => part.has_wood_left(setup.strip)), "a part is no larger than its strips"
+
+pub Edging is Json
+pub Job is Json { is_saved = true }
 
 pub fn is_printable(text: Str) -> Bool { text.chars.all(char => not char.is_unsafe_to_print()) }
 

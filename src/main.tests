@@ -1,35 +1,61 @@
 // These tests run the real main on a fake terminal. Time is simulated, so waiting takes no time.
 import sockets { FakeSignals }
-import system { FakeEnv, FakeLog, FakeStdin, FakeStdout }
+import system { FakeDisk, FakeEnv, FakeLog, FakeStdin, FakeStdout }
 import unix { FakeTerminal }
 
-with Env = FakeEnv.new(),
+with Env = FakeEnv { vars: Map(), arguments: ["order.json"] },
+  Fs, Disk, FileInfo, FileControl = FakeDisk.new(),
   Log = FakeLog.new(),
   Signals = FakeSignals.new(),
   Stdin = FakeStdin { input: [], stays_open: true },
   Stdout, Console = FakeStdout.new(),
   Terminal = FakeTerminal.new()
 
-test "Ctrl-Q quits, and the terminal is put back" {
+const quit = "\x11"
+const door = "Door\r720\r400"
+
+fn saved_names() -> List<Text> {
+  JobFile.load("order.json").job().parts.map(part => Text(part.name))
+}
+
+test "Ctrl-Q quits, the terminal is put back, and the next run carries on" {
   // If the key were lost, the program would rightly keep running.
   run_as_written()
-  Stdin.after(1s, "Door\r720\r400")
-  Stdin.after(2s, "\x11")
+  Stdin.after(1s, door + quit)
   expect main() == 0 and Terminal.mode is :normal
+
+  Stdin.after(1s, "Shelf\r500\r300")
+  Stdin.after(2s, quit)
+  expect main() == 0 and saved_names() == ["Door", "Shelf"]
   expect Stdout.out.contains("1 sheet")
 }
 
-test "Ctrl-C isn't a success" {
+test "Ctrl-C isn't a success, but keeps the work" {
   run_as_written()
-  Stdin.after(1s, "\x03")
-  expect main() == 130
+  Stdin.after(1s, door + "\x03")
+  expect main() == 130 and saved_names() == ["Door"]
 }
 
-test "the terminal is put back after SIGTERM" {
+test "after SIGTERM, the terminal is put back and the work is kept" {
   run_as_written()  // If the signal were lost, the program would rightly keep running.
+  Stdin.after(900ms, door)
   Signals.after(1s, :term)
   _ = main()
-  expect Terminal.mode is :normal and Signals.exit_signal == :term
+  expect Terminal.mode is :normal and Signals.exit_signal == :term and saved_names() == ["Door"]
+}
+
+test "a job that can't be saved gets a warning, and is printed at the end" {
+  run_as_written()
+  Fs.free_bytes = 0
+  Stdin.after(1s, door)
+  Stdin.after(5s, quit)
+  expect main() == 1 and Stdout.out.contains("Not saved") and Stdout.out.contains(`"name": "Door"`)
+}
+
+test "a file that isn't a job is left alone" {
+  run_as_written()
+  Fs.files["order.json"] = copy "shopping list".bytes
+  expect main() == 1 and Fs.files["order.json"] == "shopping list"
 }
 
 test "it says so if there's no terminal" {

@@ -1,5 +1,7 @@
 // Lengths and rectangular sizes. They're exact, so that parts which just fit are never refused.
 
+import json { Json }
+
 pub type Mm = Decimal(2)
 
 // The upper limits are far above any real sheet or blade. They keep sums and areas from
@@ -15,6 +17,8 @@ pub fn Dimension.other(self) -> Dimension {
 
 // On a sheet, the length is the dimension that runs with the grain.
 pub data Shape { length: Length, width: Length }
+
+pub Shape is Json
 
 pub Shape is Shown {
   fn text(self) -> Text { "{show(@length)} × {show(@width)}" }

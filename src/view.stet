@@ -9,7 +9,8 @@ import ./report
 import ./savings_view
 import ./table_view
 
-pub fn show(edit app: App) {
+// `warning` is about the job's file.
+pub fn show(edit app: App, warning: Str = "") {
   ui.intercept_keys(event => app.mode is :editing and table_view.handle(edit app, event))
   table_view.settings_line(app.editor)
   ui.row(height: :fill, () => {
@@ -23,6 +24,7 @@ pub fn show(edit app: App) {
   })
 
   status_line(app)
+  if not warning.is_empty() { ui.text(warning, style: Style { color: :red, bold: true }) }
   if ui.is_pressed(:char('r'), mods: :ctrl, help: "reduce") { app.open(:savings(0)) }
   if ui.is_pressed(:char('d'), mods: :ctrl, help: "delete row") {
     app.change(editor => editor.remove_row())

@@ -1,0 +1,46 @@
+// The file that a job is kept in.
+import io
+import json
+import ./job { Job }
+
+// How long to wait for another run that's saving the same file.
+const max_wait = 2s
+
+pub type ChangedElsewhere {}
+
+ChangedElsewhere is Shown {
+  fn text(self) -> LogLine { "another program has changed the file" }
+}
+
+// `versions` has what the file may hold if nobody else has changed it. There's more than one after
+// a save has failed, since that may have got as far as replacing the file.
+pub type JobFile { saved: Job, versions: List<List<u8>> }
+
+pub fn JobFile.empty() -> JobFile { JobFile { saved: Job {}, versions: [] } }
+
+pub fn JobFile.load(path: Path) -> JobFile {
+  contents = io.read(path)
+  JobFile { saved: json.decode_saved<Job>(contents), versions: [contents] }
+}
+
+pub fn JobFile.job(self) -> Job { @saved }
+
+pub fn JobFile.is_current(self, job: Job) -> Bool { @saved == job and @versions.size <= 1 }
+
+pub fn encode(job: Job) -> Text { json.pretty(json.encode(job)) + "\n" }
+
+// Fails rather than overwrite what someone else has saved.
+pub fn JobFile.save(edit self, path: Path, job: Job) {
+  if @is_current(job) { return }
+  contents = encode(job).into_bytes()
+  @versions.push_unique(contents)
+  io.update(path, wait: max_wait, had => {
+    if had is some(found) and not @versions.any(version => version == found) {
+      fail ChangedElsewhere {}
+    }
+
+    copy contents
+  })
+
+  self = JobFile { saved: job, versions: [contents] }
+}

@@ -1,0 +1,59 @@
+import sim
+import system { FakeDisk, FakeLog }
+import tasks
+import ./samples { SmallJob, kitchens }
+
+with Fs, Disk, FileInfo, FileControl = FakeDisk.new(), Log = FakeLog.new()
+
+const path: Path = "order.json"
+
+fn saved_job() -> Job { JobFile.load(path).job() }
+
+test "a job reads back as it was saved" (small: SmallJob) {
+  expect json.decode_saved<Job>(encode(small.job())) == small.job()
+}
+
+test "a file may leave out what has a default" {
+  io.save(path, `{"parts": [{"finished": {"length": 720, "width": 560.5}}]}`)
+  expect saved_job() == samples.job_of([samples.plain_part(720, 560.5)])
+}
+
+test "a file that isn't a valid job is refused" {
+  io.save(
+    path,
+    each(
+      "shopping list",
+      `{"name": "another program's file"}`,
+      `{"parts": [{"finished": {"length": 0, "width": 5}}]}`,
+      `{"parts": [{"finished": {"length": 5, "width": 5}, "name": "\u001b[2J"}]}`,
+      `{"parts": [{"finished": {"length": 5, "width": 1}, "edging": {"first_side": true}}]}`,
+    ),
+  )
+
+  expect saved_job() fails json.Error { .. }
+}
+
+test "of two runs that save at once, one is told, and the other's work is kept" {
+  outcomes = tasks.map([1, 2], count => {
+    var file = JobFile.empty()
+    file.save(path, kitchens(count)) catch ChangedElsewhere(_) { return false }
+    true
+  })
+
+  expect outcomes.count(is_saved => is_saved) == 1
+  expect saved_job() == kitchens(if outcomes[0] { 1 } else { 2 })
+}
+
+test "whatever the disk does, the file holds a whole job, and a later save succeeds" {
+  var file = JobFile.empty()
+  file.save(path, kitchens(1))
+  simulate(() => {
+    for count in [2, 3] {
+      file.save(path, kitchens(count)) catch io.Error(_) {}
+    }
+  })
+
+  expect [1, 2, 3].any(count => saved_job() == kitchens(count))
+  file.save(path, kitchens(1))
+  expect saved_job() == kitchens(1)
+}
