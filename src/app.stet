@@ -5,8 +5,8 @@ import ./layout { Layout }
 import ./packing
 import ./savings { Search }
 
-// What's in front. `savings` holds the one that's selected.
-pub type Mode = editing | savings(Size)
+// What's in front. `savings` holds the one that's selected, and `cuts` the pattern that's shown.
+pub type Mode = editing | savings(Size) | cuts(Size)
 
 // The state is copied for every event, which `Frozen` makes cheap.
 pub type App {

@@ -3,6 +3,7 @@
 import extra/term_ui as ui
 import extra/tui { Style }
 import ./app { App }
+import ./cuts_view
 import ./diagram
 import ./layout { Layout }
 import ./report
@@ -11,6 +12,13 @@ import ./table_view
 
 // `warning` is about the job's file.
 pub fn show(edit app: App, warning: Str = "") {
+  if app.mode is :cuts(index) { cuts_view.show(edit app, index) } else { main_screen(edit app) }
+  if not warning.is_empty() { ui.text(warning, style: Style { color: :red, bold: true }) }
+  if is_command('q', "quit") { ui.quit() }
+  ui.key_help()
+}
+
+fn main_screen(edit app: App) {
   ui.intercept_keys(event => app.mode is :editing and table_view.handle(edit app, event))
   table_view.settings_line(app.editor)
   ui.row(height: :fill, () => {
@@ -24,16 +32,15 @@ pub fn show(edit app: App, warning: Str = "") {
   })
 
   status_line(app)
-  if not warning.is_empty() { ui.text(warning, style: Style { color: :red, bold: true }) }
-  if ui.is_pressed(:char('r'), mods: :ctrl, help: "reduce") { app.open(:savings(0)) }
-  if ui.is_pressed(:char('d'), mods: :ctrl, help: "delete row") {
-    app.change(editor => editor.remove_row())
-  }
-
-  if ui.is_pressed(:char('z'), mods: :ctrl, help: "undo") { app.change(editor => editor.undo()) }
-  if ui.is_pressed(:char('q'), mods: :ctrl, help: "quit") { ui.quit() }
-  ui.key_help()
+  if is_command('k', "cuts") and app.pattern_at_cursor() is some(index) { app.open(:cuts(index)) }
+  if is_command('r', "reduce") { app.open(:savings(0)) }
+  if is_command('d', "delete") { app.change(editor => editor.remove_row()) }
+  if is_command('z', "undo") { app.change(editor => editor.undo()) }
   if app.mode is :savings(selected) { savings_view.dialog(edit app, selected) }
+}
+
+fn is_command(letter: Char, help: Str) -> Bool {
+  ui.is_pressed(:char(letter), mods: :ctrl, help: help)
 }
 
 fn totals(layout: Layout) {

@@ -4,9 +4,11 @@ import ./samples { job_of, kitchens, plain_part }
 
 const up = "\x1b[A"
 const down = "\x1b[B"
+const right = "\x1b[C"
 const home = "\x1b[H"
 const escape = "\x1b"
 const delete_row = "\x04"
+const cuts = "\x0b"
 const reduce = "\x12"
 const undo = "\x1a"
 
@@ -110,4 +112,28 @@ test "the table is left alone while the dialog is open" {
   expect screen.press("x\r" + delete_row).contains("None has been found.")
   expect not screen.press(escape).contains("Make a reduction")
   expect screen.app.editor.table.job == job_of([plain_part(700, 400)])
+}
+
+test "the cuts of each pattern can be read in turn" {
+  var screen = Screen.new(job_of([plain_part(2440, 1220, 3), plain_part(2440, 700)]))
+  expect screen.press(up + cuts).contains("1.  A  2440 × 1220  rip at 700  → #2")
+  expect screen.press(right).contains("No cuts: the whole sheet is #1")
+  expect screen.press(right).contains("rip at 700")
+  expect screen.press("x{delete_row}{escape}").contains("│4 sheets")
+}
+
+test "a long list of cuts scrolls" {
+  var screen = Screen.new(job_of([plain_part(2440, 50, 20)]))
+  expect not screen.press(cuts).contains("20.")
+  expect screen.press(down.repeat(20)).contains("20.")
+}
+
+test "no keys leave the screen out of step with the table" (choices: List<u8>) {
+  keys = [up, down, right, "\r", "\x7f", "1", "2", "6", "f", escape, cuts, reduce, delete_row, undo]
+  var screen = Screen.new(job_of([plain_part(2400, 612, 2)]))
+  for choice in choices.first_items(25) {
+    _ = screen.press(keys[choice % keys.size])
+    screen.session.advance(1s)
+    expect screen.app.layout.job == screen.app.editor.table.job
+  }
 }
