@@ -36,10 +36,14 @@ pub fn App.change(edit self, action: fn(edit Editor)) {
 
 pub fn App.search_further(edit self) { @search.step() }
 
-// Does nothing while the cursor's cell holds something that's refused.
-pub fn App.open(edit self, mode: Mode) {
+// Returns false while the cursor's cell holds something that's refused, and so isn't in the layout.
+pub fn App.finish_typing(edit self) -> Bool {
   @change(editor => _ = editor.finish_typing())
-  if @editor.refusal is none { @mode = mode }
+  @editor.refusal is none
+}
+
+pub fn App.open(edit self, mode: Mode) {
+  if @finish_typing() { @mode = mode }
 }
 
 pub fn App.make_saving(edit self, index: Size) {

@@ -1,4 +1,4 @@
-// cutlist FILE
+// cutlist FILE [--out LIST] [--print]
 //
 // Lays out furniture parts on sheets of plywood as they're typed. The table is saved in FILE as it
 // changes.
@@ -9,12 +9,19 @@ import terminal
 import extra/term_ui as ui
 import ./app { App }
 import ./job_file { JobFile }
+import ./layout { Layout }
+import ./packing
+import ./report
 import ./view
 
 // Lays out furniture parts on sheets of plywood, and keeps the table in FILE.
-data Options { file: cli.File }
+data Options {
+  file: cli.File,
+  out: cli.File?,  // where Ctrl-P saves the cutting list, in place of cuts.txt
+  print: Bool,     // print the cutting list for FILE, and exit
+} where out is none or not print, "--print writes to standard output, and takes no --out"
 
-Options is cli.Cli { file as "FILE" }
+Options is cli.Cli { file as "FILE", out as "--out LIST" }
 
 // How long the program has to finish after a signal such as SIGTERM.
 const time_to_stop = 5s
@@ -22,8 +29,8 @@ const save_interval = 1s
 
 type Failure { message: LogLine }
 
-// `warning` says why the last save failed, if it did.
-type State { app: App, file: JobFile, warning: Text = "" }
+// `warning` says why the last save failed, if it did, and `notice` says how printing went.
+type State { app: App, file: JobFile, warning: Text = "", notice: Text = "" }
 
 fn open(path: Path) -> JobFile {
   JobFile.load(path) catch e {
@@ -33,21 +40,52 @@ fn open(path: Path) -> JobFile {
 }
 
 // Work goes on after a failure, and the save is tried again.
+fn save_job(edit state: State, path: Path) {
+  state.warning.clear()
+  state.file.save(path, state.app.layout.job) catch e { state.warning = "Not saved: {e}" }
+}
+
 fn autosave(edit state: State, path: Path) {
-  if state.file.is_current(state.app.layout.job) { return }
-  if ui.every("save", save_interval) {
-    state.warning.clear()
-    state.file.save(path, state.app.layout.job) catch e { state.warning = "Not saved: {e}" }
+  if not state.file.is_current(state.app.layout.job) and ui.every("save", save_interval) {
+    save_job(edit state, path)
   }
 }
 
-fn edit_job(path: Path) -> ui.Ending {
+// The list is headed by its job's file, so that two orders aren't mixed up at the saw.
+fn titled_list(layout: Layout, path: Path) -> Text {
+  "Job: {path.display()}\n{report.cutting_list(layout)}"
+}
+
+// Returns what to tell the estimator.
+fn save_list(edit state: State, path: Path, out: Path) -> Text {
+  if not state.app.finish_typing() { return "Not printed: correct this cell first." }
+  table = state.app.editor.table
+  if table.has_unfinished_row() { return "Not printed: the last row needs a size." }
+  if table.job.parts.is_empty() { return "Not printed: there are no parts." }
+
+  // A new job's file has to exist before it can be told apart from the list's.
+  save_job(edit state, path)
+  is_job_file = io.is_same_file(path, out) catch e { return "Not printed: {e}" }
+  if is_job_file { return "Not printed: the list would replace the job." }
+
+  io.save(out, titled_list(state.app.layout.value, path)) catch e { return "Not printed: {e}" }
+  "The cutting list is in {out.display()}"
+}
+
+fn print_list(path: Path) {
+  file = JobFile.load(path) catch e { fail Failure { message: "can't read the job: {e}" } }
+  Console.print(titled_list(packing.lay_out(file.job()), path).trim_end())
+}
+
+fn edit_job(path: Path, out: Path) -> ui.Ending {
   file = open(path)
   var state = State { app: App.new(file.job()), file }
   options = ui.Options { uses_mouse: false }
   (ending, received) = terminal.full_screen(time_to_stop, screen => with ScreenIo = screen.io() {
     ui.run(edit state, options, (edit draft, edit provider) => with ui.View = edit provider {
       view.show(edit draft.app, draft.warning)
+      if view.is_command('p', "print") { draft.notice = save_list(edit draft, path, out) }
+      view.flash(edit draft.notice)
       autosave(edit draft, path)
     })
   }) catch e {
@@ -65,11 +103,21 @@ fn edit_job(path: Path) -> ui.Ending {
   ending
 }
 
-fn main() -> u8 {
-  options = cli.read<Options>("cutlist") catch e { return cli.report(e) }
-  ending = edit_job(options.file.path()) catch e { return io.report(1, "cutlist: {e.message}") }
-  match ending {
+fn run(options: Options) -> u8 {
+  path = options.file.path()
+  if options.print {
+    print_list(path)
+    return 0
+  }
+
+  out: Path = if options.out is some(file) { file.path() } else { "cuts.txt" }
+  match edit_job(path, out) {
     :quit => 0
     :interrupted => 130  // as a shell reports Ctrl-C
   }
+}
+
+fn main() -> u8 {
+  options = cli.read<Options>("cutlist") catch e { return cli.report(e) }
+  run(options) catch e { io.report(1, "cutlist: {e.message}") }
 }

@@ -11,6 +11,7 @@ with Env = FakeEnv { vars: Map(), arguments: ["order.json"] },
   Stdout, Console = FakeStdout.new(),
   Terminal = FakeTerminal.new()
 
+const print = "\x10"
 const quit = "\x11"
 const door = "Door\r720\r400"
 
@@ -61,4 +62,39 @@ test "a file that isn't a job is left alone" {
 test "it says so if there's no terminal" {
   Terminal.attached = false
   expect main() == 1 and Log.lines.any(line => line.contains("can't use the terminal"))
+}
+
+test "Ctrl-P saves the cutting list, and --print gives the same one later" {
+  run_as_written()
+  Stdin.after(1s, door + print)
+  Stdin.after(2s, quit)
+  expect main() == 0 and Stdout.out.contains("The cutting list is in cuts.txt")
+  list = io.read_text("cuts.txt")
+  expect list.starts_with("Job: order.json\nCutting list: 1 sheet") and list.contains("→ #1 Door")
+
+  Stdout.out.clear()
+  Env.arguments = ["order.json", "--print"]
+  expect main() == 0 and Stdout.out == list
+}
+
+test "a list isn't printed while it would leave out something that's been typed" {
+  run_as_written()
+  Stdin.after(1s, each("Door\r720", "Door\r720\r400\r2x") + print)
+  Stdin.after(2s, quit)
+  expect main() == 0 and Stdout.out.contains("Not printed") and not io.exists("cuts.txt")
+}
+
+test "the list never replaces the job" {
+  run_as_written()
+  Env.arguments = ["order.json", "--out", "order.json"]
+  Stdin.after(1s, door + each("", print))
+  Stdin.after(3s, print)
+  Stdin.after(4s, quit)
+  expect main() == 0 and Stdout.out.contains("would replace the job") and saved_names() == ["Door"]
+}
+
+test "--print needs a job that exists" {
+  run_as_written()
+  Env.arguments = ["order.json", "--print"]
+  expect main() == 1 and Stdout.out.is_empty()
 }

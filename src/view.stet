@@ -34,13 +34,20 @@ fn main_screen(edit app: App) {
   status_line(app)
   if is_command('k', "cuts") and app.pattern_at_cursor() is some(index) { app.open(:cuts(index)) }
   if is_command('r', "reduce") { app.open(:savings(0)) }
-  if is_command('d', "delete") { app.change(editor => editor.remove_row()) }
+  if is_command('d', "erase") { app.change(editor => editor.remove_row()) }
   if is_command('z', "undo") { app.change(editor => editor.undo()) }
   if app.mode is :savings(selected) { savings_view.dialog(edit app, selected) }
 }
 
-fn is_command(letter: Char, help: Str) -> Bool {
+pub fn is_command(letter: Char, help: Str) -> Bool {
   ui.is_pressed(:char(letter), mods: :ctrl, help: help)
+}
+
+// Shows a message in the corner for a few seconds, and then clears it.
+pub fn flash(edit message: Text) {
+  if message.is_empty() { return }
+  ui.overlay(:bottom_right, () => ui.panel("", () => ui.text(message, style: Style { bold: true })))
+  if ui.after(message, 4s) { message.clear() }
 }
 
 fn totals(layout: Layout) {
