@@ -28,9 +28,13 @@ pub fn panel(edit app: App) {
 }
 
 pub fn dialog(edit app: App, selected: Size) {
-  ui.dialog("savings", "Make a reduction", width: :percent(90), height: :percent(70), () => {
+  ui.dialog("savings", "Make a reduction", width: :percent(90), height: :percent(50), () => {
     found = app.search.found
     if found.is_empty() { ui.text("None has been found.") }
+    if not app.search.is_done() {
+      ui.text("The search will go on when this is closed.", style: Style { dim: true })
+    }
+
     chosen =
       ui.list("found", found.size, selected, index => ui.text(app.search.describe(found[index])))
     app.mode = :savings(chosen)

@@ -7,6 +7,9 @@ import ./editor { Editor }
 
 const page_rows = 10
 
+// Any wider, and a name is too far from its sizes to read across.
+const max_table_width = 80
+
 table heading(column: Column) -> (Str, ui.Align) {
   :part     => ("Part", :left)
   :length   => ("Length", :right)
@@ -29,7 +32,7 @@ pub fn settings_line(editor: Editor) {
 
 // The library's table highlights a whole row, and this one has a cursor on a single cell.
 pub fn parts_table(editor: Editor) {
-  ui.with_size((_, height) => ui.row(gap: 1, () => {
+  ui.with_size((room, height) => ui.row(width: :fixed(min(room, max_table_width)), gap: 1, () => {
     rows = visible_rows(editor, max(height - 1, 0))
     table_column("#", :right, :fit, rows, row => row_number(editor.table, row))
     for column in Column.all {

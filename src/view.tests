@@ -137,3 +137,15 @@ test "no keys leave the screen out of step with the table" (choices: List<u8>) {
     expect screen.app.layout.job == screen.app.editor.table.job
   }
 }
+
+test "the search waits while the dialog is open, and says so" {
+  var screen = Screen.new(job_of([plain_part(2400, 612, 2)]))
+  expect screen.press(reduce).contains("The search will go on")
+  for _ in 0..20 {
+    screen.session.advance(1s)
+    expect not screen.press("").contains("Saves")
+  }
+
+  _ = screen.press(escape)
+  expect screen.wait_for_savings().contains("Saves 1")
+}
