@@ -119,4 +119,15 @@ pub fn Job.orientations(self, row: Size) -> List<Shape> {
   shapes
 }
 
-pub fn Job.is_too_large(self, row: Size) -> Bool { @orientations(row).is_empty() }
+pub fn Job.is_too_large(self, row: Size) -> Bool {
+  // A part is only given up on if it fits in no way that its grain allows.
+  spec size = @cutting_size(row)
+  spec sheet = @setup.sheet
+  spec grain = @parts[row].grain
+  spec fits_along = size.length <= sheet.length and size.width <= sheet.width
+  spec fits_across = size.width <= sheet.length and size.length <= sheet.width
+  claim result
+    == not ((fits_along and grain is not :width) or (fits_across and grain is not :length))
+
+  @orientations(row).is_empty()
+}

@@ -25,14 +25,12 @@ pub spec fn made(patterns: [Pattern], row: Size) -> Int {
 }
 
 // Whether this is one of the job's sheets, and each piece that's marked as a part really is one.
-pub fn is_cut_for(job: Job, sheet: Sheet) -> Bool {
-  sheet.shape == job.setup.sheet and sheet.blade == job.setup.blade and sheet.pieces.all(piece => {
-    if piece.row is some(row) {
-      row < job.parts.size and job.accepts(row, piece.rect.shape)
-    } else {
-      true
+pub spec fn is_cut_for(job: Job, sheet: Sheet) -> Bool {
+  sheet.shape == job.setup.sheet
+    and sheet.blade == job.setup.blade
+    and every piece in sheet.pieces {
+      if piece.row is some(row) { row < job.parts.size and job.accepts(row, piece.rect.shape) }
     }
-  })
 }
 
 pub fn Layout.new(take job: Job) -> Layout {
@@ -47,7 +45,7 @@ pub fn Layout.is_complete(self) -> Bool { @missing.all(count => count == 0) }
 
 // Adds as many sheets like this one as can be cut without making a spare part.
 pub fn Layout.add(edit self, take sheet: Sheet) {
-  require is_cut_for(@job, sheet)
+  proved require is_cut_for(@job, sheet)
 
   yields = List.filled_by(@missing.size, row => sheet.count(row))
   repeats = most_repeats(yields, @missing) else panic("a proposed sheet has a part on it")

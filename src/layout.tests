@@ -26,6 +26,6 @@ test "a part that's too large is listed, and isn't waited for" {
 
 test "a sheet isn't accepted for a job whose part it has turned" {
   sheet = sheet_with(job_of([plain_part(700, 1220)]), [0])
-  expect is_cut_for(job_of([plain_part(1220, 700, grain: :free)]), sheet)
-  expect not is_cut_for(job_of([plain_part(1220, 700, grain: :length)]), sheet)
+  claim is_cut_for(job_of([plain_part(1220, 700, grain: :free)]), sheet)
+  claim not is_cut_for(job_of([plain_part(1220, 700, grain: :length)]), sheet)
 }

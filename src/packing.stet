@@ -9,7 +9,7 @@
 import random { Rng }
 import ./filling { Choice }
 import ./job { Job }
-import ./layout { Layout, Pattern }
+import ./layout { Layout, Pattern, is_cut_for, made }
 import ./measure { Shape }
 import ./sheet { Sheet }
 
@@ -27,19 +27,49 @@ const max_tries = 200
 // How far a value moves in one round toward what its part turned out to cost.
 const learning_rate = 0.4
 
-type Search { choices: List<Choice>, rng: Rng, steps: Int = 0 }
+type Search { job: Job, choices: List<Choice>, rng: Rng, steps: Int = 0 }
+  claim every choice in @choices { choice.is_for(@job) }
+
+// What the estimator expects of a part, in words that share nothing with the search.
+// A piece's length is what runs along the sheet's grain.
+spec fn is_right(job: Job, row: Size, piece: Shape) -> Bool {
+  size = job.cutting_size(row)
+  grain = job.parts[row].grain
+  (grain is not :width and piece.length == size.length and piece.width == size.width)
+    or (grain is not :length and piece.length == size.width and piece.width == size.length)
+}
 
 pub fn lay_out(job: Job) -> Layout {
   claim result.job == job and result.is_complete()
 
-  var search = Search { choices: list_choices(job), rng: random.new(1) }
-  var best = search.run_round(job, tries: 1)
+  // Every part is in the layout as often as it's needed, unless it's too large.
+  claim every row, part in job.parts {
+    made(result.patterns, row) == if job.is_too_large(row) { 0 } else { part.quantity }
+  }
+
+  // Every sheet is the job's own, sawn with its blade, and every part on one is right.
+  claim every pattern in result.patterns {
+    pattern.sheet.shape == job.setup.sheet and pattern.sheet.blade == job.setup.blade
+  }
+
+  claim every pattern in result.patterns {
+    every piece in pattern.sheet.pieces {
+      if piece.row is some(row) {
+        row < job.parts.size and is_right(job, row, piece.rect.shape)
+      }
+    }
+  }
+
+  var search = Search { job, choices: list_choices(job), rng: random.new(1) }
+  var best = search.run_round(tries: 1)
   fewest = fewest_sheets(job)
 
   // The first round has shown what one try for each sheet costs.
   tries = (max_steps / (target_rounds * search.steps + 1)).clamp(1, max_tries)
   while best.sheet_count() > fewest and search.steps < max_steps {
-    layout = search.run_round(job, tries)
+    invariant search.job == job and best.job == job and best.is_complete()
+
+    layout = search.run_round(tries)
     if cost(layout) < cost(best) { best = layout }
   }
 
@@ -67,6 +97,8 @@ fn cost(layout: Layout) -> (Int, Int) { (layout.sheet_count(), layout.patterns.s
 
 // The order doesn't depend on how the table is arranged, so neither does the sheet count.
 fn list_choices(job: Job) -> List<Choice> {
+  claim every choice in result { choice.is_for(job) }
+
   var choices = List<Choice>()
   for row in 0..job.parts.size {
     for shape in job.orientations(row) {
@@ -89,24 +121,28 @@ fn base_value(shape: Shape) -> F64 {
   area * area.sqrt().sqrt()
 }
 
-fn Search.run_round(edit self, job: Job, tries: Int) -> Layout {
-  var layout = Layout.new(job)
+fn Search.run_round(edit self, tries: Int) -> Layout {
+  claim @job == old @job and result.job == @job and result.is_complete()
+
+  var layout = Layout.new(@job)
   while not layout.is_complete() {
-    layout.add(@best_sheet(job, layout.missing, tries))
-    @revalue(job, layout.patterns[layout.patterns.size - 1])
+    layout.add(@best_sheet(layout.missing, tries))
+    @revalue(layout.patterns[layout.patterns.size - 1])
   }
 
   layout
 }
 
-fn Search.best_sheet(edit self, job: Job, missing: [Size], tries: Int) -> Sheet {
+fn Search.best_sheet(edit self, missing: [Size], tries: Int) -> Sheet {
+  claim @job == old @job and is_cut_for(@job, result)
+
   choices = @choices.filter(choice => missing[choice.row] > 0)
   var values = List.filled(missing.size, 0.0)
   for choice in choices { values[choice.row] = choice.value }
 
-  var best = filling.fill(job, choices, missing, edit @rng)
+  var best = filling.fill(@job, choices, missing, edit @rng)
   for _ in 1..tries {
-    sheet = filling.fill(job, choices, missing, edit @rng)
+    sheet = filling.fill(@job, choices, missing, edit @rng)
     if value_of(sheet, values) > value_of(best, values) { best = sheet }
   }
 
@@ -123,12 +159,12 @@ fn value_of(sheet: Sheet, values: [F64]) -> F64 {
   total
 }
 
-fn Search.revalue(edit self, job: Job, pattern: Pattern) {
+fn Search.revalue(edit self, pattern: Pattern) {
   // The last sheet may be nearly empty, which says little about its parts.
   used = max(pattern.sheet.used_share(), 0.5)
   for edit choice in @choices {
     made = pattern.repeats * pattern.sheet.count(choice.row)
-    share = F64(made) / F64(job.parts[choice.row].quantity)
+    share = F64(made) / F64(@job.parts[choice.row].quantity)
     choice.value += learning_rate * share * (base_value(choice.shape) / used - choice.value)
   }
 }

@@ -1,6 +1,6 @@
 // Looks for small reductions in size that save a sheet. Each one is tried by laying out the reduced
 // job exactly as the table would, so it isn't an estimate.
-import ./job { Job }
+import ./job { Job, Part }
 import ./measure { Dimension, Length, Mm }
 import ./packing
 
@@ -34,6 +34,15 @@ pub fn Reduction.to(self) -> Mm { @from - Mm.units(100 * @millimetres) }
 
 // Returns none if a part would be no larger than its strips.
 pub fn reduce(job: Job, reduction: Reduction) -> Job? {
+  // No sheet is saved by dropping a part, freeing its grain or thinning the blade.
+  claim if result is some(reduced) {
+    reduced.setup == job.setup
+      and reduced.parts.size == job.parts.size
+      and every row, part in job.parts {
+        reduced.parts[row] == Part { ..part, finished: reduced.parts[row].finished }
+      }
+  }
+
   size = try Length.of(reduction.to())
   var parts = copy job.parts
   for place in reduction.places {

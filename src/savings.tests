@@ -1,4 +1,3 @@
-import ./job { Part }
 import ./samples { all_edges, job_of, kitchens, plain_part }
 
 fn search_all(job: Job) -> Search {
