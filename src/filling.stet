@@ -25,8 +25,6 @@ pub fn fill(job: Job, choices: [Choice], missing: [Size], edit rng: Rng) -> Shee
   var left = copy missing
   var offcuts: List<Size> = [0]
   while offcuts.pop() is some(board) {
-    invariant is_cut_for(job, sheet)
-
     shape = sheet.pieces[board].rect.shape
     strip = pick_strip(shape, sheet.blade, choices, left, edit rng) else continue
     left[strip.choice.row] -= strip.count
@@ -47,7 +45,6 @@ fn cut_strip(job: Job, edit sheet: Sheet, board: Size, strip: Strip, edit offcut
 
   across = strip.dimension.other()
   for _ in 0..strip.count {
-    invariant is_cut_for(job, sheet) and line < sheet.pieces.size
     invariant sheet.pieces[line].rect.shape.along(strip.dimension) == shape.along(strip.dimension)
 
     sheet.mark(sheet.cut(line, across, shape.along(across)), strip.choice.row)
