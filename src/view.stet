@@ -12,6 +12,9 @@ import ./table_view
 
 // `warning` is about the job's file.
 pub fn show(edit app: App, warning: Str = "") {
+  // Someone who means to undo would be startled if Ctrl-Z suspended the program.
+  ui.intercept_keys(event => app.mode is not :editing and event is :key(:char('z'), :ctrl))
+
   if app.mode is :cuts(index) { cuts_view.show(edit app, index) } else { main_screen(edit app) }
   if not warning.is_empty() { ui.text(warning, style: Style { color: :red, bold: true }) }
   if is_command('q', "quit") { ui.quit() }

@@ -1,6 +1,6 @@
 // Types into the built program, PROGRAM, on a terminal of its own, and checks what it draws.
 //
-// Keep this to starting, a key or two and quitting. Test whole screens with a ui.Session.
+// Keep this to one short session. Test whole screens with a ui.Session.
 import exec
 import net
 import settings
@@ -31,6 +31,16 @@ fn main() {
   wait_for(terminal, edit screen, "0 sheets")
   terminal.add("Door\r1200\r600\r5".bytes)
   wait_for(terminal, edit screen, "2 sheets")
+
+  // The reduction is found in the background, and then made.
+  terminal.add("\x7f4\x1b[D612".bytes)
+  wait_for(terminal, edit screen, "Saves 1: 612 → 608")
+  terminal.add("\x12\r".bytes)
+  wait_for(terminal, edit screen, "1 sheet ")
+
+  // Ctrl-Z doesn't suspend the program on the screen of cuts, so Ctrl-P is read.
+  terminal.add("\x0b\x1a\x10".bytes)
+  wait_for(terminal, edit screen, "The cutting list is in cuts.txt")
   terminal.add("\x11".bytes)
 
   // Read to the end, since it can't end while the terminal's buffer is full.
