@@ -48,6 +48,8 @@ pub fn App.open(edit self, mode: Mode) {
 
 pub fn App.make_saving(edit self, index: Size) {
   require index < @search.found.size
+  claim @editor.table.job
+    == savings.reduce((old @editor).table.job, (old @search).found[index].reduction)
   claim @layout.value.sheet_count() == (old @search).found[index].sheet_count
   claim @layout.value.sheet_count() < (old @layout).value.sheet_count()
 

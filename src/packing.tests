@@ -1,7 +1,8 @@
 import ./job { Part, Setup }
 import ./samples { SmallJob, job_of, kitchens, plain_part }
 
-fn sheets_for(take parts: List<Part>) -> Int { lay_out(job_of(parts)).sheet_count() }
+fn sheet_count(job: Job) -> Int { lay_out(job).sheet_count() }
+fn sheets_for(take parts: List<Part>) -> Int { sheet_count(job_of(parts)) }
 
 test "an empty job needs no sheets" { expect sheets_for([]) == 0 }
 
@@ -25,10 +26,15 @@ test "a large quantity becomes a repeated pattern" {
   expect layout.patterns.map(pattern => pattern.repeats) == [24_999, 1]
 }
 
-test "the order of the rows doesn't change the sheet count" {
+test "the order of the rows doesn't change the kitchens' sheet count" {
   job = kitchens(each(1, 7))
   expect lay_out(Job { ..job, parts: job.parts.reversed() }).sheet_count()
     == lay_out(job).sheet_count()
+}
+
+test "the order of the rows doesn't change any job's sheet count" (small: SmallJob) {
+  job = small.job()
+  expect sheet_count(Job { ..job, parts: job.parts.reversed() }) == sheet_count(job)
 }
 
 test "every job gets a layout with all of the parts that fit" (small: SmallJob) {
