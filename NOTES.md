@@ -18,3 +18,22 @@
 5. I can make the cuts in the order printed, and each goes straight from edge to edge.
 6. If I make a reduction that it points out, the sheet count drops to what it said.
 7. The sheet count on the screen is for the table on the screen.
+
+## Other rules
+- A new job has sheets of 2440 × 1220, a 3.2 mm blade and 1 mm strips. A new part's grain runs along
+  its length, so nothing is turned unless I say so.
+- A sheet's grain runs along its length.
+- Sizes have up to two decimals, after a point or a comma. `1.200` is refused, since it may mean 1200.
+- A size is under 100 m, a blade or strip is under 100 mm, and a quantity is from 1 to 99,999.
+- An edit that would leave a part no larger than its strips is refused.
+- While a cell holds something that's refused, its old value stands, and the cursor stays there.
+- The last row becomes a part once it has both sizes. Until then it isn't counted or saved, and
+  Ctrl-P refuses to print.
+- A job always gets the same sheet count, whatever its rows' names or order.
+- A reduction changes one size of one part, or that size wherever it occurs in the parts that fit.
+  Each saving is measured alone, so two of them may not add up.
+- The job is saved within about a second of a change, and at the end. A file that isn't a job, or
+  that another program has changed meanwhile, is never overwritten by that. If the last save fails,
+  the job is printed on standard output.
+- Ctrl-P replaces the list's file without asking, unless that's the job's own file.
+- Undo goes back to the start of this run.
