@@ -76,23 +76,32 @@ spec fn thickness_if(is_covered: Bool, strip: Thickness) -> Thickness {
   if is_covered { strip } else { 0 }
 }
 
+// What the strips add to a part. Claims use these, and share nothing with the code that sizes it.
+pub spec fn Part.added_length(self, strip: Thickness) -> Mm {
+  thickness_if(@edging.first_end, strip) + thickness_if(@edging.second_end, strip)
+}
+
+pub spec fn Part.added_width(self, strip: Thickness) -> Mm {
+  thickness_if(@edging.first_side, strip) + thickness_if(@edging.second_side, strip)
+}
+
 pub fn Part.cutting_size(self, strip: Thickness) -> Shape {
   require @has_wood_left(strip)
 
   // With its strips on, the part has its finished size.
-  claim @finished.length
-    == result.length
-      + thickness_if(@edging.first_end, strip)
-      + thickness_if(@edging.second_end, strip)
-  claim @finished.width
-    == result.width
-      + thickness_if(@edging.first_side, strip)
-      + thickness_if(@edging.second_side, strip)
+  claim @finished.length == result.length + @added_length(strip)
+  claim @finished.width == result.width + @added_width(strip)
 
   Shape { length: @size_without_strips(:length, strip), width: @size_without_strips(:width, strip) }
 }
 
-pub fn Job.cutting_size(self, row: Size) -> Shape { @parts[row].cutting_size(@setup.strip) }
+pub fn Job.cutting_size(self, row: Size) -> Shape {
+  // It's the job's own strips that are allowed for.
+  claim @parts[row].finished.length == result.length + @parts[row].added_length(@setup.strip)
+  claim @parts[row].finished.width == result.width + @parts[row].added_width(@setup.strip)
+
+  @parts[row].cutting_size(@setup.strip)
+}
 
 // Whether a piece of a sheet with this shape is the part in this row, with its grain the right way.
 pub fn Job.accepts(self, row: Size, piece: Shape) -> Bool {
@@ -119,15 +128,18 @@ pub fn Job.orientations(self, row: Size) -> List<Shape> {
   shapes
 }
 
+// Whether the part fits the sheet in some way that its grain allows.
+pub spec fn Part.can_be_cut(self, setup: Setup) -> Bool {
+  length = @finished.length - @added_length(setup.strip)
+  width = @finished.width - @added_width(setup.strip)
+  fits_along = length <= setup.sheet.length and width <= setup.sheet.width
+  fits_across = width <= setup.sheet.length and length <= setup.sheet.width
+  (fits_along and @grain is not :width) or (fits_across and @grain is not :length)
+}
+
 pub fn Job.is_too_large(self, row: Size) -> Bool {
   // A part is only given up on if it fits in no way that its grain allows.
-  spec size = @cutting_size(row)
-  spec sheet = @setup.sheet
-  spec grain = @parts[row].grain
-  spec fits_along = size.length <= sheet.length and size.width <= sheet.width
-  spec fits_across = size.width <= sheet.length and size.length <= sheet.width
-  claim result
-    == not ((fits_along and grain is not :width) or (fits_across and grain is not :length))
+  claim result == not @parts[row].can_be_cut(@setup)
 
   @orientations(row).is_empty()
 }

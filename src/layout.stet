@@ -15,7 +15,8 @@ pub type Layout {
   claim @missing.size == @job.parts.size
   // No part is lost or made twice.
   claim every row, part in @job.parts {
-    made(@patterns, row) + @missing[row] == if @job.is_too_large(row) { 0 } else { part.quantity }
+    made(@patterns, row) + @missing[row]
+      == if part.can_be_cut(@job.setup) { part.quantity } else { 0 }
   }
   claim every pattern in @patterns { pattern.repeats >= 1 and is_cut_for(@job, pattern.sheet) }
 
@@ -71,7 +72,8 @@ pub fn Layout.sheet_count(self) -> Int { @patterns.sum(pattern => pattern.repeat
 
 // The rows whose parts can't be cut from a sheet.
 pub fn Layout.too_large(self) -> List<Size> {
-  claim every row in 0..@job.parts.size { result.has(row) == @job.is_too_large(row) }
+  claim every row, part in @job.parts { result.has(row) == not part.can_be_cut(@job.setup) }
+  claim every row in result { row < @job.parts.size }
 
   var rows = List<Size>()
   for row in 0..@job.parts.size {

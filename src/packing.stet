@@ -33,10 +33,11 @@ type Search { job: Job, choices: List<Choice>, rng: Rng, steps: Int = 0 }
 // What the estimator expects of a part, in words that share nothing with the search.
 // A piece's length is what runs along the sheet's grain.
 spec fn is_right(job: Job, row: Size, piece: Shape) -> Bool {
-  size = job.cutting_size(row)
-  grain = job.parts[row].grain
-  (grain is not :width and piece.length == size.length and piece.width == size.width)
-    or (grain is not :length and piece.length == size.width and piece.width == size.length)
+  part = job.parts[row]
+  length = part.finished.length - part.added_length(job.setup.strip)
+  width = part.finished.width - part.added_width(job.setup.strip)
+  (part.grain is not :width and piece.length == length and piece.width == width)
+    or (part.grain is not :length and piece.length == width and piece.width == length)
 }
 
 pub fn lay_out(job: Job) -> Layout {
@@ -44,7 +45,7 @@ pub fn lay_out(job: Job) -> Layout {
 
   // Every part is in the layout as often as it's needed, unless it's too large.
   claim every row, part in job.parts {
-    made(result.patterns, row) == if job.is_too_large(row) { 0 } else { part.quantity }
+    made(result.patterns, row) == if part.can_be_cut(job.setup) { part.quantity } else { 0 }
   }
 
   // Every sheet is the job's own, sawn with its blade, and every part on one is right.
