@@ -2,6 +2,7 @@
 import ./editor { Editor }
 import ./job { Job }
 import ./layout { Layout }
+import ./measure { Length }
 import ./packing
 import ./savings { Search }
 
@@ -46,12 +47,29 @@ pub fn App.open(edit self, mode: Mode) {
   if @finish_typing() { @mode = mode }
 }
 
+// Whether `size` is short of `ordered` by no more than 10 mm, and no more than 5%.
+spec fn is_nearly(size: Length, ordered: Length) -> Bool {
+  ordered - 10 <= size <= ordered and 100 * size.units >= 95 * ordered.units
+}
+
 pub fn App.make_saving(edit self, index: Size) {
   require index < @search.found.size
   claim @editor.table.job
     == savings.reduce((old @editor).table.job, (old @search).found[index].reduction)
   claim @layout.value.sheet_count() == (old @search).found[index].sheet_count
   claim @layout.value.sheet_count() < (old @layout).value.sheet_count()
+
+  // The customer never gets a part that's much smaller than was ordered, or any larger.
+  claim every row, part in (old @editor).table.job.parts {
+    is_nearly(@editor.table.job.parts[row].finished.length, part.finished.length)
+      and is_nearly(@editor.table.job.parts[row].finished.width, part.finished.width)
+  }
+
+  // No sheet is saved by leaving a part out of the count.
+  claim every row, part in (old @editor).table.job.parts {
+    @editor.table.job.parts[row].can_be_cut(@editor.table.job.setup)
+      == part.can_be_cut((old @editor).table.job.setup)
+  }
 
   job = savings.reduce(@search.job, @search.found[index].reduction) else panic("it has been tried")
   var editor = @editor

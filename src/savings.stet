@@ -29,8 +29,39 @@ pub type Search {
   claim every saving in @found {
     saving.sheet_count < @sheet_count and count_after(@job, saving.reduction) == saving.sheet_count
   }
+  // Only small reductions of the job's own sizes are tried, or pointed out.
+  claim every saving in @found {
+    saving.reduction.is_small() and saving.reduction.is_for(@job)
+  }
+  claim every reduction in @untried { reduction.is_small() and reduction.is_for(@job) }
 
-pub fn Reduction.to(self) -> Mm { @from - Mm.units(100 * @millimetres) }
+// The limits are written out again here, so that a slip in the search's own can't move them.
+spec fn Reduction.is_small(self) -> Bool {
+  1 <= @millimetres <= 10 and 20 * (100 * @millimetres) <= @from.units
+}
+
+// Whether each size that it names is `from` at present, and belongs to a part that fits.
+spec fn Reduction.is_for(self, job: Job) -> Bool {
+  every place in @places { has_size(job, place, @from) }
+}
+
+spec fn has_size(job: Job, place: Place, size: Length) -> Bool {
+  place.row < job.parts.size
+    and job.parts[place.row].finished.along(place.dimension) == size
+    and job.parts[place.row].can_be_cut(job.setup)
+}
+
+// The size that's shown after the arrow.
+pub fn Reduction.to(self) -> Mm {
+  claim result.units == @from.units - 100 * @millimetres
+
+  @from - Mm.units(100 * @millimetres)
+}
+
+// What a size of the table should be once the reduction is made, if it's `size` before.
+spec fn Reduction.size_after(self, row: Size, dimension: Dimension, size: Length) -> Mm {
+  if @places.has(Place { row, dimension }) { @to() } else { size }
+}
 
 // Returns none if a part would be no larger than its strips.
 pub fn reduce(job: Job, reduction: Reduction) -> Job? {
@@ -41,6 +72,15 @@ pub fn reduce(job: Job, reduction: Reduction) -> Job? {
       and every row, part in job.parts {
         reduced.parts[row] == Part { ..part, finished: reduced.parts[row].finished }
       }
+  }
+
+  // The sizes that it names become the size that's shown, and all of the others stay.
+  claim if result is some(reduced) {
+    every row, part in job.parts {
+      reduced.parts[row].finished.length == reduction.size_after(row, :length, part.finished.length)
+        and reduced.parts[row].finished.width
+          == reduction.size_after(row, :width, part.finished.width)
+    }
   }
 
   size = try Length.of(reduction.to())
@@ -65,12 +105,24 @@ fn most_millimetres(size: Length) -> Millimetres? {
   Millimetres.of(min(size.units / (100 * 20), max_millimetres))
 }
 
+spec fn is_index_of(job: Job, places_by_size: Map<Length, List<Place>>) -> Bool {
+  every size, places in places_by_size {
+    every place in places { has_size(job, place, size) }
+  }
+}
+
 // There's one for each size that's shared, and then one for each size of each part.
 fn largest_reductions(job: Job) -> Deque<Reduction> {
+  claim every reduction in result { reduction.is_small() and reduction.is_for(job) }
+
   var places_by_size = Map<Length, List<Place>>()
   for row, part in job.parts {
+    invariant is_index_of(job, places_by_size)
+
     if job.is_too_large(row) { continue }
     for dimension in Dimension.all {
+      invariant is_index_of(job, places_by_size)
+
       places_by_size.get_or_insert(part.finished.along(dimension), [])
         .push(Place { row, dimension })
     }
@@ -78,12 +130,16 @@ fn largest_reductions(job: Job) -> Deque<Reduction> {
 
   var reductions = Deque<Reduction>()
   for from, places in places_by_size {
+    invariant every reduction in reductions { reduction.is_small() and reduction.is_for(job) }
+
     millimetres = most_millimetres(from) else continue
     if places.size > 1 {
       reductions.push_front(Reduction { places, from, millimetres })
     }
 
     for place in places {
+      invariant every reduction in reductions { reduction.is_small() and reduction.is_for(job) }
+
       reductions.push_back(Reduction { places: [place], from, millimetres })
     }
   }
