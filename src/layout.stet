@@ -19,10 +19,46 @@ pub type Layout {
       == if part.can_be_cut(@job.setup) { part.quantity } else { 0 }
   }
   claim every pattern in @patterns { pattern.repeats >= 1 and is_cut_for(@job, pattern.sheet) }
+  // The customer isn't charged for a sheet with no part on it.
+  claim every pattern in @patterns {
+    any piece in pattern.sheet.pieces { piece.row is not none }
+  }
 
 // How many of the part in this row the patterns yield.
 pub spec fn made(patterns: [Pattern], row: Size) -> Int {
   patterns.sum(pattern => pattern.repeats * pattern.sheet.pieces.count(piece => piece.row == row))
+}
+
+// The sheets that the workshop takes from its store, one by one.
+pub spec fn stack(patterns: [Pattern]) -> [Sheet] {
+  claim result.size == patterns.sum(pattern => pattern.repeats)
+
+  last = patterns.last() else return []
+  stack(patterns[..patterns.size - 1]) + copies(last.sheet, last.repeats)
+}
+
+spec fn copies(sheet: Sheet, count: Int) -> [Sheet] {
+  claim result.size == max(count, 0)
+
+  if count <= 0 { [] } else { copies(sheet, count - 1) + [sheet] }
+}
+
+// How many of the part in this row come off these sheets.
+pub spec fn cut_from(sheets: [Sheet], row: Size) -> Int {
+  sheets.sum(sheet => sheet.pieces.count(piece => piece.row == row))
+}
+
+proof fn copies_yield(sheet: Sheet, count: Size, row: Size) {
+  claim cut_from(copies(sheet, count), row) == count * sheet.pieces.count(piece => piece.row == row)
+}
+
+pub proof fn stack_yields(patterns: [Pattern], row: Size) {
+  claim cut_from(stack(patterns), row) == made(patterns, row)
+
+  if patterns.last() is some(last) {
+    stack_yields(patterns[..patterns.size - 1], row)
+    copies_yield(last.sheet, last.repeats, row)
+  }
 }
 
 // Whether this is one of the job's sheets, and each piece that's marked as a part really is one.
@@ -68,7 +104,11 @@ fn most_repeats(yields: [Size], missing: [Size]) -> Size? {
   most
 }
 
-pub fn Layout.sheet_count(self) -> Int { @patterns.sum(pattern => pattern.repeats) }
+pub fn Layout.sheet_count(self) -> Int {
+  claim result == stack(@patterns).size
+
+  @patterns.sum(pattern => pattern.repeats)
+}
 
 // The rows whose parts can't be cut from a sheet.
 pub fn Layout.too_large(self) -> List<Size> {

@@ -9,7 +9,7 @@
 import random { Rng }
 import ./filling { Choice }
 import ./job { Job }
-import ./layout { Layout, Pattern, is_cut_for, made }
+import ./layout { Layout, Pattern, cut_from, is_cut_for, made, stack, stack_yields }
 import ./measure { Shape }
 import ./sheet { Sheet }
 
@@ -46,6 +46,15 @@ pub fn lay_out(job: Job) -> Layout {
   // Every part is in the layout as often as it's needed, unless it's too large.
   claim every row, part in job.parts {
     made(result.patterns, row) == if part.can_be_cut(job.setup) { part.quantity } else { 0 }
+  }
+
+  // The order is quoted for just the sheets that those parts are cut from.
+  claim result.sheet_count() == stack(result.patterns).size
+  claim every row, part in job.parts {
+    cut_from(stack(result.patterns), row)
+      == if part.can_be_cut(job.setup) { part.quantity } else { 0 }
+  } by {
+    stack_yields(result.patterns, row)
   }
 
   // Every sheet is the job's own, sawn with its blade, and every part on one is right.
