@@ -31,6 +31,50 @@ pub type Sheet {
   claim every cut in @cuts {
     every piece in @pieces { is_clear_of(piece.rect, cut, @blade) }
   }
+  // The cuts can be made in their order, starting from a whole sheet, and they leave these pieces.
+  claim after_cuts(@shape, @blade, @cuts) == some(@pieces.map(piece => wood_of(piece.rect)))
+
+// A piece as the proofs see it: where its four edges are, in hundredths of a millimetre.
+spec data Wood { left: Int, right: Int, top: Int, bottom: Int }
+
+spec fn wood_of(rect: Rect) -> Wood {
+  (left, top) = (rect.x.units, rect.y.units)
+  Wood { left, right: left + rect.shape.length.units, top, bottom: top + rect.shape.width.units }
+}
+
+// The pieces that there are, by number, once a whole sheet has had these cuts in turn. It's none if
+// one of them can't be made. This shares no code with `Sheet.cut`, which it checks.
+spec fn after_cuts(sheet: Shape, blade: Thickness, cuts: [Cut]) -> [Wood]? {
+  whole = Wood { left: 0, right: sheet.length.units, top: 0, bottom: sheet.width.units }
+  last = cuts.last() else return [whole]
+  after_cut(try after_cuts(sheet, blade, cuts[..cuts.size - 1]), blade, last)
+}
+
+spec fn after_cut(pieces: [Wood], blade: Thickness, cut: Cut) -> [Wood]? {
+  // The board has to be a piece that exists now, and the whole of it, so the cut is edge to edge.
+  board = try pieces.get(cut.from)
+  if board != wood_of(cut.board) { return none }
+
+  (near, rest) = match cut.dimension {
+    :length => {
+      fence = board.left + cut.size.units
+      (Wood { ..board, right: fence }, Wood { ..board, left: fence + blade.units })
+    }
+    :width => {
+      fence = board.top + cut.size.units
+      (Wood { ..board, bottom: fence }, Wood { ..board, top: fence + blade.units })
+    }
+  }
+
+  // The blade has to meet the board.
+  if near == board or near.right > board.right or near.bottom > board.bottom { return none }
+
+  if rest.left < rest.right and rest.top < rest.bottom {
+    if cut.made == pieces.size { pieces.with_item_at(cut.from, rest) + [near] } else { none }
+  } else {
+    if cut.made == cut.from { pieces.with_item_at(cut.from, near) } else { none }
+  }
+}
 
 spec fn is_inside(rect: Rect, sheet: Shape) -> Bool {
   rect.x >= 0
