@@ -1,7 +1,9 @@
 // The sheets that a job is cut from. This module keeps count of the parts, so that a search can
 // propose whatever sheets it likes without losing a part or making a spare.
+part proofs/layout
+
 import ./job { Job }
-import ./sheet { Sheet }
+import ./sheet { Piece, Sheet, area_of }
 
 // An order repeats its parts, so several sheets are often cut the same way.
 pub data Pattern { sheet: Sheet, repeats: Size }
@@ -25,7 +27,7 @@ pub type Layout {
   }
 
 // How many of the part in this row the patterns yield.
-pub spec fn made(patterns: [Pattern], row: Size) -> Int {
+pub spec fn made(patterns: [Pattern], row: Int) -> Int {
   patterns.sum(pattern => pattern.repeats * pattern.sheet.pieces.count(piece => piece.row == row))
 }
 
@@ -48,17 +50,15 @@ pub spec fn cut_from(sheets: [Sheet], row: Size) -> Int {
   sheets.sum(sheet => sheet.pieces.count(piece => piece.row == row))
 }
 
-proof fn copies_yield(sheet: Sheet, count: Size, row: Size) {
-  claim cut_from(copies(sheet, count), row) == count * sheet.pieces.count(piece => piece.row == row)
+// The area of the parts that the patterns yield, going by their sizes in the table.
+spec fn wood_in_parts(job: Job, patterns: [Pattern]) -> Int {
+  range_list(0, job.parts.size).sum(row => made(patterns, row) * part_area(job, row))
 }
 
-pub proof fn stack_yields(patterns: [Pattern], row: Size) {
-  claim cut_from(stack(patterns), row) == made(patterns, row)
-
-  if patterns.last() is some(last) {
-    stack_yields(patterns[..patterns.size - 1], row)
-    copies_yield(last.sheet, last.repeats, row)
-  }
+spec fn part_area(job: Job, row: Int) -> Int {
+  part = job.parts.get(row) else return 0
+  (part.finished.length - part.added_length(job.setup.strip)).units
+    * (part.finished.width - part.added_width(job.setup.strip)).units
 }
 
 // Whether this is one of the job's sheets, and each piece that's marked as a part really is one.
@@ -94,6 +94,8 @@ pub fn Layout.add(edit self, take sheet: Sheet) {
 
 // Returns none if the sheet yields nothing.
 fn most_repeats(yields: [Size], missing: [Size]) -> Size? {
+  claim (result is none) == yields.all(count => count == 0)
+
   var most: Size? = none
   for row, count in yields {
     if count == 0 { continue }
@@ -106,6 +108,11 @@ fn most_repeats(yields: [Size], missing: [Size]) -> Size? {
 
 pub fn Layout.sheet_count(self) -> Int {
   claim result == stack(@patterns).size
+
+  // The workshop never quotes for less wood than is in the parts that have been placed.
+  claim result * area_of(@job.setup.sheet) >= wood_in_parts(@job, @patterns) by {
+    patterns_hold(@job, @patterns)
+  }
 
   @patterns.sum(pattern => pattern.repeats)
 }

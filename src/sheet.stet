@@ -33,6 +33,10 @@ pub type Sheet {
   }
   // The cuts can be made in their order, starting from a whole sheet, and they leave these pieces.
   claim after_cuts(@shape, @blade, @cuts) == some(@pieces.map(piece => wood_of(piece.rect)))
+  // Sawing makes no wood.
+  claim @pieces.sum(piece => area_of(piece.rect.shape)) <= area_of(@shape)
+
+pub spec fn area_of(shape: Shape) -> Int { shape.length.units * shape.width.units }
 
 // A piece as the proofs see it: where its four edges are, in hundredths of a millimetre.
 spec data Wood { left: Int, right: Int, top: Int, bottom: Int }
