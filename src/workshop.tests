@@ -1,0 +1,166 @@
+// A model of the workshop. It sees only the printed words and the table, and shares no code with
+// the program.
+import ./job { Grain, Job, Part }
+import ./measure { Mm }
+
+// A board is its size along the grain and its size across it.
+type Board = (Mm, Mm)
+
+// `boards` has those that are waiting for the saw, by their letters.
+type Workshop {
+  job: Job,
+  boards: Map<Text, Board> = Map(),
+  made: Map<Int, Int> = Map(),
+  sheets: Int = 0,
+  repeats: Int = 0,
+}
+
+// Expects that each line of the list is true, and that its cuts make exactly the job's parts.
+pub fn follow(list: Str, job: Job) {
+  sections = list.trim_suffix("\n").split_text("\n\n").map(section => section.lines())
+  [summary, parts_table, _, ..] = sections else panic("the list has no table of parts")
+  patterns = sections[3..]
+
+  var workshop = Workshop { job }
+  for index, lines in patterns {
+    workshop.cut_pattern(lines, "Pattern {index + 1} of {patterns.size}: ")
+  }
+
+  workshop.check_summary(summary)
+  expect parts_table.size == 1 + job.parts.size
+  for row, part in job.parts {
+    workshop.check_table_line(parts_table[1 + row], row)
+    expect (workshop.made.get(row) else 0) == if workshop.fits(part) { part.quantity } else { 0 }
+  }
+}
+
+fn number(text: Str) -> Mm { Mm.read(text) else panic("{text} isn't a size") }
+
+// Reads "24,999" in "24,999 sheets".
+fn sheet_count(count: Str, noun: Str) -> Int {
+  expect noun == if count == "1" { "sheet" } else { "sheets" }
+  count.replace(",", "").to_int() else panic("{count} isn't a count")
+}
+
+fn Workshop.whole_sheet(self) -> Board { (@job.setup.sheet.length, @job.setup.sheet.width) }
+
+// The part's length and width before its strips go on.
+fn Workshop.bare(self, part: Part) -> Board {
+  ends = [part.edging.first_end, part.edging.second_end].count(is_covered => is_covered)
+  sides = [part.edging.first_side, part.edging.second_side].count(is_covered => is_covered)
+  strip: Mm = @job.setup.strip
+  (part.finished.length - strip * ends, part.finished.width - strip * sides)
+}
+
+// The boards that are the finished part, with its grain the right way, once its strips are on.
+fn Workshop.boards_for(self, part: Part) -> List<Board> {
+  (length, width) = @bare(part)
+  match part.grain {
+    :length => [(length, width)]
+    :width => [(width, length)]
+    :free => [(length, width), (width, length)]
+  }
+}
+
+fn Workshop.fits(self, part: Part) -> Bool {
+  sheet = @whole_sheet()
+  @boards_for(part).any(board => board.0 <= sheet.0 and board.1 <= sheet.1)
+}
+
+// Returns the row that a label such as "#3 Shelf" stands for. The name has to be that row's.
+fn Workshop.row_of(self, label: Str) -> Size {
+  (mark, name) = label.cut(' ')
+  row = (mark.strip_prefix("#")?.to_int() else panic("{label} isn't a part")) - 1
+  expect (name else "").trim() == @job.parts[row].name.trim()
+  row
+}
+
+fn Workshop.check_summary(self, lines: [Str]) {
+  ["Cutting", "list:", count, noun, "of", length, "×", width] =
+    lines[0].words().list() else panic("{lines[0]} isn't a total")
+  expect sheet_count(count, noun) == @sheets and (number(length), number(width)) == @whole_sheet()
+
+  ["Blade", blade, "strips", strip] = lines[1].words().list() else panic("there's no blade")
+  expect number(blade.trim_suffix(",")) == @job.setup.blade and number(strip) == @job.setup.strip
+
+  listed =
+    lines[2..].map(line => @row_of(line.trim_prefix("TOO LARGE for a sheet, and not counted: ")))
+  for row, part in @job.parts {
+    expect listed.count(each => each == row) == if @fits(part) { 0 } else { 1 }
+  }
+}
+
+// A name may have any number of words, so the line is read from its end.
+fn Workshop.check_table_line(self, line: Str, row: Size) {
+  var label = line
+  for _ in 0..9 { label = label.cut_last(' ').0.trim_end() }
+  expect @row_of(label) == row
+
+  [quantity, length, "×", width, grain, edges, cut_length, "×", cut_width] =
+    line[label.size..].words().list() else panic("{line} isn't a row of the table")
+  part = @job.parts[row]
+  expect quantity.to_int() == part.quantity and Grain.from_name(grain) == part.grain
+  expect number(length) == part.finished.length and number(width) == part.finished.width
+  expect (number(cut_length), number(cut_width)) == @bare(part)
+
+  marks = edges.char_list()
+  expect marks.size == 4
+  expect (marks[0] == 'L', marks[1] == 'L') == (part.edging.first_side, part.edging.second_side)
+  expect (marks[2] == 'W', marks[3] == 'W') == (part.edging.first_end, part.edging.second_end)
+}
+
+fn Workshop.cut_pattern(edit self, lines: [Str], heading: Str) {
+  [count, noun] = lines[0].trim_prefix(heading).words().list() else panic("{lines[0]} is misplaced")
+  @repeats = sheet_count(count, noun)
+  @sheets += @repeats
+
+  if lines[1].strip_prefix("No cuts: the whole sheet is ") is some(outcome) {
+    expect lines.size == 2
+    return @put(@whole_sheet(), outcome)
+  }
+
+  @boards["A"] = @whole_sheet()
+  for step in 1..lines.size { @saw(lines[step], step) }
+  expect @boards.is_empty()
+}
+
+fn Workshop.saw(edit self, line: Str, step: Int) {
+  (action, some(outcomes)) = line.cut_text("→ ") else panic("{line} has no outcome")
+  [numeral, letter, length, "×", width, kind, "at", fence] =
+    action.words().list() else panic("{line} isn't a cut")
+  board = @boards.swap_remove(letter) else panic("there's no board {letter}")
+  expect numeral == "{step}." and board == (number(length), number(width))
+
+  size = number(fence)
+  (near, rest): (Board, Board) = match kind {
+    "rip" => ((board.0, size), (board.0, board.1 - size - @job.setup.blade))
+    "crosscut" => ((size, board.1), (board.0 - size - @job.setup.blade, board.1))
+    else => panic("{kind} isn't a cut")
+  }
+
+  expect near.0 <= board.0 and near.1 <= board.1 and near != board
+  (for_near, for_rest) = outcomes.cut_text("; rest: ")
+  @put(near, for_near)
+  if for_rest is some(outcome) {
+    @put(rest, outcome)
+  } else if rest.0 > 0 and rest.1 > 0 {
+    @put(rest, "board {letter}")
+  }
+}
+
+// Puts a board where these words say that it goes.
+fn Workshop.put(edit self, board: Board, outcome: Str) {
+  expect board.0 > 0 and board.1 > 0
+  match outcome.words().list() {
+    ["board", letter] => {
+      expect not @boards.has(letter)
+      @boards[letter] = board
+    }
+    ["offcut", length, "×", width] => expect board == (number(length), number(width))
+    else => {
+      row = @row_of(outcome)
+      expect @boards_for(@job.parts[row]).has(board)
+      @made.get_or_insert(row, 0) += @repeats
+    }
+  }
+}
