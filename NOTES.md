@@ -25,6 +25,8 @@
 - A sheet's grain runs along its length.
 - Sizes have up to two decimals, after a point or a comma. `1.200` is refused, since it may mean 1200.
 - A size is under 100 m, a blade or strip is under 100 mm, and a quantity is from 1 to 99,999.
+- A name that could be read as the list's own words is shown in “ ”, with any ” in it doubled. That's
+  one with `#`, `;`, `:`, `→` or a curly double quote, or the word `board` or `offcut`.
 - An edit that would leave a part no larger than its strips is refused.
 - While a cell holds something that's refused, its old value stands, and the cursor stays there.
 - The last row becomes a part once it has both sizes. Until then it isn't counted or saved, and

@@ -48,7 +48,17 @@ pub Edging is Shown {
 }
 
 // How a part is referred to, as in "#3 Shelf". Names may be missing or repeated.
-pub fn Job.label(self, row: Size) -> Text { "#{row + 1} {@parts[row].name}".trim() }
+pub fn Job.label(self, row: Size) -> Text {
+  name = @parts[row].name
+  shown: Text = if could_be_misread(name) { "“{name.replace("”", "””")}”" } else { name }
+  "#{row + 1} {shown}".trim()
+}
+
+// Without quotes, a part named "Side; rest: #2" would tell the sawyer that a cut also makes part 2.
+fn could_be_misread(name: Str) -> Bool {
+  name.chars.any(char => char is '#' | ';' | ':' | '→' | '“' | '”')
+    or name.words().any(word => word == "board" or word == "offcut")
+}
 
 // Returns none if the strips would take up all of some part.
 pub fn Job.checked(setup: Setup, take parts: List<Part>) -> Job? {

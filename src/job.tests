@@ -35,3 +35,13 @@ test "it's the cutting size that has to fit" {
   expect job_of([plain_part(2440.01, 1220)]).is_too_large(0)
   expect not job_of([Part { ..plain_part(2442, 1222), edging: all_edges }]).is_too_large(0)
 }
+
+fn label_for(name: Name) -> Text { job_of([Part { ..plain_part(720, 400), name }]).label(0) }
+
+test label_for {
+  ""                    => "#1"
+  "Cupboard door, 24\"" => "#1 Cupboard door, 24\""
+  "board B"             => "#1 “board B”"
+  "Drawer #2"           => "#1 “Drawer #2”"
+  "The “Hạ Long” top"   => "#1 “The “Hạ Long”” top”"
+}

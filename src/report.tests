@@ -1,4 +1,5 @@
-import ./job { Part }
+import ./job { Name, Part }
+import ./measure { Length }
 import ./packing { lay_out }
 import ./samples { RealJob, SmallJob, all_edges, job_of, kitchens, plain_part }
 import ./workshop
@@ -60,4 +61,15 @@ test "the printed cuts can be followed past board Z, and for thousands of sheets
   list = cutting_list(lay_out(job))
   expect list.contains("board AA") and list.lines()[0].contains(",")
   workshop.follow(list, job)
+}
+
+test "a name isn't mistaken for the list's own words" {
+  name: Name = each("Side; rest: #2", "rest: #2", "board B", "offcut 5 × 5", "a”; rest: #2 “b")
+
+  // The first part's cut leaves a rest, leaves none or isn't needed, or the part is too large.
+  width: Length = each(600, 1218, 1220, 1221)
+  expect_workshop_can_make(job_of([
+    Part { ..plain_part(2440, width), name },
+    plain_part(2000, 1000),
+  ]))
 }

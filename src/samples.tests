@@ -81,8 +81,38 @@ pub type Span = Int where 4_000 <= it <= 200_000
 pub type Slack = Int where -2 <= it <= 2
 pub type Side = free(Span) | share(Few, Slack) | trim(Few, Slack)
 
+// Names are put together from the printed list's own words and marks, and a few ordinary ones.
+pub table Fragment | text: Str {
+  door             | "Cánh tủ"
+  inches           | "24\""
+  space            | " "
+  board            | "board B"
+  offcut           | "offcut 600 × 400"
+  rest             | "rest: #2"
+  and_rest         | "; rest: "
+  part             | "#1"
+  arrow            | "→ "
+  cut              | "1.  A  2440 × 1220  rip at 600  "
+  pattern          | "Pattern 1 of 1: 2 sheets"
+  too_large        | "TOO LARGE"
+  place            | ", width of #1"
+  open_quote       | "“"
+  close_quote      | "”"
+}
+
+pub type Fragments = List<Fragment> where it.size <= 4
+
 pub type Amount = few(Few) | many(Quantity)
-pub data RealPart { length: Side, width: Side, amount: Amount, grain: Grain, edging: Edging }
+
+pub data RealPart {
+  name: Fragments,
+  length: Side,
+  width: Side,
+  amount: Amount,
+  grain: Grain,
+  edging: Edging,
+}
+
 pub type RealParts = List<RealPart> where 1 <= it.size <= 8
 
 pub data RealJob {
@@ -112,7 +142,7 @@ pub fn RealJob.job(self) -> Job {
   }
 
   parts = @parts.map(part => {
-    RealPart { length, width, amount, grain, edging } = part
+    RealPart { name, length, width, amount, grain, edging } = part
     (along, across): (Int, Int) = if grain is :width {
       (@width, @length)
     } else {
@@ -129,7 +159,7 @@ pub fn RealJob.job(self) -> Job {
       :many(count) => count
     }
 
-    Part { finished, quantity, grain, edging }
+    Part { name: name.map(fragment => fragment.text).join(""), finished, quantity, grain, edging }
   })
 
   Job { setup, parts }

@@ -67,11 +67,36 @@ fn Workshop.fits(self, part: Part) -> Bool {
   @boards_for(part).any(board => board.0 <= sheet.0 and board.1 <= sheet.1)
 }
 
+// Outside quotes, the list's own words and marks are taken to mean what they usually do.
+fn read_name(text: Str) -> Text {
+  if text.strip_prefix("“")?.strip_suffix("”") is some(quoted) {
+    expect not quoted.replace("””", "").contains("”")
+    return quoted.replace("””", "”")
+  }
+
+  expect not ["#", "rest:", "→", "“", "”"].any(mark => text.contains(mark))
+  expect not ["board", "offcut"].any(word => text.words().has(word))
+  text
+}
+
+// Splits at the first "; rest: " that's outside quotes. Inside them, each ” is doubled.
+fn cut_at_rest(outcomes: Str) -> (Text, Text?) {
+  stretches = outcomes.split_text("; rest: ")
+  for count in 1..stretches.size {
+    head = stretches[..count].join("; rest: ")
+    if not head.contains("“") or head.count("”") % 2 == 1 {
+      return (head, stretches[count..].join("; rest: "))
+    }
+  }
+
+  (outcomes, none)
+}
+
 // Returns the row that a label such as "#3 Shelf" stands for. The name has to be that row's.
 fn Workshop.row_of(self, label: Str) -> Size {
   (mark, name) = label.cut(' ')
   row = (mark.strip_prefix("#")?.to_int() else panic("{label} isn't a part")) - 1
-  expect (name else "").trim() == @job.parts[row].name.trim()
+  expect read_name(name else "").trim() == @job.parts[row].name.trim()
   row
 }
 
@@ -139,7 +164,7 @@ fn Workshop.saw(edit self, line: Str, step: Int) {
   }
 
   expect near.0 <= board.0 and near.1 <= board.1 and near != board
-  (for_near, for_rest) = outcomes.cut_text("; rest: ")
+  (for_near, for_rest) = cut_at_rest(outcomes)
   @put(near, for_near)
   if for_rest is some(outcome) {
     @put(rest, outcome)
