@@ -1,5 +1,5 @@
 import ./job { Part, Setup }
-import ./samples { SmallJob, job_of, kitchens, plain_part }
+import ./samples { RealJob, SmallJob, job_of, kitchens, plain_part }
 
 fn sheet_count(job: Job) -> Int { lay_out(job).sheet_count() }
 fn sheets_for(take parts: List<Part>) -> Int { sheet_count(job_of(parts)) }
@@ -35,6 +35,23 @@ test "the order of the rows doesn't change the kitchens' sheet count" {
 test "the order of the rows doesn't change any job's sheet count" (small: SmallJob) {
   job = small.job()
   expect sheet_count(Job { ..job, parts: job.parts.reversed() }) == sheet_count(job)
+}
+
+test "neither names nor any order of the rows change a real job's sheet count" (
+  real: RealJob,
+  seed: u64,
+) {
+  job = real.job()
+
+  // A twin that differs in one way, or in none, is what the search has to break a tie over.
+  first = job.parts[0]
+  var rng = random.new(seed)
+  twins = [first, Part { ..first, quantity: 7 }, Part { ..first, grain: :free }]
+  parts = job.parts + [twins[rng.below(twins.size)]]
+
+  var shuffled = parts.map(part => Part { ..part, name: "{rng.below(100)}" })
+  rng.shuffle(edit shuffled)
+  expect sheet_count(Job { ..job, parts: shuffled }) == sheet_count(Job { ..job, parts })
 }
 
 test "every job gets a layout with all of the parts that fit" (small: SmallJob) {
