@@ -1,10 +1,16 @@
 // A Session runs the view with no terminal.
+import ./cells { Cell }
 import ./job { Job }
+import ./packing
 import ./samples { job_of, kitchens, plain_part }
 
 const up = "\x1b[A"
 const down = "\x1b[B"
 const right = "\x1b[C"
+const left = "\x1b[D"
+const page_up = "\x1b[5~"
+const page_down = "\x1b[6~"
+const end = "\x1b[F"
 const home = "\x1b[H"
 const escape = "\x1b"
 const delete_row = "\x04"
@@ -48,6 +54,36 @@ test "a part that's too large is shown in its row and beside the count" {
   text = screen.press("")
   expect text.contains("too large") and text.contains("counted: #2")
   expect not screen.press("{up}\r\r\r\rf").lower_ascii().contains("too large")
+}
+
+test "L fixes the grain along the length, even if the part then doesn't fit" {
+  var screen = Screen.new(job_of([plain_part(600, 2000, grain: :free)]))
+  expect screen.press("{up}\r\r\r\r" + each("l", "L")).contains("too large")
+  expect screen.app.editor.table.job.parts[0].grain == :length
+}
+
+test "pasted text goes in one cell, and can't run over into the next" {
+  var screen = Screen.new(job_of([plain_part(700, 400)]))
+  _ = screen.press("{up}\r\x1b[200~ 650,25\r\n\x1b[201~")
+  expect screen.app.editor.table.job == job_of([plain_part(650.25, 400)])
+  expect screen.press("\r\x1b[200~300\t5\x1b[201~").contains("at most two decimals")
+  expect screen.app.editor.table.job == job_of([plain_part(650.25, 400)])
+}
+
+test "the cursor moves by a page, to either end and back a cell" {
+  var screen = Screen.new(job_of(List.filled(25, plain_part(2440, 1220))))
+  moves: List<(Text, Cell)> = [
+    (page_up, :entry(15, :part)),
+    (home, :entry(0, :part)),
+    (page_down, :entry(10, :part)),
+    (left, :entry(9, :edges)),
+    (end, :entry(25, :edges)),
+  ]
+
+  for (key, cell) in moves {
+    _ = screen.press(key)
+    expect screen.app.editor.cursor == cell
+  }
 }
 
 test "a refusal says why" {
@@ -128,13 +164,32 @@ test "a long list of cuts scrolls" {
   expect screen.press(down.repeat(20)).contains("20.")
 }
 
+// The number on the first line of the panel that's titled Sheets.
+fn shown_count(screen: Str) -> Int? {
+  lines = screen.lines()
+  line = lines[(try lines.find_where(each => each.contains(" Sheets "))) + 1]
+  cells = line.split_text("│")
+  (try cells[cells.size - 2].words().first()).replace(",", "").to_int()
+}
+
+test "the count of a large order is shown in full" {
+  var screen = Screen.new(job_of(List.filled(11, plain_part(2440, 1220, 99_999))))
+  expect shown_count(screen.press("")) == 11 * 99_999
+}
+
 test "no keys leave the screen out of step with the table" (choices: List<u8>) {
   keys = [up, down, right, "\r", "\x7f", "1", "2", "6", "f", escape, cuts, reduce, delete_row, undo]
   var screen = Screen.new(job_of([plain_part(2400, 612, 2)]))
   for choice in choices.first_items(25) {
-    _ = screen.press(keys[choice % keys.size])
+    text = screen.press(keys[choice % keys.size])
     screen.session.advance(1s)
-    expect screen.app.layout.job == screen.app.editor.table.job
+    job = screen.app.editor.table.job
+    expect screen.app.layout.job == job
+
+    // The count that's drawn is what the table would get if it were opened afresh.
+    if screen.app.mode is :editing {
+      expect shown_count(text) == packing.lay_out(job).sheet_count()
+    }
   }
 }
 
