@@ -58,6 +58,9 @@ fn titled_list(layout: Layout, path: Path) -> Text {
 
 // Returns what to tell the estimator.
 fn save_list(edit state: State, path: Path, out: Path) -> Text {
+  // The list is only written once its file is known not to be the job's.
+  claim before io.save(written, _) { io.is_same_file(path, written) returned false }
+
   if not state.app.finish_typing() { return "Not printed: correct this cell first." }
   table = state.app.editor.table
   if table.has_unfinished_row() { return "Not printed: the last row needs a size." }

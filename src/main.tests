@@ -1,7 +1,9 @@
 // These tests run the real main on a fake terminal. Time is simulated, so waiting takes no time.
 import sockets { FakeSignals }
 import system { FakeDisk, FakeEnv, FakeLog, FakeStdin, FakeStdout }
+import tasks
 import unix { FakeTerminal }
+import ./workshop
 
 with Env = FakeEnv { vars: Map(), arguments: ["order.json"] },
   Fs, Disk, FileInfo, FileControl = FakeDisk.new(),
@@ -97,4 +99,73 @@ test "--print needs a job that exists" {
   run_as_written()
   Env.arguments = ["order.json", "--print"]
   expect main() == 1 and Stdout.out.is_empty()
+}
+
+// Runs the program, and something else beside it. Returns the program's exit code.
+fn main_beside<E>(other: fn() fails E) -> u8 {
+  (code, _) = tasks.all(() => main(), () => other())
+  code
+}
+
+fn saved_quantity() -> Int { JobFile.load("order.json").job().parts[0].quantity }
+
+test "a change is saved within about a second, even while the typing goes on" {
+  run_as_written()
+  Stdin.after(1s, door + "\r")
+  for count in 1..=20 { Stdin.after(1s + 300ms * count, "\x1b[D\r{count}") }
+
+  Stdin.after(10s, quit)
+  code = main_beside(() => {
+    _ = tasks.sleep(2.4s)
+    for count in 1..=20 {
+      expect saved_quantity() >= count
+      _ = tasks.sleep(300ms)
+    }
+  })
+
+  expect code == 0
+}
+
+test "what another program saves meanwhile is kept, and the job is printed in its place" {
+  run_as_written()
+  theirs = each("shopping list", `{"parts": []}`)
+  Stdin.after(1s, door)
+  Stdin.after(5s, "\r3")
+  Stdin.after(8s, quit)
+  code = main_beside(() => {
+    _ = tasks.sleep(4s)
+    expect saved_names() == ["Door"]
+    io.save("order.json", theirs)
+  })
+
+  expect code == 1 and io.read_text("order.json") == theirs
+  expect Stdout.out.contains("another program") and Stdout.out.contains(`"quantity": 3`)
+}
+
+test "a list that can't be written isn't said to be printed" {
+  run_as_written()
+  Env.arguments = ["order.json", "--out", "missing/cuts.txt"]
+  Stdin.after(1s, door + print)
+  Stdin.after(2s, quit)
+  expect main() == 0
+    and Stdout.out.contains("Not printed")
+    and not Stdout.out.contains("list is in")
+}
+
+test "an empty table doesn't replace the last list" {
+  run_as_written()
+  io.save("cuts.txt", "the last list")
+  Stdin.after(1s, print)
+  Stdin.after(2s, quit)
+  expect main() == 0 and io.read_text("cuts.txt") == "the last list"
+}
+
+test "the list that Ctrl-P writes is for the last key, and can be followed" {
+  run_as_written()
+  Stdin.after(1s, "board B\r720,25\r400,5\r30\r\r134\rrest: #1\r1200\r598,99\r7" + print)
+  Stdin.after(2s, quit)
+  expect main() == 0
+  job = JobFile.load("order.json").job()
+  expect job.parts.map(part => part.quantity) == [30, 7]
+  workshop.follow(io.read_text("cuts.txt").trim_prefix("Job: order.json\n"), job)
 }
