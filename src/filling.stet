@@ -1,7 +1,7 @@
 // Fills one sheet, by cutting a strip of equal parts off it and doing the same with each offcut.
 import random { Rng }
 import ./job { Job }
-import ./layout { is_cut_for }
+import ./layout { is_cut_for, is_wanted }
 import ./measure { Dimension, Shape, Thickness }
 import ./sheet { Sheet }
 
@@ -16,15 +16,42 @@ pub spec fn Choice.is_for(self, job: Job) -> Bool {
 // in the other.
 data Strip { choice: Choice, dimension: Dimension, count: Size }
 
+// Whether the strip's parts fit on the board, with a blade's width between them.
+spec fn Strip.fits(self, board: Shape, blade: Thickness) -> Bool {
+  across = @dimension.other()
+  @count >= 1
+    and @choice.shape.fits_in(board)
+    and @count * (@choice.shape.along(across) + blade).units <= (board.along(across) + blade).units
+}
+
+// Whether each of these numbers is a different offcut.
+spec fn are_offcuts(sheet: Sheet, numbers: [Size]) -> Bool {
+  (every number in numbers { sheet.is_offcut(number) }) and every i in 0..numbers.size {
+    every j in 0..i { numbers[i] != numbers[j] }
+  }
+}
+
 // The sheet yields no more of any row than is `missing`. Each call tries another arrangement.
 pub fn fill(job: Job, choices: [Choice], missing: [Size], edit rng: Rng) -> Sheet {
   proved require every choice in choices { choice.is_for(job) }
-  claim is_cut_for(job, result)
+  proved require missing.size == job.parts.size
+  proved require any choice in choices {
+    missing[choice.row] > 0 and choice.shape.fits_in(job.setup.sheet)
+  }
+
+  claim is_cut_for(job, result) and is_wanted(result, missing)
+  claim terminates
 
   var sheet = Sheet.new(job.setup.sheet, job.setup.blade)
   var left = copy missing
   var offcuts: List<Size> = [0]
   while offcuts.pop() is some(board) {
+    invariant are_offcuts(sheet, offcuts) and is_cut_for(job, sheet) and left.size == missing.size
+    invariant every row in 0..missing.size { sheet.count(row) + left[row] == missing[row] }
+    invariant (any row in 0..missing.size { sheet.count(row) > 0 })
+      or (left == missing and offcuts == [0] and sheet.pieces[0].rect.shape == job.setup.sheet)
+    decreases (left.sum(), offcuts.size)
+
     shape = sheet.pieces[board].rect.shape
     strip = pick_strip(shape, sheet.blade, choices, left, edit rng) else continue
     left[strip.choice.row] -= strip.count
@@ -37,14 +64,32 @@ pub fn fill(job: Job, choices: [Choice], missing: [Size], edit rng: Rng) -> Shee
 // Adds what remains of the board and of the strip to `offcuts`.
 fn cut_strip(job: Job, edit sheet: Sheet, board: Size, strip: Strip, edit offcuts: List<Size>) {
   proved require is_cut_for(job, sheet) and strip.choice.is_for(job)
-  claim is_cut_for(job, sheet)
+  proved require sheet.is_offcut(board) and strip.fits(sheet.pieces[board].rect.shape, sheet.blade)
+  proved require are_offcuts(sheet, offcuts) and not offcuts.has(board)
+  claim is_cut_for(job, sheet) and are_offcuts(sheet, offcuts)
+  claim every row: Size {
+    sheet.count(row)
+      == (old sheet).count(row) + if row == strip.choice.row { strip.count } else { 0 }
+  }
 
   shape = strip.choice.shape
   line = sheet.cut(board, strip.dimension, shape.along(strip.dimension))
   if line != board { offcuts.push(board) }
 
   across = strip.dimension.other()
-  for _ in 0..strip.count {
+  for done in 0..strip.count {
+    invariant line < sheet.pieces.size and is_cut_for(job, sheet)
+    invariant are_offcuts(sheet, offcuts) and not offcuts.has(line)
+    invariant every row: Size {
+      sheet.count(row) == (old sheet).count(row) + if row == strip.choice.row { done } else { 0 }
+    }
+
+    invariant if done < strip.count {
+      sheet.is_offcut(line)
+        and (strip.count - done) * (shape.along(across) + sheet.blade).units
+          <= (sheet.pieces[line].rect.shape.along(across) + sheet.blade).units
+    }
+
     invariant sheet.pieces[line].rect.shape.along(strip.dimension) == shape.along(strip.dimension)
 
     sheet.mark(sheet.cut(line, across, shape.along(across)), strip.choice.row)
@@ -64,6 +109,14 @@ fn pick_strip(
 ) -> Strip? {
   claim if result is some(strip) {
     any choice in choices { identical(choice, strip.choice) }
+  }
+
+  claim if result is some(strip) {
+    strip.fits(board, blade) and strip.count <= left[strip.choice.row]
+  }
+
+  claim if result is none {
+    every choice in choices { left[choice.row] == 0 or not choice.shape.fits_in(board) }
   }
 
   var best: Strip? = none, best_score = 0.0

@@ -70,6 +70,12 @@ pub spec fn is_cut_for(job: Job, sheet: Sheet) -> Bool {
     }
 }
 
+// Whether the sheet yields a part, and no more of any than are missing.
+pub spec fn is_wanted(sheet: Sheet, missing: [Size]) -> Bool {
+  (any row in 0..missing.size { sheet.count(row) > 0 })
+    and every row in 0..missing.size { sheet.count(row) <= missing[row] }
+}
+
 pub fn Layout.new(take job: Job) -> Layout {
   missing: List<Size> = List.filled_by(job.parts.size, row => {
     if job.is_too_large(row) { 0 } else { job.parts[row].quantity }
@@ -82,7 +88,9 @@ pub fn Layout.is_complete(self) -> Bool { @missing.all(count => count == 0) }
 
 // Adds as many sheets like this one as can be cut without making a spare part.
 pub fn Layout.add(edit self, take sheet: Sheet) {
-  proved require is_cut_for(@job, sheet)
+  proved require is_cut_for(@job, sheet) and is_wanted(sheet, @missing)
+  claim @missing.sum() < (old @missing).sum()
+  claim never panics
 
   yields = List.filled_by(@missing.size, row => sheet.count(row))
   repeats = most_repeats(yields, @missing) else panic("a proposed sheet has a part on it")
@@ -94,7 +102,12 @@ pub fn Layout.add(edit self, take sheet: Sheet) {
 
 // Returns none if the sheet yields nothing.
 fn most_repeats(yields: [Size], missing: [Size]) -> Size? {
+  proved require yields.size == missing.size
   claim (result is none) == yields.all(count => count == 0)
+  claim if result is some(most) {
+    (every row, count in yields { most * count <= missing[row] })
+      and (most >= 1 or any row, count in yields { count > missing[row] })
+  }
 
   var most: Size? = none
   for row, count in yields {

@@ -9,7 +9,7 @@
 import random { Rng }
 import ./filling { Choice }
 import ./job { Job }
-import ./layout { Layout, Pattern, cut_from, is_cut_for, made, stack, stack_yields }
+import ./layout { Layout, Pattern, cut_from, is_cut_for, is_wanted, made, stack, stack_yields }
 import ./measure { Shape }
 import ./sheet { Sheet }
 
@@ -29,6 +29,16 @@ const learning_rate = 0.4
 
 type Search { job: Job, choices: List<Choice>, rng: Rng, steps: Int = 0 }
   claim every choice in @choices { choice.is_for(@job) }
+  claim offers_every_part(@job, @choices)
+
+// Whether each part that can be cut has a way to lie on the sheet among these.
+spec fn offers_every_part(job: Job, choices: [Choice]) -> Bool {
+  every row, part in job.parts {
+    if part.can_be_cut(job.setup) {
+      any choice in choices { choice.row == row and choice.shape.fits_in(job.setup.sheet) }
+    }
+  }
+}
 
 // What the estimator expects of a part, in words that share nothing with the search.
 // A piece's length is what runs along the sheet's grain.
@@ -42,6 +52,7 @@ spec fn is_right(job: Job, row: Size, piece: Shape) -> Bool {
 
 pub fn lay_out(job: Job) -> Layout {
   claim result.job == job and result.is_complete()
+  claim terminates
 
   // Every part is in the layout as often as it's needed, unless it's too large.
   claim every row, part in job.parts {
@@ -108,6 +119,7 @@ fn cost(layout: Layout) -> (Int, Int) { (layout.sheet_count(), layout.patterns.s
 // The order doesn't depend on how the table is arranged, so neither does the sheet count.
 fn list_choices(job: Job) -> List<Choice> {
   claim every choice in result { choice.is_for(job) }
+  claim offers_every_part(job, result)
 
   var choices = List<Choice>()
   for row in 0..job.parts.size {
@@ -132,10 +144,16 @@ fn base_value(shape: Shape) -> F64 {
 }
 
 fn Search.run_round(edit self, tries: Int) -> Layout {
+  proved require tries >= 1
   claim @job == old @job and result.job == @job and result.is_complete()
+  claim @steps >= old @steps and (result.patterns.is_empty() or @steps > old @steps)
+  claim result.patterns.is_empty() == not @job.parts.any(part => part.can_be_cut(@job.setup))
+  claim terminates
 
   var layout = Layout.new(@job)
   while not layout.is_complete() {
+    decreases layout.missing.sum()
+
     layout.add(@best_sheet(layout.missing, tries))
     @revalue(layout.patterns[layout.patterns.size - 1])
   }
@@ -144,7 +162,13 @@ fn Search.run_round(edit self, tries: Int) -> Layout {
 }
 
 fn Search.best_sheet(edit self, missing: [Size], tries: Int) -> Sheet {
-  claim @job == old @job and is_cut_for(@job, result)
+  proved require missing.size == @job.parts.size and tries >= 1
+  proved require any row in 0..missing.size {
+    missing[row] > 0 and @job.parts[row].can_be_cut(@job.setup)
+  }
+
+  claim @job == old @job and is_cut_for(@job, result) and is_wanted(result, missing)
+  claim @steps > old @steps
 
   choices = @choices.filter(choice => missing[choice.row] > 0)
   var values = List.filled(missing.size, 0.0)

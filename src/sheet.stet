@@ -113,6 +113,11 @@ pub fn Sheet.new(shape: Shape, blade: Thickness) -> Sheet {
   Sheet { shape, blade, pieces: [Piece { rect: Rect { x: 0, y: 0, shape } }] }
 }
 
+// Whether there's a piece with this number, which hasn't been set aside as a part.
+pub spec fn Sheet.is_offcut(self, number: Size) -> Bool {
+  number < @pieces.size and @pieces[number].row is none
+}
+
 // What's left of a board beyond the blade, once `size` has been cut off it.
 pub fn rest_after(board: Rect, dimension: Dimension, size: Length, blade: Thickness) -> Rect? {
   used: Mm = size + blade
@@ -128,6 +133,7 @@ pub fn rest_after(board: Rect, dimension: Dimension, size: Length, blade: Thickn
 pub fn Sheet.cut(edit self, from: Size, dimension: Dimension, size: Length) -> Size {
   require from < @pieces.size and @pieces[from].row is none
   require size <= @pieces[from].rect.shape.along(dimension)
+  proved require @is_offcut(from) and size <= @pieces[from].rect.shape.along(dimension)
 
   board = @pieces[from].rect
   if size == board.shape.along(dimension) { return from }
@@ -149,6 +155,7 @@ pub fn Sheet.cut(edit self, from: Size, dimension: Dimension, size: Length) -> S
 // Sets a piece aside as the part in this row.
 pub fn Sheet.mark(edit self, number: Size, row: Size) {
   require number < @pieces.size and @pieces[number].row is none
+  proved require @is_offcut(number)
 
   @pieces[number].row = row
 }
