@@ -83,6 +83,13 @@ fn column_text(row: Row, column: Column) -> Text {
 
 // Returns the table as it is once `typed` has been typed in the cell. Only a name can be emptied.
 pub fn Table.with_typed(self, cell: Cell, typed: Str) -> Table {
+  // Typing never loses a part or changes another row, and only a setting changes the setup.
+  claim if succeeds {
+    result.job.parts.size >= @job.parts.size
+      and (cell is :setting(_) or result.job.setup == @job.setup)
+      and every row, part in @job.parts { cell.row() == row or result.job.parts[row] == part }
+  }
+
   if typed.is_empty() and cell is not :entry(_, :part) { return self }
 
   var setup = @job.setup, parts = copy @job.parts, new_row = copy @new_row
