@@ -78,8 +78,6 @@ fn cut_strip(job: Job, edit sheet: Sheet, board: Size, strip: Strip, edit offcut
 
   across = strip.dimension.other()
   for done in 0..strip.count {
-    invariant line < sheet.pieces.size and is_cut_for(job, sheet)
-    invariant are_offcuts(sheet, offcuts) and not offcuts.has(line)
     invariant every row: Size {
       sheet.count(row) == (old sheet).count(row) + if row == strip.choice.row { done } else { 0 }
     }

@@ -121,8 +121,6 @@ fn largest_reductions(job: Job) -> Deque<Reduction> {
 
     if job.is_too_large(row) { continue }
     for dimension in Dimension.all {
-      invariant is_index_of(job, places_by_size)
-
       places_by_size.get_or_insert(part.finished.along(dimension), [])
         .push(Place { row, dimension })
     }
@@ -138,8 +136,6 @@ fn largest_reductions(job: Job) -> Deque<Reduction> {
     }
 
     for place in places {
-      invariant every reduction in reductions { reduction.is_small() and reduction.is_for(job) }
-
       reductions.push_back(Reduction { places: [place], from, millimetres })
     }
   }

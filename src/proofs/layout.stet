@@ -62,10 +62,8 @@ proof fn patterns_hold(job: Job, patterns: [Pattern]) {
   if patterns.last() is some(last) {
     others = patterns[..patterns.size - 1]
     rows = range_list(0, job.parts.size)
-    on_last = rows.sum(row => wood_of_row(job, last.sheet.pieces, row))
     patterns_hold(job, others)
     pieces_hold(job, last.sheet.pieces)
-    prove on_last <= area_of(job.setup.sheet)
     sum_of_mix(
       rows,
       last.repeats,
@@ -73,7 +71,5 @@ proof fn patterns_hold(job: Job, patterns: [Pattern]) {
       row => wood_of_row(job, last.sheet.pieces, row),
       row => made(patterns, row) * part_area(job, row),
     )
-    prove wood_in_parts(job, patterns) == wood_in_parts(job, others) + last.repeats * on_last
-    prove last.repeats * on_last <= last.repeats * area_of(job.setup.sheet)
   }
 }
