@@ -51,7 +51,12 @@ test "neither names nor any order of the rows change a real job's sheet count" (
 
   var shuffled = parts.map(part => Part { ..part, name: "{rng.below(100)}" })
   rng.shuffle(edit shuffled)
-  expect sheet_count(Job { ..job, parts: shuffled }) == sheet_count(Job { ..job, parts })
+  (before, after) = (lay_out(Job { ..job, parts }), lay_out(Job { ..job, parts: shuffled }))
+  expect after.sheet_count() == before.sheet_count()
+
+  // A tie that's broken by the row seldom costs a sheet, but it shows in the cuts.
+  expect after.patterns.map(pattern => (pattern.repeats, pattern.sheet.cuts))
+    == before.patterns.map(pattern => (pattern.repeats, pattern.sheet.cuts))
 }
 
 test "every job gets a layout with all of the parts that fit" (small: SmallJob) {
