@@ -16,8 +16,10 @@
 3. A part with a fixed grain is never turned.
 4. A part that's cut as listed has its finished size once its strips are on.
 5. I can make the cuts in the order printed, and each goes straight from edge to edge.
-6. If I make a reduction that it points out, the sheet count drops to what it said.
+6. If I make a reduction that it points out, the sheet count drops to what it said. Only the sizes
+   that it names change, to the size that it shows, and the change is small.
 7. The sheet count on the screen is for the table on the screen.
+8. The sheet count is the number of sheets that the parts are cut from.
 
 ## Other rules
 - A new job has sheets of 2440 × 1220, a 3.2 mm blade and 1 mm strips. A new part's grain runs along

@@ -32,23 +32,43 @@ find. In an order of hundreds of sheets, a saving can be partly the search's luc
 layout is real. A key takes about 50 ms with 100 rows, and 150 ms with 1,000.
 
 ## How sure it is
-**Proved,** for every layout that the search returns:
+**Proved of the layout,** for every job:
 - Each part is in the layout as many times as its quantity, or is listed as too large. It's too large
   only if it fits the sheet in no way that its grain allows.
 - Parts lie within the sheet, with at least the blade's width between them, and no cut's slot
   crosses a part.
 - A part with a fixed grain is never turned.
-- Each part's cutting size and its strips add up to its finished size.
-- The layout that the screen is drawn from is for the table as it stands.
-- Making a reduction that was found gives the lower sheet count that was promised, and changes
-  nothing about the job but finished sizes.
+- Each part's cutting size and the job's strips add up to its finished size.
+- A sheet's cuts can be made in their order. Each goes right across a piece that exists at that
+  moment, and together they leave exactly the sheet's pieces.
+- The sheet count is the number of sheets that those parts are cut from. None of them is blank, and
+  they hold at least as much wood as the parts do.
+- The search ends. It never proposes a cut that's larger than its board, or a sheet with spare parts.
 
-**Checked on every call:** the search never proposes a sheet that's empty or has spare parts, or a
-cut that's larger than its board.
+These stop at the layout. Putting it into words, on paper or on the screen, is only tested.
+
+**Proved of a saving,** once it has been found:
+- Making it gives the lower sheet count that was promised, and not by leaving out a part.
+- It changes just the sizes that it names, from its old size to its new one, and nothing else about
+  the job.
+- It takes at most 10 mm and at most 5% off a size.
+
+Finding the savings, and putting them into words, are only tested.
+
+**Proved of the table:**
+- The layout and the savings that the screen is drawn from are for the table as it stands.
+- Typing in a cell leaves the other rows as they were.
+- Ctrl-P only writes the list after checking that its file isn't the job's.
+
+**Checked as it runs:** indexes, and arithmetic that could overflow. The proofs are about the calls
+that pass those checks, and one that failed would stop with an error and not give a wrong layout.
 
 **Only tested:**
-- That the search returns, and that its layouts are economical. Finding the reductions, and keeping
-  them small.
-- Adding up the sheets, and the printed list. A model of the workshop follows its words cut by cut, from edge to edge, and has
-  to end up with exactly the table's parts.
-- Reading the keys, drawing the screen, undo, and saving the job, including on a failing disk.
+- The printed list. A model of the workshop checks its totals and its table, follows its words cut by
+  cut, and has to end up with exactly the table's parts. That's done for drawn jobs of real sizes with
+  two decimals, whose names are made of the list's own words, and for tiny ones.
+- That a saving's words say just what it changes and saves, and that none is missed which taking the
+  most off one size would give. The drawn jobs for that have one or two rows.
+- That the layouts are economical, and don't depend on the rows' names or order.
+- Reading the keys, drawing the screen and its count, and undo.
+- Saving the job: within about a second, on a failing disk, and beside another program.
