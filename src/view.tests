@@ -180,6 +180,7 @@ test "the count of a large order is shown in full" {
 test "no keys leave the screen out of step with the table" (choices: List<u8>) {
   keys = [up, down, right, "\r", "\x7f", "1", "2", "6", "f", escape, cuts, reduce, delete_row, undo]
   var screen = Screen.new(job_of([plain_part(2400, 612, 2)]))
+  var afresh = packing.lay_out(screen.app.editor.table.job)
   for choice in choices.first_items(25) {
     text = screen.press(keys[choice % keys.size])
     screen.session.advance(1s)
@@ -187,9 +188,8 @@ test "no keys leave the screen out of step with the table" (choices: List<u8>) {
     expect screen.app.layout.job == job
 
     // The count that's drawn is what the table would get if it were opened afresh.
-    if screen.app.mode is :editing {
-      expect shown_count(text) == packing.lay_out(job).sheet_count()
-    }
+    if afresh.job != job { afresh = packing.lay_out(job) }
+    if screen.app.mode is :editing { expect shown_count(text) == afresh.sheet_count() }
   }
 }
 
