@@ -57,7 +57,8 @@ Finding the savings, and putting them into words, are only tested.
 
 **Proved of the table:**
 - The layout and the savings that the screen is drawn from are for the table as it stands.
-- Typing in a cell leaves the other rows as they were.
+- Giving a cell a new value leaves the other rows as they were. Getting from the keys to that cell
+  and value is only tested.
 - Ctrl-P only writes the list after checking that its file isn't the job's.
 
 **Checked as it runs:** indexes, and arithmetic that could overflow. The proofs are about the calls
