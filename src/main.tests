@@ -169,3 +169,14 @@ test "the list that Ctrl-P writes is for the last key, and can be followed" {
   expect job.parts.map(part => part.quantity) == [30, 7]
   workshop.follow(io.read_text("cuts.txt").trim_prefix("Job: order.json\n"), job)
 }
+
+// Keys that are pressed while a large job is being laid out are read together afterward.
+test "Esc puts a size back even if the next key is read with it" {
+  run_as_written()
+  (next_keys, length) = each(("\r", "720"), ("\x1b[B", "720"), ("500", "500"))
+  Stdin.after(1s, door + "\x1b[D")
+  Stdin.after(2s, "850\x1b" + next_keys)
+  Stdin.after(3s, quit)
+  expect main() == 0
+  expect "{JobFile.load("order.json").job().parts[0].finished}" == "{length} × 400"
+}
