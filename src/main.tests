@@ -180,3 +180,37 @@ test "Esc puts a size back even if the next key is read with it" {
   expect main() == 0
   expect "{JobFile.load("order.json").job().parts[0].finished}" == "{length} × 400"
 }
+
+// Ctrl-R isn't here, since what it offers rightly depends on how long the search has had.
+table Key   | sent: Str {
+  digit     | "5"
+  letter    | "f"
+  edge      | "1"
+  enter     | "\r"
+  back      | "\x1b[Z"
+  up        | "\x1b[A"
+  backspace | "\x7f"
+  escape    | "\x1b"
+  cuts      | "\x0b"
+  erase     | "\x04"
+  undo      | "\x1a"
+}
+
+// Enters two parts in a new job, and then sends each of these in a read of its own. Returns the
+// file.
+fn job_after(reads: [Text]) -> Text {
+  io.remove("order.json")
+  Stdin.after(1s, "Shelf\r500\r300\r\r\r\r" + door)
+  for index, keys in reads { Stdin.after(3s + 200ms * index, keys) }
+  Stdin.after(4s + 200ms * reads.size, quit)
+  expect main() == 0
+  io.read_text("order.json")
+}
+
+test "keys that have had to wait do just what they would have done one at a time" (
+  keys: [Key; 16],
+) {
+  run_as_written()
+  singly = keys.map(key => Text(key.sent))
+  expect job_after([singly.join("")]) == job_after(singly)
+}
