@@ -31,6 +31,9 @@
   one with `#`, `;`, `:`, `→` or a curly double quote, or the word `board` or `offcut`.
 - An edit that would leave a part no larger than its strips is refused.
 - While a cell holds something that's refused, its old value stands, and the cursor stays there.
+- Keys that are pressed while the program is busy wait their turn. Alt with a key is read as Esc and
+  then that key. But a waiting Esc with `[` or a capital `O` after it is taken for the start of a key
+  such as an arrow, since a terminal sends those the same way.
 - The last row becomes a part once it has both sizes. Until then it isn't counted or saved, and
   Ctrl-P refuses to print.
 - A job always gets the same sheet count, whatever its rows' names or order.

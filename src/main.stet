@@ -83,7 +83,9 @@ fn print_list(path: Path) {
 fn edit_job(path: Path, out: Path) -> ui.Ending {
   file = open(path)
   var state = State { app: App.new(file.job()), file }
-  options = ui.Options { uses_mouse: false }
+
+  // Keys wait while a job is laid out, so an Esc that's read with the next key isn't an Alt.
+  options = ui.Options { uses_mouse: false, uses_alt: false }
   (ending, received) = terminal.full_screen(time_to_stop, screen => with ScreenIo = screen.io() {
     ui.run(edit state, options, (edit draft, edit provider) => with ui.View = edit provider {
       view.show(edit draft.app, draft.warning)

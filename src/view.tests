@@ -30,7 +30,7 @@ fn Screen.frame(edit self) -> tui.Frame {
 
 // Returns the text on the screen after these keys.
 fn Screen.press(edit self, keys: Str) -> Text {
-  @session.send_keys(keys)
+  @session.send_keys(keys, uses_alt: false)
   @frame().text()
 }
 
