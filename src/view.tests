@@ -1,6 +1,6 @@
 // A Session runs the view with no terminal.
 import ./cells { Cell }
-import ./job { Job }
+import ./job { Job, Part }
 import ./packing
 import ./samples { job_of, kitchens, plain_part }
 
@@ -203,4 +203,29 @@ test "the search waits while the dialog is open, and says so" {
 
   _ = screen.press(escape)
   expect screen.wait_for_savings().contains("Saves 1")
+}
+
+// The words in the dialog of savings, without the screen that shows above and below it.
+fn dialog_words(screen: Str) -> List<Text> {
+  (_, some(below_title)) = screen.cut_text("Make a reduction") else panic("there's no dialog")
+  below_title.cut_text("escape back").0.replace(",", " ").words().map(word => Text(word))
+}
+
+// Two of these just miss sharing a sheet, so each row takes two.
+fn wardrobe_sides(rows: Size) -> Job {
+  job_of(List.filled_by(rows, row => Part { ..plain_part(2400, 612, 2), name: "Wardrobe side" }))
+}
+
+test "the last of many parts that a saving changes can be read before it's made" {
+  var screen = Screen.new(wardrobe_sides(30))
+  screen.app.search_further()
+  expect screen.press(reduce).contains("Saves 30: 612 → 602")
+  expect dialog_words(screen.press(right.repeat(30))).has("#30")
+}
+
+test "in a full panel, a saving that needs many parts doesn't read like one that needs the first" {
+  var screen = Screen.new(wardrobe_sides(7))
+  while screen.app.search.found.size < 8 { screen.app.search_further() }
+  best = screen.press("").lines().first_where(line => line.contains("Saves 7: 612 → 602"))
+  expect (best else "").contains("7 places")
 }
