@@ -2,7 +2,7 @@
 import ./cells { Cell }
 import ./job { Job, Part }
 import ./packing
-import ./samples { job_of, kitchens, plain_part }
+import ./samples { Fragments, job_of, kitchens, plain_part }
 
 const up = "\x1b[A"
 const down = "\x1b[B"
@@ -228,4 +228,29 @@ test "in a full panel, a saving that needs many parts doesn't read like one that
   while screen.app.search.found.size < 8 { screen.app.search_further() }
   best = screen.press("").lines().first_where(line => line.contains("Saves 7: 612 → 602"))
   expect (best else "").contains("7 places")
+}
+
+type Sharers = Int where 1 <= it <= 60
+type Spare = Int where 0 <= it <= 40
+
+test "every size that a saving changes can be read in the dialog first, and no other" (
+  rows: Sharers,
+  name: Fragments,
+  is_turned: Bool,
+  spare_columns: Spare,
+  spare_rows: Spare,
+) {
+  side = if is_turned { plain_part(612, 2440, 2, :width) } else { plain_part(2440, 612, 2) }
+  named = Part { ..side, name: name.map(fragment => fragment.text).join("").replace("#", "") }
+  before = job_of([plain_part(2440, 1220)] + List.filled(rows, named))
+  var screen = Screen.new(before, (80 + spare_columns, 24 + spare_rows))
+  while screen.app.search.found.is_empty() { screen.app.search_further() }
+
+  var read = Set.of(dialog_words(screen.press(reduce)))
+  for _ in 0..rows { read.extend(dialog_words(screen.press(right))) }
+
+  _ = screen.press("\r")
+  after = screen.app.editor.table.job
+  expect after != before
+  for row, part in before.parts { expect read.has("#{row + 1}") == (after.parts[row] != part) }
 }
