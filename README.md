@@ -21,7 +21,7 @@ Savings panel says that a width of 608 saves one. Ctrl-R and Enter make that cha
 | L, W, F in Grain | The grain runs along the part's length or its width, or the part is free to turn |
 | 1, 2, 3, 4 in Edges | Toggle a strip: 1 and 2 run along the length (L), 3 and 4 along the width (W) |
 | Ctrl-K | Show each sheet's picture and its cuts |
-| Ctrl-R | Make one of the reductions |
+| Ctrl-R | Make one of the reductions. Left and Right scroll through the sizes that it changes |
 | Ctrl-P | Write the cutting list to cuts.txt |
 | Ctrl-D, Ctrl-Z, Ctrl-Q | Erase the row, undo, quit |
 

@@ -172,10 +172,17 @@ fn Saving.is_as_good_as(self, other: Saving) -> Bool {
     and @reduction.places.all(place => other.reduction.places.has(place))
 }
 
-// As in "Saves 2: 610 → 608, width of #1 Side, length of #4 Shelf".
+// As in "Saves 2: 610 → 608 in 2 places, width of #1 Side, length of #4 Shelf". The number of
+// places comes first, since the screen may not have room for them all.
 pub fn Search.describe(self, saving: Saving) -> Text {
   reduction = saving.reduction
-  places = reduction.places.map(place => "{place.dimension.name} of {@job.label(place.row)}")
-  change = "{measure.show(reduction.from)} → {measure.show(reduction.to())}"
+  places = @name_places(saving)
+  var change = "{measure.show(reduction.from)} → {measure.show(reduction.to())}"
+  if places.size > 1 { change.add(" in {places.size} places") }
   "Saves {@sheet_count - saving.sheet_count}: {change}, {places.join(", ")}"
+}
+
+// Each size that it changes, as in "width of #1 Side".
+pub fn Search.name_places(self, saving: Saving) -> List<Text> {
+  saving.reduction.places.map(place => "{place.dimension.name} of {@job.label(place.row)}")
 }

@@ -23,7 +23,7 @@ test "the strips count toward a reduction" {
 
 test "parts that share a size are reduced together when one isn't enough" {
   expect advice([plain_part(2400, 616), plain_part(616, 2300, grain: :width)])
-    == ["Saves 1: 616 → 608, width of #1, length of #2"]
+    == ["Saves 1: 616 → 608 in 2 places, width of #1, length of #2"]
 }
 
 test "a reduction of more than 10 mm, or a twentieth, isn't small" {
@@ -58,11 +58,14 @@ fn retype(edit parts: List<Part>, row: Size, dimension: Str, size: Length) {
   if dimension == "length" { finished.length = size } else { finished.width = size }
 }
 
-// Makes the change by hand, from words such as "Saves 2: 610 → 608, width of #1, length of #4".
-// Returns the job, and how many sheets it should save.
+// Makes the change by hand, from words such as "Saves 2: 610 → 608, width of #1". Returns the job,
+// and how many sheets it should save.
 fn follow_advice(job: Job, advice: Str) -> (Job, Int) {
   clauses = advice.split_text(", ")
-  ["Saves", saved, from, "→", to] = clauses[0].words().list() else panic("{advice} isn't advice")
+  (change, count) = clauses[0].cut_text(" in ")
+  ["Saves", saved, from, "→", to] = change.words().list() else panic("{advice} isn't advice")
+  if clauses.size > 2 { expect count == "{clauses.size - 1} places" } else { expect count is none }
+
   var parts = copy job.parts
   for clause in clauses[1..] {
     [dimension, "of", label] = clause.words().list() else panic("{clause} isn't a size")

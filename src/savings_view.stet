@@ -6,6 +6,9 @@ import ./app { App }
 // Keys are read between the steps of the search.
 const step_interval = 5ms
 
+// The smallest screen shows more of a saving's places than this, so none is skipped.
+const scroll_rows = 4
+
 pub fn panel(edit app: App) {
   // The search waits while the dialog is open, so that the list doesn't move under the cursor.
   is_searching = not app.search.is_done() and app.mode is not :savings(_)
@@ -28,7 +31,7 @@ pub fn panel(edit app: App) {
 }
 
 pub fn dialog(edit app: App, selected: Size) {
-  ui.dialog("savings", "Make a reduction", width: :percent(90), height: :percent(50), () => {
+  ui.dialog("savings", "Make a reduction", width: :percent(90), height: :percent(75), () => {
     found = app.search.found
     if found.is_empty() { ui.text("None has been found.") }
     if not app.search.is_done() {
@@ -36,14 +39,24 @@ pub fn dialog(edit app: App, selected: Size) {
     }
 
     chosen =
-      ui.list("found", found.size, selected, index => ui.text(app.search.describe(found[index])))
+      ui.list("found", found.size, selected, index => ui.label(app.search.describe(found[index])))
     app.mode = :savings(chosen)
 
-    if chosen < found.size and ui.is_pressed(:enter, help: "change the table") {
-      app.make_saving(chosen)
+    if chosen < found.size {
+      place_list("places {chosen}", app.search.name_places(found[chosen]))
+      if ui.is_pressed(:enter, help: "change the table") { app.make_saving(chosen) }
     }
 
     if ui.is_pressed(:escape, help: "back") { app.mode = :editing }
     ui.key_help()
   })
+}
+
+// A size may be shared by more parts than there's room for, so they scroll.
+fn place_list(name: Str, places: [Text]) {
+  ui.separator()
+  ui.label("It changes:", style: Style { dim: true })
+  ui.scroll_list(name, places.size, takes_focus: false, index => ui.text(places[index]))
+  if ui.is_pressed(:left, help: "scroll back") { ui.scroll_by(name, -scroll_rows) }
+  if ui.is_pressed(:right, help: "more") { ui.scroll_by(name, scroll_rows) }
 }
