@@ -57,3 +57,13 @@ test "whatever the disk does, the file holds a whole job, and a later save succe
   file.save(path, kitchens(1))
   expect saved_job() == kitchens(1)
 }
+
+test "parts that are taken back after a new job's first save don't stay in the file" {
+  var file = JobFile.empty()
+  simulate(() => {
+    file.save(path, kitchens(1)) catch io.Error(_) {}
+  })
+
+  file.save(path, Job {})
+  expect not io.exists(path) or saved_job() == Job {}
+}

@@ -3,6 +3,7 @@ import sockets { FakeSignals }
 import system { FakeDisk, FakeEnv, FakeLog, FakeStdin, FakeStdout }
 import tasks
 import unix { FakeTerminal }
+import extra/tui
 import ./workshop
 
 with Env = FakeEnv { vars: Map(), arguments: ["order.json"] },
@@ -53,6 +54,30 @@ test "a job that can't be saved gets a warning, and is printed at the end" {
   Stdin.after(1s, door)
   Stdin.after(5s, quit)
   expect main() == 1 and Stdout.out.contains("Not saved") and Stdout.out.contains(`"name": "Door"`)
+}
+
+// What a terminal would be showing now.
+fn screen_text() -> Text {
+  var screen = tui.Pane.new(80, 24, 0)
+  _ = screen.push(Stdout.out)
+  screen.frame(0).text()
+}
+
+test "a new job's warning goes once the disk has room, even if its part was erased meanwhile" {
+  run_as_written()
+  Fs.free_bytes = 0
+  Stdin.after(1s, door)
+  Stdin.after(4s, "\x04")
+  Stdin.after(10s, quit)
+  code = main_beside(() => {
+    _ = tasks.sleep(5s)
+    expect screen_text().contains("Not saved")
+    Fs.free_bytes = 1_000_000
+    _ = tasks.sleep(3s)
+    expect screen_text().contains("0 sheets") and not screen_text().contains("Not saved")
+  })
+
+  expect code == 0
 }
 
 test "a file that isn't a job is left alone" {
