@@ -31,6 +31,9 @@ pub fn encode(job: Job) -> Text { json.pretty(json.encode(job)) + "\n" }
 
 // Fails rather than overwrite what someone else has saved.
 pub fn JobFile.save(edit self, path: Path, job: Job) {
+  // A save that fails may have changed the file, so no job counts as saved until one succeeds.
+  claim every other: Job { @is_current(other) == (succeeds and other == job) }
+
   if @is_current(job) { return }
   contents = encode(job).into_bytes()
   @versions.push_unique(contents)
