@@ -12,9 +12,9 @@ ChangedElsewhere is Shown {
   fn text(self) -> LogLine { "another program has changed the file" }
 }
 
-// `versions` has what the file may hold if nobody else has changed it. There's more than one after
-// a save has failed, since that may have got as far as replacing the file.
-pub type JobFile { saved: Job, versions: List<List<u8>> }
+// `versions` has what the file may hold if nobody else has changed it. It's in doubt after a save
+// has failed, since that may have got as far as replacing the file.
+pub type JobFile { saved: Job, versions: List<List<u8>>, is_in_doubt: Bool = false }
 
 pub fn JobFile.empty() -> JobFile { JobFile { saved: Job {}, versions: [] } }
 
@@ -25,7 +25,7 @@ pub fn JobFile.load(path: Path) -> JobFile {
 
 pub fn JobFile.job(self) -> Job { @saved }
 
-pub fn JobFile.is_current(self, job: Job) -> Bool { @saved == job and @versions.size <= 1 }
+pub fn JobFile.is_current(self, job: Job) -> Bool { @saved == job and not @is_in_doubt }
 
 pub fn encode(job: Job) -> Text { json.pretty(json.encode(job)) + "\n" }
 
@@ -37,6 +37,7 @@ pub fn JobFile.save(edit self, path: Path, job: Job) {
   if @is_current(job) { return }
   contents = encode(job).into_bytes()
   @versions.push_unique(contents)
+  @is_in_doubt = true
   io.update(path, wait: max_wait, had => {
     if had is some(found) and not @versions.any(version => version == found) {
       fail ChangedElsewhere {}
