@@ -7,7 +7,17 @@
 - **Are a sheet's factory edges trimmed?** The spec doesn't say so, and nothing is taken off. A
   workshop that trims enters the trimmed size of the sheet.
 - **How small is a small reduction?** It's taken to be whole millimetres, up to 10 mm and up to a
-  twentieth of the size.
+  twentieth of the size. That's for each saving, so two in turn can take a 320 down to 303. A limit
+  on the total would need the job to keep the size that was ordered.
+- **May a saving be pointed out that's only the search's luck?** It is now. One order of 12 rows takes
+  9 sheets, and is told that 1 mm off any of eight sizes saves one. But it also takes 8 with a part
+  3 mm *longer*, so no size had to change. A longer search would make that rarer, but would slow the
+  keys and change the counts of saved jobs.
+- **Should quitting warn of work that isn't in the file?** It doesn't. A last row with one size is
+  dropped. And if another program replaces or removes the file after the last change, the job is
+  neither saved again nor printed.
+- **Should Ctrl-P ask before it replaces a file?** It doesn't. Jobs in one folder share cuts.txt, and
+  an `--out` that names another job destroys that job.
 
 ## Rules that must always hold
 1. Every part that I need is in the layout exactly as many times as I asked for, or is listed as too
@@ -17,7 +27,8 @@
 4. A part that's cut as listed has its finished size once its strips are on.
 5. I can make the cuts in the order printed, and each goes straight from edge to edge.
 6. If I make a reduction that it points out, the sheet count drops to what it said. Only the sizes
-   that it names change, to the size that it shows, and the change is small.
+   that it names change, to the size that it shows, and the change is small. I can read all of those
+   sizes before I make it.
 7. The sheet count on the screen is for the table on the screen.
 8. The sheet count is the number of sheets that the parts are cut from.
 
@@ -29,6 +40,7 @@
 - A size is under 100 m, a blade or strip is under 100 mm, and a quantity is from 1 to 99,999.
 - A name that could be read as the list's own words is shown in “ ”, with any ” in it doubled. That's
   one with `#`, `;`, `:`, `→` or a curly double quote, or the word `board` or `offcut`.
+- A name that's longer than its column is cut off on the screen, even while it's being typed.
 - An edit that would leave a part no larger than its strips is refused.
 - While a cell holds something that's refused, its old value stands, and the cursor stays there.
 - Keys that are pressed while the program is busy wait their turn. Alt with a key is read as Esc and
@@ -39,8 +51,8 @@
 - A job always gets the same sheet count, whatever its rows' names or order.
 - A reduction changes one size of one part, or that size wherever it occurs in the parts that fit.
   Each saving is measured alone, so two of them may not add up.
-- The job is saved within about a second of a change, and at the end. A file that isn't a job, or
-  that another program has changed meanwhile, is never overwritten by that. If the last save fails,
-  the job is printed on standard output.
+- A change is saved within about a second, or at the end if that comes first. A save that fails is
+  tried again. A file that isn't a job, or that another program has changed meanwhile, is never
+  overwritten by that. If the last save fails, the job is printed on standard output.
 - Ctrl-P replaces the list's file without asking, unless that's the job's own file.
 - Undo goes back to the start of this run.

@@ -28,8 +28,9 @@ Savings panel says that a width of 608 saves one. Ctrl-R and Enter make that cha
 Sizes are finished sizes in millimetres. The screen should be at least 80 by 24.
 
 The layout comes from a quick search, so a better one may exist, and so may savings that it didn't
-find. In an order of hundreds of sheets, a saving can be partly the search's luck, though the smaller
-layout is real. A key takes about 50 ms with 100 rows, and 150 ms with 1,000.
+find. A saving can be the search's luck: the smaller layout is real, but the parts might have fitted
+it at their full size. That's common with hundreds of sheets, and happens with fewer than ten. A key
+takes about 50 ms with 100 rows, and 150 ms with 1,000.
 
 ## How sure it is
 **Proved of the layout,** for every job:
@@ -51,7 +52,7 @@ These stop at the layout. Putting it into words, on paper or on the screen, is o
 - Making it gives the lower sheet count that was promised, and not by leaving out a part.
 - It changes just the sizes that it names, from its old size to its new one, and nothing else about
   the job.
-- It takes at most 10 mm and at most 5% off a size.
+- It takes at most 10 mm and at most 5% off a size. Several savings in turn can take more.
 
 Finding the savings, and putting them into words, are only tested.
 
@@ -59,10 +60,12 @@ Finding the savings, and putting them into words, are only tested.
 - The layout and the savings that the screen is drawn from are for the table as it stands.
 - Giving a cell a new value leaves the other rows as they were. Getting from the keys to that cell
   and value is only tested.
-- Ctrl-P only writes the list after checking that its file isn't the job's.
+- Ctrl-P only writes the list after checking that its file isn't the job's. The check passes if the
+  job's file has been removed.
+- After a save has failed, no job is taken to be saved until another save succeeds.
 
 **Checked as it runs:** indexes, and arithmetic that could overflow. The proofs are about the calls
-that pass those checks, and one that failed would stop with an error and not give a wrong layout.
+that pass those checks, and one that failed would show an error and not give a wrong layout.
 
 **Only tested:**
 - The printed list. A model of the workshop checks its totals and its table, follows its words cut by
@@ -71,5 +74,6 @@ that pass those checks, and one that failed would stop with an error and not giv
 - That a saving's words say just what it changes and saves, and that none is missed which taking the
   most off one size would give. The drawn jobs for that have one or two rows.
 - That the layouts are economical, and don't depend on the rows' names or order.
-- Reading the keys, drawing the screen and its count, and undo.
+- That Ctrl-R shows every size that a saving will change.
+- Reading the keys, whether they come singly or together, drawing the screen and its count, and undo.
 - Saving the job: within about a second, on a failing disk, and beside another program.
