@@ -1,14 +1,6 @@
 # Notes
 
 ## Open questions about the spec
-- **Is there more than one kind of board or strip in an order?** The spec names one material, so a
-  job has one sheet size and one strip thickness. An order with 18 mm sides and 6 mm backs is two
-  jobs.
-- **Are a sheet's factory edges trimmed?** The spec doesn't say so, and nothing is taken off. A
-  workshop that trims enters the trimmed size of the sheet.
-- **How small is a small reduction?** It's taken to be whole millimetres, up to 10 mm and up to a
-  twentieth of the size. That's for each saving, so two in turn can take a 320 down to 303. A limit
-  on the total would need the job to keep the size that was ordered.
 - **May a saving be pointed out that's only the search's luck?** It is now. One order of 12 rows takes
   9 sheets, and is told that 1 mm off any of eight sizes saves one. But it also takes 8 with a part
   3 mm *longer*, so no size had to change. A longer search would make that rarer, but would slow the
@@ -35,7 +27,8 @@
 ## Other rules
 - A new job has sheets of 2440 × 1220, a 3.2 mm blade and 1 mm strips. A new part's grain runs along
   its length, so nothing is turned unless I say so.
-- A sheet's grain runs along its length.
+- A job has one board and one strip, so an order with 18 mm sides and 6 mm backs is two jobs.
+- A sheet's grain runs along its length. Nothing is trimmed off its edges.
 - Sizes have up to two decimals, after a point or a comma. `1.200` is refused, since it may mean 1200.
 - A size is under 100 m, a blade or strip is under 100 mm, and a quantity is from 1 to 99,999.
 - A name that could be read as the list's own words is shown in “ ”, with any ” in it doubled. That's
@@ -51,6 +44,8 @@
 - A job always gets the same sheet count, whatever its rows' names or order.
 - A reduction changes one size of one part, or that size wherever it occurs in the parts that fit.
   Each saving is measured alone, so two of them may not add up.
+- A reduction is whole millimetres, up to 10 mm and up to a twentieth of the size. That's for each
+  saving, so two in turn can take a 320 down to 303.
 - A change is saved within about a second, or at the end if that comes first. A save that fails is
   tried again. A file that isn't a job, or that another program has changed meanwhile, is never
   overwritten by that. If the last save fails, the job is printed on standard output.
