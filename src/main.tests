@@ -1,9 +1,11 @@
 // These tests run the real main on a fake terminal. Time is simulated, so waiting takes no time.
+import sim
 import sockets { FakeSignals }
 import system { FakeDisk, FakeEnv, FakeLog, FakeStdin, FakeStdout }
 import tasks
 import unix { FakeTerminal }
 import extra/tui
+import ./samples { order_a, order_b }
 import ./workshop
 
 with Env = FakeEnv { vars: Map(), arguments: ["order.json"] },
@@ -238,4 +240,53 @@ test "keys that have had to wait do just what they would have done one at a time
   run_as_written()
   singly = keys.map(key => Text(key.sent))
   expect job_after([singly.join("")]) == job_after(singly)
+}
+
+// Runs the program, and returns what it shows after these keys. It's over before the search for
+// savings has begun, since that's slow.
+fn screen_after(keys: Str) -> Text {
+  sim.set_max_delay(0ms)
+  Stdin.after(1ms, keys)
+  Stdin.after(4ms, quit)
+  (code, screen) = tasks.all(
+    () => main(),
+    () => {
+      _ = tasks.sleep(3ms)
+      screen_text()
+    },
+  )
+
+  expect code == 0
+  screen
+}
+
+// Opens a.json, which holds order A, and presses Ctrl-P. Returns the screen as it is after that.
+fn print_order_a(take options: List<Text> = []) -> Text {
+  io.save("a.json", job_file.encode(order_a()))
+  Env.arguments = ["a.json"] + options
+  screen_after(print)
+}
+
+test "Ctrl-P doesn't replace another order" {
+  run_as_written()
+  io.save("b.json", job_file.encode(order_b()))
+  expect print_order_a(["--out", "b.json"]).contains(`Not printed: "b.json"`)
+  expect io.read_text("b.json") == job_file.encode(order_b())
+}
+
+test "Ctrl-P doesn't replace a note that's called cuts.txt" {
+  run_as_written()
+  io.save("cuts.txt", "Call the customer")
+  expect print_order_a().contains(`Not printed: "cuts.txt"`)
+  expect io.read_text("cuts.txt") == "Call the customer"
+}
+
+test "Ctrl-P writes the list if its file is missing, is empty or has another order's list" {
+  run_as_written()
+  if each(none, "", titled_list(packing.lay_out(order_b()), "b.json")) is some(before) {
+    io.save("cuts.txt", before)
+  }
+
+  expect print_order_a().contains("The cutting list is in cuts.txt")
+  expect io.read_text("cuts.txt") == titled_list(packing.lay_out(order_a()), "a.json")
 }

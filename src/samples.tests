@@ -42,6 +42,53 @@ pub fn kitchens(count: Int) -> Job {
   ])
 }
 
+const one_side = Edging { first_side: true }
+
+fn ordered(
+  length: Length,
+  width: Length,
+  quantity: Quantity,
+  grain: Grain,
+  edging: Edging = Edging {},
+) -> Part {
+  Part { finished: Shape { length, width }, quantity, grain, edging }
+}
+
+// Two of the workshop's own orders.
+pub fn order_a() -> Job {
+  job_of([
+    ordered(1147, 507, 4, :free),
+    ordered(927, 117, 1, :length, one_side),
+    ordered(1982, 218, 8, :length, one_side),
+    ordered(933, 410, 2, :length, all_edges),
+    ordered(582, 566, 8, :length, one_side),
+    ordered(1261, 433, 4, :length),
+    ordered(1756, 114, 4, :length, one_side),
+    ordered(1574, 166, 8, :length, one_side),
+    ordered(324, 372, 6, :free, all_edges),
+    ordered(344, 511, 1, :length, all_edges),
+    ordered(959, 558, 1, :free, one_side),
+    ordered(1384, 451, 4, :free),
+  ])
+}
+
+pub fn order_b() -> Job {
+  job_of([
+    ordered(1756, 612, 4, :free, all_edges),
+    ordered(688, 410, 2, :free, one_side),
+    ordered(1334, 502, 4, :length, one_side),
+    ordered(797, 513, 4, :free),
+    ordered(1051, 483, 1, :length, all_edges),
+    ordered(1341, 210, 8, :length, all_edges),
+    ordered(1105, 479, 4, :free),
+    ordered(1261, 144, 2, :free, all_edges),
+    ordered(1514, 503, 6, :length),
+    ordered(1328, 332, 1, :length, all_edges),
+    ordered(1422, 337, 4, :free, one_side),
+    ordered(1483, 461, 4, :length, all_edges),
+  ])
+}
+
 // Generated parts are a few millimetres in size, as is their sheet. That makes exact fits, slivers
 // and parts that are too large common.
 pub type Few = Int where 1 <= it <= 12
