@@ -1,4 +1,5 @@
 // These tests run the real main on a fake terminal. Time is simulated, so waiting takes no time.
+import file_details
 import sim
 import sockets { FakeSignals }
 import system { FakeDisk, FakeEnv, FakeLog, FakeStdin, FakeStdout }
@@ -289,4 +290,40 @@ test "Ctrl-P writes the list if its file is missing, is empty or has another ord
 
   expect print_order_a().contains("The cutting list is in cuts.txt")
   expect io.read_text("cuts.txt") == titled_list(packing.lay_out(order_a()), "a.json")
+}
+
+// A file is made of these, so that many begin almost as a list does, or have its heading later on.
+table Scrap  | bytes: [u8] {
+  heading    | "Job: "
+  no_space   | "Job:"
+  lower_case | "job: "
+  cut_short  | "Jo"
+  line_end   | "\n"
+  space      | " "
+  job        | `{"parts": []}`
+  not_text   | [0xff, 0]
+}
+
+type Scraps = List<Scrap> where it.size <= 3
+
+test "Ctrl-P replaces a file just if it can be read, and is empty or begins as a list does" (
+  scraps: Scraps,
+  is_readable: Bool,
+  is_linked: Bool,
+) {
+  run_as_written()
+  before = concat(scraps.map(scrap => scrap.bytes))
+  name: Path = if is_linked { "linked.txt" } else { "cuts.txt" }
+  io.save(name, before)
+  if is_linked { file_details.make_symlink("linked.txt", "cuts.txt") }
+  if not is_readable { file_details.chmod(name, 0o200) }
+
+  screen = screen_after(door + print)
+  after = Fs.files[name.display()]
+  is_list = scraps.first() == :heading or scraps.first_items(2) == [:no_space, :space]
+  if is_readable and (scraps.is_empty() or is_list) {
+    expect screen.contains("The cutting list is in cuts.txt") and after.contains("→ #1 Door")
+  } else {
+    expect screen.contains(`Not printed: "cuts.txt": `) and after == before
+  }
 }
