@@ -8,8 +8,6 @@
 - **Should quitting warn of work that isn't in the file?** It doesn't. A last row with one size is
   dropped. And if another program replaces or removes the file after the last change, the job is
   neither saved again nor printed.
-- **Should Ctrl-P ask before it replaces a file?** It doesn't. Jobs in one folder share cuts.txt, and
-  an `--out` that names another job destroys that job.
 
 ## Rules that must always hold
 1. Every part that I need is in the layout exactly as many times as I asked for, or is listed as too
@@ -23,6 +21,7 @@
    sizes before I make it.
 7. The sheet count on the screen is for the table on the screen.
 8. The sheet count is the number of sheets that the parts are cut from.
+9. Printing never destroys a file that isn't a cutting list.
 
 ## Other rules
 - A new job has sheets of 2440 × 1220, a 3.2 mm blade and 1 mm strips. A new part's grain runs along
@@ -49,5 +48,7 @@
 - A change is saved within about a second, or at the end if that comes first. A save that fails is
   tried again. A file that isn't a job, or that another program has changed meanwhile, is never
   overwritten by that. If the last save fails, the job is printed on standard output.
-- Ctrl-P replaces the list's file without asking, unless that's the job's own file.
+- Ctrl-P replaces a file without asking if it's empty or begins with `Job: `, as a list does. It
+  refuses any other file, one that can't be read, a pipe or a device, and the job's own file. The
+  screen then says "Not printed:", the file's name and why.
 - Undo goes back to the start of this run.

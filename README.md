@@ -22,7 +22,7 @@ Savings panel says that a width of 608 saves one. Ctrl-R and Enter make that cha
 | 1, 2, 3, 4 in Edges | Toggle a strip: 1 and 2 run along the length (L), 3 and 4 along the width (W) |
 | Ctrl-K | Show each sheet's picture and its cuts |
 | Ctrl-R | Make one of the reductions. Left and Right scroll through the sizes that it changes |
-| Ctrl-P | Write the cutting list to cuts.txt |
+| Ctrl-P | Write the cutting list to cuts.txt, unless that holds something other than a list |
 | Ctrl-D, Ctrl-Z, Ctrl-Q | Erase the row, undo, quit |
 
 Sizes are finished sizes in millimetres. The screen should be at least 80 by 24.
@@ -74,6 +74,7 @@ that pass those checks, and one that failed would show an error and not give a w
 - That a saving's words say just what it changes and saves, and that none is missed which taking the
   most off one size would give. The drawn jobs for that have one or two rows.
 - That the layouts are economical, and don't depend on the rows' names or order.
+- That Ctrl-P replaces just the files that are empty or begin as a list does.
 - That Ctrl-R shows every size that a saving will change.
 - Reading the keys, whether they come singly or together, drawing the screen and its count, and undo.
 - Saving the job: within about a second, on a failing disk, and beside another program.

@@ -4,7 +4,7 @@ import json
 import ./job { Job }
 
 // How long to wait for another run that's saving the same file.
-const max_wait = 2s
+pub const max_wait = 2s
 
 pub type ChangedElsewhere {}
 

@@ -27,7 +27,15 @@ Options is cli.Cli { file as "FILE", out as "--out LIST" }
 const time_to_stop = 5s
 const save_interval = 1s
 
+// Every cutting list begins with this, which is how one is told from other files.
+const list_heading = "Job: "
+
 type Failure { message: LogLine }
+type NotAList { path: Text }
+
+NotAList is Shown {
+  fn text(self) -> Text { "\"{@path}\": it isn't a cutting list" }
+}
 
 // `warning` says why the last save failed, if it did, and `notice` says how printing went.
 type State { app: App, file: JobFile, warning: Text = "", notice: Text = "" }
@@ -53,13 +61,25 @@ fn autosave(edit state: State, path: Path) {
 
 // The list is headed by its job's file, so that two orders aren't mixed up at the saw.
 fn titled_list(layout: Layout, path: Path) -> Text {
-  "Job: {path.display()}\n{report.cutting_list(layout)}"
+  "{list_heading}{path.display()}\n{report.cutting_list(layout)}"
+}
+
+// Fails rather than replace anything but an earlier list or an empty file.
+fn write_list(out: Path, list: Str) {
+  io.update(out, wait: job_file.max_wait, had => {
+    if had is some(found) and not found.is_empty() and not found.starts_with(list_heading) {
+      fail NotAList { path: out.display() }
+    }
+
+    copy list.bytes
+  })
 }
 
 // Returns what to tell the estimator.
 fn save_list(edit state: State, path: Path, out: Path) -> Text {
   // The list is only written once its file is known not to be the job's.
-  claim before io.save(written, _) { io.is_same_file(path, written) returned false }
+  claim before write_list(written, _) { io.is_same_file(path, written) returned false }
+  claim never uses files except [files.read, save_job, write_list]
 
   if not state.app.finish_typing() { return "Not printed: correct this cell first." }
   table = state.app.editor.table
@@ -71,7 +91,7 @@ fn save_list(edit state: State, path: Path, out: Path) -> Text {
   is_job_file = io.is_same_file(path, out) catch e { return "Not printed: {e}" }
   if is_job_file { return "Not printed: the list would replace the job." }
 
-  io.save(out, titled_list(state.app.layout.value, path)) catch e { return "Not printed: {e}" }
+  write_list(out, titled_list(state.app.layout.value, path)) catch e { return "Not printed: {e}" }
   "The cutting list is in {out.display()}"
 }
 

@@ -182,10 +182,10 @@ test "a list that can't be written isn't said to be printed" {
 
 test "an empty table doesn't replace the last list" {
   run_as_written()
-  io.save("cuts.txt", "the last list")
+  io.save("cuts.txt", "Job: the last list")
   Stdin.after(1s, print)
   Stdin.after(2s, quit)
-  expect main() == 0 and io.read_text("cuts.txt") == "the last list"
+  expect main() == 0 and io.read_text("cuts.txt") == "Job: the last list"
 }
 
 test "the list that Ctrl-P writes is for the last key, and can be followed" {
