@@ -1,12 +1,14 @@
 // These tests run the real main on a fake terminal. Time is simulated, so waiting takes no time.
 import file_details
+import json
 import sim
 import sockets { FakeSignals }
 import system { FakeDisk, FakeEnv, FakeLog, FakeStdin, FakeStdout }
 import tasks
 import unix { FakeTerminal }
 import extra/tui
-import ./samples { order_a, order_b }
+import ./job { Job, Part }
+import ./samples { order_a, order_b, plain_part }
 import ./workshop
 
 with Env = FakeEnv { vars: Map(), arguments: ["order.json"] },
@@ -326,4 +328,52 @@ test "Ctrl-P replaces a file just if it can be read, and is empty or begins as a
   } else {
     expect screen.contains(`Not printed: "cuts.txt": `) and after == before
   }
+}
+
+const side = "Side\r1200\r612\r4"
+
+// Types the part in a new job, calls `disturb` once it's saved, and quits. Returns the exit code.
+fn quit_after<E>(disturb: fn() fails E) -> u8 {
+  Stdin.after(1s, side)
+  Stdin.after(5s, quit)
+  main_beside(() => {
+    _ = tasks.sleep(4s)
+    expect saved_names() == ["Side"]
+    disturb()
+  })
+}
+
+// The job on standard output, after the screen has been left.
+fn printed_job() -> Job? {
+  (_, after_screen) = Stdout.out.cut_bytes("\x1b[?1049l")
+  text = (try after_screen).utf8_lossy()
+  json.try_decode<Job>(text[try text.find('{')..])
+}
+
+test "a job whose file was removed after its last change is written again at the end" {
+  run_as_written()
+  expect quit_after(() => io.remove("order.json")) == 0
+  expect saved_names() == ["Side"] and saved_quantity() == 4 and printed_job() is none
+}
+
+test "a job whose file was replaced after its last change is printed at the end" {
+  run_as_written()
+  theirs = job_file.encode(order_b())
+  expect quit_after(() => io.save("order.json", theirs)) == 1
+  expect io.read_text("order.json") == theirs
+  expect printed_job()?.parts == [Part { ..plain_part(1200, 612, 4), name: "Side" }]
+}
+
+test "a job that was only looked at isn't printed if its file is replaced" {
+  run_as_written()
+  sim.set_max_delay(0ms)
+  io.save("order.json", job_file.encode(order_a()))
+  Stdin.after(4ms, quit)
+  code = main_beside(() => {
+    _ = tasks.sleep(2ms)
+    expect screen_text().contains("1384 × 451")
+    io.save("order.json", job_file.encode(order_b()))
+  })
+
+  expect code == 0 and printed_job() is none and JobFile.load("order.json").job() == order_b()
 }
