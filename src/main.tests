@@ -8,7 +8,7 @@ import tasks
 import unix { FakeTerminal }
 import extra/tui
 import ./job { Job, Part }
-import ./samples { order_a, order_b, plain_part }
+import ./samples { job_of, order_a, order_b, plain_part }
 import ./workshop
 
 with Env = FakeEnv { vars: Map(), arguments: ["order.json"] },
@@ -376,4 +376,80 @@ test "a job that was only looked at isn't printed if its file is replaced" {
   })
 
   expect code == 0 and printed_job() is none and JobFile.load("order.json").job() == order_b()
+}
+
+type Happening = add_part | erase_part | look | wait | file_removed | file_replaced
+type Exit = ctrl_q | ctrl_c | terminated | hung_up | input_ends
+
+fn end_run(exit: Exit) {
+  match exit {
+    :ctrl_q => Stdin.after(0s, quit)
+    :ctrl_c => Stdin.after(0s, "\x03")
+    :terminated => Signals.after(0s, :term)
+    :hung_up => Signals.after(0s, :hup)
+    :input_ends => {
+      Stdin.stays_open = false
+      Stdin.after(0s, "\x1b[A")
+    }
+  }
+}
+
+// What has been done so far. `left` is what the file held at first, or was last left with by
+// others.
+data Story { part_count: Size, has_changed: Bool = false, left: List<u8>? }
+
+fn Story.play(edit self, happening: Happening) {
+  match happening {
+    :add_part => {
+      Stdin.after(0s, "\r5\r3\r\r\r\r")
+      (@part_count, @has_changed) = (@part_count + 1, true)
+    }
+    :erase_part => if @part_count > 0 {
+      Stdin.after(0s, "\x1b[A\x04")
+      (@part_count, @has_changed) = (@part_count - 1, true)
+    }
+    :look => Stdin.after(0s, "\x1b[A\x1b[B")
+    :wait => _ = tasks.sleep(2s)
+    :file_removed => {
+      io.remove("order.json")
+      @left = none
+    }
+    :file_replaced => {
+      io.update("order.json", _ => copy "theirs".bytes)
+      @left = copy "theirs".bytes
+    }
+  }
+
+  _ = tasks.sleep(200ms)
+}
+
+test "however a run ends, a job that it changed is in its file or printed, and no other is" (
+  is_new: Bool,
+  happenings: [Happening; 5],
+  exit: Exit,
+) {
+  run_as_written()
+  part = plain_part(5, 3)
+  if not is_new { io.save("order.json", job_file.encode(job_of([part]))) }
+
+  (code, story) = tasks.all(
+    () => main(),
+    () => {
+      var story = Story { part_count: if is_new { 0 } else { 1 }, left: Fs.files.get("order.json") }
+      _ = tasks.sleep(1s)
+      for happening in happenings { story.play(happening) }
+      end_run(exit)
+      story
+    },
+  )
+
+  mine = job_of(List.filled(story.part_count, part))
+  is_printed = story.has_changed and story.left == "theirs"
+  expect printed_job() == if is_printed { mine } else { none }
+  expect code == if is_printed { 1 } else if exit is :ctrl_q { 0 } else { 130 }
+  if story.has_changed and not is_printed {
+    expect JobFile.load("order.json").job() == mine
+  } else {
+    expect Fs.files.get("order.json") == story.left
+  }
 }
