@@ -5,9 +5,10 @@
   9 sheets, and is told that 1 mm off any of eight sizes saves one. But it also takes 8 with a part
   3 mm *longer*, so no size had to change. A longer search would make that rarer, but would slow the
   keys and change the counts of saved jobs.
-- **Should quitting warn of work that isn't in the file?** It doesn't. A last row with one size is
-  dropped. And if another program replaces or removes the file after the last change, the job is
-  neither saved again nor printed.
+- **Should quitting warn of a half-entered row?** It doesn't. A last row with one size is dropped.
+- **Where should a job go that can neither be saved nor read on the screen?** If the terminal's window
+  is closed while the file holds something else, the job is printed to a terminal that has gone. A
+  rescue file would keep it, but the program may only write the job's file and the list's.
 
 ## Rules that must always hold
 1. Every part that I need is in the layout exactly as many times as I asked for, or is listed as too
@@ -22,6 +23,7 @@
 7. The sheet count on the screen is for the table on the screen.
 8. The sheet count is the number of sheets that the parts are cut from.
 9. Printing never destroys a file that isn't a cutting list.
+10. When a run that changed my job ends, the job is in its file or has been printed.
 
 ## Other rules
 - A new job has sheets of 2440 × 1220, a 3.2 mm blade and 1 mm strips. A new part's grain runs along
@@ -47,7 +49,11 @@
   saving, so two in turn can take a 320 down to 303.
 - A change is saved within about a second, or at the end if that comes first. A save that fails is
   tried again. A file that isn't a job, or that another program has changed meanwhile, is never
-  overwritten by that. If the last save fails, the job is printed on standard output.
+  overwritten by that.
+- A run that has changed the job, even if that was undone, checks the file however it ends, and at
+  Ctrl-P. A missing file is written again. If the last save fails, as when the file holds something
+  else, the job is printed on standard output and the exit status is 1, even after a signal. A run
+  that only looked neither saves nor prints the job.
 - Ctrl-P replaces a file without asking if it's empty or begins with `Job: `, as a list does. It
   refuses any other file, one that can't be read, a pipe or a device, and the job's own file. The
   screen then says "Not printed:", the file's name and why.

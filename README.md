@@ -63,6 +63,9 @@ Finding the savings, and putting them into words, are only tested.
 - Ctrl-P only writes the list after checking that its file isn't the job's. The check passes if the
   job's file has been removed.
 - After a save has failed, no job is taken to be saved until another save succeeds.
+- Each way out of the screen leads to the last save. If the job has changed, that succeeds, or the job
+  is printed and the run fails. If it hasn't, that neither saves nor prints. What a save leaves in
+  the file is only tested.
 
 **Checked as it runs:** indexes, and arithmetic that could overflow. The proofs are about the calls
 that pass those checks, and one that failed would show an error and not give a wrong layout.
@@ -77,4 +80,5 @@ that pass those checks, and one that failed would show an error and not give a w
 - That Ctrl-P replaces just the files that are empty or begin as a list does.
 - That Ctrl-R shows every size that a saving will change.
 - Reading the keys, whether they come singly or together, drawing the screen and its count, and undo.
-- Saving the job: within about a second, on a failing disk, and beside another program.
+- Saving the job: within about a second, on a failing disk, beside another program, and after its file
+  has been removed or replaced.

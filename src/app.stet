@@ -14,6 +14,8 @@ pub type App {
   pub readonly editor: Editor,
   pub readonly layout: Frozen<Layout>,
   pub readonly search: Search,
+  // Whether the job has changed in this run, even if that has since been undone.
+  pub readonly has_changed: Bool,
   pub mode: Mode = :editing,
 }
   // The layout is for the table as it is now, and leaves out no part that fits.
@@ -21,18 +23,21 @@ pub type App {
   // The savings are for that table too, and are measured against the count on the screen.
   claim @search.job == @editor.table.job and @search.sheet_count == @layout.value.sheet_count()
 
-pub fn App.new(take job: Job) -> App { App.from_editor(Editor.new(job)) }
+pub fn App.new(take job: Job) -> App { App.from_editor(Editor.new(job), has_changed: false) }
 
-fn App.from_editor(take editor: Editor) -> App {
+fn App.from_editor(take editor: Editor, has_changed: Bool) -> App {
   layout = packing.lay_out(editor.table.job)
   search = Search.new(editor.table.job, layout.sheet_count())
-  App { editor, layout: Frozen.of(layout), search }
+  App { editor, layout: Frozen.of(layout), search, has_changed }
 }
 
 // All edits go through here, so that the layout follows them.
 pub fn App.change(edit self, action: fn(edit Editor)) {
+  // No change to the job goes unnoticed.
+  claim @has_changed == (old @has_changed or @editor.table.job != (old @editor).table.job)
+
   action(edit @editor)
-  if @editor.table.job != @layout.job { self = App.from_editor(@editor) }
+  if @editor.table.job != @layout.job { self = App.from_editor(@editor, has_changed: true) }
 }
 
 pub fn App.search_further(edit self) { @search.step() }
@@ -58,6 +63,7 @@ pub fn App.make_saving(edit self, index: Size) {
     == savings.reduce((old @editor).table.job, (old @search).found[index].reduction)
   claim @layout.value.sheet_count() == (old @search).found[index].sheet_count
   claim @layout.value.sheet_count() < (old @layout).value.sheet_count()
+  claim @has_changed
 
   // The customer never gets a part that's much smaller than was ordered, or any larger.
   claim every row, part in (old @editor).table.job.parts {
@@ -74,7 +80,7 @@ pub fn App.make_saving(edit self, index: Size) {
   job = savings.reduce(@search.job, @search.found[index].reduction) else panic("it has been tried")
   var editor = @editor
   editor.replace_job(job)
-  self = App.from_editor(editor)
+  self = App.from_editor(editor, has_changed: true)
 }
 
 // The first pattern with the cursor's part on it, or else the first of all.

@@ -29,12 +29,19 @@ pub fn JobFile.is_current(self, job: Job) -> Bool { @saved == job and not @is_in
 
 pub fn encode(job: Job) -> Text { json.pretty(json.encode(job)) + "\n" }
 
-// Fails rather than overwrite what someone else has saved.
+// A file that can't be read isn't known to be intact.
+fn JobFile.is_intact(self, path: Path) -> Bool {
+  found = io.read(path) catch _ { return false }
+  @versions.has(found)
+}
+
+// Writes the job unless it's in the file now. Fails rather than overwrite what someone else has
+// saved.
 pub fn JobFile.save(edit self, path: Path, job: Job) {
   // A save that fails may have changed the file, so no job counts as saved until one succeeds.
   claim every other: Job { @is_current(other) == (succeeds and other == job) }
 
-  if @is_current(job) { return }
+  if @is_current(job) and @is_intact(path) { return }
   contents = encode(job).into_bytes()
   @versions.push_unique(contents)
   @is_in_doubt = true

@@ -49,6 +49,7 @@ fn open(path: Path) -> JobFile {
 
 // Work goes on after a failure, and the save is tried again.
 fn save_job(edit state: State, path: Path) {
+  if not state.app.has_changed { return }
   state.warning.clear()
   state.file.save(path, state.app.layout.job) catch e { state.warning = "Not saved: {e}" }
 }
@@ -56,6 +57,28 @@ fn save_job(edit state: State, path: Path) {
 fn autosave(edit state: State, path: Path) {
   if not state.file.is_current(state.app.layout.job) and ui.every("save", save_interval) {
     save_job(edit state, path)
+  }
+}
+
+// A run that only looked at the job leaves its file to others.
+fn save_or_print_job(edit state: State, path: Path) {
+  // A job that has changed is saved, or else it's printed and the run fails.
+  claim if (old state).app.has_changed {
+    if succeeds {
+      any JobFile.save(_, file, job) returned _ { file == path and job == state.app.layout.job }
+    } else {
+      any Console.print(text) returned _ { text == job_file.encode(state.app.layout.job) }
+    }
+  }
+
+  claim if not (old state).app.has_changed {
+    JobFile.save never called and Console.print never called
+  }
+
+  if not state.app.has_changed { return }
+  state.file.save(path, state.app.layout.job) catch e {
+    Console.print(job_file.encode(state.app.layout.job))
+    fail Failure { message: "can't save the job, so it's printed above: {e}" }
   }
 }
 
@@ -101,6 +124,10 @@ fn print_list(path: Path) {
 }
 
 fn edit_job(path: Path, out: Path) -> ui.Ending {
+  // No way out skips the last save.
+  claim after terminal.full_screen(_, _) returned _ { save_or_print_job called }
+  claim after terminal.full_screen(_, _) failed { save_or_print_job called }
+
   file = open(path)
   var state = State { app: App.new(file.job()), file }
 
@@ -114,16 +141,14 @@ fn edit_job(path: Path, out: Path) -> ui.Ending {
       autosave(edit draft, path)
     })
   }) catch e {
+    save_or_print_job(edit state, path)
     fail Failure { message: "can't use the terminal: {e}" }
   }
 
+  save_or_print_job(edit state, path)
+
   // If a signal stopped the program, it exits by that signal once main has returned.
   if received is some(signal) { Signals.exit_with_signal(signal) }
-
-  state.file.save(path, state.app.layout.job) catch e {
-    Console.print(job_file.encode(state.app.layout.job))
-    fail Failure { message: "can't save the job, so it's printed above: {e}" }
-  }
 
   ending
 }
