@@ -1,5 +1,5 @@
 import ./job { Part, Setup }
-import ./samples { RealJob, SmallJob, job_of, kitchens, plain_part }
+import ./samples { RealJob, SmallJob, job_of, kitchens, order_a, order_b, plain_part }
 
 fn sheet_count(job: Job) -> Int { lay_out(job).sheet_count() }
 fn sheets_for(take parts: List<Part>) -> Int { sheet_count(job_of(parts)) }
@@ -95,3 +95,6 @@ test "an order of kitchens takes at most a tenth more sheets than its area needs
   job = kitchens(each(3, 20, 500))
   expect lay_out(job).sheet_count() * 10 <= fewest_sheets(job) * 11
 }
+
+test "order A takes the 7 sheets that its area needs" { expect sheet_count(order_a()) == 7 }
+test "order B takes no more than 11 sheets" { expect sheet_count(order_b()) <= 11 }

@@ -1,4 +1,4 @@
-import ./samples { RealJob, all_edges, job_of, kitchens, plain_part }
+import ./samples { RealJob, all_edges, job_of, kitchens, order_a, order_b, plain_part }
 
 fn search_all(job: Job) -> Search {
   var search = Search.new(job, packing.lay_out(job).sheet_count())
@@ -120,4 +120,8 @@ test "a saving's words say just what it changes and saves, and no plain one is m
   search = search_all(short_job(real))
   expect_advice_is_true(search)
   expect_none_is_missed(search)
+}
+
+test "no reduction is suggested for order A, which fits 7 sheets as it is" {
+  expect search_all(order_a()).found.is_empty()
 }
