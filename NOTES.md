@@ -1,10 +1,6 @@
 # Notes
 
 ## Open questions about the spec
-- **May a saving be pointed out that's only the search's luck?** It is now. One order of 12 rows takes
-  9 sheets, and is told that 1 mm off any of eight sizes saves one. But it also takes 8 with a part
-  3 mm *longer*, so no size had to change. A longer search would make that rarer, but would slow the
-  keys and change the counts of saved jobs.
 - **Should quitting warn of a half-entered row?** It doesn't. A last row with one size is dropped.
 - **Where should a job go that can neither be saved nor read on the screen?** If the terminal's window
   is closed while the file holds something else, the job is printed to a terminal that has gone. A
@@ -24,6 +20,8 @@
 8. The sheet count is the number of sheets that the parts are cut from.
 9. Printing never destroys a file that isn't a cutting list.
 10. When a run that changed my job ends, the job is in its file or has been printed.
+11. A job gets the same count on the screen and on paper, every time, whatever its rows' names or
+    order.
 
 ## Other rules
 - A new job has sheets of 2440 × 1220, a 3.2 mm blade and 1 mm strips. A new part's grain runs along
@@ -42,7 +40,7 @@
   such as an arrow, since a terminal sends those the same way.
 - The last row becomes a part once it has both sizes. Until then it isn't counted or saved, and
   Ctrl-P refuses to print.
-- A job always gets the same sheet count, whatever its rows' names or order.
+- The search needn't find the best layout, so a saving may be its luck. README.md says how often.
 - A reduction changes one size of one part, or that size wherever it occurs in the parts that fit.
   Each saving is measured alone, so two of them may not add up.
 - A reduction is whole millimetres, up to 10 mm and up to a twentieth of the size. That's for each

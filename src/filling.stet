@@ -2,7 +2,7 @@
 import random { Rng }
 import ./job { Job }
 import ./layout { is_cut_for, is_wanted }
-import ./measure { Dimension, Shape, Thickness }
+import ./measure { Dimension, Length, Mm, Shape, Thickness }
 import ./sheet { Sheet }
 
 // One way for a row's part to lie on the sheet, and how much it's worth to place one.
@@ -23,6 +23,15 @@ spec fn Strip.fits(self, board: Shape, blade: Thickness) -> Bool {
     and @choice.shape.fits_in(board)
     and @count * (@choice.shape.along(across) + blade).units <= (board.along(across) + blade).units
 }
+
+// From the start of the first part to the end of the last.
+fn Strip.span(self, blade: Thickness) -> Length {
+  Mm.units(@count * (@choice.shape.along(@dimension.other()) + blade).units - blade.units)
+}
+
+// How much of the board one part takes. The less obvious ways to cut a strip only pay for large
+// parts, so this sets how often they're tried.
+fn Strip.part_share(self, board: Shape) -> F64 { F64(@choice.shape.area()) / F64(board.area()) }
 
 // Whether each of these numbers is a different offcut.
 spec fn are_offcuts(sheet: Sheet, numbers: [Size]) -> Bool {
@@ -55,7 +64,15 @@ pub fn fill(job: Job, choices: [Choice], missing: [Size], edit rng: Rng) -> Shee
     shape = sheet.pieces[board].rect.shape
     strip = pick_strip(shape, sheet.blade, choices, left, edit rng) else continue
     left[strip.choice.row] -= strip.count
-    cut_strip(job, edit sheet, board, strip, edit offcuts)
+
+    // Cutting just beyond the last part first keeps the wood there in one piece with the rest.
+    var block = board
+    if rng.chance(strip.part_share(shape)) {
+      block = sheet.cut(board, strip.dimension.other(), strip.span(sheet.blade))
+      if block != board { offcuts.push(board) }
+    }
+
+    cut_strip(job, edit sheet, block, strip, edit offcuts)
   }
 
   sheet
@@ -130,7 +147,10 @@ fn pick_strip(
     }
   }
 
-  best
+  // A short strip leaves room for other parts to share it.
+  strip = try best
+  if strip.count == 1 or not rng.chance(2.0 * strip.part_share(board)) { return strip }
+  Strip { ..strip, count: 1 + rng.below(strip.count - 1) }
 }
 
 // How many parts fit in a line. The last one needs no blade after it.

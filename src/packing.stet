@@ -1,8 +1,9 @@
 // Searches for a layout with few sheets.
 //
-// A round lays out the whole job, a sheet at a time, and takes the most valuable of several random
-// fillings for each. A part that lands on a wasteful sheet gains in value, so later rounds place it
-// sooner, while there are still small parts to go around it.
+// A round lays out the whole job, a sheet at a time. For each it takes the most valuable of several
+// random fillings and of the sheets that it already knows. A part's value follows its price, which
+// is the share of a sheet that it really takes up. But a part that lands on a wasteful sheet gains
+// in value, so later rounds place it sooner, while there are still small parts to go around it.
 //
 // The seed is fixed, and effort is counted in steps and not in time, so that a job gets the same
 // quote whenever it's opened.
@@ -13,23 +14,53 @@ import ./layout { Layout, Pattern, cut_from, is_cut_for, is_wanted, made, stack,
 import ./measure { Shape }
 import ./sheet { Sheet }
 
-// A step is one choice weighed for one piece. This many take about 35 ms, which keeps up with
+// A step is one choice weighed for one piece. This many take about 50 ms, which keeps up with
 // typing.
 const max_steps = 15_000_000
 
-// Cutting a piece takes about as long as this many steps.
+// It takes about this many steps to cut a piece, to look at a known sheet, and to set a row up for
+// a round.
 const steps_per_cut = 10
+const steps_per_look = 3
+const steps_per_row = 50
 
 // The steps are shared so that there are about this many rounds, or more for a small job.
-const target_rounds = 10
-const max_tries = 200
+const target_rounds = 15
+const max_tries = 16
+
+// This many of the steps go to setting prices, and a price falls by up to this share at a time.
+const pricing_steps = 2_000_000
+const price_rate = 0.03
 
 // How far a value moves in one round toward what its part turned out to cost.
 const learning_rate = 0.4
 
-type Search { job: Job, choices: List<Choice>, rng: Rng, steps: Int = 0 }
+// Each round moves one part's value up or down by as much as this share, to get out of a rut.
+const max_nudge = 0.2
+
+// Each row that a sheet has parts of, and how many.
+type Yields = List<(Size, Size)>
+
+// `prices` has one for each row. `known` has the good sheets that have been found, since looking
+// one up is much quicker than finding it again.
+type Search {
+  job: Job,
+  choices: List<Choice>,
+  prices: List<F64>,
+  rng: Rng,
+  known: Map<Yields, Sheet> = Map(),
+  steps: Int = 0,
+}
   claim every choice in @choices { choice.is_for(@job) }
   claim offers_every_part(@job, @choices)
+  claim every yields, sheet in @known { is_cut_for(@job, sheet) and lists_parts(yields, sheet) }
+  claim every _, sheet in @known {
+    any row in 0..@job.parts.size { sheet.count(row) > 0 }
+  }
+
+spec fn lists_parts(yields: Yields, sheet: Sheet) -> Bool {
+  every row: Size { sheet.count(row) == 0 or yields.has((row, sheet.count(row))) }
+}
 
 // Whether each part that can be cut has a way to lie on the sheet among these.
 spec fn offers_every_part(job: Job, choices: [Choice]) -> Bool {
@@ -81,15 +112,19 @@ pub fn lay_out(job: Job) -> Layout {
     }
   }
 
-  var search = Search { job, choices: list_choices(job), rng: random.new(1) }
+  choices = list_choices(job)
+  var search = Search { job, choices, prices: values_by_row(choices, job), rng: random.new(1) }
   var best = search.run_round(tries: 1)
   fewest = fewest_sheets(job)
 
   // The first round has shown what one try for each sheet costs.
   tries = (max_steps / (target_rounds * search.steps + 1)).clamp(1, max_tries)
+  if best.sheet_count() > fewest and search.steps < max_steps { search.set_prices(tries) }
+
   while best.sheet_count() > fewest and search.steps < max_steps {
     invariant search.job == job and best.job == job and best.is_complete()
 
+    search.nudge()
     layout = search.run_round(tries)
     if cost(layout) < cost(best) { best = layout }
   }
@@ -124,7 +159,7 @@ fn list_choices(job: Job) -> List<Choice> {
   var choices = List<Choice>()
   for row in 0..job.parts.size {
     for shape in job.orientations(row) {
-      choices.push(Choice { row, shape, value: base_value(shape) })
+      choices.push(Choice { row, shape, value: base_value(shape) / base_value(job.setup.sheet) })
     }
   }
 
@@ -143,6 +178,37 @@ fn base_value(shape: Shape) -> F64 {
   area * area.sqrt().sqrt()
 }
 
+// Finds the most valuable sheet again and again, and each time lowers the values of its parts. A
+// part that fits in anywhere ends up cheap, and one that's on no good sheet ends up dear.
+fn Search.set_prices(edit self, tries: Int) {
+  proved require tries >= 1
+  claim @job == old @job
+  claim terminates
+
+  whole = Layout.new(@job)
+  last_step = @steps + pricing_steps
+  while not whole.is_complete() and @steps < last_step {
+    sheet = @best_sheet(whole.missing, tries)
+    worth = value_of(sheet, values_by_row(@choices, @job))
+    shares =
+      List.filled_by(@job.parts.size, row => F64(sheet.count(row)) / F64(@job.parts[row].quantity))
+    largest = shares.max() else panic("the sheet has a part on it")
+    for edit choice in @choices {
+      choice.value *= (1.0 - price_rate * shares[choice.row] / largest) / worth
+    }
+  }
+
+  @prices = values_by_row(@choices, @job)
+}
+
+fn Search.nudge(edit self) {
+  row = @choices[@rng.below(@choices.size)].row
+  factor = 1.0 + max_nudge * (2.0 * @rng.float() - 1.0)
+  for edit choice in @choices {
+    if choice.row == row { choice.value *= factor }
+  }
+}
+
 fn Search.run_round(edit self, tries: Int) -> Layout {
   proved require tries >= 1
   claim @job == old @job and result.job == @job and result.is_complete()
@@ -150,6 +216,7 @@ fn Search.run_round(edit self, tries: Int) -> Layout {
   claim result.patterns.is_empty() == not @job.parts.any(part => part.can_be_cut(@job.setup))
   claim terminates
 
+  @steps += steps_per_row * @job.parts.size
   var layout = Layout.new(@job)
   while not layout.is_complete() {
     decreases layout.missing.sum()
@@ -171,8 +238,7 @@ fn Search.best_sheet(edit self, missing: [Size], tries: Int) -> Sheet {
   claim @steps > old @steps
 
   choices = @choices.filter(choice => missing[choice.row] > 0)
-  var values = List.filled(missing.size, 0.0)
-  for choice in choices { values[choice.row] = choice.value }
+  values = values_by_row(choices, @job)
 
   var best = filling.fill(@job, choices, missing, edit @rng)
   for _ in 1..tries {
@@ -181,7 +247,46 @@ fn Search.best_sheet(edit self, missing: [Size], tries: Int) -> Sheet {
   }
 
   @steps += tries * best.pieces.size * (choices.size + steps_per_cut)
+  yields = yields_of(best, missing.size)
+  if not @known.has(yields) { @known[yields] = best }
+  @best_known(missing, values) else panic("the filling makes no spare part")
+}
+
+// The most valuable of the known sheets that make no spare part.
+fn Search.best_known(edit self, missing: [Size], values: [F64]) -> Sheet? {
+  proved require missing.size == @job.parts.size
+  claim @job == old @job and @steps >= old @steps
+  claim if result is some(sheet) { is_cut_for(@job, sheet) and is_wanted(sheet, missing) }
+
+  @steps += steps_per_look * @known.size
+  var best: Sheet? = none, most = 0.0
+  for yields, sheet in @known {
+    if yields.any(((row, count)) => count > missing[row]) { continue }
+    @steps += sheet.pieces.size
+    value = value_of(sheet, values)
+    if best is none or value > most { (best, most) = (sheet, value) }
+  }
+
   best
+}
+
+fn yields_of(sheet: Sheet, row_count: Size) -> Yields {
+  proved require every row: Size { row < row_count or sheet.count(row) == 0 }
+  claim lists_parts(result, sheet)
+
+  var yields: Yields = []
+  for row in 0..row_count {
+    count = sheet.count(row)
+    if count > 0 { yields.push((row, count)) }
+  }
+
+  yields
+}
+
+fn values_by_row(choices: [Choice], job: Job) -> List<F64> {
+  var values = List.filled(job.parts.size, 0.0)
+  for choice in choices { values[choice.row] = choice.value }
+  values
 }
 
 fn value_of(sheet: Sheet, values: [F64]) -> F64 {
@@ -195,10 +300,10 @@ fn value_of(sheet: Sheet, values: [F64]) -> F64 {
 
 fn Search.revalue(edit self, pattern: Pattern) {
   // The last sheet may be nearly empty, which says little about its parts.
-  used = max(pattern.sheet.used_share(), 0.5)
+  used = max(value_of(pattern.sheet, @prices), 0.5)
   for edit choice in @choices {
     made = pattern.repeats * pattern.sheet.count(choice.row)
     share = F64(made) / F64(@job.parts[choice.row].quantity)
-    choice.value += learning_rate * share * (base_value(choice.shape) / used - choice.value)
+    choice.value += learning_rate * share * (@prices[choice.row] / used - choice.value)
   }
 }
