@@ -453,3 +453,28 @@ test "however a run ends, a job that it changed is in its file or printed, and n
     expect Fs.files.get("order.json") == story.left
   }
 }
+
+const quit_warning = "The last row needs a size. Ctrl-Q again drops it."
+
+test "Ctrl-Q stays and warns of a half-entered part, and quits the second time" {
+  run_as_written()
+  expect screen_after("Side\r1200\r" + quit).contains(quit_warning)
+}
+
+test "a part that's finished after the warning is saved by one Ctrl-Q" {
+  run_as_written()
+  expect not screen_after("Side\r1200\r{quit}612").contains(quit_warning)
+  expect saved_names() == ["Side"]
+}
+
+test "the warning isn't hidden by Ctrl-P's message" {
+  run_as_written()
+  expect screen_after("Side\r1200\r" + print + quit).contains(quit_warning)
+}
+
+test "Ctrl-C and signals don't wait for a half-entered part" {
+  run_as_written()
+  Stdin.after(1s, "Side\r1200\r")
+  if each(true, false) { Stdin.after(2s, "\x03") } else { Signals.after(2s, :term) }
+  expect main() == 130
+}
