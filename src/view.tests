@@ -15,6 +15,7 @@ const home = "\x1b[H"
 const escape = "\x1b"
 const delete_row = "\x04"
 const cuts = "\x0b"
+const quit = "\x11"
 const reduce = "\x12"
 const undo = "\x1a"
 
@@ -253,4 +254,47 @@ test "every size that a saving changes can be read in the dialog first, and no o
   after = screen.app.editor.table.job
   expect after != before
   for row, part in before.parts { expect read.has("#{row + 1}") == (after.parts[row] != part) }
+}
+
+test "Ctrl-Q only drops an unfinished row straight after warning of it, and changes nothing else" (
+  choices: [u8; 12],
+) {
+  keys = [
+    quit,
+    quit,
+    quit,
+    "\r",
+    "5",
+    "x",
+    "\x7f",
+    up,
+    escape,
+    cuts,
+    reduce,
+    delete_row,
+    undo,
+    "\x1b[15~",
+  ]
+  var screen = Screen.new(job_of([plain_part(700, 400)]))
+  _ = screen.press("Side\r1")
+  var is_warned = false
+  for choice in choices {
+    key = keys[choice % keys.size]
+    before = screen.app.editor
+
+    // The dialog only takes its own keys.
+    is_quit = key == quit and screen.app.mode is not :savings(_)
+    should_warn = is_quit and before.table.has_unfinished_row() and not is_warned
+    text = screen.press(key)
+    expect screen.session.has_quit() == (is_quit and not should_warn)
+    if screen.session.has_quit() { return }
+
+    if key == quit { expect screen.app.editor == before }
+    expect text.contains("Ctrl-Q again drops it") == should_warn
+    is_warned = should_warn
+
+    // Time that passes isn't a key.
+    screen.session.advance(10s)
+    expect screen.press("").contains("Ctrl-Q again drops it") == should_warn
+  }
 }
