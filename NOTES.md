@@ -1,7 +1,6 @@
 # Notes
 
 ## Open questions about the spec
-- **Should quitting warn of a half-entered row?** It doesn't. A last row with one size is dropped.
 - **Where should a job go that can neither be saved nor read on the screen?** If the terminal's window
   is closed while the file holds something else, the job is printed to a terminal that has gone. A
   rescue file would keep it, but the program may only write the job's file and the list's.
@@ -39,7 +38,8 @@
   then that key. But a waiting Esc with `[` or a capital `O` after it is taken for the start of a key
   such as an arrow, since a terminal sends those the same way.
 - The last row becomes a part once it has both sizes. Until then it isn't counted or saved, and
-  Ctrl-P refuses to print.
+  Ctrl-P refuses to print. The first Ctrl-Q stays and warns, and a second straight after it drops the
+  row. After any other key, the next Ctrl-Q warns afresh. Ctrl-C and signals don't wait.
 - The search needn't find the best layout, so a saving may be its luck. README.md says how often.
 - A reduction changes one size of one part, or that size wherever it occurs in the parts that fit.
   Each saving is measured alone, so two of them may not add up.

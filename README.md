@@ -23,7 +23,7 @@ Savings panel says that a width of 608 saves one. Ctrl-R and Enter make that cha
 | Ctrl-K | Show each sheet's picture and its cuts |
 | Ctrl-R | Make one of the reductions. Left and Right scroll through the sizes that it changes |
 | Ctrl-P | Write the cutting list to cuts.txt, unless that holds something other than a list |
-| Ctrl-D, Ctrl-Z, Ctrl-Q | Erase the row, undo, quit |
+| Ctrl-D, Ctrl-Z, Ctrl-Q | Erase the row, undo, quit. If the last row needs a size, Ctrl-Q warns first |
 
 Sizes are finished sizes in millimetres. The screen should be at least 80 by 24.
 
@@ -78,6 +78,7 @@ that pass those checks, and one that failed would show an error and not give a w
   most off one size would give. The drawn jobs for that have one or two rows.
 - That the layouts are economical, and don't depend on the rows' names or order.
 - That Ctrl-P replaces just the files that are empty or begin as a list does.
+- That Ctrl-Q warns before it drops an unfinished row.
 - That Ctrl-R shows every size that a saving will change.
 - Reading the keys, whether they come singly or together, drawing the screen and its count, and undo.
 - Saving the job: within about a second, on a failing disk, beside another program, and after its file

@@ -17,6 +17,8 @@ pub type App {
   // Whether the job has changed in this run, even if that has since been undone.
   pub readonly has_changed: Bool,
   pub mode: Mode = :editing,
+  // Whether the last key asked to quit, and was answered with a warning.
+  pub is_quit_pending: Bool = false,
 }
   // The layout is for the table as it is now, and leaves out no part that fits.
   claim @layout.job == @editor.table.job and @layout.value.is_complete()
@@ -50,6 +52,13 @@ pub fn App.finish_typing(edit self) -> Bool {
 
 pub fn App.open(edit self, mode: Mode) {
   if @finish_typing() { @mode = mode }
+}
+
+// Returns whether to quit. An unfinished row would be lost, so then it takes asking twice.
+pub fn App.ask_to_quit(edit self) -> Bool {
+  if @is_quit_pending or not @editor.table.has_unfinished_row() { return true }
+  @is_quit_pending = true
+  false
 }
 
 // Whether `size` is short of `ordered` by no more than 10 mm, and no more than 5%.

@@ -137,6 +137,9 @@ fn edit_job(path: Path, out: Path) -> ui.Ending {
     ui.run(edit state, options, (edit draft, edit provider) => with ui.View = edit provider {
       view.show(edit draft.app, draft.warning)
       if view.is_command('p', "print") { draft.notice = save_list(edit draft, path, out) }
+
+      // The notice would cover the warning about quitting.
+      if draft.app.is_quit_pending { draft.notice.clear() }
       view.flash(edit draft.notice)
       autosave(edit draft, path)
     })

@@ -112,7 +112,7 @@ test "Ctrl-P saves the cutting list, and --print gives the same one later" {
 test "a list isn't printed while it would leave out something that's been typed" {
   run_as_written()
   Stdin.after(1s, each("Door\r720", "Door\r720\r400\r2x") + print)
-  Stdin.after(2s, quit)
+  Stdin.after(2s, quit + quit)
   expect main() == 0 and Stdout.out.contains("Not printed") and not io.exists("cuts.txt")
 }
 
@@ -232,7 +232,7 @@ fn job_after(reads: [Text]) -> Text {
   io.remove("order.json")
   Stdin.after(1s, "Shelf\r500\r300\r\r\r\r" + door)
   for index, keys in reads { Stdin.after(3s + 200ms * index, keys) }
-  Stdin.after(4s + 200ms * reads.size, quit)
+  Stdin.after(4s + 200ms * reads.size, quit + quit)
   expect main() == 0
   io.read_text("order.json")
 }

@@ -12,14 +12,23 @@ import ./table_view
 
 // `warning` is about the job's file.
 pub fn show(edit app: App, warning: Str = "") {
+  // This has to come first, so that it sees every key.
+  ui.intercept_keys(event => {
+    if event is not :key(:char('q'), :ctrl) { app.is_quit_pending = false }
+    false
+  })
+
   // Someone who means to undo would be startled if Ctrl-Z suspended the program.
   ui.intercept_keys(event => app.mode is not :editing and event is :key(:char('z'), :ctrl))
 
   if app.mode is :cuts(index) { cuts_view.show(edit app, index) } else { main_screen(edit app) }
-  if not warning.is_empty() { ui.text(warning, style: Style { color: :red, bold: true }) }
-  if is_command('q', "quit") { ui.quit() }
+  if not warning.is_empty() { warn(warning) }
+  if is_command('q', "quit") and app.ask_to_quit() { ui.quit() }
+  if app.is_quit_pending { warn("The last row needs a size. Ctrl-Q again drops it.") }
   ui.key_help()
 }
+
+fn warn(message: Str) { ui.text(message, style: Style { color: :red, bold: true }) }
 
 fn main_screen(edit app: App) {
   ui.intercept_keys(event => app.mode is :editing and table_view.handle(edit app, event))
