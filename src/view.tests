@@ -298,3 +298,13 @@ test "Ctrl-Q only drops an unfinished row straight after warning of it, and chan
     expect screen.press("").contains("Ctrl-Q again drops it") == should_warn
   }
 }
+
+test "a long name shows its end while it's typed, and its start afterward" {
+  var screen = Screen.new(Job {})
+  name = "Left side panel of the tall wardrobe"
+  expect screen.press(name).contains("wardrobe")
+  after = screen.press("\r")
+  expect after.contains("Left side") and not after.contains("wardrobe")
+  expect screen.app.editor.table.new_row.name == name
+  expect screen.press(left + "\x7f").contains("tall wardrob")
+}
