@@ -308,3 +308,28 @@ test "a long name shows its end while it's typed, and its start afterward" {
   expect screen.app.editor.table.new_row.name == name
   expect screen.press(left + "\x7f").contains("tall wardrob")
 }
+
+// Letters of one column, of two, and with a mark that takes none, as Vietnamese may be sent.
+table Letter | text: Str {
+  plain      | "a"
+  accented   | "ủ"
+  combining  | "e\u{323}"
+  wide       | "柜"
+  space      | " "
+}
+
+type Letters = List<Letter> where it.size <= 60
+
+test "the cell shows the last letters that were typed or left by Backspace, however long the name is" (
+  letters: Letters,
+  is_new_row: Bool,
+  spare_columns: Spare,
+) {
+  var screen = Screen.new(job_of([plain_part(2440, 1220, 99_999)]), (80 + spare_columns, 24))
+  if not is_new_row { _ = screen.press(up) }
+  texts = List.filled(8, "x") + letters.map(letter => letter.text)
+  _ = screen.press(texts.join("") + "!")
+  expect ui.highlighted_text(screen.frame()).contains(texts.last_items(5).join("") + "!_")
+  _ = screen.press("\x7f")
+  expect ui.highlighted_text(screen.frame()).contains(texts.last_items(5).join("") + "_")
+}
