@@ -31,7 +31,8 @@
 - A size is under 100 m, a blade or strip is under 100 mm, and a quantity is from 1 to 99,999.
 - A name that could be read as the list's own words is shown in “ ”, with any ” in it doubled. That's
   one with `#`, `;`, `:`, `→` or a curly double quote, or the word `board` or `offcut`.
-- A name that's longer than its column is cut off on the screen, even while it's being typed.
+- A name that's longer than its column shows its end while I type or backspace in it, and otherwise
+  its start.
 - An edit that would leave a part no larger than its strips is refused.
 - While a cell holds something that's refused, its old value stands, and the cursor stays there.
 - Keys that are pressed while the program is busy wait their turn. Alt with a key is read as Esc and

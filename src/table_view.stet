@@ -1,4 +1,5 @@
 // The table of parts with the settings above it, and the keys that edit them.
+import unicode
 import extra/term_ui as ui
 import extra/tui { Event, Style }
 import ./app { App }
@@ -85,6 +86,14 @@ fn cell(editor: Editor, place: Cell, align: ui.Align) {
 
   text = if editor.typed() is some(typed) { "{typed}_" } else { editor.table.text_at(place) }
   style = Style { reverse: true, color: if editor.refusal is none { :usual } else { :red } }
+
+  // The other columns are as wide as what's in them, but a name's may be too narrow for it.
+  if place is :entry(_, :part) and editor.typed() is not none {
+    return ui.with_size(height: :fixed(1), (room, _) => {
+      ui.label(unicode.truncate_start(text, room), style: style)
+    })
+  }
+
   ui.label(if text.is_empty() { "_" } else { text }, style: style, align: align)
 }
 
