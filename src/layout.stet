@@ -86,8 +86,9 @@ pub fn Layout.new(take job: Job) -> Layout {
 
 pub fn Layout.is_complete(self) -> Bool { @missing.all(count => count == 0) }
 
-// Adds as many sheets like this one as can be cut without making a spare part.
-pub fn Layout.add(edit self, take sheet: Sheet) {
+// Adds as many sheets like this one as can be cut without making a spare part. Returns the index of
+// their pattern.
+pub fn Layout.add(edit self, take sheet: Sheet) -> Size {
   proved require is_cut_for(@job, sheet) and is_wanted(sheet, @missing)
   claim @missing.sum() < (old @missing).sum()
   claim never panics
@@ -97,7 +98,23 @@ pub fn Layout.add(edit self, take sheet: Sheet) {
   if repeats == 0 { panic("a proposed sheet has no spare parts") }
 
   @missing = List.filled_by(@missing.size, row => Size(@missing[row] - repeats * yields[row]))
+
+  // Sheets that are cut alike stay together, so that the saw is only set up for them once.
+  if @patterns.find_where(pattern => pattern.sheet == sheet) is some(index) {
+    @patterns[index].repeats += repeats
+    return index
+  }
+
   @patterns.push(Pattern { sheet, repeats })
+  @patterns.size - 1
+}
+
+// Takes out all of a pattern's sheets, so that their parts are missing again.
+pub fn Layout.remove(edit self, index: Size) {
+  require index < @patterns.size
+
+  Pattern { sheet, repeats } = @patterns.remove(index)
+  @missing = List.filled_by(@missing.size, row => Size(@missing[row] + repeats * sheet.count(row)))
 }
 
 // Returns none if the sheet yields nothing.

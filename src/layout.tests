@@ -13,10 +13,21 @@ fn sheet_with(job: Job, rows: [Size]) -> Sheet {
 test "a sheet is repeated until it would make a spare" {
   job = job_of([plain_part(700, 1220, quantity: 7), plain_part(900, 1220, quantity: 4)])
   var layout = Layout.new(job)
-  layout.add(sheet_with(job, [0, 0, 1]))
+  _ = layout.add(sheet_with(job, [0, 0, 1]))
   expect layout.sheet_count() == 3 and layout.missing == [1, 1] and not layout.is_complete()
-  layout.add(sheet_with(job, [0, 1]))
+  _ = layout.add(sheet_with(job, [0, 1]))
   expect layout.sheet_count() == 4 and layout.is_complete()
+}
+
+test "a pattern can be taken out, and a sheet that's added again joins its own pattern" {
+  job = job_of([plain_part(700, 1220, quantity: 7), plain_part(900, 1220, quantity: 4)])
+  var layout = Layout.new(job)
+  _ = layout.add(sheet_with(job, [0, 0, 1]))
+  _ = layout.add(sheet_with(job, [0, 1]))
+  layout.remove(0)
+  expect layout.sheet_count() == 1 and layout.missing == [6, 3]
+  expect layout.add(sheet_with(job, [0, 1])) == 0
+  expect layout.patterns.map(pattern => pattern.repeats) == [4] and layout.missing == [3, 0]
 }
 
 test "a part that's too large is listed, and isn't waited for" {

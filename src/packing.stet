@@ -1,9 +1,12 @@
 // Searches for a layout with few sheets.
 //
-// A round lays out the whole job, a sheet at a time. For each it takes the most valuable of several
-// random fillings and of the sheets that it already knows. A part's value follows its price, which
-// is the share of a sheet that it really takes up. But a part that lands on a wasteful sheet gains
-// in value, so later rounds place it sooner, while there are still small parts to go around it.
+// A round keeps some of the fullest sheets of a good layout, and lays out the rest of the job a
+// sheet at a time. For each it takes the most valuable of several random fillings and of the sheets
+// that it already knows.
+//
+// A part's value follows its price, which is the share of a sheet that it really takes up. But a
+// part that lands on a wasteful sheet gains in value, so later rounds place it sooner, while there
+// are still small parts to go around it.
 //
 // The seed is fixed, and effort is counted in steps and not in time, so that a job gets the same
 // quote whenever it's opened.
@@ -14,14 +17,14 @@ import ./layout { Layout, Pattern, cut_from, is_cut_for, is_wanted, made, stack,
 import ./measure { Shape }
 import ./sheet { Sheet }
 
-// A step is one choice weighed for one piece. This many take about 50 ms, which keeps up with
+// A step is one choice weighed for one piece. This many take about 60 ms, which keeps up with
 // typing.
 const max_steps = 15_000_000
 
 // It takes about this many steps to cut a piece, to look at a known sheet, and to set a row up for
-// a round.
+// a round or price it.
 const steps_per_cut = 10
-const steps_per_look = 3
+const steps_per_look = 2
 const steps_per_row = 50
 
 // The steps are shared so that there are about this many rounds, or more for a small job.
@@ -37,6 +40,10 @@ const learning_rate = 0.4
 
 // Each round moves one part's value up or down by as much as this share, to get out of a rut.
 const max_nudge = 0.2
+
+// A round keeps a sheet with this chance, if its parts' prices add up to this much.
+const keep_chance = 0.3
+const full_sheet = 0.95
 
 // Each row that a sheet has parts of, and how many.
 type Yields = List<(Size, Size)>
@@ -114,7 +121,8 @@ pub fn lay_out(job: Job) -> Layout {
 
   choices = list_choices(job)
   var search = Search { job, choices, prices: values_by_row(choices, job), rng: random.new(1) }
-  var best = search.run_round(tries: 1)
+  var best = search.complete(Layout.new(job), tries: 1)
+  var current = best
   fewest = fewest_sheets(job)
 
   // The first round has shown what one try for each sheet costs.
@@ -122,11 +130,12 @@ pub fn lay_out(job: Job) -> Layout {
   if best.sheet_count() > fewest and search.steps < max_steps { search.set_prices(tries) }
 
   while best.sheet_count() > fewest and search.steps < max_steps {
-    invariant search.job == job and best.job == job and best.is_complete()
+    invariant search.job == job and best.job == job and best.is_complete() and current.job == job
 
     search.nudge()
-    layout = search.run_round(tries)
+    layout = search.complete(search.keep_some(current), tries)
     if cost(layout) < cost(best) { best = layout }
+    if search.outlook(layout) <= search.outlook(current) { current = layout }
   }
 
   best
@@ -150,6 +159,17 @@ fn area_with_blade(shape: Shape, job: Job) -> i128 {
 
 // Each pattern means setting up the saw again, so that breaks a tie.
 fn cost(layout: Layout) -> (Int, Int) { (layout.sheet_count(), layout.patterns.size) }
+
+// The lower, the better to go on from. A layout with full sheets and a nearly empty one is closer
+// to saving a sheet than one whose waste is spread evenly.
+fn Search.outlook(self, layout: Layout) -> (Int, F64) {
+  unevenness = layout.patterns.sum(pattern => {
+    used = value_of(pattern.sheet, @prices)
+    F64(pattern.repeats) * used * used
+  })
+
+  (layout.sheet_count(), -unevenness)
+}
 
 // The order doesn't depend on how the table is arranged, so neither does the sheet count.
 fn list_choices(job: Job) -> List<Choice> {
@@ -188,6 +208,7 @@ fn Search.set_prices(edit self, tries: Int) {
   whole = Layout.new(@job)
   last_step = @steps + pricing_steps
   while not whole.is_complete() and @steps < last_step {
+    @steps += steps_per_row * @job.parts.size
     sheet = @best_sheet(whole.missing, tries)
     worth = value_of(sheet, values_by_row(@choices, @job))
     shares =
@@ -209,20 +230,31 @@ fn Search.nudge(edit self) {
   }
 }
 
-fn Search.run_round(edit self, tries: Int) -> Layout {
-  proved require tries >= 1
+fn Search.keep_some(edit self, take layout: Layout) -> Layout {
+  claim @job == old @job and result.job == (old layout).job and @steps > old @steps
+
+  @steps += 1 + steps_per_row * @job.parts.size
+  for index in reverse 0..layout.patterns.size {
+    sheet = layout.patterns[index].sheet
+    @steps += steps_per_cut * sheet.pieces.size
+    is_full = value_of(sheet, @prices) >= full_sheet
+    if not (is_full and @rng.chance(keep_chance)) { layout.remove(index) }
+  }
+
+  layout
+}
+
+fn Search.complete(edit self, take layout: Layout, tries: Int) -> Layout {
+  proved require tries >= 1 and layout.job == @job
   claim @job == old @job and result.job == @job and result.is_complete()
-  claim @steps >= old @steps and (result.patterns.is_empty() or @steps > old @steps)
-  claim result.patterns.is_empty() == not @job.parts.any(part => part.can_be_cut(@job.setup))
+  claim @steps >= old @steps
   claim terminates
 
-  @steps += steps_per_row * @job.parts.size
-  var layout = Layout.new(@job)
   while not layout.is_complete() {
     decreases layout.missing.sum()
 
-    layout.add(@best_sheet(layout.missing, tries))
-    @revalue(layout.patterns[layout.patterns.size - 1])
+    index = layout.add(@best_sheet(layout.missing, tries))
+    @revalue(layout.patterns[index])
   }
 
   layout
@@ -259,7 +291,7 @@ fn Search.best_known(edit self, missing: [Size], values: [F64]) -> Sheet? {
   claim if result is some(sheet) { is_cut_for(@job, sheet) and is_wanted(sheet, missing) }
 
   @steps += steps_per_look * @known.size
-  var best: Sheet? = none, most = 0.0
+  var best: read Sheet? = none, most = 0.0
   for yields, sheet in @known {
     if yields.any(((row, count)) => count > missing[row]) { continue }
     @steps += sheet.pieces.size
