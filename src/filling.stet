@@ -29,7 +29,7 @@ fn Strip.span(self, blade: Thickness) -> Length {
   Mm.units(@count * (@choice.shape.along(@dimension.other()) + blade).units - blade.units)
 }
 
-// How much of the board one part takes. The less obvious ways to cut a strip only pay for large
+// How much of the board one part takes. The bold ways to cut a strip only pay for large
 // parts, so this sets how often they're tried.
 fn Strip.part_share(self, board: Shape) -> F64 { F64(@choice.shape.area()) / F64(board.area()) }
 
@@ -41,7 +41,8 @@ spec fn are_offcuts(sheet: Sheet, numbers: [Size]) -> Bool {
 }
 
 // The sheet yields no more of any row than is `missing`. Each call tries another arrangement.
-pub fn fill(job: Job, choices: [Choice], missing: [Size], edit rng: Rng) -> Sheet {
+// A bold one also tries ways to cut a strip that are usually worse, but that some layouts need.
+pub fn fill(job: Job, choices: [Choice], missing: [Size], is_bold: Bool, edit rng: Rng) -> Sheet {
   proved require every choice in choices { choice.is_for(job) }
   proved require missing.size == job.parts.size
   proved require any choice in choices {
@@ -62,12 +63,18 @@ pub fn fill(job: Job, choices: [Choice], missing: [Size], edit rng: Rng) -> Shee
     decreases (left.sum(), offcuts.size)
 
     shape = sheet.pieces[board].rect.shape
-    strip = pick_strip(shape, sheet.blade, choices, left, edit rng) else continue
+    var strip = pick_strip(shape, sheet.blade, choices, left, edit rng) else continue
+
+    // A short strip leaves room for other parts to share it.
+    if is_bold and strip.count > 1 and rng.chance(2.0 * strip.part_share(shape)) {
+      strip.count = 1 + rng.below(strip.count - 1)
+    }
+
     left[strip.choice.row] -= strip.count
 
     // Cutting just beyond the last part first keeps the wood there in one piece with the rest.
     var block = board
-    if rng.chance(strip.part_share(shape)) {
+    if is_bold and rng.chance(strip.part_share(shape)) {
       block = sheet.cut(board, strip.dimension.other(), strip.span(sheet.blade))
       if block != board { offcuts.push(board) }
     }
@@ -147,10 +154,7 @@ fn pick_strip(
     }
   }
 
-  // A short strip leaves room for other parts to share it.
-  strip = try best
-  if strip.count == 1 or not rng.chance(2.0 * strip.part_share(board)) { return strip }
-  Strip { ..strip, count: 1 + rng.below(strip.count - 1) }
+  best
 }
 
 // How many parts fit in a line. The last one needs no blade after it.

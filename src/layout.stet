@@ -114,7 +114,14 @@ pub fn Layout.remove(edit self, index: Size) {
   require index < @patterns.size
 
   Pattern { sheet, repeats } = @patterns.remove(index)
-  @missing = List.filled_by(@missing.size, row => Size(@missing[row] + repeats * sheet.count(row)))
+  spec before = @missing
+  for done, piece in sheet.pieces {
+    invariant @missing.size == before.size and every row in 0..before.size {
+      @missing[row] == before[row] + repeats * sheet.pieces[..done].count(each => each.row == row)
+    }
+
+    if piece.row is some(row) { @missing[row] += repeats }
+  }
 }
 
 // Returns none if the sheet yields nothing.

@@ -24,7 +24,7 @@ const max_steps = 15_000_000
 // It takes about this many steps to cut a piece, to look at a known sheet, and to set a row up for
 // a round or price it.
 const steps_per_cut = 10
-const steps_per_look = 2
+const steps_per_look = 3
 const steps_per_row = 50
 
 // The steps are shared so that there are about this many rounds, or more for a small job.
@@ -127,7 +127,11 @@ pub fn lay_out(job: Job) -> Layout {
 
   // The first round has shown what one try for each sheet costs.
   tries = (max_steps / (target_rounds * search.steps + 1)).clamp(1, max_tries)
-  if best.sheet_count() > fewest and search.steps < max_steps { search.set_prices(tries) }
+
+  // Prices are no use unless there's time for a round after them.
+  if best.sheet_count() > fewest and search.steps + 2 * pricing_steps < max_steps {
+    search.set_prices(tries)
+  }
 
   while best.sheet_count() > fewest and search.steps < max_steps {
     invariant search.job == job and best.job == job and best.is_complete() and current.job == job
@@ -272,14 +276,15 @@ fn Search.best_sheet(edit self, missing: [Size], tries: Int) -> Sheet {
   choices = @choices.filter(choice => missing[choice.row] > 0)
   values = values_by_row(choices, @job)
 
-  var best = filling.fill(@job, choices, missing, edit @rng)
+  // A very large job only has time for the first try, so that one isn't bold.
+  var best = filling.fill(@job, choices, missing, is_bold: false, edit @rng)
   for _ in 1..tries {
-    sheet = filling.fill(@job, choices, missing, edit @rng)
+    sheet = filling.fill(@job, choices, missing, is_bold: true, edit @rng)
     if value_of(sheet, values) > value_of(best, values) { best = sheet }
   }
 
   @steps += tries * best.pieces.size * (choices.size + steps_per_cut)
-  yields = yields_of(best, missing.size)
+  yields = yields_of(best)
   if not @known.has(yields) { @known[yields] = best }
   @best_known(missing, values) else panic("the filling makes no spare part")
 }
@@ -302,17 +307,19 @@ fn Search.best_known(edit self, missing: [Size], values: [F64]) -> Sheet? {
   best
 }
 
-fn yields_of(sheet: Sheet, row_count: Size) -> Yields {
-  proved require every row: Size { row < row_count or sheet.count(row) == 0 }
+fn yields_of(sheet: Sheet) -> Yields {
   claim lists_parts(result, sheet)
 
-  var yields: Yields = []
-  for row in 0..row_count {
-    count = sheet.count(row)
-    if count > 0 { yields.push((row, count)) }
+  var rows = List<Size>()
+  for done, piece in sheet.pieces {
+    invariant every row: Size {
+      rows.has(row) or sheet.pieces[..done].count(each => each.row == row) == 0
+    }
+
+    if piece.row is some(row) { rows.push_unique(row) }
   }
 
-  yields
+  rows.sorted().map(row => (row, sheet.count(row)))
 }
 
 fn values_by_row(choices: [Choice], job: Job) -> List<F64> {
@@ -331,8 +338,9 @@ fn value_of(sheet: Sheet, values: [F64]) -> F64 {
 }
 
 fn Search.revalue(edit self, pattern: Pattern) {
-  // The last sheet may be nearly empty, which says little about its parts.
-  used = max(value_of(pattern.sheet, @prices), 0.5)
+  // A sheet isn't wasteful if it's full by area or by price. The last one may be nearly empty,
+  // which says little about its parts.
+  used = max(max(pattern.sheet.used_share(), value_of(pattern.sheet, @prices)), 0.5)
   for edit choice in @choices {
     made = pattern.repeats * pattern.sheet.count(choice.row)
     share = F64(made) / F64(@job.parts[choice.row].quantity)

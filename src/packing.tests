@@ -98,3 +98,9 @@ test "an order of kitchens takes at most a tenth more sheets than its area needs
 
 test "order A takes the 7 sheets that its area needs" { expect sheet_count(order_a()) == 7 }
 test "order B takes no more than 11 sheets" { expect sheet_count(order_b()) <= 11 }
+
+// The counts to beat are those of a search that had no prices and remembered no sheets.
+test "40 times order A or B takes fewer sheets than a plainer search finds" {
+  (job, to_beat) = each((order_a(), 276), (order_b(), 452))
+  expect sheets_for(job.parts.map(part => Part { ..part, quantity: 40 * part.quantity })) < to_beat
+}
