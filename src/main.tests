@@ -381,46 +381,61 @@ test "a job that was only looked at isn't printed if its file is replaced" {
 type Happening = add_part | erase_part | look | wait | file_removed | file_replaced
 type Exit = ctrl_q | ctrl_c | terminated | hung_up | input_ends
 
-fn end_run(exit: Exit) {
+fn end_run_after(time: Duration, exit: Exit) {
   match exit {
-    :ctrl_q => Stdin.after(0s, quit)
-    :ctrl_c => Stdin.after(0s, "\x03")
-    :terminated => Signals.after(0s, :term)
-    :hung_up => Signals.after(0s, :hup)
+    :ctrl_q => Stdin.after(time, quit)
+    :ctrl_c => Stdin.after(time, "\x03")
+    :terminated => Signals.after(time, :term)
+    :hung_up => Signals.after(time, :hup)
     :input_ends => {
+      Stdin.after(time, "\x1b[A")
       Stdin.stays_open = false
-      Stdin.after(0s, "\x1b[A")
     }
   }
 }
 
-// What has been done so far. `left` is what the file held at first, or was last left with by
-// others.
-data Story { part_count: Size, has_changed: Bool = false, left: List<u8>? }
+fn Happening.duration(self) -> Duration {
+  if self is :wait { 2s } else { 200ms }
+}
 
-fn Story.play(edit self, happening: Happening) {
+// What has been typed. The fakes only keep time for keys and signals that are set up before the
+// run.
+data Typing { part_count: Size, has_changed: Bool = false, time: Duration = 1s }
+
+fn Typing.schedule(edit self, happening: Happening) {
   match happening {
     :add_part => {
-      Stdin.after(0s, "\r5\r3\r\r\r\r")
+      Stdin.after(@time, "\r5\r3\r\r\r\r")
       (@part_count, @has_changed) = (@part_count + 1, true)
     }
-    :erase_part => if @part_count > 0 {
-      Stdin.after(0s, "\x1b[A\x04")
+    :erase_part if @part_count > 0 => {
+      Stdin.after(@time, "\x1b[A\x04")
       (@part_count, @has_changed) = (@part_count - 1, true)
     }
-    :look => Stdin.after(0s, "\x1b[A\x1b[B")
-    :wait => _ = tasks.sleep(2s)
-    :file_removed => {
-      io.remove("order.json")
-      @left = none
-    }
-    :file_replaced => {
-      io.update("order.json", _ => copy "theirs".bytes)
-      @left = copy "theirs".bytes
-    }
+    :look => Stdin.after(@time, "\x1b[A\x1b[B")
+    else => {}
   }
 
-  _ = tasks.sleep(200ms)
+  @time += happening.duration()
+}
+
+// Plays the other program. Returns what it left in the file, or else what was there at first.
+fn disturb_file(happenings: [Happening]) -> List<u8>? {
+  var left: List<u8>? = Fs.files.get("order.json")
+  _ = tasks.sleep(1s)
+  for happening in happenings {
+    if happening is :file_removed {
+      io.remove("order.json")
+      left = none
+    } else if happening is :file_replaced {
+      io.update("order.json", _ => copy "theirs".bytes)
+      left = copy "theirs".bytes
+    }
+
+    _ = tasks.sleep(happening.duration())
+  }
+
+  left
 }
 
 test "however a run ends, a job that it changed is in its file or printed, and no other is" (
@@ -429,28 +444,23 @@ test "however a run ends, a job that it changed is in its file or printed, and n
   exit: Exit,
 ) {
   run_as_written()
+  sim.set_max_delay(0ms)
   part = plain_part(5, 3)
   if not is_new { io.save("order.json", job_file.encode(job_of([part]))) }
 
-  (code, story) = tasks.all(
-    () => main(),
-    () => {
-      var story = Story { part_count: if is_new { 0 } else { 1 }, left: Fs.files.get("order.json") }
-      _ = tasks.sleep(1s)
-      for happening in happenings { story.play(happening) }
-      end_run(exit)
-      story
-    },
-  )
+  var typing = Typing { part_count: if is_new { 0 } else { 1 } }
+  for happening in happenings { typing.schedule(happening) }
+  end_run_after(typing.time, exit)
+  (code, left) = tasks.all(() => main(), () => disturb_file(happenings))
 
-  mine = job_of(List.filled(story.part_count, part))
-  is_printed = story.has_changed and story.left == "theirs"
+  mine = job_of(List.filled(typing.part_count, part))
+  is_printed = typing.has_changed and left == "theirs"
   expect printed_job() == if is_printed { mine } else { none }
   expect code == if is_printed { 1 } else if exit is :ctrl_q { 0 } else { 130 }
-  if story.has_changed and not is_printed {
+  if typing.has_changed and not is_printed {
     expect JobFile.load("order.json").job() == mine
   } else {
-    expect Fs.files.get("order.json") == story.left
+    expect Fs.files.get("order.json") == left
   }
 }
 
