@@ -28,9 +28,16 @@ Savings panel says that a width of 608 saves one. Ctrl-R and Enter make that cha
 Sizes are finished sizes in millimetres. The screen should be at least 80 by 24.
 
 The layout comes from a quick search, so a better one may exist, and so may savings that it didn't
-find. A saving can be the search's luck: the smaller layout is real, but the parts might have fitted
-it at their full size. That's common with hundreds of sheets, and happens with fewer than ten. A key
-takes about 50 ms with 100 rows, and 150 ms with 1,000.
+find. A key takes about 70 ms with 12 rows, 90 ms with 100 and 150 ms with 1,000.
+
+A saving can be the search's luck: the smaller layout is real, but the parts would have fitted it at
+their full size. slow/luck.stet draws orders of twelve rows, and counts a saving as luck if the order
+also takes fewer sheets once one size has grown by 1 or 3 mm. Other luck may go unseen.
+
+| Orders drawn | Offered a saving | Of those, by luck |
+|-|-|-|
+| 600 of about 9 sheets | 79 | 6 |
+| 40 of about 330 sheets | 35 | 13 |
 
 ## How sure it is
 **Proved of the layout,** for every job:
@@ -76,10 +83,11 @@ that pass those checks, and one that failed would show an error and not give a w
   two decimals, whose names are made of the list's own words, and for tiny ones.
 - That a saving's words say just what it changes and saves, and that none is missed which taking the
   most off one size would give. The drawn jobs for that have one or two rows.
-- That the layouts are economical, and don't depend on the rows' names or order.
+- That the layouts are economical, and that they don't depend on the rows' names or order.
 - That Ctrl-P replaces just the files that are empty or begin as a list does.
 - That Ctrl-Q warns before it drops an unfinished row.
 - That Ctrl-R shows every size that a saving will change.
-- Reading the keys, whether they come singly or together, drawing the screen and its count, and undo.
+- Reading the keys, whether they come singly or together, drawing the screen, its count and a long
+  name, and undo.
 - Saving the job: within about a second, on a failing disk, beside another program, and after its file
   has been removed or replaced.
