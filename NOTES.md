@@ -1,9 +1,9 @@
 # Notes
 
 ## Open questions about the spec
-- **Where should a job go that can neither be saved nor read on the screen?** If the terminal's window
-  is closed while the file holds something else, the job is printed to a terminal that has gone. A
-  rescue file would keep it, but the program may only write the job's file and the list's.
+- **May a saving still change just one part, when a part in another material shares that size?** It
+  may, as it does within one material, and it names the one part. A saving that changes a size in
+  several places changes it in every material.
 
 ## Rules that must always hold
 1. Every part that I need is in the layout exactly as many times as I asked for, or is listed as too
@@ -18,22 +18,44 @@
 7. The sheet count on the screen is for the table on the screen.
 8. The sheet count is the number of sheets that the parts are cut from.
 9. Printing never destroys a file that isn't a cutting list.
-10. When a run that changed my job ends, the job is in its file or has been printed.
+10. When a run that changed my job ends, the job is in its file or has been printed. There's no
+    rescue file.
 11. A job gets the same count on the screen and on paper, every time, whatever its rows' names or
     order.
+12. A part is only ever cut from a sheet of its own material, and sized for that material's strips.
+13. Each material takes the sheets that its parts would take as a job of their own. So a change to one
+    material or its parts never changes another's count. The total is their sum.
+14. Making a saving gives every material the count that it promised, and raises none.
 
 ## Other rules
-- A new job has sheets of 2440 × 1220, a 3.2 mm blade and 1 mm strips. A new part's grain runs along
-  its length, so nothing is turned unless I say so.
-- A job has one board and one strip, so an order with 18 mm sides and 6 mm backs is two jobs.
+- A new job has a 3.2 mm blade and one material, "Plywood". So does a job that was saved before there
+  were materials, with its own blade, sheet and strip. A new part's grain runs along its length, so
+  nothing is turned unless I say so.
+- A job has one to nine materials, each with a name, a sheet and a strip. The blade is the job's.
+- A new material exists once it has a name, and starts at 2440 × 1220 with 1 mm strips. Sizes that are
+  typed before its name wait in the list's last row. They aren't saved, and Ctrl-Q doesn't warn of them.
+- A material's name loses its outer spaces. It's refused if it's empty, or is another's in any case.
+- Erasing the only material is refused, and so is erasing one that a row uses, even an unfinished last
+  row. Otherwise the later ones are renumbered, and every row keeps its material.
+- Ctrl-T opens the list of materials at its last row. Esc there puts back a cell that's being typed,
+  and otherwise goes back to the table.
+- With several materials, the top line has only the blade, and each row shows its material's number. A
+  digit with no material is refused. The last row has the material of the row above, or 1, and follows
+  that row until something is typed in it.
+- The Sheets panel shows the total, the parts that are too large, and each material's count. If there's
+  no room for them all, it says how many materials are left out.
+- The list's summary has a line for each material that a row uses. Its metres of strip are the finished
+  lengths of the covered edges of the parts that are counted, rounded up to a tenth. Patterns come in
+  the materials' order, are numbered straight through, and name their material.
 - A sheet's grain runs along its length. Nothing is trimmed off its edges.
 - Sizes have up to two decimals, after a point or a comma. `1.200` is refused, since it may mean 1200.
 - A size is under 100 m, a blade or strip is under 100 mm, and a quantity is from 1 to 99,999.
-- A name that could be read as the list's own words is shown in “ ”, with any ” in it doubled. That's
-  one with `#`, `;`, `:`, `→` or a curly double quote, or the word `board` or `offcut`.
+- A part's or material's name that could be read as the list's own words is shown in “ ”, with any ” in
+  it doubled. That's one with `#`, `;`, `:`, `→` or a curly double quote, or the word `board` or `offcut`.
 - A name that's longer than its column shows its end while I type or backspace in it, and otherwise
   its start.
-- An edit that would leave a part no larger than its strips is refused.
+- An edit that would leave a part no larger than its strips is refused, as is such a move to another
+  material.
 - While a cell holds something that's refused, its old value stands, and the cursor stays there.
 - Keys that are pressed while the program is busy wait their turn. Alt with a key is read as Esc and
   then that key. But a waiting Esc with `[` or a capital `O` after it is taken for the start of a key
@@ -42,8 +64,11 @@
   Ctrl-P refuses to print. The first Ctrl-Q stays and warns, and a second straight after it drops the
   row. After any other key, the next Ctrl-Q warns afresh. Ctrl-C and signals don't wait.
 - The search needn't find the best layout, so a saving may be its luck. README.md says how often.
-- A reduction changes one size of one part, or that size wherever it occurs in the parts that fit.
-  Each saving is measured alone, so two of them may not add up.
+- A reduction changes one size of one part, or that size wherever it occurs in the parts that fit,
+  in every material. Each saving is measured alone, so two of them may not add up.
+- With several materials, a saving says how many sheets of each it saves, and I can read all of that
+  before I make it. One that would raise any material's count isn't offered, even if the total falls.
+- Typing in a row is about as quick as if the job had only that row's material.
 - A reduction is whole millimetres, up to 10 mm and up to a twentieth of the size. That's for each
   saving, so two in turn can take a 320 down to 303.
 - A change is saved within about a second, or at the end if that comes first. A save that fails is
@@ -56,4 +81,5 @@
 - Ctrl-P replaces a file without asking if it's empty or begins with `Job: `, as a list does. It
   refuses any other file, one that can't be read, a pipe or a device, and the job's own file. The
   screen then says "Not printed:", the file's name and why.
-- Undo goes back to the start of this run.
+- Undo goes back to the start of this run. It shows the cell that it changes, in the table or in the
+  list of materials.

@@ -27,6 +27,9 @@ Savings panel says that a width of 608 saves one. Ctrl-R and Enter make that cha
 
 Sizes are finished sizes in millimetres. The screen should be at least 80 by 24.
 
+If another program has replaced the job's file, the job is printed when you quit. There's no rescue
+file, so a job can be lost if the window closes while its file holds something else.
+
 The layout comes from a quick search, so a better one may exist, and so may savings that it didn't
 find. A key takes about 70 ms with 12 rows, 90 ms with 100 and 150 ms with 1,000.
 
