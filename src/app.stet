@@ -21,7 +21,7 @@ pub type App {
   pub is_quit_pending: Bool = false,
 }
   // The layout is for the table as it is now, and leaves out no part that fits.
-  claim @layout.job == @editor.table.job and @layout.value.is_complete()
+  claim @layout.batch == @editor.table.job and @layout.value.is_complete()
   // The savings are for that table too, and are measured against the count on the screen.
   claim @search.job == @editor.table.job and @search.sheet_count == @layout.value.sheet_count()
 
@@ -39,7 +39,7 @@ pub fn App.change(edit self, action: fn(edit Editor)) {
   claim @has_changed == (old @has_changed or @editor.table.job != (old @editor).table.job)
 
   action(edit @editor)
-  if @editor.table.job != @layout.job { self = App.from_editor(@editor, has_changed: true) }
+  if @editor.table.job != @layout.batch { self = App.from_editor(@editor, has_changed: true) }
 }
 
 pub fn App.search_further(edit self) { @search.step() }

@@ -8,11 +8,11 @@ pub fn show(edit app: App, index: Size) {
   layout = app.layout
   sheet = layout.patterns[index].sheet
   ui.panel(report.heading(layout.value, index), height: :percent(55), () => {
-    ui.canvas((edit frame) => diagram.draw(edit frame, layout.job, sheet, none))
+    ui.canvas((edit frame) => diagram.draw(edit frame, layout.batch, sheet, none))
   })
 
   // Each pattern's list has its own name, so that it starts at the top.
-  lines = report.cut_lines(layout.job, sheet)
+  lines = report.cut_lines(layout.batch, sheet)
   ui.panel("Cuts in order", height: :fill, () => {
     ui.scroll_list("cuts {index}", lines.size, line => ui.text(lines[line]))
   })

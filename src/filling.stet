@@ -1,6 +1,6 @@
 // Fills one sheet, by cutting a strip of equal parts off it and doing the same with each offcut.
 import random { Rng }
-import ./job { Job }
+import ./job { Batch }
 import ./layout { is_cut_for, is_wanted }
 import ./measure { Dimension, Length, Mm, Shape, Thickness }
 import ./sheet { Sheet }
@@ -8,8 +8,8 @@ import ./sheet { Sheet }
 // One way for a row's part to lie on the sheet, and how much it's worth to place one.
 pub data Choice { row: Size, shape: Shape, value: F64 }
 
-pub spec fn Choice.is_for(self, job: Job) -> Bool {
-  @row < job.parts.size and job.accepts(@row, @shape)
+pub spec fn Choice.is_for(self, batch: Batch) -> Bool {
+  @row < batch.parts.size and batch.accepts(@row, @shape)
 }
 
 // `count` parts in a line. The strip is as large as one of them in `dimension`, and spans its board
@@ -42,24 +42,30 @@ spec fn are_offcuts(sheet: Sheet, numbers: [Size]) -> Bool {
 
 // The sheet yields no more of any row than is `missing`. Each call tries another arrangement.
 // A bold one also tries ways to cut a strip that are usually worse, but that some layouts need.
-pub fn fill(job: Job, choices: [Choice], missing: [Size], is_bold: Bool, edit rng: Rng) -> Sheet {
-  proved require every choice in choices { choice.is_for(job) }
-  proved require missing.size == job.parts.size
+pub fn fill(
+  batch: Batch,
+  choices: [Choice],
+  missing: [Size],
+  is_bold: Bool,
+  edit rng: Rng,
+) -> Sheet {
+  proved require every choice in choices { choice.is_for(batch) }
+  proved require missing.size == batch.parts.size
   proved require any choice in choices {
-    missing[choice.row] > 0 and choice.shape.fits_in(job.setup.sheet)
+    missing[choice.row] > 0 and choice.shape.fits_in(batch.setup.sheet)
   }
 
-  claim is_cut_for(job, result) and is_wanted(result, missing)
+  claim is_cut_for(batch, result) and is_wanted(result, missing)
   claim terminates
 
-  var sheet = Sheet.new(job.setup.sheet, job.setup.blade)
+  var sheet = Sheet.new(batch.setup.sheet, batch.setup.blade)
   var left = copy missing
   var offcuts: List<Size> = [0]
   while offcuts.pop() is some(board) {
-    invariant are_offcuts(sheet, offcuts) and is_cut_for(job, sheet) and left.size == missing.size
+    invariant are_offcuts(sheet, offcuts) and is_cut_for(batch, sheet) and left.size == missing.size
     invariant every row in 0..missing.size { sheet.count(row) + left[row] == missing[row] }
     invariant (any row in 0..missing.size { sheet.count(row) > 0 })
-      or (left == missing and offcuts == [0] and sheet.pieces[0].rect.shape == job.setup.sheet)
+      or (left == missing and offcuts == [0] and sheet.pieces[0].rect.shape == batch.setup.sheet)
     decreases (left.sum(), offcuts.size)
 
     shape = sheet.pieces[board].rect.shape
@@ -79,18 +85,18 @@ pub fn fill(job: Job, choices: [Choice], missing: [Size], is_bold: Bool, edit rn
       if block != board { offcuts.push(board) }
     }
 
-    cut_strip(job, edit sheet, block, strip, edit offcuts)
+    cut_strip(batch, edit sheet, block, strip, edit offcuts)
   }
 
   sheet
 }
 
 // Adds what remains of the board and of the strip to `offcuts`.
-fn cut_strip(job: Job, edit sheet: Sheet, board: Size, strip: Strip, edit offcuts: List<Size>) {
-  proved require is_cut_for(job, sheet) and strip.choice.is_for(job)
+fn cut_strip(batch: Batch, edit sheet: Sheet, board: Size, strip: Strip, edit offcuts: List<Size>) {
+  proved require is_cut_for(batch, sheet) and strip.choice.is_for(batch)
   proved require sheet.is_offcut(board) and strip.fits(sheet.pieces[board].rect.shape, sheet.blade)
   proved require are_offcuts(sheet, offcuts) and not offcuts.has(board)
-  claim is_cut_for(job, sheet) and are_offcuts(sheet, offcuts)
+  claim is_cut_for(batch, sheet) and are_offcuts(sheet, offcuts)
   claim every row: Size {
     sheet.count(row)
       == (old sheet).count(row) + if row == strip.choice.row { strip.count } else { 0 }

@@ -34,6 +34,9 @@ pub data Setup {
 pub data Job { setup: Setup = Setup {}, parts: List<Part> = [] }
   where parts.all(part => part.has_wood_left(setup.strip)), "a part is no larger than its strips"
 
+// Parts that are laid out together, on one kind of sheet. For now, that's a whole job.
+pub type Batch = Job
+
 pub Edging is Json
 pub Job is Json { is_saved = true }
 

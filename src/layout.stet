@@ -1,8 +1,8 @@
-// The sheets that a job is cut from. This module keeps count of the parts, so that a search can
+// The sheets that a batch is cut from. This module keeps count of the parts, so that a search can
 // propose whatever sheets it likes without losing a part or making a spare.
 part proofs/layout
 
-import ./job { Job }
+import ./job { Batch }
 import ./sheet { Piece, Sheet, area_of }
 
 // An order repeats its parts, so several sheets are often cut the same way.
@@ -10,17 +10,17 @@ pub data Pattern { sheet: Sheet, repeats: Size }
 
 // `missing` has how many of each row's part are still to be placed.
 pub type Layout {
-  pub readonly job: Job,
+  pub readonly batch: Batch,
   pub readonly patterns: List<Pattern> = [],
   pub readonly missing: List<Size>,
 }
-  claim @missing.size == @job.parts.size
+  claim @missing.size == @batch.parts.size
   // No part is lost or made twice.
-  claim every row, part in @job.parts {
+  claim every row, part in @batch.parts {
     made(@patterns, row) + @missing[row]
-      == if part.can_be_cut(@job.setup) { part.quantity } else { 0 }
+      == if part.can_be_cut(@batch.setup) { part.quantity } else { 0 }
   }
-  claim every pattern in @patterns { pattern.repeats >= 1 and is_cut_for(@job, pattern.sheet) }
+  claim every pattern in @patterns { pattern.repeats >= 1 and is_cut_for(@batch, pattern.sheet) }
   // The customer isn't charged for a sheet with no part on it.
   claim every pattern in @patterns {
     any piece in pattern.sheet.pieces { piece.row is not none }
@@ -51,22 +51,24 @@ pub spec fn cut_from(sheets: [Sheet], row: Size) -> Int {
 }
 
 // The area of the parts that the patterns yield, going by their sizes in the table.
-spec fn wood_in_parts(job: Job, patterns: [Pattern]) -> Int {
-  range_list(0, job.parts.size).sum(row => made(patterns, row) * part_area(job, row))
+spec fn wood_in_parts(batch: Batch, patterns: [Pattern]) -> Int {
+  range_list(0, batch.parts.size).sum(row => made(patterns, row) * part_area(batch, row))
 }
 
-spec fn part_area(job: Job, row: Int) -> Int {
-  part = job.parts.get(row) else return 0
-  (part.finished.length - part.added_length(job.setup.strip)).units
-    * (part.finished.width - part.added_width(job.setup.strip)).units
+spec fn part_area(batch: Batch, row: Int) -> Int {
+  part = batch.parts.get(row) else return 0
+  (part.finished.length - part.added_length(batch.setup.strip)).units
+    * (part.finished.width - part.added_width(batch.setup.strip)).units
 }
 
-// Whether this is one of the job's sheets, and each piece that's marked as a part really is one.
-pub spec fn is_cut_for(job: Job, sheet: Sheet) -> Bool {
-  sheet.shape == job.setup.sheet
-    and sheet.blade == job.setup.blade
+// Whether this is one of the batch's sheets, and each piece that's marked as a part really is one.
+pub spec fn is_cut_for(batch: Batch, sheet: Sheet) -> Bool {
+  sheet.shape == batch.setup.sheet
+    and sheet.blade == batch.setup.blade
     and every piece in sheet.pieces {
-      if piece.row is some(row) { row < job.parts.size and job.accepts(row, piece.rect.shape) }
+      if piece.row is some(row) {
+        row < batch.parts.size and batch.accepts(row, piece.rect.shape)
+      }
     }
 }
 
@@ -76,12 +78,12 @@ pub spec fn is_wanted(sheet: Sheet, missing: [Size]) -> Bool {
     and every row in 0..missing.size { sheet.count(row) <= missing[row] }
 }
 
-pub fn Layout.new(take job: Job) -> Layout {
-  missing: List<Size> = List.filled_by(job.parts.size, row => {
-    if job.is_too_large(row) { 0 } else { job.parts[row].quantity }
+pub fn Layout.new(take batch: Batch) -> Layout {
+  missing: List<Size> = List.filled_by(batch.parts.size, row => {
+    if batch.is_too_large(row) { 0 } else { batch.parts[row].quantity }
   })
 
-  Layout { job, missing }
+  Layout { batch, missing }
 }
 
 pub fn Layout.is_complete(self) -> Bool { @missing.all(count => count == 0) }
@@ -89,7 +91,7 @@ pub fn Layout.is_complete(self) -> Bool { @missing.all(count => count == 0) }
 // Adds as many sheets like this one as can be cut without making a spare part. Returns the index of
 // their pattern.
 pub fn Layout.add(edit self, take sheet: Sheet) -> Size {
-  proved require is_cut_for(@job, sheet) and is_wanted(sheet, @missing)
+  proved require is_cut_for(@batch, sheet) and is_wanted(sheet, @missing)
   claim @missing.sum() < (old @missing).sum()
   claim never panics
 
@@ -147,8 +149,8 @@ pub fn Layout.sheet_count(self) -> Int {
   claim result == stack(@patterns).size
 
   // The workshop never quotes for less wood than is in the parts that have been placed.
-  claim result * area_of(@job.setup.sheet) >= wood_in_parts(@job, @patterns) by {
-    patterns_hold(@job, @patterns)
+  claim result * area_of(@batch.setup.sheet) >= wood_in_parts(@batch, @patterns) by {
+    patterns_hold(@batch, @patterns)
   }
 
   @patterns.sum(pattern => pattern.repeats)
@@ -156,12 +158,12 @@ pub fn Layout.sheet_count(self) -> Int {
 
 // The rows whose parts can't be cut from a sheet.
 pub fn Layout.too_large(self) -> List<Size> {
-  claim every row, part in @job.parts { result.has(row) == not part.can_be_cut(@job.setup) }
-  claim every row in result { row < @job.parts.size }
+  claim every row, part in @batch.parts { result.has(row) == not part.can_be_cut(@batch.setup) }
+  claim every row in result { row < @batch.parts.size }
 
   var rows = List<Size>()
-  for row in 0..@job.parts.size {
-    if @job.is_too_large(row) { rows.push(row) }
+  for row in 0..@batch.parts.size {
+    if @batch.is_too_large(row) { rows.push(row) }
   }
 
   rows

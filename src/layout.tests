@@ -1,3 +1,4 @@
+import ./job { Job }
 import ./samples { job_of, plain_part }
 
 // Crosscuts a sheet into the parts in these rows, which are as wide as it is.

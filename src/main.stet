@@ -51,11 +51,11 @@ fn open(path: Path) -> JobFile {
 fn save_job(edit state: State, path: Path) {
   if not state.app.has_changed { return }
   state.warning.clear()
-  state.file.save(path, state.app.layout.job) catch e { state.warning = "Not saved: {e}" }
+  state.file.save(path, state.app.layout.batch) catch e { state.warning = "Not saved: {e}" }
 }
 
 fn autosave(edit state: State, path: Path) {
-  if not state.file.is_current(state.app.layout.job) and ui.every("save", save_interval) {
+  if not state.file.is_current(state.app.layout.batch) and ui.every("save", save_interval) {
     save_job(edit state, path)
   }
 }
@@ -65,9 +65,9 @@ fn save_or_print_job(edit state: State, path: Path) {
   // A job that has changed is saved, or else it's printed and the run fails.
   claim if (old state).app.has_changed {
     if succeeds {
-      any JobFile.save(_, file, job) returned _ { file == path and job == state.app.layout.job }
+      any JobFile.save(_, file, job) returned _ { file == path and job == state.app.layout.batch }
     } else {
-      any Console.print(text) returned _ { text == job_file.encode(state.app.layout.job) }
+      any Console.print(text) returned _ { text == job_file.encode(state.app.layout.batch) }
     }
   }
 
@@ -76,8 +76,8 @@ fn save_or_print_job(edit state: State, path: Path) {
   }
 
   if not state.app.has_changed { return }
-  state.file.save(path, state.app.layout.job) catch e {
-    Console.print(job_file.encode(state.app.layout.job))
+  state.file.save(path, state.app.layout.batch) catch e {
+    Console.print(job_file.encode(state.app.layout.batch))
     fail Failure { message: "can't save the job, so it's printed above: {e}" }
   }
 }

@@ -1,6 +1,6 @@
 // Searches for a layout with few sheets.
 //
-// A round keeps some of the fullest sheets of a good layout, and lays out the rest of the job a
+// A round keeps some of the fullest sheets of a good layout, and lays out the rest of the batch a
 // sheet at a time. For each it takes the most valuable of several random fillings and of the sheets
 // that it already knows.
 //
@@ -12,7 +12,7 @@
 // quote whenever it's opened.
 import random { Rng }
 import ./filling { Choice }
-import ./job { Job }
+import ./job { Batch }
 import ./layout { Layout, Pattern, cut_from, is_cut_for, is_wanted, made, stack, stack_yields }
 import ./measure { Shape }
 import ./sheet { Sheet }
@@ -27,7 +27,7 @@ const steps_per_cut = 10
 const steps_per_look = 3
 const steps_per_row = 50
 
-// The steps are shared so that there are about this many rounds, or more for a small job.
+// The steps are shared so that there are about this many rounds, or more for a small batch.
 const target_rounds = 15
 const max_tries = 16
 
@@ -51,18 +51,18 @@ type Yields = List<(Size, Size)>
 // `prices` has one for each row. `known` has the good sheets that have been found, since looking
 // one up is much quicker than finding it again.
 type Search {
-  job: Job,
+  batch: Batch,
   choices: List<Choice>,
   prices: List<F64>,
   rng: Rng,
   known: Map<Yields, Sheet> = Map(),
   steps: Int = 0,
 }
-  claim every choice in @choices { choice.is_for(@job) }
-  claim offers_every_part(@job, @choices)
-  claim every yields, sheet in @known { is_cut_for(@job, sheet) and lists_parts(yields, sheet) }
+  claim every choice in @choices { choice.is_for(@batch) }
+  claim offers_every_part(@batch, @choices)
+  claim every yields, sheet in @known { is_cut_for(@batch, sheet) and lists_parts(yields, sheet) }
   claim every _, sheet in @known {
-    any row in 0..@job.parts.size { sheet.count(row) > 0 }
+    any row in 0..@batch.parts.size { sheet.count(row) > 0 }
   }
 
 spec fn lists_parts(yields: Yields, sheet: Sheet) -> Bool {
@@ -70,60 +70,62 @@ spec fn lists_parts(yields: Yields, sheet: Sheet) -> Bool {
 }
 
 // Whether each part that can be cut has a way to lie on the sheet among these.
-spec fn offers_every_part(job: Job, choices: [Choice]) -> Bool {
-  every row, part in job.parts {
-    if part.can_be_cut(job.setup) {
-      any choice in choices { choice.row == row and choice.shape.fits_in(job.setup.sheet) }
+spec fn offers_every_part(batch: Batch, choices: [Choice]) -> Bool {
+  every row, part in batch.parts {
+    if part.can_be_cut(batch.setup) {
+      any choice in choices {
+        choice.row == row and choice.shape.fits_in(batch.setup.sheet)
+      }
     }
   }
 }
 
 // What the estimator expects of a part, in words that share nothing with the search.
 // A piece's length is what runs along the sheet's grain.
-spec fn is_right(job: Job, row: Size, piece: Shape) -> Bool {
-  part = job.parts[row]
-  length = part.finished.length - part.added_length(job.setup.strip)
-  width = part.finished.width - part.added_width(job.setup.strip)
+spec fn is_right(batch: Batch, row: Size, piece: Shape) -> Bool {
+  part = batch.parts[row]
+  length = part.finished.length - part.added_length(batch.setup.strip)
+  width = part.finished.width - part.added_width(batch.setup.strip)
   (part.grain is not :width and piece.length == length and piece.width == width)
     or (part.grain is not :length and piece.length == width and piece.width == length)
 }
 
-pub fn lay_out(job: Job) -> Layout {
-  claim result.job == job and result.is_complete()
+pub fn lay_out(batch: Batch) -> Layout {
+  claim result.batch == batch and result.is_complete()
   claim terminates
 
   // Every part is in the layout as often as it's needed, unless it's too large.
-  claim every row, part in job.parts {
-    made(result.patterns, row) == if part.can_be_cut(job.setup) { part.quantity } else { 0 }
+  claim every row, part in batch.parts {
+    made(result.patterns, row) == if part.can_be_cut(batch.setup) { part.quantity } else { 0 }
   }
 
   // The order is quoted for just the sheets that those parts are cut from.
   claim result.sheet_count() == stack(result.patterns).size
-  claim every row, part in job.parts {
+  claim every row, part in batch.parts {
     cut_from(stack(result.patterns), row)
-      == if part.can_be_cut(job.setup) { part.quantity } else { 0 }
+      == if part.can_be_cut(batch.setup) { part.quantity } else { 0 }
   } by {
     stack_yields(result.patterns, row)
   }
 
-  // Every sheet is the job's own, sawn with its blade, and every part on one is right.
+  // Every sheet is the batch's own, sawn with its blade, and every part on one is right.
   claim every pattern in result.patterns {
-    pattern.sheet.shape == job.setup.sheet and pattern.sheet.blade == job.setup.blade
+    pattern.sheet.shape == batch.setup.sheet and pattern.sheet.blade == batch.setup.blade
   }
 
   claim every pattern in result.patterns {
     every piece in pattern.sheet.pieces {
       if piece.row is some(row) {
-        row < job.parts.size and is_right(job, row, piece.rect.shape)
+        row < batch.parts.size and is_right(batch, row, piece.rect.shape)
       }
     }
   }
 
-  choices = list_choices(job)
-  var search = Search { job, choices, prices: values_by_row(choices, job), rng: random.new(1) }
-  var best = search.complete(Layout.new(job), tries: 1)
+  choices = list_choices(batch)
+  var search = Search { batch, choices, prices: values_by_row(choices, batch), rng: random.new(1) }
+  var best = search.complete(Layout.new(batch), tries: 1)
   var current = best
-  fewest = fewest_sheets(job)
+  fewest = fewest_sheets(batch)
 
   // The first round has shown what one try for each sheet costs.
   tries = (max_steps / (target_rounds * search.steps + 1)).clamp(1, max_tries)
@@ -134,7 +136,10 @@ pub fn lay_out(job: Job) -> Layout {
   }
 
   while best.sheet_count() > fewest and search.steps < max_steps {
-    invariant search.job == job and best.job == job and best.is_complete() and current.job == job
+    invariant search.batch == batch
+      and best.batch == batch
+      and best.is_complete()
+      and current.batch == batch
 
     search.nudge()
     layout = search.complete(search.keep_some(current), tries)
@@ -146,19 +151,19 @@ pub fn lay_out(job: Job) -> Layout {
 }
 
 // No layout has fewer sheets than this, going by area alone.
-pub fn fewest_sheets(job: Job) -> i128 {
+pub fn fewest_sheets(batch: Batch) -> i128 {
   var total: i128 = 0
-  for row, part in job.parts {
-    if job.is_too_large(row) { continue }
-    total += area_with_blade(job.cutting_size(row), job) * part.quantity
+  for row, part in batch.parts {
+    if batch.is_too_large(row) { continue }
+    total += area_with_blade(batch.cutting_size(row), batch) * part.quantity
   }
 
-  sheet = area_with_blade(job.setup.sheet, job)
+  sheet = area_with_blade(batch.setup.sheet, batch)
   (total + sheet - 1) / sheet
 }
 
-fn area_with_blade(shape: Shape, job: Job) -> i128 {
-  (shape.length + job.setup.blade).units * (shape.width + job.setup.blade).units
+fn area_with_blade(shape: Shape, batch: Batch) -> i128 {
+  (shape.length + batch.setup.blade).units * (shape.width + batch.setup.blade).units
 }
 
 // Each pattern means setting up the saw again, so that breaks a tie.
@@ -176,19 +181,19 @@ fn Search.outlook(self, layout: Layout) -> (Int, F64) {
 }
 
 // The order doesn't depend on how the table is arranged, so neither does the sheet count.
-fn list_choices(job: Job) -> List<Choice> {
-  claim every choice in result { choice.is_for(job) }
-  claim offers_every_part(job, result)
+fn list_choices(batch: Batch) -> List<Choice> {
+  claim every choice in result { choice.is_for(batch) }
+  claim offers_every_part(batch, result)
 
   var choices = List<Choice>()
-  for row in 0..job.parts.size {
-    for shape in job.orientations(row) {
-      choices.push(Choice { row, shape, value: base_value(shape) / base_value(job.setup.sheet) })
+  for row in 0..batch.parts.size {
+    for shape in batch.orientations(row) {
+      choices.push(Choice { row, shape, value: base_value(shape) / base_value(batch.setup.sheet) })
     }
   }
 
   choices.sort_by(choice => {
-    part = job.parts[choice.row]
+    part = batch.parts[choice.row]
     (-choice.shape.area(), -choice.shape.length.units, part.quantity, part.grain.name)
   })
 
@@ -206,24 +211,26 @@ fn base_value(shape: Shape) -> F64 {
 // part that fits in anywhere ends up cheap, and one that's on no good sheet ends up dear.
 fn Search.set_prices(edit self, tries: Int) {
   proved require tries >= 1
-  claim @job == old @job
+  claim @batch == old @batch
   claim terminates
 
-  whole = Layout.new(@job)
+  whole = Layout.new(@batch)
   last_step = @steps + pricing_steps
   while not whole.is_complete() and @steps < last_step {
-    @steps += steps_per_row * @job.parts.size
+    @steps += steps_per_row * @batch.parts.size
     sheet = @best_sheet(whole.missing, tries)
-    worth = value_of(sheet, values_by_row(@choices, @job))
-    shares =
-      List.filled_by(@job.parts.size, row => F64(sheet.count(row)) / F64(@job.parts[row].quantity))
+    worth = value_of(sheet, values_by_row(@choices, @batch))
+    shares = List.filled_by(
+      @batch.parts.size,
+      row => F64(sheet.count(row)) / F64(@batch.parts[row].quantity),
+    )
     largest = shares.max() else panic("the sheet has a part on it")
     for edit choice in @choices {
       choice.value *= (1.0 - price_rate * shares[choice.row] / largest) / worth
     }
   }
 
-  @prices = values_by_row(@choices, @job)
+  @prices = values_by_row(@choices, @batch)
 }
 
 fn Search.nudge(edit self) {
@@ -235,9 +242,9 @@ fn Search.nudge(edit self) {
 }
 
 fn Search.keep_some(edit self, take layout: Layout) -> Layout {
-  claim @job == old @job and result.job == (old layout).job and @steps > old @steps
+  claim @batch == old @batch and result.batch == (old layout).batch and @steps > old @steps
 
-  @steps += 1 + steps_per_row * @job.parts.size
+  @steps += 1 + steps_per_row * @batch.parts.size
   for index in reverse 0..layout.patterns.size {
     sheet = layout.patterns[index].sheet
     @steps += steps_per_cut * sheet.pieces.size
@@ -249,8 +256,8 @@ fn Search.keep_some(edit self, take layout: Layout) -> Layout {
 }
 
 fn Search.complete(edit self, take layout: Layout, tries: Int) -> Layout {
-  proved require tries >= 1 and layout.job == @job
-  claim @job == old @job and result.job == @job and result.is_complete()
+  proved require tries >= 1 and layout.batch == @batch
+  claim @batch == old @batch and result.batch == @batch and result.is_complete()
   claim @steps >= old @steps
   claim terminates
 
@@ -265,21 +272,21 @@ fn Search.complete(edit self, take layout: Layout, tries: Int) -> Layout {
 }
 
 fn Search.best_sheet(edit self, missing: [Size], tries: Int) -> Sheet {
-  proved require missing.size == @job.parts.size and tries >= 1
+  proved require missing.size == @batch.parts.size and tries >= 1
   proved require any row in 0..missing.size {
-    missing[row] > 0 and @job.parts[row].can_be_cut(@job.setup)
+    missing[row] > 0 and @batch.parts[row].can_be_cut(@batch.setup)
   }
 
-  claim @job == old @job and is_cut_for(@job, result) and is_wanted(result, missing)
+  claim @batch == old @batch and is_cut_for(@batch, result) and is_wanted(result, missing)
   claim @steps > old @steps
 
   choices = @choices.filter(choice => missing[choice.row] > 0)
-  values = values_by_row(choices, @job)
+  values = values_by_row(choices, @batch)
 
-  // A very large job only has time for the first try, so that one isn't bold.
-  var best = filling.fill(@job, choices, missing, is_bold: false, edit @rng)
+  // A very large batch only has time for the first try, so that one isn't bold.
+  var best = filling.fill(@batch, choices, missing, is_bold: false, edit @rng)
   for _ in 1..tries {
-    sheet = filling.fill(@job, choices, missing, is_bold: true, edit @rng)
+    sheet = filling.fill(@batch, choices, missing, is_bold: true, edit @rng)
     if value_of(sheet, values) > value_of(best, values) { best = sheet }
   }
 
@@ -291,9 +298,9 @@ fn Search.best_sheet(edit self, missing: [Size], tries: Int) -> Sheet {
 
 // The most valuable of the known sheets that make no spare part.
 fn Search.best_known(edit self, missing: [Size], values: [F64]) -> Sheet? {
-  proved require missing.size == @job.parts.size
-  claim @job == old @job and @steps >= old @steps
-  claim if result is some(sheet) { is_cut_for(@job, sheet) and is_wanted(sheet, missing) }
+  proved require missing.size == @batch.parts.size
+  claim @batch == old @batch and @steps >= old @steps
+  claim if result is some(sheet) { is_cut_for(@batch, sheet) and is_wanted(sheet, missing) }
 
   @steps += steps_per_look * @known.size
   var best: read Sheet? = none, most = 0.0
@@ -322,8 +329,8 @@ fn yields_of(sheet: Sheet) -> Yields {
   rows.sorted().map(row => (row, sheet.count(row)))
 }
 
-fn values_by_row(choices: [Choice], job: Job) -> List<F64> {
-  var values = List.filled(job.parts.size, 0.0)
+fn values_by_row(choices: [Choice], batch: Batch) -> List<F64> {
+  var values = List.filled(batch.parts.size, 0.0)
   for choice in choices { values[choice.row] = choice.value }
   values
 }
@@ -343,7 +350,7 @@ fn Search.revalue(edit self, pattern: Pattern) {
   used = max(max(pattern.sheet.used_share(), value_of(pattern.sheet, @prices)), 0.5)
   for edit choice in @choices {
     made = pattern.repeats * pattern.sheet.count(choice.row)
-    share = F64(made) / F64(@job.parts[choice.row].quantity)
+    share = F64(made) / F64(@batch.parts[choice.row].quantity)
     choice.value += learning_rate * share * (@prices[choice.row] / used - choice.value)
   }
 }

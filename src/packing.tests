@@ -1,4 +1,4 @@
-import ./job { Part, Setup }
+import ./job { Job, Part, Setup }
 import ./samples { RealJob, SmallJob, job_of, kitchens, order_a, order_b, plain_part }
 
 fn sheet_count(job: Job) -> Int { lay_out(job).sheet_count() }

@@ -12,20 +12,20 @@ const how_to_read = """
   """
 
 pub fn cutting_list(layout: Layout) -> Text {
-  var sections: List<Text> = [summary(layout), parts_table(layout.job), how_to_read]
+  var sections: List<Text> = [summary(layout), parts_table(layout.batch), how_to_read]
   for index, pattern in layout.patterns {
-    sections.push(([heading(layout, index)] + cut_lines(layout.job, pattern.sheet)).join("\n"))
+    sections.push(([heading(layout, index)] + cut_lines(layout.batch, pattern.sheet)).join("\n"))
   }
 
   sections.join("\n\n") + "\n"
 }
 
 fn summary(layout: Layout) -> Text {
-  setup = layout.job.setup
+  setup = layout.batch.setup
   var text = "Cutting list: {layout.sheet_count().with_noun("sheet", "sheets")} of {setup.sheet}"
   text.add("\nBlade {measure.show(setup.blade)}, strips {measure.show(setup.strip)}")
   for row in layout.too_large() {
-    text.add("\nTOO LARGE for a sheet, and not counted: {layout.job.label(row)}")
+    text.add("\nTOO LARGE for a sheet, and not counted: {layout.batch.label(row)}")
   }
 
   text

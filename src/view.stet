@@ -86,7 +86,7 @@ fn preview(app: App) {
 
   ui.panel(report.heading(app.layout.value, index), width: :fill, () => ui.canvas((edit frame) => {
     sheet = app.layout.patterns[index].sheet
-    diagram.draw(edit frame, app.layout.job, sheet, app.editor.cursor.row())
+    diagram.draw(edit frame, app.layout.batch, sheet, app.editor.cursor.row())
   }))
 }
 

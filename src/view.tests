@@ -186,10 +186,10 @@ test "no keys leave the screen out of step with the table" (choices: List<u8>) {
     text = screen.press(keys[choice % keys.size])
     screen.session.advance(1s)
     job = screen.app.editor.table.job
-    expect screen.app.layout.job == job
+    expect screen.app.layout.batch == job
 
     // The count that's drawn is what the table would get if it were opened afresh.
-    if afresh.job != job { afresh = packing.lay_out(job) }
+    if afresh.batch != job { afresh = packing.lay_out(job) }
     if screen.app.mode is :editing { expect shown_count(text) == afresh.sheet_count() }
   }
 }

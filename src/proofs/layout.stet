@@ -14,30 +14,30 @@ pub proof fn stack_yields(patterns: [Pattern], row: Size) {
   }
 }
 
-spec fn wood_of_row(job: Job, pieces: [Piece], row: Int) -> Int {
-  pieces.count(piece => piece.row == row) * part_area(job, row)
+spec fn wood_of_row(batch: Batch, pieces: [Piece], row: Int) -> Int {
+  pieces.count(piece => piece.row == row) * part_area(batch, row)
 }
 
 // Adding up a sheet's parts row by row gives no more wood than adding up its pieces.
-proof fn pieces_hold(job: Job, pieces: [Piece]) {
+proof fn pieces_hold(batch: Batch, pieces: [Piece]) {
   require every piece in pieces {
     if piece.row is some(row) {
-      row < job.parts.size and part_area(job, row) == area_of(piece.rect.shape)
+      row < batch.parts.size and part_area(batch, row) == area_of(piece.rect.shape)
     }
   }
 
-  claim range_list(0, job.parts.size).sum(row => wood_of_row(job, pieces, row))
+  claim range_list(0, batch.parts.size).sum(row => wood_of_row(batch, pieces, row))
     <= pieces.sum(piece => area_of(piece.rect.shape))
 
   if pieces.last() is some(last) {
     others = pieces[..pieces.size - 1]
-    pieces_hold(job, others)
+    pieces_hold(batch, others)
     if last.row is some(at) {
       sum_differs_at(
-        range_list(0, job.parts.size),
+        range_list(0, batch.parts.size),
         at,
-        row => wood_of_row(job, pieces, row),
-        row => wood_of_row(job, others, row),
+        row => wood_of_row(batch, pieces, row),
+        row => wood_of_row(batch, others, row),
       )
     }
   }
@@ -54,22 +54,22 @@ proof fn sum_of_mix(
   claim rows.sum(mix) == rows.sum(f) + times * rows.sum(g)
 }
 
-proof fn patterns_hold(job: Job, patterns: [Pattern]) {
-  require every pattern in patterns { is_cut_for(job, pattern.sheet) }
-  claim wood_in_parts(job, patterns)
-    <= patterns.sum(pattern => pattern.repeats) * area_of(job.setup.sheet)
+proof fn patterns_hold(batch: Batch, patterns: [Pattern]) {
+  require every pattern in patterns { is_cut_for(batch, pattern.sheet) }
+  claim wood_in_parts(batch, patterns)
+    <= patterns.sum(pattern => pattern.repeats) * area_of(batch.setup.sheet)
 
   if patterns.last() is some(last) {
     others = patterns[..patterns.size - 1]
-    rows = range_list(0, job.parts.size)
-    patterns_hold(job, others)
-    pieces_hold(job, last.sheet.pieces)
+    rows = range_list(0, batch.parts.size)
+    patterns_hold(batch, others)
+    pieces_hold(batch, last.sheet.pieces)
     sum_of_mix(
       rows,
       last.repeats,
-      row => made(others, row) * part_area(job, row),
-      row => wood_of_row(job, last.sheet.pieces, row),
-      row => made(patterns, row) * part_area(job, row),
+      row => made(others, row) * part_area(batch, row),
+      row => wood_of_row(batch, last.sheet.pieces, row),
+      row => made(patterns, row) * part_area(batch, row),
     )
   }
 }
