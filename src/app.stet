@@ -1,9 +1,8 @@
 // The program's state: the table that's being edited, and what has been worked out from it.
 import ./editor { Editor }
 import ./job { Job }
-import ./layout { Layout }
 import ./measure { Length }
-import ./packing
+import ./quote { Quote }
 import ./savings { Search }
 
 // What's in front. `savings` holds the one that's selected, and `cuts` the pattern that's shown.
@@ -12,7 +11,7 @@ pub type Mode = editing | savings(Size) | cuts(Size)
 // The state is copied for every event, which `Frozen` makes cheap.
 pub type App {
   pub readonly editor: Editor,
-  pub readonly layout: Frozen<Layout>,
+  pub readonly quote: Frozen<Quote>,
   pub readonly search: Search,
   // Whether the job has changed in this run, even if that has since been undone.
   pub readonly has_changed: Bool,
@@ -20,17 +19,17 @@ pub type App {
   // Whether the last key asked to quit, and was answered with a warning.
   pub is_quit_pending: Bool = false,
 }
-  // The layout is for the table as it is now, and leaves out no part that fits.
-  claim @layout.batch == @editor.table.job and @layout.value.is_complete()
+  // The quote is for the table as it is now.
+  claim @quote.job == @editor.table.job
   // The savings are for that table too, and are measured against the count on the screen.
-  claim @search.job == @editor.table.job and @search.sheet_count == @layout.value.sheet_count()
+  claim @search.job == @editor.table.job and @search.sheet_count == @quote.value.sheet_count()
 
 pub fn App.new(take job: Job) -> App { App.from_editor(Editor.new(job), has_changed: false) }
 
 fn App.from_editor(take editor: Editor, has_changed: Bool) -> App {
-  layout = packing.lay_out(editor.table.job)
-  search = Search.new(editor.table.job, layout.sheet_count())
-  App { editor, layout: Frozen.of(layout), search, has_changed }
+  quote = Quote.new(editor.table.job)
+  search = Search.new(editor.table.job, quote.sheet_count())
+  App { editor, quote: Frozen.of(quote), search, has_changed }
 }
 
 // All edits go through here, so that the layout follows them.
@@ -39,7 +38,7 @@ pub fn App.change(edit self, action: fn(edit Editor)) {
   claim @has_changed == (old @has_changed or @editor.table.job != (old @editor).table.job)
 
   action(edit @editor)
-  if @editor.table.job != @layout.batch { self = App.from_editor(@editor, has_changed: true) }
+  if @editor.table.job != @quote.job { self = App.from_editor(@editor, has_changed: true) }
 }
 
 pub fn App.search_further(edit self) { @search.step() }
@@ -70,8 +69,8 @@ pub fn App.make_saving(edit self, index: Size) {
   require index < @search.found.size
   claim @editor.table.job
     == savings.reduce((old @editor).table.job, (old @search).found[index].reduction)
-  claim @layout.value.sheet_count() == (old @search).found[index].sheet_count
-  claim @layout.value.sheet_count() < (old @layout).value.sheet_count()
+  claim @quote.value.sheet_count() == (old @search).found[index].sheet_count
+  claim @quote.value.sheet_count() < (old @quote).value.sheet_count()
   claim @has_changed
 
   // The customer never gets a part that's much smaller than was ordered, or any larger.
@@ -94,7 +93,7 @@ pub fn App.make_saving(edit self, index: Size) {
 
 // The first pattern with the cursor's part on it, or else the first of all.
 pub fn App.pattern_at_cursor(self) -> Size? {
-  if @layout.patterns.is_empty() { return none }
+  if @quote.value.pattern_count() == 0 { return none }
   row = @editor.cursor.row() else return 0
-  @layout.patterns.find_where(pattern => pattern.sheet.count(row) > 0) else 0
+  @quote.value.pattern_with(row) else 0
 }

@@ -5,19 +5,19 @@ import ./diagram
 import ./report
 
 pub fn show(edit app: App, index: Size) {
-  layout = app.layout
-  sheet = layout.patterns[index].sheet
-  ui.panel(report.heading(layout.value, index), height: :percent(55), () => {
-    ui.canvas((edit frame) => diagram.draw(edit frame, layout.batch, sheet, none))
+  quote = app.quote.value
+  sheet = quote.pattern(index).sheet
+  ui.panel(report.heading(quote, index), height: :percent(55), () => {
+    ui.canvas((edit frame) => diagram.draw(edit frame, quote.job, sheet, none))
   })
 
   // Each pattern's list has its own name, so that it starts at the top.
-  lines = report.cut_lines(layout.batch, sheet)
+  lines = report.cut_lines(quote.job, sheet)
   ui.panel("Cuts in order", height: :fill, () => {
     ui.scroll_list("cuts {index}", lines.size, line => ui.text(lines[line]))
   })
 
-  count = layout.patterns.size
+  count = quote.pattern_count()
   if ui.is_pressed(:left, help: "previous") { app.mode = :cuts((index + count - 1) % count) }
   if ui.is_pressed(:right, help: "next pattern") { app.mode = :cuts((index + 1) % count) }
   if ui.is_pressed(:escape, help: "back") { app.mode = :editing }

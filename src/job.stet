@@ -156,3 +156,16 @@ pub fn Job.is_too_large(self, row: Size) -> Bool {
 
   @orientations(row).is_empty()
 }
+
+// The rows whose parts can't be cut from a sheet.
+pub fn Job.too_large(self) -> List<Size> {
+  claim every row, part in @parts { result.has(row) == not part.can_be_cut(@setup) }
+  claim every row in result { row < @parts.size }
+
+  var rows = List<Size>()
+  for row in 0..@parts.size {
+    if @is_too_large(row) { rows.push(row) }
+  }
+
+  rows
+}

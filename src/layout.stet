@@ -156,19 +156,6 @@ pub fn Layout.sheet_count(self) -> Int {
   @patterns.sum(pattern => pattern.repeats)
 }
 
-// The rows whose parts can't be cut from a sheet.
-pub fn Layout.too_large(self) -> List<Size> {
-  claim every row, part in @batch.parts { result.has(row) == not part.can_be_cut(@batch.setup) }
-  claim every row in result { row < @batch.parts.size }
-
-  var rows = List<Size>()
-  for row in 0..@batch.parts.size {
-    if @batch.is_too_large(row) { rows.push(row) }
-  }
-
-  rows
-}
-
 // How much of the sheets becomes parts, from 0 to 1. There has to be a sheet.
 pub fn Layout.used_share(self) -> F64 {
   @patterns.sum(pattern => F64(pattern.repeats) * pattern.sheet.used_share()) / F64(@sheet_count())

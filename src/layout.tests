@@ -33,7 +33,7 @@ test "a pattern can be taken out, and a sheet that's added again joins its own p
 
 test "a part that's too large is listed, and isn't waited for" {
   layout = Layout.new(job_of([plain_part(700, 400), plain_part(3000, 400, quantity: 2)]))
-  expect layout.too_large() == [1] and layout.missing == [1, 0]
+  expect layout.batch.too_large() == [1] and layout.missing == [1, 0]
 }
 
 test "a sheet isn't accepted for a job whose part it has turned" {

@@ -9,8 +9,7 @@ import terminal
 import extra/term_ui as ui
 import ./app { App }
 import ./job_file { JobFile }
-import ./layout { Layout }
-import ./packing
+import ./quote { Quote }
 import ./report
 import ./view
 
@@ -51,11 +50,11 @@ fn open(path: Path) -> JobFile {
 fn save_job(edit state: State, path: Path) {
   if not state.app.has_changed { return }
   state.warning.clear()
-  state.file.save(path, state.app.layout.batch) catch e { state.warning = "Not saved: {e}" }
+  state.file.save(path, state.app.quote.job) catch e { state.warning = "Not saved: {e}" }
 }
 
 fn autosave(edit state: State, path: Path) {
-  if not state.file.is_current(state.app.layout.batch) and ui.every("save", save_interval) {
+  if not state.file.is_current(state.app.quote.job) and ui.every("save", save_interval) {
     save_job(edit state, path)
   }
 }
@@ -65,9 +64,9 @@ fn save_or_print_job(edit state: State, path: Path) {
   // A job that has changed is saved, or else it's printed and the run fails.
   claim if (old state).app.has_changed {
     if succeeds {
-      any JobFile.save(_, file, job) returned _ { file == path and job == state.app.layout.batch }
+      any JobFile.save(_, file, job) returned _ { file == path and job == state.app.quote.job }
     } else {
-      any Console.print(text) returned _ { text == job_file.encode(state.app.layout.batch) }
+      any Console.print(text) returned _ { text == job_file.encode(state.app.quote.job) }
     }
   }
 
@@ -76,15 +75,15 @@ fn save_or_print_job(edit state: State, path: Path) {
   }
 
   if not state.app.has_changed { return }
-  state.file.save(path, state.app.layout.batch) catch e {
-    Console.print(job_file.encode(state.app.layout.batch))
+  state.file.save(path, state.app.quote.job) catch e {
+    Console.print(job_file.encode(state.app.quote.job))
     fail Failure { message: "can't save the job, so it's printed above: {e}" }
   }
 }
 
 // The list is headed by its job's file, so that two orders aren't mixed up at the saw.
-fn titled_list(layout: Layout, path: Path) -> Text {
-  "{list_heading}{path.display()}\n{report.cutting_list(layout)}"
+fn titled_list(quote: Quote, path: Path) -> Text {
+  "{list_heading}{path.display()}\n{report.cutting_list(quote)}"
 }
 
 // Fails rather than replace anything but an earlier list or an empty file.
@@ -114,13 +113,13 @@ fn save_list(edit state: State, path: Path, out: Path) -> Text {
   is_job_file = io.is_same_file(path, out) catch e { return "Not printed: {e}" }
   if is_job_file { return "Not printed: the list would replace the job." }
 
-  write_list(out, titled_list(state.app.layout.value, path)) catch e { return "Not printed: {e}" }
+  write_list(out, titled_list(state.app.quote.value, path)) catch e { return "Not printed: {e}" }
   "The cutting list is in {out.display()}"
 }
 
 fn print_list(path: Path) {
   file = JobFile.load(path) catch e { fail Failure { message: "can't read the job: {e}" } }
-  Console.print(titled_list(packing.lay_out(file.job()), path).trim_end())
+  Console.print(titled_list(Quote.new(file.job()), path).trim_end())
 }
 
 fn edit_job(path: Path, out: Path) -> ui.Ending {

@@ -286,12 +286,12 @@ test "Ctrl-P doesn't replace a note that's called cuts.txt" {
 
 test "Ctrl-P writes the list if its file is missing, is empty or has another order's list" {
   run_as_written()
-  if each(none, "", titled_list(packing.lay_out(order_b()), "b.json")) is some(before) {
+  if each(none, "", titled_list(Quote.new(order_b()), "b.json")) is some(before) {
     io.save("cuts.txt", before)
   }
 
   expect print_order_a().contains("The cutting list is in cuts.txt")
-  expect io.read_text("cuts.txt") == titled_list(packing.lay_out(order_a()), "a.json")
+  expect io.read_text("cuts.txt") == titled_list(Quote.new(order_a()), "a.json")
 }
 
 // A file is made of these, so that many begin almost as a list does, or have its heading later on.

@@ -18,7 +18,7 @@ test "a fixed grain is kept even though it costs a sheet" {
 
 test "a part that's too large doesn't hold up the others" {
   layout = lay_out(job_of([plain_part(2500, 600), plain_part(2440, 1220, quantity: 3)]))
-  expect layout.sheet_count() == 3 and layout.too_large() == [0]
+  expect layout.sheet_count() == 3 and layout.batch.too_large() == [0]
 }
 
 test "a large quantity becomes a repeated pattern" {
@@ -64,7 +64,7 @@ test "every job gets a layout with all of the parts that fit" (small: SmallJob) 
   layout = lay_out(job)
   for row, part in job.parts {
     made = layout.patterns.sum(pattern => pattern.repeats * pattern.sheet.count(row))
-    expect made == if layout.too_large().has(row) { 0 } else { part.quantity }
+    expect made == if layout.batch.too_large().has(row) { 0 } else { part.quantity }
   }
 }
 

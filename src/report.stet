@@ -1,8 +1,8 @@
 // The cutting list, in the words that the person at the saw reads.
 import unicode
 import ./job { Job }
-import ./layout { Layout }
 import ./measure { Dimension }
+import ./quote { Quote }
 import ./sheet { Sheet }
 
 const how_to_read = """
@@ -11,21 +11,22 @@ const how_to_read = """
   Each sheet starts as board A, and the rest of a board keeps its letter.
   """
 
-pub fn cutting_list(layout: Layout) -> Text {
-  var sections: List<Text> = [summary(layout), parts_table(layout.batch), how_to_read]
-  for index, pattern in layout.patterns {
-    sections.push(([heading(layout, index)] + cut_lines(layout.batch, pattern.sheet)).join("\n"))
+pub fn cutting_list(quote: Quote) -> Text {
+  var sections: List<Text> = [summary(quote), parts_table(quote.job), how_to_read]
+  for index in 0..quote.pattern_count() {
+    sheet = quote.pattern(index).sheet
+    sections.push(([heading(quote, index)] + cut_lines(quote.job, sheet)).join("\n"))
   }
 
   sections.join("\n\n") + "\n"
 }
 
-fn summary(layout: Layout) -> Text {
-  setup = layout.batch.setup
-  var text = "Cutting list: {layout.sheet_count().with_noun("sheet", "sheets")} of {setup.sheet}"
+fn summary(quote: Quote) -> Text {
+  setup = quote.job.setup
+  var text = "Cutting list: {quote.sheet_count().with_noun("sheet", "sheets")} of {setup.sheet}"
   text.add("\nBlade {measure.show(setup.blade)}, strips {measure.show(setup.strip)}")
-  for row in layout.too_large() {
-    text.add("\nTOO LARGE for a sheet, and not counted: {layout.batch.label(row)}")
+  for row in quote.job.too_large() {
+    text.add("\nTOO LARGE for a sheet, and not counted: {quote.job.label(row)}")
   }
 
   text
@@ -47,9 +48,9 @@ fn parts_table(job: Job) -> Text {
   unicode.format_table(rows, [:left, :right]).trim_end()
 }
 
-pub fn heading(layout: Layout, index: Size) -> Text {
-  sheets = layout.patterns[index].repeats.with_noun("sheet", "sheets")
-  "Pattern {index + 1} of {layout.patterns.size}: {sheets}"
+pub fn heading(quote: Quote, index: Size) -> Text {
+  sheets = quote.pattern(index).repeats.with_noun("sheet", "sheets")
+  "Pattern {index + 1} of {quote.pattern_count()}: {sheets}"
 }
 
 table cut_name(dimension: Dimension) -> Str {

@@ -1,6 +1,5 @@
 import ./job { Name, Part }
 import ./measure { Length }
-import ./packing { lay_out }
 import ./samples { RealJob, SmallJob, all_edges, job_of, kitchens, plain_part }
 import ./workshop
 
@@ -29,17 +28,17 @@ test "the list has the count, the parts and each cut in order" {
 
     """
 
-  expect cutting_list(lay_out(job)) == expected
+  expect cutting_list(Quote.new(job)) == expected
 }
 
 test "a part that's a whole sheet needs no cuts" {
-  expect cutting_list(lay_out(job_of([plain_part(2440, 1220)])))
+  expect cutting_list(Quote.new(job_of([plain_part(2440, 1220)])))
     .ends_with("No cuts: the whole sheet is #1\n")
 }
 
 expect [0, 25, 26, 27, 702].map(index => board_letter(Size(index))) == ["A", "Z", "AA", "AB", "AAA"]
 
-fn expect_workshop_can_make(job: Job) { workshop.follow(cutting_list(lay_out(job)), job) }
+fn expect_workshop_can_make(job: Job) { workshop.follow(cutting_list(Quote.new(job)), job) }
 
 test "following the printed cuts makes exactly the kitchens' parts" {
   expect_workshop_can_make(kitchens(each(1, 3, 20)))
@@ -58,7 +57,7 @@ test "the printed cuts can be followed past board Z, and for thousands of sheets
     plain_part(70.25, 35.55, quantity: 99_999),
     plain_part(1200.01, 600.99, quantity: 99_999),
   ])
-  list = cutting_list(lay_out(job))
+  list = cutting_list(Quote.new(job))
   expect list.contains("board AA") and list.lines()[0].contains(",")
   workshop.follow(list, job)
 }

@@ -5,7 +5,7 @@ import extra/tui { Style }
 import ./app { App }
 import ./cuts_view
 import ./diagram
-import ./layout { Layout }
+import ./quote { Quote }
 import ./report
 import ./savings_view
 import ./table_view
@@ -35,7 +35,7 @@ fn main_screen(edit app: App) {
   table_view.settings_line(app.editor)
   ui.row(height: :fill, () => {
     ui.panel("Parts", width: :fill, () => table_view.parts_table(app.editor))
-    ui.panel("Sheets", width: :fixed(16), () => totals(app.layout.value))
+    ui.panel("Sheets", width: :fixed(16), () => totals(app.quote.value))
   })
 
   ui.row(height: :percent(42), () => {
@@ -62,19 +62,17 @@ pub fn flash(edit message: Text) {
   if ui.after(message, 4s) { message.clear() }
 }
 
-fn totals(layout: Layout) {
-  count = layout.sheet_count()
+fn totals(quote: Quote) {
+  count = quote.sheet_count()
   ui.label(count.with_noun("sheet", "sheets"), style: Style { color: :green, bold: true })
 
   // This comes next, so that even a small screen shows that the count is short.
-  too_large = layout.too_large().map(row => "#{row + 1}")
+  too_large = quote.job.too_large().map(row => "#{row + 1}")
   if not too_large.is_empty() {
     ui.text("Too large, not counted: {too_large.join(" ")}", style: Style { color: :red })
   }
 
-  if count > 0 {
-    ui.label("{(100.0 * layout.used_share()).to_fixed(0)}% used")
-  }
+  if count > 0 { ui.label("{(100.0 * quote.used_share()).to_fixed(0)}% used") }
 }
 
 fn preview(app: App) {
@@ -84,9 +82,9 @@ fn preview(app: App) {
     () => ui.text("Parts appear here as you type them."),
   )
 
-  ui.panel(report.heading(app.layout.value, index), width: :fill, () => ui.canvas((edit frame) => {
-    sheet = app.layout.patterns[index].sheet
-    diagram.draw(edit frame, app.layout.batch, sheet, app.editor.cursor.row())
+  ui.panel(report.heading(app.quote.value, index), width: :fill, () => ui.canvas((edit frame) => {
+    sheet = app.quote.value.pattern(index).sheet
+    diagram.draw(edit frame, app.quote.job, sheet, app.editor.cursor.row())
   }))
 }
 

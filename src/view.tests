@@ -1,7 +1,6 @@
 // A Session runs the view with no terminal.
 import ./cells { Cell }
 import ./job { Job, Part }
-import ./packing
 import ./samples { Fragments, job_of, kitchens, plain_part }
 
 const up = "\x1b[A"
@@ -181,15 +180,15 @@ test "the count of a large order is shown in full" {
 test "no keys leave the screen out of step with the table" (choices: List<u8>) {
   keys = [up, down, right, "\r", "\x7f", "1", "2", "6", "f", escape, cuts, reduce, delete_row, undo]
   var screen = Screen.new(job_of([plain_part(2400, 612, 2)]))
-  var afresh = packing.lay_out(screen.app.editor.table.job)
+  var afresh = Quote.new(screen.app.editor.table.job)
   for choice in choices.first_items(25) {
     text = screen.press(keys[choice % keys.size])
     screen.session.advance(1s)
     job = screen.app.editor.table.job
-    expect screen.app.layout.batch == job
+    expect screen.app.quote.job == job
 
     // The count that's drawn is what the table would get if it were opened afresh.
-    if afresh.batch != job { afresh = packing.lay_out(job) }
+    if afresh.job != job { afresh = Quote.new(job) }
     if screen.app.mode is :editing { expect shown_count(text) == afresh.sheet_count() }
   }
 }
