@@ -8,7 +8,7 @@ import cores
 import random
 import /src/job { Edging, Grain, Job, Part }
 import /src/measure { Dimension, Mm, Shape }
-import /src/packing
+import /src/quote { Quote }
 import /src/savings
 
 const edgings = [
@@ -51,7 +51,7 @@ fn falls_as_a_size_grows(job: Job, sheet_count: Int) -> Bool {
         size = part.finished.along(dimension) + Mm.units(100 * growth)
         var parts = copy job.parts
         parts[row].finished = part.finished.resized(dimension, size)
-        if packing.lay_out(Job { ..job, parts }).sheet_count() < sheet_count { return true }
+        if Quote.new(Job { ..job, parts }).sheet_count() < sheet_count { return true }
       }
     }
   }
@@ -60,7 +60,7 @@ fn falls_as_a_size_grows(job: Job, sheet_count: Int) -> Bool {
 }
 
 fn try_order(job: Job) -> Outcome {
-  sheet_count = packing.lay_out(job).sheet_count()
+  sheet_count = Quote.new(job).sheet_count()
   if not has_saving(job, sheet_count) {
     return Outcome { sheet_count, has_saving: false, is_luck: false }
   }

@@ -80,9 +80,8 @@ pub fn App.make_saving(edit self, index: Size) {
   }
 
   // No sheet is saved by leaving a part out of the count.
-  claim every row, part in (old @editor).table.job.parts {
-    @editor.table.job.parts[row].can_be_cut(@editor.table.job.setup)
-      == part.can_be_cut((old @editor).table.job.setup)
+  claim every row in 0..(old @editor).table.job.parts.size {
+    @editor.table.job.can_cut(row) == (old @editor).table.job.can_cut(row)
   }
 
   job = savings.reduce(@search.job, @search.found[index].reduction) else panic("it has been tried")

@@ -1,5 +1,5 @@
 // The table as the estimator sees it: which cells it has, and what typing in each one means.
-import ./job { Edging, Grain, Job, Name, Part, Quantity, Setup }
+import ./job { Edging, Grain, Job, Material, Name, Part, Quantity, Setup }
 import ./measure { Length, Shape, Thickness }
 
 pub table Setting | title: Str {
@@ -21,6 +21,7 @@ pub data Row {
   quantity: Quantity = 1,
   grain: Grain = :length,
   edging: Edging = Edging {},
+  material: Size = 0,
 }
 
 // `new_row` is the row below the job's parts.
@@ -45,20 +46,27 @@ pub fn Cell.takes_single_keys(self) -> Bool { self is :entry(_, :grain | :edges)
 
 pub fn Table.row(self, index: Size) -> Row {
   if index == @job.parts.size { return @new_row }
-  Part { name, finished, quantity, grain, edging } = @job.parts[index]
-  Row { name, length: finished.length, width: finished.width, quantity, grain, edging }
+  Part { name, finished, quantity, grain, edging, material } = @job.parts[index]
+  Row { name, length: finished.length, width: finished.width, quantity, grain, edging, material }
 }
 
 pub fn Table.has_unfinished_row(self) -> Bool { @new_row != Row {} }
 
 fn Row.part(self) -> Part? {
   finished = Shape { length: try @length, width: try @width }
-  Part { name: @name, finished, quantity: @quantity, grain: @grain, edging: @edging }
+  Part {
+    name: @name,
+    finished,
+    quantity: @quantity,
+    grain: @grain,
+    edging: @edging,
+    material: @material,
+  }
 }
 
 pub fn Table.text_at(self, cell: Cell) -> Text {
   match cell {
-    :setting(setting) => setting_text(@job.setup, setting)
+    :setting(setting) => setting_text(@job.setup(0), setting)
     :entry(index, column) => column_text(@row(index), column)
   }
 }
@@ -86,15 +94,17 @@ pub fn Table.with_typed(self, cell: Cell, typed: Str) -> Table {
   // Typing never loses a part or changes another row, and only a setting changes the setup.
   claim if succeeds {
     result.job.parts.size >= @job.parts.size
-      and (cell is :setting(_) or result.job.setup == @job.setup)
+      and (cell is :setting(_)
+        or (result.job.blade == @job.blade and result.job.materials == @job.materials))
       and every row, part in @job.parts { cell.row() == row or result.job.parts[row] == part }
   }
 
   if typed.is_empty() and cell is not :entry(_, :part) { return self }
 
-  var setup = @job.setup, parts = copy @job.parts, new_row = copy @new_row
+  var blade: Thickness = @job.blade, materials = copy @job.materials
+  var parts = copy @job.parts, new_row = copy @new_row
   match cell {
-    :setting(setting) => set_setting(edit setup, setting, typed)
+    :setting(setting) => set_setting(edit blade, edit materials[0], setting, typed)
     :entry(index, column) => {
       var row = @row(index)
       set_column(edit row, column, typed)
@@ -109,21 +119,21 @@ pub fn Table.with_typed(self, cell: Cell, typed: Str) -> Table {
     }
   }
 
-  Table { job: Job.checked(setup, parts) else fail Refusal.no_wood_left, new_row }
+  Table { job: Job.checked(blade, materials, parts) else fail Refusal.no_wood_left, new_row }
 }
 
 pub fn Table.without_row(self, index: Size) -> Table {
   if index == @job.parts.size { return Table { job: @job } }
   parts = @job.parts[..index] + @job.parts[index + 1..]
-  Table { ..self, job: Job { setup: @job.setup, parts } }
+  Table { ..self, job: Job { ..@job, parts } }
 }
 
-fn set_setting(edit setup: Setup, setting: Setting, typed: Str) {
+fn set_setting(edit blade: Thickness, edit material: Material, setting: Setting, typed: Str) {
   match setting {
-    :sheet_length => setup.sheet.length = read_length(typed)
-    :sheet_width => setup.sheet.width = read_length(typed)
-    :blade => setup.blade = read_thickness(typed)
-    :strip => setup.strip = read_thickness(typed)
+    :sheet_length => material.sheet.length = read_length(typed)
+    :sheet_width => material.sheet.width = read_length(typed)
+    :blade => blade = read_thickness(typed)
+    :strip => material.strip = read_thickness(typed)
   }
 }
 

@@ -7,7 +7,7 @@ test "parts are drawn to scale with as much of a label as fits, and offcuts are 
     Part { ..plain_part(1200, 600), name: "Door" },
     Part { ..plain_part(300, 600), name: "Rail" },
   ])
-  var sheet = Sheet.new(job.setup.sheet, job.setup.blade)
+  var sheet = Sheet.new(job.setup(0).sheet, job.setup(0).blade)
   strip = sheet.cut(0, :width, 600)
   sheet.mark(sheet.cut(strip, :length, 1200), 0)
   sheet.mark(sheet.cut(strip, :length, 300), 1)
@@ -29,7 +29,7 @@ test "parts are drawn to scale with as much of a label as fits, and offcuts are 
 
 test "any sheet can be drawn at any size" (small: SmallJob, columns: u8, rows: u8) {
   job = small.job()
-  for pattern in packing.lay_out(job).patterns.first_items(2) {
+  for pattern in packing.lay_out(job.batch(0)).patterns.first_items(2) {
     var frame = Frame.new((Int(columns), Int(rows)))
     draw(edit frame, job, pattern.sheet, 0)
   }

@@ -73,7 +73,7 @@ test "the settings are above the first row" {
   var editor = Editor.new(Job {})
   editor.move(:up)
   editor.type_cells(["2500", "1250", "4", "0,45", ""])
-  setup = editor.table.job.setup
+  setup = editor.table.job.setup(0)
   expect "{setup.sheet}" == "2500 × 1250" and setup.blade == 4 and setup.strip == 0.45
   expect editor.cursor == :entry(0, :part)
 }

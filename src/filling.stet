@@ -1,6 +1,6 @@
 // Fills one sheet, by cutting a strip of equal parts off it and doing the same with each offcut.
 import random { Rng }
-import ./job { Batch }
+import ./batch { Batch }
 import ./layout { is_cut_for, is_wanted }
 import ./measure { Dimension, Length, Mm, Shape, Thickness }
 import ./sheet { Sheet }

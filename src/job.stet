@@ -1,5 +1,7 @@
 // What the estimator enters, and the cutting sizes that follow from it.
 import json { Json }
+import unicode
+import ./batch { Batch }
 import ./measure { Dimension, Length, Mm, Shape, Thickness }
 
 pub type Name = Text where is_printable(it), "can't have a control character"
@@ -16,29 +18,80 @@ pub data Edging {
   second_end: Bool = false,
 }
 
+// `material` is a position among the job's materials.
 pub data Part {
   name: Name = "",
   finished: Shape,
   quantity: Quantity = 1,
   grain: Grain = :length,
   edging: Edging = Edging {},
+  material: Size = 0,
 }
 
+// What a part is cut from, sawn with and edged with.
 pub data Setup {
   sheet: Shape = Shape { length: 2440, width: 1220 },
   blade: Thickness = 3.2,
   strip: Thickness = 1,
 }
 
-// Every part of a job has a size to be cut to.
-pub data Job { setup: Setup = Setup {}, parts: List<Part> = [] }
+pub type MaterialName = Name where not it.is_blank(), "can't be blank"
+
+pub data Material {
+  name: MaterialName,
+  sheet: Shape = Setup {}.sheet,
+  strip: Thickness = Setup {}.strip,
+}
+
+pub const max_materials = 9
+
+pub type Materials = List<Material>
+  where 1 <= it.size <= max_materials and have_different_names(it),
+    "a job has one to nine materials, with different names"
+
+// Every part of a job has a material, and a size to be cut to.
+pub data Job {
+  blade: Thickness = Setup {}.blade,
+  materials: Materials = [Material { name: "Plywood" }],
+  parts: List<Part> = [],
+}
+  where parts.all(part => part.suits(materials)),
+    "a part has no material, or is no larger than its strips"
+
+// A job as it was saved before there were materials.
+data JobV1 { setup: Setup = Setup {}, parts: List<Part> = [] }
   where parts.all(part => part.has_wood_left(setup.strip)), "a part is no larger than its strips"
 
-// Parts that are laid out together, on one kind of sheet. For now, that's a whole job.
-pub type Batch = Job
-
 pub Edging is Json
-pub Job is Json { is_saved = true }
+pub JobV1 is Json
+
+pub Job is Json {
+  is_saved = true
+  version = 2
+  fn upgrade(take old: JobV1) -> Job { Job.in_plywood(old.setup, old.parts) }
+}
+
+// A job with just the one material.
+pub fn Job.in_plywood(setup: Setup, parts: [Part]) -> Job {
+  Job {
+    blade: setup.blade,
+    materials: [Material { name: "Plywood", sheet: setup.sheet, strip: setup.strip }],
+    parts: parts.map(part => Part { ..part, material: 0 }),
+  }
+}
+
+// Neither case nor outer spaces make a name different.
+pub fn have_different_names(materials: [Material]) -> Bool {
+  every i in 0..materials.size {
+    every j in 0..i {
+      unicode.name_key(materials[i].name) != unicode.name_key(materials[j].name)
+    }
+  }
+}
+
+fn Part.suits(self, materials: [Material]) -> Bool {
+  @material < materials.size and @has_wood_left(materials[@material].strip)
+}
 
 pub fn is_printable(text: Str) -> Bool { text.chars.all(char => not char.is_unsafe_to_print()) }
 
@@ -63,9 +116,28 @@ fn could_be_misread(name: Str) -> Bool {
     or name.words().any(word => word == "board" or word == "offcut")
 }
 
-// Returns none if the strips would take up all of some part.
-pub fn Job.checked(setup: Setup, take parts: List<Part>) -> Job? {
-  if parts.all(part => part.has_wood_left(setup.strip)) { Job { setup, parts } } else { none }
+// Returns none if some part has no material, or its strips would take up all of it.
+pub fn Job.checked(blade: Thickness, take materials: Materials, take parts: List<Part>) -> Job? {
+  if parts.all(part => part.suits(materials)) { Job { blade, materials, parts } } else { none }
+}
+
+pub fn Job.setup(self, material: Size) -> Setup {
+  Setup { sheet: @materials[material].sheet, blade: @blade, strip: @materials[material].strip }
+}
+
+// The rows whose parts are in this material, from the top down.
+pub fn Job.rows_in(self, material: Size) -> List<Size> {
+  var rows = List<Size>()
+  for row, part in @parts {
+    if part.material == material { rows.push(row) }
+  }
+
+  rows
+}
+
+// A material's parts, as if they were a job of their own.
+pub fn Job.batch(self, material: Size) -> Batch {
+  Batch { setup: @setup(material), parts: @parts.filter(part => part.material == material) }
 }
 
 // The strips on the ends add to the length, and those on the sides add to the width.
@@ -109,36 +181,13 @@ pub fn Part.cutting_size(self, strip: Thickness) -> Shape {
 }
 
 pub fn Job.cutting_size(self, row: Size) -> Shape {
-  // It's the job's own strips that are allowed for.
-  claim @parts[row].finished.length == result.length + @parts[row].added_length(@setup.strip)
-  claim @parts[row].finished.width == result.width + @parts[row].added_width(@setup.strip)
+  // It's the strips of the part's own material that are allowed for.
+  spec strip = @materials[@parts[row].material].strip
+  claim @parts[row].finished.length == result.length + @parts[row].added_length(strip)
+  claim @parts[row].finished.width == result.width + @parts[row].added_width(strip)
 
-  @parts[row].cutting_size(@setup.strip)
-}
-
-// Whether a piece of a sheet with this shape is the part in this row, with its grain the right way.
-pub fn Job.accepts(self, row: Size, piece: Shape) -> Bool {
-  size = @cutting_size(row)
-  match @parts[row].grain {
-    :length => piece == size
-    :width => piece == size.turned()
-    :free => piece == size or piece == size.turned()
-  }
-}
-
-// The shapes that the part in this row may have on a sheet.
-pub fn Job.orientations(self, row: Size) -> List<Shape> {
-  claim every piece: Shape {
-    result.has(piece) == (@accepts(row, piece) and piece.fits_in(@setup.sheet))
-  }
-
-  size = @cutting_size(row)
-  var shapes = List<Shape>()
-  for shape in [size, size.turned()] {
-    if @accepts(row, shape) and shape.fits_in(@setup.sheet) { shapes.push_unique(shape) }
-  }
-
-  shapes
+  part = @parts[row]
+  part.cutting_size(@materials[part.material].strip)
 }
 
 // Whether the part fits the sheet in some way that its grain allows.
@@ -150,16 +199,33 @@ pub spec fn Part.can_be_cut(self, setup: Setup) -> Bool {
   (fits_along and @grain is not :width) or (fits_across and @grain is not :length)
 }
 
-pub fn Job.is_too_large(self, row: Size) -> Bool {
+pub fn Part.is_too_large(self, setup: Setup) -> Bool {
   // A part is only given up on if it fits in no way that its grain allows.
-  claim result == not @parts[row].can_be_cut(@setup)
+  claim result == not @can_be_cut(setup)
 
-  @orientations(row).is_empty()
+  size = @cutting_size(setup.strip)
+  fits_along = @grain is not :width and size.fits_in(setup.sheet)
+  fits_across = @grain is not :length and size.turned().fits_in(setup.sheet)
+  not (fits_along or fits_across)
+}
+
+// Whether the part in this row fits a sheet of its own material.
+pub spec fn Job.can_cut(self, row: Size) -> Bool {
+  part = @parts[row]
+  material = @materials[part.material]
+  part.can_be_cut(Setup { sheet: material.sheet, blade: @blade, strip: material.strip })
+}
+
+pub fn Job.is_too_large(self, row: Size) -> Bool {
+  claim result == not @can_cut(row)
+
+  part = @parts[row]
+  part.is_too_large(@setup(part.material))
 }
 
 // The rows whose parts can't be cut from a sheet.
 pub fn Job.too_large(self) -> List<Size> {
-  claim every row, part in @parts { result.has(row) == not part.can_be_cut(@setup) }
+  claim every row in 0..@parts.size { result.has(row) == not @can_cut(row) }
   claim every row in result { row < @parts.size }
 
   var rows = List<Size>()

@@ -12,11 +12,13 @@ test "a strip on a side narrows the part, and one on an end shortens it" {
 }
 
 test "a job can't hold a part that's all strip" {
-  expect Job.checked(Setup {}, [Part { ..plain_part(720, 2), edging: all_edges }]) is none
-  expect Job.checked(Setup {}, [Part { ..plain_part(720, 2.01), edging: all_edges }]) is not none
+  expect Job.checked(3.2, Job {}.materials, [Part { ..plain_part(720, 2), edging: all_edges }])
+    is none
+  expect Job.checked(3.2, Job {}.materials, [Part { ..plain_part(720, 2.01), edging: all_edges }])
+    is not none
 }
 
-fn orientations_of(part: Part) -> Text { "{job_of([part]).orientations(0)}" }
+fn orientations_of(part: Part) -> Text { "{job_of([part]).batch(0).orientations(0)}" }
 
 test "only a part with a free grain may lie either way" {
   expect orientations_of(plain_part(720, 400, grain: :length)) == "[720 × 400]"

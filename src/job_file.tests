@@ -1,7 +1,7 @@
 import sim
 import system { FakeDisk, FakeLog }
 import tasks
-import ./samples { SmallJob, kitchens }
+import ./samples { SmallJob, job_m, kitchens }
 
 with Fs, Disk, FileInfo, FileControl = FakeDisk.new(), Log = FakeLog.new()
 
@@ -12,6 +12,8 @@ fn saved_job() -> Job { JobFile.load(path).job() }
 test "a job reads back as it was saved" (small: SmallJob) {
   expect json.decode_saved<Job>(encode(small.job())) == small.job()
 }
+
+test "each part's material is saved" { expect json.decode_saved<Job>(encode(job_m())) == job_m() }
 
 test "a file may leave out what has a default" {
   io.save(path, `{"parts": [{"finished": {"length": 720, "width": 560.5}}]}`)
@@ -30,6 +32,26 @@ test "a file that isn't a valid job is refused" {
     ),
   )
 
+  expect saved_job() fails json.Error { .. }
+}
+
+test "a file whose materials aren't valid is refused" {
+  tenfold = List.filled_by(10, index => "\{\"name\": \"{index}\"}").join(", ")
+  part = `"finished": {"length": 5, "width": 2}, "edging": {"first_side": true}`
+  fields = each(
+    `"materials": []`,
+    "\"materials\": [{tenfold}]",
+    `"materials": [{"name": " "}]`,
+    `"materials": [{"name": "Oak"}, {"name": "oak "}]`,
+    `"parts": [{` + part + `, "material": 1}]`,
+    `"materials": [{"name": "A"}, {"name": "B", "strip": 2}], "parts": [{`
+      + part
+      + `, "material": 1}]`,
+  )
+
+  io.save(path, `{"stet_version": 2, "parts": [{` + part + `}]}`)
+  expect saved_job().parts.size == 1
+  io.save(path, `{"stet_version": 2, ` + fields + `}`)
   expect saved_job() fails json.Error { .. }
 }
 

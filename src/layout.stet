@@ -2,7 +2,7 @@
 // propose whatever sheets it likes without losing a part or making a spare.
 part proofs/layout
 
-import ./job { Batch }
+import ./batch { Batch }
 import ./sheet { Piece, Sheet, area_of }
 
 // An order repeats its parts, so several sheets are often cut the same way.
@@ -154,9 +154,4 @@ pub fn Layout.sheet_count(self) -> Int {
   }
 
   @patterns.sum(pattern => pattern.repeats)
-}
-
-// How much of the sheets becomes parts, from 0 to 1. There has to be a sheet.
-pub fn Layout.used_share(self) -> F64 {
-  @patterns.sum(pattern => F64(pattern.repeats) * pattern.sheet.used_share()) / F64(@sheet_count())
 }

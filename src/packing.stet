@@ -12,7 +12,7 @@
 // quote whenever it's opened.
 import random { Rng }
 import ./filling { Choice }
-import ./job { Batch }
+import ./batch { Batch }
 import ./layout { Layout, Pattern, cut_from, is_cut_for, is_wanted, made, stack, stack_yields }
 import ./measure { Shape }
 import ./sheet { Sheet }

@@ -1,7 +1,8 @@
 import ./job { Job, Part, Setup }
 import ./samples { RealJob, SmallJob, job_of, kitchens, order_a, order_b, plain_part }
 
-fn sheet_count(job: Job) -> Int { lay_out(job).sheet_count() }
+fn layout_of(job: Job) -> Layout { lay_out(job.batch(0)) }
+fn sheet_count(job: Job) -> Int { layout_of(job).sheet_count() }
 fn sheets_for(take parts: List<Part>) -> Int { sheet_count(job_of(parts)) }
 
 test "an empty job needs no sheets" { expect sheets_for([]) == 0 }
@@ -17,19 +18,19 @@ test "a fixed grain is kept even though it costs a sheet" {
 }
 
 test "a part that's too large doesn't hold up the others" {
-  layout = lay_out(job_of([plain_part(2500, 600), plain_part(2440, 1220, quantity: 3)]))
-  expect layout.sheet_count() == 3 and layout.batch.too_large() == [0]
+  job = job_of([plain_part(2500, 600), plain_part(2440, 1220, quantity: 3)])
+  expect sheet_count(job) == 3 and job.too_large() == [0]
 }
 
 test "a large quantity becomes a repeated pattern" {
-  layout = lay_out(job_of([plain_part(1200, 600, quantity: 99_999)]))
+  layout = layout_of(job_of([plain_part(1200, 600, quantity: 99_999)]))
   expect layout.patterns.map(pattern => pattern.repeats) == [24_999, 1]
 }
 
 test "the order of the rows doesn't change the kitchens' sheet count" {
   job = kitchens(each(1, 7))
-  expect lay_out(Job { ..job, parts: job.parts.reversed() }).sheet_count()
-    == lay_out(job).sheet_count()
+  expect layout_of(Job { ..job, parts: job.parts.reversed() }).sheet_count()
+    == layout_of(job).sheet_count()
 }
 
 test "the order of the rows doesn't change any job's sheet count" (small: SmallJob) {
@@ -51,7 +52,7 @@ test "neither names nor any order of the rows change a real job's sheet count" (
 
   var shuffled = parts.map(part => Part { ..part, name: "{rng.below(100)}" })
   rng.shuffle(edit shuffled)
-  (before, after) = (lay_out(Job { ..job, parts }), lay_out(Job { ..job, parts: shuffled }))
+  (before, after) = (layout_of(Job { ..job, parts }), layout_of(Job { ..job, parts: shuffled }))
   expect after.sheet_count() == before.sheet_count()
 
   // A tie that's broken by the row seldom costs a sheet, but it shows in the cuts.
@@ -61,15 +62,15 @@ test "neither names nor any order of the rows change a real job's sheet count" (
 
 test "every job gets a layout with all of the parts that fit" (small: SmallJob) {
   job = small.job()
-  layout = lay_out(job)
+  layout = layout_of(job)
   for row, part in job.parts {
     made = layout.patterns.sum(pattern => pattern.repeats * pattern.sheet.count(row))
-    expect made == if layout.batch.too_large().has(row) { 0 } else { part.quantity }
+    expect made == if job.too_large().has(row) { 0 } else { part.quantity }
   }
 }
 
 test "no layout beats the lower bound" (small: SmallJob) {
-  expect lay_out(small.job()).sheet_count() >= fewest_sheets(small.job())
+  expect layout_of(small.job()).sheet_count() >= fewest_sheets(small.job().batch(0))
 }
 
 test "parts that tile their sheets exactly are put back together" {
@@ -93,7 +94,7 @@ test "a free grain lets parts lie both ways on one sheet" {
 
 test "an order of kitchens takes at most a tenth more sheets than its area needs" {
   job = kitchens(each(3, 20, 500))
-  expect lay_out(job).sheet_count() * 10 <= fewest_sheets(job) * 11
+  expect layout_of(job).sheet_count() * 10 <= fewest_sheets(job.batch(0)) * 11
 }
 
 test "order A takes the 7 sheets that its area needs" { expect sheet_count(order_a()) == 7 }

@@ -1,23 +1,64 @@
 // A job and the sheets that it takes. The screen and the printed list are both drawn from this.
 import ./job { Job }
-import ./layout { Layout, Pattern }
+import ./layout { Layout }
 import ./packing
+import ./sheet { Sheet }
 
-pub type Quote { pub readonly job: Job, layout: Layout }
-  claim @layout == packing.lay_out(@job)
+// There's a layout for each material.
+pub type Quote { pub readonly job: Job, layouts: List<Frozen<Layout>> }
+  claim @layouts.size == @job.materials.size
+  claim every material, layout in @layouts { layout.value == packing.lay_out(@job.batch(material)) }
 
-pub fn Quote.new(take job: Job) -> Quote { Quote { layout: packing.lay_out(job), job } }
+// The sheet's pieces are marked with the rows of the whole job.
+pub data Pattern { material: Size, sheet: Sheet, repeats: Size }
 
-pub fn Quote.sheet_count(self) -> Int { @layout.sheet_count() }
+pub fn Quote.new(take job: Job) -> Quote {
+  layouts =
+    List.filled_by(job.materials.size, material => Frozen.of(packing.lay_out(job.batch(material))))
+  Quote { job, layouts }
+}
 
-pub fn Quote.pattern_count(self) -> Size { @layout.patterns.size }
+// How many sheets each material takes.
+pub fn Quote.sheet_counts(self) -> List<Int> { @layouts.map(layout => layout.value.sheet_count()) }
 
-pub fn Quote.pattern(self, index: Size) -> Pattern { @layout.patterns[index] }
+pub fn Quote.sheet_count(self) -> Int { @sheet_counts().sum() }
+
+// Patterns are in the materials' order, and are counted straight through.
+fn Quote.patterns_before(self, material: Size) -> Size {
+  @layouts[..material].sum(layout => layout.patterns.size)
+}
+
+pub fn Quote.pattern_count(self) -> Size { @patterns_before(@layouts.size) }
+
+pub fn Quote.pattern(self, index: Size) -> Pattern {
+  for material, layout in @layouts {
+    pattern = layout.patterns.get(index - @patterns_before(material)) else continue
+    var sheet = pattern.sheet
+    sheet.renumber(@job.rows_in(material))
+    return Pattern { material, sheet, repeats: pattern.repeats }
+  }
+
+  panic("the quote has a pattern at this index")
+}
 
 // The first pattern that has the part in this row on it.
 pub fn Quote.pattern_with(self, row: Size) -> Size? {
-  @layout.patterns.find_where(pattern => pattern.sheet.count(row) > 0)
+  material = (try @job.parts.get(row)).material
+  own_row = @job.parts[..row].count(part => part.material == material)
+  index = try @layouts[material].patterns.find_where(pattern => pattern.sheet.count(own_row) > 0)
+  @patterns_before(material) + index
 }
 
 // How much of the sheets becomes parts, from 0 to 1. There has to be a sheet.
-pub fn Quote.used_share(self) -> F64 { @layout.used_share() }
+pub fn Quote.used_share(self) -> F64 {
+  var used = 0.0, bought = 0.0
+  for layout in @layouts {
+    for pattern in layout.patterns {
+      area = F64(pattern.repeats) * F64(pattern.sheet.shape.area())
+      used += area * pattern.sheet.used_share()
+      bought += area
+    }
+  }
+
+  used / bought
+}

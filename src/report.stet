@@ -22,7 +22,7 @@ pub fn cutting_list(quote: Quote) -> Text {
 }
 
 fn summary(quote: Quote) -> Text {
-  setup = quote.job.setup
+  setup = quote.job.setup(0)
   var text = "Cutting list: {quote.sheet_count().with_noun("sheet", "sheets")} of {setup.sheet}"
   text.add("\nBlade {measure.show(setup.blade)}, strips {measure.show(setup.strip)}")
   for row in quote.job.too_large() {

@@ -1,5 +1,6 @@
 // Jobs that several modules' tests use.
-import ./job { Edging, Grain, Job, Part, Quantity, Setup }
+import ./batch { Batch }
+import ./job { Edging, Grain, Job, Material, Part, Quantity, Setup }
 import ./measure { Length, Mm, Shape }
 
 pub const all_edges = Edging {
@@ -19,7 +20,8 @@ pub fn plain_part(
 }
 
 // The sheets are 2440 × 1220, the blade is 3.2 wide and the strips are 1 thick.
-pub fn job_of(take parts: List<Part>) -> Job { Job { setup: Setup {}, parts } }
+pub fn job_of(take parts: List<Part>) -> Job { Job { parts } }
+pub fn batch_of(take parts: List<Part>) -> Batch { Batch { setup: Setup {}, parts } }
 
 fn edged(name: Str, length: Length, width: Length, quantity: Quantity, edging: Edging) -> Part {
   Part { name, finished: Shape { length, width }, quantity, edging }
@@ -52,6 +54,21 @@ fn ordered(
   edging: Edging = Edging {},
 ) -> Part {
   Part { finished: Shape { length, width }, quantity, grain, edging }
+}
+
+pub fn job_m() -> Job {
+  Job {
+    materials: [
+      Material { name: "Carcass" },
+      Material { name: "Back", sheet: Shape { length: 1830, width: 915 } },
+      Material { name: "Oak", strip: 2 },
+    ],
+    parts: [
+      edged("Side", 1200, 612, 4, one_side),
+      Part { ..edged("Panel", 1200, 450, 2, Edging { first_end: true }), material: 1 },
+      Part { ..edged("Door", 1200, 612, 4, all_edges), material: 2 },
+    ],
+  }
 }
 
 // Two of the workshop's own orders.
@@ -114,7 +131,7 @@ pub fn SmallJob.job(self) -> Job {
     edging: part.edging,
   })
 
-  Job { setup, parts }
+  Job.in_plywood(setup, parts)
 }
 
 // Generated jobs of a real size, to two decimals. The numbers are in hundredths of a millimetre.
@@ -209,5 +226,5 @@ pub fn RealJob.job(self) -> Job {
     Part { name: name.map(fragment => fragment.text).join(""), finished, quantity, grain, edging }
   })
 
-  Job { setup, parts }
+  Job.in_plywood(setup, parts)
 }

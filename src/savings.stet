@@ -3,6 +3,7 @@
 import ./job { Job, Part }
 import ./measure { Dimension, Length, Mm }
 import ./packing
+import ./quote { Quote }
 
 // A reduction is a whole number of millimetres, and at most this or a twentieth of the size.
 const max_millimetres = 10
@@ -48,7 +49,7 @@ spec fn Reduction.is_for(self, job: Job) -> Bool {
 spec fn has_size(job: Job, place: Place, size: Length) -> Bool {
   place.row < job.parts.size
     and job.parts[place.row].finished.along(place.dimension) == size
-    and job.parts[place.row].can_be_cut(job.setup)
+    and job.can_cut(place.row)
 }
 
 // The size that's shown after the arrow.
@@ -67,7 +68,8 @@ spec fn Reduction.size_after(self, row: Size, dimension: Dimension, size: Length
 pub fn reduce(job: Job, reduction: Reduction) -> Job? {
   // No sheet is saved by dropping a part, freeing its grain or thinning the blade.
   claim if result is some(reduced) {
-    reduced.setup == job.setup
+    reduced.blade == job.blade
+      and reduced.materials == job.materials
       and reduced.parts.size == job.parts.size
       and every row, part in job.parts {
         reduced.parts[row] == Part { ..part, finished: reduced.parts[row].finished }
@@ -89,11 +91,11 @@ pub fn reduce(job: Job, reduction: Reduction) -> Job? {
     parts[place.row].finished = parts[place.row].finished.resized(place.dimension, size)
   }
 
-  Job.checked(job.setup, parts)
+  Job.checked(job.blade, job.materials, parts)
 }
 
 pub fn count_after(job: Job, reduction: Reduction) -> Int? {
-  packing.lay_out(try reduce(job, reduction)).sheet_count()
+  Quote.new(try reduce(job, reduction)).sheet_count()
 }
 
 // `sheet_count` is the count to beat.
@@ -148,7 +150,12 @@ pub fn Search.is_done(self) -> Bool { @untried.is_empty() }
 // Tries one reduction. The smaller ones of the same sizes are only tried if the largest helps.
 pub fn Search.step(edit self) {
   reduction = @untried.pop_front() else return
-  if packing.fewest_sheets(reduce(@job, reduction) else return) >= @sheet_count { return }
+  reduced = reduce(@job, reduction) else return
+  fewest = List.filled_by(
+    reduced.materials.size,
+    material => packing.fewest_sheets(reduced.batch(material)),
+  )
+  if fewest.sum() >= @sheet_count { return }
   sheet_count = count_after(@job, reduction) else return
   if sheet_count >= @sheet_count { return }
 

@@ -1,7 +1,7 @@
 import ./samples { RealJob, all_edges, job_of, kitchens, order_a, order_b, plain_part }
 
 fn search_all(job: Job) -> Search {
-  var search = Search.new(job, packing.lay_out(job).sheet_count())
+  var search = Search.new(job, Quote.new(job).sheet_count())
   while not search.is_done() { search.step() }
   search
 }
@@ -35,7 +35,7 @@ test "a reduction of more than 10 mm, or a twentieth, isn't small" {
 
 test "a part isn't reduced to nothing" {
   parts = [Part { ..plain_part(2400, 41), edging: all_edges }, plain_part(2400, 1220)]
-  search = search_all(Job { setup: job.Setup { strip: 20 }, parts })
+  search = search_all(Job.in_plywood(job.Setup { strip: 20 }, parts))
   expect search.found.all(saving => saving.reduction.from != 41)
 }
 
@@ -89,7 +89,7 @@ fn expect_advice_is_true(search: Search) {
   for saving in search.found {
     (retyped, saved) = follow_advice(search.job, search.describe(saving))
     expect reduce(search.job, saving.reduction) == retyped
-    expect packing.lay_out(retyped).sheet_count() == search.sheet_count - saved
+    expect Quote.new(retyped).sheet_count() == search.sheet_count - saved
   }
 }
 
@@ -109,7 +109,7 @@ fn expect_none_is_missed(search: Search) {
       size = size_in(job, row, dimension)
       var parts = copy job.parts
       retype(edit parts, row, dimension, size - Mm.units(100 * min(10, size.units / 2000)))
-      expect packing.lay_out(Job { ..job, parts }).sheet_count() >= fewest
+      expect Quote.new(Job { ..job, parts }).sheet_count() >= fewest
     }
   }
 }

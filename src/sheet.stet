@@ -160,6 +160,13 @@ pub fn Sheet.mark(edit self, number: Size, row: Size) {
   @pieces[number].row = row
 }
 
+// Each part that was marked as row n is marked as `rows[n]` from now on.
+pub fn Sheet.renumber(edit self, rows: [Size]) {
+  for edit piece in @pieces {
+    if piece.row is some(row) { piece.row = rows[row] }
+  }
+}
+
 // How many of the part in this row the sheet yields.
 pub fn Sheet.count(self, row: Size) -> Size { @pieces.count(piece => piece.row == row) }
 

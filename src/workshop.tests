@@ -42,13 +42,13 @@ fn sheet_count(count: Str, noun: Str) -> Int {
   count.replace(",", "").to_int() else panic("{count} isn't a count")
 }
 
-fn Workshop.whole_sheet(self) -> Board { (@job.setup.sheet.length, @job.setup.sheet.width) }
+fn Workshop.whole_sheet(self) -> Board { (@job.setup(0).sheet.length, @job.setup(0).sheet.width) }
 
 // The part's length and width before its strips go on.
 fn Workshop.bare(self, part: Part) -> Board {
   ends = [part.edging.first_end, part.edging.second_end].count(is_covered => is_covered)
   sides = [part.edging.first_side, part.edging.second_side].count(is_covered => is_covered)
-  strip: Mm = @job.setup.strip
+  strip: Mm = @job.setup(0).strip
   (part.finished.length - strip * ends, part.finished.width - strip * sides)
 }
 
@@ -106,7 +106,8 @@ fn Workshop.check_summary(self, lines: [Str]) {
   expect sheet_count(count, noun) == @sheets and (number(length), number(width)) == @whole_sheet()
 
   ["Blade", blade, "strips", strip] = lines[1].words().list() else panic("there's no blade")
-  expect number(blade.trim_suffix(",")) == @job.setup.blade and number(strip) == @job.setup.strip
+  expect number(blade.trim_suffix(",")) == @job.setup(0).blade
+    and number(strip) == @job.setup(0).strip
 
   listed =
     lines[2..].map(line => @row_of(line.trim_prefix("TOO LARGE for a sheet, and not counted: ")))
@@ -158,8 +159,8 @@ fn Workshop.saw(edit self, line: Str, step: Int) {
 
   size = number(fence)
   (near, rest): (Board, Board) = match kind {
-    "rip" => ((board.0, size), (board.0, board.1 - size - @job.setup.blade))
-    "crosscut" => ((size, board.1), (board.0 - size - @job.setup.blade, board.1))
+    "rip" => ((board.0, size), (board.0, board.1 - size - @job.setup(0).blade))
+    "crosscut" => ((size, board.1), (board.0 - size - @job.setup(0).blade, board.1))
     else => panic("{kind} isn't a cut")
   }
 

@@ -1,0 +1,42 @@
+// The parts of a job that are in one material. A batch is laid out with no knowledge of the others,
+// and counts its rows among its own parts.
+import ./job { Part, Setup }
+import ./measure { Shape }
+
+pub data Batch { setup: Setup, parts: List<Part> }
+  where parts.all(part => part.has_wood_left(setup.strip)), "a part is no larger than its strips"
+
+pub fn Batch.cutting_size(self, row: Size) -> Shape {
+  // It's the batch's own strips that are allowed for.
+  claim @parts[row].finished.length == result.length + @parts[row].added_length(@setup.strip)
+  claim @parts[row].finished.width == result.width + @parts[row].added_width(@setup.strip)
+
+  @parts[row].cutting_size(@setup.strip)
+}
+
+// Whether a piece of a sheet with this shape is the part in this row, with its grain the right way.
+pub fn Batch.accepts(self, row: Size, piece: Shape) -> Bool {
+  size = @cutting_size(row)
+  match @parts[row].grain {
+    :length => piece == size
+    :width => piece == size.turned()
+    :free => piece == size or piece == size.turned()
+  }
+}
+
+// The shapes that the part in this row may have on a sheet.
+pub fn Batch.orientations(self, row: Size) -> List<Shape> {
+  claim every piece: Shape {
+    result.has(piece) == (@accepts(row, piece) and piece.fits_in(@setup.sheet))
+  }
+
+  size = @cutting_size(row)
+  var shapes = List<Shape>()
+  for shape in [size, size.turned()] {
+    if @accepts(row, shape) and shape.fits_in(@setup.sheet) { shapes.push_unique(shape) }
+  }
+
+  shapes
+}
+
+pub fn Batch.is_too_large(self, row: Size) -> Bool { @parts[row].is_too_large(@setup) }
