@@ -104,10 +104,13 @@ pub Edging is Shown {
 }
 
 // How a part is referred to, as in "#3 Shelf". Names may be missing or repeated.
-pub fn Job.label(self, row: Size) -> Text {
-  name = @parts[row].name
-  shown: Text = if could_be_misread(name) { "“{name.replace("”", "””")}”" } else { name }
-  "#{row + 1} {shown}".trim()
+pub fn Job.label(self, row: Size) -> Text { "#{row + 1} {shown(@parts[row].name)}".trim() }
+
+// How a material is referred to.
+pub fn Job.material_label(self, material: Size) -> Text { shown(@materials[material].name) }
+
+fn shown(name: Str) -> Text {
+  if could_be_misread(name) { "“{name.replace("”", "””")}”" } else { name }
 }
 
 // Without quotes, a part named "Side; rest: #2" would tell the sawyer that a cut also makes part 2.
@@ -123,6 +126,10 @@ pub fn Job.checked(blade: Thickness, take materials: Materials, take parts: List
 
 pub fn Job.setup(self, material: Size) -> Setup {
   Setup { sheet: @materials[material].sheet, blade: @blade, strip: @materials[material].strip }
+}
+
+pub fn Job.uses_material(self, material: Size) -> Bool {
+  @parts.any(part => part.material == material)
 }
 
 // The rows whose parts are in this material, from the top down.
@@ -155,6 +162,13 @@ fn Part.size_without_strips(self, dimension: Dimension, strip: Thickness) -> Mm 
 
 pub fn Part.has_wood_left(self, strip: Thickness) -> Bool {
   @size_without_strips(:length, strip) > 0 and @size_without_strips(:width, strip) > 0
+}
+
+// How much strip one part takes, going by the finished lengths of its covered edges.
+pub fn Part.strip_length(self) -> Mm {
+  sides = [@edging.first_side, @edging.second_side].count(is_covered => is_covered)
+  ends = [@edging.first_end, @edging.second_end].count(is_covered => is_covered)
+  Mm.units(sides * @finished.length.units + ends * @finished.width.units)
 }
 
 spec fn thickness_if(is_covered: Bool, strip: Thickness) -> Thickness {

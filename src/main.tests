@@ -488,3 +488,20 @@ test "Ctrl-C and signals don't wait for a half-entered part" {
   if each(true, false) { Stdin.after(2s, "\x03") } else { Signals.after(2s, :term) }
   expect main() == 130
 }
+
+test "a job from before there were materials is in Plywood, and a look leaves its file alone" {
+  run_as_written()
+  file = """
+    \{"setup": \{"sheet": \{"length": 2800, "width": 2070}, "blade": 3.2, "strip": 2},
+     "parts": [\{"name": "Side", "finished": \{"length": 1200, "width": 612}, "quantity": 4,
+                "grain": "length", "edging": \{"first_side": true}}]}
+    """
+
+  io.save("order.json", file)
+  screen = screen_after(print)
+  expect screen.contains("1200 × 610") and screen.contains("Edges Cutting size")
+  expect io.read_text("cuts.txt")
+    .lines()
+    .has("Material 1, Plywood: 1 sheet of 2800 × 2070; strips 2, 4.8 m")
+  expect io.read_text("order.json") == file
+}

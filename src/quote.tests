@@ -1,4 +1,4 @@
-import ./samples { job_m }
+import ./samples { RealOrder, SmallOrder, job_m }
 
 test "each material is counted by its own sheet and strips, and the total is their sum" {
   quote = Quote.new(job_m())
@@ -13,4 +13,18 @@ test "patterns are counted straight through, and are marked with the table's row
   pattern = quote.pattern(index)
   expect quote.pattern_with(row) == index
   expect pattern.material == index and pattern.sheet.count(row) == yield
+}
+
+fn expect_counts_as_alone(whole: Job, alone: [Job]) {
+  counts = alone.map(job => packing.lay_out(job.batch(0)).sheet_count())
+  quote = Quote.new(whole)
+  expect quote.sheet_counts() == counts and quote.sheet_count() == counts.sum()
+}
+
+test "each of up to nine materials takes what it would as a job of its own" (order: SmallOrder) {
+  expect_counts_as_alone(order.job(), order.jobs())
+}
+
+test "each material of a real size takes what it would as a job of its own" (order: RealOrder) {
+  expect_counts_as_alone(order.job(), order.jobs())
 }

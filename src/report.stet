@@ -1,9 +1,13 @@
 // The cutting list, in the words that the person at the saw reads.
 import unicode
-import ./job { Job }
-import ./measure { Dimension }
+import ./job { Job, Material }
+import ./measure { Dimension, Mm }
 import ./quote { Quote }
 import ./sheet { Sheet }
+
+type Metres = Decimal(1)
+
+const tenth_of_a_metre: Mm = 100
 
 const how_to_read = """
   Sizes are in mm. A board's first size runs with the grain, and so does a rip.
@@ -21,10 +25,16 @@ pub fn cutting_list(quote: Quote) -> Text {
   sections.join("\n\n") + "\n"
 }
 
+fn sheets(count: Int) -> Text { count.with_noun("sheet", "sheets") }
+
 fn summary(quote: Quote) -> Text {
-  setup = quote.job.setup(0)
-  var text = "Cutting list: {quote.sheet_count().with_noun("sheet", "sheets")} of {setup.sheet}"
-  text.add("\nBlade {measure.show(setup.blade)}, strips {measure.show(setup.strip)}")
+  var text = "Cutting list: {sheets(quote.sheet_count())}\nBlade {measure.show(quote.job.blade)}"
+  for material, count in quote.sheet_counts() {
+    if quote.job.uses_material(material) {
+      text.add("\n{material_line(quote.job, material, count)}")
+    }
+  }
+
   for row in quote.job.too_large() {
     text.add("\nTOO LARGE for a sheet, and not counted: {quote.job.label(row)}")
   }
@@ -32,8 +42,24 @@ fn summary(quote: Quote) -> Text {
   text
 }
 
+// As in "Material 1, Carcass: 2 sheets of 2440 × 1220; strips 1, 4.8 m".
+fn material_line(job: Job, material: Size, count: Int) -> Text {
+  Material { sheet, strip, .. } = job.materials[material]
+  strips = "strips {measure.show(strip)}, {strip_to_buy(job, material)} m"
+  "Material {material + 1}, {job.material_label(material)}: {sheets(count)} of {sheet}; {strips}"
+}
+
+// This is rounded up, so that the workshop never runs short.
+fn strip_to_buy(job: Job, material: Size) -> Metres {
+  counted = job.rows_in(material).filter(row => not job.is_too_large(row))
+  total = counted.sum(row => job.parts[row].quantity * job.parts[row].strip_length().units)
+  Metres.units(total.ceil_div(tenth_of_a_metre.units))
+}
+
 fn parts_table(job: Job) -> Text {
-  var rows: List<List<Text>> = [["Part", "Quantity", "Finished", "Grain", "Edges", "Cutting size"]]
+  var rows: List<List<Text>> = [
+    ["Part", "Quantity", "Finished", "Grain", "Edges", "Cutting size", "Material"],
+  ]
   for row, part in job.parts {
     rows.push([
       job.label(row),
@@ -42,6 +68,7 @@ fn parts_table(job: Job) -> Text {
       part.grain.name,
       "{part.edging}",
       "{job.cutting_size(row)}",
+      "{part.material + 1} {job.material_label(part.material)}",
     ])
   }
 
@@ -49,8 +76,9 @@ fn parts_table(job: Job) -> Text {
 }
 
 pub fn heading(quote: Quote, index: Size) -> Text {
-  sheets = quote.pattern(index).repeats.with_noun("sheet", "sheets")
-  "Pattern {index + 1} of {quote.pattern_count()}: {sheets}"
+  pattern = quote.pattern(index)
+  material = quote.job.material_label(pattern.material)
+  "Pattern {index + 1} of {quote.pattern_count()}: {sheets(pattern.repeats)} of {material}"
 }
 
 table cut_name(dimension: Dimension) -> Str {

@@ -1,6 +1,8 @@
-import ./job { Name, Part }
+import ./job { Edging, Name, Part }
 import ./measure { Length }
-import ./samples { RealJob, SmallJob, all_edges, job_of, kitchens, plain_part }
+import ./samples {
+  RealJob, RealOrder, SmallJob, SmallOrder, all_edges, job_m, job_of, kitchens, plain_part,
+}
 import ./workshop
 
 test "the list has the count, the parts and each cut in order" {
@@ -10,20 +12,21 @@ test "the list has the count, the parts and each cut in order" {
   ])
 
   expected = """
-    Cutting list: 3 sheets of 2440 × 1220
-    Blade 3.2, strips 1
+    Cutting list: 3 sheets
+    Blade 3.2
+    Material 1, Plywood: 3 sheets of 2440 × 1220; strips 1, 24.5 m
     TOO LARGE for a sheet, and not counted: #2 Worktop
 
-    Part        Quantity  Finished       Grain   Edges  Cutting size
-    #1 Cánh tủ         5  1220.4 × 1222  length  LLWW   1218.4 × 1220
-    #2 Worktop         1  2500 × 600     length  ····   2500 × 600
+    Part        Quantity  Finished       Grain   Edges  Cutting size   Material
+    #1 Cánh tủ         5  1220.4 × 1222  length  LLWW   1218.4 × 1220  1 Plywood
+    #2 Worktop         1  2500 × 600     length  ····   2500 × 600     1 Plywood
 
     {how_to_read}
 
-    Pattern 1 of 2: 2 sheets
+    Pattern 1 of 2: 2 sheets of Plywood
     1.  A  2440 × 1220  crosscut at 1218.4  → #1 Cánh tủ; rest: #1 Cánh tủ
 
-    Pattern 2 of 2: 1 sheet
+    Pattern 2 of 2: 1 sheet of Plywood
     1.  A  2440 × 1220  crosscut at 1218.4  → #1 Cánh tủ; rest: offcut 1218.4 × 1220
 
     """
@@ -71,4 +74,39 @@ test "a name isn't mistaken for the list's own words" {
     Part { ..plain_part(2440, width), name },
     plain_part(2000, 1000),
   ]))
+}
+
+test "following the printed cuts makes each part from its own material" (order: SmallOrder) {
+  expect_workshop_can_make(order.job())
+}
+
+test "following the printed cuts makes each real part from its own material" (order: RealOrder) {
+  expect_workshop_can_make(order.job())
+}
+
+test "a part is too large for its own material's sheet, and takes no strip" {
+  var parts = copy job_m().parts
+  parts[1].finished.length = 1900
+  lines = cutting_list(Quote.new(Job { ..job_m(), parts })).lines()
+  expect lines[0] == "Cutting list: 3 sheets"
+  expect lines[3] == "Material 2, Back: 0 sheets of 1830 × 915; strips 1, 0.0 m"
+  expect lines[5] == "TOO LARGE for a sheet, and not counted: #2 Panel"
+}
+
+fn metres_for(length: Length) -> Text {
+  part = Part { ..plain_part(length, 100, quantity: 2), edging: Edging { first_side: true } }
+  "{strip_to_buy(job_of([part]), 0)}"
+}
+
+test metres_for {
+  499.99 => "1.0"
+  500    => "1.0"
+  500.01 => "1.1"
+}
+
+test "a material's name is quoted as a part's is" {
+  job = Job { materials: [Material { name: "MDF board" }], parts: [plain_part(700, 400)] }
+  list = cutting_list(Quote.new(job))
+  expect list.contains("Material 1, “MDF board”: 1 sheet of") and list.contains("  1 “MDF board”\n")
+  expect list.contains("Pattern 1 of 1: 1 sheet of “MDF board”\n")
 }

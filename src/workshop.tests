@@ -6,12 +6,14 @@ import ./measure { Mm }
 // A board is its size along the grain and its size across it.
 type Board = (Mm, Mm)
 
-// `boards` has those that are waiting for the saw, by their letters.
+// `boards` has those that are waiting for the saw, by their letters. `material` is the one
+// that's being sawn, and `sheets` has how many of each have been taken from the store.
 type Workshop {
   job: Job,
   boards: Map<Text, Board> = Map(),
   made: Map<Int, Int> = Map(),
-  sheets: Int = 0,
+  sheets: Map<Int, Int> = Map(),
+  material: Size = 0,
   repeats: Int = 0,
 }
 
@@ -42,13 +44,15 @@ fn sheet_count(count: Str, noun: Str) -> Int {
   count.replace(",", "").to_int() else panic("{count} isn't a count")
 }
 
-fn Workshop.whole_sheet(self) -> Board { (@job.setup(0).sheet.length, @job.setup(0).sheet.width) }
+fn Workshop.whole_sheet(self, material: Size) -> Board {
+  (@job.materials[material].sheet.length, @job.materials[material].sheet.width)
+}
 
 // The part's length and width before its strips go on.
 fn Workshop.bare(self, part: Part) -> Board {
   ends = [part.edging.first_end, part.edging.second_end].count(is_covered => is_covered)
   sides = [part.edging.first_side, part.edging.second_side].count(is_covered => is_covered)
-  strip: Mm = @job.setup(0).strip
+  strip: Mm = @job.materials[part.material].strip
   (part.finished.length - strip * ends, part.finished.width - strip * sides)
 }
 
@@ -63,7 +67,7 @@ fn Workshop.boards_for(self, part: Part) -> List<Board> {
 }
 
 fn Workshop.fits(self, part: Part) -> Bool {
-  sheet = @whole_sheet()
+  sheet = @whole_sheet(part.material)
   @boards_for(part).any(board => board.0 <= sheet.0 and board.1 <= sheet.1)
 }
 
@@ -100,25 +104,63 @@ fn Workshop.row_of(self, label: Str) -> Size {
   row
 }
 
+// Returns the one material that has this name.
+fn Workshop.material_named(self, label: Str) -> Size {
+  name = read_name(label)
+  @job.materials.find_where(material => material.name == name) else panic("there's no {label}")
+}
+
 fn Workshop.check_summary(self, lines: [Str]) {
-  ["Cutting", "list:", count, noun, "of", length, "×", width] =
-    lines[0].words().list() else panic("{lines[0]} isn't a total")
-  expect sheet_count(count, noun) == @sheets and (number(length), number(width)) == @whole_sheet()
+  ["Cutting", "list:", count, noun] = lines[0].words().list() else panic("{lines[0]} isn't a total")
+  expect sheet_count(count, noun) == @sheets.values().sum()
 
-  ["Blade", blade, "strips", strip] = lines[1].words().list() else panic("there's no blade")
-  expect number(blade.trim_suffix(",")) == @job.setup(0).blade
-    and number(strip) == @job.setup(0).strip
+  ["Blade", blade] = lines[1].words().list() else panic("there's no blade")
+  expect number(blade) == @job.blade
 
-  listed =
-    lines[2..].map(line => @row_of(line.trim_prefix("TOO LARGE for a sheet, and not counted: ")))
+  used = Set.of(@job.parts.map(part => part.material)).keys().sorted()
+  for index, material in used { @check_material_line(lines[2 + index], material) }
+
+  listed = lines[2 + used.size..].map(
+    line => @row_of(line.trim_prefix("TOO LARGE for a sheet, and not counted: "))
+  )
   for row, part in @job.parts {
     expect listed.count(each => each == row) == if @fits(part) { 0 } else { 1 }
   }
 }
 
+fn Workshop.check_material_line(self, line: Str, material: Size) {
+  (label, some(needs)) = line.cut_last(':') else panic("{line} isn't a material")
+  expect @material_named(label.trim_prefix("Material {material + 1}, ")) == material
+
+  [count, noun, "of", length, "×", width, "strips", strip, metres, "m"] =
+    needs.words().list() else panic("{needs} isn't what a material takes")
+  expect sheet_count(count, noun) == (@sheets.get(material) else 0)
+  expect (number(length), number(width.trim_suffix(";"))) == @whole_sheet(material)
+  expect number(strip.trim_suffix(",")) == @job.materials[material].strip
+
+  // The strip that's bought covers each part that was made, with less than 100 mm left over.
+  expect metres.cut('.').1?.size == 1
+  var left = number(metres) * 1000
+  for row, count_made in @made {
+    Part { finished, edging, material: own, .. } = @job.parts[row]
+    if own != material { continue }
+    if edging.first_side { left -= finished.length * count_made }
+    if edging.second_side { left -= finished.length * count_made }
+    if edging.first_end { left -= finished.width * count_made }
+    if edging.second_end { left -= finished.width * count_made }
+  }
+
+  expect 0 <= left < 100
+}
+
 // A name may have any number of words, so the line is read from its end.
-fn Workshop.check_table_line(self, line: Str, row: Size) {
-  var label = line
+fn Workshop.check_table_line(self, whole_line: Str, row: Size) {
+  material = @job.parts[row].material
+  columns = whole_line.split_text("  {material + 1} ")
+  expect @material_named(columns[columns.size - 1]) == material
+
+  line = columns[..columns.size - 1].join("  {material + 1} ")
+  var label = line.trim_end()
   for _ in 0..9 { label = label.cut_last(' ').0.trim_end() }
   expect @row_of(label) == row
 
@@ -136,16 +178,22 @@ fn Workshop.check_table_line(self, line: Str, row: Size) {
 }
 
 fn Workshop.cut_pattern(edit self, lines: [Str], heading: Str) {
-  [count, noun] = lines[0].trim_prefix(heading).words().list() else panic("{lines[0]} is misplaced")
+  (amount, some(label)) =
+    lines[0].trim_prefix(heading).cut_text(" of ") else panic("{lines[0]} has no material")
+  [count, noun] = amount.words().list() else panic("{lines[0]} is misplaced")
   @repeats = sheet_count(count, noun)
-  @sheets += @repeats
+
+  // The workshop never goes back to an earlier material.
+  expect @material_named(label) >= @material
+  @material = @material_named(label)
+  @sheets.get_or_insert(@material, 0) += @repeats
 
   if lines[1].strip_prefix("No cuts: the whole sheet is ") is some(outcome) {
     expect lines.size == 2
-    return @put(@whole_sheet(), outcome)
+    return @put(@whole_sheet(@material), outcome)
   }
 
-  @boards["A"] = @whole_sheet()
+  @boards["A"] = @whole_sheet(@material)
   for step in 1..lines.size { @saw(lines[step], step) }
   expect @boards.is_empty()
 }
@@ -159,8 +207,8 @@ fn Workshop.saw(edit self, line: Str, step: Int) {
 
   size = number(fence)
   (near, rest): (Board, Board) = match kind {
-    "rip" => ((board.0, size), (board.0, board.1 - size - @job.setup(0).blade))
-    "crosscut" => ((size, board.1), (board.0 - size - @job.setup(0).blade, board.1))
+    "rip" => ((board.0, size), (board.0, board.1 - size - @job.blade))
+    "crosscut" => ((size, board.1), (board.0 - size - @job.blade, board.1))
     else => panic("{kind} isn't a cut")
   }
 
@@ -185,6 +233,7 @@ fn Workshop.put(edit self, board: Board, outcome: Str) {
     ["offcut", length, "×", width] => expect board == (number(length), number(width))
     else => {
       row = @row_of(outcome)
+      expect @job.parts[row].material == @material
       expect @boards_for(@job.parts[row]).has(board)
       @made.get_or_insert(row, 0) += @repeats
     }
