@@ -38,8 +38,8 @@ fn draw_order(seed: Int, sets: Int) -> Job {
   Job { parts }
 }
 
-fn has_saving(job: Job, sheet_count: Int) -> Bool {
-  var search = savings.Search.new(job, sheet_count)
+fn has_saving(quote: Quote) -> Bool {
+  var search = savings.Search.new(quote)
   while search.found.is_empty() and not search.is_done() { search.step() }
   not search.found.is_empty()
 }
@@ -60,8 +60,9 @@ fn falls_as_a_size_grows(job: Job, sheet_count: Int) -> Bool {
 }
 
 fn try_order(job: Job) -> Outcome {
-  sheet_count = Quote.new(job).sheet_count()
-  if not has_saving(job, sheet_count) {
+  quote = Quote.new(job)
+  sheet_count = quote.sheet_count()
+  if not has_saving(quote) {
     return Outcome { sheet_count, has_saving: false, is_luck: false }
   }
 

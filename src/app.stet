@@ -21,14 +21,14 @@ pub type App {
 }
   // The quote is for the table as it is now.
   claim @quote.job == @editor.table.job
-  // The savings are for that table too, and are measured against the count on the screen.
-  claim @search.job == @editor.table.job and @search.sheet_count == @quote.value.sheet_count()
+  // The savings are for that table too, and are measured against the counts on the screen.
+  claim @search.job == @editor.table.job and @search.sheet_counts == @quote.value.sheet_counts()
 
 pub fn App.new(take job: Job) -> App { App.from_editor(Editor.new(job), has_changed: false) }
 
 fn App.from_editor(take editor: Editor, has_changed: Bool) -> App {
   quote = Quote.new(editor.table.job)
-  search = Search.new(editor.table.job, quote.sheet_count())
+  search = Search.new(quote)
   App { editor, quote: Frozen.of(quote), search, has_changed }
 }
 
@@ -69,7 +69,11 @@ pub fn App.make_saving(edit self, index: Size) {
   require index < @search.found.size
   claim @editor.table.job
     == savings.reduce((old @editor).table.job, (old @search).found[index].reduction)
-  claim @quote.value.sheet_count() == (old @search).found[index].sheet_count
+  claim @quote.value.sheet_counts() == (old @search).found[index].sheet_counts
+  claim every material, count in (old @quote).value.sheet_counts() {
+    @quote.value.sheet_counts()[material] <= count
+  }
+
   claim @quote.value.sheet_count() < (old @quote).value.sheet_count()
   claim @has_changed
 

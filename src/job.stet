@@ -124,6 +124,8 @@ pub fn Job.checked(blade: Thickness, take materials: Materials, take parts: List
   if parts.all(part => part.suits(materials)) { Job { blade, materials, parts } } else { none }
 }
 
+pub fn Job.has_several_materials(self) -> Bool { @materials.size > 1 }
+
 pub fn Job.setup(self, material: Size) -> Setup {
   Setup { sheet: @materials[material].sheet, blade: @blade, strip: @materials[material].strip }
 }

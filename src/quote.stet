@@ -18,6 +18,13 @@ pub fn Quote.new(take job: Job) -> Quote {
   Quote { job, layouts }
 }
 
+// Whether these are the sheets that each material takes, when its parts are laid out by themselves.
+pub spec fn are_counts_of(job: Job, counts: [Int]) -> Bool {
+  counts.size == job.materials.size and every material, count in counts {
+    count == packing.lay_out(job.batch(material)).sheet_count()
+  }
+}
+
 // How many sheets each material takes.
 pub fn Quote.sheet_counts(self) -> List<Int> { @layouts.map(layout => layout.value.sheet_count()) }
 

@@ -3,7 +3,7 @@
 import ./job { Job, Part }
 import ./measure { Dimension, Length, Mm }
 import ./packing
-import ./quote { Quote }
+import ./quote { Quote, are_counts_of }
 
 // A reduction is a whole number of millimetres, and at most this or a twentieth of the size.
 const max_millimetres = 10
@@ -16,19 +16,30 @@ pub data Place { row: Size, dimension: Dimension }
 // depth, often have to keep sharing it, and may only save a sheet together.
 pub data Reduction { places: List<Place>, from: Length, millimetres: Millimetres }
 
-pub data Saving { reduction: Reduction, sheet_count: Int }
+// `sheet_counts` has how many sheets each material takes once the reduction is made.
+pub data Saving { reduction: Reduction, sheet_counts: List<Int> }
+
+// A reduction that's being measured. The `pending` materials still have their counts from before.
+data Trial { saving: Saving, reduced: Frozen<Job>, pending: List<Size> }
 
 // Trying every reduction takes seconds, so it's done a step at a time, between keys.
 pub type Search {
   pub readonly job: Job,
-  pub readonly sheet_count: Int,
+  pub readonly sheet_counts: List<Int>,
   // The most sheets saved come first, and then the smallest reductions.
   pub readonly found: List<Saving> = [],
   untried: Deque<Reduction>,
+  trial: Trial? = none,
 }
-  // Making a reduction that was found gives the sheet count that it promises, which is lower.
+  claim are_counts_of(@job, @sheet_counts)
+  // Making a reduction that was found gives each material the count that it promises.
   claim every saving in @found {
-    saving.sheet_count < @sheet_count and count_after(@job, saving.reduction) == saving.sheet_count
+    reduce(@job, saving.reduction) is some(reduced) and are_counts_of(reduced, saving.sheet_counts)
+  }
+  // The total is then lower, and no material's count is higher.
+  claim every saving in @found {
+    saving.sheet_counts.sum() < @sheet_counts.sum()
+      and every material, count in @sheet_counts { saving.sheet_counts[material] <= count }
   }
   // Only small reductions of the job's own sizes are tried, or pointed out.
   claim every saving in @found {
@@ -94,13 +105,13 @@ pub fn reduce(job: Job, reduction: Reduction) -> Job? {
   Job.checked(job.blade, job.materials, parts)
 }
 
-pub fn count_after(job: Job, reduction: Reduction) -> Int? {
-  Quote.new(try reduce(job, reduction)).sheet_count()
-}
-
-// `sheet_count` is the count to beat.
-pub fn Search.new(take job: Job, sheet_count: Int) -> Search {
-  Search { untried: largest_reductions(job), job, sheet_count }
+// The quote has the counts to beat.
+pub fn Search.new(quote: Quote) -> Search {
+  Search {
+    job: quote.job,
+    sheet_counts: quote.sheet_counts(),
+    untried: largest_reductions(quote.job),
+  }
 }
 
 fn most_millimetres(size: Length) -> Millimetres? {
@@ -145,48 +156,100 @@ fn largest_reductions(job: Job) -> Deque<Reduction> {
   reductions
 }
 
-pub fn Search.is_done(self) -> Bool { @untried.is_empty() }
+pub fn Search.is_done(self) -> Bool { @untried.is_empty() and @trial is none }
 
-// Tries one reduction. The smaller ones of the same sizes are only tried if the largest helps.
+// Lays out one material at most, so that a key never waits for more than that.
 pub fn Search.step(edit self) {
-  reduction = @untried.pop_front() else return
-  reduced = reduce(@job, reduction) else return
-  fewest = List.filled_by(
-    reduced.materials.size,
-    material => packing.fewest_sheets(reduced.batch(material)),
-  )
-  if fewest.sum() >= @sheet_count { return }
-  sheet_count = count_after(@job, reduction) else return
-  if sheet_count >= @sheet_count { return }
+  var trial = @trial.take() else @start_trial(@untried.pop_front() else return) else return
+  material = trial.pending.pop() else panic("a trial has a material to lay out")
+  trial.saving.sheet_counts[material] =
+    packing.lay_out(trial.reduced.value.batch(material)).sheet_count()
+  if trial.pending.is_empty() { @consider(trial.saving) } else { @trial = trial }
+}
 
+// Returns none if the reduction can't be made, or leaves too much wood to save a sheet.
+fn Search.start_trial(self, take reduction: Reduction) -> Trial? {
+  reduced = try reduce(@job, reduction)
+  var pending = List<Size>(), could_save = false
+  for material, count in @sheet_counts {
+    batch = reduced.batch(material)
+    if batch == @job.batch(material) { continue }
+    pending.push(material)
+    if packing.fewest_sheets(batch) < count { could_save = true }
+  }
+
+  if not could_save { return none }
+  Trial {
+    saving: Saving { reduction, sheet_counts: @sheet_counts },
+    reduced: Frozen.of(reduced),
+    pending,
+  }
+}
+
+fn Search.consider(edit self, take saving: Saving) {
+  if not is_any_lower(saving.sheet_counts, @sheet_counts) { return }
+
+  // Smaller reductions of the same sizes are only tried if the largest helps some material. They
+  // may do so without costing another one a sheet.
+  reduction = saving.reduction
   if reduction.millimetres == most_millimetres(reduction.from) {
     for millimetres in 1..reduction.millimetres {
       @untried.push_back(Reduction { ..reduction, millimetres })
     }
   }
 
-  saving = Saving { reduction, sheet_count }
+  // Materials differ in price, so a sheet of one never makes up for a sheet of another.
+  if is_any_lower(@sheet_counts, saving.sheet_counts) { return }
   if @found.any(other => other.is_as_good_as(saving)) { return }
   @found.retain(other => not saving.is_as_good_as(other))
   @found.push(saving)
-  @found.sort_by(each => (each.sheet_count, each.reduction.millimetres, each.reduction.places.size))
+  @found.sort_by(
+    each => (each.sheet_counts.sum(), each.reduction.millimetres, each.reduction.places.size)
+  )
 }
 
-// Whether this saves as much as `other`, by taking no more off the same sizes or some of them.
+// Whether some material takes fewer sheets in `counts` than in `others`.
+fn is_any_lower(counts: [Int], others: [Int]) -> Bool {
+  any material, count in counts { count < others[material] }
+}
+
+// Whether this saves as much of each material as `other`, by taking no more off the same sizes or
+// some of them.
 fn Saving.is_as_good_as(self, other: Saving) -> Bool {
-  @sheet_count <= other.sheet_count
+  not is_any_lower(other.sheet_counts, @sheet_counts)
     and @reduction.millimetres <= other.reduction.millimetres
     and @reduction.places.all(place => other.reduction.places.has(place))
 }
 
+pub Reduction is Shown {
+  fn text(self) -> Text { "{measure.show(@from)} → {measure.show(@to())}" }
+}
+
 // As in "Saves 2: 610 → 608 in 2 places, width of #1 Side, length of #4 Shelf". The number of
-// places comes first, since the screen may not have room for them all.
+// places comes first, since the screen may not have room for them all. With several materials, it
+// begins as in "Saves 1 of Carcass and 1 of Oak".
 pub fn Search.describe(self, saving: Saving) -> Text {
-  reduction = saving.reduction
+  saved = if @job.has_several_materials() {
+    @name_sheets_saved(saving).join(" and ")
+  } else {
+    "{@sheet_counts[0] - saving.sheet_counts[0]}"
+  }
+
   places = @name_places(saving)
-  var change = "{measure.show(reduction.from)} → {measure.show(reduction.to())}"
+  var change = "{saving.reduction}"
   if places.size > 1 { change.add(" in {places.size} places") }
-  "Saves {@sheet_count - saving.sheet_count}: {change}, {places.join(", ")}"
+  "Saves {saved}: {change}, {places.join(", ")}"
+}
+
+// Each material that it saves sheets of, as in "1 of Oak".
+pub fn Search.name_sheets_saved(self, saving: Saving) -> List<Text> {
+  var names = List<Text>()
+  for material, count in @sheet_counts {
+    saved = count - saving.sheet_counts[material]
+    if saved > 0 { names.push("{saved} of {@job.material_label(material)}") }
+  }
+
+  names
 }
 
 // Each size that it changes, as in "width of #1 Side".

@@ -1,7 +1,10 @@
-import ./samples { RealJob, all_edges, job_of, kitchens, order_a, order_b, plain_part }
+import ./job { Edging, Material }
+import ./samples {
+  RealJob, RealOrder, all_edges, job_m, job_of, kitchens, order_a, order_b, plain_part,
+}
 
 fn search_all(job: Job) -> Search {
-  var search = Search.new(job, Quote.new(job).sheet_count())
+  var search = Search.new(Quote.new(job))
   while not search.is_done() { search.step() }
   search
 }
@@ -59,11 +62,13 @@ fn retype(edit parts: List<Part>, row: Size, dimension: Str, size: Length) {
 }
 
 // Makes the change by hand, from words such as "Saves 2: 610 → 608, width of #1". Returns the job,
-// and how many sheets it should save.
-fn follow_advice(job: Job, advice: Str) -> (Job, Int) {
-  clauses = advice.split_text(", ")
+// and how many sheets of each material it should save.
+fn follow_advice(job: Job, advice: Str) -> (Job, List<Int>) {
+  (saved, some(rest)) =
+    advice.trim_prefix("Saves ").cut_text(": ") else panic("{advice} isn't advice")
+  clauses = rest.split_text(", ")
   (change, count) = clauses[0].cut_text(" in ")
-  ["Saves", saved, from, "→", to] = change.words().list() else panic("{advice} isn't advice")
+  [from, "→", to] = change.words().list() else panic("{advice} isn't advice")
   if clauses.size > 2 { expect count == "{clauses.size - 1} places" } else { expect count is none }
 
   var parts = copy job.parts
@@ -82,14 +87,31 @@ fn follow_advice(job: Job, advice: Str) -> (Job, Int) {
   }
 
   expect clauses.size - 1 == 1 or clauses.size - 1 == sharers
-  (Job { ..job, parts }, saved.trim_suffix(":").to_int() else panic("{saved} isn't a count"))
+  (Job { ..job, parts }, read_saved(job, saved))
+}
+
+// Reads "2" in a job with one material, and "1 of Carcass and 2 of Oak" in any other.
+fn read_saved(job: Job, words: Str) -> List<Int> {
+  var counts = List.filled(job.materials.size, 0)
+  for phrase in words.split_text(" and ") {
+    (count, name) = phrase.cut_text(" of ")
+    expect (name is none) == (job.materials.size == 1)
+    material = job.materials.find_where(each => name is none or name == each.name)
+    counts[material else panic("{phrase} has no material")] += count.to_int()
+      else panic("{phrase} has no count")
+  }
+
+  counts
 }
 
 fn expect_advice_is_true(search: Search) {
   for saving in search.found {
     (retyped, saved) = follow_advice(search.job, search.describe(saving))
     expect reduce(search.job, saving.reduction) == retyped
-    expect Quote.new(retyped).sheet_count() == search.sheet_count - saved
+    expect saved.sum() > 0
+    for material, count in Quote.new(retyped).sheet_counts() {
+      expect saved[material] >= 0 and count == search.sheet_counts[material] - saved[material]
+    }
   }
 }
 
@@ -102,7 +124,7 @@ test "a size that's shared isn't reduced in a part that's too large" {
 // No sheet is missed that would be saved by taking the most off any one size.
 fn expect_none_is_missed(search: Search) {
   job = search.job
-  fewest = search.found.first()?.sheet_count else search.sheet_count
+  fewest = (search.found.first()?.sheet_counts else search.sheet_counts).sum()
   for row in 0..job.parts.size {
     if job.is_too_large(row) { continue }
     for dimension in ["length", "width"] {
@@ -124,4 +146,75 @@ test "a saving's words say just what it changes and saves, and no plain one is m
 
 test "no reduction is suggested for order A, which fits 7 sheets as it is" {
   expect search_all(order_a()).found.is_empty()
+}
+
+fn advice_for(job: Job) -> List<Text> {
+  search = search_all(job)
+  expect_advice_is_true(search)
+  search.found.map(saving => search.describe(saving))
+}
+
+test "a size is reduced across materials, and the saving says what it saves of each" {
+  var materials = copy job_m().materials
+  materials[2].strip = 1
+  job = Job { ..job_m(), materials, parts: job_m().parts.map(part => Part { ..part, name: "" }) }
+  expect Quote.new(job).sheet_counts() == [2, 1, 2]
+  expect advice_for(job) == [
+    "Saves 1 of Carcass and 1 of Oak: 612 → 609 in 2 places, width of #1, width of #3",
+    "Saves 1 of Oak: 612 → 610, width of #3",
+    "Saves 1 of Carcass: 612 → 609, width of #1",
+  ]
+}
+
+fn back(length: Length, width: Length, quantity: job.Quantity) -> Part {
+  Part { ..plain_part(length, width, quantity, :free), material: 1 }
+}
+
+test "a reduction that would raise one material's count isn't offered, though the total falls" {
+  parts = [
+    Part { ..plain_part(1200, 612, 8), edging: Edging { first_side: true } },
+    Part { ..plain_part(1200, 612, 8), material: 2 },
+    back(612, 100, 20),
+    back(210, 110, 40),
+    back(620, 240, 40),
+    back(870, 220, 40),
+  ]
+
+  search = search_all(Job { ..job_m(), parts })
+  expect search.sheet_counts == [4, 10, 4]
+  expect_advice_is_true(search)
+
+  places = [
+    Place { row: 0, dimension: :width },
+    Place { row: 1, dimension: :width },
+    Place { row: 2, dimension: :length },
+  ]
+  to_608 = Reduction { places, from: 612, millimetres: 4 }
+  expect reduce(search.job, to_608).map(job => Quote.new(job).sheet_counts()) == [2, 11, 2]
+  expect search.found.all(saving => saving.reduction != to_608)
+  expect search.found.any(saving => {
+    search.describe(saving).starts_with("Saves 2 of Carcass and 2 of Oak: 612 → 607 in 3 places")
+  })
+}
+
+test "a saving in one material doesn't hide as large a saving in another" {
+  reduction = Reduction { places: [Place { row: 0, dimension: :width }], from: 612, millimetres: 4 }
+  saving = Saving { reduction, sheet_counts: [1, 2] }
+  expect not saving.is_as_good_as(Saving { ..saving, sheet_counts: [2, 1] })
+  expect saving.is_as_good_as(Saving { ..saving, sheet_counts: [1, 3] })
+}
+
+// The first two rows get the same width, so that it's often shared between materials.
+test "a saving's words are true of each material, and no plain one is missed" (order: RealOrder) {
+  job = order.job()
+  var parts = job.parts.first_items(2).map(part => Part { ..part, name: "" })
+  parts[1].finished.width = parts[0].finished.width
+  materials = List.filled_by(job.materials.size, index => Material {
+    ..job.materials[index],
+    name: "M{index}",
+  })
+
+  search = search_all(Job { ..job, materials, parts })
+  expect_advice_is_true(search)
+  expect_none_is_missed(search)
 }

@@ -2,11 +2,12 @@
 import extra/term_ui as ui
 import extra/tui { Style }
 import ./app { App }
+import ./savings { Saving, Search }
 
 // Keys are read between the steps of the search.
 const step_interval = 5ms
 
-// The smallest screen shows more of a saving's places than this, so none is skipped.
+// The smallest screen shows more of a saving's details than this, so none is skipped.
 const scroll_rows = 4
 
 pub fn panel(edit app: App) {
@@ -43,7 +44,7 @@ pub fn dialog(edit app: App, selected: Size) {
     app.mode = :savings(chosen)
 
     if chosen < found.size {
-      place_list("places {chosen}", app.search.name_places(found[chosen]))
+      details("details {chosen}", app.search, found[chosen])
       if ui.is_pressed(:enter, help: "change the table") { app.make_saving(chosen) }
     }
 
@@ -53,10 +54,18 @@ pub fn dialog(edit app: App, selected: Size) {
 }
 
 // A size may be shared by more parts than there's room for, so they scroll.
-fn place_list(name: Str, places: [Text]) {
+fn details(name: Str, search: Search, saving: Saving) {
+  var heading = "It changes:", lines = search.name_places(saving)
+
+  // The materials' names may have crowded the rest out of the saving's line above.
+  if search.job.has_several_materials() {
+    heading = "It saves:"
+    lines = search.name_sheets_saved(saving) + ["It changes {saving.reduction}:"] + lines
+  }
+
   ui.separator()
-  ui.label("It changes:", style: Style { dim: true })
-  ui.scroll_list(name, places.size, takes_focus: false, index => ui.text(places[index]))
+  ui.label(heading, style: Style { dim: true })
+  ui.scroll_list(name, lines.size, takes_focus: false, index => ui.text(lines[index]))
   if ui.is_pressed(:left, help: "scroll back") { ui.scroll_by(name, -scroll_rows) }
   if ui.is_pressed(:right, help: "more") { ui.scroll_by(name, scroll_rows) }
 }

@@ -1,6 +1,6 @@
 // A Session runs the view with no terminal.
 import ./cells { Cell }
-import ./job { Job, Part }
+import ./job { Job, Material, Part }
 import ./samples { Fragments, job_of, kitchens, plain_part }
 
 const up = "\x1b[A"
@@ -331,4 +331,23 @@ test "the cell shows the last letters that were typed or left by Backspace, howe
   expect ui.highlighted_text(screen.frame()).contains(texts.last_items(5).join("") + "!_")
   _ = screen.press("\x7f")
   expect ui.highlighted_text(screen.frame()).contains(texts.last_items(5).join("") + "_")
+}
+
+test "what a saving saves of nine materials with long names can be read before it's made" {
+  materials = List.filled_by(9, index => Material { name: "{"Veneered birch ".repeat(6)}M{index}" })
+  parts =
+    List.filled_by(9, material => Part { ..plain_part(2400, 612, 2 * (material + 1)), material })
+  var screen = Screen.new(Job { materials, parts })
+  while screen.app.search.found.is_empty() { screen.app.search_further() }
+
+  var seen = screen.press(reduce)
+  for _ in 0..9 { seen.add(screen.press(right)) }
+  expect seen.contains("It changes 612 → 602:")
+  for material in 0..9 {
+    expect seen.contains("│ {material + 1} of Veneered") and seen.contains("birch M{material}")
+    expect seen.contains("│ width of #{material + 1}")
+  }
+
+  _ = screen.press("\r")
+  expect screen.app.quote.value.sheet_counts() == [1, 2, 3, 4, 5, 6, 7, 8, 9]
 }
