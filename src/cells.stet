@@ -9,7 +9,7 @@ pub table Setting | title: Str {
   strip           | "Strip"
 }
 
-pub type Column = part | length | width | quantity | grain | edges
+pub type Column = part | length | width | quantity | grain | edges | material
 
 pub type Cell = setting(Setting) | entry(row: Size, column: Column)
 
@@ -24,8 +24,8 @@ pub data Row {
   material: Size = 0,
 }
 
-// `new_row` is the row below the job's parts.
-pub data Table { job: Job, new_row: Row = Row {} }
+// `new_row` is the row below the job's parts, if anything has been typed in it.
+pub data Table { job: Job, new_row: Row? = none }
 
 pub table Refusal | message: Str {
   bad_name        | "A name can't have a control character."
@@ -34,6 +34,7 @@ pub table Refusal | message: Str {
   bad_quantity    | "A quantity is a whole number from 1 to 99999."
   bad_grain       | "Press L, W or F."
   bad_edge        | "Press 1, 2, 3 or 4."
+  bad_material    | "No material has that number. Ctrl-T lists them."
   no_wood_left    | "That would leave a part no larger than its strips."
 }
 
@@ -42,15 +43,33 @@ pub fn Cell.row(self) -> Size? {
 }
 
 // In these cells each key is a choice by itself, and not a piece of the value.
-pub fn Cell.takes_single_keys(self) -> Bool { self is :entry(_, :grain | :edges) }
+pub fn Cell.takes_single_keys(self) -> Bool { self is :entry(_, :grain | :edges | :material) }
+
+// With several materials, sheets and strips are set in the list of materials.
+pub fn Table.settings(self) -> List<Setting> {
+  Setting.all.filter(setting => setting is :blade or not @job.has_several_materials())
+}
+
+pub fn Table.columns(self) -> List<Column> {
+  Column.all.filter(column => column is not :material or @job.has_several_materials())
+}
+
+// The last row as it is before anything is typed in it.
+fn Table.blank_row(self) -> Row { Row { material: @job.parts.last()?.material else 0 } }
+
+// A last row that's no different from a blank one isn't unfinished.
+fn Table.tidied(take self) -> Table {
+  if @new_row == @blank_row() { @new_row = none }
+  self
+}
 
 pub fn Table.row(self, index: Size) -> Row {
-  if index == @job.parts.size { return @new_row }
+  if index == @job.parts.size { return @new_row else @blank_row() }
   Part { name, finished, quantity, grain, edging, material } = @job.parts[index]
   Row { name, length: finished.length, width: finished.width, quantity, grain, edging, material }
 }
 
-pub fn Table.has_unfinished_row(self) -> Bool { @new_row != Row {} }
+pub fn Table.has_unfinished_row(self) -> Bool { @new_row is not none }
 
 fn Row.part(self) -> Part? {
   finished = Shape { length: try @length, width: try @width }
@@ -86,6 +105,7 @@ fn column_text(row: Row, column: Column) -> Text {
     :quantity => "{row.quantity}"
     :grain => row.grain.name
     :edges => "{row.edging}"
+    :material => "{row.material + 1}"
   }
 }
 
@@ -107,25 +127,28 @@ pub fn Table.with_typed(self, cell: Cell, typed: Str) -> Table {
     :setting(setting) => set_setting(edit blade, edit materials[0], setting, typed)
     :entry(index, column) => {
       var row = @row(index)
-      set_column(edit row, column, typed)
+      set_column(edit row, column, typed, materials.size)
       match row.part() {
         none => new_row = row
         some(part) if index < parts.size => parts[index] = part
         some(part) => {
           parts.push(part)
-          new_row = Row {}
+          new_row = none
         }
       }
     }
   }
 
-  Table { job: Job.checked(blade, materials, parts) else fail Refusal.no_wood_left, new_row }
+  Table {
+    job: Job.checked(blade, materials, parts) else fail Refusal.no_wood_left,
+    new_row,
+  }.tidied()
 }
 
 pub fn Table.without_row(self, index: Size) -> Table {
   if index == @job.parts.size { return Table { job: @job } }
   parts = @job.parts[..index] + @job.parts[index + 1..]
-  Table { ..self, job: Job { ..@job, parts } }
+  Table { ..self, job: Job { ..@job, parts } }.tidied()
 }
 
 fn set_setting(edit blade: Thickness, edit material: Material, setting: Setting, typed: Str) {
@@ -137,7 +160,7 @@ fn set_setting(edit blade: Thickness, edit material: Material, setting: Setting,
   }
 }
 
-fn set_column(edit row: Row, column: Column, typed: Str) {
+fn set_column(edit row: Row, column: Column, typed: Str, material_count: Size) {
   match column {
     :part => row.name = Name.of(typed) else fail Refusal.bad_name
     :length => row.length = read_length(typed)
@@ -145,6 +168,7 @@ fn set_column(edit row: Row, column: Column, typed: Str) {
     :quantity => row.quantity = read_quantity(typed)
     :grain => for key in typed.chars { row.grain = grain_for(key) else fail Refusal.bad_grain }
     :edges => for key in typed.chars { toggle_edge(edit row.edging, key) }
+    :material => for key in typed.chars { row.material = read_material(key, material_count) }
   }
 }
 
@@ -160,6 +184,12 @@ fn read_thickness(typed: Str) -> Thickness {
 fn read_quantity(typed: Str) -> Quantity {
   number = typed.parse_digits(10) else fail Refusal.bad_quantity
   Quantity.of(number) else fail Refusal.bad_quantity
+}
+
+fn read_material(key: Char, material_count: Size) -> Size {
+  number = Int(key.to_digit(10) else fail Refusal.bad_material)
+  if not (1 <= number <= material_count) { fail Refusal.bad_material }
+  number - 1
 }
 
 // A Vietnamese keyboard in Telex mode turns W into Ư.

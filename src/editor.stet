@@ -95,35 +95,35 @@ fn Editor.change_to(edit self, take table: Table) {
 // Left and right go round to the neighboring line. The settings are the line above the first row.
 pub fn Editor.move(edit self, direction: Direction) {
   if not @finish_typing() { return }
-  new_row = @table.job.parts.size
   @cursor = match @cursor {
-    :setting(setting) => from_setting(setting, direction)
-    :entry(row, column) => from_entry(row, column, direction, new_row)
+    :setting(setting) => from_setting(@table, setting, direction)
+    :entry(row, column) => from_entry(@table, row, column, direction)
   }
 }
 
-fn from_setting(setting: Setting, direction: Direction) -> Cell {
+fn from_setting(table: Table, setting: Setting, direction: Direction) -> Cell {
+  settings = table.settings()
+  at = settings.find(setting) else panic("the cursor is on a setting that's shown")
   match direction {
     :up => :setting(setting)
     :down => :entry(0, :part)
-    :left => :setting(Setting.all.get(Int(setting) - 1) else setting)
-    :right => if Setting.all.get(Int(setting) + 1) is some(next) {
-      :setting(next)
-    } else {
-      :entry(0, :part)
-    }
+    :left => :setting(settings.get(at - 1) else setting)
+    :right => if settings.get(at + 1) is some(next) { :setting(next) } else { :entry(0, :part) }
   }
 }
 
-fn from_entry(row: Size, column: Column, direction: Direction, new_row: Size) -> Cell {
-  below = min(row + 1, new_row)
+fn from_entry(table: Table, row: Size, column: Column, direction: Direction) -> Cell {
+  (settings, columns) = (table.settings(), table.columns())
+  last_column = columns[columns.size - 1]
+  below = min(row + 1, table.job.parts.size)
   match direction {
-    :up => if row == 0 { :setting(:sheet_length) } else { :entry(row - 1, column) }
+    :up => if row == 0 { :setting(settings[0]) } else { :entry(row - 1, column) }
     :down => :entry(below, column)
-    :left if column is :part => if row == 0 { :setting(:strip) } else { :entry(row - 1, :edges) }
-    :left => :entry(row, Column.all[Int(column) - 1])
-    :right if column is :edges => :entry(below, :part)
-    :right => :entry(row, Column.all[Int(column) + 1])
+    :left if column is :part and row == 0 => :setting(settings[settings.size - 1])
+    :left if column is :part => :entry(row - 1, last_column)
+    :left => :entry(row, columns[Int(column) - 1])
+    :right if column == last_column => :entry(below, :part)
+    :right => :entry(row, columns[Int(column) + 1])
   }
 }
 

@@ -24,7 +24,7 @@ test "parts are entered cell by cell, and count before the last cell is left" {
   expect editor.table.job == job_of([plain_part(720, 560, 2, :free), plain_part(600, 3)])
 
   editor.backspace()
-  expect editor.table.job.parts.size == 1 and editor.table.new_row.length == 600
+  expect editor.table.job.parts.size == 1 and editor.table.new_row?.length == 600
 }
 
 test "typing replaces a value, and Backspace edits it" {

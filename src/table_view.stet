@@ -3,7 +3,7 @@ import unicode
 import extra/term_ui as ui
 import extra/tui { Event, Style }
 import ./app { App }
-import ./cells { Cell, Column, Setting, Table }
+import ./cells { Cell, Column, Table }
 import ./editor { Editor }
 
 const page_rows = 10
@@ -18,11 +18,12 @@ table heading(column: Column) -> (Str, ui.Align) {
   :quantity => ("Qty", :right)
   :grain    => ("Grain ", :left)
   :edges    => ("Edges", :left)
+  :material => ("Mat", :left)
 }
 
 pub fn settings_line(editor: Editor) {
   ui.row(gap: 1, padding: (1, 0), () => {
-    for setting in Setting.all {
+    for setting in editor.table.settings() {
       ui.label(setting.title, style: Style { dim: true })
       cell(editor, :setting(setting), :left)
     }
@@ -36,7 +37,7 @@ pub fn parts_table(editor: Editor) {
   ui.with_size((room, height) => ui.row(width: :fixed(min(room, max_table_width)), gap: 1, () => {
     rows = visible_rows(editor, max(height - 1, 0))
     table_column("#", :right, :fit, rows, row => row_number(editor.table, row))
-    for column in Column.all {
+    for column in editor.table.columns() {
       (title, align) = heading(column)
       width: ui.Length = if column is :part { :fill } else { :fit }
       table_column(title, align, width, rows, row => cell(editor, :entry(row, column), align))
@@ -97,7 +98,13 @@ fn cell(editor: Editor, place: Cell, align: ui.Align) {
   ui.label(if text.is_empty() { "_" } else { text }, style: style, align: align)
 }
 
-pub table hint(place: Cell) -> Str {
+pub fn hint(editor: Editor) -> Text {
+  :entry(row, :material) = editor.cursor else return cell_help(editor.cursor)
+  name = editor.table.job.material_label(editor.table.row(row).material)
+  "{name}. {cell_help(editor.cursor)}"
+}
+
+table cell_help(place: Cell) -> Str {
   :setting(:sheet_length) => "The sheet's length, along its grain."
   :setting(:sheet_width)  => "The sheet's width, across its grain."
   :setting(:blade)        => "The width of the wood that a cut removes."
@@ -108,6 +115,7 @@ pub table hint(place: Cell) -> Str {
   :entry(_, :quantity)    => "How many of this part the order needs."
   :entry(_, :grain)       => "L: grain along the length. W: along the width. F: free to be turned."
   :entry(_, :edges)       => "1, 2: strips along the length (L). 3, 4: strips along the width (W)."
+  :entry(_, :material)    => "A digit chooses another material, and Ctrl-T lists them."
 }
 
 // Returns false for an event that doesn't edit the table.

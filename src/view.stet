@@ -93,6 +93,6 @@ fn status_line(app: App) {
     undo = if app.editor.typed() is none { "" } else { " Esc cancels." }
     ui.label(refusal.message + undo, style: Style { color: :red })
   } else {
-    ui.label(table_view.hint(app.editor.cursor))
+    ui.label(table_view.hint(app.editor))
   }
 }

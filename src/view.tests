@@ -1,7 +1,8 @@
 // A Session runs the view with no terminal.
 import ./cells { Cell }
 import ./job { Job, Material, Part }
-import ./samples { Fragments, job_of, kitchens, plain_part }
+import ./report
+import ./samples { Fragments, job_m, job_of, kitchens, plain_part }
 
 const up = "\x1b[A"
 const down = "\x1b[B"
@@ -304,7 +305,7 @@ test "a long name shows its end while it's typed, and its start afterward" {
   expect screen.press(name).contains("wardrobe")
   after = screen.press("\r")
   expect after.contains("Left side") and not after.contains("wardrobe")
-  expect screen.app.editor.table.new_row.name == name
+  expect screen.app.editor.table.new_row?.name == name
   expect screen.press(left + "\x7f").contains("tall wardrob")
 }
 
@@ -350,4 +351,48 @@ test "what a saving saves of nine materials with long names can be read before i
 
   _ = screen.press("\r")
   expect screen.app.quote.value.sheet_counts() == [1, 2, 3, 4, 5, 6, 7, 8, 9]
+}
+
+test "with several materials, the top line has just the blade, and the cursor goes round by it" {
+  var screen = Screen.new(job_m())
+  text = screen.press("")
+  expect text.lines()[0].trim() == "Blade 3.2 (all in mm)" and text.contains("Edges Mat Cutting")
+
+  moves: List<(Text, Cell)> = [
+    (left, :entry(2, :material)),
+    (left, :entry(2, :edges)),
+    ("\r\r", :entry(3, :part)),
+    (home + up, :setting(:blade)),
+    (left, :setting(:blade)),
+    (right, :entry(0, :part)),
+    (left, :setting(:blade)),
+  ]
+
+  for (keys, cell) in moves {
+    _ = screen.press(keys)
+    expect screen.app.editor.cursor == cell
+  }
+}
+
+test "a digit moves a part to another material, which the hint names" {
+  var screen = Screen.new(job_m())
+  expect screen.press(left).contains("\nOak. A digit chooses")
+
+  text = screen.press("1")
+  expect text.contains("LLWW  1   1198 × 610") and text.contains("\nCarcass. A digit chooses")
+  expect screen.app.quote.value.sheet_counts() == [4, 1, 0]
+  expect not report.cutting_list(screen.app.quote.value).contains("Oak")
+
+  expect shown_count(screen.press(undo)) == 4
+  expect screen.press("4").contains("No material has that number")
+  expect screen.app.editor.table.job == job_m()
+}
+
+test "the picture and the cuts are of the cursor's material, and name it" {
+  var screen = Screen.new(job_m())
+  expect screen.press(up).contains("Pattern 3 of 3: 1 sheet of Oak")
+  expect ui.highlighted_text(screen.frame()).contains("#3 Door")
+  text = screen.press(cuts + left)
+  expect text.contains("Pattern 2 of 3: 1 sheet of Back") and text.contains("1830 × 915")
+  expect text.contains("→ #2 Panel")
 }
