@@ -5,9 +5,9 @@ import extra/tui { Style }
 import ./app { App }
 import ./cuts_view
 import ./diagram
-import ./quote { Quote }
 import ./report
 import ./savings_view
+import ./sheets_view
 import ./table_view
 
 // `warning` is about the job's file.
@@ -35,7 +35,7 @@ fn main_screen(edit app: App) {
   table_view.settings_line(app.editor)
   ui.row(height: :fill, () => {
     ui.panel("Parts", width: :fill, () => table_view.parts_table(app.editor))
-    ui.panel("Sheets", width: :fixed(16), () => totals(app.quote.value))
+    sheets_view.panel(app.quote.value)
   })
 
   ui.row(height: :percent(42), () => {
@@ -60,19 +60,6 @@ pub fn flash(edit message: Text) {
   if message.is_empty() { return }
   ui.overlay(:bottom_right, () => ui.panel("", () => ui.text(message, style: Style { bold: true })))
   if ui.after(message, 4s) { message.clear() }
-}
-
-fn totals(quote: Quote) {
-  count = quote.sheet_count()
-  ui.label(count.with_noun("sheet", "sheets"), style: Style { color: :green, bold: true })
-
-  // This comes next, so that even a small screen shows that the count is short.
-  too_large = quote.job.too_large().map(row => "#{row + 1}")
-  if not too_large.is_empty() {
-    ui.text("Too large, not counted: {too_large.join(" ")}", style: Style { color: :red })
-  }
-
-  if count > 0 { ui.label("{(100.0 * quote.used_share()).to_fixed(0)}% used") }
 }
 
 fn preview(app: App) {

@@ -3,6 +3,7 @@ import ./cells { Cell }
 import ./job { Job, Material, Part }
 import ./report
 import ./samples { Fragments, job_m, job_of, kitchens, plain_part }
+import ./quote { Quote }
 
 const up = "\x1b[A"
 const down = "\x1b[B"
@@ -395,4 +396,55 @@ test "the picture and the cuts are of the cursor's material, and name it" {
   text = screen.press(cuts + left)
   expect text.contains("Pattern 2 of 3: 1 sheet of Back") and text.contains("1830 × 915")
   expect text.contains("→ #2 Panel")
+}
+
+// The lines of the panel that's titled Sheets, with single spaces between their words.
+fn sheets_panel(screen: Str) -> List<Text> {
+  lines = screen.lines()
+  top = lines.find_where(line => line.contains(" Sheets ─")) else panic("there's no panel")
+  var panel = List<Text>()
+  for line in lines[top + 1..] {
+    if line.starts_with("╰") { break }
+    cells = line.split_text("│")
+    words = cells[cells.size - 2].words().list()
+    if not words.is_empty() { panel.push(words.join(" ")) }
+  }
+
+  panel
+}
+
+test "the Sheets panel has the total, the parts that are too large, and each material's count" {
+  var screen = Screen.new(job_m())
+  expect sheets_panel(screen.press("")) == ["4 sheets", "Carcass 2", "Back 1", "Oak 1", "65% used"]
+  expect sheets_panel(screen.press("{up}{up}\r1900"))
+    == ["3 sheets", "Too large, not", "counted: #2", "Carcass 2", "Back 0", "Oak 1", "65% used"]
+}
+
+test "a long name doesn't crowd out its material's count" {
+  materials = [Material { name: "Birch plywood, 18 mm" }]
+  var screen = Screen.new(Job { materials, parts: [plain_part(2440, 1220, 99_999)] })
+  expect sheets_panel(screen.press(""))[1] == "Birch … 99,999"
+}
+
+type MaterialCount = Int where 1 <= it <= 9
+
+test "the Sheets panel shows each material, or says how many it leaves out" (
+  count: MaterialCount,
+  too_large: Spare,
+  spare_rows: Spare,
+) {
+  materials = List.filled_by(count, index => Material { name: "M{index}" })
+  parts = List.filled_by(count, material => Part {
+    ..plain_part(2440, 1220, material + 1),
+    material,
+  }) + List.filled(too_large, plain_part(3000, 100))
+
+  var screen = Screen.new(Job { materials, parts }, (80, 24 + spare_rows))
+  panel = sheets_panel(screen.press(""))
+  expect panel.has("Too large, not") == (too_large > 0)
+
+  shown = panel.filter(line => line.starts_with("M"))
+  expect shown == List.filled_by(shown.size, index => "M{index} {index + 1}")
+  expect shown.size == count or panel.last() == "{count - shown.size} more: Ctrl-T"
+  if too_large == 0 and count <= 8 { expect shown.size == count }
 }
