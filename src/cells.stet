@@ -1,5 +1,8 @@
 // The table as the estimator sees it: which cells it has, and what typing in each one means.
-import ./job { Edging, Grain, Job, Material, Name, Part, Quantity, Setup }
+import unicode
+import ./job {
+  Edging, Grain, Job, Material, MaterialName, Name, Part, Quantity, Setup, max_materials,
+}
 import ./measure { Length, Shape, Thickness }
 
 pub table Setting | title: Str {
@@ -11,7 +14,13 @@ pub table Setting | title: Str {
 
 pub type Column = part | length | width | quantity | grain | edges | material
 
-pub type Cell = setting(Setting) | entry(row: Size, column: Column)
+// The columns of the list of materials.
+pub type Field = name | length | width | strip
+
+pub type Cell =
+  | setting(Setting)
+  | entry(row: Size, column: Column)
+  | material(index: Size, field: Field)
 
 // A row becomes a part once it has both of its sizes.
 pub data Row {
@@ -24,8 +33,16 @@ pub data Row {
   material: Size = 0,
 }
 
-// `new_row` is the row below the job's parts, if anything has been typed in it.
-pub data Table { job: Job, new_row: Row? = none }
+// A row of the list of materials becomes a material once it has a name.
+pub data MaterialRow {
+  name: MaterialName? = none,
+  sheet: Shape = Setup {}.sheet,
+  strip: Thickness = Setup {}.strip,
+}
+
+// `new_row` is the row below the job's parts, if anything has been typed in it. `new_material` is
+// the one below its materials.
+pub data Table { job: Job, new_row: Row? = none, new_material: MaterialRow = MaterialRow {} }
 
 pub table Refusal | message: Str {
   bad_name        | "A name can't have a control character."
@@ -36,6 +53,11 @@ pub table Refusal | message: Str {
   bad_edge        | "Press 1, 2, 3 or 4."
   bad_material    | "No material has that number. Ctrl-T lists them."
   no_wood_left    | "That would leave a part no larger than its strips."
+  no_name         | "A material needs a name."
+  name_taken      | "Another material has that name."
+  no_room         | "A job has nine materials at most."
+  only_material   | "That's the only material, and a job needs one."
+  material_in_use | "A row uses that material. Erase the row or move it to another first."
 }
 
 pub fn Cell.row(self) -> Size? {
@@ -71,6 +93,12 @@ pub fn Table.row(self, index: Size) -> Row {
 
 pub fn Table.has_unfinished_row(self) -> Bool { @new_row is not none }
 
+fn Table.material_row(self, index: Size) -> MaterialRow {
+  if index == @job.materials.size { return @new_material }
+  Material { name, sheet, strip } = @job.materials[index]
+  MaterialRow { name, sheet, strip }
+}
+
 fn Row.part(self) -> Part? {
   finished = Shape { length: try @length, width: try @width }
   Part {
@@ -83,10 +111,15 @@ fn Row.part(self) -> Part? {
   }
 }
 
+fn MaterialRow.material(self) -> Material? {
+  Material { name: try @name, sheet: @sheet, strip: @strip }
+}
+
 pub fn Table.text_at(self, cell: Cell) -> Text {
   match cell {
     :setting(setting) => setting_text(@job.setup(0), setting)
     :entry(index, column) => column_text(@row(index), column)
+    :material(index, field) => field_text(@material_row(index), field)
   }
 }
 
@@ -109,20 +142,38 @@ fn column_text(row: Row, column: Column) -> Text {
   }
 }
 
-// Returns the table as it is once `typed` has been typed in the cell. Only a name can be emptied.
+table field_text(row: MaterialRow, field: Field) -> Text {
+  _ | :name   => row.name else ""
+  _ | :length => measure.show(row.sheet.length)
+  _ | :width  => measure.show(row.sheet.width)
+  _ | :strip  => measure.show(row.strip)
+}
+
+// Returns the table as it is once `typed` has been typed in the cell. Only a part's name can be
+// emptied.
 pub fn Table.with_typed(self, cell: Cell, typed: Str) -> Table {
-  // Typing never loses a part or changes another row, and only a setting changes the setup.
+  // Typing never loses a part or changes another row.
   claim if succeeds {
     result.job.parts.size >= @job.parts.size
-      and (cell is :setting(_)
-        or (result.job.blade == @job.blade and result.job.materials == @job.materials))
       and every row, part in @job.parts { cell.row() == row or result.job.parts[row] == part }
   }
 
-  if typed.is_empty() and cell is not :entry(_, :part) { return self }
+  // Only a setting changes the blade, and only a material's own cells change that material.
+  claim if succeeds {
+    (cell is :setting(_) or result.job.blade == @job.blade)
+      and (cell is :material(_, _) or result.job.materials.size == @job.materials.size)
+      and result.job.materials.size >= @job.materials.size
+      and every index, material in @job.materials {
+        result.job.materials[index] == material
+          or (cell is :material(own, _) and own == index)
+          or (cell is :setting(_) and index == 0)
+      }
+  }
 
-  var blade: Thickness = @job.blade, materials = copy @job.materials
-  var parts = copy @job.parts, new_row = copy @new_row
+  if typed.is_empty() and cell is not (:entry(_, :part) | :material(_, :name)) { return self }
+
+  var blade: Thickness = @job.blade, materials: List<Material> = copy @job.materials
+  var parts = copy @job.parts, new_row = copy @new_row, new_material = copy @new_material
   match cell {
     :setting(setting) => set_setting(edit blade, edit materials[0], setting, typed)
     :entry(index, column) => {
@@ -137,18 +188,55 @@ pub fn Table.with_typed(self, cell: Cell, typed: Str) -> Table {
         }
       }
     }
+    :material(index, field) => {
+      if index == max_materials { fail Refusal.no_room }
+      var row = @material_row(index)
+      set_field(edit row, field, typed)
+      match row.material() {
+        none => new_material = row
+        some(material) if index < materials.size => materials[index] = material
+        some(material) => {
+          materials.push(material)
+          new_material = MaterialRow {}
+        }
+      }
+    }
   }
 
-  Table {
-    job: Job.checked(blade, materials, parts) else fail Refusal.no_wood_left,
-    new_row,
-  }.tidied()
+  if not job.have_different_names(materials) { fail Refusal.name_taken }
+  changed = Job.checked(blade, materials, parts) else fail Refusal.no_wood_left
+  Table { job: changed, new_row, new_material }.tidied()
 }
 
 pub fn Table.without_row(self, index: Size) -> Table {
-  if index == @job.parts.size { return Table { job: @job } }
+  if index == @job.parts.size { return Table { ..self, new_row: none } }
   parts = @job.parts[..index] + @job.parts[index + 1..]
   Table { ..self, job: Job { ..@job, parts } }.tidied()
+}
+
+pub fn Table.without_material(self, index: Size) -> Table {
+  // Every part stays as it is, in the material that it had, whatever that's numbered now.
+  claim if succeeds {
+    result.job.blade == @job.blade
+      and result.job.parts.size == @job.parts.size
+      and every row, part in @job.parts {
+        result.job.parts[row] == Part { ..part, material: result.job.parts[row].material }
+          and result.job.materials[result.job.parts[row].material] == @job.materials[part.material]
+      }
+  }
+
+  if index == @job.materials.size { return Table { ..self, new_material: MaterialRow {} } }
+  if not @job.has_several_materials() { fail Refusal.only_material }
+  if @job.uses_material(index) or @new_row?.material == index { fail Refusal.material_in_use }
+
+  materials = @job.materials[..index] + @job.materials[index + 1..]
+  parts = @job.parts.map(part => Part { ..part, material: renumbered(part.material, index) })
+  new_row = @new_row.map(row => Row { ..row, material: renumbered(row.material, index) })
+  Table { ..self, job: Job { ..@job, materials, parts }, new_row }.tidied()
+}
+
+fn renumbered(material: Size, erased: Size) -> Size {
+  if material > erased { material - 1 } else { material }
 }
 
 fn set_setting(edit blade: Thickness, edit material: Material, setting: Setting, typed: Str) {
@@ -170,6 +258,20 @@ fn set_column(edit row: Row, column: Column, typed: Str, material_count: Size) {
     :edges => for key in typed.chars { toggle_edge(edit row.edging, key) }
     :material => for key in typed.chars { row.material = read_material(key, material_count) }
   }
+}
+
+fn set_field(edit row: MaterialRow, field: Field, typed: Str) {
+  match field {
+    :name => row.name = read_material_name(typed)
+    :length => row.sheet.length = read_length(typed)
+    :width => row.sheet.width = read_length(typed)
+    :strip => row.strip = read_thickness(typed)
+  }
+}
+
+fn read_material_name(typed: Str) -> MaterialName {
+  name = Name.of(unicode.trim(typed)) else fail Refusal.bad_name
+  MaterialName.of(name) else fail Refusal.no_name
 }
 
 fn read_length(typed: Str) -> Length {

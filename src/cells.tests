@@ -80,3 +80,64 @@ test "a part can't move to a material whose strips would leave it no wood" {
   expect "{with_batten().job.cutting_size(3)}" == "100 × 2"
   expect with_batten().with_typed(:entry(3, :material), "3") fails :no_wood_left
 }
+
+fn named(index: Size, typed: Str) -> Table { table_m().with_typed(:material(index, :name), typed) }
+
+test "each cell of a material shows what was typed in it, and changes no other material" {
+  cell: Cell = :material(1, each(Field.all))
+  table = table_m().with_typed(cell, "18.5")
+  expect table.text_at(cell) == "18.5" and table.job.materials[1] != job_m().materials[1]
+  expect table.job.materials[0] == job_m().materials[0]
+}
+
+test "a new material exists once it has a name, and keeps the sizes that were typed before that" {
+  expect named(3, " Walnut ").job.materials[3]
+    == Material { name: "Walnut", sheet: Shape { length: 2440, width: 1220 }, strip: 1 }
+
+  unnamed = table_m().with_typed(:material(3, :strip), "0.5")
+  expect unnamed.job == job_m() and unnamed.without_material(3) == table_m()
+  table = unnamed.with_typed(:material(3, :name), "Walnut")
+  expect table.job.materials[3].strip == 0.5 and table.new_material == MaterialRow {}
+}
+
+test "a material's name can't be empty or another's" {
+  expect named(each(0, 3), each("", "  ", "\u{a0}")) fails :no_name
+  expect named(each(0, 3), each("oak ", " OAK")) fails :name_taken
+  expect named(2, "OAK").job.materials[2].name == "OAK"
+
+  // Vietnamese may be sent with its marks apart.
+  expect named(0, "Gỗ sồi")
+    .with_typed(:material(3, :name), "GO\u{302}\u{303} SỒI") fails :name_taken
+}
+
+test "a job has nine materials at most" {
+  var table = table_m()
+  for index in 3..9 {
+    table = table.with_typed(:material(index, :name), "M{index}")
+  }
+
+  expect table.job.materials.size == 9
+  expect table.with_typed(:material(9, each(Field.all)), "18") fails :no_room
+}
+
+test "a material's strip only has to leave wood on its own parts" {
+  expect with_batten().with_typed(:material(0, :strip), "2") fails :no_wood_left
+  expect with_batten().with_typed(:material(1, :strip), "2").job.materials[1].strip == 2
+}
+
+test "the only material can't be erased, and nor can one that a part or the last row uses" {
+  expect Table { job: Job {} }.without_material(0) fails :only_material
+  expect table_m().without_material(1) fails :material_in_use
+  expect table_m()
+    .without_row(1)
+    .with_typed(:entry(2, :material), "2")
+    .without_material(1) fails :material_in_use
+
+  unused = Table { job: Job { ..job_m(), parts: [] } }
+  expect unused.without_material(0).job.materials == job_m().materials[1..]
+}
+
+test "an unfinished row keeps its material when an earlier one is erased" {
+  table = table_m().without_row(1).with_typed(:entry(2, :part), "Top").without_material(1)
+  expect table.job.materials[table.row(2).material].name == "Oak"
+}

@@ -1,6 +1,6 @@
 // The cursor, typing and undo. Each key changes the table at once, so that the layout can follow
 // it.
-import ./cells { Cell, Column, Refusal, Setting, Table }
+import ./cells { Cell, Column, Field, Refusal, Setting, Table }
 import ./job { Job }
 
 pub type Direction = up | down | left | right
@@ -10,10 +10,12 @@ data Typing { before: Frozen<Table>, text: Text }
 
 data UndoStep { table: Frozen<Table>, cursor: Cell }
 
+// `table_cursor` is where the cursor was when it went to the list of materials.
 pub type Editor {
   pub readonly table: Table,
   pub readonly cursor: Cell,
   pub readonly refusal: Refusal? = none,
+  table_cursor: Cell = :entry(0, :part),
   typing: Typing? = none,
   undo_steps: List<UndoStep> = [],
 }
@@ -71,12 +73,48 @@ pub fn Editor.undo(edit self) {
   if @typing is not none { return @cancel_typing() }
   @refusal = none
   step = @undo_steps.pop() else return
-  (@table, @cursor) = (step.table.value, step.cursor)
+  @table = step.table.value
+  @go_to(step.cursor)
+}
+
+pub fn Editor.is_in_materials(self) -> Bool { @cursor is :material(_, _) }
+
+fn Editor.go_to(edit self, cell: Cell) {
+  if not @is_in_materials() { @table_cursor = @cursor }
+  @cursor = cell
+}
+
+pub fn Editor.open_materials(edit self) {
+  if @finish_typing() { @go_to(:material(@table.job.materials.size, :name)) }
+}
+
+// Puts back the cell that's being typed. If there's none, it leaves the list of materials.
+pub fn Editor.escape(edit self) {
+  if @typing is none and @is_in_materials() { @cursor = nearest(@table, @table_cursor) }
+  @cancel_typing()
+}
+
+// The table may have lost a cell while the cursor was in the list of materials.
+fn nearest(table: Table, cell: Cell) -> Cell {
+  match cell {
+    :setting(setting) if not table.settings().has(setting) => :setting(:blade)
+    :entry(row, column) => :entry(
+      min(row, table.job.parts.size),
+      if table.columns().has(column) { column } else { :edges },
+    )
+    else => cell
+  }
 }
 
 pub fn Editor.remove_row(edit self) {
-  :entry(index, _) = @cursor else return
-  if @finish_typing() { @change_to(@table.without_row(index)) }
+  if @cursor is :setting(_) or not @finish_typing() { return }
+  if @cursor is :entry(row, _) { @change_to(@table.without_row(row)) }
+  if @cursor is :material(index, _) {
+    @change_to(@table.without_material(index) catch refusal {
+      @refusal = refusal
+      return
+    })
+  }
 }
 
 // This is one step for undo. The job has to have the same rows.
@@ -98,6 +136,7 @@ pub fn Editor.move(edit self, direction: Direction) {
   @cursor = match @cursor {
     :setting(setting) => from_setting(@table, setting, direction)
     :entry(row, column) => from_entry(@table, row, column, direction)
+    :material(index, field) => from_material(@table, index, field, direction)
   }
 }
 
@@ -127,9 +166,33 @@ fn from_entry(table: Table, row: Size, column: Column, direction: Direction) -> 
   }
 }
 
+fn from_material(table: Table, index: Size, field: Field, direction: Direction) -> Cell {
+  below = min(index + 1, table.job.materials.size)
+  match direction {
+    :up => :material(max(index - 1, 0), field)
+    :down => :material(below, field)
+    :left if field is :name => if index == 0 {
+      :material(0, field)
+    } else {
+      :material(index - 1, :strip)
+    }
+    :left => :material(index, Field.all[Int(field) - 1])
+    :right if field is :strip => :material(below, :name)
+    :right => :material(index, Field.all[Int(field) + 1])
+  }
+}
+
+// The row for a new part, or for a new material while the cursor is in their list.
+pub fn Editor.last_row(self) -> Size {
+  if @is_in_materials() { @table.job.materials.size } else { @table.job.parts.size }
+}
+
 // Moves down this many rows, or up if it's negative, as far as the table goes.
 pub fn Editor.jump(edit self, rows: Int) {
-  if @finish_typing() and @cursor is :entry(row, column) {
-    @cursor = :entry((row + rows).clamp(0, @table.job.parts.size), column)
+  if not @finish_typing() { return }
+  match @cursor {
+    :setting(_) => {}
+    :entry(row, column) => @cursor = :entry((row + rows).clamp(0, @last_row()), column)
+    :material(index, field) => @cursor = :material((index + rows).clamp(0, @last_row()), field)
   }
 }

@@ -1,4 +1,4 @@
-import ./samples { job_of, plain_part }
+import ./samples { job_m, job_of, plain_part }
 
 // Types each text in a cell of its own, and moves on from all but the last.
 fn Editor.type_cells(edit self, texts: [Str]) {
@@ -78,11 +78,52 @@ test "the settings are above the first row" {
   expect editor.cursor == :entry(0, :part)
 }
 
+test "Esc puts back a material's cell, and then goes back to where the cursor was" {
+  var editor = on_length()
+  editor.open_materials()
+  editor.type_cells(["Oak", "2000"])
+  editor.escape()
+  expect editor.cursor == :material(1, :length) and editor.value() == "2440"
+  editor.escape()
+  expect editor.cursor == :entry(0, :length) and editor.table.job.materials.size == 2
+
+  editor.undo()
+  expect editor.cursor == :material(1, :name) and editor.table == on_length().table
+}
+
+test "a name may pass through another material's on the way to its own" {
+  var editor = Editor.new(job_m())
+  editor.open_materials()
+  editor.type_cells(["Oak", ""])
+  expect editor.refusal == :name_taken and editor.table.job == job_m()
+  editor.type_cells([" veneer", ""])
+  expect editor.table.job.materials[3].name == "Oak veneer"
+}
+
+test "the cursor doesn't go back to a cell that has gone" {
+  var editor = Editor.new(Job {})
+  editor.move(:up)
+  editor.open_materials()
+  editor.type_cells(["Oak", ""])
+  editor.escape()
+  expect editor.cursor == :setting(:blade)
+
+  editor.move(:down)
+  for _ in 0..6 { editor.move(:right) }
+  expect editor.cursor == :entry(0, :material)
+  editor.open_materials()
+  editor.move(:up)
+  editor.remove_row()
+  editor.escape()
+  expect editor.cursor == :entry(0, :edges) and editor.table.job == Job {}
+}
+
 type Step =
   | digit(u8)
   | other(Char)
   | backspace
   | cancel
+  | materials
   | undo
   | remove
   | move(Direction)
@@ -90,22 +131,30 @@ type Step =
 
 test "whatever is pressed, the cursor stays on the table and all of it can be undone" (
   steps: List<Step>,
+  has_materials: Bool,
 ) {
-  var editor = on_length()
+  var editor = if has_materials { Editor.new(job_m()) } else { on_length() }
   start = editor.table
   for step in steps {
     match step {
       :digit(digit) => editor.type_text("{digit % 10}")
       :other(char) => editor.type_text("{char}")
       :backspace => editor.backspace()
-      :cancel => editor.cancel_typing()
+      :cancel => editor.escape()
+      :materials => editor.open_materials()
       :undo => editor.undo()
       :remove => editor.remove_row()
       :move(direction) => editor.move(direction)
       :jump(rows) => editor.jump(rows)
     }
 
-    if editor.cursor is :entry(row, _) { expect row <= editor.table.job.parts.size }
+    table = editor.table
+    expect table.row(table.job.parts.size).material < table.job.materials.size
+    match editor.cursor {
+      :setting(setting) => expect table.settings().has(setting)
+      :entry(row, column) => expect row <= table.job.parts.size and table.columns().has(column)
+      :material(index, _) => expect index <= table.job.materials.size
+    }
   }
 
   for _ in steps { editor.undo() }

@@ -116,6 +116,10 @@ table cell_help(place: Cell) -> Str {
   :entry(_, :grain)       => "L: grain along the length. W: along the width. F: free to be turned."
   :entry(_, :edges)       => "1, 2: strips along the length (L). 3, 4: strips along the width (W)."
   :entry(_, :material)    => "A digit chooses another material, and Ctrl-T lists them."
+  :material(_, :name)     => "Type a name. A material in the last row exists once it has one."
+  :material(_, :length)   => "The sheet's length, along its grain."
+  :material(_, :width)    => "The sheet's width, across its grain."
+  :material(_, :strip)    => "The thickness of this material's edging strip."
 }
 
 // Returns false for an event that doesn't edit the table.
