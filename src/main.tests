@@ -8,7 +8,7 @@ import tasks
 import unix { FakeTerminal }
 import extra/tui
 import ./job { Job, Part }
-import ./samples { job_of, order_a, order_b, plain_part }
+import ./samples { job_m, job_of, order_a, order_b, plain_part }
 import ./workshop
 
 with Env = FakeEnv { vars: Map(), arguments: ["order.json"] },
@@ -224,6 +224,7 @@ table Key   | sent: Str {
   cuts      | "\x0b"
   erase     | "\x04"
   undo      | "\x1a"
+  materials | "\x14"
 }
 
 // Enters two parts in a new job, and then sends each of these in a read of its own. Returns the
@@ -504,4 +505,38 @@ test "a job from before there were materials is in Plywood, and a look leaves it
     .lines()
     .has("Material 1, Plywood: 1 sheet of 2800 × 2070; strips 2, 4.8 m")
   expect io.read_text("order.json") == file
+}
+
+test "a job in three materials is typed, quoted, saved and printed" {
+  run_as_written()
+  materials = "\x14\x1b[ACarcass\r\r\r\rBack\r1830\r915\r\rOak\r\r\r2\r\x1b"
+  parts = "Side\r1200\r612\r4\r\r1\r\rPanel\r1200\r450\r2\r\r3\r2\rDoor\r1200\r612\r4\r\r1234\r3\r"
+  Stdin.after(1s, materials + parts)
+  Stdin.after(3s, quit)
+  code = main_beside(() => {
+    _ = tasks.sleep(2s)
+    for shown in ["1200 × 611", "1199 × 450", "1196 × 608", "····  3 ", "│4 sheets "] {
+      expect screen_text().contains(shown)
+    }
+  })
+
+  expect code == 0
+    and not Stdout.out.contains("Ctrl-Q again")
+    and JobFile.load("order.json").job() == job_m()
+  expect screen_after(print).contains("│Carcass      2│")
+
+  list = io.read_text("cuts.txt")
+  expect list.lines()[..7] == [
+    "Job: order.json",
+    "Cutting list: 4 sheets",
+    "Blade 3.2",
+    "Material 1, Carcass: 2 sheets of 2440 × 1220; strips 1, 4.8 m",
+    "Material 2, Back: 1 sheet of 1830 × 915; strips 1, 0.9 m",
+    "Material 3, Oak: 1 sheet of 2440 × 1220; strips 2, 14.5 m",
+    "",
+  ]
+
+  expect list.lines().last_where(line => line.starts_with("Pattern"))
+    == "Pattern 3 of 3: 1 sheet of Oak"
+  workshop.follow(list.trim_prefix("Job: order.json\n"), job_m())
 }

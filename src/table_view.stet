@@ -1,9 +1,10 @@
-// The table of parts with the settings above it, and the keys that edit them.
+// The table of parts with the settings above it, the list of materials, and the keys that edit
+// them.
 import unicode
 import extra/term_ui as ui
 import extra/tui { Event, Style }
 import ./app { App }
-import ./cells { Cell, Column, Table }
+import ./cells { Cell, Column, Field, Table }
 import ./editor { Editor }
 
 const page_rows = 10
@@ -29,14 +30,15 @@ pub fn settings_line(editor: Editor) {
     }
 
     ui.label("(all in mm)", style: Style { dim: true })
+    ui.label("ctrl+t materials", style: Style { dim: true }, align: :right, width: :fill)
   })
 }
 
 // The library's table highlights a whole row, and this one has a cursor on a single cell.
 pub fn parts_table(editor: Editor) {
   ui.with_size((room, height) => ui.row(width: :fixed(min(room, max_table_width)), gap: 1, () => {
-    rows = visible_rows(editor, max(height - 1, 0))
-    table_column("#", :right, :fit, rows, row => row_number(editor.table, row))
+    rows = visible_rows(editor, editor.cursor.row() else 0, max(height - 1, 0))
+    table_column("#", :right, :fit, rows, row => row_number(editor, row))
     for column in editor.table.columns() {
       (title, align) = heading(column)
       width: ui.Length = if column is :part { :fill } else { :fit }
@@ -47,11 +49,36 @@ pub fn parts_table(editor: Editor) {
   }))
 }
 
+table field_heading(field: Field) -> (Str, ui.Align) {
+  :name   => ("Material", :left)
+  :length => ("Length", :right)
+  :width  => ("Width", :right)
+  :strip  => ("Strip", :right)
+}
+
+// `selected` is the cursor's row.
+pub fn materials_table(editor: Editor, selected: Size, sheet_counts: [Int]) {
+  ui.with_size((room, height) => ui.row(width: :fixed(min(room, max_table_width)), gap: 1, () => {
+    rows = visible_rows(editor, selected, max(height - 1, 0))
+    table_column("#", :right, :fit, rows, row => row_number(editor, row))
+    for field in Field.all {
+      (title, align) = field_heading(field)
+      width: ui.Length = if field is :name { :fill } else { :fit }
+      table_column(title, align, width, rows, row => cell(editor, :material(row, field), align))
+    }
+
+    table_column("Sheets", :right, :fit, rows, row => {
+      count = sheet_counts.get(row).map(each => each.with_commas()) else ""
+      ui.label(count, style: Style { color: :cyan }, align: :right)
+    })
+  }))
+}
+
 // Returns the first row and the one after the last. The cursor stays near the middle.
-fn visible_rows(editor: Editor, room: Size) -> (Size, Size) {
-  count = editor.table.job.parts.size + 1
+fn visible_rows(editor: Editor, selected: Size, room: Size) -> (Size, Size) {
+  count = editor.last_row() + 1
   if count <= room { return (0, count) }
-  first = ((editor.cursor.row() else 0) - room / 2).clamp(0, count - room)
+  first = (selected - room / 2).clamp(0, count - room)
   (first, first + room)
 }
 
@@ -62,8 +89,8 @@ fn table_column(title: Str, align: ui.Align, width: ui.Length, rows: (Size, Size
   })
 }
 
-fn row_number(table: Table, row: Size) {
-  text = if row == table.job.parts.size { "+" } else { "{row + 1}" }
+fn row_number(editor: Editor, row: Size) {
+  text = if row == editor.last_row() { "+" } else { "{row + 1}" }
   ui.label(text, style: Style { dim: true }, align: :right)
 }
 
@@ -81,7 +108,7 @@ fn cutting_size(table: Table, row: Size) {
 
 fn cell(editor: Editor, place: Cell, align: ui.Align) {
   if place != editor.cursor {
-    is_new = place.row() == editor.table.job.parts.size
+    is_new = place is :entry(row, _) | :material(row, _) and row == editor.last_row()
     return ui.label(editor.table.text_at(place), style: Style { dim: is_new }, align: align)
   }
 
@@ -89,7 +116,7 @@ fn cell(editor: Editor, place: Cell, align: ui.Align) {
   style = Style { reverse: true, color: if editor.refusal is none { :usual } else { :red } }
 
   // The other columns are as wide as what's in them, but a name's may be too narrow for it.
-  if place is :entry(_, :part) and editor.typed() is not none {
+  if place is :entry(_, :part) | :material(_, :name) and editor.typed() is not none {
     return ui.with_size(height: :fixed(1), (room, _) => {
       ui.label(unicode.truncate_start(text, room), style: style)
     })
@@ -128,15 +155,15 @@ pub fn handle(edit app: App, event: Event) -> Bool {
     :key(:char(char), :plain) => app.change(editor => editor.type_text("{char}"))
     :paste(text) => app.change(editor => editor.type_text(text.trim()))
     :key(:backspace, _) => app.change(editor => editor.backspace())
-    :key(:escape, _) => app.change(editor => editor.cancel_typing())
+    :key(:escape, _) => app.change(editor => editor.escape())
     :key(:left, _) | :key(:tab, :shift) => app.change(editor => editor.move(:left))
     :key(:right | :tab | :enter, _) => app.change(editor => editor.move(:right))
     :key(:up, _) => app.change(editor => editor.move(:up))
     :key(:down, _) => app.change(editor => editor.move(:down))
     :key(:page_up, _) => app.change(editor => editor.jump(-page_rows))
     :key(:page_down, _) => app.change(editor => editor.jump(page_rows))
-    :key(:home, _) => app.change(editor => editor.jump(-editor.table.job.parts.size))
-    :key(:end, _) => app.change(editor => editor.jump(editor.table.job.parts.size))
+    :key(:home, _) => app.change(editor => editor.jump(-editor.last_row()))
+    :key(:end, _) => app.change(editor => editor.jump(editor.last_row()))
     else => return false
   }
 

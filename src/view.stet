@@ -21,7 +21,14 @@ pub fn show(edit app: App, warning: Str = "") {
   // Someone who means to undo would be startled if Ctrl-Z suspended the program.
   ui.intercept_keys(event => app.mode is not :editing and event is :key(:char('z'), :ctrl))
 
-  if app.mode is :cuts(index) { cuts_view.show(edit app, index) } else { main_screen(edit app) }
+  if app.mode is :cuts(index) {
+    cuts_view.show(edit app, index)
+  } else if app.editor.cursor is :material(index, _) {
+    materials_screen(edit app, index)
+  } else {
+    main_screen(edit app)
+  }
+
   if not warning.is_empty() { warn(warning) }
   if is_command('q', "quit") and app.ask_to_quit() { ui.quit() }
   if app.is_quit_pending { warn("The last row needs a size. Ctrl-Q again drops it.") }
@@ -46,9 +53,34 @@ fn main_screen(edit app: App) {
   status_line(app)
   if is_command('k', "cuts") and app.pattern_at_cursor() is some(index) { app.open(:cuts(index)) }
   if is_command('r', "reduce") { app.open(:savings(0)) }
+
+  // The top line has this key's help, since the bottom one is full on the smallest screen.
+  if is_command('t', "") { app.change(editor => editor.open_materials()) }
+  editing_commands(edit app)
+  if app.mode is :savings(selected) { savings_view.dialog(edit app, selected) }
+}
+
+fn materials_screen(edit app: App, selected: Size) {
+  ui.intercept_keys(event => table_view.handle(edit app, event))
+  quote = app.quote.value
+  ui.row(height: :fill, () => {
+    ui.panel("Materials (all in mm)", width: :fill, () => {
+      table_view.materials_table(app.editor, selected, quote.sheet_counts())
+    })
+
+    sheets_view.panel(quote)
+  })
+
+  status_line(app)
+
+  // This only lists the key. It's handled above, since it may be for a cell that's being typed.
+  _ = ui.is_pressed(:escape, help: "back")
+  editing_commands(edit app)
+}
+
+fn editing_commands(edit app: App) {
   if is_command('d', "erase") { app.change(editor => editor.remove_row()) }
   if is_command('z', "undo") { app.change(editor => editor.undo()) }
-  if app.mode is :savings(selected) { savings_view.dialog(edit app, selected) }
 }
 
 pub fn is_command(letter: Char, help: Str) -> Bool {

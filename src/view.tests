@@ -18,6 +18,7 @@ const delete_row = "\x04"
 const cuts = "\x0b"
 const quit = "\x11"
 const reduce = "\x12"
+const materials_key = "\x14"
 const undo = "\x1a"
 
 type Screen { app: App, session: ui.Session }
@@ -108,9 +109,10 @@ test "only the cursor's cell is highlighted in the table, and a long one scrolls
 }
 
 test "a screen of any size can be drawn" (columns: u8, rows: u8) {
-  var screen =
-    Screen.new(job_of([plain_part(700, 400, 3), plain_part(600, 2000)]), (Int(columns), Int(rows)))
+  job = each(job_of([plain_part(700, 400, 3), plain_part(600, 2000)]), job_m())
+  var screen = Screen.new(job, (Int(columns), Int(rows)))
   _ = screen.frame()
+  _ = screen.press(materials_key)
 }
 
 test "the picture is of a sheet with the cursor's part on it" {
@@ -357,7 +359,7 @@ test "what a saving saves of nine materials with long names can be read before i
 test "with several materials, the top line has just the blade, and the cursor goes round by it" {
   var screen = Screen.new(job_m())
   text = screen.press("")
-  expect text.lines()[0].trim() == "Blade 3.2 (all in mm)" and text.contains("Edges Mat Cutting")
+  expect text.starts_with(" Blade 3.2 (all in mm)  ") and text.contains("Edges Mat Cutting")
 
   moves: List<(Text, Cell)> = [
     (left, :entry(2, :material)),
@@ -447,4 +449,93 @@ test "the Sheets panel shows each material, or says how many it leaves out" (
   expect shown == List.filled_by(shown.size, index => "M{index} {index + 1}")
   expect shown.size == count or panel.last() == "{count - shown.size} more: Ctrl-T"
   if too_large == 0 and count <= 8 { expect shown.size == count }
+}
+
+test "the list of materials has room for all nine, with their sheet counts" {
+  materials = List.filled_by(9, index => Material { name: "M{index}" })
+  parts = List.filled_by(9, material => Part { ..plain_part(2440, 1220, material + 1), material })
+  var screen = Screen.new(Job { materials, parts })
+  lines = screen.press(materials_key).lines().map(line => line.words().list().join(" "))
+  for index in 0..9 {
+    expect lines[2 + index].starts_with("│{index + 1} M{index} 2440 1220 1 {index + 1}│")
+  }
+
+  expect screen.press("x").contains("nine materials at most. Esc cancels.")
+  expect screen.press(escape + escape).contains(" Parts ")
+}
+
+test "a material can be erased once no row uses it, and both can be undone" {
+  var screen = Screen.new(job_m())
+  erase_back = materials_key + home + down + delete_row
+  expect screen.press(erase_back).contains("A row uses that material.")
+  expect screen.app.editor.table.job == job_m()
+
+  _ = screen.press(escape + up + up + delete_row)
+  expect screen.press(erase_back).contains("│2 Oak ")
+  text = screen.press(escape)
+  expect text.contains("LLWW  2   1196 × 608") and shown_count(text) == 3
+
+  expect screen.press(undo).contains("│2 Back ")
+  expect shown_count(screen.press(undo)) == 4 and screen.app.editor.table.job == job_m()
+}
+
+test "a name that's taken is refused in the list of materials, and Ctrl-T waits for a refused cell" {
+  var screen = Screen.new(job_m())
+  expect screen.press(materials_key + "oak \r").contains("Another material has that name.")
+  expect screen.app.editor.table.job == job_m()
+  expect screen.press("{escape}{escape}\r0{materials_key}").contains(" Parts ")
+}
+
+test "a material's long name shows its end while it's typed" {
+  var screen = Screen.new(Job {})
+  expect screen.press(materials_key + "Veneered birch ".repeat(4) + "18 mm").contains("18 mm_")
+}
+
+test "a saving across materials is read, made and gives the counts that it promised" {
+  var screen = Screen.new(job_m())
+  _ = screen.press("{materials_key}{left}1\r{escape}")
+  text = screen.wait_for_savings()
+  expect sheets_panel(text).first_items(4) == ["5 sheets", "Carcass 2", "Back 1", "Oak 2"]
+  expect text.contains("Saves 1 of Carcass and 1 of Oak: 612")
+
+  dialog = screen.press(reduce)
+  for line in [
+    "1 of Carcass",
+    "1 of Oak",
+    "It changes 612 → 609:",
+    "width of #1 Side",
+    "width of #3 Door",
+  ] {
+    expect dialog.contains("│ {line} ")
+  }
+
+  expect sheets_panel(screen.press("\r")).first_items(4)
+    == ["3 sheets", "Carcass 1", "Back 1", "Oak 1"]
+}
+
+test "no keys leave any material's count out of step with the table" (choices: [u8; 25]) {
+  keys = [
+    up,
+    down,
+    left,
+    "\r",
+    "\x7f",
+    "1",
+    "2",
+    "3",
+    escape,
+    materials_key,
+    cuts,
+    reduce,
+    delete_row,
+    undo,
+  ]
+  var screen = Screen.new(job_m())
+  var afresh = Quote.new(job_m())
+  for choice in choices {
+    text = screen.press(keys[choice % keys.size])
+    if afresh.job != screen.app.editor.table.job { afresh = Quote.new(screen.app.editor.table.job) }
+    expect screen.app.quote.value == afresh
+    if screen.app.mode is :editing { expect shown_count(text) == afresh.sheet_count() }
+  }
 }
