@@ -18,18 +18,22 @@ pub type App {
   pub mode: Mode = :editing,
   // Whether the last key asked to quit, and was answered with a warning.
   pub is_quit_pending: Bool = false,
+  // When the last key was pressed in a job with several materials, until the typing pauses.
+  pub last_key: Duration? = none,
 }
   // The quote is for the table as it is now.
   claim @quote.job == @editor.table.job
   // The savings are for that table too, and are measured against the counts on the screen.
   claim @search.job == @editor.table.job and @search.sheet_counts == @quote.value.sheet_counts()
 
-pub fn App.new(take job: Job) -> App { App.from_editor(Editor.new(job), has_changed: false) }
+pub fn App.new(take job: Job) -> App {
+  App.from_quote(Editor.new(job), Quote.new(job), has_changed: false)
+}
 
-fn App.from_editor(take editor: Editor, has_changed: Bool) -> App {
-  quote = Quote.new(editor.table.job)
-  search = Search.new(quote)
-  App { editor, quote: Frozen.of(quote), search, has_changed }
+fn App.from_quote(take editor: Editor, take quote: Quote, has_changed: Bool) -> App {
+  proved require quote.job == editor.table.job
+
+  App { editor, search: Search.new(quote), quote: Frozen.of(quote), has_changed }
 }
 
 // All edits go through here, so that the layout follows them.
@@ -38,7 +42,9 @@ pub fn App.change(edit self, action: fn(edit Editor)) {
   claim @has_changed == (old @has_changed or @editor.table.job != (old @editor).table.job)
 
   action(edit @editor)
-  if @editor.table.job != @quote.job { self = App.from_editor(@editor, has_changed: true) }
+  if @editor.table.job == @quote.job { return }
+  changed = App.from_quote(@editor, @quote.value.updated(@editor.table.job), has_changed: true)
+  self = App { ..changed, last_key: @last_key }
 }
 
 pub fn App.search_further(edit self) { @search.step() }
@@ -91,7 +97,7 @@ pub fn App.make_saving(edit self, index: Size) {
   job = savings.reduce(@search.job, @search.found[index].reduction) else panic("it has been tried")
   var editor = @editor
   editor.replace_job(job)
-  self = App.from_editor(editor, has_changed: true)
+  self = App.from_quote(editor, @quote.value.updated(job), has_changed: true)
 }
 
 // The first pattern with the cursor's part on it, or else the first of all.

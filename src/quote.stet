@@ -1,4 +1,5 @@
 // A job and the sheets that it takes. The screen and the printed list are both drawn from this.
+import ./batch { Batch }
 import ./job { Job }
 import ./layout { Layout }
 import ./packing
@@ -16,6 +17,21 @@ pub fn Quote.new(take job: Job) -> Quote {
   layouts =
     List.filled_by(job.materials.size, material => Frozen.of(packing.lay_out(job.batch(material))))
   Quote { job, layouts }
+}
+
+// The quote for a job that has been edited. Only the materials that have changed are laid out
+// again.
+pub fn Quote.updated(self, take job: Job) -> Quote {
+  layouts =
+    List.filled_by(job.materials.size, material => @layout_for(job.batch(material), material))
+  Quote { job, layouts }
+}
+
+fn Quote.layout_for(self, batch: Batch, material: Size) -> Frozen<Layout> {
+  claim result.value == packing.lay_out(batch)
+
+  if @layouts.get(material) is some(layout) and layout.batch == batch { return layout }
+  Frozen.of(packing.lay_out(batch))
 }
 
 // Whether these are the sheets that each material takes, when its parts are laid out by themselves.

@@ -28,3 +28,23 @@ test "each of up to nine materials takes what it would as a job of its own" (ord
 test "each material of a real size takes what it would as a job of its own" (order: RealOrder) {
   expect_counts_as_alone(order.job(), order.jobs())
 }
+
+test "a change to one material or its parts leaves the others' counts, and is quoted as if afresh" (
+  order: SmallOrder,
+  choice: u8,
+  erases_parts: Bool,
+) {
+  job = order.job()
+  changed = Size(choice) % job.materials.size
+  var materials = copy job.materials
+  materials[changed].sheet.width = 30
+  parts = job.parts.filter(part => not erases_parts or part.material != changed)
+  edited = Job { ..job, materials, parts }
+
+  before = Quote.new(job)
+  after = before.updated(edited)
+  expect after == Quote.new(edited)
+  for material, count in before.sheet_counts() {
+    expect material == changed or after.sheet_counts()[material] == count
+  }
+}

@@ -218,3 +218,15 @@ test "a saving's words are true of each material, and no plain one is missed" (o
   expect_advice_is_true(search)
   expect_none_is_missed(search)
 }
+
+test "a size that three materials share takes a step for each" {
+  parts = List.filled_by(3, material => Part { ..plain_part(1200, 612, 4), material })
+  materials = List.filled_by(3, index => Material { name: "M{index}" })
+  var search = Search.new(Quote.new(Job { materials, parts }))
+  for _ in 0..3 {
+    expect search.found.is_empty()
+    search.step()
+  }
+
+  expect search.found.map(saving => saving.sheet_counts) == [[1, 1, 1]]
+}

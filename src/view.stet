@@ -15,6 +15,7 @@ pub fn show(edit app: App, warning: Str = "") {
   // This has to come first, so that it sees every key.
   ui.intercept_keys(event => {
     if event is not :key(:char('q'), :ctrl) { app.is_quit_pending = false }
+    if app.editor.table.job.has_several_materials() { app.last_key = ui.elapsed() }
     false
   })
 

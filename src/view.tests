@@ -539,3 +539,13 @@ test "no keys leave any material's count out of step with the table" (choices: [
     if screen.app.mode is :editing { expect shown_count(text) == afresh.sheet_count() }
   }
 }
+
+test "with several materials, the search waits for a pause in the typing" {
+  var screen = Screen.new(job_m())
+  for _ in 0..50 {
+    expect not screen.press(up).contains("Saves")
+    screen.session.advance(300ms)
+  }
+
+  expect screen.wait_for_savings().contains("Saves 1 of Carcass")
+}
