@@ -215,6 +215,15 @@ pub fn Table.without_row(self, index: Size) -> Table {
 }
 
 pub fn Table.without_material(self, index: Size) -> Table {
+  // A material goes unless it's the only one, or some row uses it.
+  claim if index < @job.materials.size {
+    is_used = @new_row?.material == index or any part in @job.parts { part.material == index }
+    fails == (is_used or @job.materials.size == 1)
+      and if succeeds {
+        result.job.materials == @job.materials[..index] + @job.materials[index + 1..]
+      }
+  }
+
   // Every part stays as it is, in the material that it had, whatever that's numbered now.
   claim if succeeds {
     result.job.blade == @job.blade

@@ -136,6 +136,16 @@ pub fn Job.uses_material(self, material: Size) -> Bool {
 
 // The rows whose parts are in this material, from the top down.
 pub fn Job.rows_in(self, material: Size) -> List<Size> {
+  // Each of them is there once, and no other row is.
+  claim every row in result { row < @parts.size and @parts[row].material == material }
+  claim every row, part in @parts {
+    if part.material == material { result.has(row) }
+  }
+
+  claim every i in 0..result.size {
+    every j in 0..i { result[j] < result[i] }
+  }
+
   var rows = List<Size>()
   for row, part in @parts {
     if part.material == material { rows.push(row) }
@@ -146,7 +156,16 @@ pub fn Job.rows_in(self, material: Size) -> List<Size> {
 
 // A material's parts, as if they were a job of their own.
 pub fn Job.batch(self, material: Size) -> Batch {
-  Batch { setup: @setup(material), parts: @parts.filter(part => part.material == material) }
+  // It has the material's own sheet and strip, and the job's blade.
+  claim result.setup.sheet == @materials[material].sheet
+    and result.setup.strip == @materials[material].strip
+    and result.setup.blade == @blade
+
+  // Its parts are just those of the material's rows.
+  claim result.parts.size == @rows_in(material).size
+    and every own_row, row in @rows_in(material) { result.parts[own_row] == @parts[row] }
+
+  Batch { setup: @setup(material), parts: @rows_in(material).map(row => @parts[row]) }
 }
 
 // The strips on the ends add to the length, and those on the sides add to the width.

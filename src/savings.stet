@@ -3,7 +3,7 @@
 import ./job { Job, Part }
 import ./measure { Dimension, Length, Mm }
 import ./packing
-import ./quote { Quote, are_counts_of }
+import ./quote { Quote, are_counts_of, count_of }
 
 // A reduction is a whole number of millimetres, and at most this or a twentieth of the size.
 const max_millimetres = 10
@@ -46,6 +46,19 @@ pub type Search {
     saving.reduction.is_small() and saving.reduction.is_for(@job)
   }
   claim every reduction in @untried { reduction.is_small() and reduction.is_for(@job) }
+  claim if @trial is some(trial) { trial.is_for(@job) and not trial.pending.is_empty() }
+
+// Whether it's of a small reduction of this job, and has the counts that aren't pending right.
+spec fn Trial.is_for(self, job: Job) -> Bool {
+  @saving.reduction.is_small()
+    and @saving.reduction.is_for(job)
+    and reduce(job, @saving.reduction) == @reduced.value
+    and @saving.sheet_counts.size == job.materials.size
+    and (every material in @pending { material < job.materials.size })
+    and every material, count in @saving.sheet_counts {
+      @pending.has(material) or count_of(@reduced.value, material) == count
+    }
+}
 
 // The limits are written out again here, so that a slip in the search's own can't move them.
 spec fn Reduction.is_small(self) -> Bool {
@@ -169,6 +182,9 @@ pub fn Search.step(edit self) {
 
 // Returns none if the reduction can't be made, or leaves too much wood to save a sheet.
 fn Search.start_trial(self, take reduction: Reduction) -> Trial? {
+  proved require reduction.is_small() and reduction.is_for(@job)
+  claim if result is some(trial) { trial.is_for(@job) and not trial.pending.is_empty() }
+
   reduced = try reduce(@job, reduction)
   var pending = List<Size>(), could_save = false
   for material, count in @sheet_counts {
@@ -187,6 +203,10 @@ fn Search.start_trial(self, take reduction: Reduction) -> Trial? {
 }
 
 fn Search.consider(edit self, take saving: Saving) {
+  proved require saving.reduction.is_small() and saving.reduction.is_for(@job)
+  proved require reduce(@job, saving.reduction) is some(reduced)
+    and are_counts_of(reduced, saving.sheet_counts)
+
   if not is_any_lower(saving.sheet_counts, @sheet_counts) { return }
 
   // Smaller reductions of the same sizes are only tried if the largest helps some material. They
