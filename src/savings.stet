@@ -188,6 +188,11 @@ fn Search.start_trial(self, take reduction: Reduction) -> Trial? {
   reduced = try reduce(@job, reduction)
   var pending = List<Size>(), could_save = false
   for material, count in @sheet_counts {
+    invariant every each in pending { each < material }
+    invariant every done in 0..material {
+      pending.has(done) or count_of(reduced, done) == @sheet_counts[done]
+    }
+
     batch = reduced.batch(material)
     if batch == @job.batch(material) { continue }
     pending.push(material)
