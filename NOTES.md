@@ -68,7 +68,8 @@
   in every material. Each saving is measured alone, so two of them may not add up.
 - With several materials, a saving says how many sheets of each it saves, and I can read all of that
   before I make it. One that would raise any material's count isn't offered, even if the total falls.
-- Typing in a row is about as quick as if the job had only that row's material.
+- Typing in a row is about as quick as if the job had only that row's material. With several materials,
+  the search for savings waits until there has been no key for half a second.
 - A reduction is whole millimetres, up to 10 mm and up to a twentieth of the size. That's for each
   saving, so two in turn can take a 320 down to 303.
 - A change is saved within about a second, or at the end if that comes first. A save that fails is

@@ -2,7 +2,8 @@
 
 A table of furniture parts that lays them out on sheets of plywood as you type. It allows for the
 grain, the saw's blade and the edging strips, shows the sheet count beside the table, points out
-small reductions that would save a sheet, and prints the cuts in order.
+small reductions that would save a sheet, and prints the cuts in order. One job can have up
+to nine materials, each with its own sheet, strips and count.
 
     stet release -o out/cutlist
     out/cutlist order.json                    # edit a job, which is saved as you go
@@ -12,16 +13,21 @@ small reductions that would save a sheet, and prints the cuts in order.
 To try it, type `Side`, `1200`, `612` and `4`, with Enter after each. That takes 2 sheets, and the
 Savings panel says that a width of 608 saves one. Ctrl-R and Enter make that change.
 
+For a second material, press Ctrl-T, type its name, and press Enter and Esc. The table then has a Mat
+column, where `2` moves a part to it. The list gives each material's sheets and metres of strip.
+
 ## Keys
 | Key | What it does |
 |-|-|
-| Enter, Tab, arrows | Move between cells. The sheet, blade and strip are above the first row |
+| Enter, Tab, arrows | Move between cells. The blade is above the first row, with the sheet and strip if there's one material |
 | Page Up, Page Down, Home, End | Move through a long table |
 | Typing | Replaces the cell. Backspace edits it, and Esc puts it back |
 | L, W, F in Grain | The grain runs along the part's length or its width, or the part is free to turn |
 | 1, 2, 3, 4 in Edges | Toggle a strip: 1 and 2 run along the length (L), 3 and 4 along the width (W) |
+| 1 to 9 in Mat | Choose the part's material, if there are several |
+| Ctrl-T | List the materials, which are added, edited and erased as parts are. Esc goes back |
 | Ctrl-K | Show each sheet's picture and its cuts |
-| Ctrl-R | Make one of the reductions. Left and Right scroll through the sizes that it changes |
+| Ctrl-R | Make one of the reductions. Left and Right scroll through what it saves and changes |
 | Ctrl-P | Write the cutting list to cuts.txt, unless that holds something other than a list |
 | Ctrl-D, Ctrl-Z, Ctrl-Q | Erase the row, undo, quit. If the last row needs a size, Ctrl-Q warns first |
 
@@ -30,8 +36,13 @@ Sizes are finished sizes in millimetres. The screen should be at least 80 by 24.
 If another program has replaced the job's file, the job is printed when you quit. There's no rescue
 file, so a job can be lost if the window closes while its file holds something else.
 
+A job from before there were materials opens with one, "Plywood". Once it has been changed and saved,
+an older version of the program can't open it.
+
 The layout comes from a quick search, so a better one may exist, and so may savings that it didn't
-find. A key takes about 70 ms with 12 rows, 90 ms with 100 and 150 ms with 1,000.
+find. A key takes about 70 ms with 12 rows, 90 ms with 100 and 150 ms with 1,000. Only the rows of
+the material that's changed count toward that. With several materials, the search for savings waits
+for half a second without a key, and the next key may then wait for a layout of another material.
 
 A saving can be the search's luck: the smaller layout is real, but the parts would have fitted it at
 their full size. slow/luck.stet draws orders of twelve rows, and counts a saving as luck if the order
@@ -44,22 +55,27 @@ also takes fewer sheets once one size has grown by 1 or 3 mm. Other luck may go 
 
 ## How sure it is
 **Proved of the layout,** for every job:
-- Each part is in the layout as many times as its quantity, or is listed as too large. It's too large
-  only if it fits the sheet in no way that its grain allows.
+- Each part is in its material's layout as many times as its quantity, or is listed as too large. It's
+  too large only if it fits that material's sheet in no way that its grain allows.
+- A part is only ever on a sheet of its own material, and is sized for that material's strips.
+- A material's count is that of a layout which is given only its own sheet, strip and parts, and the
+  blade. So no other material can change it. Adding the counts up for the screen is only tested.
 - Parts lie within the sheet, with at least the blade's width between them, and no cut's slot
   crosses a part.
 - A part with a fixed grain is never turned.
-- Each part's cutting size and the job's strips add up to its finished size.
+- Each part's cutting size and its material's strips add up to its finished size.
 - A sheet's cuts can be made in their order. Each goes right across a piece that exists at that
   moment, and together they leave exactly the sheet's pieces.
-- The sheet count is the number of sheets that those parts are cut from. None of them is blank, and
+- A material's count is the number of sheets that its parts are cut from. None of them is blank, and
   they hold at least as much wood as the parts do.
 - The search ends. It never proposes a cut that's larger than its board, or a sheet with spare parts.
 
-These stop at the layout. Putting it into words, on paper or on the screen, is only tested.
+These stop at the layout. Numbering the patterns, working out the metres of strip, and putting it all
+into words, on paper or on the screen, are only tested.
 
 **Proved of a saving,** once it has been found:
-- Making it gives the lower sheet count that was promised, and not by leaving out a part.
+- Making it gives every material the count that was promised, raises none and lowers the total, and
+  not by leaving out a part.
 - It changes just the sizes that it names, from its old size to its new one, and nothing else about
   the job.
 - It takes at most 10 mm and at most 5% off a size. Several savings in turn can take more.
@@ -70,6 +86,8 @@ Finding the savings, and putting them into words, are only tested.
 - The layout and the savings that the screen is drawn from are for the table as it stands.
 - Giving a cell a new value leaves the other rows as they were. Getting from the keys to that cell
   and value is only tested.
+- Typing in a material's cell leaves the other materials as they were.
+- A material is erased unless it's the only one or a row uses it, and every part keeps its material.
 - Ctrl-P only writes the list after checking that its file isn't the job's. The check passes if the
   job's file has been removed.
 - After a save has failed, no job is taken to be saved until another save succeeds.
@@ -81,16 +99,18 @@ Finding the savings, and putting them into words, are only tested.
 that pass those checks, and one that failed would show an error and not give a wrong layout.
 
 **Only tested:**
-- The printed list. A model of the workshop checks its totals and its table, follows its words cut by
+- The printed list. A model of the workshop checks its totals, strips and table, follows its words cut by
   cut, and has to end up with exactly the table's parts. That's done for drawn jobs of real sizes with
-  two decimals, whose names are made of the list's own words, and for tiny ones.
+  two decimals, whose names are made of the list's own words, and for tiny ones in up to nine materials.
 - That a saving's words say just what it changes and saves, and that none is missed which taking the
   most off one size would give. The drawn jobs for that have one or two rows.
+- That a material takes what it would as a job of its own, however the rows are mixed.
+- The rules for materials' names, the last row's material, and opening a job from before materials.
 - That the layouts are economical, and that they don't depend on the rows' names or order.
 - That Ctrl-P replaces just the files that are empty or begin as a list does.
 - That Ctrl-Q warns before it drops an unfinished row.
 - That Ctrl-R shows every size that a saving will change.
-- Reading the keys, whether they come singly or together, drawing the screen, its count and a long
+- Reading the keys, whether they come singly or together, drawing the screen, its counts and a long
   name, and undo.
 - Saving the job: within about a second, on a failing disk, beside another program, and after its file
   has been removed or replaced.
