@@ -22,6 +22,9 @@ pub fn show(edit app: App, warning: Str = "") {
   // Someone who means to undo would be startled if Ctrl-Z suspended the program.
   ui.intercept_keys(event => app.mode is not :editing and event is :key(:char('z'), :ctrl))
 
+  // This comes before the screen is chosen, since Esc may leave the list of materials.
+  ui.intercept_keys(event => app.mode is :editing and table_view.handle(edit app, event))
+
   if app.mode is :cuts(index) {
     cuts_view.show(edit app, index)
   } else if app.editor.cursor is :material(index, _) {
@@ -39,7 +42,6 @@ pub fn show(edit app: App, warning: Str = "") {
 fn warn(message: Str) { ui.text(message, style: Style { color: :red, bold: true }) }
 
 fn main_screen(edit app: App) {
-  ui.intercept_keys(event => app.mode is :editing and table_view.handle(edit app, event))
   table_view.settings_line(app.editor)
   ui.row(height: :fill, () => {
     ui.panel("Parts", width: :fill, () => table_view.parts_table(app.editor))
@@ -62,7 +64,6 @@ fn main_screen(edit app: App) {
 }
 
 fn materials_screen(edit app: App, selected: Size) {
-  ui.intercept_keys(event => table_view.handle(edit app, event))
   quote = app.quote.value
   ui.row(height: :fill, () => {
     ui.panel("Materials (all in mm)", width: :fill, () => {
@@ -74,7 +75,7 @@ fn materials_screen(edit app: App, selected: Size) {
 
   status_line(app)
 
-  // This only lists the key. It's handled above, since it may be for a cell that's being typed.
+  // This only lists the key. The editor handles it, since it may be for a cell that's being typed.
   _ = ui.is_pressed(:escape, help: "back")
   editing_commands(edit app)
 }

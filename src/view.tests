@@ -530,8 +530,9 @@ test "no keys leave any material's count out of step with the table" (choices: [
     delete_row,
     undo,
   ]
-  var screen = Screen.new(job_m())
-  var afresh = Quote.new(job_m())
+  job = Job { ..job_m(), parts: job_m().parts + [plain_part(700, 400), plain_part(600, 2000)] }
+  var screen = Screen.new(job)
+  var afresh = Quote.new(job)
   for choice in choices {
     text = screen.press(keys[choice % keys.size])
     if afresh.job != screen.app.editor.table.job { afresh = Quote.new(screen.app.editor.table.job) }
@@ -548,4 +549,10 @@ test "with several materials, the search waits for a pause in the typing" {
   }
 
   expect screen.wait_for_savings().contains("Saves 1 of Carcass")
+}
+
+test "Esc goes back from the list of materials in a job with more parts than materials" {
+  var screen = Screen.new(kitchens(1))
+  expect screen.press(materials_key).contains(" Materials ")
+  expect screen.press(escape).contains(" Parts ")
 }
