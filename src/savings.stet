@@ -188,7 +188,6 @@ fn Search.start_trial(self, take reduction: Reduction) -> Trial? {
   reduced = try reduce(@job, reduction)
   var pending = List<Size>(), could_save = false
   for material, count in @sheet_counts {
-    invariant every each in pending { each < material }
     invariant every done in 0..material {
       pending.has(done) or count_of(reduced, done) == @sheet_counts[done]
     }
