@@ -1,9 +1,9 @@
 # Notes
 
 ## Open questions about the spec
-- **May a saving still change just one part, when a part in another material shares that size?** It
-  may, as it does within one material, and it names the one part. A saving that changes a size in
-  several places changes it in every material.
+- **May a cut go ahead of an earlier one at its own setting, if that saves setting the fence?** It
+  may, since today's order is only asked for "otherwise". Twenty kitchens then have the fence set 95
+  times. If no cut ever went out of turn, it would be 98.
 
 ## Rules that must always hold
 1. Every part that I need is in the layout exactly as many times as I asked for, or is listed as too
@@ -26,6 +26,9 @@
 13. Each material takes the sheets that its parts would take as a job of their own. So a change to one
     material or its parts never changes another's count. The total is their sum.
 14. Making a saving gives every material the count that it promised, and raises none.
+15. No pattern has the fence set more often than in the layout's own order, which finishes each strip
+    before the next. The number shown is right for the cuts shown.
+16. Putting a pattern's cuts in order changes none of them, and none of its parts or offcuts.
 
 ## Other rules
 - A new job has a 3.2 mm blade and one material, "Plywood". So does a job that was saved before there
@@ -47,6 +50,15 @@
 - The list's summary has a line for each material that a row uses. Its metres of strip are the finished
   lengths of the covered edges of the parts that are counted, rounded up to a tenth. Patterns come in
   the materials' order, are numbered straight through, and name their material.
+- A setting is the exact size that a cut gives, for a rip and a crosscut alike. Each pattern's cuts are
+  put in the order with the fewest settings that's found. README.md says when that may not be the
+  fewest possible.
+- Among orders with as few settings, the cuts at one setting stay in the layout's turn if they can, and
+  then the settings go by their first cuts. A setting takes every cut that's ready and in turn. If
+  no setting can be saved, the layout's order stands.
+- Cuts are numbered in the order shown, and boards are lettered in the order in which they're made.
+- `Fence settings: 2` follows a pattern's last cut, in the list and in Ctrl-K. It counts the first cut
+  and each change of setting, for one sheet. A pattern with no cuts has no such line.
 - A sheet's grain runs along its length. Nothing is trimmed off its edges.
 - Sizes have up to two decimals, after a point or a comma. `1.200` is refused, since it may mean 1200.
 - A size is under 100 m, a blade or strip is under 100 mm, and a quantity is from 1 to 99,999.
@@ -65,7 +77,8 @@
   row. After any other key, the next Ctrl-Q warns afresh. Ctrl-C and signals don't wait.
 - The search needn't find the best layout, so a saving may be its luck. README.md says how often.
 - A reduction changes one size of one part, or that size wherever it occurs in the parts that fit,
-  in every material. Each saving is measured alone, so two of them may not add up.
+  in every material. So it may change just one part whose size another material shares, and it names
+  that part. Each saving is measured alone, so two of them may not add up.
 - With several materials, a saving says how many sheets of each it saves, and I can read all of that
   before I make it. One that would raise any material's count isn't offered, even if the total falls.
 - Typing in a row is about as quick as if the job had only that row's material. With several materials,
