@@ -1,5 +1,6 @@
 // The cutting list, in the words that the person at the saw reads.
 import unicode
+import ./fence
 import ./job { Job, Material }
 import ./measure { Dimension, Mm }
 import ./quote { Quote }
@@ -86,7 +87,7 @@ table cut_name(dimension: Dimension) -> Str {
   :width  => "rip"
 }
 
-// A line for each cut, in order.
+// A line for each cut, in order, and one for how often they have the fence set.
 pub fn cut_lines(job: Job, sheet: Sheet) -> List<Text> {
   if sheet.cuts.is_empty() {
     return ["No cuts: the whole sheet is {final_use(job, sheet, 0)}"]
@@ -117,6 +118,7 @@ pub fn cut_lines(job: Job, sheet: Sheet) -> List<Text> {
   }
 
   unicode.format_table(rows, [:right]).lines().map(line => Text(line))
+    + ["Fence settings: {fence.count_settings(sheet.cuts)}"]
 }
 
 // What a piece is once it has had its last cut.

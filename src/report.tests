@@ -25,9 +25,11 @@ test "the list has the count, the parts and each cut in order" {
 
     Pattern 1 of 2: 2 sheets of Plywood
     1.  A  2440 × 1220  crosscut at 1218.4  → #1 Cánh tủ; rest: #1 Cánh tủ
+    Fence settings: 1
 
     Pattern 2 of 2: 1 sheet of Plywood
     1.  A  2440 × 1220  crosscut at 1218.4  → #1 Cánh tủ; rest: offcut 1218.4 × 1220
+    Fence settings: 1
 
     """
 

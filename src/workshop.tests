@@ -7,7 +7,8 @@ import ./measure { Mm }
 type Board = (Mm, Mm)
 
 // `boards` has those that are waiting for the saw, by their letters. `material` is the one
-// that's being sawn, and `sheets` has how many of each have been taken from the store.
+// that's being sawn, and `sheets` has how many of each have been taken from the store. `settings`
+// has each size that the fence has been moved to for this pattern.
 type Workshop {
   job: Job,
   boards: Map<Text, Board> = Map(),
@@ -15,6 +16,7 @@ type Workshop {
   sheets: Map<Int, Int> = Map(),
   material: Size = 0,
   repeats: Int = 0,
+  settings: List<Mm> = [],
 }
 
 // Expects that each line of the list is true, and that its cuts make exactly the job's parts.
@@ -194,8 +196,10 @@ fn Workshop.cut_pattern(edit self, lines: [Str], heading: Str) {
   }
 
   @boards["A"] = @whole_sheet(@material)
-  for step in 1..lines.size { @saw(lines[step], step) }
+  @settings.clear()
+  for step in 1..lines.size - 1 { @saw(lines[step], step) }
   expect @boards.is_empty()
+  expect lines.last() == "Fence settings: {@settings.size}"
 }
 
 fn Workshop.saw(edit self, line: Str, step: Int) {
@@ -206,6 +210,8 @@ fn Workshop.saw(edit self, line: Str, step: Int) {
   expect numeral == "{step}." and board == (number(length), number(width))
 
   size = number(fence)
+  if @settings.last() != size { @settings.push(size) }
+
   (near, rest): (Board, Board) = match kind {
     "rip" => ((board.0, size), (board.0, board.1 - size - @job.blade))
     "crosscut" => ((size, board.1), (board.0 - size - @job.blade, board.1))
