@@ -96,9 +96,10 @@ pub fn cut_lines(job: Job, sheet: Sheet) -> List<Text> {
   var last_cut_of = Map<Size, Size>()
   for index, cut in sheet.cuts { last_cut_of[cut.from] = index }
 
-  // Only a piece that goes back to the saw gets a letter, and they're given out in order.
+  // Only a piece that goes back to the saw gets a letter, and they're given out as the pieces are
+  // made, which is the order of their numbers.
   var letters = Map<Size, Text>()
-  for number in last_cut_of.keys() { letters[number] = board_letter(letters.size) }
+  for number in last_cut_of.keys().sorted() { letters[number] = board_letter(letters.size) }
 
   var rows = List<List<Text>>()
   for index, cut in sheet.cuts {

@@ -41,6 +41,15 @@ test "a part that's a whole sheet needs no cuts" {
     .ends_with("No cuts: the whole sheet is #1\n")
 }
 
+test "boards are lettered as they're made, and not as they come back to the saw" {
+  var sheet = Sheet.new(Job {}.setup(0).sheet, 0)
+  strips = [sheet.cut(0, :width, 600), sheet.cut(0, :width, 400)]
+  for strip in reverse strips { _ = sheet.cut(strip, :length, 1000) }
+  lines = cut_lines(Job {}, sheet)
+  expect lines[0].ends_with("→ board B") and lines[1].contains("→ board C;")
+  expect lines[2].starts_with("3.  C  2440 × 400") and lines[3].starts_with("4.  B  2440 × 600")
+}
+
 expect [0, 25, 26, 27, 702].map(index => board_letter(Size(index))) == ["A", "Z", "AA", "AB", "AAA"]
 
 fn expect_workshop_can_make(job: Job) { workshop.follow(cutting_list(Quote.new(job)), job) }

@@ -167,6 +167,40 @@ pub fn Sheet.renumber(edit self, rows: [Size]) {
   }
 }
 
+// The same sheet, sawn afresh with its cuts in another order. It's none unless `order` has each
+// cut's index once, and after that of the cut which leaves its board.
+pub fn Sheet.reordered(self, order: [Size]) -> Sheet? {
+  var sheet = Sheet.new(@shape, @blade)
+
+  // Pieces are numbered as they're made, so each gets a new number.
+  var numbers: List<Size> = List.filled(@pieces.size, 0)
+  for index in order {
+    Cut { from, board, dimension, size, made } = @cuts[index]
+    piece = sheet.pieces[numbers[from]]
+    if piece != Piece { rect: board } or size > board.shape.along(dimension) { return none }
+    numbers[made] = sheet.cut(numbers[from], dimension, size)
+  }
+
+  for number, piece in @pieces { sheet.pieces[numbers[number]].row = piece.row }
+  if sheet.is_sawn_like(self) { sheet } else { none }
+}
+
+// What's done at the saw, whichever numbers the pieces have.
+pub data Pass { board: Rect, dimension: Dimension, size: Length }
+
+pub fn Sheet.passes(self) -> List<Pass> {
+  @cuts.map(cut => Pass { board: cut.board, dimension: cut.dimension, size: cut.size })
+}
+
+fn Sheet.is_sawn_like(self, other: Sheet) -> Bool {
+  @passes().sorted_by(pass => pass.board.key())
+      == other.passes().sorted_by(pass => pass.board.key())
+    and @pieces.sorted_by(piece => piece.rect.key())
+      == other.pieces.sorted_by(piece => piece.rect.key())
+}
+
+fn Rect.key(self) -> (Mm, Mm, Mm, Mm) { (@x, @y, @shape.length, @shape.width) }
+
 // How many of the part in this row the sheet yields.
 pub fn Sheet.count(self, row: Size) -> Size { @pieces.count(piece => piece.row == row) }
 

@@ -32,3 +32,27 @@ test "a sheet counts the parts that it yields" {
   for row in [4, 7, 4] { sheet.mark(sheet.cut(0, :length, 500), row) }
   expect (sheet.count(4), sheet.count(7), sheet.count(0)) == (2, 1, 0)
 }
+
+// Cuts 0 and 2 rip a strip each, and cuts 1 and 3 take a part off those.
+fn two_strips() -> Sheet {
+  var sheet = new_sheet()
+  for row in 0..2 {
+    sheet.mark(sheet.cut(sheet.cut(0, :width, 500), :length, 700), row)
+  }
+
+  sheet
+}
+
+test "cuts in another order leave the same parts, numbered as they're made" {
+  sheet = two_strips()
+  expect sheet.reordered([0, 1, 2, 3]) == sheet
+
+  other = try sheet.reordered([0, 2, 3, 1])
+  expect other.cuts.map(cut => (cut.from, cut.made)) == [(0, 1), (0, 2), (2, 3), (1, 4)]
+  expect other.pieces == [0, 1, 3, 4, 2].map(number => sheet.pieces[number])
+}
+
+test "an order is refused if it cuts a board too soon, cuts it twice or leaves out a cut" {
+  order: List<Size> = each([1, 0, 2, 3], [2, 0, 1, 3], [0, 1, 1, 2, 3], [0, 1, 2], [])
+  expect two_strips().reordered(order) is none
+}

@@ -17,6 +17,7 @@ type Workshop {
   material: Size = 0,
   repeats: Int = 0,
   settings: List<Mm> = [],
+  last_letter: Text = "",
 }
 
 // Expects that each line of the list is true, and that its cuts make exactly the job's parts.
@@ -196,6 +197,7 @@ fn Workshop.cut_pattern(edit self, lines: [Str], heading: Str) {
   }
 
   @boards["A"] = @whole_sheet(@material)
+  @last_letter = "A"
   @settings.clear()
   for step in 1..lines.size - 1 { @saw(lines[step], step) }
   expect @boards.is_empty()
@@ -220,12 +222,25 @@ fn Workshop.saw(edit self, line: Str, step: Int) {
 
   expect near.0 <= board.0 and near.1 <= board.1 and near != board
   (for_near, for_rest) = cut_at_rest(outcomes)
+
+  // A board that's only trimmed keeps its letter, and a new one takes the next.
+  if for_near.strip_prefix("board ") is some(given) and given != letter {
+    expect given == letter_after(@last_letter)
+    @last_letter = given
+  }
+
   @put(near, for_near)
   if for_rest is some(outcome) {
     @put(rest, outcome)
   } else if rest.0 > 0 and rest.1 > 0 {
     @put(rest, "board {letter}")
   }
+}
+
+fn letter_after(letter: Str) -> Text {
+  last = letter.bytes.last() else return "A"
+  start = letter[..letter.size - 1]
+  if last == 'Z' { letter_after(start) + "A" } else { "{start}{Char(last + 1)}" }
 }
 
 // Puts a board where these words say that it goes.
