@@ -12,7 +12,7 @@ pub fn show(edit app: App, index: Size) {
   })
 
   // Each pattern's list has its own name, so that it starts at the top.
-  lines = report.cut_lines(quote.job, sheet)
+  lines = report.pattern_lines(quote, index)
   ui.panel("Cuts in order", height: :fill, () => {
     ui.scroll_list("cuts {index}", lines.size, line => ui.text(lines[line]))
   })

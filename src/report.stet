@@ -19,8 +19,7 @@ const how_to_read = """
 pub fn cutting_list(quote: Quote) -> Text {
   var sections: List<Text> = [summary(quote), parts_table(quote.job), how_to_read]
   for index in 0..quote.pattern_count() {
-    sheet = quote.pattern(index).sheet
-    sections.push(([heading(quote, index)] + cut_lines(quote.job, sheet)).join("\n"))
+    sections.push(([heading(quote, index)] + pattern_lines(quote, index)).join("\n"))
   }
 
   sections.join("\n\n") + "\n"
@@ -82,13 +81,19 @@ pub fn heading(quote: Quote, index: Size) -> Text {
   "Pattern {index + 1} of {quote.pattern_count()}: {sheets(pattern.repeats)} of {material}"
 }
 
+// What follows a pattern's heading, on paper and on the screen. Its cuts are only put in order
+// here, so that typing never waits for that.
+pub fn pattern_lines(quote: Quote, index: Size) -> List<Text> {
+  cut_lines(quote.job, fence.arrange(quote.pattern(index).sheet))
+}
+
 table cut_name(dimension: Dimension) -> Str {
   :length => "crosscut"
   :width  => "rip"
 }
 
 // A line for each cut, in order, and one for how often they have the fence set.
-pub fn cut_lines(job: Job, sheet: Sheet) -> List<Text> {
+fn cut_lines(job: Job, sheet: Sheet) -> List<Text> {
   if sheet.cuts.is_empty() {
     return ["No cuts: the whole sheet is {final_use(job, sheet, 0)}"]
   }

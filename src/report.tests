@@ -1,7 +1,7 @@
-import ./job { Edging, Name, Part }
+import ./job { Edging, Name, Part, Quantity }
 import ./measure { Length }
 import ./samples {
-  RealJob, RealOrder, SmallJob, SmallOrder, all_edges, job_m, job_of, kitchens, plain_part,
+  RealJob, RealOrder, SmallJob, SmallOrder, all_edges, doors, job_m, job_of, kitchens, plain_part,
 }
 import ./workshop
 
@@ -120,4 +120,90 @@ test "a material's name is quoted as a part's is" {
   list = cutting_list(Quote.new(job))
   expect list.contains("Material 1, “MDF board”: 1 sheet of") and list.contains("  1 “MDF board”\n")
   expect list.contains("Pattern 1 of 1: 1 sheet of “MDF board”\n")
+}
+
+const door_cuts = """
+  1.  A  2440 × 1220    crosscut at 1196  → board B
+  2.  A  1240.8 × 1220  crosscut at 1196  → board C; rest: offcut 41.6 × 1220
+  3.  B  1196 × 1220    rip at 608        → #1 Door
+  4.  B  1196 × 608.8   rip at 608        → #1 Door
+  5.  C  1196 × 1220    rip at 608        → #1 Door
+  6.  C  1196 × 608.8   rip at 608        → #1 Door
+  Fence settings: 2
+  """
+
+test "doors have the fence set twice, however many sheets they take" {
+  (quantity, amount): (Quantity, Str) = each((4, "1 sheet"), (40, "10 sheets"))
+  expect cutting_list(Quote.new(doors(quantity)))
+    .ends_with("\nPattern 1 of 1: {amount} of Plywood\n{door_cuts}\n")
+}
+
+// The first pattern's lines, with each cut shortened as in "rip A at 350".
+fn outline(job: Job) -> Text {
+  lines = pattern_lines(Quote.new(job), 0).map(line => match line.words().list() {
+    [_, letter, _, "×", _, kind, "at", size, ..] => "{kind} {letter} at {size}"
+    else => line
+  })
+
+  lines.join(", ")
+}
+
+test "the settings go by their first cuts" {
+  expect outline(job_of([plain_part(700, 200, 2), plain_part(1900, 350, 2)]))
+    == "rip A at 350, rip A at 350, crosscut B at 1900, crosscut C at 1900, crosscut A at 700, "
+      + "rip D at 200, rip D at 200, Fence settings: 4"
+}
+
+test "600 isn't 600.5" {
+  expect outline(job_of([plain_part(1200, 600, 2), plain_part(1200, 600.5, 2)]))
+    == "crosscut A at 1200, crosscut A at 1200, rip B at 600.5, rip B at 600.5, "
+      + "rip C at 600, rip C at 600, Fence settings: 3"
+}
+
+test "rips and crosscuts at one setting stay in turn" {
+  expect outline(job_of([plain_part(600, 600, 4)]))
+    == "crosscut A at 600, rip B at 600, rip B at 600, crosscut A at 600, "
+      + "rip C at 600, rip C at 600, Fence settings: 1"
+}
+
+test "each material's pattern has its own settings" {
+  job = Job {
+    materials: [Material { name: "Carcass" }, Material { name: "Oak", strip: 2 }],
+    parts: [job_m().parts[0], Part { ..job_m().parts[2], material: 1 }],
+  }
+
+  list = cutting_list(Quote.new(job))
+  expect list.starts_with("Cutting list: 3 sheets\n")
+  expect outline(job) == "rip A at 611, crosscut B at 1200, crosscut B at 1200, Fence settings: 2"
+  expect list.ends_with("1 sheet of Oak\n{door_cuts.replace("#1", "#2")}\n")
+}
+
+test "twenty kitchens have the fence set 95 times, where the layout's own order takes 126" {
+  quote = Quote.new(kitchens(20))
+  sheets = List.filled_by(quote.pattern_count(), index => quote.pattern(index).sheet)
+  expect sheets.size == 13 and sheets.sum(sheet => fence.count_settings(sheet.cuts)) == 126
+
+  counts =
+    cutting_list(quote).lines().filter_map(line => line.strip_prefix("Fence settings: ")?.to_int())
+  expect counts.size == 13 and counts.sum() == 95
+}
+
+// What each cut does and gives, without the numbers and letters that depend on the order.
+fn unordered(lines: [Text]) -> List<Text> {
+  cuts = lines.filter(line => not line.starts_with("Fence settings: ")).map(line => {
+    words = line.words().list()[2..]
+    List
+      .filled_by(words.size, at => if at > 0 and words[at - 1] == "board" { "" } else { words[at] })
+      .join(" ")
+  })
+
+  cuts.sorted()
+}
+
+test "each pattern's lines are those of the layout's own cuts" (real: RealJob) {
+  quote = Quote.new(real.job())
+  for index in 0..quote.pattern_count() {
+    own = cut_lines(quote.job, quote.pattern(index).sheet)
+    expect unordered(pattern_lines(quote, index)) == unordered(own)
+  }
 }

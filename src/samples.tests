@@ -72,6 +72,10 @@ pub fn job_m() -> Job {
   }
 }
 
+pub fn doors(quantity: Quantity) -> Job {
+  job_of([Part { ..plain_part(1196, 608, quantity), name: "Door" }])
+}
+
 // Two of the workshop's own orders.
 pub fn order_a() -> Job {
   job_of([
