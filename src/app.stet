@@ -3,10 +3,12 @@ import ./editor { Editor }
 import ./job { Job }
 import ./measure { Length }
 import ./quote { Quote }
+import ./report
 import ./savings { Search }
 
-// What's in front. `savings` holds the one that's selected, and `cuts` the pattern that's shown.
-pub type Mode = editing | savings(Size) | cuts(Size)
+// What's in front. `savings` holds the one that's selected, and `cuts` the pattern that's shown,
+// with its lines, so that scrolling doesn't search for their order again.
+pub type Mode = editing | savings(Size) | cuts(Size, Frozen<List<Text>>)
 
 // The state is copied for every event, which `Frozen` makes cheap.
 pub type App {
@@ -57,6 +59,11 @@ pub fn App.finish_typing(edit self) -> Bool {
 
 pub fn App.open(edit self, mode: Mode) {
   if @finish_typing() { @mode = mode }
+}
+
+pub fn App.open_cuts(edit self, pattern: Size) {
+  if not @finish_typing() { return }
+  @mode = :cuts(pattern, Frozen.of(report.pattern_lines(@quote.value, pattern)))
 }
 
 // Returns whether to quit. An unfinished row would be lost, so then it takes asking twice.

@@ -25,8 +25,8 @@ pub fn show(edit app: App, warning: Str = "") {
   // This comes before the screen is chosen, since Esc may leave the list of materials.
   ui.intercept_keys(event => app.mode is :editing and table_view.handle(edit app, event))
 
-  if app.mode is :cuts(index) {
-    cuts_view.show(edit app, index)
+  if app.mode is :cuts(index, lines) {
+    cuts_view.show(edit app, index, lines)
   } else if app.editor.cursor is :material(index, _) {
     materials_screen(edit app, index)
   } else {
@@ -54,7 +54,7 @@ fn main_screen(edit app: App) {
   })
 
   status_line(app)
-  if is_command('k', "cuts") and app.pattern_at_cursor() is some(index) { app.open(:cuts(index)) }
+  if is_command('k', "cuts") and app.pattern_at_cursor() is some(index) { app.open_cuts(index) }
   if is_command('r', "reduce") { app.open(:savings(0)) }
 
   // The top line has this key's help, since the bottom one is full on the smallest screen.

@@ -2,7 +2,7 @@
 import ./cells { Cell }
 import ./job { Job, Material, Part }
 import ./report
-import ./samples { Fragments, job_m, job_of, kitchens, plain_part }
+import ./samples { Fragments, doors, job_m, job_of, kitchens, plain_part }
 import ./quote { Quote }
 
 const up = "\x1b[A"
@@ -166,6 +166,70 @@ test "a long list of cuts scrolls" {
   var screen = Screen.new(job_of([plain_part(2440, 50, 20)]))
   expect not screen.press(cuts).contains("20.")
   expect screen.press(down.repeat(20)).contains("20.")
+}
+
+// The lines that show in the panel of cuts, without its border or scroll bar.
+fn cuts_panel(screen: Str) -> List<Text> {
+  (_, some(below)) = screen.cut_text("Cuts in order") else panic("there's no panel")
+  lines = below.cut_text("\n╰").0.lines()[1..].map(line => {
+    inside = line.char_list()[1..78]
+    inside.map(letter => "{letter}").join("")
+  })
+
+  lines.filter(line => not line.is_blank()).map(line => Text(line.trim_end()))
+}
+
+// The lines that are printed under a pattern's heading.
+fn printed_cuts(job: Job, index: Size) -> List<Text> {
+  report.cutting_list(Quote.new(job))
+    .split_text("\n\n")[3 + index]
+    .lines()[1..]
+    .map(line => Text(line))
+}
+
+test "the doors' cuts and settings all show at once, as they're printed" {
+  job = doors(each(4, 40))
+  var screen = Screen.new(job)
+  shown = cuts_panel(screen.press(cuts))
+  expect shown == printed_cuts(job, 0) and shown.size == 7 and shown[6] == "Fence settings: 2"
+}
+
+test "a pattern with no cuts has no line for the fence" {
+  var screen = Screen.new(job_of([Part { ..plain_part(2440, 1220), name: "Top" }]))
+  expect cuts_panel(screen.press(cuts)) == ["No cuts: the whole sheet is #1 Top"]
+}
+
+// Scrolls down until nothing moves, and returns the words of every line that came into view.
+fn Screen.read_cuts(edit self) -> List<Text> {
+  var shown = cuts_panel(@press("")), read = copy shown
+  loop {
+    next = cuts_panel(@press(down))
+    if next == shown { return read.join(" ").words().map(word => Text(word)) }
+    expect next[..next.size - 1] == shown[1..]
+    read.push(next[next.size - 1])
+    shown = next
+  }
+}
+
+test "every word of each pattern's printed lines can be read in order, however long they are" {
+  name = List.filled_by(each(0, 12, 150), number => "w{number}").join(" ")
+  parts = kitchens(1).parts.map(part => Part { ..part, name })
+  var screen = Screen.new(job_of(parts))
+  sections = report.cutting_list(screen.app.quote.value).split_text("\n\n")[3..]
+  _ = screen.press(cuts)
+  for section in sections {
+    (heading, some(lines)) = section.cut('\n') else panic("a pattern has lines")
+    expect screen.press("").contains(heading)
+    expect screen.read_cuts() == lines.words().map(word => Text(word))
+    _ = screen.press(right)
+  }
+}
+
+test "the cuts are for the table as it is, after an edit" {
+  var screen = Screen.new(doors(4))
+  _ = screen.press(cuts + escape + up + "\r\r600")
+  expect cuts_panel(screen.press(cuts)) == printed_cuts(screen.app.editor.table.job, 0)
+  expect screen.press("").contains(" at 600 ")
 }
 
 // The number on the first line of the panel that's titled Sheets.
