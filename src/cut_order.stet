@@ -19,11 +19,14 @@ type Search {
   parents: List<Size?>,
   by_size: Map<Length, List<Size>>,
   visits: List<Size>,
+  // No order has fewer settings than this.
+  fewest: Int,
 }
 
-// How good a plan is, and the lower the better. No way to finish it takes fewer settings than
-// `visits_left`. `jumps` counts the cuts that it makes ahead of an earlier one at their setting.
-data Outlook { visits_left: Int, jumps: Int }
+// How good a plan is, and the lower the better. However it's finished, it has at least this many
+// `settings` in all. `jumps` counts the cuts that it makes ahead of an earlier one at their
+// setting.
+data Outlook { settings: Int, jumps: Int }
 
 type Plan { order: List<Size>, is_made: List<Bool>, outlook: Outlook }
 
@@ -36,14 +39,14 @@ pub fn find(cuts: [Cut], steps: Int = max_steps) -> List<Size> {
   if cuts.is_empty() { return [] }
 
   search = Search.new(cuts)
-  visits_left = search.by_size.values().sum(at_size => search.visits_for(at_size))
-  max_plans = max(steps / (cuts.size * visits_left), 1)
-  outlook = Outlook { visits_left, jumps: 0 }
-  var plans: List<Plan> = [Plan { order: [], is_made: List.filled(cuts.size, false), outlook }]
-  loop {
-    if plans.first_where(plan => plan.order.size == cuts.size) is some(plan) { return plan.order }
-    plans = search.next_plans(plans, max_plans)
-  }
+  ideal = Outlook { settings: search.fewest, jumps: 0 }
+  start = Plan { order: [], is_made: List.filled(cuts.size, false), outlook: ideal }
+
+  // Following a single plan often finds one that can't be bettered, and otherwise sets the bar.
+  quick = search.finish(start, 1, cuts.size) else panic("no plan has more settings than cuts")
+  max_plans = steps / (cuts.size * quick.outlook.settings)
+  if quick.outlook == ideal or max_plans <= 1 { return quick.order }
+  (search.finish(start, max_plans, quick.outlook.settings) else quick).order
 }
 
 fn Search.new(cuts: [Cut]) -> Search {
@@ -56,7 +59,9 @@ fn Search.new(cuts: [Cut]) -> Search {
     by_size.get_or_insert(cut.size, []).push(index)
   }
 
-  Search { cuts, visits: count_visits(cuts, parents), parents, by_size }
+  visits = count_visits(cuts, parents)
+  fewest = by_size.values().sum(at_size => visits_for(at_size, visits))
+  Search { cuts, parents, by_size, visits, fewest }
 }
 
 // The fence has to come back to a setting if a cut at another lies between two of its cuts.
@@ -74,16 +79,33 @@ fn count_visits(cuts: [Cut], parents: [Size?]) -> List<Size> {
 }
 
 // The fewest times that the fence has to be set for these cuts, which are all of one size.
-fn Search.visits_for(self, indexes: [Size]) -> Size {
-  indexes.map(index => @visits[index]).max() else 0
+fn visits_for(indexes: [Size], visits: [Size]) -> Size {
+  indexes.map(index => visits[index]).max() else 0
+}
+
+// Follows up to `max_plans` at a time. Returns none if they all take more than `max_settings`.
+fn Search.finish(self, start: Plan, max_plans: Int, max_settings: Int) -> Plan? {
+  var plans: List<Plan> = [start]
+  while not plans.is_empty() {
+    if plans.first_where(plan => plan.order.size == @cuts.size) is some(plan) { return plan }
+    plans = @next_plans(plans, max_plans, max_settings)
+  }
+
+  none
 }
 
 // The best plans that have one more setting than these. Both are in the order of their cuts, and
 // the sort is stable, so a tie goes to the plan that keeps to the sheet's own order the longest.
-fn Search.next_plans(self, plans: [Plan], max_plans: Int) -> List<Plan> {
+fn Search.next_plans(self, plans: [Plan], max_plans: Int, max_settings: Int) -> List<Plan> {
   var moves = List<Move>()
   for index, plan in plans { moves.append(@moves(plan, index)) }
-  moves.sort_by(move => (move.outlook.visits_left, move.outlook.jumps))
+  moves.retain(move => move.outlook.settings <= max_settings)
+  moves.sort_by(move => {
+    // Of the plans that already need extra settings, those that have got furthest tend to end best.
+    made = plans[move.plan].order.size + move.run.size
+    lead = if move.outlook.settings > @fewest { made } else { 0 }
+    (move.outlook.settings, -lead, move.outlook.jumps)
+  })
 
   var next = List<Plan>(), seen = Set<List<Bool>>()
   for move in moves {
@@ -110,15 +132,22 @@ fn Search.moves(self, plan: Plan, plan_index: Size) -> List<Move> {
     waiting = @by_size[cut.size].filter(index => not plan.is_made[index])
     ready = waiting.filter(index => is_ready[index])
     in_turn = waiting.find_where(index => not is_ready[index]) else waiting.size
-    elsewhere = plan.outlook.visits_left - @visits_for(waiting)
+
+    // This counts the move itself, and none of the later visits to its setting.
+    settings = plan.outlook.settings + 1 - visits_for(waiting, @visits)
     if in_turn > 0 {
-      outlook = Outlook { ..plan.outlook, visits_left: elsewhere + @visits_for(waiting[in_turn..]) }
+      outlook = Outlook {
+        ..plan.outlook,
+        settings: settings + visits_for(waiting[in_turn..], @visits),
+      }
+
       moves.push(Move { plan: plan_index, run: waiting[..in_turn], outlook })
     }
 
     if ready.size > in_turn {
+      blocked = waiting.filter(index => not is_ready[index])
       outlook = Outlook {
-        visits_left: elsewhere + @visits_for(waiting.filter(index => not is_ready[index])),
+        settings: settings + visits_for(blocked, @visits),
         jumps: plan.outlook.jumps + ready.size - in_turn,
       }
 
