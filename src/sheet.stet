@@ -170,6 +170,8 @@ pub fn Sheet.renumber(edit self, rows: [Size]) {
 // The same sheet, sawn afresh with its cuts in another order. It's none unless `order` has each
 // cut's index once, and after that of the cut which leaves its board.
 pub fn Sheet.reordered(self, order: [Size]) -> Sheet? {
+  claim if result is some(sheet) { sheet.is_like(self) }
+
   var sheet = Sheet.new(@shape, @blade)
 
   // Pieces are numbered as they're made, so each gets a new number.
@@ -182,22 +184,33 @@ pub fn Sheet.reordered(self, order: [Size]) -> Sheet? {
   }
 
   for number, piece in @pieces { sheet.pieces[numbers[number]].row = piece.row }
-  if sheet.is_sawn_like(self) { sheet } else { none }
+  if sheet.sorted_cuts() != @sorted_cuts() or sheet.sorted_pieces() != @sorted_pieces() {
+    return none
+  }
+
+  sheet
 }
 
-// What's done at the saw, whichever numbers the pieces have.
-pub data Pass { board: Rect, dimension: Dimension, size: Length }
-
-pub fn Sheet.passes(self) -> List<Pass> {
-  @cuts.map(cut => Pass { board: cut.board, dimension: cut.dimension, size: cut.size })
+// Whether the sheets have the same cuts, and give the same parts and offcuts, in whatever order.
+pub spec fn Sheet.is_like(self, other: Sheet) -> Bool {
+  @shape == other.shape
+    and @blade == other.blade
+    and is_permutation(at_the_saw(@cuts), at_the_saw(other.cuts))
+    and is_permutation(@pieces, other.pieces)
 }
 
-fn Sheet.is_sawn_like(self, other: Sheet) -> Bool {
-  @passes().sorted_by(pass => pass.board.key())
-      == other.passes().sorted_by(pass => pass.board.key())
-    and @pieces.sorted_by(piece => piece.rect.key())
-      == other.pieces.sorted_by(piece => piece.rect.key())
+// What each cut does, whichever numbers the pieces have.
+spec fn at_the_saw(cuts: [Cut]) -> [(Rect, Dimension, Length)] {
+  cuts.map(cut => (cut.board, cut.dimension, cut.size))
 }
+
+fn Sheet.sorted_cuts(self) -> List<(Rect, Dimension, Length)> {
+  claim is_permutation(result, at_the_saw(@cuts))
+
+  @cuts.map(cut => (cut.board, cut.dimension, cut.size)).sorted_by(cut => cut.0.key())
+}
+
+fn Sheet.sorted_pieces(self) -> List<Piece> { @pieces.sorted_by(piece => piece.rect.key()) }
 
 fn Rect.key(self) -> (Mm, Mm, Mm, Mm) { (@x, @y, @shape.length, @shape.width) }
 
