@@ -16,6 +16,11 @@ Savings panel says that a width of 608 saves one. Ctrl-R and Enter make that cha
 For a second material, press Ctrl-T, type its name, and press Enter and Esc. The table then has a Mat
 column, where `2` moves a part to it. The list gives each material's sheets and metres of strip.
 
+Each pattern's cuts come in an order that brings those at one setting of the fence together, and end
+with a line such as `Fence settings: 2`. Twenty kitchens take 95 settings, where finishing each strip
+before the next would take 126. On a sheet crowded with small parts of many sizes, from about a
+hundred cuts, the search can't weigh every order, so one with fewer settings may exist.
+
 ## Keys
 | Key | What it does |
 |-|-|
@@ -26,7 +31,7 @@ column, where `2` moves a part to it. The list gives each material's sheets and 
 | 1, 2, 3, 4 in Edges | Toggle a strip: 1 and 2 run along the length (L), 3 and 4 along the width (W) |
 | 1 to 9 in Mat | Choose the part's material, if there are several |
 | Ctrl-T | List the materials, which are added, edited and erased as parts are. Esc goes back |
-| Ctrl-K | Show each sheet's picture and its cuts |
+| Ctrl-K | Show each sheet's picture and its cuts, as they're printed. Up and Down scroll them |
 | Ctrl-R | Make one of the reductions. Left and Right scroll through what it saves and changes |
 | Ctrl-P | Write the cutting list to cuts.txt, unless that holds something other than a list |
 | Ctrl-D, Ctrl-Z, Ctrl-Q | Erase the row, undo, quit. If the last row needs a size, Ctrl-Q warns first |
@@ -73,6 +78,16 @@ also takes fewer sheets once one size has grown by 1 or 3 mm. Other luck may go 
 These stop at the layout. Numbering the patterns, working out the metres of strip, and putting it all
 into words, on paper or on the screen, are only tested.
 
+**Proved of the order of a pattern's cuts:**
+- It never has the fence set more often than the layout's own order does.
+- The number of settings counts the first cut, and each whose size differs from the one before.
+- It has the layout's cuts, each on the same board, and leaves the same parts and offcuts. That's checked
+  each time that an order is made. An order that failed the check would show an error.
+- What's proved above of a sheet's cuts holds in this order too, so they can be made in turn.
+
+That the search's order passes the check and saves any settings is only tested, as is getting the
+cuts and their number onto the paper and the screen.
+
 **Proved of a saving,** once it has been found:
 - Making it gives every material the count that was promised, raises none and lowers the total, and
   not by leaving out a part.
@@ -102,6 +117,10 @@ that pass those checks, and one that failed would show an error and not give a w
 - The printed list. A model of the workshop checks its totals, strips and table, follows its words cut by
   cut, and has to end up with exactly the table's parts. That's done for drawn jobs of real sizes with
   two decimals, whose names are made of the list's own words, and for tiny ones in up to nine materials.
+- That no order has fewer settings, and that the layout's order is kept otherwise. A model tries every
+  order of drawn sheets with up to 13 cuts. The workshop's model checks the boards' letters and the
+  number of settings.
+- That Ctrl-K has the list's lines for the table as it stands, and that all can be read at 80 by 24.
 - That a saving's words say just what it changes and saves, and that none is missed which taking the
   most off one size would give. The drawn jobs for that have one or two rows.
 - That a material takes what it would as a job of its own, however the rows are mixed.
