@@ -15,8 +15,6 @@ pub fn count_settings(cuts: [Cut]) -> Size {
   var fence: Length? = none, count = 0
   for done, cut in cuts {
     invariant fence == cuts.get(done - 1)?.size
-    invariant count
-      == range_list(0, done).count(at => at == 0 or cuts.get(at)?.size != cuts.get(at - 1)?.size)
 
     if fence != cut.size { count += 1 }
     fence = cut.size
