@@ -18,8 +18,8 @@ column, where `2` moves a part to it. The list gives each material's sheets and 
 
 Each pattern's cuts come in an order that brings those at one setting of the fence together, and end
 with a line such as `Fence settings: 2`. Twenty kitchens take 95 settings, where finishing each strip
-before the next would take 126. On a sheet crowded with small parts of many sizes, from about a
-hundred cuts, the search can't weigh every order, so one with fewer settings may exist.
+before the next would take 126. On a sheet with dozens of small parts of many sizes, the search may
+not be able to weigh every order, and then one with fewer settings may exist.
 
 ## Keys
 | Key | What it does |

@@ -41,6 +41,7 @@ fn main() {
   // Ctrl-Z doesn't suspend the program on the screen of cuts, so Ctrl-P is read.
   terminal.add("\x0b\x1a\x10".bytes)
   wait_for(terminal, edit screen, "The cutting list is in cuts.txt")
+  wait_for(terminal, edit screen, "Fence settings: 2")
   terminal.add("\x11".bytes)
 
   // Read to the end, since it can't end while the terminal's buffer is full.
