@@ -75,40 +75,48 @@ also takes fewer sheets once one size has grown by 1 or 3 mm. Other luck may go 
   they hold at least as much wood as the parts do.
 - The search ends. It never proposes a cut that's larger than its board, or a sheet with spare parts.
 
-These stop at the layout. Numbering the patterns, working out the metres of strip, and putting it all
-into words, on paper or on the screen, are only tested.
+These stop at the layout. That the list and the screen show each pattern once, with the right number
+of sheets and the right part numbers, is only tested. So are the metres of strip and all of the wording.
 
 **Proved of the order of a pattern's cuts:**
-- It never has the fence set more often than the layout's own order does.
+- The cuts can be made in the new order too, and all that's proved above of a sheet still holds.
 - The number of settings counts the first cut, and each whose size differs from the one before.
-- It has the layout's cuts, each on the same board, and leaves the same parts and offcuts. That's checked
-  each time that an order is made. An order that failed the check would show an error.
-- What's proved above of a sheet's cuts holds in this order too, so they can be made in turn.
 
-That the search's order passes the check and saves any settings is only tested, as is getting the
-cuts and their number onto the paper and the screen.
+Two more rules hold because they're checked each time that the cuts are put in order:
+- The fence is never set more often than in the layout's own order, which finishes each strip before
+  the next. If the new order saves no setting, the layout's is kept.
+- The cuts, parts and offcuts are the layout's, though a board may get another letter. An order that
+  failed this check would show an error.
 
-**Proved of a saving,** once it has been found:
+That the search's order passes those checks is only tested, as is getting the cuts and the number of
+settings onto the paper and the screen.
+
+**Proved of a saving,** which is a reduction that the program has found:
 - Making it gives every material the count that was promised, raises none and lowers the total, and
   not by leaving out a part.
 - It changes just the sizes that it names, from its old size to its new one, and nothing else about
   the job.
 - It takes at most 10 mm and at most 5% off a size. Several savings in turn can take more.
 
-Finding the savings, and putting them into words, are only tested.
+Finding the savings, putting them into words and making one with Enter are only tested. It isn't proved
+that a saving is needed, since it may be the search's luck.
 
 **Proved of the table:**
-- The layout and the savings that the screen is drawn from are for the table as it stands.
-- Giving a cell a new value leaves the other rows as they were. Getting from the keys to that cell
-  and value is only tested.
-- Typing in a material's cell leaves the other materials as they were.
-- A material is erased unless it's the only one or a row uses it, and every part keeps its material.
-- Ctrl-P only writes the list after checking that its file isn't the job's. The check passes if the
-  job's file has been removed.
+- The layout and the savings are for the table as it stands. That Ctrl-K's cuts are too is only tested.
+- Giving a cell a new value leaves the parts in the other rows as they were. Giving a material's cell
+  one leaves the other materials as they were.
+- A material can be erased unless it's the only one or a row uses it. Every part keeps its material.
+
+Getting from the keys to those changes is only tested, as is what they do to a half-entered last row.
+
+**Proved of the files:**
+- Ctrl-P only writes the list after checking that its file isn't the job's. But if the job's file has
+  been removed, the list may be written under that name.
 - After a save has failed, no job is taken to be saved until another save succeeds.
-- Each way out of the screen leads to the last save. If the job has changed, that succeeds, or the job
-  is printed and the run fails. If it hasn't, that neither saves nor prints. What a save leaves in
-  the file is only tested.
+- Each way out of the screen leads to a last save. If the job has changed, that succeeds or the job is
+  printed. If it hasn't, that neither saves nor prints.
+
+What a save leaves in the file is only tested, as is the exit status after one fails.
 
 **Checked as it runs:** indexes, and arithmetic that could overflow. The proofs are about the calls
 that pass those checks, and one that failed would show an error and not give a wrong layout.
