@@ -76,7 +76,7 @@ pub fn doors(quantity: Quantity) -> Job {
   job_of([Part { ..plain_part(1196, 608, quantity), name: "Door" }])
 }
 
-// Two of the workshop's own orders.
+// Three of the workshop's own orders.
 pub fn order_a() -> Job {
   job_of([
     ordered(1147, 507, 4, :free),
@@ -110,6 +110,19 @@ pub fn order_b() -> Job {
     ordered(1483, 461, 4, :length, all_edges),
   ])
 }
+
+pub fn order_c() -> Job {
+  job_of([
+    ordered(1920, 420, 10, :length),
+    ordered(1910, 520, 40, :length),
+    ordered(1770, 270, 20, :length),
+    ordered(1790, 630, 20, :length),
+    ordered(1390, 160, 20, :free),
+  ])
+}
+
+// It's too long for a sheet.
+pub fn plinth() -> Part { Part { ..plain_part(3000, 100), name: "Plinth" } }
 
 // Generated parts are a few millimetres in size, as is their sheet. That makes exact fits, slivers
 // and parts that are too large common.

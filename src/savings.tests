@@ -1,6 +1,7 @@
 import ./job { Edging, Material }
 import ./samples {
-  RealJob, RealOrder, all_edges, job_m, job_of, kitchens, order_a, order_b, plain_part,
+  RealJob, RealOrder, all_edges, job_m, job_of, kitchens, order_a, order_b, order_c, plain_part,
+  plinth,
 }
 
 fn search_all(job: Job) -> Search {
@@ -229,4 +230,12 @@ test "a size that three materials share takes a step for each" {
   }
 
   expect search.found.map(saving => saving.sheet_counts) == [[1, 1, 1]]
+}
+
+test "a plinth that's too large leaves order C at 39 sheets, with no saving" {
+  set_time_limit(120s)
+  parts = order_c().parts
+  search = search_all(job_of(each(parts + [plinth()], [plinth()] + parts)))
+  expect Quote.new(order_c()).sheet_count() == 39
+  expect search.sheet_counts == [39] and search.found.is_empty()
 }
