@@ -161,6 +161,9 @@ pub fn Job.batch(self, material: Size) -> Batch {
     and result.setup.strip == @materials[material].strip
     and result.setup.blade == @blade
 
+  // A layout never sees a part that's too large, so that can't change it.
+  claim every part in result.parts { part.can_be_cut(result.setup) }
+
   // Its parts are just those of the material's rows.
   claim result.parts.size == @rows_in(material).size
     and every own_row, row in @rows_in(material) { result.parts[own_row] == @parts[row] }

@@ -1,7 +1,8 @@
+import random
 import ./job { Edging, Material }
 import ./samples {
-  RealJob, RealOrder, all_edges, job_m, job_of, kitchens, order_a, order_b, order_c, plain_part,
-  plinth,
+  RealJob, RealOrder, SmallOrder, all_edges, job_m, job_of, kitchens, order_a, order_b, order_c,
+  plain_part, plinth,
 }
 
 fn search_all(job: Job) -> Search {
@@ -238,4 +239,38 @@ test "a plinth that's too large leaves order C at 39 sheets, with no saving" {
   search = search_all(job_of(each(parts + [plinth()], [plinth()] + parts)))
   expect Quote.new(order_c()).sheet_count() == 39
   expect search.sheet_counts == [39] and search.found.is_empty()
+}
+
+// The patterns and the savings, with each row numbered as if only the parts that fit were there.
+fn outcome_of(job: Job) -> (List<quote.Pattern>, List<Saving>) {
+  too_large = job.too_large()
+  numbers = List.filled_by(job.parts.size, row => Size(row - too_large.count(other => other < row)))
+  quote = Quote.new(job)
+  var patterns = List.filled_by(quote.pattern_count(), index => quote.pattern(index))
+  for edit pattern in patterns { pattern.sheet.renumber(numbers) }
+
+  var found = copy search_all(job).found
+  for edit saving in found {
+    for edit place in saving.reduction.places { place.row = numbers[place.row] }
+  }
+
+  (patterns, found)
+}
+
+test "parts that are too large change no pattern and no saving, wherever they're put" (
+  order: RealOrder,
+  seed: u64,
+) {
+  set_time_limit(120s)
+  job = order.job()
+  fitting = job.parts.filter(part => not part.is_too_large(job.setup(part.material))).first_items(2)
+
+  // Each shares a width with a part that fits, so a saving might take it along.
+  var rng = random.new(seed), parts = copy fitting
+  for part in fitting {
+    oversize = Part { ..part, finished: part.finished.resized(:length, 5000) }
+    for _ in 0..rng.between(1, 200) { parts.insert(rng.below(parts.size + 1), oversize) }
+  }
+
+  expect outcome_of(Job { ..job, parts }) == outcome_of(Job { ..job, parts: fitting })
 }
