@@ -29,6 +29,7 @@
 15. No pattern has the fence set more often than in the layout's own order, which finishes each strip
     before the next. The number shown is right for the cuts shown.
 16. Putting a pattern's cuts in order changes none of them, and none of its parts or offcuts.
+17. A part that's too large never changes a count, a pattern or a saving, apart from the rows' numbers.
 
 ## Other rules
 - A new job has a 3.2 mm blade and one material, "Plywood". So does a job that was saved before there

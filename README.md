@@ -63,8 +63,9 @@ also takes fewer sheets once one size has grown by 1 or 3 mm. Other luck may go 
 - Each part is in its material's layout as many times as its quantity, or is listed as too large. It's
   too large only if it fits that material's sheet in no way that its grain allows.
 - A part is only ever on a sheet of its own material, and is sized for that material's strips.
-- A material's count is that of a layout which is given only its own sheet, strip and parts, and the
-  blade. So no other material can change it. Adding the counts up for the screen is only tested.
+- A material's layout is given only its own sheet and strip, the blade, and those of its parts that
+  fit. So neither another material nor a part that's too large can change its count. Adding the counts
+  up for the screen is only tested.
 - Parts lie within the sheet, with at least the blade's width between them, and no cut's slot
   crosses a part.
 - A part with a fixed grain is never turned.
@@ -131,6 +132,7 @@ that pass those checks, and one that failed would show an error and not give a w
 - That Ctrl-K has the list's lines for the table as it stands, and that all can be read at 80 by 24.
 - That a saving's words say just what it changes and saves, and that none is missed which taking the
   most off one size would give. The drawn jobs for that have one or two rows.
+- That the savings and the numbered patterns are the same with parts that are too large as without.
 - That a material takes what it would as a job of its own, however the rows are mixed.
 - The rules for materials' names, the last row's material, and opening a job from before materials.
 - That the layouts are economical, and that they don't depend on the rows' names or order.

@@ -1,10 +1,11 @@
-// The parts of a job that are in one material. A batch is laid out with no knowledge of the others,
-// and counts its rows among its own parts.
+// The parts of a job that are cut from one material. A batch is laid out with no knowledge of the
+// others, or of the parts that are too large, and counts its rows among its own parts.
 import ./job { Part, Setup }
 import ./measure { Shape }
 
 pub data Batch { setup: Setup, parts: List<Part> }
-  where parts.all(part => part.has_wood_left(setup.strip)), "a part is no larger than its strips"
+  where parts.all(part => part.has_wood_left(setup.strip)), "a part is no larger than its strips",
+    parts.all(part => not part.is_too_large(setup)), "a part is too large"
 
 pub fn Batch.cutting_size(self, row: Size) -> Shape {
   // It's the batch's own strips that are allowed for.
@@ -38,5 +39,3 @@ pub fn Batch.orientations(self, row: Size) -> List<Shape> {
 
   shapes
 }
-
-pub fn Batch.is_too_large(self, row: Size) -> Bool { @parts[row].is_too_large(@setup) }

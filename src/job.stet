@@ -134,12 +134,15 @@ pub fn Job.uses_material(self, material: Size) -> Bool {
   @parts.any(part => part.material == material)
 }
 
-// The rows whose parts are in this material, from the top down.
-pub fn Job.rows_in(self, material: Size) -> List<Size> {
+// The rows whose parts are cut from this material, from the top down. One that's too large isn't.
+pub fn Job.rows_cut_from(self, material: Size) -> List<Size> {
   // Each of them is there once, and no other row is.
-  claim every row in result { row < @parts.size and @parts[row].material == material }
+  claim every row in result {
+    row < @parts.size and @parts[row].material == material and @can_cut(row)
+  }
+
   claim every row, part in @parts {
-    if part.material == material { result.has(row) }
+    if part.material == material and @can_cut(row) { result.has(row) }
   }
 
   claim every i in 0..result.size {
@@ -148,27 +151,24 @@ pub fn Job.rows_in(self, material: Size) -> List<Size> {
 
   var rows = List<Size>()
   for row, part in @parts {
-    if part.material == material { rows.push(row) }
+    if part.material == material and not @is_too_large(row) { rows.push(row) }
   }
 
   rows
 }
 
-// A material's parts, as if they were a job of their own.
+// The parts that are cut from a material, as if they were a job of their own.
 pub fn Job.batch(self, material: Size) -> Batch {
   // It has the material's own sheet and strip, and the job's blade.
   claim result.setup.sheet == @materials[material].sheet
     and result.setup.strip == @materials[material].strip
     and result.setup.blade == @blade
 
-  // A layout never sees a part that's too large, so that can't change it.
-  claim every part in result.parts { part.can_be_cut(result.setup) }
+  // Its parts are just those of the material's rows that fit.
+  claim result.parts.size == @rows_cut_from(material).size
+    and every own_row, row in @rows_cut_from(material) { result.parts[own_row] == @parts[row] }
 
-  // Its parts are just those of the material's rows.
-  claim result.parts.size == @rows_in(material).size
-    and every own_row, row in @rows_in(material) { result.parts[own_row] == @parts[row] }
-
-  Batch { setup: @setup(material), parts: @rows_in(material).map(row => @parts[row]) }
+  Batch { setup: @setup(material), parts: @rows_cut_from(material).map(row => @parts[row]) }
 }
 
 // The strips on the ends add to the length, and those on the sides add to the width.

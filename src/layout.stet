@@ -16,10 +16,7 @@ pub type Layout {
 }
   claim @missing.size == @batch.parts.size
   // No part is lost or made twice.
-  claim every row, part in @batch.parts {
-    made(@patterns, row) + @missing[row]
-      == if part.can_be_cut(@batch.setup) { part.quantity } else { 0 }
-  }
+  claim every row, part in @batch.parts { made(@patterns, row) + @missing[row] == part.quantity }
   claim every pattern in @patterns { pattern.repeats >= 1 and is_cut_for(@batch, pattern.sheet) }
   // The customer isn't charged for a sheet with no part on it.
   claim every pattern in @patterns {
@@ -79,10 +76,7 @@ pub spec fn is_wanted(sheet: Sheet, missing: [Size]) -> Bool {
 }
 
 pub fn Layout.new(take batch: Batch) -> Layout {
-  missing: List<Size> = List.filled_by(batch.parts.size, row => {
-    if batch.is_too_large(row) { 0 } else { batch.parts[row].quantity }
-  })
-
+  missing: List<Size> = batch.parts.map(part => part.quantity)
   Layout { batch, missing }
 }
 

@@ -32,7 +32,7 @@ test "a pattern can be taken out, and a sheet that's added again joins its own p
 
 test "a part that's too large is listed, and isn't waited for" {
   job = job_of([plain_part(700, 400), plain_part(3000, 400, quantity: 2)])
-  expect job.too_large() == [1] and Layout.new(job.batch(0)).missing == [1, 0]
+  expect job.too_large() == [1] and Layout.new(job.batch(0)).missing == [1]
 }
 
 test "a sheet isn't accepted for a batch whose part it has turned" {

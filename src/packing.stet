@@ -69,13 +69,11 @@ spec fn lists_parts(yields: Yields, sheet: Sheet) -> Bool {
   every row: Size { sheet.count(row) == 0 or yields.has((row, sheet.count(row))) }
 }
 
-// Whether each part that can be cut has a way to lie on the sheet among these.
+// Whether each part has a way to lie on the sheet among these.
 spec fn offers_every_part(batch: Batch, choices: [Choice]) -> Bool {
-  every row, part in batch.parts {
-    if part.can_be_cut(batch.setup) {
-      any choice in choices {
-        choice.row == row and choice.shape.fits_in(batch.setup.sheet)
-      }
+  every row in 0..batch.parts.size {
+    any choice in choices {
+      choice.row == row and choice.shape.fits_in(batch.setup.sheet)
     }
   }
 }
@@ -94,16 +92,13 @@ pub fn lay_out(batch: Batch) -> Layout {
   claim result.batch == batch and result.is_complete()
   claim terminates
 
-  // Every part is in the layout as often as it's needed, unless it's too large.
-  claim every row, part in batch.parts {
-    made(result.patterns, row) == if part.can_be_cut(batch.setup) { part.quantity } else { 0 }
-  }
+  // Every part is in the layout as often as it's needed.
+  claim every row, part in batch.parts { made(result.patterns, row) == part.quantity }
 
   // The order is quoted for just the sheets that those parts are cut from.
   claim result.sheet_count() == stack(result.patterns).size
   claim every row, part in batch.parts {
-    cut_from(stack(result.patterns), row)
-      == if part.can_be_cut(batch.setup) { part.quantity } else { 0 }
+    cut_from(stack(result.patterns), row) == part.quantity
   } by {
     stack_yields(result.patterns, row)
   }
@@ -154,7 +149,6 @@ pub fn lay_out(batch: Batch) -> Layout {
 pub fn fewest_sheets(batch: Batch) -> i128 {
   var total: i128 = 0
   for row, part in batch.parts {
-    if batch.is_too_large(row) { continue }
     total += area_with_blade(batch.cutting_size(row), batch) * part.quantity
   }
 
@@ -273,9 +267,7 @@ fn Search.complete(edit self, take layout: Layout, tries: Int) -> Layout {
 
 fn Search.best_sheet(edit self, missing: [Size], tries: Int) -> Sheet {
   proved require missing.size == @batch.parts.size and tries >= 1
-  proved require any row in 0..missing.size {
-    missing[row] > 0 and @batch.parts[row].can_be_cut(@batch.setup)
-  }
+  proved require any row in 0..missing.size { missing[row] > 0 }
 
   claim @batch == old @batch and is_cut_for(@batch, result) and is_wanted(result, missing)
   claim @steps > old @steps

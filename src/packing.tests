@@ -1,4 +1,5 @@
 import ./job { Job, Part, Setup }
+import ./quote { Quote }
 import ./samples { RealJob, SmallJob, job_of, kitchens, order_a, order_b, plain_part }
 
 fn layout_of(job: Job) -> Layout { lay_out(job.batch(0)) }
@@ -62,9 +63,10 @@ test "neither names nor any order of the rows change a real job's sheet count" (
 
 test "every job gets a layout with all of the parts that fit" (small: SmallJob) {
   job = small.job()
-  layout = layout_of(job)
+  quote = Quote.new(job)
+  patterns = List.filled_by(quote.pattern_count(), index => quote.pattern(index))
   for row, part in job.parts {
-    made = layout.patterns.sum(pattern => pattern.repeats * pattern.sheet.count(row))
+    made = patterns.sum(pattern => pattern.repeats * pattern.sheet.count(row))
     expect made == if job.too_large().has(row) { 0 } else { part.quantity }
   }
 }

@@ -9,10 +9,10 @@ import ./sheet { Sheet }
 pub type Quote { pub readonly job: Job, layouts: List<Frozen<Layout>> }
   claim @layouts.size == @job.materials.size
   claim every material, layout in @layouts { layout_of(@job, material) == layout.value }
-  // Each part is in its own material's layout as often as it's needed, unless it's too large.
+  // Each part that isn't too large is in its own material's layout as often as it's needed.
   claim every material, layout in @layouts {
-    every own_row, row in @job.rows_in(material) {
-      made(layout.patterns, own_row) == if @job.can_cut(row) { @job.parts[row].quantity } else { 0 }
+    every own_row, row in @job.rows_cut_from(material) {
+      made(layout.patterns, own_row) == @job.parts[row].quantity
     }
   }
 
@@ -95,7 +95,7 @@ pub fn Quote.pattern(self, index: Size) -> Pattern {
   for material, layout in @layouts {
     pattern = layout.patterns.get(index - @patterns_before(material)) else continue
     var sheet = pattern.sheet
-    sheet.renumber(@job.rows_in(material))
+    sheet.renumber(@job.rows_cut_from(material))
     return Pattern { material, sheet, repeats: pattern.repeats }
   }
 
@@ -105,7 +105,7 @@ pub fn Quote.pattern(self, index: Size) -> Pattern {
 // The first pattern that has the part in this row on it.
 pub fn Quote.pattern_with(self, row: Size) -> Size? {
   material = (try @job.parts.get(row)).material
-  own_row = @job.parts[..row].count(part => part.material == material)
+  own_row = try @job.rows_cut_from(material).find(row)
   index = try @layouts[material].patterns.find_where(pattern => pattern.sheet.count(own_row) > 0)
   @patterns_before(material) + index
 }

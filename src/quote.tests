@@ -1,4 +1,4 @@
-import ./samples { RealOrder, SmallOrder, job_m }
+import ./samples { RealOrder, SmallOrder, job_m, plinth }
 
 test "each material is counted by its own sheet and strips, and the total is their sum" {
   quote = Quote.new(job_m())
@@ -13,6 +13,12 @@ test "patterns are counted straight through, and are marked with the table's row
   pattern = quote.pattern(index)
   expect quote.pattern_with(row) == index
   expect pattern.material == index and pattern.sheet.count(row) == yield
+}
+
+test "a part that's too large has no pattern, and the rows below it keep theirs" {
+  quote = Quote.new(Job { ..job_m(), parts: [plinth()] + job_m().parts })
+  expect quote.pattern_with(0) is none and quote.pattern_with(1) == 0
+  expect quote.pattern(0).sheet.count(1) == 2
 }
 
 fn expect_counts_as_alone(whole: Job, alone: [Job]) {

@@ -51,7 +51,7 @@ fn material_line(job: Job, material: Size, count: Int) -> Text {
 
 // This is rounded up, so that the workshop never runs short.
 fn strip_to_buy(job: Job, material: Size) -> Metres {
-  counted = job.rows_in(material).filter(row => not job.is_too_large(row))
+  counted = job.rows_cut_from(material)
   total = counted.sum(row => job.parts[row].quantity * job.parts[row].strip_length().units)
   Metres.units(total.ceil_div(tenth_of_a_metre.units))
 }
