@@ -1,6 +1,8 @@
 import ./job { Job, Part, Setup }
 import ./quote { Quote }
-import ./samples { RealJob, SmallJob, job_of, kitchens, order_a, order_b, plain_part }
+import ./samples {
+  RealJob, SmallJob, job_of, kitchens, order_a, order_b, plain_part, plinth, side, top,
+}
 
 fn layout_of(job: Job) -> Layout { lay_out(job.batch(0)) }
 fn sheet_count(job: Job) -> Int { layout_of(job).sheet_count() }
@@ -106,4 +108,17 @@ test "order B takes no more than 11 sheets" { expect sheet_count(order_b()) <= 1
 test "40 times order A or B takes fewer sheets than a plainer search finds" {
   (job, to_beat) = each((order_a(), 276), (order_b(), 452))
   expect sheets_for(job.parts.map(part => Part { ..part, quantity: 40 * part.quantity })) < to_beat
+}
+
+test "sides and tops go three to a sheet, at any quantity" {
+  expect sheets_for([side(200), top(200)]) == 134
+  expect sheets_for([side(200), top(200), plinth()]) == 134
+  expect sheets_for([side(99_999), top(99_999)]) == 66_666
+}
+
+test "other orders of two rows take the fewest sheets" {
+  expect sheets_for([plain_part(1820, 260, 10), plain_part(1200, 410, 20)]) == 6
+  expect sheets_for([plain_part(1460, 440, 40), plain_part(750, 620, 40)]) == 24
+  expect sheets_for([plain_part(1420, 560, 400), plain_part(790, 630, 400)]) == 240
+  expect sheets_for([plain_part(1570, 140, 100), plain_part(1880, 320, 200, :free)]) == 70
 }

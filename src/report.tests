@@ -2,6 +2,7 @@ import ./job { Edging, Name, Part, Quantity }
 import ./measure { Length }
 import ./samples {
   RealJob, RealOrder, SmallJob, SmallOrder, all_edges, doors, job_m, job_of, kitchens, plain_part,
+  side, top,
 }
 import ./workshop
 
@@ -206,4 +207,18 @@ test "each pattern's lines are those of the layout's own cuts" (real: RealJob) {
     own = cut_lines(quote.job, quote.pattern(index).sheet)
     expect unordered(pattern_lines(quote, index)) == unordered(own)
   }
+}
+
+test "sides and tops are listed on 134 sheets, however they're split into rows" {
+  (left, right) = (Part { ..side(100), name: "Left" }, Part { ..side(100), name: "Right" })
+  parts: List<Part> = each(
+    [side(200), top(200)],
+    [left, right, top(200)],
+    [right, top(200), left],
+    [top(200), left, right],
+  )
+
+  list = cutting_list(Quote.new(job_of(parts)))
+  expect list.lines()[0] == "Cutting list: 134 sheets"
+  workshop.follow(list, job_of(parts))
 }

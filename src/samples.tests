@@ -72,6 +72,10 @@ pub fn job_m() -> Job {
   }
 }
 
+// Three of these fit a sheet, if they aren't all sides or all tops.
+pub fn side(quantity: Quantity) -> Part { Part { ..plain_part(1430, 520, quantity), name: "Side" } }
+pub fn top(quantity: Quantity) -> Part { Part { ..plain_part(1000, 630, quantity), name: "Top" } }
+
 pub fn doors(quantity: Quantity) -> Job {
   job_of([Part { ..plain_part(1196, 608, quantity), name: "Door" }])
 }
