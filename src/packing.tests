@@ -1,7 +1,9 @@
+import ./exhaustive
 import ./job { Job, Part, Setup }
 import ./quote { Quote }
 import ./samples {
-  RealJob, SmallJob, job_of, kitchens, order_a, order_b, plain_part, plinth, side, top,
+  RealJob, SmallJob, TwoKinds, draw_two_kinds, job_of, kitchens, order_a, order_b, plain_part,
+  plinth, side, top,
 }
 
 fn layout_of(job: Job) -> Layout { lay_out(job.batch(0)) }
@@ -121,4 +123,15 @@ test "other orders of two rows take the fewest sheets" {
   expect sheets_for([plain_part(1460, 440, 40), plain_part(750, 620, 40)]) == 24
   expect sheets_for([plain_part(1420, 560, 400), plain_part(790, 630, 400)]) == 240
   expect sheets_for([plain_part(1570, 140, 100), plain_part(1880, 320, 200, :free)]) == 70
+}
+
+test "one or two kinds of part take the fewest sheets that trying every cut finds" (
+  seed: u64,
+  is_tiny: Bool,
+  is_one_kind: Bool,
+) {
+  var drawn = draw_two_kinds(seed, is_tiny)
+  if is_one_kind { drawn.second.quantity = 0 }
+  TwoKinds { sheet, blade, first, second } = drawn
+  expect sheet_count(drawn.job(seed)) == exhaustive.fewest_sheets(sheet, blade, first, second)
 }
