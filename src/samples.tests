@@ -314,7 +314,7 @@ fn draw_order(edit rng: random.Rng, sheet: Board, unit: Int) -> Order {
   Order { size, grain, quantity: 1 + rng.below([12, 400][rng.below(2)]) }
 }
 
-fn shape_of(board: Board) -> Shape {
+pub fn shape_of(board: Board) -> Shape {
   Shape { length: Mm.units(board.0), width: Mm.units(board.1) }
 }
 
