@@ -23,11 +23,9 @@ fn Order.fits(self, board: Board) -> Bool {
   @boards().any(own => own.0 <= board.0 and own.1 <= board.1)
 }
 
-// A part that's too large isn't counted.
+// Both kinds have to fit the sheet.
 pub fn fewest_sheets(sheet: Board, blade: Int, first: Order, second: Order) -> Int {
-  firsts = if first.fits(sheet) { first.quantity } else { 0 }
-  seconds = if second.fits(sheet) { second.quantity } else { 0 }
-  sheets_to_yield(sheet_yield(sheet, blade, first, second), firsts, seconds)
+  sheets_to_yield(sheet_yield(sheet, blade, first, second), first.quantity, second.quantity)
 }
 
 pub fn sheets_to_yield(one_sheet: [Int], firsts: Int, seconds: Int) -> Int {

@@ -82,15 +82,17 @@ pub fn Layout.new(take batch: Batch) -> Layout {
 
 pub fn Layout.is_complete(self) -> Bool { @missing.all(count => count == 0) }
 
-// Adds as many sheets like this one as can be cut without making a spare part. Returns the index of
-// their pattern.
-pub fn Layout.add(edit self, take sheet: Sheet) -> Size {
+// Adds as many sheets like this one as can be cut without making a spare part, up to `at_most`.
+// Returns the index of their pattern.
+pub fn Layout.add(edit self, take sheet: Sheet, at_most: Int = Int.max_value()) -> Size {
+  proved require at_most >= 1
   proved require is_cut_for(@batch, sheet) and is_wanted(sheet, @missing)
   claim @missing.sum() < (old @missing).sum()
   claim never panics
 
   yields = List.filled_by(@missing.size, row => sheet.count(row))
-  repeats = most_repeats(yields, @missing) else panic("a proposed sheet has a part on it")
+  most = most_repeats(yields, @missing) else panic("a proposed sheet has a part on it")
+  repeats = min(most, at_most)
   if repeats == 0 { panic("a proposed sheet has no spare parts") }
 
   @missing = List.filled_by(@missing.size, row => Size(@missing[row] - repeats * yields[row]))

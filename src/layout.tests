@@ -19,6 +19,13 @@ test "a sheet is repeated until it would make a spare" {
   expect layout.sheet_count() == 4 and layout.is_complete()
 }
 
+test "a sheet is repeated no more often than it's asked to be" {
+  batch = batch_of([plain_part(700, 1220, quantity: 7)])
+  var layout = Layout.new(batch)
+  _ = layout.add(sheet_with(batch, [0, 0]), at_most: 2)
+  expect layout.sheet_count() == 2 and layout.missing == [3]
+}
+
 test "a pattern can be taken out, and a sheet that's added again joins its own pattern" {
   batch = batch_of([plain_part(700, 1220, quantity: 7), plain_part(900, 1220, quantity: 4)])
   var layout = Layout.new(batch)

@@ -1,4 +1,5 @@
-// Searches for a layout with few sheets.
+// Searches for a layout with few sheets. With one or two kinds of part, two_kinds has the last
+// word.
 //
 // A round keeps some of the fullest sheets of a good layout, and lays out the rest of the batch a
 // sheet at a time. For each it takes the most valuable of several random fillings and of the sheets
@@ -16,6 +17,7 @@ import ./batch { Batch }
 import ./layout { Layout, Pattern, cut_from, is_cut_for, is_wanted, made, stack, stack_yields }
 import ./measure { Shape }
 import ./sheet { Sheet }
+import ./two_kinds
 
 // A step is one choice weighed for one piece. This many take about 60 ms, which keeps up with
 // typing.
@@ -34,6 +36,9 @@ const max_tries = 16
 // This many of the steps go to setting prices, and a price falls by up to this share at a time.
 const pricing_steps = 2_000_000
 const price_rate = 0.03
+
+// With more rows than this, there isn't time both to search and to find the fewest sheets.
+const max_rows_of_two_kinds = 30
 
 // How far a value moves in one round toward what its part turned out to cost.
 const learning_rate = 0.4
@@ -116,6 +121,22 @@ pub fn lay_out(batch: Batch) -> Layout {
     }
   }
 
+  kinds = two_kinds.kinds_of(batch) else return search_for(batch, max_steps)
+  if batch.parts.size > max_rows_of_two_kinds {
+    one_each = batch.parts.sum(part => part.quantity)
+    return two_kinds.lay_out(batch, kinds, to_beat: one_each + 1)
+      else panic("each part fits a sheet")
+  }
+
+  // The search also tries for few patterns, so its layout stands unless one has fewer sheets.
+  found = search_for(batch, max_steps - kinds.steps())
+  if found.sheet_count() == fewest_sheets(batch) { return found }
+  two_kinds.lay_out(batch, kinds, to_beat: found.sheet_count()) else found
+}
+
+fn search_for(batch: Batch, last_step: Int) -> Layout {
+  claim result.batch == batch and result.is_complete()
+
   choices = list_choices(batch)
   var search = Search { batch, choices, prices: values_by_row(choices, batch), rng: random.new(1) }
   var best = search.complete(Layout.new(batch), tries: 1)
@@ -130,7 +151,7 @@ pub fn lay_out(batch: Batch) -> Layout {
     search.set_prices(tries)
   }
 
-  while best.sheet_count() > fewest and search.steps < max_steps {
+  while best.sheet_count() > fewest and search.steps < last_step {
     invariant search.batch == batch
       and best.batch == batch
       and best.is_complete()

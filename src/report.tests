@@ -216,6 +216,7 @@ test "sides and tops are listed on 134 sheets, however they're split into rows" 
     [left, right, top(200)],
     [right, top(200), left],
     [top(200), left, right],
+    List.filled(40, side(5)) + List.filled(25, top(8)),
   )
 
   list = cutting_list(Quote.new(job_of(parts)))

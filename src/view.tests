@@ -245,6 +245,11 @@ test "the count of a large order is shown in full" {
   expect shown_count(screen.press("")) == 11 * 99_999
 }
 
+test "200 sides and 200 tops are shown as 134 sheets" {
+  var screen = Screen.new(job_of([samples.side(200), samples.top(200)]))
+  expect shown_count(screen.press("")) == 134
+}
+
 test "no keys leave the screen out of step with the table" (choices: List<u8>) {
   keys = [up, down, right, "\r", "\x7f", "1", "2", "6", "f", escape, cuts, reduce, delete_row, undo]
   var screen = Screen.new(job_of([plain_part(2400, 612, 2)]))

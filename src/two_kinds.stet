@@ -1,0 +1,70 @@
+// Lays out a batch of one or two kinds of part on the fewest sheets that edge-to-edge cuts allow.
+import ./batch { Batch }
+import ./blocks { Blocks, Need }
+import ./layout { Layout }
+import ./mix
+
+// A part that's smaller than this share of the sheet leaves too many ways to fill one.
+const smallest_share = 30
+
+// The rows of each kind, which have the same cutting size and grain. The second may have none. By
+// area, a sheet holds `most_per_sheet` of the smaller kind.
+pub data Kinds { first: List<Size>, second: List<Size>, most_per_sheet: Int }
+
+// Returns none if there are no kinds or more than two, or one is too small. Their order doesn't
+// depend on how the table is arranged, so neither do the cuts.
+pub fn kinds_of(batch: Batch) -> Kinds? {
+  rows: List<Size> = List.filled_by(batch.parts.size, row => row)
+  smallest = try rows.map(row => batch.cutting_size(row).area()).min()
+  if smallest_share * smallest < batch.setup.sheet.area() { return none }
+  most_per_sheet = batch.setup.sheet.area() / smallest
+
+  kind_of = rows.map(row => {
+    size = batch.cutting_size(row)
+    (-size.area(), size.length, Int(batch.parts[row].grain))
+  })
+
+  sorted = rows.sorted_by(row => (kind_of[row], batch.parts[row].quantity))
+  match sorted.chunks_by(row => kind_of[row]) {
+    [first] => Kinds { first, second: [], most_per_sheet }
+    [first, second] => Kinds { first, second, most_per_sheet }
+    else => none
+  }
+}
+
+// Laying these out takes no longer than about this many of the search's steps. Most of it goes to
+// joining blocks, and each of a pair has two numbers of parts.
+pub fn Kinds.steps(self) -> Int { 5 * @most_per_sheet.pow(4) }
+
+// Returns none if no layout has fewer sheets than `to_beat`.
+pub fn lay_out(batch: Batch, kinds: Kinds, to_beat: Int) -> Layout? {
+  (first, second) = (need_of(batch, kinds.first), need_of(batch, kinds.second))
+  blocks = Blocks.new(batch.setup, first, second)
+  most_seconds = blocks.most_seconds()
+  sheets = try mix.fewest(most_seconds, first.quantity, second.quantity, to_beat)
+
+  var layout = Layout.new(batch)
+  for count, repeats in sheets {
+    goal = layout.sheet_count() + repeats
+    while layout.sheet_count() < goal {
+      firsts = next_parts(kinds.first, layout.missing, count)
+      seconds = next_parts(kinds.second, layout.missing, most_seconds[count])
+      _ = layout.add(blocks.saw(batch, firsts, seconds), at_most: goal - layout.sheet_count())
+    }
+  }
+
+  if not layout.is_complete() { panic("the mix has room for every part") }
+  layout
+}
+
+fn need_of(batch: Batch, rows: [Size]) -> Need {
+  shapes = rows.first().map(row => batch.orientations(row)) else []
+  Need { shapes, quantity: rows.sum(row => batch.parts[row].quantity) }
+}
+
+// A row for each of the next `count` parts that are missing, or for as many as there are.
+fn next_parts(rows: [Size], missing: [Size], count: Size) -> List<Size> {
+  var parts = List<Size>()
+  for row in rows { parts.grow_by(min(missing[row], count - parts.size), row) }
+  parts
+}
