@@ -5,6 +5,7 @@
 // misses nothing. One is only dropped if another for the same parts is no longer and no wider.
 import ./batch { Batch }
 import ./job { Setup }
+import ./layout { is_cut_for }
 import ./measure { Dimension, Length, Shape }
 import ./sheet { Sheet }
 
@@ -15,7 +16,9 @@ pub data Need { shapes: List<Shape>, quantity: Size }
 // these numbers of the two kinds.
 data Join { dimension: Dimension, size: Length, firsts: Size, seconds: Size }
 
+// A single part has no join.
 data Block { shape: Shape, join: Join? = none }
+  where join is not some(cut) or cut.size < shape.along(cut.dimension)
 
 // The blocks for the same parts, from the shortest to the narrowest.
 type Options = List<Block>
@@ -104,10 +107,18 @@ fn offer(edit options: Options, block: Block) {
 
 // `firsts` and `seconds` have a row for each part that's wanted, and those have to fit a sheet.
 pub fn Blocks.saw(self, batch: Batch, firsts: [Size], seconds: [Size]) -> Sheet {
+  require firsts.size + seconds.size > 0
+  claim is_cut_for(batch, result)
+  claim every row: Size {
+    result.count(row) == times_in(firsts, row) + times_in(seconds, row)
+  }
+
   var sheet = Sheet.new(batch.setup.sheet, batch.setup.blade)
   @saw_board(batch, edit sheet, 0, firsts, seconds)
   sheet
 }
+
+spec fn times_in(rows: [Size], row: Size) -> Int { rows.count(each => each == row) }
 
 fn Blocks.saw_board(
   self,
@@ -117,16 +128,48 @@ fn Blocks.saw_board(
   firsts: [Size],
   seconds: [Size],
 ) {
+  proved require is_cut_for(batch, sheet) and sheet.is_offcut(board)
+  claim is_cut_for(batch, sheet)
+  claim every row: Size {
+    sheet.count(row) == (old sheet).count(row) + times_in(firsts, row) + times_in(seconds, row)
+  }
+
+  claim keeps_other_pieces(old sheet, sheet, board)
+  decreases sheet.pieces[board].rect.shape.length.units + sheet.pieces[board].rect.shape.width.units
+
+  if firsts + seconds is [row] { return saw_part(batch, edit sheet, board, row) }
+
   room = sheet.pieces[board].rect.shape
   block = @options[firsts.size][seconds.size].first_where(each => each.shape.fits_in(room))
-    else panic("the parts fit their board")
+  join = block?.join else panic("the parts fit their board")
+  near = sheet.cut(board, join.dimension, join.size)
+  if near == board { panic("there's wood left for the far half") }
+  @saw_board(batch, edit sheet, near, firsts[..join.firsts], seconds[..join.seconds])
+  @saw_board(batch, edit sheet, board, firsts[join.firsts..], seconds[join.seconds..])
+}
 
-  if block.join is some(join) {
-    near = sheet.cut(board, join.dimension, join.size)
-    @saw_board(batch, edit sheet, near, firsts[..join.firsts], seconds[..join.seconds])
-    @saw_board(batch, edit sheet, board, firsts[join.firsts..], seconds[join.seconds..])
-  } else {
-    strip = sheet.cut(board, :length, block.shape.length)
-    sheet.mark(sheet.cut(strip, :width, block.shape.width), (firsts + seconds)[0])
+fn saw_part(batch: Batch, edit sheet: Sheet, board: Size, row: Size) {
+  proved require is_cut_for(batch, sheet) and sheet.is_offcut(board)
+  claim is_cut_for(batch, sheet) and keeps_other_pieces(old sheet, sheet, board)
+  claim every other: Size {
+    sheet.count(other) == (old sheet).count(other) + if other == row { 1 } else { 0 }
   }
+
+  room = sheet.pieces[board].rect.shape
+  shapes = batch.orientations(row)
+  shape = shapes.first_where(each => each.fits_in(room)) else panic("the part fits its board")
+  prove shapes.has(shape)
+  prove row < batch.parts.size and batch.accepts(row, shape)
+  spec before = sheet
+  strip = sheet.cut(board, :length, shape.length)
+  prove every other: Size { sheet.count(other) == before.count(other) }
+  piece = sheet.cut(strip, :width, shape.width)
+  prove every other: Size { sheet.count(other) == before.count(other) }
+  prove sheet.pieces[piece].rect.shape == shape and is_cut_for(batch, sheet)
+  sheet.mark(piece, row)
+}
+
+spec fn keeps_other_pieces(before: Sheet, after: Sheet, board: Size) -> Bool {
+  after.pieces.size >= before.pieces.size
+    and every number, piece in before.pieces { number == board or after.pieces[number] == piece }
 }

@@ -32,6 +32,9 @@ fn Search.most_firsts(self) -> Size { @most_seconds.size - 1 }
 
 // The most of the second kind that fit on this many sheets, with just this many of the first.
 fn Search.room(edit self, count: Size, firsts: Size) -> Size {
+  require count >= 1
+  decreases (count, 1)
+
   if @known.get((count, firsts)) is some(mix) { return mix.seconds }
   mix = if count == 1 { @one_sheet(firsts) } else { @best_halves(count, firsts) }
   @known[(count, firsts)] = mix
@@ -44,6 +47,9 @@ fn Search.one_sheet(self, firsts: Size) -> Mix {
 }
 
 fn Search.best_halves(edit self, count: Size, firsts: Size) -> Mix {
+  require count >= 2
+  decreases (count, 0)
+
   (larger, smaller) = (count - count / 2, count / 2)
   least = max(firsts.ceil_div(2), firsts - smaller * @most_firsts())
   most = min((firsts + @most_firsts()) / 2, min(firsts, larger * @most_firsts()))

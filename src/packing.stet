@@ -136,6 +136,7 @@ pub fn lay_out(batch: Batch) -> Layout {
 
 fn search_for(batch: Batch, last_step: Int) -> Layout {
   claim result.batch == batch and result.is_complete()
+  claim terminates
 
   choices = list_choices(batch)
   var search = Search { batch, choices, prices: values_by_row(choices, batch), rng: random.new(1) }

@@ -38,6 +38,13 @@ pub fn Kinds.steps(self) -> Int { 5 * @most_per_sheet.pow(4) }
 
 // Returns none if no layout has fewer sheets than `to_beat`.
 pub fn lay_out(batch: Batch, kinds: Kinds, to_beat: Int) -> Layout? {
+  claim if result is some(layout) { layout.batch == batch and layout.is_complete() }
+  claim if result is some(layout) {
+    layout.sheet_count() returns _ and layout.sheet_count() < to_beat
+  }
+
+  claim terminates
+
   (first, second) = (need_of(batch, kinds.first), need_of(batch, kinds.second))
   blocks = Blocks.new(batch.setup, first, second)
   most_seconds = blocks.most_seconds()
@@ -45,15 +52,24 @@ pub fn lay_out(batch: Batch, kinds: Kinds, to_beat: Int) -> Layout? {
 
   var layout = Layout.new(batch)
   for count, repeats in sheets {
+    invariant layout.batch == batch
+
     goal = layout.sheet_count() + repeats
     while layout.sheet_count() < goal {
-      firsts = next_parts(kinds.first, layout.missing, count)
-      seconds = next_parts(kinds.second, layout.missing, most_seconds[count])
-      _ = layout.add(blocks.saw(batch, firsts, seconds), at_most: goal - layout.sheet_count())
+      invariant layout.batch == batch
+      decreases layout.missing.sum()
+
+      var left = copy layout.missing
+      firsts = take_parts(kinds.first, count, edit left)
+      seconds = take_parts(kinds.second, most_seconds[count], edit left)
+      sheet = blocks.saw(batch, firsts, seconds)
+      prove sheet.count((firsts + seconds)[0]) > 0
+      _ = layout.add(sheet, at_most: goal - layout.sheet_count())
     }
   }
 
   if not layout.is_complete() { panic("the mix has room for every part") }
+  if layout.sheet_count() >= to_beat { panic("the mix has fewer sheets") }
   layout
 }
 
@@ -62,9 +78,21 @@ fn need_of(batch: Batch, rows: [Size]) -> Need {
   Need { shapes, quantity: rows.sum(row => batch.parts[row].quantity) }
 }
 
-// A row for each of the next `count` parts that are missing, or for as many as there are.
-fn next_parts(rows: [Size], missing: [Size], count: Size) -> List<Size> {
+// Takes `count` parts of these rows from what's `left`, or as many as there are. Returns a row for
+// each.
+fn take_parts(rows: [Size], count: Size, edit left: List<Size>) -> List<Size> {
+  claim left.size == (old left).size and every row in result { row < left.size }
+  claim every row in 0..left.size {
+    result.count(each => each == row) + left[row] == (old left)[row]
+  }
+
   var parts = List<Size>()
-  for row in rows { parts.grow_by(min(missing[row], count - parts.size), row) }
+  for row in rows {
+    while left[row] > 0 and parts.size < count {
+      parts.push(row)
+      left[row] -= 1
+    }
+  }
+
   parts
 }
