@@ -30,6 +30,9 @@
     before the next. The number shown is right for the cuts shown.
 16. Putting a pattern's cuts in order changes none of them, and none of its parts or offcuts.
 17. A part that's too large never changes a count, a pattern or a saving, apart from the rows' numbers.
+18. If the parts that fit a material are of one or two kinds, each with a cutting size of at least a
+    thirtieth of the sheet's area, it takes the fewest sheets that edge-to-edge cuts allow. Rows with
+    the same cutting size and grain are one kind.
 
 ## Other rules
 - A new job has a 3.2 mm blade and one material, "Plywood". So does a job that was saved before there
@@ -76,7 +79,8 @@
 - The last row becomes a part once it has both sizes. Until then it isn't counted or saved, and
   Ctrl-P refuses to print. The first Ctrl-Q stays and warns, and a second straight after it drops the
   row. After any other key, the next Ctrl-Q warns afresh. Ctrl-C and signals don't wait.
-- The search needn't find the best layout, so a saving may be its luck. README.md says how often.
+- Beyond rule 18, the search needn't find the best layout, so a saving may be its luck. README.md says
+  how often.
 - A reduction changes one size of one part, or that size wherever it occurs in the parts that fit,
   in every material. So it may change just one part whose size another material shares, and it names
   that part. Each saving is measured alone, so two of them may not add up.

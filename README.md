@@ -44,10 +44,19 @@ file, so a job can be lost if the window closes while its file holds something e
 A job from before there were materials opens with one, "Plywood". Once it has been changed and saved,
 an older version of the program can't open it.
 
-The layout comes from a quick search, so a better one may exist, and so may savings that it didn't
-find. A key takes about 70 ms with 12 rows, 90 ms with 100 and 150 ms with 1,000. Only the rows of
-the material that's changed count toward that. With several materials, the search for savings waits
-for half a second without a key, and the next key may then wait for a layout of another material.
+Rows with the same cutting size and grain are one kind of part. If the parts that fit a material are
+of one or two kinds, each with a cutting size of at least a thirtieth of the sheet's area, that material
+takes the fewest sheets that edge-to-edge cuts allow. That's at any quantity, however the parts are
+split into rows.
+
+Any other layout comes from a quick search, so a better one may exist. 200 sides of 1430 × 520 and 200
+tops of 1000 × 630 take 134 sheets. With one rail of 564 × 100 as well they're quoted 149, though the
+rail could be cut from an offcut of the 134.
+
+There may also be savings that weren't found. A key takes about 70 ms with 12 rows, 90 ms with 100 and
+150 ms with 1,000. Only the rows of the material that's changed count toward that. With several
+materials, the search for savings waits for half a second without a key, and the next key may then wait
+for a layout of another material.
 
 A saving can be the search's luck: the smaller layout is real, but the parts would have fitted it at
 their full size. slow/luck.stet draws orders of twelve rows, and counts a saving as luck if the order
@@ -74,10 +83,15 @@ also takes fewer sheets once one size has grown by 1 or 3 mm. Other luck may go 
   moment, and together they leave exactly the sheet's pieces.
 - A material's count is the number of sheets that its parts are cut from. None of them is blank, and
   they hold at least as much wood as the parts do.
-- The search ends. It never proposes a cut that's larger than its board, or a sheet with spare parts.
+- The search ends, as does finding the fewest sheets for one or two kinds of part. Neither proposes a cut
+  that's larger than its board, or a sheet with spare parts.
 
-These stop at the layout. That the list and the screen show each pattern once, with the right number
-of sheets and the right part numbers, is only tested. So are the metres of strip and all of the wording.
+That the fewest sheets which were worked out really hold all of the parts is checked each time, as
+they're laid out. If they didn't, it would show an error.
+
+The proofs stop at the layout. That the list and the screen show each pattern once, with the right
+number of sheets and the right part numbers, is only tested. So are the metres of strip and all of the
+wording.
 
 **Proved of the order of a pattern's cuts:**
 - The cuts can be made in the new order too, and all that's proved above of a sheet still holds.
@@ -135,7 +149,9 @@ that pass those checks, and one that failed would show an error and not give a w
 - That the savings and the numbered patterns are the same with parts that are too large as without.
 - That a material takes what it would as a job of its own, however the rows are mixed.
 - The rules for materials' names, the last row's material, and opening a job from before materials.
-- That the layouts are economical, and that they don't depend on the rows' names or order.
+- That one or two kinds of part take the fewest sheets possible. A model tries every cut and every run
+  of sheets, for drawn sheets, blades, grains and splits into rows, with up to 400 of each kind.
+- That other layouts are economical, and that no layout depends on the rows' names or order.
 - That Ctrl-P replaces just the files that are empty or begin as a list does.
 - That Ctrl-Q warns before it drops an unfinished row.
 - That Ctrl-R shows every size that a saving will change.

@@ -135,3 +135,8 @@ test "one or two kinds of part take the fewest sheets that trying every cut find
   TwoKinds { sheet, blade, first, second } = drawn
   expect sheet_count(drawn.job(seed)) == exhaustive.fewest_sheets(sheet, blade, first, second)
 }
+
+// README.md gives this example, so change it there too if the search gets better.
+test "a third kind of part leaves the order to the search, which misses" {
+  expect sheets_for([side(200), top(200), plain_part(564, 100)]) == 149
+}
