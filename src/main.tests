@@ -285,6 +285,15 @@ test "Ctrl-P doesn't replace a note that's called cuts.txt" {
   expect io.read_text("cuts.txt") == "Call the customer"
 }
 
+test "Ctrl-P doesn't replace a note that begins as a list does" {
+  run_as_written()
+  note =
+    each("Job: Mr Tran kitchen\nDeposit paid\n", "Job: Mr Tran kitchen\n", "Job: Mr Tran kitchen")
+  io.save("cuts.txt", note)
+  expect print_order_a().contains(`Not printed: "cuts.txt": it isn't a cutting list`)
+  expect io.read_text("cuts.txt") == note
+}
+
 test "Ctrl-P writes the list if its file is missing, is empty or has another order's list" {
   run_as_written()
   if each(none, "", titled_list(Quote.new(order_b()), "b.json")) is some(before) {
