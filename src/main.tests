@@ -296,7 +296,7 @@ test "Ctrl-P doesn't replace a note that begins as a list does" {
 
 test "Ctrl-P writes the list if its file is missing, is empty or has another order's list" {
   run_as_written()
-  if each(none, "", titled_list(Quote.new(order_b()), "b.json")) is some(before) {
+  if each(none, "", titled_list(Quote.new(each(order_b(), Job {})), "b.json")) is some(before) {
     io.save("cuts.txt", before)
   }
 
@@ -304,27 +304,36 @@ test "Ctrl-P writes the list if its file is missing, is empty or has another ord
   expect io.read_text("cuts.txt") == titled_list(Quote.new(order_a()), "a.json")
 }
 
-// A file is made of these, so that many begin almost as a list does, or have its heading later on.
+// A file's lines are made of these, so that many begin almost as a list does, or have its headings
+// later on.
 table Scrap  | bytes: [u8] {
   heading    | "Job: "
   no_space   | "Job:"
   lower_case | "job: "
   cut_short  | "Jo"
-  line_end   | "\n"
+  total      | "Cutting list: "
+  no_colon   | "Cutting list"
   space      | " "
+  carriage   | "\r"
   job        | `{"parts": []}`
   not_text   | [0xff, 0]
 }
 
 type Scraps = List<Scrap> where it.size <= 3
+type ScrapLines = List<Scraps> where it.size <= 3
 
-test "Ctrl-P replaces a file just if it can be read, and is empty or begins as a list does" (
-  scraps: Scraps,
+test "Ctrl-P replaces a file just if it can be read, and is empty or has a list's first two lines" (
+  drawn: ScrapLines,
   is_readable: Bool,
   is_linked: Bool,
 ) {
   run_as_written()
-  before = concat(scraps.map(scrap => scrap.bytes))
+
+  // By chance alone, few files would get either line right.
+  var lines = copy drawn
+  if each(false, true) and lines.size > 0 { lines[0] = [Scrap.heading] + lines[0].first_items(2) }
+  if each(false, true) and lines.size > 1 { lines[1] = [Scrap.total] + lines[1].first_items(2) }
+  before = lines.map(line => concat(line.map(scrap => scrap.bytes))).join("\n")
   name: Path = if is_linked { "linked.txt" } else { "cuts.txt" }
   io.save(name, before)
   if is_linked { file_details.make_symlink("linked.txt", "cuts.txt") }
@@ -332,12 +341,22 @@ test "Ctrl-P replaces a file just if it can be read, and is empty or begins as a
 
   screen = screen_after(door + print)
   after = Fs.files[name.display()]
-  is_list = scraps.first() == :heading or scraps.first_items(2) == [:no_space, :space]
-  if is_readable and (scraps.is_empty() or is_list) {
+  is_list = lines.size > 1
+    and (lines[0].first() == :heading or lines[0].first_items(2) == [:no_space, :space])
+    and lines[1].first() == :total
+
+  if is_readable and (before.is_empty() or is_list) {
     expect screen.contains("The cutting list is in cuts.txt") and after.contains("→ #1 Door")
   } else {
     expect screen.contains(`Not printed: "cuts.txt": `) and after == before
   }
+}
+
+test "Ctrl-P replaces its own list, whatever the job's file is called" {
+  run_as_written()
+  Env.arguments = [each("bếp Tran.json", "two\nlines.json")]
+  expect screen_after(door + print + "\r7" + print).contains("The cutting list is in cuts.txt")
+  expect io.read_text("cuts.txt").lines()[1] == "Cutting list: 1 sheet"
 }
 
 const side = "Side\r1200\r612\r4"
