@@ -97,8 +97,9 @@
   Ctrl-P. A missing file is written again. If the last save fails, as when the file holds something
   else, the job is printed on standard output and the exit status is 1, even after a signal. A run
   that only looked neither saves nor prints the job.
-- Ctrl-P replaces a file without asking if it's empty or begins with `Job: `, as a list does. It
-  refuses any other file, one that can't be read, a pipe or a device, and the job's own file. The
-  screen then says "Not printed:", the file's name and why.
+- Ctrl-P replaces a file without asking if it's empty, or if its first line begins `Job: ` and its
+  second `Cutting list: `. It refuses any other file, one that can't be read, a pipe or a device, and
+  the job's own file. The screen then says "Not printed:", the file's name and why.
+- A line break in the name of the job's file is printed as `�`, so that the list keeps those two lines.
 - Undo goes back to the start of this run. It shows the cell that it changes, in the table or in the
   list of materials.

@@ -38,6 +38,9 @@ not be able to weigh every order, and then one with fewer settings may exist.
 
 Sizes are finished sizes in millimetres. The screen should be at least 80 by 24.
 
+Ctrl-P only replaces an empty file or an earlier list, which is a file whose first line begins `Job: `
+and whose second begins `Cutting list: `. Notes that you've added further down a list are replaced with it.
+
 If another program has replaced the job's file, the job is printed when you quit. There's no rescue
 file, so a job can be lost if the window closes while its file holds something else.
 
@@ -152,7 +155,7 @@ that pass those checks, and one that failed would show an error and not give a w
 - That one or two kinds of part take the fewest sheets possible. A model tries every cut and every run
   of sheets, for drawn sheets, blades, grains and splits into rows, with up to 400 of each kind.
 - That other layouts are economical, and that no layout depends on the rows' names or order.
-- That Ctrl-P replaces just the files that are empty or begin as a list does.
+- That Ctrl-P replaces just the files that are empty or have a list's first two lines.
 - That Ctrl-Q warns before it drops an unfinished row.
 - That Ctrl-R shows every size that a saving will change.
 - Reading the keys, whether they come singly or together, drawing the screen, its counts and a long

@@ -26,7 +26,7 @@ Options is cli.Cli { file as "FILE", out as "--out LIST" }
 const time_to_stop = 5s
 const save_interval = 1s
 
-// Every cutting list begins with this, which is how one is told from other files.
+// Every cutting list's first line begins with this.
 const list_heading = "Job: "
 
 type Failure { message: LogLine }
@@ -81,15 +81,23 @@ fn save_or_print_job(edit state: State, path: Path) {
   }
 }
 
-// The list is headed by its job's file, so that two orders aren't mixed up at the saw.
+// The list is headed by its job's file, so that two orders aren't mixed up at the saw. A line
+// break in that name would move the second line, which `is_list` reads.
 fn titled_list(quote: Quote, path: Path) -> Text {
-  "{list_heading}{path.display()}\n{report.cutting_list(quote)}"
+  name = path.display().replace("\n", "\u{fffd}")
+  "{list_heading}{name}\n{report.cutting_list(quote)}"
+}
+
+// A note may well begin with "Job: " too, so it takes two lines to tell.
+fn is_list(contents: [u8]) -> Bool {
+  (first_line, some(rest)) = contents.cut('\n') else return false
+  first_line.starts_with(list_heading) and rest.starts_with(report.total_heading)
 }
 
 // Fails rather than replace anything but an earlier list or an empty file.
 fn write_list(out: Path, list: Str) {
   io.update(out, wait: job_file.max_wait, had => {
-    if had is some(found) and not found.is_empty() and not found.starts_with(list_heading) {
+    if had is some(found) and not found.is_empty() and not is_list(found) {
       fail NotAList { path: out.display() }
     }
 

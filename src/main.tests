@@ -184,10 +184,11 @@ test "a list that can't be written isn't said to be printed" {
 
 test "an empty table doesn't replace the last list" {
   run_as_written()
-  io.save("cuts.txt", "Job: the last list")
+  last_list = titled_list(Quote.new(job_of([plain_part(720, 400)])), "b.json")
+  io.save("cuts.txt", last_list)
   Stdin.after(1s, print)
   Stdin.after(2s, quit)
-  expect main() == 0 and io.read_text("cuts.txt") == "Job: the last list"
+  expect main() == 0 and io.read_text("cuts.txt") == last_list
 }
 
 test "the list that Ctrl-P writes is for the last key, and can be followed" {

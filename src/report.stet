@@ -10,6 +10,8 @@ type Metres = Decimal(1)
 
 const tenth_of_a_metre: Mm = 100
 
+pub const total_heading = "Cutting list: "
+
 const how_to_read = """
   Sizes are in mm. A board's first size runs with the grain, and so does a rip.
   Set the fence to the size given, so that the blade eats into the rest.
@@ -28,7 +30,7 @@ pub fn cutting_list(quote: Quote) -> Text {
 fn sheets(count: Int) -> Text { count.with_noun("sheet", "sheets") }
 
 fn summary(quote: Quote) -> Text {
-  var text = "Cutting list: {sheets(quote.sheet_count())}\nBlade {measure.show(quote.job.blade)}"
+  var text = "{total_heading}{sheets(quote.sheet_count())}\nBlade {measure.show(quote.job.blade)}"
   for material, count in quote.sheet_counts() {
     if quote.job.uses_material(material) {
       text.add("\n{material_line(quote.job, material, count)}")
