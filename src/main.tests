@@ -512,9 +512,35 @@ test "the warning isn't hidden by Ctrl-P's message" {
   expect screen_after("Side\r1200\r" + print + quit).contains(quit_warning)
 }
 
-test "Ctrl-C and signals don't wait for a half-entered part" {
+const refused_warning = "This cell is refused. Ctrl-Q again drops what you typed."
+const refused_quantity = "Side\r1200\r612\r1.000"
+
+test "Ctrl-Q stays and warns of a refused quantity, and the second time saves the old one" {
   run_as_written()
-  Stdin.after(1s, "Side\r1200\r")
+  expect screen_after(refused_quantity + quit).contains(refused_warning)
+  expect saved_quantity() == 1
+}
+
+test "a quantity that's corrected after the warning is saved by one Ctrl-Q" {
+  run_as_written()
+  expect not screen_after("{refused_quantity}{quit}\x1b1000").contains("Ctrl-Q again")
+  expect saved_quantity() == 1000
+}
+
+test "one warning tells of a refused cell and of its unfinished row" {
+  run_as_written()
+  expect screen_after("Side\r1200\r1.200" + each("", print) + quit)
+    .contains("This cell is refused, and the last row needs a size. Ctrl-Q again drops both.")
+}
+
+test "Ctrl-Q warns of a material's name that's refused" {
+  run_as_written()
+  expect screen_after("\x14plywood" + quit).contains(refused_warning)
+}
+
+test "Ctrl-C and signals don't wait for a half-entered part or a refused cell" {
+  run_as_written()
+  Stdin.after(1s, each("Side\r1200\r", refused_quantity))
   if each(true, false) { Stdin.after(2s, "\x03") } else { Signals.after(2s, :term) }
   expect main() == 130
 }
