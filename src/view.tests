@@ -328,7 +328,7 @@ test "every size that a saving changes can be read in the dialog first, and no o
   for row, part in before.parts { expect read.has("#{row + 1}") == (after.parts[row] != part) }
 }
 
-test "Ctrl-Q only drops an unfinished row straight after warning of it, and changes nothing else" (
+test "Ctrl-Q only drops what was typed straight after warning of it, and changes nothing else" (
   choices: [u8; 12],
 ) {
   keys = [
@@ -345,10 +345,11 @@ test "Ctrl-Q only drops an unfinished row straight after warning of it, and chan
     reduce,
     delete_row,
     undo,
+    materials_key,
     "\x1b[15~",
   ]
   var screen = Screen.new(job_of([plain_part(700, 400)]))
-  _ = screen.press("Side\r1")
+  _ = screen.press(each("Side\r1", "{up}\r\r\r", "{up}{up}", "{materials_key}plywood"))
   var is_warned = false
   for choice in choices {
     key = keys[choice % keys.size]
@@ -356,18 +357,24 @@ test "Ctrl-Q only drops an unfinished row straight after warning of it, and chan
 
     // The dialog only takes its own keys.
     is_quit = key == quit and screen.app.mode is not :savings(_)
-    should_warn = is_quit and before.table.has_unfinished_row() and not is_warned
+
+    // These are the two things that Ctrl-P stops for.
+    var printing = copy screen.app
+    (is_refused, is_unfinished) = (not printing.finish_typing(), before.table.has_unfinished_row())
+    should_warn = is_quit and (is_refused or is_unfinished) and not is_warned
     text = screen.press(key)
     expect screen.session.has_quit() == (is_quit and not should_warn)
     if screen.session.has_quit() { return }
 
     if key == quit { expect screen.app.editor == before }
-    expect text.contains("Ctrl-Q again drops it") == should_warn
+    expect text.count("Ctrl-Q again drops") == if should_warn { 1 } else { 0 }
+    expect text.contains("cell is refused") == (should_warn and is_refused)
+    expect text.contains("last row needs a size") == (should_warn and is_unfinished)
     is_warned = should_warn
 
     // Time that passes isn't a key.
     screen.session.advance(10s)
-    expect screen.press("").contains("Ctrl-Q again drops it") == should_warn
+    expect screen.press("").contains("Ctrl-Q again drops") == should_warn
   }
 }
 
