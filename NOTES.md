@@ -40,7 +40,8 @@
   nothing is turned unless I say so.
 - A job has one to nine materials, each with a name, a sheet and a strip. The blade is the job's.
 - A new material exists once it has a name, and starts at 2440 × 1220 with 1 mm strips. Sizes that are
-  typed before its name wait in the list's last row. They aren't saved, and Ctrl-Q doesn't warn of them.
+  typed before its name wait in the list's last row. They aren't saved, and Ctrl-Q only warns of
+  one that's refused.
 - A material's name loses its outer spaces. It's refused if it's empty, or is another's in any case.
 - Erasing the only material is refused, and so is erasing one that a row uses, even an unfinished last
   row. Otherwise the later ones are renumbered, and every row keeps its material.
@@ -72,13 +73,16 @@
   its start.
 - An edit that would leave a part no larger than its strips is refused, as is such a move to another
   material.
-- While a cell holds something that's refused, its old value stands, and the cursor stays there.
+- While a cell holds something that's refused, its old value stands, the cursor stays there, and
+  Ctrl-P refuses to print.
 - Keys that are pressed while the program is busy wait their turn. Alt with a key is read as Esc and
   then that key. But a waiting Esc with `[` or a capital `O` after it is taken for the start of a key
   such as an arrow, since a terminal sends those the same way.
 - The last row becomes a part once it has both sizes. Until then it isn't counted or saved, and
-  Ctrl-P refuses to print. The first Ctrl-Q stays and warns, and a second straight after it drops the
-  row. After any other key, the next Ctrl-Q warns afresh. Ctrl-C and signals don't wait.
+  Ctrl-P refuses to print.
+- With a refused cell or an unfinished last row, the first Ctrl-Q stays and warns, of both if there are
+  both. A second straight after it drops them. After any other key, the next Ctrl-Q warns afresh.
+  Ctrl-C and signals don't wait, and keep what the table shows, even a size that's half typed.
 - Beyond rule 18, the search needn't find the best layout, so a saving may be its luck. README.md says
   how often.
 - A reduction changes one size of one part, or that size wherever it occurs in the parts that fit,

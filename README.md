@@ -34,7 +34,7 @@ not be able to weigh every order, and then one with fewer settings may exist.
 | Ctrl-K | Show each sheet's picture and its cuts, as they're printed. Up and Down scroll them |
 | Ctrl-R | Make one of the reductions. Left and Right scroll through what it saves and changes |
 | Ctrl-P | Write the cutting list to cuts.txt, unless that holds something other than a list |
-| Ctrl-D, Ctrl-Z, Ctrl-Q | Erase the row, undo, quit. If the last row needs a size, Ctrl-Q warns first |
+| Ctrl-D, Ctrl-Z, Ctrl-Q | Erase the row, undo, quit. If a cell is refused or the last row needs a size, Ctrl-Q warns first |
 
 Sizes are finished sizes in millimetres. The screen should be at least 80 by 24.
 
@@ -156,7 +156,7 @@ that pass those checks, and one that failed would show an error and not give a w
   of sheets, for drawn sheets, blades, grains and splits into rows, with up to 400 of each kind.
 - That other layouts are economical, and that no layout depends on the rows' names or order.
 - That Ctrl-P replaces just the files that are empty or have a list's first two lines.
-- That Ctrl-Q warns before it drops an unfinished row.
+- That Ctrl-Q warns before it drops a refused cell or an unfinished row.
 - That Ctrl-R shows every size that a saving will change.
 - Reading the keys, whether they come singly or together, drawing the screen, its counts and a long
   name, and undo.

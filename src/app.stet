@@ -66,9 +66,11 @@ pub fn App.open_cuts(edit self, pattern: Size) {
   @mode = :cuts(pattern, Frozen.of(report.pattern_lines(@quote.value, pattern)))
 }
 
-// Returns whether to quit. An unfinished row would be lost, so then it takes asking twice.
+// Returns whether to quit. A refused cell or an unfinished row would be lost, so then it takes
+// asking twice.
 pub fn App.ask_to_quit(edit self) -> Bool {
-  if @is_quit_pending or not @editor.table.has_unfinished_row() { return true }
+  would_lose = @editor.has_refused_cell() or @editor.table.has_unfinished_row()
+  if @is_quit_pending or not would_lose { return true }
   @is_quit_pending = true
   false
 }

@@ -53,9 +53,12 @@ fn Editor.retype(edit self, take text: Text) {
   @typing = Typing { before, text }
 }
 
+// Whether the cursor's cell shows something that isn't in the table. A wrong choice doesn't stay.
+pub fn Editor.has_refused_cell(self) -> Bool { @refusal is not none and @typed() is not none }
+
 // Keeps what was typed. Returns false, and changes nothing, if that has been refused.
 pub fn Editor.finish_typing(edit self) -> Bool {
-  if @refusal is not none and @typed() is not none { return false }
+  if @has_refused_cell() { return false }
   @refusal = none
   if @typing.take() is some(typing) and typing.before.value != @table {
     @undo_steps.push(UndoStep { table: typing.before, cursor: @cursor })

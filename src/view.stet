@@ -5,6 +5,7 @@ import extra/tui { Style }
 import ./app { App }
 import ./cuts_view
 import ./diagram
+import ./editor { Editor }
 import ./report
 import ./savings_view
 import ./sheets_view
@@ -35,8 +36,16 @@ pub fn show(edit app: App, warning: Str = "") {
 
   if not warning.is_empty() { warn(warning) }
   if is_command('q', "quit") and app.ask_to_quit() { ui.quit() }
-  if app.is_quit_pending { warn("The last row needs a size. Ctrl-Q again drops it.") }
+  if app.is_quit_pending { warn(quit_warning(app.editor)) }
   ui.key_help()
+}
+
+fn quit_warning(editor: Editor) -> Str {
+  match (editor.has_refused_cell(), editor.table.has_unfinished_row()) {
+    (true, true) => "This cell is refused, and the last row needs a size. Ctrl-Q again drops both."
+    (true, false) => "This cell is refused. Ctrl-Q again drops what you typed."
+    (false, _) => "The last row needs a size. Ctrl-Q again drops it."
+  }
 }
 
 fn warn(message: Str) { ui.text(message, style: Style { color: :red, bold: true }) }
