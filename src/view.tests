@@ -139,6 +139,48 @@ test "a saving is pointed out, can be made, and can be undone" {
   expect screen.press(undo).contains("│6 sheets")
 }
 
+fn pegs(rows: Size) -> List<Part> {
+  List.filled(rows, Part { ..plain_part(10, 10), name: "Peg" })
+}
+
+// Makes the first saving that changes this many sizes to 608, with the cursor in the last row.
+fn Screen.reduce_to_608(edit self, size_count: Size) {
+  loop {
+    index = @app.search.found.find_where(saving => {
+      saving.reduction.to() == 608 and saving.reduction.places.size == size_count
+    })
+
+    if index is some(at) {
+      _ = @press(reduce)
+      _ = @press(down.repeat(at) + "\r")
+      return
+    }
+
+    expect not @app.search.is_done()
+    @app.search_further()
+  }
+}
+
+test "undoing a saving brings its size into view, under the cursor" {
+  var screen = Screen.new(job_of([Part { ..plain_part(1200, 612, 4), name: "Side" }] + pegs(20)))
+  screen.reduce_to_608(1)
+  expect not screen.press("").contains("│ 1 Side")
+
+  text = screen.press(undo)
+  expect text.contains("│ 1 Side") and shown_count(text) == 2
+  expect screen.app.editor.cursor == :entry(0, :width)
+  expect ui.highlighted_text(screen.frame()).words().has("612")
+}
+
+test "undoing a saving in two rows puts the cursor in the first" {
+  sides = ["Left", "Right"].map(name => Part { ..plain_part(1200, 612, 2), name })
+  job = job_of(pegs(3) + sides + pegs(20))
+  var screen = Screen.new(job)
+  screen.reduce_to_608(2)
+  expect screen.press(undo).contains("│ 4 Left")
+  expect screen.app.editor.cursor == :entry(3, :width) and screen.app.editor.table.job == job
+}
+
 test "an edit withdraws the savings that were found before it" {
   var screen = Screen.new(job_of([plain_part(2400, 612, 2)]))
   expect screen.wait_for_savings().contains("Saves 1")
