@@ -1,3 +1,4 @@
+import ./measure { Length }
 import ./samples { job_m, job_of, plain_part }
 
 // Types each text in a cell of its own, and moves on from all but the last.
@@ -128,6 +129,35 @@ type Step =
   | remove
   | move(Direction)
   | jump(i8)
+  | reduce([Bool; 6])
+
+// Takes a little off those of the first six sizes that are chosen, as a saving does.
+fn Editor.reduce(edit self, chosen: [Bool]) {
+  if not @finish_typing() { return }
+  var parts = copy @table.job.parts
+  for row in 0..min(parts.size, 3) {
+    edit size = parts[row].finished
+    if chosen[2 * row] { size.length = Length.of(size.length - 1) else return }
+    if chosen[2 * row + 1] { size.width = Length.of(size.width - 1) else return }
+  }
+
+  @replace_job(Job.checked(@table.job.blade, @table.job.materials, parts) else return)
+}
+
+fn Editor.take_step(edit self, step: Step) {
+  match step {
+    :digit(digit) => @type_text("{digit % 10}")
+    :other(char) => @type_text("{char}")
+    :backspace => @backspace()
+    :cancel => @escape()
+    :materials => @open_materials()
+    :undo => @undo()
+    :remove => @remove_row()
+    :move(direction) => @move(direction)
+    :jump(rows) => @jump(rows)
+    :reduce(chosen) => @reduce(chosen)
+  }
+}
 
 test "whatever is pressed, the cursor stays on the table and all of it can be undone" (
   steps: List<Step>,
@@ -136,17 +166,7 @@ test "whatever is pressed, the cursor stays on the table and all of it can be un
   var editor = if has_materials { Editor.new(job_m()) } else { on_length() }
   start = editor.table
   for step in steps {
-    match step {
-      :digit(digit) => editor.type_text("{digit % 10}")
-      :other(char) => editor.type_text("{char}")
-      :backspace => editor.backspace()
-      :cancel => editor.escape()
-      :materials => editor.open_materials()
-      :undo => editor.undo()
-      :remove => editor.remove_row()
-      :move(direction) => editor.move(direction)
-      :jump(rows) => editor.jump(rows)
-    }
+    editor.take_step(step)
 
     table = editor.table
     expect table.row(table.job.parts.size).material < table.job.materials.size
@@ -159,4 +179,36 @@ test "whatever is pressed, the cursor stays on the table and all of it can be un
 
   for _ in steps { editor.undo() }
   expect editor.table == start
+}
+
+// The cells of the parts that read differently, from the top left. The tables have the same cells.
+fn changed_cells(one: Table, other: Table) -> List<Cell> {
+  var cells = List<Cell>()
+  for row in 0..one.job.parts.size {
+    cells.append(one.columns().map(column => Cell.entry(row, column)))
+  }
+
+  cells.filter(cell => one.text_at(cell) != other.text_at(cell))
+}
+
+test "whatever was done, undo puts the cursor on the first of the parts' cells that it changes" (
+  steps: List<Step>,
+) {
+  var editor = Editor.new(job_m())
+  for step in steps { editor.take_step(step) }
+  for _ in steps {
+    before = editor.table
+    editor.undo()
+    after = editor.table
+
+    // A row that comes or goes moves those below it, so there it's the row that counts.
+    if after.job.materials.size != before.job.materials.size {
+      expect editor.is_in_materials()
+    } else if after.job.parts.size != before.job.parts.size {
+      row = editor.cursor.row() else panic("the cursor is in the table")
+      expect after.without_row(row).job == before.job or before.without_row(row).job == after.job
+    } else if changed_cells(before, after).first() is some(cell) {
+      expect editor.cursor == cell
+    }
+  }
 }
