@@ -106,4 +106,4 @@
   the job's own file. The screen then says "Not printed:", the file's name and why.
 - A line break in the name of the job's file is printed as `�`, so that the list keeps those two lines.
 - Undo goes back to the start of this run. It shows the cell that it changes, in the table or in the
-  list of materials.
+  list of materials. For a saving, the cursor goes to the earliest row, and its length before its width.

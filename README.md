@@ -159,6 +159,6 @@ that pass those checks, and one that failed would show an error and not give a w
 - That Ctrl-Q warns before it drops a refused cell or an unfinished row.
 - That Ctrl-R shows every size that a saving will change.
 - Reading the keys, whether they come singly or together, drawing the screen, its counts and a long
-  name, and undo.
+  name, and undo, with where it puts the cursor.
 - Saving the job: within about a second, on a failing disk, beside another program, and after its file
   has been removed or replaced.

@@ -8,6 +8,7 @@ pub type Direction = up | down | left | right
 // `before` is the table without `text`, and is what's shown while `text` is refused.
 data Typing { before: Frozen<Table>, text: Text }
 
+// `cursor` is where undo puts the cursor, so that what it changes is in view.
 data UndoStep { table: Frozen<Table>, cursor: Cell }
 
 // `table_cursor` is where the cursor was when it went to the list of materials.
@@ -111,12 +112,14 @@ fn nearest(table: Table, cell: Cell) -> Cell {
 
 pub fn Editor.remove_row(edit self) {
   if @cursor is :setting(_) or not @finish_typing() { return }
-  if @cursor is :entry(row, _) { @change_to(@table.without_row(row)) }
+  if @cursor is :entry(row, _) { @change_to(@table.without_row(row), @cursor) }
   if @cursor is :material(index, _) {
-    @change_to(@table.without_material(index) catch refusal {
+    table = @table.without_material(index) catch refusal {
       @refusal = refusal
       return
-    })
+    }
+
+    @change_to(table, @cursor)
   }
 }
 
@@ -125,12 +128,24 @@ pub fn Editor.replace_job(edit self, take job: Job) {
   require job.parts.size == @table.job.parts.size
 
   if not @finish_typing() { @cancel_typing() }
-  @change_to(Table { ..@table, job })
+  changed = first_resized(@table.job, job) else @cursor
+  @change_to(Table { ..@table, job }, changed)
 }
 
-fn Editor.change_to(edit self, take table: Table) {
+// The first size that differs, going down the rows, with a row's length before its width.
+fn first_resized(before: Job, after: Job) -> Cell? {
+  for row, part in before.parts {
+    size = after.parts[row].finished
+    if size.length != part.finished.length { return :entry(row, :length) }
+    if size.width != part.finished.width { return :entry(row, :width) }
+  }
+
+  none
+}
+
+fn Editor.change_to(edit self, take table: Table, changed: Cell) {
   if table == @table { return }
-  @undo_steps.push(UndoStep { table: Frozen.of(replace(edit @table, table)), cursor: @cursor })
+  @undo_steps.push(UndoStep { table: Frozen.of(replace(edit @table, table)), cursor: changed })
 }
 
 // Left and right go round to the neighboring line. The settings are the line above the first row.

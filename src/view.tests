@@ -164,10 +164,10 @@ fn Screen.reduce_to_608(edit self, size_count: Size) {
 test "undoing a saving brings its size into view, under the cursor" {
   var screen = Screen.new(job_of([Part { ..plain_part(1200, 612, 4), name: "Side" }] + pegs(20)))
   screen.reduce_to_608(1)
-  expect not screen.press("").contains("│ 1 Side")
+  expect not screen.press("").contains("│1 Side")
 
   text = screen.press(undo)
-  expect text.contains("│ 1 Side") and shown_count(text) == 2
+  expect text.contains("│1 Side") and shown_count(text) == 2
   expect screen.app.editor.cursor == :entry(0, :width)
   expect ui.highlighted_text(screen.frame()).words().has("612")
 }
@@ -177,7 +177,7 @@ test "undoing a saving in two rows puts the cursor in the first" {
   job = job_of(pegs(3) + sides + pegs(20))
   var screen = Screen.new(job)
   screen.reduce_to_608(2)
-  expect screen.press(undo).contains("│ 4 Left")
+  expect screen.press(undo).contains("│4 Left")
   expect screen.app.editor.cursor == :entry(3, :width) and screen.app.editor.table.job == job
 }
 
