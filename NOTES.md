@@ -1,9 +1,8 @@
 # Notes
 
 ## Open questions about the spec
-- **May a cut go ahead of an earlier one at its own setting, if that saves setting the fence?** It
-  may, since today's order is only asked for "otherwise". Twenty kitchens then have the fence set 95
-  times. If no cut ever went out of turn, it would be 98.
+- **Should Ctrl-P replace an older list for a job whose file's name has a line break in it?** It
+  doesn't. That list's second line is the rest of the name, so it can't be told from a note.
 
 ## Rules that must always hold
 1. Every part that I need is in the layout exactly as many times as I asked for, or is listed as too
@@ -60,7 +59,8 @@
   fewest possible.
 - Among orders with as few settings, the cuts at one setting stay in the layout's turn if they can, and
   then the settings go by their first cuts. A setting takes every cut that's ready and in turn. If
-  no setting can be saved, the layout's order stands.
+  no setting can be saved, the layout's order stands. A cut may go ahead of an earlier one at its own
+  setting, if that saves a setting.
 - Cuts are numbered in the order shown, and boards are lettered in the order in which they're made.
 - `Fence settings: 2` follows a pattern's last cut, in the list and in Ctrl-K. It counts the first cut
   and each change of setting, for one sheet. A pattern with no cuts has no such line.
@@ -84,7 +84,7 @@
   both. A second straight after it drops them. After any other key, the next Ctrl-Q warns afresh.
   Ctrl-C and signals don't wait, and keep what the table shows, even a size that's half typed.
 - Beyond rule 18, the search needn't find the best layout, so a saving may be its luck. README.md says
-  how often.
+  how often. Savings are offered in large orders too.
 - A reduction changes one size of one part, or that size wherever it occurs in the parts that fit,
   in every material. So it may change just one part whose size another material shares, and it names
   that part. Each saving is measured alone, so two of them may not add up.

@@ -38,6 +38,10 @@ not be able to weigh every order, and then one with fewer settings may exist.
 
 Sizes are finished sizes in millimetres. The screen should be at least 80 by 24.
 
+Keys that are pressed while the program is busy wait their turn. But a waiting Esc with a capital `O` or
+a `[` straight after it is read as another key, such as an arrow. So if the screen is behind, let it
+catch up after Esc before you type a name such as `Oak`.
+
 Ctrl-P only replaces an empty file or an earlier list, which is a file whose first line begins `Job: `
 and whose second begins `Cutting list: `. Notes that you've added further down a list are replaced with it.
 
