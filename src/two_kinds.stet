@@ -32,8 +32,8 @@ pub fn kinds_of(batch: Batch) -> Kinds? {
   }
 }
 
-// Laying these out takes no longer than about this many of the search's steps. Most of it goes to
-// joining blocks, and each of a pair has two numbers of parts.
+// Laying these out was measured to take up to about this many of the search's steps. Most of it
+// goes to trying each count of the two kinds with each way to split that in two.
 pub fn Kinds.steps(self) -> Int { 5 * @most_per_sheet.pow(4) }
 
 // Returns none if no layout has fewer sheets than `to_beat`.
