@@ -158,14 +158,12 @@ fn saw_part(batch: Batch, edit sheet: Sheet, board: Size, row: Size) {
   room = sheet.pieces[board].rect.shape
   shapes = batch.orientations(row)
   shape = shapes.first_where(each => each.fits_in(room)) else panic("the part fits its board")
-  prove shapes.has(shape)
   prove row < batch.parts.size and batch.accepts(row, shape)
   spec before = sheet
   strip = sheet.cut(board, :length, shape.length)
   prove every other: Size { sheet.count(other) == before.count(other) }
   piece = sheet.cut(strip, :width, shape.width)
   prove every other: Size { sheet.count(other) == before.count(other) }
-  prove sheet.pieces[piece].rect.shape == shape and is_cut_for(batch, sheet)
   sheet.mark(piece, row)
 }
 

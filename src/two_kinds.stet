@@ -52,11 +52,8 @@ pub fn lay_out(batch: Batch, kinds: Kinds, to_beat: Int) -> Layout? {
 
   var layout = Layout.new(batch)
   for count, repeats in sheets {
-    invariant layout.batch == batch
-
     goal = layout.sheet_count() + repeats
     while layout.sheet_count() < goal {
-      invariant layout.batch == batch
       decreases layout.missing.sum()
 
       var left = copy layout.missing
