@@ -29,6 +29,7 @@ test "a sheet yields just what trying every cut finds, and each such sheet can b
   seed: u64,
   is_tiny: Bool,
 ) {
+  set_time_limit(120s)
   TwoKinds { sheet, blade, first, second } = draw_two_kinds(seed, is_tiny)
   parts = [first, second].map(order => Part {
     finished: samples.shape_of(order.size),

@@ -31,7 +31,8 @@ pub fn fewest_sheets(sheet: Board, blade: Int, first: Order, second: Order) -> I
 pub fn sheets_to_yield(one_sheet: [Int], firsts: Int, seconds: Int) -> Int {
   var so_far: Yield = [0], count = 0
   while not (so_far.get(firsts) is some(most) and most >= seconds) {
-    so_far = together(so_far, one_sheet)
+    before = copy so_far
+    improve(edit so_far, before, one_sheet)
     so_far.truncate(firsts + 1)
     count += 1
   }
@@ -39,18 +40,12 @@ pub fn sheets_to_yield(one_sheet: [Int], firsts: Int, seconds: Int) -> Int {
   count
 }
 
-fn together(one: [Int], other: [Int]) -> Yield {
-  var both = List.filled(one.size + other.size - 1, 0)
+// Raises `best` to what these two yield together, wherever that's more.
+fn improve(edit best: Yield, one: [Int], other: [Int]) {
+  best.grow_to(one.size + other.size - 1, 0)
   for i, x in one {
-    for j, y in other { both[i + j] = max(both[i + j], x + y) }
+    for j, y in other { best[i + j] = max(best[i + j], x + y) }
   }
-
-  both
-}
-
-fn improve(edit best: Yield, other: [Int]) {
-  best.grow_to(other.size, 0)
-  for i, x in other { best[i] = max(best[i], x) }
 }
 
 // How long a line of parts can be, from the shortest up. Parts can be pushed into a corner, so no
@@ -66,31 +61,36 @@ fn lines(sizes: [Int], blade: Int, room: Int) -> List<Int> {
   found.keys().sorted()
 }
 
+// The ways to cut the line at this index in two, as the indexes of the shorter and the longer.
+fn cuts_of(all: [Int], index: Size, blade: Int) -> List<(Int, Int)> {
+  var cuts = List<(Int, Int)>()
+  for near, size in all {
+    rest = all.partition_point(line => size + blade + line <= all[index]) - 1
+    if rest >= near { cuts.push((near, rest)) }
+  }
+
+  cuts
+}
+
 pub fn sheet_yield(sheet: Board, blade: Int, first: Order, second: Order) -> Yield {
   boards = first.boards() + second.boards()
   lengths = lines(boards.map(board => board.0), blade, sheet.0)
   widths = lines(boards.map(board => board.1), blade, sheet.1)
+  rips = List.filled_by(widths.size, j => cuts_of(widths, j, blade))
 
-  var yields = Map<Board, Yield>(), largest: Yield = [0]
-  for length in lengths {
-    for width in widths {
+  // There's one for each of those lengths with each of those widths.
+  var yields = List<List<Yield>>()
+  for i, length in lengths {
+    crosscuts = cuts_of(lengths, i, blade)
+    yields.push([])
+    for j, width in widths {
       var best: Yield = [if second.fits((length, width)) { 1 } else { 0 }]
       if first.fits((length, width)) { best.push(0) }
-
-      for near in lengths {
-        rest = lengths.last_where(line => near + blade + line <= length) else break
-        improve(edit best, together(yields[(near, width)], yields[(rest, width)]))
-      }
-
-      for near in widths {
-        rest = widths.last_where(line => near + blade + line <= width) else break
-        improve(edit best, together(yields[(length, near)], yields[(length, rest)]))
-      }
-
-      yields[(length, width)] = best
-      largest = best
+      for (near, rest) in crosscuts { improve(edit best, yields[near][j], yields[rest][j]) }
+      for (near, rest) in rips[j] { improve(edit best, yields[i][near], yields[i][rest]) }
+      yields[i].push(best)
     }
   }
 
-  largest
+  yields[lengths.size - 1][widths.size - 1]
 }

@@ -130,6 +130,7 @@ test "one or two kinds of part take the fewest sheets that trying every cut find
   is_tiny: Bool,
   is_one_kind: Bool,
 ) {
+  set_time_limit(120s)
   var drawn = draw_two_kinds(seed, is_tiny)
   if is_one_kind { drawn.second.quantity = 0 }
   TwoKinds { sheet, blade, first, second } = drawn

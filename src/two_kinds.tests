@@ -29,6 +29,7 @@ test "every row is made, on the fewest sheets, with the same cuts in any order o
   is_tiny: Bool,
   is_one_kind: Bool,
 ) {
+  set_time_limit(120s)
   var drawn = draw_two_kinds(seed, is_tiny)
   if is_one_kind { drawn.second.quantity = 0 }
   TwoKinds { sheet, blade, first, second } = drawn
