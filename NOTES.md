@@ -1,9 +1,5 @@
 # Notes
 
-## Open questions about the spec
-- **Should Ctrl-P replace an older list for a job whose file's name has a line break in it?** It
-  doesn't. That list's second line is the rest of the name, so it can't be told from a note.
-
 ## Rules that must always hold
 1. Every part that I need is in the layout exactly as many times as I asked for, or is listed as too
    large. It's only listed as too large if it really can't be cut from a sheet.
@@ -105,5 +101,6 @@
   second `Cutting list: `. It refuses any other file, one that can't be read, a pipe or a device, and
   the job's own file. The screen then says "Not printed:", the file's name and why.
 - A line break in the name of the job's file is printed as `�`, so that the list keeps those two lines.
+  An older list that has the break itself is refused, since it can't be told from a note.
 - Undo goes back to the start of this run. It shows the cell that it changes, in the table or in the
   list of materials. For a saving, the cursor goes to the earliest row, and its length before its width.
