@@ -7,7 +7,7 @@ import system { FakeDisk, FakeEnv, FakeLog, FakeStdin, FakeStdout }
 import tasks
 import unix { FakeTerminal }
 import extra/tui
-import ./job { Job, Part }
+import ./job { Job, Material, Part }
 import ./samples { job_m, job_of, order_a, order_b, plain_part }
 import ./workshop
 
@@ -594,4 +594,46 @@ test "a job in three materials is typed, quoted, saved and printed" {
   expect list.lines().last_where(line => line.starts_with("Pattern"))
     == "Pattern 3 of 3: 1 sheet of Oak"
   workshop.follow(list.trim_prefix("Job: order.json\n"), job_m())
+}
+
+test "one Ctrl-Q drops the sizes of a material that has no name" {
+  run_as_written()
+  Stdin.after(1s, side + "\x14\r1830\r915")
+  Stdin.after(2s, quit)
+  expect main() == 0 and not Stdout.out.contains("Ctrl-Q again")
+  expect JobFile.load("order.json").job().materials == [Material { name: "Plywood" }]
+}
+
+test "Ctrl-P says that there are no parts" {
+  run_as_written()
+  expect screen_after(print).contains("Not printed: there are no parts.")
+}
+
+test "a part that's too large is listed with no pattern, and Ctrl-P's message goes by itself" {
+  run_as_written()
+  Stdin.after(1s, "Plinth\r3000\r100\r1\x0b")
+  Stdin.after(3s, print)
+  Stdin.after(9s, quit)
+  code = main_beside(() => {
+    _ = tasks.sleep(2s)
+    expect screen_text().contains(" Parts ")
+    _ = tasks.sleep(2s)
+    expect screen_text().contains("The cutting list is in cuts.txt")
+    _ = tasks.sleep(4s)
+    expect not screen_text().contains("The cutting list is in")
+  })
+
+  list = io.read_text("cuts.txt")
+  expect code == 0 and list.lines().has("Cutting list: 0 sheets") and not list.contains("Pattern")
+  expect list.lines().has("TOO LARGE for a sheet, and not counted: #1 Plinth")
+}
+
+test "--print takes no --out" {
+  run_as_written()
+  io.save("order.json", job_file.encode(job_of([plain_part(720, 400)])))
+  Env.arguments = ["order.json", "--print", "--out", "list.txt"]
+  expect main() == 2 and Stdout.out.is_empty() and not io.exists("list.txt")
+  expect Log.lines.any(
+    line => line.contains("--print writes to standard output, and takes no --out")
+  )
 }

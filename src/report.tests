@@ -223,3 +223,12 @@ test "sides and tops are listed on 134 sheets, however they're split into rows" 
   expect list.lines()[0] == "Cutting list: 134 sheets"
   workshop.follow(list, job_of(parts))
 }
+
+// Above thirty rows of two kinds the search is skipped, so the patterns come from elsewhere.
+test "thirty rows of two kinds are listed in full, and so are thirty-one" {
+  (rows, sheet_count, pattern_count): (Size, Int, Int) = each((30, 27, 25), (31, 28, 28))
+  kinds = [plain_part(720, 560, 8), plain_part(564, 560, 4)]
+  quote = Quote.new(job_of(List.filled_by(rows, row => kinds[row % 2])))
+  expect quote.sheet_count() == sheet_count and quote.pattern_count() == pattern_count
+  workshop.follow(cutting_list(quote), quote.job)
+}

@@ -674,3 +674,50 @@ test "Esc goes back from the list of materials in a job with more parts than mat
   expect screen.press(materials_key).contains(" Materials ")
   expect screen.press(escape).contains(" Parts ")
 }
+
+test "the top line and the list of materials edit the same sheet and strip" {
+  var screen = Screen.new(Job {})
+  list = screen.press("{up}2500\r1250\r4\r0,5\r{materials_key}")
+  lines = list.lines().map(line => line.words().list().join(" "))
+  expect lines[2].starts_with("│1 Plywood 2500 1250 0.5 ")
+  expect lines[3].starts_with("│+ _ 2440 1220 1 ")
+
+  _ = screen.press(up + left + left)
+  expect screen.app.editor.cursor == :material(0, :name)
+  expect screen.press("\r2800\r2070\r{escape}").starts_with(" Sheet 2800 × 2070 Blade 4 Strip 0.5 ")
+
+  expect screen.press(undo).contains(" Materials ")
+  expect screen.app.editor.cursor == :material(0, :width)
+  expect ui.highlighted_text(screen.frame()).words().list() == ["1250"]
+}
+
+test "a saving closes its dialog, can be undone from the list of materials, and is found again" {
+  var screen = Screen.new(Job {})
+  _ = screen.press("Side\r1200\r612\r4")
+  expect screen.wait_for_savings().contains("Saves 1: 612 → 608")
+  reduced = screen.press(reduce + "\r")
+  expect not reduced.contains("Make a reduction") and shown_count(reduced) == 1
+
+  undone = screen.press(materials_key + undo)
+  expect undone.contains(" Parts ") and shown_count(undone) == 2
+  expect screen.app.editor.cursor == :entry(0, :width)
+  expect ui.highlighted_text(screen.frame()).words().has("612")
+  expect screen.wait_for_savings().contains("Saves 1: 612 → 608")
+}
+
+test "a Vietnamese keyboard's W puts the grain along the width" {
+  var screen = Screen.new(Job {})
+  expect screen.press("Front\r600\r2000\r1\r").contains("too large")
+  expect shown_count(screen.press(each("ư", "Ư"))) == 1
+  expect screen.app.editor.table.job.parts[0].grain == :width
+}
+
+test "Left goes round from the first pattern to the last" {
+  parts = [plain_part(2440, 1220, 3), plain_part(2440, 700), plain_part(2440, 900, 2)]
+  var screen = Screen.new(job_of(parts))
+  expect screen.press(home + cuts).contains("Pattern 1 of 3: 3 sheets of Plywood")
+  text = screen.press(left)
+  expect text.contains("Pattern 3 of 3: 2 sheets of Plywood")
+  expect cuts_panel(text)
+    == ["1.  A  2440 × 1220  rip at 900  → #3; rest: offcut 2440 × 316.8", "Fence settings: 1"]
+}
