@@ -5,17 +5,13 @@ import ./job {
 }
 import ./measure { Length, Shape, Thickness }
 
-pub table Setting | title: Str {
-  sheet_length    | "Sheet"
-  sheet_width     | "×"
-  blade           | "Blade"
-  strip           | "Strip"
-}
-
 pub type Column = part | length | width | quantity | grain | edges | material
 
 // The columns of the list of materials.
 pub type Field = name | length | width | strip
+
+// The cells of the line above the parts. A `field` is that of the job's only material.
+pub type Setting = blade | field(Field)
 
 pub type Cell =
   | setting(Setting)
@@ -64,12 +60,15 @@ pub fn Cell.row(self) -> Size? {
   if self is :entry(row, _) { row } else { none }
 }
 
+pub fn Cell.is_name(self) -> Bool { self is :entry(_, :part) | :material(_, :name) }
+
 // In these cells each key is a choice by itself, and not a piece of the value.
 pub fn Cell.takes_single_keys(self) -> Bool { self is :entry(_, :grain | :edges | :material) }
 
 // With several materials, sheets and strips are set in the list of materials.
 pub fn Table.settings(self) -> List<Setting> {
-  Setting.all.filter(setting => setting is :blade or not @job.has_several_materials())
+  if @job.has_several_materials() { return [:blade] }
+  [:field(:length), :field(:width), :blade, :field(:strip)]
 }
 
 pub fn Table.columns(self) -> List<Column> {
@@ -117,17 +116,11 @@ fn MaterialRow.material(self) -> Material? {
 
 pub fn Table.text_at(self, cell: Cell) -> Text {
   match cell {
-    :setting(setting) => setting_text(@job.setup(0), setting)
+    :setting(:blade) => measure.show(@job.blade)
+    :setting(:field(field)) => field_text(@material_row(0), field)
     :entry(index, column) => column_text(@row(index), column)
     :material(index, field) => field_text(@material_row(index), field)
   }
-}
-
-table setting_text(setup: Setup, setting: Setting) -> Text {
-  _ | :sheet_length => measure.show(setup.sheet.length)
-  _ | :sheet_width  => measure.show(setup.sheet.width)
-  _ | :blade        => measure.show(setup.blade)
-  _ | :strip        => measure.show(setup.strip)
 }
 
 fn column_text(row: Row, column: Column) -> Text {
@@ -170,42 +163,46 @@ pub fn Table.with_typed(self, cell: Cell, typed: Str) -> Table {
       }
   }
 
-  if typed.is_empty() and cell is not (:entry(_, :part) | :material(_, :name)) { return self }
-
-  var blade: Thickness = @job.blade, materials: List<Material> = copy @job.materials
-  var parts = copy @job.parts, new_row = copy @new_row, new_material = copy @new_material
-  match cell {
-    :setting(setting) => set_setting(edit blade, edit materials[0], setting, typed)
-    :entry(index, column) => {
-      var row = @row(index)
-      set_column(edit row, column, typed, materials.size)
-      match row.part() {
-        none => new_row = row
-        some(part) if index < parts.size => parts[index] = part
-        some(part) => {
-          parts.push(part)
-          new_row = none
-        }
-      }
-    }
-    :material(index, field) => {
-      if index == max_materials { fail Refusal.no_room }
-      var row = @material_row(index)
-      set_field(edit row, field, typed)
-      match row.material() {
-        none => new_material = row
-        some(material) if index < materials.size => materials[index] = material
-        some(material) => {
-          materials.push(material)
-          new_material = MaterialRow {}
-        }
-      }
-    }
+  if typed.is_empty() and not cell.is_name() { return self }
+  changed = match cell {
+    :setting(:blade) => Table { ..self, job: Job { ..@job, blade: read_thickness(typed) } }
+    :setting(:field(field)) => @with_field(0, field, typed)
+    :entry(index, column) => @with_column(index, column, typed)
+    :material(index, field) => @with_field(index, field, typed)
   }
 
+  changed.tidied()
+}
+
+fn Table.with_column(self, index: Size, column: Column, typed: Str) -> Table {
+  var row = @row(index)
+  set_column(edit row, column, typed, @job.materials.size)
+  part = row.part() else return Table { ..self, new_row: row }
+
+  parts = with_item(@job.parts, index, part)
+  changed = Job.checked(@job.blade, @job.materials, parts) else fail Refusal.no_wood_left
+  new_row = if index == @job.parts.size { none } else { @new_row }
+  Table { job: changed, new_row, new_material: @new_material }
+}
+
+fn Table.with_field(self, index: Size, field: Field, typed: Str) -> Table {
+  if index == max_materials { fail Refusal.no_room }
+  var row = @material_row(index)
+  set_field(edit row, field, typed)
+  material = row.material() else return Table { ..self, new_material: row }
+
+  materials = with_item(@job.materials, index, material)
   if not job.have_different_names(materials) { fail Refusal.name_taken }
-  changed = Job.checked(blade, materials, parts) else fail Refusal.no_wood_left
-  Table { job: changed, new_row, new_material }.tidied()
+  changed = Job.checked(@job.blade, materials, @job.parts) else fail Refusal.no_wood_left
+  new_material = if index == @job.materials.size { MaterialRow {} } else { @new_material }
+  Table { job: changed, new_row: @new_row, new_material }
+}
+
+// Replaces the item at this index, or adds one if the index is just past the end.
+fn with_item<T: Copy>(items: [T], index: Size, take item: T) -> List<T> {
+  var changed = copy items
+  if index < items.size { changed[index] = item } else { changed.push(item) }
+  changed
 }
 
 pub fn Table.without_row(self, index: Size) -> Table {
@@ -246,15 +243,6 @@ pub fn Table.without_material(self, index: Size) -> Table {
 
 fn renumbered(material: Size, erased: Size) -> Size {
   if material > erased { material - 1 } else { material }
-}
-
-fn set_setting(edit blade: Thickness, edit material: Material, setting: Setting, typed: Str) {
-  match setting {
-    :sheet_length => material.sheet.length = read_length(typed)
-    :sheet_width => material.sheet.width = read_length(typed)
-    :blade => blade = read_thickness(typed)
-    :strip => material.strip = read_thickness(typed)
-  }
 }
 
 fn set_column(edit row: Row, column: Column, typed: Str, material_count: Size) {

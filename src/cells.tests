@@ -9,7 +9,7 @@ fn shown_after(cell: Cell, typed: Str) -> Text { door().with_typed(cell, typed).
 test "each cell shows what was typed in it" {
   expect shown_after(:entry(0, :part), "Cánh tủ") == "Cánh tủ"
   expect shown_after(:entry(0, each(Column.length, Column.width, Column.quantity)), "18") == "18"
-  expect shown_after(:setting(each(Setting.all)), "18,5") == "18.5"
+  expect shown_after(:setting(each(door().settings())), "18,5") == "18.5"
 }
 
 test "the last key chooses the grain, and each key toggles an edge" {
@@ -33,7 +33,7 @@ test "a value outside its range is refused" {
 test "neither a size nor a strip may leave a part with no wood" {
   expect shown_after(:entry(0, :width), "2") fails :no_wood_left
   narrow = door().with_typed(:entry(0, :width), "10")
-  expect narrow.with_typed(:setting(:strip), "5") fails :no_wood_left
+  expect narrow.with_typed(:setting(:field(:strip)), "5") fails :no_wood_left
 }
 
 test "the new row joins the job when it has both sizes" {

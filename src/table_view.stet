@@ -4,7 +4,7 @@ import unicode
 import extra/term_ui as ui
 import extra/tui { Event, Style }
 import ./app { App }
-import ./cells { Cell, Column, Field, Table }
+import ./cells { Cell, Column, Field, Setting, Table }
 import ./editor { Editor }
 
 const page_rows = 10
@@ -22,10 +22,18 @@ table heading(column: Column) -> (Str, ui.Align) {
   :material => ("Mat", :left)
 }
 
+// The line reads as in "Sheet 2440 × 1220 Blade 3.2 Strip 1".
+table setting_title(setting: Setting) -> Str {
+  :blade          => "Blade"
+  :field(:length) => "Sheet"
+  :field(:width)  => "×"
+  :field(field)   => field_heading(field).0
+}
+
 pub fn settings_line(editor: Editor) {
   ui.row(gap: 1, padding: (1, 0), () => {
     for setting in editor.table.settings() {
-      ui.label(setting.title, style: Style { dim: true })
+      ui.label(setting_title(setting), style: Style { dim: true })
       cell(editor, :setting(setting), :left)
     }
 
@@ -116,7 +124,7 @@ fn cell(editor: Editor, place: Cell, align: ui.Align) {
   style = Style { reverse: true, color: if editor.refusal is none { :usual } else { :red } }
 
   // The other columns are as wide as what's in them, but a name's may be too narrow for it.
-  if place is :entry(_, :part) | :material(_, :name) and editor.typed() is not none {
+  if place.is_name() and editor.typed() is not none {
     return ui.with_size(height: :fixed(1), (room, _) => {
       ui.label(unicode.truncate_start(text, room), style: style)
     })
@@ -132,21 +140,24 @@ pub fn hint(editor: Editor) -> Text {
 }
 
 table cell_help(place: Cell) -> Str {
-  :setting(:sheet_length) => "The sheet's length, along its grain."
-  :setting(:sheet_width)  => "The sheet's width, across its grain."
-  :setting(:blade)        => "The width of the wood that a cut removes."
-  :setting(:strip)        => "The thickness of an edging strip."
-  :entry(_, :part)        => "Type a name. Enter goes on to the next cell, and the arrows move."
-  :entry(_, :length)      => "The finished length, with its strips."
-  :entry(_, :width)       => "The finished width, with its strips."
-  :entry(_, :quantity)    => "How many of this part the order needs."
-  :entry(_, :grain)       => "L: grain along the length. W: along the width. F: free to be turned."
-  :entry(_, :edges)       => "1, 2: strips along the length (L). 3, 4: strips along the width (W)."
-  :entry(_, :material)    => "A digit chooses another material, and Ctrl-T lists them."
-  :material(_, :name)     => "Type a name. A material in the last row exists once it has one."
-  :material(_, :length)   => "The sheet's length, along its grain."
-  :material(_, :width)    => "The sheet's width, across its grain."
-  :material(_, :strip)    => "The thickness of this material's edging strip."
+  :setting(:blade)         => "The width of the wood that a cut removes."
+  :setting(:field(:strip)) => "The thickness of an edging strip."
+  :setting(:field(field))  => field_help(field)
+  :entry(_, :part)         => "Type a name. Enter goes on to the next cell, and the arrows move."
+  :entry(_, :length)       => "The finished length, with its strips."
+  :entry(_, :width)        => "The finished width, with its strips."
+  :entry(_, :quantity)     => "How many of this part the order needs."
+  :entry(_, :grain)        => "L: grain along the length. W: along the width. F: free to be turned."
+  :entry(_, :edges)        => "1, 2: strips along the length (L). 3, 4: strips along the width (W)."
+  :entry(_, :material)     => "A digit chooses another material, and Ctrl-T lists them."
+  :material(_, field)      => field_help(field)
+}
+
+table field_help(field: Field) -> Str {
+  :name   => "Type a name. A material in the last row exists once it has one."
+  :length => "The sheet's length, along its grain."
+  :width  => "The sheet's width, across its grain."
+  :strip  => "The thickness of this material's edging strip."
 }
 
 // Returns false for an event that doesn't edit the table.
