@@ -60,6 +60,15 @@ pub fn Cell.row(self) -> Size? {
   if self is :entry(row, _) { row } else { none }
 }
 
+// The cell that's in the same column and another row. The settings have just the one line.
+pub fn Cell.in_row(self, row: Size) -> Cell {
+  match self {
+    :setting(_) => self
+    :entry(_, column) => :entry(row, column)
+    :material(_, field) => :material(row, field)
+  }
+}
+
 pub fn Cell.is_name(self) -> Bool { self is :entry(_, :part) | :material(_, :name) }
 
 // In these cells each key is a choice by itself, and not a piece of the value.
@@ -73,6 +82,15 @@ pub fn Table.settings(self) -> List<Setting> {
 
 pub fn Table.columns(self) -> List<Column> {
   Column.all.filter(column => column is not :material or @job.has_several_materials())
+}
+
+// The cells that are on a line with this one, from left to right.
+pub fn Table.line_of(self, cell: Cell) -> List<Cell> {
+  match cell {
+    :setting(_) => @settings().map(setting => Cell.setting(setting))
+    :entry(row, _) => @columns().map(column => Cell.entry(row, column))
+    :material(index, _) => Field.all.map(field => Cell.material(index, field))
+  }
 }
 
 // The last row as it is before anything is typed in it.

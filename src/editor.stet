@@ -1,6 +1,6 @@
 // The cursor, typing and undo. Each key changes the table at once, so that the layout can follow
 // it.
-import ./cells { Cell, Column, Field, Refusal, Setting, Table }
+import ./cells { Cell, Refusal, Table }
 import ./job { Job }
 
 pub type Direction = up | down | left | right
@@ -148,55 +148,35 @@ fn Editor.change_to(edit self, take table: Table, changed: Cell) {
   @undo_steps.push(UndoStep { table: Frozen.of(replace(edit @table, table)), cursor: changed })
 }
 
-// Left and right go round to the neighboring line. The settings are the line above the first row.
+// Left and right go round to the neighboring line.
 pub fn Editor.move(edit self, direction: Direction) {
   if not @finish_typing() { return }
-  @cursor = match @cursor {
-    :setting(setting) => from_setting(@table, setting, direction)
-    :entry(row, column) => from_entry(@table, row, column, direction)
-    :material(index, field) => from_material(@table, index, field, direction)
+  line = @table.line_of(@cursor)
+  at = line.find(@cursor) else panic("the cursor is on a cell that's shown")
+  @cursor = match direction {
+    :up => @cell_above() else return
+    :down => @cell_below()
+    :left if at > 0 => line[at - 1]
+    :left => @table.line_of(@cell_above() else return).last() else panic("a line has cells")
+    :right if at + 1 < line.size => line[at + 1]
+    :right => @table.line_of(@cell_below())[0]
   }
 }
 
-fn from_setting(table: Table, setting: Setting, direction: Direction) -> Cell {
-  settings = table.settings()
-  at = settings.find(setting) else panic("the cursor is on a setting that's shown")
-  match direction {
-    :up => :setting(setting)
-    :down => :entry(0, :part)
-    :left => :setting(settings.get(at - 1) else setting)
-    :right => if settings.get(at + 1) is some(next) { :setting(next) } else { :entry(0, :part) }
+// The settings are the line above the first part. There's none above the first material.
+fn Editor.cell_above(self) -> Cell? {
+  match @cursor {
+    :setting(_) | :material(0, _) => none
+    :entry(0, _) => :setting(@table.settings()[0])
+    :entry(row, _) | :material(row, _) => @cursor.in_row(row - 1)
   }
 }
 
-fn from_entry(table: Table, row: Size, column: Column, direction: Direction) -> Cell {
-  (settings, columns) = (table.settings(), table.columns())
-  last_column = columns[columns.size - 1]
-  below = min(row + 1, table.job.parts.size)
-  match direction {
-    :up => if row == 0 { :setting(settings[0]) } else { :entry(row - 1, column) }
-    :down => :entry(below, column)
-    :left if column is :part and row == 0 => :setting(settings[settings.size - 1])
-    :left if column is :part => :entry(row - 1, last_column)
-    :left => :entry(row, columns[Int(column) - 1])
-    :right if column == last_column => :entry(below, :part)
-    :right => :entry(row, columns[Int(column) + 1])
-  }
-}
-
-fn from_material(table: Table, index: Size, field: Field, direction: Direction) -> Cell {
-  below = min(index + 1, table.job.materials.size)
-  match direction {
-    :up => :material(max(index - 1, 0), field)
-    :down => :material(below, field)
-    :left if field is :name => if index == 0 {
-      :material(0, field)
-    } else {
-      :material(index - 1, :strip)
-    }
-    :left => :material(index, Field.all[Int(field) - 1])
-    :right if field is :strip => :material(below, :name)
-    :right => :material(index, Field.all[Int(field) + 1])
+// In the last row, this is the cursor's own cell.
+fn Editor.cell_below(self) -> Cell {
+  match @cursor {
+    :setting(_) => :entry(0, :part)
+    :entry(row, _) | :material(row, _) => @cursor.in_row(min(row + 1, @last_row()))
   }
 }
 
@@ -208,9 +188,7 @@ pub fn Editor.last_row(self) -> Size {
 // Moves down this many rows, or up if it's negative, as far as the table goes.
 pub fn Editor.jump(edit self, rows: Int) {
   if not @finish_typing() { return }
-  match @cursor {
-    :setting(_) => {}
-    :entry(row, column) => @cursor = :entry((row + rows).clamp(0, @last_row()), column)
-    :material(index, field) => @cursor = :material((index + rows).clamp(0, @last_row()), field)
+  if @cursor is :entry(row, _) | :material(row, _) {
+    @cursor = @cursor.in_row((row + rows).clamp(0, @last_row()))
   }
 }

@@ -12,7 +12,10 @@ const page_rows = 10
 // Any wider, and a name is too far from its sizes to read across.
 const max_table_width = 80
 
-table heading(column: Column) -> (Str, ui.Align) {
+// A title, and how it and the cells that it names are aligned.
+type Heading = (Str, ui.Align)
+
+table column_heading(column: Column) -> Heading {
   :part     => ("Part", :left)
   :length   => ("Length", :right)
   :width    => ("Width", :right)
@@ -20,6 +23,13 @@ table heading(column: Column) -> (Str, ui.Align) {
   :grain    => ("Grain ", :left)
   :edges    => ("Edges", :left)
   :material => ("Mat", :left)
+}
+
+table field_heading(field: Field) -> Heading {
+  :name   => ("Material", :left)
+  :length => ("Length", :right)
+  :width  => ("Width", :right)
+  :strip  => ("Strip", :right)
 }
 
 // The line reads as in "Sheet 2440 × 1220 Blade 3.2 Strip 1".
@@ -30,11 +40,18 @@ table setting_title(setting: Setting) -> Str {
   :field(field)   => field_heading(field).0
 }
 
+table heading(place: Cell) -> Heading {
+  :setting(setting)   => (setting_title(setting), :left)
+  :entry(_, column)   => column_heading(column)
+  :material(_, field) => field_heading(field)
+}
+
 pub fn settings_line(editor: Editor) {
   ui.row(gap: 1, padding: (1, 0), () => {
-    for setting in editor.table.settings() {
-      ui.label(setting_title(setting), style: Style { dim: true })
-      cell(editor, :setting(setting), :left)
+    for place in editor.table.line_of(:setting(:blade)) {
+      (title, align) = heading(place)
+      ui.label(title, style: Style { dim: true })
+      cell(editor, place, align)
     }
 
     ui.label("(all in mm)", style: Style { dim: true })
@@ -42,55 +59,44 @@ pub fn settings_line(editor: Editor) {
   })
 }
 
-// The library's table highlights a whole row, and this one has a cursor on a single cell.
 pub fn parts_table(editor: Editor) {
-  ui.with_size((room, height) => ui.row(width: :fixed(min(room, max_table_width)), gap: 1, () => {
-    rows = visible_rows(editor, editor.cursor.row() else 0, max(height - 1, 0))
-    table_column("#", :right, :fit, rows, row => row_number(editor, row))
-    for column in editor.table.columns() {
-      (title, align) = heading(column)
-      width: ui.Length = if column is :part { :fill } else { :fit }
-      table_column(title, align, width, rows, row => cell(editor, :entry(row, column), align))
-    }
-
-    table_column("Cutting size", :left, :fit, rows, row => cutting_size(editor.table, row))
-  }))
+  grid(editor, :entry(0, :part), ("Cutting size", :left), row => cutting_size(editor.table, row))
 }
 
-table field_heading(field: Field) -> (Str, ui.Align) {
-  :name   => ("Material", :left)
-  :length => ("Length", :right)
-  :width  => ("Width", :right)
-  :strip  => ("Strip", :right)
+pub fn materials_table(editor: Editor, sheet_counts: [Int]) {
+  grid(editor, :material(0, :name), ("Sheets", :right), row => {
+    count = sheet_counts.get(row).map(each => each.with_commas()) else ""
+    ui.label(count, style: Style { color: :cyan }, align: :right)
+  })
 }
 
-// `selected` is the cursor's row.
-pub fn materials_table(editor: Editor, selected: Size, sheet_counts: [Int]) {
+// Numbered rows of the cells that begin at `corner`, and then a column of what's worked out from
+// each row. The library's table highlights a whole row, and this one has a cursor on a single cell.
+fn grid(editor: Editor, corner: Cell, result_heading: Heading, draw_result: fn(Size)) {
   ui.with_size((room, height) => ui.row(width: :fixed(min(room, max_table_width)), gap: 1, () => {
-    rows = visible_rows(editor, selected, max(height - 1, 0))
-    table_column("#", :right, :fit, rows, row => row_number(editor, row))
-    for field in Field.all {
-      (title, align) = field_heading(field)
-      width: ui.Length = if field is :name { :fill } else { :fit }
-      table_column(title, align, width, rows, row => cell(editor, :material(row, field), align))
+    rows = visible_rows(editor, max(height - 1, 0))
+    table_column(("#", :right), :fit, rows, row => row_number(editor, row))
+    for top in editor.table.line_of(corner) {
+      (title, align) = heading(top)
+      width: ui.Length = if top.is_name() { :fill } else { :fit }
+      table_column((title, align), width, rows, row => cell(editor, top.in_row(row), align))
     }
 
-    table_column("Sheets", :right, :fit, rows, row => {
-      count = sheet_counts.get(row).map(each => each.with_commas()) else ""
-      ui.label(count, style: Style { color: :cyan }, align: :right)
-    })
+    table_column(result_heading, :fit, rows, draw_result)
   }))
 }
 
 // Returns the first row and the one after the last. The cursor stays near the middle.
-fn visible_rows(editor: Editor, selected: Size, room: Size) -> (Size, Size) {
+fn visible_rows(editor: Editor, room: Size) -> (Size, Size) {
   count = editor.last_row() + 1
   if count <= room { return (0, count) }
+  selected = if editor.cursor is :entry(row, _) | :material(row, _) { row } else { 0 }
   first = (selected - room / 2).clamp(0, count - room)
   (first, first + room)
 }
 
-fn table_column(title: Str, align: ui.Align, width: ui.Length, rows: (Size, Size), draw: fn(Size)) {
+fn table_column(header: Heading, width: ui.Length, rows: (Size, Size), draw: fn(Size)) {
+  (title, align) = header
   ui.column(width: width, () => {
     ui.label(title, style: Style { bold: true }, align: align)
     for row in rows.0..rows.1 { draw(row) }

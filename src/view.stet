@@ -28,8 +28,8 @@ pub fn show(edit app: App, warning: Str = "") {
 
   if app.mode is :cuts(index, lines) {
     cuts_view.show(edit app, index, lines)
-  } else if app.editor.cursor is :material(index, _) {
-    materials_screen(edit app, index)
+  } else if app.editor.is_in_materials() {
+    materials_screen(edit app)
   } else {
     main_screen(edit app)
   }
@@ -72,11 +72,11 @@ fn main_screen(edit app: App) {
   if app.mode is :savings(selected) { savings_view.dialog(edit app, selected) }
 }
 
-fn materials_screen(edit app: App, selected: Size) {
+fn materials_screen(edit app: App) {
   quote = app.quote.value
   ui.row(height: :fill, () => {
     ui.panel("Materials (all in mm)", width: :fill, () => {
-      table_view.materials_table(app.editor, selected, quote.sheet_counts())
+      table_view.materials_table(app.editor, quote.sheet_counts())
     })
 
     sheets_view.panel(quote)
