@@ -39,3 +39,18 @@ pub fn Batch.orientations(self, row: Size) -> List<Shape> {
 
   shapes
 }
+
+// No layout has fewer sheets than this, going by area alone. The best one may well have more.
+pub fn Batch.area_bound(self) -> i128 {
+  var total: i128 = 0
+  for row, part in @parts {
+    total += @area_with_blade(@cutting_size(row)) * part.quantity
+  }
+
+  sheet = @area_with_blade(@setup.sheet)
+  (total + sheet - 1) / sheet
+}
+
+fn Batch.area_with_blade(self, shape: Shape) -> i128 {
+  (shape.length + @setup.blade).units * (shape.width + @setup.blade).units
+}

@@ -130,7 +130,7 @@ pub fn lay_out(batch: Batch) -> Layout {
 
   // The search also tries for few patterns, so its layout stands unless one has fewer sheets.
   found = search_for(batch, max_steps - kinds.steps())
-  if found.sheet_count() == fewest_sheets(batch) { return found }
+  if found.sheet_count() == batch.area_bound() { return found }
   two_kinds.lay_out(batch, kinds, to_beat: found.sheet_count()) else found
 }
 
@@ -142,17 +142,17 @@ fn search_for(batch: Batch, last_step: Int) -> Layout {
   var search = Search { batch, choices, prices: values_by_row(choices, batch), rng: random.new(1) }
   var best = search.complete(Layout.new(batch), tries: 1)
   var current = best
-  fewest = fewest_sheets(batch)
+  bound = batch.area_bound()
 
   // The first round has shown what one try for each sheet costs.
   tries = (max_steps / (target_rounds * search.steps + 1)).clamp(1, max_tries)
 
   // Prices are no use unless there's time for a round after them.
-  if best.sheet_count() > fewest and search.steps + 2 * pricing_steps < max_steps {
+  if best.sheet_count() > bound and search.steps + 2 * pricing_steps < max_steps {
     search.set_prices(tries)
   }
 
-  while best.sheet_count() > fewest and search.steps < last_step {
+  while best.sheet_count() > bound and search.steps < last_step {
     invariant search.batch == batch
       and best.batch == batch
       and best.is_complete()
@@ -165,21 +165,6 @@ fn search_for(batch: Batch, last_step: Int) -> Layout {
   }
 
   best
-}
-
-// No layout has fewer sheets than this, going by area alone.
-pub fn fewest_sheets(batch: Batch) -> i128 {
-  var total: i128 = 0
-  for row, part in batch.parts {
-    total += area_with_blade(batch.cutting_size(row), batch) * part.quantity
-  }
-
-  sheet = area_with_blade(batch.setup.sheet, batch)
-  (total + sheet - 1) / sheet
-}
-
-fn area_with_blade(shape: Shape, batch: Batch) -> i128 {
-  (shape.length + batch.setup.blade).units * (shape.width + batch.setup.blade).units
 }
 
 // Each pattern means setting up the saw again, so that breaks a tie.

@@ -76,7 +76,7 @@ test "every job gets a layout with all of the parts that fit" (small: SmallJob) 
 }
 
 test "no layout beats the lower bound" (small: SmallJob) {
-  expect layout_of(small.job()).sheet_count() >= fewest_sheets(small.job().batch(0))
+  expect layout_of(small.job()).sheet_count() >= small.job().batch(0).area_bound()
 }
 
 test "parts that tile their sheets exactly are put back together" {
@@ -100,7 +100,7 @@ test "a free grain lets parts lie both ways on one sheet" {
 
 test "an order of kitchens takes at most a tenth more sheets than its area needs" {
   job = kitchens(each(3, 20, 500))
-  expect layout_of(job).sheet_count() * 10 <= fewest_sheets(job.batch(0)) * 11
+  expect layout_of(job).sheet_count() * 10 <= job.batch(0).area_bound() * 11
 }
 
 test "order A takes the 7 sheets that its area needs" { expect sheet_count(order_a()) == 7 }

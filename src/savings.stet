@@ -195,7 +195,7 @@ fn Search.start_trial(self, take reduction: Reduction) -> Trial? {
     batch = reduced.batch(material)
     if batch == @job.batch(material) { continue }
     pending.push(material)
-    if packing.fewest_sheets(batch) < count { could_save = true }
+    if batch.area_bound() < count { could_save = true }
   }
 
   if not could_save { return none }
