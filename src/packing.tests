@@ -1,3 +1,4 @@
+import random
 import ./exhaustive
 import ./job { Job, Part, Setup }
 import ./quote { Quote }
