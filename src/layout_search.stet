@@ -158,20 +158,17 @@ fn base_value(shape: Shape) -> F64 {
 // Finds the most valuable sheet again and again, and each time lowers the values of its parts. A
 // part that fits in anywhere ends up cheap, and one that's on no good sheet ends up dear.
 fn Search.set_prices(edit self, tries: Int) {
-  proved require tries >= 1
+  proved require tries >= 1 and not @batch.parts.is_empty()
   claim @batch == old @batch
   claim terminates
 
-  whole = Layout.new(@batch)
+  quantities: List<Size> = @batch.parts.map(part => part.quantity)
   last_step = @steps + pricing_steps
-  while not whole.is_complete() and @steps < last_step {
+  while @steps < last_step {
     @steps += steps_per_row * @batch.parts.size
-    sheet = @best_sheet(whole.missing, tries)
+    sheet = @best_sheet(quantities, tries)
     worth = value_of(sheet, values_by_row(@choices, @batch))
-    shares = List.filled_by(
-      @batch.parts.size,
-      row => F64(sheet.count(row)) / F64(@batch.parts[row].quantity),
-    )
+    shares = List.filled_by(quantities.size, row => F64(sheet.count(row)) / F64(quantities[row]))
     largest = shares.max() else panic("the sheet has a part on it")
     for edit choice in @choices {
       choice.value *= (1.0 - price_rate * shares[choice.row] / largest) / worth

@@ -13,12 +13,12 @@ data Mix { sheets: List<Size>, seconds: Size }
 type Search { most_seconds: [Size], known: Map<(Size, Size), Mix> = Map() }
 
 // A sheet with n of the first kind has room for `most_seconds[n]` of the second. Returns how many
-// sheets to cut with each n, or none if it can't be done with fewer than `to_beat`.
-pub fn fewest(most_seconds: [Size], firsts: Size, seconds: Size, to_beat: Int) -> List<Size>? {
+// sheets to cut with each n, or none if it takes more than `max_sheets`.
+pub fn fewest(most_seconds: [Size], firsts: Size, seconds: Size, max_sheets: Int) -> List<Size>? {
   require most_seconds.size > 1 and firsts > 0
 
   var search = Search { most_seconds }
-  var low = firsts.ceil_div(search.most_firsts()), high = to_beat - 1
+  var low = firsts.ceil_div(search.most_firsts()), high = max_sheets
   if high < low or search.room(high, firsts) < seconds { return none }
   while low < high {
     middle = (low + high) / 2

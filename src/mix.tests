@@ -2,17 +2,17 @@ import random
 import ./exhaustive
 
 test "two kinds of sheet are mixed, where taking one as often as it goes would cost more" {
-  expect fewest([2, 2, 1], 200, 200, to_beat: 150) == [0, 68, 66]
-  expect fewest([2, 2, 1], 200, 200, to_beat: 134) is none
+  expect fewest([2, 2, 1], 200, 200, max_sheets: 149) == [0, 68, 66]
+  expect fewest([2, 2, 1], 200, 200, max_sheets: 133) is none
 }
 
 test "a thousand rows of the largest quantity are no harder" {
-  expect fewest([2, 2, 1], 49_999_500, 49_999_500, to_beat: 99_999_000)
+  expect fewest([2, 2, 1], 49_999_500, 49_999_500, max_sheets: 99_999_000)
     == [0, 16_666_500, 16_666_500]
 }
 
 test "half a sheet of each kind doesn't make a sheet" {
-  expect fewest([2, 0, 0], 1, 1, to_beat: 9)?.sum() == 2
+  expect fewest([2, 0, 0], 1, 1, max_sheets: 8)?.sum() == 2
 }
 
 // What a sheet yields is drawn freely, so it has steps and hollows that few real sheets would.
@@ -26,10 +26,10 @@ test "the mix has the parts, on as few sheets as adding one at a time finds" (se
 
     (firsts, seconds) = (rng.between(1, 300), rng.below(300))
     count = exhaustive.sheets_to_yield(most_seconds.map(most => Int(most)), firsts, seconds)
-    expect fewest(most_seconds, firsts, seconds, to_beat: count) is none
+    expect fewest(most_seconds, firsts, seconds, max_sheets: count - 1) is none
 
-    sheets = fewest(most_seconds, firsts, seconds, to_beat: count + 1 + rng.below(50))
-      else panic("it's lower")
+    sheets = fewest(most_seconds, firsts, seconds, max_sheets: count + rng.below(50))
+      else panic("that many are enough")
     var firsts_made = 0, room = 0
     for n, repeats in sheets {
       firsts_made += repeats * n

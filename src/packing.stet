@@ -50,10 +50,7 @@ pub fn lay_out(batch: Batch) -> Layout {
   match two_kinds.kinds_of(batch) {
     none => layout_search.lay_out(batch)
     some(kinds) if batch.parts.size <= max_rows_for_both => search_then_improve(batch, kinds)
-    some(kinds) => {
-      one_each = batch.parts.sum(part => part.quantity)
-      two_kinds.lay_out(batch, kinds, to_beat: one_each + 1) else panic("each part fits a sheet")
-    }
+    some(kinds) => two_kinds.lay_out(batch, kinds)
   }
 }
 
@@ -64,5 +61,5 @@ fn search_then_improve(batch: Batch, kinds: Kinds) -> Layout {
 
   found = layout_search.lay_out(batch, steps_to_spare: kinds.steps())
   if found.sheet_count() == batch.area_bound() { return found }
-  two_kinds.lay_out(batch, kinds, to_beat: found.sheet_count()) else found
+  two_kinds.lay_out_within(batch, kinds, max_sheets: found.sheet_count() - 1) else found
 }

@@ -36,11 +36,19 @@ pub fn kinds_of(batch: Batch) -> Kinds? {
 // goes to trying each count of the two kinds with each way to split that in two.
 pub fn Kinds.steps(self) -> Int { 5 * @most_per_sheet.pow(4) }
 
-// Returns none if no layout has fewer sheets than `to_beat`.
-pub fn lay_out(batch: Batch, kinds: Kinds, to_beat: Int) -> Layout? {
+pub fn lay_out(batch: Batch, kinds: Kinds) -> Layout {
+  claim result.batch == batch and result.is_complete()
+  claim terminates
+
+  part_count = batch.parts.sum(part => part.quantity)
+  lay_out_within(batch, kinds, max_sheets: part_count) else panic("a sheet for each part is enough")
+}
+
+// Returns none, without sawing any sheet, if the fewest are more than `max_sheets`.
+pub fn lay_out_within(batch: Batch, kinds: Kinds, max_sheets: Int) -> Layout? {
   claim if result is some(layout) { layout.batch == batch and layout.is_complete() }
   claim if result is some(layout) {
-    layout.sheet_count() returns _ and layout.sheet_count() < to_beat
+    layout.sheet_count() returns _ and layout.sheet_count() <= max_sheets
   }
 
   claim terminates
@@ -48,7 +56,7 @@ pub fn lay_out(batch: Batch, kinds: Kinds, to_beat: Int) -> Layout? {
   (first, second) = (need_of(batch, kinds.first), need_of(batch, kinds.second))
   blocks = Blocks.new(batch.setup, first, second)
   most_seconds = blocks.most_seconds()
-  sheets = try mix.fewest(most_seconds, first.quantity, second.quantity, to_beat)
+  sheets = try mix.fewest(most_seconds, first.quantity, second.quantity, max_sheets)
 
   var layout = Layout.new(batch)
   for count, repeats in sheets {
@@ -66,7 +74,7 @@ pub fn lay_out(batch: Batch, kinds: Kinds, to_beat: Int) -> Layout? {
   }
 
   if not layout.is_complete() { panic("the mix has room for every part") }
-  if layout.sheet_count() >= to_beat { panic("the mix has fewer sheets") }
+  if layout.sheet_count() > max_sheets { panic("the mix is within the limit") }
   layout
 }
 

@@ -18,10 +18,8 @@ test "a part may be just a thirtieth of the sheet, and no less" {
   expect kinds_of(Batch { setup, parts: [plain_part(400, 240)] }) is not none
 }
 
-fn fewest_of(job: Job, to_beat: Int) -> Layout? {
-  batch = job.batch(0)
-  lay_out(batch, kinds_of(batch) else panic("there are one or two kinds"), to_beat)
-}
+fn kinds_in(batch: Batch) -> Kinds { kinds_of(batch) else panic("there are one or two kinds") }
+fn fewest_of(job: Job) -> Layout { lay_out(job.batch(0), kinds_in(job.batch(0))) }
 
 // The search usually finds these by itself, so its own tests seldom get this far.
 test "every row is made, on the fewest sheets, with the same cuts in any order of rows" (
@@ -36,16 +34,15 @@ test "every row is made, on the fewest sheets, with the same cuts in any order o
   count = exhaustive.fewest_sheets(sheet, blade, first, second)
 
   job = drawn.job(seed)
-  expect fewest_of(job, to_beat: count) is none
-  layout = fewest_of(job, to_beat: 1000) else panic("it needs fewer sheets than it has parts")
+  expect lay_out_within(job.batch(0), kinds_in(job.batch(0)), max_sheets: count - 1) is none
+  layout = fewest_of(job)
   expect layout.sheet_count() == count
   for row, part in job.parts {
     expect layout.patterns.sum(pattern => pattern.repeats * pattern.sheet.count(row))
       == part.quantity
   }
 
-  reversed = fewest_of(Job { ..job, parts: job.parts.reversed() }, to_beat: 1000)
-    else panic("it's the same job")
+  reversed = fewest_of(Job { ..job, parts: job.parts.reversed() })
   expect reversed.patterns.map(pattern => (pattern.repeats, pattern.sheet.cuts))
     == layout.patterns.map(pattern => (pattern.repeats, pattern.sheet.cuts))
 }
