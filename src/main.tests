@@ -8,6 +8,10 @@ import tasks
 import unix { FakeTerminal }
 import extra/tui
 import ./job { Job, Material, Part }
+import ./keyboard {
+  backspace, ctrl_c, ctrl_d, ctrl_k, ctrl_p, ctrl_q, ctrl_t, ctrl_z, down, escape, left, shift_tab,
+  up,
+}
 import ./samples { job_m, job_of, order_a, order_b, plain_part }
 import ./workshop
 
@@ -19,8 +23,6 @@ with Env = FakeEnv { vars: Map(), arguments: ["order.json"] },
   Stdout, Console = FakeStdout.new(),
   Terminal = FakeTerminal.new()
 
-const print = "\x10"
-const quit = "\x11"
 const door = "Door\r720\r400"
 
 fn saved_names() -> List<Text> {
@@ -30,18 +32,18 @@ fn saved_names() -> List<Text> {
 test "Ctrl-Q quits, the terminal is put back, and the next run carries on" {
   // If the key were lost, the program would rightly keep running.
   run_as_written()
-  Stdin.after(1s, door + quit)
+  Stdin.after(1s, door + ctrl_q)
   expect main() == 0 and Terminal.mode is :normal
 
   Stdin.after(1s, "Shelf\r500\r300")
-  Stdin.after(2s, quit)
+  Stdin.after(2s, ctrl_q)
   expect main() == 0 and saved_names() == ["Door", "Shelf"]
   expect Stdout.out.contains("1 sheet")
 }
 
 test "Ctrl-C isn't a success, but keeps the work" {
   run_as_written()
-  Stdin.after(1s, door + "\x03")
+  Stdin.after(1s, door + ctrl_c)
   expect main() == 130 and saved_names() == ["Door"]
 }
 
@@ -57,7 +59,7 @@ test "a job that can't be saved gets a warning, and is printed at the end" {
   run_as_written()
   Fs.free_bytes = 0
   Stdin.after(1s, door)
-  Stdin.after(5s, quit)
+  Stdin.after(5s, ctrl_q)
   expect main() == 1 and Stdout.out.contains("Not saved") and Stdout.out.contains(`"name": "Door"`)
 }
 
@@ -72,8 +74,8 @@ test "a new job's warning goes once the disk has room, even if its part was eras
   run_as_written()
   Fs.free_bytes = 0
   Stdin.after(1s, door)
-  Stdin.after(4s, "\x04")
-  Stdin.after(10s, quit)
+  Stdin.after(4s, ctrl_d)
+  Stdin.after(10s, ctrl_q)
   code = main_beside(() => {
     _ = tasks.sleep(5s)
     expect screen_text().contains("Not saved")
@@ -98,8 +100,8 @@ test "it says so if there's no terminal" {
 
 test "Ctrl-P saves the cutting list, and --print gives the same one later" {
   run_as_written()
-  Stdin.after(1s, door + print)
-  Stdin.after(2s, quit)
+  Stdin.after(1s, door + ctrl_p)
+  Stdin.after(2s, ctrl_q)
   expect main() == 0 and Stdout.out.contains("The cutting list is in cuts.txt")
   list = io.read_text("cuts.txt")
   expect list.starts_with("Job: order.json\nCutting list: 1 sheet") and list.contains("→ #1 Door")
@@ -111,17 +113,17 @@ test "Ctrl-P saves the cutting list, and --print gives the same one later" {
 
 test "a list isn't printed while it would leave out something that's been typed" {
   run_as_written()
-  Stdin.after(1s, each("Door\r720", "Door\r720\r400\r2x") + print)
-  Stdin.after(2s, quit + quit)
+  Stdin.after(1s, each("Door\r720", "Door\r720\r400\r2x") + ctrl_p)
+  Stdin.after(2s, ctrl_q + ctrl_q)
   expect main() == 0 and Stdout.out.contains("Not printed") and not io.exists("cuts.txt")
 }
 
 test "the list never replaces the job" {
   run_as_written()
   Env.arguments = ["order.json", "--out", "order.json"]
-  Stdin.after(1s, door + each("", print))
-  Stdin.after(3s, print)
-  Stdin.after(4s, quit)
+  Stdin.after(1s, door + each("", ctrl_p))
+  Stdin.after(3s, ctrl_p)
+  Stdin.after(4s, ctrl_q)
   expect main() == 0 and Stdout.out.contains("would replace the job") and saved_names() == ["Door"]
 }
 
@@ -142,9 +144,9 @@ fn saved_quantity() -> Int { JobFile.load("order.json").job().parts[0].quantity 
 test "a change is saved within about a second, even while the typing goes on" {
   run_as_written()
   Stdin.after(1s, door + "\r")
-  for count in 1..=20 { Stdin.after(1s + 300ms * count, "\x1b[D\r{count}") }
+  for count in 1..=20 { Stdin.after(1s + 300ms * count, "{left}\r{count}") }
 
-  Stdin.after(10s, quit)
+  Stdin.after(10s, ctrl_q)
   code = main_beside(() => {
     _ = tasks.sleep(2.4s)
     for count in 1..=20 {
@@ -161,7 +163,7 @@ test "what another program saves meanwhile is kept, and the job is printed in it
   theirs = each("shopping list", `{"parts": []}`)
   Stdin.after(1s, door)
   Stdin.after(5s, "\r3")
-  Stdin.after(8s, quit)
+  Stdin.after(8s, ctrl_q)
   code = main_beside(() => {
     _ = tasks.sleep(4s)
     expect saved_names() == ["Door"]
@@ -175,8 +177,8 @@ test "what another program saves meanwhile is kept, and the job is printed in it
 test "a list that can't be written isn't said to be printed" {
   run_as_written()
   Env.arguments = ["order.json", "--out", "missing/cuts.txt"]
-  Stdin.after(1s, door + print)
-  Stdin.after(2s, quit)
+  Stdin.after(1s, door + ctrl_p)
+  Stdin.after(2s, ctrl_q)
   expect main() == 0
     and Stdout.out.contains("Not printed")
     and not Stdout.out.contains("list is in")
@@ -186,15 +188,15 @@ test "an empty table doesn't replace the last list" {
   run_as_written()
   last_list = titled_list(Quote.new(job_of([plain_part(720, 400)])), "b.json")
   io.save("cuts.txt", last_list)
-  Stdin.after(1s, print)
-  Stdin.after(2s, quit)
+  Stdin.after(1s, ctrl_p)
+  Stdin.after(2s, ctrl_q)
   expect main() == 0 and io.read_text("cuts.txt") == last_list
 }
 
 test "the list that Ctrl-P writes is for the last key, and can be followed" {
   run_as_written()
-  Stdin.after(1s, "board B\r720,25\r400,5\r30\r\r134\rrest: #1\r1200\r598,99\r7" + print)
-  Stdin.after(2s, quit)
+  Stdin.after(1s, "board B\r720,25\r400,5\r30\r\r134\rrest: #1\r1200\r598,99\r7" + ctrl_p)
+  Stdin.after(2s, ctrl_q)
   expect main() == 0
   job = JobFile.load("order.json").job()
   expect job.parts.map(part => part.quantity) == [30, 7]
@@ -204,29 +206,31 @@ test "the list that Ctrl-P writes is for the last key, and can be followed" {
 // Keys that are pressed while a large job is being laid out are read together afterward.
 test "Esc puts a size back even if the next key is read with it" {
   run_as_written()
-  (next_keys, length) = each(("\r", "720"), ("\x1b[B", "720"), ("500", "500"))
-  Stdin.after(1s, door + "\x1b[D")
-  Stdin.after(2s, "850\x1b" + next_keys)
-  Stdin.after(3s, quit)
+  (next_keys, length) = each(("\r", "720"), (down, "720"), ("500", "500"))
+  Stdin.after(1s, door + left)
+  Stdin.after(2s, "850{escape}" + next_keys)
+  Stdin.after(3s, ctrl_q)
   expect main() == 0
   expect "{JobFile.load("order.json").job().parts[0].finished}" == "{length} × 400"
 }
 
 // Ctrl-R isn't here, since what it offers rightly depends on how long the search has had.
-table Key   | sent: Str {
-  digit     | "5"
-  letter    | "f"
-  edge      | "1"
-  enter     | "\r"
-  back      | "\x1b[Z"
-  up        | "\x1b[A"
-  backspace | "\x7f"
-  escape    | "\x1b"
-  cuts      | "\x0b"
-  erase     | "\x04"
-  undo      | "\x1a"
-  materials | "\x14"
-}
+const typing_keys: List<Text> = [
+  "5",
+  "f",
+  "1",
+  "\r",
+  shift_tab,
+  up,
+  backspace,
+  escape,
+  ctrl_k,
+  ctrl_d,
+  ctrl_z,
+  ctrl_t,
+]
+
+type TypingKey = Int where 0 <= it < typing_keys.size
 
 // Enters two parts in a new job, and then sends each of these in a read of its own. Returns the
 // file.
@@ -234,16 +238,16 @@ fn job_after(reads: [Text]) -> Text {
   io.remove("order.json")
   Stdin.after(1s, "Shelf\r500\r300\r\r\r\r" + door)
   for index, keys in reads { Stdin.after(3s + 200ms * index, keys) }
-  Stdin.after(4s + 200ms * reads.size, quit + quit)
+  Stdin.after(4s + 200ms * reads.size, ctrl_q + ctrl_q)
   expect main() == 0
   io.read_text("order.json")
 }
 
 test "keys that have had to wait do just what they would have done one at a time" (
-  keys: [Key; 16],
+  choices: [TypingKey; 16],
 ) {
   run_as_written()
-  singly = keys.map(key => Text(key.sent))
+  singly = choices.map(choice => typing_keys[choice])
   expect job_after([singly.join("")]) == job_after(singly)
 }
 
@@ -252,7 +256,7 @@ test "keys that have had to wait do just what they would have done one at a time
 fn screen_after(keys: Str) -> Text {
   sim.set_max_delay(0ms)
   Stdin.after(1ms, keys)
-  Stdin.after(4ms, quit)
+  Stdin.after(4ms, ctrl_q)
   (code, screen) = tasks.all(
     () => main(),
     () => {
@@ -269,7 +273,7 @@ fn screen_after(keys: Str) -> Text {
 fn print_order_a(take options: List<Text> = []) -> Text {
   io.save("a.json", job_file.encode(order_a()))
   Env.arguments = ["a.json"] + options
-  screen_after(print)
+  screen_after(ctrl_p)
 }
 
 test "Ctrl-P doesn't replace another order" {
@@ -340,7 +344,7 @@ test "Ctrl-P replaces a file just if it can be read, and is empty or has a list'
   if is_linked { file_details.make_symlink("linked.txt", "cuts.txt") }
   if not is_readable { file_details.chmod(name, 0o200) }
 
-  screen = screen_after(door + print)
+  screen = screen_after(door + ctrl_p)
   after = Fs.files[name.display()]
   is_list = lines.size > 1
     and (lines[0].first() == :heading or lines[0].first_items(2) == [:no_space, :space])
@@ -356,7 +360,7 @@ test "Ctrl-P replaces a file just if it can be read, and is empty or has a list'
 test "Ctrl-P replaces its own list, whatever the job's file is called" {
   run_as_written()
   Env.arguments = [each("bếp Tran.json", "two\nlines.json")]
-  expect screen_after(door + print + "\r7" + print).contains("The cutting list is in cuts.txt")
+  expect screen_after(door + ctrl_p + "\r7" + ctrl_p).contains("The cutting list is in cuts.txt")
   expect io.read_text("cuts.txt").lines()[1] == "Cutting list: 1 sheet"
 }
 
@@ -365,7 +369,7 @@ const side = "Side\r1200\r612\r4"
 // Types the part in a new job, calls `disturb` once it's saved, and quits. Returns the exit code.
 fn quit_after<E>(disturb: fn() fails E) -> u8 {
   Stdin.after(1s, side)
-  Stdin.after(5s, quit)
+  Stdin.after(5s, ctrl_q)
   main_beside(() => {
     _ = tasks.sleep(4s)
     expect saved_names() == ["Side"]
@@ -398,7 +402,7 @@ test "a job that was only looked at isn't printed if its file is replaced" {
   run_as_written()
   sim.set_max_delay(0ms)
   io.save("order.json", job_file.encode(order_a()))
-  Stdin.after(4ms, quit)
+  Stdin.after(4ms, ctrl_q)
   code = main_beside(() => {
     _ = tasks.sleep(2ms)
     expect screen_text().contains("1384 × 451")
@@ -413,12 +417,12 @@ type Exit = ctrl_q | ctrl_c | terminated | hung_up | input_ends
 
 fn end_run_after(time: Duration, exit: Exit) {
   match exit {
-    :ctrl_q => Stdin.after(time, quit)
-    :ctrl_c => Stdin.after(time, "\x03")
+    :ctrl_q => Stdin.after(time, ctrl_q)
+    :ctrl_c => Stdin.after(time, ctrl_c)
     :terminated => Signals.after(time, :term)
     :hung_up => Signals.after(time, :hup)
     :input_ends => {
-      Stdin.after(time, "\x1b[A")
+      Stdin.after(time, up)
       Stdin.stays_open = false
     }
   }
@@ -439,10 +443,10 @@ fn Typing.schedule(edit self, happening: Happening) {
       (@part_count, @has_changed) = (@part_count + 1, true)
     }
     :erase_part if @part_count > 0 => {
-      Stdin.after(@time, "\x1b[A\x04")
+      Stdin.after(@time, "{up}{ctrl_d}")
       (@part_count, @has_changed) = (@part_count - 1, true)
     }
-    :look => Stdin.after(@time, "\x1b[A\x1b[B")
+    :look => Stdin.after(@time, "{up}{down}")
     else => {}
   }
 
@@ -451,21 +455,21 @@ fn Typing.schedule(edit self, happening: Happening) {
 
 // Plays the other program. Returns what it left in the file, or else what was there at first.
 fn disturb_file(happenings: [Happening]) -> List<u8>? {
-  var left: List<u8>? = Fs.files.get("order.json")
+  var contents: List<u8>? = Fs.files.get("order.json")
   _ = tasks.sleep(1s)
   for happening in happenings {
     if happening is :file_removed {
       io.remove("order.json")
-      left = none
+      contents = none
     } else if happening is :file_replaced {
       io.update("order.json", _ => copy "theirs".bytes)
-      left = copy "theirs".bytes
+      contents = copy "theirs".bytes
     }
 
     _ = tasks.sleep(happening.duration())
   }
 
-  left
+  contents
 }
 
 test "however a run ends, a job that it changed is in its file or printed, and no other is" (
@@ -481,16 +485,16 @@ test "however a run ends, a job that it changed is in its file or printed, and n
   var typing = Typing { part_count: if is_new { 0 } else { 1 } }
   for happening in happenings { typing.schedule(happening) }
   end_run_after(typing.time, exit)
-  (code, left) = tasks.all(() => main(), () => disturb_file(happenings))
+  (code, contents) = tasks.all(() => main(), () => disturb_file(happenings))
 
   mine = job_of(List.filled(typing.part_count, part))
-  is_printed = typing.has_changed and left == "theirs"
+  is_printed = typing.has_changed and contents == "theirs"
   expect printed_job() == if is_printed { mine } else { none }
   expect code == if is_printed { 1 } else if exit is :ctrl_q { 0 } else { 130 }
   if typing.has_changed and not is_printed {
     expect JobFile.load("order.json").job() == mine
   } else {
-    expect Fs.files.get("order.json") == left
+    expect Fs.files.get("order.json") == contents
   }
 }
 
@@ -498,18 +502,18 @@ const quit_warning = "The last row needs a size. Ctrl-Q again drops it."
 
 test "Ctrl-Q stays and warns of a half-entered part, and quits the second time" {
   run_as_written()
-  expect screen_after("Side\r1200\r" + quit).contains(quit_warning)
+  expect screen_after("Side\r1200\r" + ctrl_q).contains(quit_warning)
 }
 
 test "a part that's finished after the warning is saved by one Ctrl-Q" {
   run_as_written()
-  expect not screen_after("Side\r1200\r{quit}612").contains(quit_warning)
+  expect not screen_after("Side\r1200\r{ctrl_q}612").contains(quit_warning)
   expect saved_names() == ["Side"]
 }
 
 test "the warning isn't hidden by Ctrl-P's message" {
   run_as_written()
-  expect screen_after("Side\r1200\r" + print + quit).contains(quit_warning)
+  expect screen_after("Side\r1200\r" + ctrl_p + ctrl_q).contains(quit_warning)
 }
 
 const refused_warning = "This cell is refused. Ctrl-Q again drops what you typed."
@@ -517,31 +521,31 @@ const refused_quantity = "Side\r1200\r612\r1.000"
 
 test "Ctrl-Q stays and warns of a refused quantity, and the second time saves the old one" {
   run_as_written()
-  expect screen_after(refused_quantity + quit).contains(refused_warning)
+  expect screen_after(refused_quantity + ctrl_q).contains(refused_warning)
   expect saved_quantity() == 1
 }
 
 test "a quantity that's corrected after the warning is saved by one Ctrl-Q" {
   run_as_written()
-  expect not screen_after("{refused_quantity}{quit}\x1b1000").contains("Ctrl-Q again")
+  expect not screen_after("{refused_quantity}{ctrl_q}{escape}1000").contains("Ctrl-Q again")
   expect saved_quantity() == 1000
 }
 
 test "one warning tells of a refused cell and of its unfinished row" {
   run_as_written()
-  expect screen_after("Side\r1200\r1.200" + each("", print) + quit)
+  expect screen_after("Side\r1200\r1.200" + each("", ctrl_p) + ctrl_q)
     .contains("This cell is refused, and the last row needs a size. Ctrl-Q again drops both.")
 }
 
 test "Ctrl-Q warns of a material's name that's refused" {
   run_as_written()
-  expect screen_after("\x14plywood" + quit).contains(refused_warning)
+  expect screen_after("{ctrl_t}plywood" + ctrl_q).contains(refused_warning)
 }
 
 test "Ctrl-C and signals don't wait for a half-entered part or a refused cell" {
   run_as_written()
   Stdin.after(1s, each("Side\r1200\r", refused_quantity))
-  if each(true, false) { Stdin.after(2s, "\x03") } else { Signals.after(2s, :term) }
+  if each(true, false) { Stdin.after(2s, ctrl_c) } else { Signals.after(2s, :term) }
   expect main() == 130
 }
 
@@ -554,7 +558,7 @@ test "a job from before there were materials is in Plywood, and a look leaves it
     """
 
   io.save("order.json", file)
-  screen = screen_after(print)
+  screen = screen_after(ctrl_p)
   expect screen.contains("1200 × 610") and screen.contains("Edges Cutting size")
   expect io.read_text("cuts.txt")
     .lines()
@@ -564,10 +568,10 @@ test "a job from before there were materials is in Plywood, and a look leaves it
 
 test "a job in three materials is typed, quoted, saved and printed" {
   run_as_written()
-  materials = "\x14\x1b[ACarcass\r\r\r\rBack\r1830\r915\r\rOak\r\r\r2\r\x1b"
+  materials = "{ctrl_t}{up}Carcass\r\r\r\rBack\r1830\r915\r\rOak\r\r\r2\r{escape}"
   parts = "Side\r1200\r612\r4\r\r1\r\rPanel\r1200\r450\r2\r\r3\r2\rDoor\r1200\r612\r4\r\r1234\r3\r"
   Stdin.after(1s, materials + parts)
-  Stdin.after(3s, quit)
+  Stdin.after(3s, ctrl_q)
   code = main_beside(() => {
     _ = tasks.sleep(2s)
     for shown in ["1200 × 611", "1199 × 450", "1196 × 608", "····  3 ", "│4 sheets "] {
@@ -578,7 +582,7 @@ test "a job in three materials is typed, quoted, saved and printed" {
   expect code == 0
     and not Stdout.out.contains("Ctrl-Q again")
     and JobFile.load("order.json").job() == job_m()
-  expect screen_after(print).contains("│Carcass      2│")
+  expect screen_after(ctrl_p).contains("│Carcass      2│")
 
   list = io.read_text("cuts.txt")
   expect list.lines()[..7] == [
@@ -598,22 +602,22 @@ test "a job in three materials is typed, quoted, saved and printed" {
 
 test "one Ctrl-Q drops the sizes of a material that has no name" {
   run_as_written()
-  Stdin.after(1s, side + "\x14\r1830\r915")
-  Stdin.after(2s, quit)
+  Stdin.after(1s, side + "{ctrl_t}\r1830\r915")
+  Stdin.after(2s, ctrl_q)
   expect main() == 0 and not Stdout.out.contains("Ctrl-Q again")
   expect JobFile.load("order.json").job().materials == [Material { name: "Plywood" }]
 }
 
 test "Ctrl-P says that there are no parts" {
   run_as_written()
-  expect screen_after(print).contains("Not printed: there are no parts.")
+  expect screen_after(ctrl_p).contains("Not printed: there are no parts.")
 }
 
 test "a part that's too large is listed with no pattern, and Ctrl-P's message goes by itself" {
   run_as_written()
-  Stdin.after(1s, "Plinth\r3000\r100\r1\x0b")
-  Stdin.after(3s, print)
-  Stdin.after(9s, quit)
+  Stdin.after(1s, "Plinth\r3000\r100\r1{ctrl_k}")
+  Stdin.after(3s, ctrl_p)
+  Stdin.after(9s, ctrl_q)
   code = main_beside(() => {
     _ = tasks.sleep(2s)
     expect screen_text().contains(" Parts ")

@@ -1,25 +1,13 @@
 // A Session runs the view with no terminal.
 import ./cells { Cell }
 import ./job { Job, Material, Part }
+import ./keyboard {
+  backspace, ctrl_d, ctrl_k, ctrl_q, ctrl_r, ctrl_t, ctrl_z, down, end, escape, f5, home, left,
+  page_down, page_up, pasted, right, up,
+}
 import ./report
 import ./samples { Fragments, doors, job_m, job_of, kitchens, plain_part }
 import ./quote { Quote }
-
-const up = "\x1b[A"
-const down = "\x1b[B"
-const right = "\x1b[C"
-const left = "\x1b[D"
-const page_up = "\x1b[5~"
-const page_down = "\x1b[6~"
-const end = "\x1b[F"
-const home = "\x1b[H"
-const escape = "\x1b"
-const delete_row = "\x04"
-const cuts = "\x0b"
-const quit = "\x11"
-const reduce = "\x12"
-const materials_key = "\x14"
-const undo = "\x1a"
 
 type Screen { app: App, session: ui.Session }
 
@@ -67,9 +55,9 @@ test "L fixes the grain along the length, even if the part then doesn't fit" {
 
 test "pasted text goes in one cell, and can't run over into the next" {
   var screen = Screen.new(job_of([plain_part(700, 400)]))
-  _ = screen.press("{up}\r\x1b[200~ 650,25\r\n\x1b[201~")
+  _ = screen.press("{up}\r" + pasted(" 650,25\r\n"))
   expect screen.app.editor.table.job == job_of([plain_part(650.25, 400)])
-  expect screen.press("\r\x1b[200~300\t5\x1b[201~").contains("at most two decimals")
+  expect screen.press("\r" + pasted("300\t5")).contains("at most two decimals")
   expect screen.app.editor.table.job == job_of([plain_part(650.25, 400)])
 }
 
@@ -96,8 +84,8 @@ test "a refusal says why" {
 
 test "a row can be deleted and brought back" {
   var screen = Screen.new(kitchens(1))
-  expect not screen.press(home + delete_row).contains("720 × 559")
-  expect screen.press(undo).contains("720 × 559")
+  expect not screen.press(home + ctrl_d).contains("720 × 559")
+  expect screen.press(ctrl_z).contains("720 × 559")
 }
 
 test "only the cursor's cell is highlighted in the table, and a long one scrolls to it" {
@@ -112,7 +100,7 @@ test "a screen of any size can be drawn" (columns: u8, rows: u8) {
   job = each(job_of([plain_part(700, 400, 3), plain_part(600, 2000)]), job_m())
   var screen = Screen.new(job, (Int(columns), Int(rows)))
   _ = screen.frame()
-  _ = screen.press(materials_key)
+  _ = screen.press(ctrl_t)
 }
 
 test "the picture is of a sheet with the cursor's part on it" {
@@ -133,10 +121,10 @@ test "a saving is pointed out, can be made, and can be undone" {
   expect text.contains("6 sheets") and text.contains("Saves 2: 1225 → 1218, length of #2")
   expect text.contains("Saves 1: 612 → 608, width of #1")
 
-  _ = screen.press(reduce)
+  _ = screen.press(ctrl_r)
   reduced = screen.press(down + "\r")
   expect reduced.contains("│5 sheets") and reduced.contains("2400 × 608")
-  expect screen.press(undo).contains("│6 sheets")
+  expect screen.press(ctrl_z).contains("│6 sheets")
 }
 
 fn pegs(rows: Size) -> List<Part> {
@@ -151,7 +139,7 @@ fn Screen.reduce_to_608(edit self, size_count: Size) {
     })
 
     if index is some(at) {
-      _ = @press(reduce)
+      _ = @press(ctrl_r)
       _ = @press(down.repeat(at) + "\r")
       return
     }
@@ -166,7 +154,7 @@ test "undoing a saving brings its size into view, under the cursor" {
   screen.reduce_to_608(1)
   expect not screen.press("").contains("│1 Side")
 
-  text = screen.press(undo)
+  text = screen.press(ctrl_z)
   expect text.contains("│1 Side") and shown_count(text) == 2
   expect screen.app.editor.cursor == :entry(0, :width)
   expect ui.highlighted_text(screen.frame()).words().has("612")
@@ -177,7 +165,7 @@ test "undoing a saving in two rows puts the cursor in the first" {
   job = job_of(pegs(3) + sides + pegs(20))
   var screen = Screen.new(job)
   screen.reduce_to_608(2)
-  expect screen.press(undo).contains("│4 Left")
+  expect screen.press(ctrl_z).contains("│4 Left")
   expect screen.app.editor.cursor == :entry(3, :width) and screen.app.editor.table.job == job
 }
 
@@ -190,23 +178,23 @@ test "an edit withdraws the savings that were found before it" {
 
 test "the table is left alone while the dialog is open" {
   var screen = Screen.new(job_of([plain_part(700, 400)]))
-  _ = screen.press(up + reduce)
-  expect screen.press("x\r" + delete_row).contains("None has been found.")
+  _ = screen.press(up + ctrl_r)
+  expect screen.press("x\r" + ctrl_d).contains("None has been found.")
   expect not screen.press(escape).contains("Make a reduction")
   expect screen.app.editor.table.job == job_of([plain_part(700, 400)])
 }
 
 test "the cuts of each pattern can be read in turn" {
   var screen = Screen.new(job_of([plain_part(2440, 1220, 3), plain_part(2440, 700)]))
-  expect screen.press(up + cuts).contains("1.  A  2440 × 1220  rip at 700  → #2")
+  expect screen.press(up + ctrl_k).contains("1.  A  2440 × 1220  rip at 700  → #2")
   expect screen.press(right).contains("No cuts: the whole sheet is #1")
   expect screen.press(right).contains("rip at 700")
-  expect screen.press("x{delete_row}{escape}").contains("│4 sheets")
+  expect screen.press("x{ctrl_d}{escape}").contains("│4 sheets")
 }
 
 test "a long list of cuts scrolls" {
   var screen = Screen.new(job_of([plain_part(2440, 50, 20)]))
-  expect not screen.press(cuts).contains("20.")
+  expect not screen.press(ctrl_k).contains("20.")
   expect screen.press(down.repeat(20)).contains("20.")
 }
 
@@ -232,13 +220,13 @@ fn printed_cuts(job: Job, index: Size) -> List<Text> {
 test "the doors' cuts and settings all show at once, as they're printed" {
   job = doors(each(4, 40))
   var screen = Screen.new(job)
-  shown = cuts_panel(screen.press(cuts))
+  shown = cuts_panel(screen.press(ctrl_k))
   expect shown == printed_cuts(job, 0) and shown.size == 7 and shown[6] == "Fence settings: 2"
 }
 
 test "a pattern with no cuts has no line for the fence" {
   var screen = Screen.new(job_of([Part { ..plain_part(2440, 1220), name: "Top" }]))
-  expect cuts_panel(screen.press(cuts)) == ["No cuts: the whole sheet is #1 Top"]
+  expect cuts_panel(screen.press(ctrl_k)) == ["No cuts: the whole sheet is #1 Top"]
 }
 
 // Scrolls down until nothing moves, and returns the words of every line that came into view.
@@ -258,7 +246,7 @@ test "every word of each pattern's printed lines can be read in order, however l
   parts = kitchens(1).parts.map(part => Part { ..part, name })
   var screen = Screen.new(job_of(parts))
   sections = report.cutting_list(screen.app.quote.value).split_text("\n\n")[3..]
-  _ = screen.press(cuts)
+  _ = screen.press(ctrl_k)
   for section in sections {
     (heading, some(lines)) = section.cut('\n') else panic("a pattern has lines")
     expect screen.press("").contains(heading)
@@ -269,8 +257,8 @@ test "every word of each pattern's printed lines can be read in order, however l
 
 test "the cuts are for the table as it is, after an edit" {
   var screen = Screen.new(doors(4))
-  _ = screen.press(cuts + escape + up + "\r\r600")
-  expect cuts_panel(screen.press(cuts)) == printed_cuts(screen.app.editor.table.job, 0)
+  _ = screen.press(ctrl_k + escape + up + "\r\r600")
+  expect cuts_panel(screen.press(ctrl_k)) == printed_cuts(screen.app.editor.table.job, 0)
   expect screen.press("").contains(" at 600 ")
 }
 
@@ -293,7 +281,22 @@ test "200 sides and 200 tops are shown as 134 sheets" {
 }
 
 test "no keys leave the screen out of step with the table" (choices: List<u8>) {
-  keys = [up, down, right, "\r", "\x7f", "1", "2", "6", "f", escape, cuts, reduce, delete_row, undo]
+  keys = [
+    up,
+    down,
+    right,
+    "\r",
+    backspace,
+    "1",
+    "2",
+    "6",
+    "f",
+    escape,
+    ctrl_k,
+    ctrl_r,
+    ctrl_d,
+    ctrl_z,
+  ]
   var screen = Screen.new(job_of([plain_part(2400, 612, 2)]))
   var afresh = Quote.new(screen.app.editor.table.job)
   for choice in choices.first_items(25) {
@@ -310,7 +313,7 @@ test "no keys leave the screen out of step with the table" (choices: List<u8>) {
 
 test "the search waits while the dialog is open, and says so" {
   var screen = Screen.new(job_of([plain_part(2400, 612, 2)]))
-  expect screen.press(reduce).contains("The search will go on")
+  expect screen.press(ctrl_r).contains("The search will go on")
   for _ in 0..20 {
     screen.session.advance(1s)
     expect not screen.press("").contains("Saves")
@@ -334,7 +337,7 @@ fn wardrobe_sides(rows: Size) -> Job {
 test "the last of many parts that a saving changes can be read before it's made" {
   var screen = Screen.new(wardrobe_sides(30))
   screen.app.search_further()
-  expect screen.press(reduce).contains("Saves 30: 612 → 602")
+  expect screen.press(ctrl_r).contains("Saves 30: 612 → 602")
   expect dialog_words(screen.press(right.repeat(30))).has("#30")
 }
 
@@ -361,7 +364,7 @@ test "every size that a saving changes can be read in the dialog first, and no o
   var screen = Screen.new(before, (80 + spare_columns, 24 + spare_rows))
   while screen.app.search.found.is_empty() { screen.app.search_further() }
 
-  var read = Set.of(dialog_words(screen.press(reduce)))
+  var read = Set.of(dialog_words(screen.press(ctrl_r)))
   for _ in 0..rows { read.extend(dialog_words(screen.press(right))) }
 
   _ = screen.press("\r")
@@ -374,31 +377,31 @@ test "Ctrl-Q only drops what was typed straight after warning of it, and changes
   choices: [u8; 12],
 ) {
   keys = [
-    quit,
-    quit,
-    quit,
+    ctrl_q,
+    ctrl_q,
+    ctrl_q,
     "\r",
     "5",
     "x",
-    "\x7f",
+    backspace,
     up,
     escape,
-    cuts,
-    reduce,
-    delete_row,
-    undo,
-    materials_key,
-    "\x1b[15~",
+    ctrl_k,
+    ctrl_r,
+    ctrl_d,
+    ctrl_z,
+    ctrl_t,
+    f5,
   ]
   var screen = Screen.new(job_of([plain_part(700, 400)]))
-  _ = screen.press(each("Side\r1", "{up}\r\r\r", "{up}{up}", "{materials_key}plywood"))
+  _ = screen.press(each("Side\r1", "{up}\r\r\r", "{up}{up}", "{ctrl_t}plywood"))
   var is_warned = false
   for choice in choices {
     key = keys[choice % keys.size]
     before = screen.app.editor
 
     // The dialog only takes its own keys.
-    is_quit = key == quit and screen.app.mode is not :savings(_)
+    is_quit = key == ctrl_q and screen.app.mode is not :savings(_)
 
     // These are the two things that Ctrl-P stops for.
     var printing = copy screen.app
@@ -408,7 +411,7 @@ test "Ctrl-Q only drops what was typed straight after warning of it, and changes
     expect screen.session.has_quit() == (is_quit and not should_warn)
     if screen.session.has_quit() { return }
 
-    if key == quit { expect screen.app.editor == before }
+    if key == ctrl_q { expect screen.app.editor == before }
     expect text.count("Ctrl-Q again drops") == if should_warn { 1 } else { 0 }
     expect text.contains("cell is refused") == (should_warn and is_refused)
     expect text.contains("last row needs a size") == (should_warn and is_unfinished)
@@ -427,7 +430,7 @@ test "a long name shows its end while it's typed, and its start afterward" {
   after = screen.press("\r")
   expect after.contains("Left side") and not after.contains("wardrobe")
   expect screen.app.editor.table.new_row?.name == name
-  expect screen.press(left + "\x7f").contains("tall wardrob")
+  expect screen.press(left + backspace).contains("tall wardrob")
 }
 
 // Letters of one column, of two, and with a mark that takes none, as Vietnamese may be sent.
@@ -451,7 +454,7 @@ test "the cell shows the last letters that were typed or left by Backspace, howe
   texts = List.filled(8, "x") + letters.map(letter => letter.text)
   _ = screen.press(texts.join("") + "!")
   expect ui.highlighted_text(screen.frame()).contains(texts.last_items(5).join("") + "!_")
-  _ = screen.press("\x7f")
+  _ = screen.press(backspace)
   expect ui.highlighted_text(screen.frame()).contains(texts.last_items(5).join("") + "_")
 }
 
@@ -462,7 +465,7 @@ test "what a saving saves of nine materials with long names can be read before i
   var screen = Screen.new(Job { materials, parts })
   while screen.app.search.found.is_empty() { screen.app.search_further() }
 
-  var seen = screen.press(reduce)
+  var seen = screen.press(ctrl_r)
   for _ in 0..9 { seen.add(screen.press(right)) }
   expect seen.contains("It changes 612 → 602:")
   for material in 0..9 {
@@ -504,7 +507,7 @@ test "a digit moves a part to another material, which the hint names" {
   expect screen.app.quote.value.sheet_counts() == [4, 1, 0]
   expect not report.cutting_list(screen.app.quote.value).contains("Oak")
 
-  expect shown_count(screen.press(undo)) == 4
+  expect shown_count(screen.press(ctrl_z)) == 4
   expect screen.press("4").contains("No material has that number")
   expect screen.app.editor.table.job == job_m()
 }
@@ -513,7 +516,7 @@ test "the picture and the cuts are of the cursor's material, and name it" {
   var screen = Screen.new(job_m())
   expect screen.press(up).contains("Pattern 3 of 3: 1 sheet of Oak")
   expect ui.highlighted_text(screen.frame()).contains("#3 Door")
-  text = screen.press(cuts + left)
+  text = screen.press(ctrl_k + left)
   expect text.contains("Pattern 2 of 3: 1 sheet of Back") and text.contains("1830 × 915")
   expect text.contains("→ #2 Panel")
 }
@@ -573,7 +576,7 @@ test "the list of materials has room for all nine, with their sheet counts" {
   materials = List.filled_by(9, index => Material { name: "M{index}" })
   parts = List.filled_by(9, material => Part { ..plain_part(2440, 1220, material + 1), material })
   var screen = Screen.new(Job { materials, parts })
-  lines = screen.press(materials_key).lines().map(line => line.words().list().join(" "))
+  lines = screen.press(ctrl_t).lines().map(line => line.words().list().join(" "))
   for index in 0..9 {
     expect lines[2 + index].starts_with("│{index + 1} M{index} 2440 1220 1 {index + 1}│")
   }
@@ -584,39 +587,39 @@ test "the list of materials has room for all nine, with their sheet counts" {
 
 test "a material can be erased once no row uses it, and both can be undone" {
   var screen = Screen.new(job_m())
-  erase_back = materials_key + home + down + delete_row
+  erase_back = ctrl_t + home + down + ctrl_d
   expect screen.press(erase_back).contains("A row uses that material.")
   expect screen.app.editor.table.job == job_m()
 
-  _ = screen.press(escape + up + up + delete_row)
+  _ = screen.press(escape + up + up + ctrl_d)
   expect screen.press(erase_back).contains("│2 Oak ")
   text = screen.press(escape)
   expect text.contains("LLWW  2   1196 × 608") and shown_count(text) == 3
 
-  expect screen.press(undo).contains("│2 Back ")
-  expect shown_count(screen.press(undo)) == 4 and screen.app.editor.table.job == job_m()
+  expect screen.press(ctrl_z).contains("│2 Back ")
+  expect shown_count(screen.press(ctrl_z)) == 4 and screen.app.editor.table.job == job_m()
 }
 
 test "a name that's taken is refused in the list of materials, and Ctrl-T waits for a refused cell" {
   var screen = Screen.new(job_m())
-  expect screen.press(materials_key + "oak \r").contains("Another material has that name.")
+  expect screen.press(ctrl_t + "oak \r").contains("Another material has that name.")
   expect screen.app.editor.table.job == job_m()
-  expect screen.press("{escape}{escape}\r0{materials_key}").contains(" Parts ")
+  expect screen.press("{escape}{escape}\r0{ctrl_t}").contains(" Parts ")
 }
 
 test "a material's long name shows its end while it's typed" {
   var screen = Screen.new(Job {})
-  expect screen.press(materials_key + "Veneered birch ".repeat(4) + "18 mm").contains("18 mm_")
+  expect screen.press(ctrl_t + "Veneered birch ".repeat(4) + "18 mm").contains("18 mm_")
 }
 
 test "a saving across materials is read, made and gives the counts that it promised" {
   var screen = Screen.new(job_m())
-  _ = screen.press("{materials_key}{left}1\r{escape}")
+  _ = screen.press("{ctrl_t}{left}1\r{escape}")
   text = screen.wait_for_savings()
   expect sheets_panel(text).first_items(4) == ["5 sheets", "Carcass 2", "Back 1", "Oak 2"]
   expect text.contains("Saves 1 of Carcass and 1 of Oak: 612")
 
-  dialog = screen.press(reduce)
+  dialog = screen.press(ctrl_r)
   for line in [
     "1 of Carcass",
     "1 of Oak",
@@ -637,16 +640,16 @@ test "no keys leave any material's count out of step with the table" (choices: [
     down,
     left,
     "\r",
-    "\x7f",
+    backspace,
     "1",
     "2",
     "3",
     escape,
-    materials_key,
-    cuts,
-    reduce,
-    delete_row,
-    undo,
+    ctrl_t,
+    ctrl_k,
+    ctrl_r,
+    ctrl_d,
+    ctrl_z,
   ]
   job = Job { ..job_m(), parts: job_m().parts + [plain_part(700, 400), plain_part(600, 2000)] }
   var screen = Screen.new(job)
@@ -671,13 +674,13 @@ test "with several materials, the search waits for a pause in the typing" {
 
 test "Esc goes back from the list of materials in a job with more parts than materials" {
   var screen = Screen.new(kitchens(1))
-  expect screen.press(materials_key).contains(" Materials ")
+  expect screen.press(ctrl_t).contains(" Materials ")
   expect screen.press(escape).contains(" Parts ")
 }
 
 test "the top line and the list of materials edit the same sheet and strip" {
   var screen = Screen.new(Job {})
-  list = screen.press("{up}2500\r1250\r4\r0,5\r{materials_key}")
+  list = screen.press("{up}2500\r1250\r4\r0,5\r{ctrl_t}")
   lines = list.lines().map(line => line.words().list().join(" "))
   expect lines[2].starts_with("│1 Plywood 2500 1250 0.5 ")
   expect lines[3].starts_with("│+ _ 2440 1220 1 ")
@@ -686,7 +689,7 @@ test "the top line and the list of materials edit the same sheet and strip" {
   expect screen.app.editor.cursor == :material(0, :name)
   expect screen.press("\r2800\r2070\r{escape}").starts_with(" Sheet 2800 × 2070 Blade 4 Strip 0.5 ")
 
-  expect screen.press(undo).contains(" Materials ")
+  expect screen.press(ctrl_z).contains(" Materials ")
   expect screen.app.editor.cursor == :material(0, :width)
   expect ui.highlighted_text(screen.frame()).words().list() == ["1250"]
 }
@@ -695,10 +698,10 @@ test "a saving closes its dialog, can be undone from the list of materials, and 
   var screen = Screen.new(Job {})
   _ = screen.press("Side\r1200\r612\r4")
   expect screen.wait_for_savings().contains("Saves 1: 612 → 608")
-  reduced = screen.press(reduce + "\r")
+  reduced = screen.press(ctrl_r + "\r")
   expect not reduced.contains("Make a reduction") and shown_count(reduced) == 1
 
-  undone = screen.press(materials_key + undo)
+  undone = screen.press(ctrl_t + ctrl_z)
   expect undone.contains(" Parts ") and shown_count(undone) == 2
   expect screen.app.editor.cursor == :entry(0, :width)
   expect ui.highlighted_text(screen.frame()).words().has("612")
@@ -715,7 +718,7 @@ test "a Vietnamese keyboard's W puts the grain along the width" {
 test "Left goes round from the first pattern to the last" {
   parts = [plain_part(2440, 1220, 3), plain_part(2440, 700), plain_part(2440, 900, 2)]
   var screen = Screen.new(job_of(parts))
-  expect screen.press(home + cuts).contains("Pattern 1 of 3: 3 sheets of Plywood")
+  expect screen.press(home + ctrl_k).contains("Pattern 1 of 3: 3 sheets of Plywood")
   text = screen.press(left)
   expect text.contains("Pattern 3 of 3: 2 sheets of Plywood")
   expect cuts_panel(text)
