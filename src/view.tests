@@ -1,4 +1,3 @@
-// A Session runs the view with no terminal.
 import ./cells { Cell }
 import ./job { Job, Material, Part }
 import ./keyboard {
@@ -8,22 +7,7 @@ import ./keyboard {
 import ./report
 import ./samples { Fragments, doors, job_m, job_of, kitchens, plain_part }
 import ./quote { Quote }
-
-type Screen { app: App, session: ui.Session }
-
-fn Screen.new(take job: Job, size: (Int, Int) = (80, 24)) -> Screen {
-  Screen { app: App.new(job), session: ui.Session.new(size) }
-}
-
-fn Screen.frame(edit self) -> tui.Frame {
-  @session.render((edit provider) => with ui.View = edit provider { show(edit @app) })
-}
-
-// Returns the text on the screen after these keys.
-fn Screen.press(edit self, keys: Str) -> Text {
-  @session.send_keys(keys, uses_alt: false)
-  @frame().text()
-}
+import ./screen { Screen, Spare, sheets_panel, shown_count }
 
 test "the sheet count follows each key" {
   var screen = Screen.new(Job {})
@@ -108,11 +92,6 @@ test "the picture is of a sheet with the cursor's part on it" {
   expect screen.press(up).contains(" of 2: 1 sheet ")
   expect ui.highlighted_text(screen.frame()).contains("#2")
   expect screen.press(up).contains(" of 2: 3 sheets ")
-}
-
-fn Screen.wait_for_savings(edit self) -> Text {
-  while @press("").contains("still looking") { @session.advance(1s) }
-  @press("")
 }
 
 test "a saving is pointed out, can be made, and can be undone" {
@@ -262,14 +241,6 @@ test "the cuts are for the table as it is, after an edit" {
   expect screen.press("").contains(" at 600 ")
 }
 
-// The number on the first line of the panel that's titled Sheets.
-fn shown_count(screen: Str) -> Int? {
-  lines = screen.lines()
-  line = lines[(try lines.find_where(each => each.contains(" Sheets "))) + 1]
-  cells = line.split_text("│")
-  (try cells[cells.size - 2].words().first()).replace(",", "").to_int()
-}
-
 test "the count of a large order is shown in full" {
   var screen = Screen.new(job_of(List.filled(11, plain_part(2440, 1220, 99_999))))
   expect shown_count(screen.press("")) == 11 * 99_999
@@ -280,33 +251,38 @@ test "200 sides and 200 tops are shown as 134 sheets" {
   expect shown_count(screen.press("")) == 134
 }
 
-test "no keys leave the screen out of step with the table" (choices: List<u8>) {
-  keys = [
+test "no keys leave a count on the screen out of step with the table" (choices: [u8; 25]) {
+  shared_keys: List<Text> = [
     up,
     down,
-    right,
     "\r",
     backspace,
     "1",
     "2",
-    "6",
-    "f",
     escape,
     ctrl_k,
     ctrl_r,
     ctrl_d,
     ctrl_z,
   ]
-  var screen = Screen.new(job_of([plain_part(2400, 612, 2)]))
-  var afresh = Quote.new(screen.app.editor.table.job)
-  for choice in choices.first_items(25) {
-    text = screen.press(keys[choice % keys.size])
-    screen.session.advance(1s)
-    job = screen.app.editor.table.job
-    expect screen.app.quote.job == job
+  more_parts = [plain_part(700, 400), plain_part(600, 2000)]
 
-    // The count that's drawn is what the table would get if it were opened afresh.
-    if afresh.job != job { afresh = Quote.new(job) }
+  // The first job has time for its savings to be found and made, and the second has materials.
+  (job, own_keys, pause): (Job, List<Text>, Duration) = each(
+    (job_of([plain_part(2400, 612, 2)]), [right, "6", "f"], 1s),
+    (Job { ..job_m(), parts: job_m().parts + more_parts }, [left, "3", ctrl_t], 0s),
+  )
+
+  keys = shared_keys + own_keys
+  var screen = Screen.new(job)
+  var afresh = Quote.new(job)
+  for choice in choices {
+    text = screen.press(keys[choice % keys.size])
+    screen.session.advance(pause)
+
+    // The layouts and the count are what the table would get if it were opened afresh.
+    if afresh.job != screen.app.editor.table.job { afresh = Quote.new(screen.app.editor.table.job) }
+    expect screen.app.quote.value == afresh
     if screen.app.mode is :editing { expect shown_count(text) == afresh.sheet_count() }
   }
 }
@@ -349,7 +325,6 @@ test "in a full panel, a saving that needs many parts doesn't read like one that
 }
 
 type Sharers = Int where 1 <= it <= 60
-type Spare = Int where 0 <= it <= 40
 
 test "every size that a saving changes can be read in the dialog first, and no other" (
   rows: Sharers,
@@ -521,21 +496,6 @@ test "the picture and the cuts are of the cursor's material, and name it" {
   expect text.contains("→ #2 Panel")
 }
 
-// The lines of the panel that's titled Sheets, with single spaces between their words.
-fn sheets_panel(screen: Str) -> List<Text> {
-  lines = screen.lines()
-  top = lines.find_where(line => line.contains(" Sheets ─")) else panic("there's no panel")
-  var panel = List<Text>()
-  for line in lines[top + 1..] {
-    if line.starts_with("╰") { break }
-    cells = line.split_text("│")
-    words = cells[cells.size - 2].words().list()
-    if not words.is_empty() { panel.push(words.join(" ")) }
-  }
-
-  panel
-}
-
 test "the Sheets panel has the total, the parts that are too large, and each material's count" {
   var screen = Screen.new(job_m())
   expect sheets_panel(screen.press("")) == ["4 sheets", "Carcass 2", "Back 1", "Oak 1", "65% used"]
@@ -550,10 +510,11 @@ test "a long name doesn't crowd out its material's count" {
 }
 
 type MaterialCount = Int where 1 <= it <= 9
+type TooLargeCount = Int where 0 <= it <= 40
 
 test "the Sheets panel shows each material, or says how many it leaves out" (
   count: MaterialCount,
-  too_large: Spare,
+  too_large: TooLargeCount,
   spare_rows: Spare,
 ) {
   materials = List.filled_by(count, index => Material { name: "M{index}" })
@@ -632,34 +593,6 @@ test "a saving across materials is read, made and gives the counts that it promi
 
   expect sheets_panel(screen.press("\r")).first_items(4)
     == ["3 sheets", "Carcass 1", "Back 1", "Oak 1"]
-}
-
-test "no keys leave any material's count out of step with the table" (choices: [u8; 25]) {
-  keys = [
-    up,
-    down,
-    left,
-    "\r",
-    backspace,
-    "1",
-    "2",
-    "3",
-    escape,
-    ctrl_t,
-    ctrl_k,
-    ctrl_r,
-    ctrl_d,
-    ctrl_z,
-  ]
-  job = Job { ..job_m(), parts: job_m().parts + [plain_part(700, 400), plain_part(600, 2000)] }
-  var screen = Screen.new(job)
-  var afresh = Quote.new(job)
-  for choice in choices {
-    text = screen.press(keys[choice % keys.size])
-    if afresh.job != screen.app.editor.table.job { afresh = Quote.new(screen.app.editor.table.job) }
-    expect screen.app.quote.value == afresh
-    if screen.app.mode is :editing { expect shown_count(text) == afresh.sheet_count() }
-  }
 }
 
 test "with several materials, the search waits for a pause in the typing" {
