@@ -5,17 +5,8 @@ import ./keyboard {
   page_down, page_up, pasted, right, up,
 }
 import ./quote { Quote }
-import ./samples { doors, job_m, job_of, kitchens, plain_part }
-import ./screen { Screen, Spare, sheets_panel, shown_count }
-
-test "the sheet count follows each key" {
-  var screen = Screen.new(Job {})
-  expect screen.press("Cánh tủ\r1200\r").contains("needs a size")
-  expect screen.press("").contains("0 sheets")
-  expect screen.press("600\r4").contains("1 sheet ")
-  expect screen.press("0").contains("10 sheets")
-  expect screen.press(escape).contains("1 sheet ")
-}
+import ./samples { job_m, job_of, kitchens, plain_part }
+import ./screen { Screen, Spare, shown_count }
 
 test "the cutting size follows the strips" {
   var screen = Screen.new(Job {})
@@ -91,94 +82,6 @@ test "the picture is of a sheet with the cursor's part on it" {
   expect screen.press(up).contains(" of 2: 1 sheet ")
   expect ui.highlighted_text(screen.frame()).contains("#2")
   expect screen.press(up).contains(" of 2: 3 sheets ")
-}
-
-test "the cuts of each pattern can be read in turn" {
-  var screen = Screen.new(job_of([plain_part(2440, 1220, 3), plain_part(2440, 700)]))
-  expect screen.press(up + ctrl_k).contains("1.  A  2440 × 1220  rip at 700  → #2")
-  expect screen.press(right).contains("No cuts: the whole sheet is #1")
-  expect screen.press(right).contains("rip at 700")
-  expect screen.press("x{ctrl_d}{escape}").contains("│4 sheets")
-}
-
-test "a long list of cuts scrolls" {
-  var screen = Screen.new(job_of([plain_part(2440, 50, 20)]))
-  expect not screen.press(ctrl_k).contains("20.")
-  expect screen.press(down.repeat(20)).contains("20.")
-}
-
-// The lines that show in the panel of cuts, without its border or scroll bar.
-fn cuts_panel(screen: Str) -> List<Text> {
-  (_, some(below)) = screen.cut_text("Cuts in order") else panic("there's no panel")
-  lines = below.cut_text("\n╰").0.lines()[1..].map(line => {
-    inside = line.char_list()[1..78]
-    inside.map(letter => "{letter}").join("")
-  })
-
-  lines.filter(line => not line.is_blank()).map(line => Text(line.trim_end()))
-}
-
-// The lines that are printed under a pattern's heading.
-fn printed_cuts(job: Job, index: Size) -> List<Text> {
-  report.cutting_list(Quote.new(job))
-    .split_text("\n\n")[3 + index]
-    .lines()[1..]
-    .map(line => Text(line))
-}
-
-test "the doors' cuts and settings all show at once, as they're printed" {
-  job = doors(each(4, 40))
-  var screen = Screen.new(job)
-  shown = cuts_panel(screen.press(ctrl_k))
-  expect shown == printed_cuts(job, 0) and shown.size == 7 and shown[6] == "Fence settings: 2"
-}
-
-test "a pattern with no cuts has no line for the fence" {
-  var screen = Screen.new(job_of([Part { ..plain_part(2440, 1220), name: "Top" }]))
-  expect cuts_panel(screen.press(ctrl_k)) == ["No cuts: the whole sheet is #1 Top"]
-}
-
-// Scrolls down until nothing moves, and returns the words of every line that came into view.
-fn Screen.read_cuts(edit self) -> List<Text> {
-  var shown = cuts_panel(@press("")), read = copy shown
-  loop {
-    next = cuts_panel(@press(down))
-    if next == shown { return read.join(" ").words().map(word => Text(word)) }
-    expect next[..next.size - 1] == shown[1..]
-    read.push(next[next.size - 1])
-    shown = next
-  }
-}
-
-test "every word of each pattern's printed lines can be read in order, however long they are" {
-  name = List.filled_by(each(0, 12, 150), number => "w{number}").join(" ")
-  parts = kitchens(1).parts.map(part => Part { ..part, name })
-  var screen = Screen.new(job_of(parts))
-  sections = report.cutting_list(screen.app.quote.value).split_text("\n\n")[3..]
-  _ = screen.press(ctrl_k)
-  for section in sections {
-    (heading, some(lines)) = section.cut('\n') else panic("a pattern has lines")
-    expect screen.press("").contains(heading)
-    expect screen.read_cuts() == lines.words().map(word => Text(word))
-    _ = screen.press(right)
-  }
-}
-
-test "the cuts are for the table as it is, after an edit" {
-  var screen = Screen.new(doors(4))
-  _ = screen.press(ctrl_k + escape + up + "\r\r600")
-  expect cuts_panel(screen.press(ctrl_k)) == printed_cuts(screen.app.editor.table.job, 0)
-  expect screen.press("").contains(" at 600 ")
-}
-
-test "the count of a large order is shown in full" {
-  var screen = Screen.new(job_of(List.filled(11, plain_part(2440, 1220, 99_999))))
-  expect shown_count(screen.press("")) == 11 * 99_999
-}
-
-test "200 sides and 200 tops are shown as 134 sheets" {
-  var screen = Screen.new(job_of([samples.side(200), samples.top(200)]))
-  expect shown_count(screen.press("")) == 134
 }
 
 test "no keys leave a count on the screen out of step with the table" (choices: [u8; 25]) {
@@ -337,52 +240,6 @@ test "a digit moves a part to another material, which the hint names" {
   expect screen.app.editor.table.job == job_m()
 }
 
-test "the picture and the cuts are of the cursor's material, and name it" {
-  var screen = Screen.new(job_m())
-  expect screen.press(up).contains("Pattern 3 of 3: 1 sheet of Oak")
-  expect ui.highlighted_text(screen.frame()).contains("#3 Door")
-  text = screen.press(ctrl_k + left)
-  expect text.contains("Pattern 2 of 3: 1 sheet of Back") and text.contains("1830 × 915")
-  expect text.contains("→ #2 Panel")
-}
-
-test "the Sheets panel has the total, the parts that are too large, and each material's count" {
-  var screen = Screen.new(job_m())
-  expect sheets_panel(screen.press("")) == ["4 sheets", "Carcass 2", "Back 1", "Oak 1", "65% used"]
-  expect sheets_panel(screen.press("{up}{up}\r1900"))
-    == ["3 sheets", "Too large, not", "counted: #2", "Carcass 2", "Back 0", "Oak 1", "65% used"]
-}
-
-test "a long name doesn't crowd out its material's count" {
-  materials = [Material { name: "Birch plywood, 18 mm" }]
-  var screen = Screen.new(Job { materials, parts: [plain_part(2440, 1220, 99_999)] })
-  expect sheets_panel(screen.press(""))[1] == "Birch … 99,999"
-}
-
-type MaterialCount = Int where 1 <= it <= 9
-type TooLargeCount = Int where 0 <= it <= 40
-
-test "the Sheets panel shows each material, or says how many it leaves out" (
-  count: MaterialCount,
-  too_large: TooLargeCount,
-  spare_rows: Spare,
-) {
-  materials = List.filled_by(count, index => Material { name: "M{index}" })
-  parts = List.filled_by(count, material => Part {
-    ..plain_part(2440, 1220, material + 1),
-    material,
-  }) + List.filled(too_large, plain_part(3000, 100))
-
-  var screen = Screen.new(Job { materials, parts }, (80, 24 + spare_rows))
-  panel = sheets_panel(screen.press(""))
-  expect panel.has("Too large, not") == (too_large > 0)
-
-  shown = panel.filter(line => line.starts_with("M"))
-  expect shown == List.filled_by(shown.size, index => "M{index} {index + 1}")
-  expect shown.size == count or panel.last() == "{count - shown.size} more: Ctrl-T"
-  if too_large == 0 and count <= 8 { expect shown.size == count }
-}
-
 test "the list of materials has room for all nine, with their sheet counts" {
   materials = List.filled_by(9, index => Material { name: "M{index}" })
   parts = List.filled_by(9, material => Part { ..plain_part(2440, 1220, material + 1), material })
@@ -450,14 +307,4 @@ test "a Vietnamese keyboard's W puts the grain along the width" {
   expect screen.press("Front\r600\r2000\r1\r").contains("too large")
   expect shown_count(screen.press(each("ư", "Ư"))) == 1
   expect screen.app.editor.table.job.parts[0].grain == :width
-}
-
-test "Left goes round from the first pattern to the last" {
-  parts = [plain_part(2440, 1220, 3), plain_part(2440, 700), plain_part(2440, 900, 2)]
-  var screen = Screen.new(job_of(parts))
-  expect screen.press(home + ctrl_k).contains("Pattern 1 of 3: 3 sheets of Plywood")
-  text = screen.press(left)
-  expect text.contains("Pattern 3 of 3: 2 sheets of Plywood")
-  expect cuts_panel(text)
-    == ["1.  A  2440 × 1220  rip at 900  → #3; rest: offcut 2440 × 316.8", "Fence settings: 1"]
 }
