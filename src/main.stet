@@ -9,8 +9,8 @@ import terminal
 import extra/term_ui as ui
 import ./app { App }
 import ./job_file { JobFile }
+import ./list_file
 import ./quote { Quote }
-import ./report
 import ./view
 
 // Lays out furniture parts on sheets of plywood, and keeps the table in FILE.
@@ -26,15 +26,7 @@ Options is cli.Cli { file as "FILE", out as "--out LIST" }
 const time_to_stop = 5s
 const save_interval = 1s
 
-// Every cutting list's first line begins with this.
-const list_heading = "Job: "
-
 type Failure { message: LogLine }
-type NotAList { path: Text }
-
-NotAList is Shown {
-  fn text(self) -> Text { "\"{@path}\": it isn't a cutting list" }
-}
 
 // `warning` says why the last save failed, if it did, and `notice` says how printing went.
 type State { app: App, file: JobFile, warning: Text = "", notice: Text = "" }
@@ -81,35 +73,11 @@ fn save_or_print_job(edit state: State, path: Path) {
   }
 }
 
-// The list is headed by its job's file, so that two orders aren't mixed up at the saw. A line
-// break in that name would move the second line, which `is_list` reads.
-fn titled_list(quote: Quote, path: Path) -> Text {
-  name = path.display().replace("\n", "\u{fffd}")
-  "{list_heading}{name}\n{report.cutting_list(quote)}"
-}
-
-// A note may well begin with "Job: " too, so it takes two lines to tell.
-fn is_list(contents: [u8]) -> Bool {
-  (first_line, some(rest)) = contents.cut('\n') else return false
-  first_line.starts_with(list_heading) and rest.starts_with(report.total_heading)
-}
-
-// Fails rather than replace anything but an earlier list or an empty file.
-fn write_list(out: Path, list: Str) {
-  io.update(out, wait: job_file.max_wait, had => {
-    if had is some(found) and not found.is_empty() and not is_list(found) {
-      fail NotAList { path: out.display() }
-    }
-
-    copy list.bytes
-  })
-}
-
 // Returns what to tell the estimator.
 fn save_list(edit state: State, path: Path, out: Path) -> Text {
   // The list is only written once its file is known not to be the job's.
-  claim before write_list(written, _) { io.is_same_file(path, written) returned false }
-  claim never uses files except [files.read, save_job, write_list]
+  claim before list_file.write(written, _) { io.is_same_file(path, written) returned false }
+  claim never uses files except [files.read, save_job, list_file.write]
 
   if not state.app.finish_typing() { return "Not printed: correct this cell first." }
   table = state.app.editor.table
@@ -121,13 +89,14 @@ fn save_list(edit state: State, path: Path, out: Path) -> Text {
   is_job_file = io.is_same_file(path, out) catch e { return "Not printed: {e}" }
   if is_job_file { return "Not printed: the list would replace the job." }
 
-  write_list(out, titled_list(state.app.quote.value, path)) catch e { return "Not printed: {e}" }
+  list = list_file.encode(state.app.quote.value, path)
+  list_file.write(out, list) catch e { return "Not printed: {e}" }
   "The cutting list is in {out.display()}"
 }
 
 fn print_list(path: Path) {
   file = JobFile.load(path) catch e { fail Failure { message: "can't read the job: {e}" } }
-  Console.print(titled_list(Quote.new(file.job()), path).trim_end())
+  Console.print(list_file.encode(Quote.new(file.job()), path).trim_end())
 }
 
 fn edit_job(path: Path, out: Path) -> ui.Ending {

@@ -186,7 +186,7 @@ test "a list that can't be written isn't said to be printed" {
 
 test "an empty table doesn't replace the last list" {
   run_as_written()
-  last_list = titled_list(Quote.new(job_of([plain_part(720, 400)])), "b.json")
+  last_list = list_file.encode(Quote.new(job_of([plain_part(720, 400)])), "b.json")
   io.save("cuts.txt", last_list)
   Stdin.after(1s, ctrl_p)
   Stdin.after(2s, ctrl_q)
@@ -301,12 +301,13 @@ test "Ctrl-P doesn't replace a note that begins as a list does" {
 
 test "Ctrl-P writes the list if its file is missing, is empty or has another order's list" {
   run_as_written()
-  if each(none, "", titled_list(Quote.new(each(order_b(), Job {})), "b.json")) is some(before) {
+  if each(none, "", list_file.encode(Quote.new(each(order_b(), Job {})), "b.json"))
+      is some(before) {
     io.save("cuts.txt", before)
   }
 
   expect print_order_a().contains("The cutting list is in cuts.txt")
-  expect io.read_text("cuts.txt") == titled_list(Quote.new(order_a()), "a.json")
+  expect io.read_text("cuts.txt") == list_file.encode(Quote.new(order_a()), "a.json")
 }
 
 // A file's lines are made of these, so that many begin almost as a list does, or have its headings

@@ -2,6 +2,7 @@
 import unicode
 import ./fence
 import ./job { Job, Material }
+import ./list_file { total_heading }
 import ./measure { Dimension, Mm }
 import ./quote { Quote }
 import ./sheet { Sheet }
@@ -9,8 +10,6 @@ import ./sheet { Sheet }
 type Metres = Decimal(1)
 
 const tenth_of_a_metre: Mm = 100
-
-pub const total_heading = "Cutting list: "
 
 const how_to_read = """
   Sizes are in mm. A board's first size runs with the grain, and so does a rip.
@@ -29,6 +28,7 @@ pub fn cutting_list(quote: Quote) -> Text {
 
 fn sheets(count: Int) -> Text { count.with_noun("sheet", "sheets") }
 
+// This has to come first, since its first line is one of the two that mark a list's file.
 fn summary(quote: Quote) -> Text {
   var text = "{total_heading}{sheets(quote.sheet_count())}\nBlade {measure.show(quote.job.blade)}"
   for material, count in quote.sheet_counts() {
