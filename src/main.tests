@@ -1,12 +1,8 @@
-// These tests run the real main on a fake terminal. Time is simulated, so waiting takes no time.
+// Whole runs of the program, on the fake machine in main.fakes.
 import file_details
 import json
 import sim
-import sockets { FakeSignals }
-import system { FakeDisk, FakeEnv, FakeLog, FakeStdin, FakeStdout }
 import tasks
-import unix { FakeTerminal }
-import extra/tui
 import ./job { Job, Material, Part }
 import ./keyboard {
   backspace, ctrl_c, ctrl_d, ctrl_k, ctrl_p, ctrl_q, ctrl_t, ctrl_z, down, escape, left, shift_tab,
@@ -15,65 +11,48 @@ import ./keyboard {
 import ./samples { job_m, job_of, order_a, order_b, plain_part }
 import ./workshop
 
-with Env = FakeEnv { vars: Map(), arguments: ["order.json"] },
-  Fs, Disk, FileInfo, FileControl = FakeDisk.new(),
-  Log = FakeLog.new(),
-  Signals = FakeSignals.new(),
-  Stdin = FakeStdin { input: [], stays_open: true },
-  Stdout, Console = FakeStdout.new(),
-  Terminal = FakeTerminal.new()
-
-const door = "Door\r720\r400"
-
-fn saved_names() -> List<Text> {
-  JobFile.load("order.json").job().parts.map(part => Text(part.name))
-}
+with main
 
 test "Ctrl-Q quits, the terminal is put back, and the next run carries on" {
   // If the key were lost, the program would rightly keep running.
   run_as_written()
-  Stdin.after(1s, door + ctrl_q)
-  expect main() == 0 and Terminal.mode is :normal
+  Stdin.after(1s, door_keys + ctrl_q)
+  expect run_main() == 0 and Terminal.mode is :normal
 
   Stdin.after(1s, "Shelf\r500\r300")
   Stdin.after(2s, ctrl_q)
-  expect main() == 0 and saved_names() == ["Door", "Shelf"]
+  expect run_main() == 0 and saved_names() == ["Door", "Shelf"]
   expect Stdout.out.contains("1 sheet")
 }
 
 test "Ctrl-C isn't a success, but keeps the work" {
   run_as_written()
-  Stdin.after(1s, door + ctrl_c)
-  expect main() == 130 and saved_names() == ["Door"]
+  Stdin.after(1s, door_keys + ctrl_c)
+  expect run_main() == 130 and saved_names() == ["Door"]
 }
 
 test "after SIGTERM, the terminal is put back and the work is kept" {
   run_as_written()  // If the signal were lost, the program would rightly keep running.
-  Stdin.after(900ms, door)
+  Stdin.after(900ms, door_keys)
   Signals.after(1s, :term)
-  _ = main()
+  _ = run_main()
   expect Terminal.mode is :normal and Signals.exit_signal == :term and saved_names() == ["Door"]
 }
 
 test "a job that can't be saved gets a warning, and is printed at the end" {
   run_as_written()
   Fs.free_bytes = 0
-  Stdin.after(1s, door)
+  Stdin.after(1s, door_keys)
   Stdin.after(5s, ctrl_q)
-  expect main() == 1 and Stdout.out.contains("Not saved") and Stdout.out.contains(`"name": "Door"`)
-}
-
-// What a terminal would be showing now.
-fn screen_text() -> Text {
-  var screen = tui.Pane.new(80, 24, 0)
-  _ = screen.push(Stdout.out)
-  screen.frame(0).text()
+  expect run_main() == 1
+    and Stdout.out.contains("Not saved")
+    and Stdout.out.contains(`"name": "Door"`)
 }
 
 test "a new job's warning goes once the disk has room, even if its part was erased meanwhile" {
   run_as_written()
   Fs.free_bytes = 0
-  Stdin.after(1s, door)
+  Stdin.after(1s, door_keys)
   Stdin.after(4s, ctrl_d)
   Stdin.after(10s, ctrl_q)
   code = main_beside(() => {
@@ -90,60 +69,54 @@ test "a new job's warning goes once the disk has room, even if its part was eras
 test "a file that isn't a job is left alone" {
   run_as_written()
   Fs.files["order.json"] = copy "shopping list".bytes
-  expect main() == 1 and Fs.files["order.json"] == "shopping list"
+  expect run_main() == 1 and Fs.files["order.json"] == "shopping list"
 }
 
 test "it says so if there's no terminal" {
   Terminal.attached = false
-  expect main() == 1 and Log.lines.any(line => line.contains("can't use the terminal"))
+  expect run_main() == 1 and Log.lines.any(line => line.contains("can't use the terminal"))
 }
 
 test "Ctrl-P saves the cutting list, and --print gives the same one later" {
   run_as_written()
-  Stdin.after(1s, door + ctrl_p)
+  Stdin.after(1s, door_keys + ctrl_p)
   Stdin.after(2s, ctrl_q)
-  expect main() == 0 and Stdout.out.contains("The cutting list is in cuts.txt")
+  expect run_main() == 0 and Stdout.out.contains("The cutting list is in cuts.txt")
   list = io.read_text("cuts.txt")
   expect list.starts_with("Job: order.json\nCutting list: 1 sheet") and list.contains("→ #1 Door")
 
   Stdout.out.clear()
   Env.arguments = ["order.json", "--print"]
-  expect main() == 0 and Stdout.out == list
+  expect run_main() == 0 and Stdout.out == list
 }
 
 test "a list isn't printed while it would leave out something that's been typed" {
   run_as_written()
   Stdin.after(1s, each("Door\r720", "Door\r720\r400\r2x") + ctrl_p)
   Stdin.after(2s, ctrl_q + ctrl_q)
-  expect main() == 0 and Stdout.out.contains("Not printed") and not io.exists("cuts.txt")
+  expect run_main() == 0 and Stdout.out.contains("Not printed") and not io.exists("cuts.txt")
 }
 
 test "the list never replaces the job" {
   run_as_written()
   Env.arguments = ["order.json", "--out", "order.json"]
-  Stdin.after(1s, door + each("", ctrl_p))
+  Stdin.after(1s, door_keys + each("", ctrl_p))
   Stdin.after(3s, ctrl_p)
   Stdin.after(4s, ctrl_q)
-  expect main() == 0 and Stdout.out.contains("would replace the job") and saved_names() == ["Door"]
+  expect run_main() == 0
+    and Stdout.out.contains("would replace the job")
+    and saved_names() == ["Door"]
 }
 
 test "--print needs a job that exists" {
   run_as_written()
   Env.arguments = ["order.json", "--print"]
-  expect main() == 1 and Stdout.out.is_empty()
+  expect run_main() == 1 and Stdout.out.is_empty()
 }
-
-// Runs the program, and something else beside it. Returns the program's exit code.
-fn main_beside<E>(other: fn() fails E) -> u8 {
-  (code, _) = tasks.all(() => main(), () => other())
-  code
-}
-
-fn saved_quantity() -> Int { JobFile.load("order.json").job().parts[0].quantity }
 
 test "a change is saved within about a second, even while the typing goes on" {
   run_as_written()
-  Stdin.after(1s, door + "\r")
+  Stdin.after(1s, door_keys + "\r")
   for count in 1..=20 { Stdin.after(1s + 300ms * count, "{left}\r{count}") }
 
   Stdin.after(10s, ctrl_q)
@@ -161,7 +134,7 @@ test "a change is saved within about a second, even while the typing goes on" {
 test "what another program saves meanwhile is kept, and the job is printed in its place" {
   run_as_written()
   theirs = each("shopping list", `{"parts": []}`)
-  Stdin.after(1s, door)
+  Stdin.after(1s, door_keys)
   Stdin.after(5s, "\r3")
   Stdin.after(8s, ctrl_q)
   code = main_beside(() => {
@@ -177,9 +150,9 @@ test "what another program saves meanwhile is kept, and the job is printed in it
 test "a list that can't be written isn't said to be printed" {
   run_as_written()
   Env.arguments = ["order.json", "--out", "missing/cuts.txt"]
-  Stdin.after(1s, door + ctrl_p)
+  Stdin.after(1s, door_keys + ctrl_p)
   Stdin.after(2s, ctrl_q)
-  expect main() == 0
+  expect run_main() == 0
     and Stdout.out.contains("Not printed")
     and not Stdout.out.contains("list is in")
 }
@@ -190,15 +163,15 @@ test "an empty table doesn't replace the last list" {
   io.save("cuts.txt", last_list)
   Stdin.after(1s, ctrl_p)
   Stdin.after(2s, ctrl_q)
-  expect main() == 0 and io.read_text("cuts.txt") == last_list
+  expect run_main() == 0 and io.read_text("cuts.txt") == last_list
 }
 
 test "the list that Ctrl-P writes is for the last key, and can be followed" {
   run_as_written()
   Stdin.after(1s, "board B\r720,25\r400,5\r30\r\r134\rrest: #1\r1200\r598,99\r7" + ctrl_p)
   Stdin.after(2s, ctrl_q)
-  expect main() == 0
-  job = JobFile.load("order.json").job()
+  expect run_main() == 0
+  job = saved_job()
   expect job.parts.map(part => part.quantity) == [30, 7]
   workshop.follow(io.read_text("cuts.txt").trim_prefix("Job: order.json\n"), job)
 }
@@ -207,11 +180,11 @@ test "the list that Ctrl-P writes is for the last key, and can be followed" {
 test "Esc puts a size back even if the next key is read with it" {
   run_as_written()
   (next_keys, length) = each(("\r", "720"), (down, "720"), ("500", "500"))
-  Stdin.after(1s, door + left)
+  Stdin.after(1s, door_keys + left)
   Stdin.after(2s, "850{escape}" + next_keys)
   Stdin.after(3s, ctrl_q)
-  expect main() == 0
-  expect "{JobFile.load("order.json").job().parts[0].finished}" == "{length} × 400"
+  expect run_main() == 0
+  expect "{saved_job().parts[0].finished}" == "{length} × 400"
 }
 
 // Ctrl-R isn't here, since what it offers rightly depends on how long the search has had.
@@ -236,10 +209,10 @@ type TypingKey = Int where 0 <= it < typing_keys.size
 // file.
 fn job_after(reads: [Text]) -> Text {
   io.remove("order.json")
-  Stdin.after(1s, "Shelf\r500\r300\r\r\r\r" + door)
+  Stdin.after(1s, "Shelf\r500\r300\r\r\r\r" + door_keys)
   for index, keys in reads { Stdin.after(3s + 200ms * index, keys) }
   Stdin.after(4s + 200ms * reads.size, ctrl_q + ctrl_q)
-  expect main() == 0
+  expect run_main() == 0
   io.read_text("order.json")
 }
 
@@ -249,24 +222,6 @@ test "keys that have had to wait do just what they would have done one at a time
   run_as_written()
   singly = choices.map(choice => typing_keys[choice])
   expect job_after([singly.join("")]) == job_after(singly)
-}
-
-// Runs the program, and returns what it shows after these keys. It's over before the search for
-// savings has begun, since that's slow.
-fn screen_after(keys: Str) -> Text {
-  sim.set_max_delay(0ms)
-  Stdin.after(1ms, keys)
-  Stdin.after(4ms, ctrl_q)
-  (code, screen) = tasks.all(
-    () => main(),
-    () => {
-      _ = tasks.sleep(3ms)
-      screen_text()
-    },
-  )
-
-  expect code == 0
-  screen
 }
 
 // Opens a.json, which holds order A, and presses Ctrl-P. Returns the screen as it is after that.
@@ -345,7 +300,7 @@ test "Ctrl-P replaces a file just if it can be read, and is empty or has a list'
   if is_linked { file_details.make_symlink("linked.txt", "cuts.txt") }
   if not is_readable { file_details.chmod(name, 0o200) }
 
-  screen = screen_after(door + ctrl_p)
+  screen = screen_after(door_keys + ctrl_p)
   after = Fs.files[name.display()]
   is_list = lines.size > 1
     and (lines[0].first() == :heading or lines[0].first_items(2) == [:no_space, :space])
@@ -361,15 +316,14 @@ test "Ctrl-P replaces a file just if it can be read, and is empty or has a list'
 test "Ctrl-P replaces its own list, whatever the job's file is called" {
   run_as_written()
   Env.arguments = [each("bếp Tran.json", "two\nlines.json")]
-  expect screen_after(door + ctrl_p + "\r7" + ctrl_p).contains("The cutting list is in cuts.txt")
+  expect screen_after(door_keys + ctrl_p + "\r7" + ctrl_p)
+    .contains("The cutting list is in cuts.txt")
   expect io.read_text("cuts.txt").lines()[1] == "Cutting list: 1 sheet"
 }
 
-const side = "Side\r1200\r612\r4"
-
 // Types the part in a new job, calls `disturb` once it's saved, and quits. Returns the exit code.
 fn quit_after<E>(disturb: fn() fails E) -> u8 {
-  Stdin.after(1s, side)
+  Stdin.after(1s, side_keys)
   Stdin.after(5s, ctrl_q)
   main_beside(() => {
     _ = tasks.sleep(4s)
@@ -410,7 +364,7 @@ test "a job that was only looked at isn't printed if its file is replaced" {
     io.save("order.json", job_file.encode(order_b()))
   })
 
-  expect code == 0 and printed_job() is none and JobFile.load("order.json").job() == order_b()
+  expect code == 0 and printed_job() is none and saved_job() == order_b()
 }
 
 type Happening = add_part | erase_part | look | wait | file_removed | file_replaced
@@ -486,14 +440,14 @@ test "however a run ends, a job that it changed is in its file or printed, and n
   var typing = Typing { part_count: if is_new { 0 } else { 1 } }
   for happening in happenings { typing.schedule(happening) }
   end_run_after(typing.time, exit)
-  (code, contents) = tasks.all(() => main(), () => disturb_file(happenings))
+  (code, contents) = tasks.all(() => run_main(), () => disturb_file(happenings))
 
   mine = job_of(List.filled(typing.part_count, part))
   is_printed = typing.has_changed and contents == "theirs"
   expect printed_job() == if is_printed { mine } else { none }
   expect code == if is_printed { 1 } else if exit is :ctrl_q { 0 } else { 130 }
   if typing.has_changed and not is_printed {
-    expect JobFile.load("order.json").job() == mine
+    expect saved_job() == mine
   } else {
     expect Fs.files.get("order.json") == contents
   }
@@ -547,7 +501,7 @@ test "Ctrl-C and signals don't wait for a half-entered part or a refused cell" {
   run_as_written()
   Stdin.after(1s, each("Side\r1200\r", refused_quantity))
   if each(true, false) { Stdin.after(2s, ctrl_c) } else { Signals.after(2s, :term) }
-  expect main() == 130
+  expect run_main() == 130
 }
 
 test "a job from before there were materials is in Plywood, and a look leaves its file alone" {
@@ -580,9 +534,7 @@ test "a job in three materials is typed, quoted, saved and printed" {
     }
   })
 
-  expect code == 0
-    and not Stdout.out.contains("Ctrl-Q again")
-    and JobFile.load("order.json").job() == job_m()
+  expect code == 0 and not Stdout.out.contains("Ctrl-Q again") and saved_job() == job_m()
   expect screen_after(ctrl_p).contains("│Carcass      2│")
 
   list = io.read_text("cuts.txt")
@@ -603,10 +555,10 @@ test "a job in three materials is typed, quoted, saved and printed" {
 
 test "one Ctrl-Q drops the sizes of a material that has no name" {
   run_as_written()
-  Stdin.after(1s, side + "{ctrl_t}\r1830\r915")
+  Stdin.after(1s, side_keys + "{ctrl_t}\r1830\r915")
   Stdin.after(2s, ctrl_q)
-  expect main() == 0 and not Stdout.out.contains("Ctrl-Q again")
-  expect JobFile.load("order.json").job().materials == [Material { name: "Plywood" }]
+  expect run_main() == 0 and not Stdout.out.contains("Ctrl-Q again")
+  expect saved_job().materials == [Material { name: "Plywood" }]
 }
 
 test "Ctrl-P says that there are no parts" {
@@ -637,7 +589,7 @@ test "--print takes no --out" {
   run_as_written()
   io.save("order.json", job_file.encode(job_of([plain_part(720, 400)])))
   Env.arguments = ["order.json", "--print", "--out", "list.txt"]
-  expect main() == 2 and Stdout.out.is_empty() and not io.exists("list.txt")
+  expect run_main() == 2 and Stdout.out.is_empty() and not io.exists("list.txt")
   expect Log.lines.any(
     line => line.contains("--print writes to standard output, and takes no --out")
   )
