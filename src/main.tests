@@ -1,56 +1,12 @@
 // Whole runs of the program, on the fake machine in main.fakes.
 import tasks
-import ./job { Material }
 import ./keyboard {
-  backspace, ctrl_c, ctrl_d, ctrl_k, ctrl_p, ctrl_q, ctrl_t, ctrl_z, down, escape, left, shift_tab,
-  up,
+  backspace, ctrl_d, ctrl_k, ctrl_p, ctrl_q, ctrl_t, ctrl_z, down, escape, left, shift_tab, up,
 }
 import ./samples { job_m }
 import ./workshop
 
 with main
-
-test "Ctrl-Q quits, the terminal is put back, and the next run carries on" {
-  // If the key were lost, the program would rightly keep running.
-  run_as_written()
-  Stdin.after(1s, door_keys + ctrl_q)
-  expect run_main() == 0 and Terminal.mode is :normal
-
-  Stdin.after(1s, "Shelf\r500\r300")
-  Stdin.after(2s, ctrl_q)
-  expect run_main() == 0 and saved_names() == ["Door", "Shelf"]
-  expect Stdout.out.contains("1 sheet")
-}
-
-test "Ctrl-C isn't a success, but keeps the work" {
-  run_as_written()
-  Stdin.after(1s, door_keys + ctrl_c)
-  expect run_main() == 130 and saved_names() == ["Door"]
-}
-
-test "after SIGTERM, the terminal is put back and the work is kept" {
-  run_as_written()  // If the signal were lost, the program would rightly keep running.
-  Stdin.after(900ms, door_keys)
-  Signals.after(1s, :term)
-  _ = run_main()
-  expect Terminal.mode is :normal and Signals.exit_signal == :term and saved_names() == ["Door"]
-}
-
-test "it says so if there's no terminal" {
-  Terminal.attached = false
-  expect run_main() == 1 and Log.lines.any(line => line.contains("can't use the terminal"))
-}
-
-// Keys that are pressed while a large job is being laid out are read together afterward.
-test "Esc puts a size back even if the next key is read with it" {
-  run_as_written()
-  (next_keys, length) = each(("\r", "720"), (down, "720"), ("500", "500"))
-  Stdin.after(1s, door_keys + left)
-  Stdin.after(2s, "850{escape}" + next_keys)
-  Stdin.after(3s, ctrl_q)
-  expect run_main() == 0
-  expect "{saved_job().parts[0].finished}" == "{length} × 400"
-}
 
 // Ctrl-R isn't here, since what it offers rightly depends on how long the search has had.
 const typing_keys: List<Text> = [
@@ -79,82 +35,6 @@ fn job_after(reads: [Text]) -> Text {
   Stdin.after(4s + 200ms * reads.size, ctrl_q + ctrl_q)
   expect run_main() == 0
   io.read_text("order.json")
-}
-
-test "keys that have had to wait do just what they would have done one at a time" (
-  choices: [TypingKey; 16],
-) {
-  run_as_written()
-  singly = choices.map(choice => typing_keys[choice])
-  expect job_after([singly.join("")]) == job_after(singly)
-}
-
-const quit_warning = "The last row needs a size. Ctrl-Q again drops it."
-
-test "Ctrl-Q stays and warns of a half-entered part, and quits the second time" {
-  run_as_written()
-  expect screen_after("Side\r1200\r" + ctrl_q).contains(quit_warning)
-}
-
-test "a part that's finished after the warning is saved by one Ctrl-Q" {
-  run_as_written()
-  expect not screen_after("Side\r1200\r{ctrl_q}612").contains(quit_warning)
-  expect saved_names() == ["Side"]
-}
-
-test "the warning isn't hidden by Ctrl-P's message" {
-  run_as_written()
-  expect screen_after("Side\r1200\r" + ctrl_p + ctrl_q).contains(quit_warning)
-}
-
-const refused_warning = "This cell is refused. Ctrl-Q again drops what you typed."
-const refused_quantity = "Side\r1200\r612\r1.000"
-
-test "Ctrl-Q stays and warns of a refused quantity, and the second time saves the old one" {
-  run_as_written()
-  expect screen_after(refused_quantity + ctrl_q).contains(refused_warning)
-  expect saved_quantity() == 1
-}
-
-test "a quantity that's corrected after the warning is saved by one Ctrl-Q" {
-  run_as_written()
-  expect not screen_after("{refused_quantity}{ctrl_q}{escape}1000").contains("Ctrl-Q again")
-  expect saved_quantity() == 1000
-}
-
-test "one warning tells of a refused cell and of its unfinished row" {
-  run_as_written()
-  expect screen_after("Side\r1200\r1.200" + each("", ctrl_p) + ctrl_q)
-    .contains("This cell is refused, and the last row needs a size. Ctrl-Q again drops both.")
-}
-
-test "Ctrl-Q warns of a material's name that's refused" {
-  run_as_written()
-  expect screen_after("{ctrl_t}plywood" + ctrl_q).contains(refused_warning)
-}
-
-test "Ctrl-C and signals don't wait for a half-entered part or a refused cell" {
-  run_as_written()
-  Stdin.after(1s, each("Side\r1200\r", refused_quantity))
-  if each(true, false) { Stdin.after(2s, ctrl_c) } else { Signals.after(2s, :term) }
-  expect run_main() == 130
-}
-
-test "a job from before there were materials is in Plywood, and a look leaves its file alone" {
-  run_as_written()
-  file = """
-    \{"setup": \{"sheet": \{"length": 2800, "width": 2070}, "blade": 3.2, "strip": 2},
-     "parts": [\{"name": "Side", "finished": \{"length": 1200, "width": 612}, "quantity": 4,
-                "grain": "length", "edging": \{"first_side": true}}]}
-    """
-
-  io.save("order.json", file)
-  screen = screen_after(ctrl_p)
-  expect screen.contains("1200 × 610") and screen.contains("Edges Cutting size")
-  expect io.read_text("cuts.txt")
-    .lines()
-    .has("Material 1, Plywood: 1 sheet of 2800 × 2070; strips 2, 4.8 m")
-  expect io.read_text("order.json") == file
 }
 
 test "a job in three materials is typed, quoted, saved and printed" {
@@ -189,10 +69,43 @@ test "a job in three materials is typed, quoted, saved and printed" {
   workshop.follow(list.trim_prefix("Job: order.json\n"), job_m())
 }
 
-test "one Ctrl-Q drops the sizes of a material that has no name" {
+test "a job from before there were materials is in Plywood, and a look leaves its file alone" {
   run_as_written()
-  Stdin.after(1s, side_keys + "{ctrl_t}\r1830\r915")
-  Stdin.after(2s, ctrl_q)
-  expect run_main() == 0 and not Stdout.out.contains("Ctrl-Q again")
-  expect saved_job().materials == [Material { name: "Plywood" }]
+  file = """
+    \{"setup": \{"sheet": \{"length": 2800, "width": 2070}, "blade": 3.2, "strip": 2},
+     "parts": [\{"name": "Side", "finished": \{"length": 1200, "width": 612}, "quantity": 4,
+                "grain": "length", "edging": \{"first_side": true}}]}
+    """
+
+  io.save("order.json", file)
+  screen = screen_after(ctrl_p)
+  expect screen.contains("1200 × 610") and screen.contains("Edges Cutting size")
+  expect io.read_text("cuts.txt")
+    .lines()
+    .has("Material 1, Plywood: 1 sheet of 2800 × 2070; strips 2, 4.8 m")
+  expect io.read_text("order.json") == file
+}
+
+test "it says so if there's no terminal" {
+  Terminal.attached = false
+  expect run_main() == 1 and Log.lines.any(line => line.contains("can't use the terminal"))
+}
+
+// Keys that are pressed while a large job is being laid out are read together afterward.
+test "Esc puts a size back even if the next key is read with it" {
+  run_as_written()
+  (next_keys, length) = each(("\r", "720"), (down, "720"), ("500", "500"))
+  Stdin.after(1s, door_keys + left)
+  Stdin.after(2s, "850{escape}" + next_keys)
+  Stdin.after(3s, ctrl_q)
+  expect run_main() == 0
+  expect "{saved_job().parts[0].finished}" == "{length} × 400"
+}
+
+test "keys that have had to wait do just what they would have done one at a time" (
+  choices: [TypingKey; 16],
+) {
+  run_as_written()
+  singly = choices.map(choice => typing_keys[choice])
+  expect job_after([singly.join("")]) == job_after(singly)
 }

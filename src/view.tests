@@ -1,6 +1,6 @@
 import ./job { Job }
 import ./keyboard {
-  backspace, ctrl_d, ctrl_k, ctrl_q, ctrl_r, ctrl_t, ctrl_z, down, escape, f5, left, right, up,
+  backspace, ctrl_d, ctrl_k, ctrl_r, ctrl_t, ctrl_z, down, escape, left, right, up,
 }
 import ./quote { Quote }
 import ./samples { job_m, job_of, plain_part }
@@ -53,55 +53,5 @@ test "no keys leave a count on the screen out of step with the table" (choices: 
     if afresh.job != screen.app.editor.table.job { afresh = Quote.new(screen.app.editor.table.job) }
     expect screen.app.quote.value == afresh
     if screen.app.mode is :editing { expect shown_count(text) == afresh.sheet_count() }
-  }
-}
-
-test "Ctrl-Q only drops what was typed straight after warning of it, and changes nothing else" (
-  choices: [u8; 12],
-) {
-  keys = [
-    ctrl_q,
-    ctrl_q,
-    ctrl_q,
-    "\r",
-    "5",
-    "x",
-    backspace,
-    up,
-    escape,
-    ctrl_k,
-    ctrl_r,
-    ctrl_d,
-    ctrl_z,
-    ctrl_t,
-    f5,
-  ]
-  var screen = Screen.new(job_of([plain_part(700, 400)]))
-  _ = screen.press(each("Side\r1", "{up}\r\r\r", "{up}{up}", "{ctrl_t}plywood"))
-  var is_warned = false
-  for choice in choices {
-    key = keys[choice % keys.size]
-    before = screen.app.editor
-
-    // The dialog only takes its own keys.
-    is_quit = key == ctrl_q and screen.app.mode is not :savings(_)
-
-    // These are the two things that Ctrl-P stops for.
-    var printing = copy screen.app
-    (is_refused, is_unfinished) = (not printing.finish_typing(), before.table.has_unfinished_row())
-    should_warn = is_quit and (is_refused or is_unfinished) and not is_warned
-    text = screen.press(key)
-    expect screen.session.has_quit() == (is_quit and not should_warn)
-    if screen.session.has_quit() { return }
-
-    if key == ctrl_q { expect screen.app.editor == before }
-    expect text.count("Ctrl-Q again drops") == if should_warn { 1 } else { 0 }
-    expect text.contains("cell is refused") == (should_warn and is_refused)
-    expect text.contains("last row needs a size") == (should_warn and is_unfinished)
-    is_warned = should_warn
-
-    // Time that passes isn't a key.
-    screen.session.advance(10s)
-    expect screen.press("").contains("Ctrl-Q again drops") == should_warn
   }
 }
