@@ -1,7 +1,8 @@
+import ./drawn/two_kind_jobs { TwoKinds, draw_two_kinds, shape_of }
 import ./exhaustive
 import ./job { Part }
 import ./measure { Mm }
-import ./samples { TwoKinds, batch_of, draw_two_kinds, plain_part, side, top }
+import ./samples { batch_of, plain_part, side, top }
 
 // The batch's first two rows are the two kinds.
 fn blocks_of(batch: Batch) -> Blocks {
@@ -32,12 +33,12 @@ test "a sheet yields just what trying every cut finds, and each such sheet can b
   set_time_limit(120s)
   TwoKinds { sheet, blade, first, second } = draw_two_kinds(seed, is_tiny)
   parts = [first, second].map(order => Part {
-    finished: samples.shape_of(order.size),
+    finished: shape_of(order.size),
     quantity: 99,
     grain: order.grain,
   })
 
-  setup = Setup { sheet: samples.shape_of(sheet), blade: Mm.units(blade) }
+  setup = Setup { sheet: shape_of(sheet), blade: Mm.units(blade) }
   batch = Batch { setup, parts }
   blocks = blocks_of(batch)
   expect blocks.most_seconds() == exhaustive.sheet_yield(sheet, blade, first, second)

@@ -1,6 +1,7 @@
+import ./drawn/small_jobs { SmallJob }
 import ./job { Part }
 import ./packing
-import ./samples { SmallJob, job_of, plain_part }
+import ./samples { job_of, plain_part }
 
 test "parts are drawn to scale with as much of a label as fits, and offcuts are shaded" {
   job = job_of([

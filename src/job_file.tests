@@ -1,7 +1,8 @@
 import sim
 import system { FakeDisk, FakeLog }
 import tasks
-import ./samples { SmallJob, job_m, kitchens }
+import ./drawn/small_jobs { SmallJob }
+import ./samples { job_m, kitchens }
 
 with Fs, Disk, FileInfo, FileControl = FakeDisk.new(), Log = FakeLog.new()
 

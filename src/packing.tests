@@ -1,11 +1,11 @@
 import random
+import ./drawn/real_jobs { RealJob }
+import ./drawn/small_jobs { SmallJob }
+import ./drawn/two_kind_jobs { TwoKinds, draw_two_kinds }
 import ./exhaustive
 import ./job { Job, Part, Setup }
 import ./quote { Quote }
-import ./samples {
-  RealJob, SmallJob, TwoKinds, draw_two_kinds, job_of, kitchens, order_a, order_b, plain_part,
-  plinth, side, top,
-}
+import ./samples { job_of, kitchens, order_a, order_b, plain_part, plinth, side, top }
 
 fn layout_of(job: Job) -> Layout { lay_out(job.batch(0)) }
 fn sheet_count(job: Job) -> Int { layout_of(job).sheet_count() }

@@ -1,4 +1,5 @@
-import ./samples { RealOrder, SmallOrder, job_m, plinth }
+import ./drawn/mixed_jobs { RealOrder, SmallOrder }
+import ./samples { job_m, plinth }
 
 test "each material is counted by its own sheet and strips, and the total is their sum" {
   quote = Quote.new(job_m())

@@ -1,9 +1,9 @@
+import ./drawn/mixed_jobs { RealOrder, SmallOrder }
+import ./drawn/real_jobs { RealJob }
+import ./drawn/small_jobs { SmallJob }
 import ./job { Edging, Name, Part, Quantity }
 import ./measure { Length }
-import ./samples {
-  RealJob, RealOrder, SmallJob, SmallOrder, all_edges, doors, job_m, job_of, kitchens, plain_part,
-  side, top,
-}
+import ./samples { all_edges, doors, job_m, job_of, kitchens, plain_part, side, top }
 import ./workshop
 
 test "the list has the count, the parts and each cut in order" {

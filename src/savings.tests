@@ -1,8 +1,9 @@
 import random
+import ./drawn/mixed_jobs { RealOrder, SmallOrder }
+import ./drawn/real_jobs { RealJob }
 import ./job { Edging, Material }
 import ./samples {
-  RealJob, RealOrder, SmallOrder, all_edges, job_m, job_of, kitchens, order_a, order_b, order_c,
-  plain_part, plinth,
+  all_edges, job_m, job_of, kitchens, order_a, order_b, order_c, plain_part, plinth,
 }
 
 fn search_all(job: Job) -> Search {

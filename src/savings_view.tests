@@ -1,6 +1,7 @@
+import ./drawn/names { Fragments, spell }
 import ./job { Job, Material, Part }
 import ./keyboard { ctrl_d, ctrl_r, ctrl_t, ctrl_z, down, escape, left, right, up }
-import ./samples { Fragments, job_m, job_of, plain_part }
+import ./samples { job_m, job_of, plain_part }
 import ./screen { Screen, Spare, sheets_panel, shown_count }
 
 fn pegs(rows: Size) -> List<Part> {
@@ -145,7 +146,7 @@ test "every size that a saving changes can be read in the dialog first, and no o
   spare_rows: Spare,
 ) {
   side = if is_turned { plain_part(612, 2440, 2, :width) } else { plain_part(2440, 612, 2) }
-  named = Part { ..side, name: name.map(fragment => fragment.text).join("").replace("#", "") }
+  named = Part { ..side, name: spell(name).replace("#", "") }
   before = job_of([plain_part(2440, 1220)] + List.filled(rows, named))
   var screen = Screen.new(before, (80 + spare_columns, 24 + spare_rows))
   while screen.app.search.found.is_empty() { screen.app.search_further() }

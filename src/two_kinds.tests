@@ -1,7 +1,8 @@
+import ./drawn/two_kind_jobs { TwoKinds, draw_two_kinds }
 import ./exhaustive
 import ./job { Job, Part, Setup }
 import ./measure { Shape }
-import ./samples { TwoKinds, all_edges, batch_of, draw_two_kinds, plain_part, side, top }
+import ./samples { all_edges, batch_of, plain_part, side, top }
 
 test "rows are one kind if they have the same cutting size and grain" {
   edged = Part { ..plain_part(1432, 522, 5), edging: all_edges }
