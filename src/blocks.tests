@@ -32,10 +32,10 @@ test "a sheet yields just what trying every cut finds, and each such sheet can b
 ) {
   set_time_limit(120s)
   TwoKinds { sheet, blade, first, second } = draw_two_kinds(seed, is_tiny)
-  parts = [first, second].map(order => Part {
-    finished: shape_of(order.size),
+  parts = [first, second].map(kind => Part {
+    finished: shape_of(kind.size),
     quantity: 99,
-    grain: order.grain,
+    grain: kind.grain,
   })
 
   setup = Setup { sheet: shape_of(sheet), blade: Mm.units(blade) }

@@ -1,4 +1,4 @@
-import ./samples { all_edges, job_m, job_of, plain_part }
+import ./samples { all_edges, job_of, plain_part, three_materials }
 
 fn door() -> Table {
   Table { job: job_of([Part { ..plain_part(720, 400), edging: all_edges }]) }
@@ -49,27 +49,27 @@ test "removing a row leaves the others" {
   expect table.without_row(2) == Table { job: table.job }
 }
 
-fn table_m() -> Table { Table { job: job_m() } }
+fn mixed_table() -> Table { Table { job: three_materials() } }
 
 test "a digit chooses a row's material, if there is one with that number" {
-  expect table_m().with_typed(:entry(0, :material), "32").job.parts[0].material == 1
-  expect table_m().with_typed(:entry(0, :material), each("0", "4", "x")) fails :bad_material
+  expect mixed_table().with_typed(:entry(0, :material), "32").job.parts[0].material == 1
+  expect mixed_table().with_typed(:entry(0, :material), each("0", "4", "x")) fails :bad_material
 }
 
 test "the last row follows the material of the row above, until something is typed in it" {
-  moved = table_m().with_typed(:entry(2, :material), "2")
-  expect table_m().row(3).material == 2 and moved.row(3).material == 1
+  moved = mixed_table().with_typed(:entry(2, :material), "2")
+  expect mixed_table().row(3).material == 2 and moved.row(3).material == 1
   expect not moved.has_unfinished_row() and moved.without_row(2).without_row(1).row(1) == Row {}
   expect moved.with_typed(:entry(3, :material), "2") == moved
 
-  named = table_m().with_typed(:entry(3, :part), "Top").with_typed(:entry(2, :material), "2")
+  named = mixed_table().with_typed(:entry(3, :part), "Top").with_typed(:entry(2, :material), "2")
   whole = named.with_typed(:entry(3, :length), "500").with_typed(:entry(3, :width), "300")
   expect whole.job.parts[3].material == 2
 }
 
-// M with a part of 100 × 4 in Carcass, which has strips on both of its sides.
+// That table with a part of 100 × 4 in Carcass, which has strips on both of its sides.
 fn with_batten() -> Table {
-  table_m()
+  mixed_table()
     .with_typed(:entry(3, :material), "1")
     .with_typed(:entry(3, :length), "100")
     .with_typed(:entry(3, :width), "4")
@@ -81,21 +81,23 @@ test "a part can't move to a material whose strips would leave it no wood" {
   expect with_batten().with_typed(:entry(3, :material), "3") fails :no_wood_left
 }
 
-fn named(index: Size, typed: Str) -> Table { table_m().with_typed(:material(index, :name), typed) }
+fn named(index: Size, typed: Str) -> Table {
+  mixed_table().with_typed(:material(index, :name), typed)
+}
 
 test "each cell of a material shows what was typed in it, and changes no other material" {
   cell: Cell = :material(1, each(Field.all))
-  table = table_m().with_typed(cell, "18.5")
-  expect table.text_at(cell) == "18.5" and table.job.materials[1] != job_m().materials[1]
-  expect table.job.materials[0] == job_m().materials[0]
+  table = mixed_table().with_typed(cell, "18.5")
+  expect table.text_at(cell) == "18.5" and table.job.materials[1] != three_materials().materials[1]
+  expect table.job.materials[0] == three_materials().materials[0]
 }
 
 test "a new material exists once it has a name, and keeps the sizes that were typed before that" {
   expect named(3, " Walnut ").job.materials[3]
     == Material { name: "Walnut", sheet: Shape { length: 2440, width: 1220 }, strip: 1 }
 
-  unnamed = table_m().with_typed(:material(3, :strip), "0.5")
-  expect unnamed.job == job_m() and unnamed.without_material(3) == table_m()
+  unnamed = mixed_table().with_typed(:material(3, :strip), "0.5")
+  expect unnamed.job == three_materials() and unnamed.without_material(3) == mixed_table()
   table = unnamed.with_typed(:material(3, :name), "Walnut")
   expect table.job.materials[3].strip == 0.5 and table.new_material == MaterialRow {}
 }
@@ -111,7 +113,7 @@ test "a material's name can't be empty or another's" {
 }
 
 test "a job has nine materials at most" {
-  var table = table_m()
+  var table = mixed_table()
   for index in 3..9 {
     table = table.with_typed(:material(index, :name), "M{index}")
   }
@@ -127,17 +129,17 @@ test "a material's strip only has to leave wood on its own parts" {
 
 test "the only material can't be erased, and nor can one that a part or the last row uses" {
   expect Table { job: Job {} }.without_material(0) fails :only_material
-  expect table_m().without_material(1) fails :material_in_use
-  expect table_m()
+  expect mixed_table().without_material(1) fails :material_in_use
+  expect mixed_table()
     .without_row(1)
     .with_typed(:entry(2, :material), "2")
     .without_material(1) fails :material_in_use
 
-  unused = Table { job: Job { ..job_m(), parts: [] } }
-  expect unused.without_material(0).job.materials == job_m().materials[1..]
+  unused = Table { job: Job { ..three_materials(), parts: [] } }
+  expect unused.without_material(0).job.materials == three_materials().materials[1..]
 }
 
 test "an unfinished row keeps its material when an earlier one is erased" {
-  table = table_m().without_row(1).with_typed(:entry(2, :part), "Top").without_material(1)
+  table = mixed_table().without_row(1).with_typed(:entry(2, :part), "Top").without_material(1)
   expect table.job.materials[table.row(2).material].name == "Oak"
 }

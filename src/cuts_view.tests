@@ -1,7 +1,7 @@
 import ./job { Job, Part }
 import ./keyboard { ctrl_d, ctrl_k, down, escape, home, left, right, up }
 import ./quote { Quote }
-import ./samples { doors, job_m, job_of, kitchens, plain_part }
+import ./samples { doors, job_of, kitchens, plain_part, three_materials }
 import ./screen { Screen }
 
 // The lines that show in the panel of cuts, without its border or scroll bar.
@@ -54,7 +54,7 @@ test "Left goes round from the first pattern to the last" {
 }
 
 test "the picture and the cuts are of the cursor's material, and name it" {
-  var screen = Screen.new(job_m())
+  var screen = Screen.new(three_materials())
   expect screen.press(up).contains("Pattern 3 of 3: 1 sheet of Oak")
   expect ui.highlighted_text(screen.frame()).contains("#3 Door")
   text = screen.press(ctrl_k + left)

@@ -1,5 +1,5 @@
 import ./measure { Length }
-import ./samples { job_m, job_of, plain_part }
+import ./samples { job_of, plain_part, three_materials }
 
 // Types each text in a cell of its own, and moves on from all but the last.
 fn Editor.type_cells(edit self, texts: [Str]) {
@@ -93,10 +93,10 @@ test "Esc puts back a material's cell, and then goes back to where the cursor wa
 }
 
 test "a name may pass through another material's on the way to its own" {
-  var editor = Editor.new(job_m())
+  var editor = Editor.new(three_materials())
   editor.open_materials()
   editor.type_cells(["Oak", ""])
-  expect editor.refusal == :name_taken and editor.table.job == job_m()
+  expect editor.refusal == :name_taken and editor.table.job == three_materials()
   editor.type_cells([" veneer", ""])
   expect editor.table.job.materials[3].name == "Oak veneer"
 }
@@ -163,7 +163,7 @@ test "whatever is pressed, the cursor stays on the table and all of it can be un
   steps: List<Step>,
   has_materials: Bool,
 ) {
-  var editor = if has_materials { Editor.new(job_m()) } else { on_length() }
+  var editor = if has_materials { Editor.new(three_materials()) } else { on_length() }
   start = editor.table
   for step in steps {
     editor.take_step(step)
@@ -194,7 +194,7 @@ fn changed_cells(one: Table, other: Table) -> List<Cell> {
 test "whatever was done, undo puts the cursor on the first of the parts' cells that it changes" (
   steps: List<Step>,
 ) {
-  var editor = Editor.new(job_m())
+  var editor = Editor.new(three_materials())
   for step in steps { editor.take_step(step) }
   for _ in steps {
     before = editor.table

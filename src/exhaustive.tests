@@ -5,12 +5,13 @@ import ./job { Grain }
 // A size along the sheet's grain, and a size across it.
 pub type Board = (Int, Int)
 
-pub data Order { size: Board, grain: Grain, quantity: Size }
+// One kind of part, with its cutting size and how many are needed.
+pub data Kind { size: Board, grain: Grain, quantity: Size }
 
 // For each number of the first kind from 0 up, the most of the second that can come with it.
 type Yield = List<Int>
 
-fn Order.boards(self) -> List<Board> {
+fn Kind.boards(self) -> List<Board> {
   turned = (@size.1, @size.0)
   match @grain {
     :length => [@size]
@@ -19,12 +20,12 @@ fn Order.boards(self) -> List<Board> {
   }
 }
 
-fn Order.fits(self, board: Board) -> Bool {
+fn Kind.fits(self, board: Board) -> Bool {
   @boards().any(own => own.0 <= board.0 and own.1 <= board.1)
 }
 
 // Both kinds have to fit the sheet.
-pub fn fewest_sheets(sheet: Board, blade: Int, first: Order, second: Order) -> Int {
+pub fn fewest_sheets(sheet: Board, blade: Int, first: Kind, second: Kind) -> Int {
   sheets_to_yield(sheet_yield(sheet, blade, first, second), first.quantity, second.quantity)
 }
 
@@ -72,7 +73,7 @@ fn cuts_of(all: [Int], index: Size, blade: Int) -> List<(Int, Int)> {
   cuts
 }
 
-pub fn sheet_yield(sheet: Board, blade: Int, first: Order, second: Order) -> Yield {
+pub fn sheet_yield(sheet: Board, blade: Int, first: Kind, second: Kind) -> Yield {
   boards = first.boards() + second.boards()
   lengths = lines(boards.map(board => board.0), blade, sheet.0)
   widths = lines(boards.map(board => board.1), blade, sheet.1)

@@ -2,7 +2,7 @@ import sim
 import system { FakeDisk, FakeLog }
 import tasks
 import ./drawn/small_jobs { SmallJob }
-import ./samples { job_m, kitchens }
+import ./samples { kitchens, three_materials }
 
 with Fs, Disk, FileInfo, FileControl = FakeDisk.new(), Log = FakeLog.new()
 
@@ -14,7 +14,9 @@ test "a job reads back as it was saved" (small: SmallJob) {
   expect json.decode_saved<Job>(encode(small.job())) == small.job()
 }
 
-test "each part's material is saved" { expect json.decode_saved<Job>(encode(job_m())) == job_m() }
+test "each part's material is saved" {
+  expect json.decode_saved<Job>(encode(three_materials())) == three_materials()
+}
 
 test "a file may leave out what has a default" {
   io.save(path, `{"parts": [{"finished": {"length": 720, "width": 560.5}}]}`)

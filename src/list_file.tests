@@ -1,8 +1,8 @@
 import ./job { Job }
-import ./samples { job_m }
+import ./samples { three_materials }
 
 test "a list is known again by its first two lines" {
-  quote = Quote.new(each(Job {}, job_m()))
+  quote = Quote.new(each(Job {}, three_materials()))
   expect is_list(encode(quote, "order.json")) and is_list(encode(quote, "two\nlines.json"))
 }
 

@@ -3,7 +3,7 @@ import tasks
 import ./keyboard {
   backspace, ctrl_d, ctrl_k, ctrl_p, ctrl_q, ctrl_t, ctrl_z, down, escape, left, shift_tab, up,
 }
-import ./samples { job_m }
+import ./samples { three_materials }
 import ./workshop
 
 with main
@@ -50,7 +50,7 @@ test "a job in three materials is typed, quoted, saved and printed" {
     }
   })
 
-  expect code == 0 and not Stdout.out.contains("Ctrl-Q again") and saved_job() == job_m()
+  expect code == 0 and not Stdout.out.contains("Ctrl-Q again") and saved_job() == three_materials()
   expect screen_after(ctrl_p).contains("│Carcass      2│")
 
   list = io.read_text("cuts.txt")
@@ -66,7 +66,7 @@ test "a job in three materials is typed, quoted, saved and printed" {
 
   expect list.lines().last_where(line => line.starts_with("Pattern"))
     == "Pattern 3 of 3: 1 sheet of Oak"
-  workshop.follow(list.trim_prefix("Job: order.json\n"), job_m())
+  workshop.follow(list.trim_prefix("Job: order.json\n"), three_materials())
 }
 
 test "a job from before there were materials is in Plywood, and a look leaves its file alone" {

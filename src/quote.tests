@@ -1,13 +1,13 @@
-import ./drawn/mixed_jobs { RealOrder, SmallOrder }
-import ./samples { job_m, plinth }
+import ./drawn/mixed_jobs { RealMixedJob, SmallMixedJob }
+import ./samples { plinth, three_materials }
 
 test "each material is counted by its own sheet and strips, and the total is their sum" {
-  quote = Quote.new(job_m())
+  quote = Quote.new(three_materials())
   expect quote.sheet_counts() == [2, 1, 1] and quote.sheet_count() == 4
 }
 
 test "patterns are counted straight through, and are marked with the table's rows" {
-  quote = Quote.new(Job { ..job_m(), parts: job_m().parts.reversed() })
+  quote = Quote.new(Job { ..three_materials(), parts: three_materials().parts.reversed() })
   expect quote.pattern_count() == 3
 
   (row, index, yield): (Size, Size, Size) = each((0, 2, 4), (1, 1, 2), (2, 0, 2))
@@ -17,7 +17,7 @@ test "patterns are counted straight through, and are marked with the table's row
 }
 
 test "a part that's too large has no pattern, and the rows below it keep theirs" {
-  quote = Quote.new(Job { ..job_m(), parts: [plinth()] + job_m().parts })
+  quote = Quote.new(Job { ..three_materials(), parts: [plinth()] + three_materials().parts })
   expect quote.pattern_with(0) is none and quote.pattern_with(1) == 0
   expect quote.pattern(0).sheet.count(1) == 2
 }
@@ -28,20 +28,20 @@ fn expect_counts_as_alone(whole: Job, alone: [Job]) {
   expect quote.sheet_counts() == counts and quote.sheet_count() == counts.sum()
 }
 
-test "each of up to nine materials takes what it would as a job of its own" (order: SmallOrder) {
-  expect_counts_as_alone(order.job(), order.jobs())
+test "each of up to nine materials takes what it would as a job of its own" (mixed: SmallMixedJob) {
+  expect_counts_as_alone(mixed.job(), mixed.jobs())
 }
 
-test "each material of a real size takes what it would as a job of its own" (order: RealOrder) {
-  expect_counts_as_alone(order.job(), order.jobs())
+test "each material of a real size takes what it would as a job of its own" (mixed: RealMixedJob) {
+  expect_counts_as_alone(mixed.job(), mixed.jobs())
 }
 
 test "a change to one material or its parts leaves the others' counts, and is quoted as if afresh" (
-  order: SmallOrder,
+  mixed: SmallMixedJob,
   choice: u8,
   erases_parts: Bool,
 ) {
-  job = order.job()
+  job = mixed.job()
   changed = Size(choice) % job.materials.size
   var materials = copy job.materials
   materials[changed].sheet.width = 30

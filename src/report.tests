@@ -1,9 +1,9 @@
-import ./drawn/mixed_jobs { RealOrder, SmallOrder }
+import ./drawn/mixed_jobs { RealMixedJob, SmallMixedJob }
 import ./drawn/real_jobs { RealJob }
 import ./drawn/small_jobs { SmallJob }
 import ./job { Edging, Name, Part, Quantity }
 import ./measure { Length }
-import ./samples { all_edges, doors, job_m, job_of, kitchens, plain_part, side, top }
+import ./samples { all_edges, doors, job_of, kitchens, plain_part, side, three_materials, top }
 import ./workshop
 
 test "the list has the count, the parts and each cut in order" {
@@ -88,18 +88,18 @@ test "a name isn't mistaken for the list's own words" {
   ]))
 }
 
-test "following the printed cuts makes each part from its own material" (order: SmallOrder) {
-  expect_workshop_can_make(order.job())
+test "following the printed cuts makes each part from its own material" (mixed: SmallMixedJob) {
+  expect_workshop_can_make(mixed.job())
 }
 
-test "following the printed cuts makes each real part from its own material" (order: RealOrder) {
-  expect_workshop_can_make(order.job())
+test "following the printed cuts makes each real part from its own material" (mixed: RealMixedJob) {
+  expect_workshop_can_make(mixed.job())
 }
 
 test "a part is too large for its own material's sheet, and takes no strip" {
-  var parts = copy job_m().parts
+  var parts = copy three_materials().parts
   parts[1].finished.length = 1900
-  lines = cutting_list(Quote.new(Job { ..job_m(), parts })).lines()
+  lines = cutting_list(Quote.new(Job { ..three_materials(), parts })).lines()
   expect lines[0] == "Cutting list: 3 sheets"
   expect lines[3] == "Material 2, Back: 0 sheets of 1830 × 915; strips 1, 0.0 m"
   expect lines[5] == "TOO LARGE for a sheet, and not counted: #2 Panel"
@@ -170,7 +170,7 @@ test "rips and crosscuts at one setting stay in turn" {
 test "each material's pattern has its own settings" {
   job = Job {
     materials: [Material { name: "Carcass" }, Material { name: "Oak", strip: 2 }],
-    parts: [job_m().parts[0], Part { ..job_m().parts[2], material: 1 }],
+    parts: [three_materials().parts[0], Part { ..three_materials().parts[2], material: 1 }],
   }
 
   list = cutting_list(Quote.new(job))

@@ -56,7 +56,8 @@ fn ordered(
   Part { finished: Shape { length, width }, quantity, grain, edging }
 }
 
-pub fn job_m() -> Job {
+// Sides in Carcass, panels in Back and doors in Oak. They take 2 sheets, 1 and 1.
+pub fn three_materials() -> Job {
   Job {
     materials: [
       Material { name: "Carcass" },

@@ -1,9 +1,9 @@
 import random
-import ./drawn/mixed_jobs { RealOrder, SmallOrder }
+import ./drawn/mixed_jobs { RealMixedJob, SmallMixedJob }
 import ./drawn/real_jobs { RealJob }
 import ./job { Edging, Material }
 import ./samples {
-  all_edges, job_m, job_of, kitchens, order_a, order_b, order_c, plain_part, plinth,
+  all_edges, job_of, kitchens, order_a, order_b, order_c, plain_part, plinth, three_materials,
 }
 
 fn search_all(job: Job) -> Search {
@@ -158,9 +158,14 @@ fn advice_for(job: Job) -> List<Text> {
 }
 
 test "a size is reduced across materials, and the saving says what it saves of each" {
-  var materials = copy job_m().materials
+  var materials = copy three_materials().materials
   materials[2].strip = 1
-  job = Job { ..job_m(), materials, parts: job_m().parts.map(part => Part { ..part, name: "" }) }
+  job = Job {
+    ..three_materials(),
+    materials,
+    parts: three_materials().parts.map(part => Part { ..part, name: "" }),
+  }
+
   expect Quote.new(job).sheet_counts() == [2, 1, 2]
   expect advice_for(job) == [
     "Saves 1 of Carcass and 1 of Oak: 612 → 609 in 2 places, width of #1, width of #3",
@@ -183,7 +188,7 @@ test "a reduction that would raise one material's count isn't offered, though th
     back(870, 220, 40),
   ]
 
-  search = search_all(Job { ..job_m(), parts })
+  search = search_all(Job { ..three_materials(), parts })
   expect search.sheet_counts == [4, 10, 4]
   expect_advice_is_true(search)
 
@@ -208,8 +213,10 @@ test "a saving in one material doesn't hide as large a saving in another" {
 }
 
 // The first two rows get the same width, so that it's often shared between materials.
-test "a saving's words are true of each material, and no plain one is missed" (order: RealOrder) {
-  job = order.job()
+test "a saving's words are true of each material, and no plain one is missed" (
+  mixed: RealMixedJob,
+) {
+  job = mixed.job()
   var parts = job.parts.first_items(2).map(part => Part { ..part, name: "" })
   parts[1].finished.width = parts[0].finished.width
   materials = List.filled_by(job.materials.size, index => Material {
@@ -259,11 +266,11 @@ fn outcome_of(job: Job) -> (List<quote.Pattern>, List<Saving>) {
 }
 
 test "parts that are too large change no pattern and no saving, wherever they're put" (
-  order: RealOrder,
+  mixed: RealMixedJob,
   seed: u64,
 ) {
   set_time_limit(120s)
-  job = order.job()
+  job = mixed.job()
   fitting = job.parts.filter(part => not part.is_too_large(job.setup(part.material))).first_items(2)
 
   // Each shares a width with a part that fits, so a saving might take it along.

@@ -1,7 +1,7 @@
 import ./drawn/names { Fragments, spell }
 import ./job { Job, Material, Part }
 import ./keyboard { ctrl_d, ctrl_r, ctrl_t, ctrl_z, down, escape, left, right, up }
-import ./samples { job_m, job_of, plain_part }
+import ./samples { job_of, plain_part, three_materials }
 import ./screen { Screen, Spare, sheets_panel, shown_count }
 
 fn pegs(rows: Size) -> List<Part> {
@@ -66,7 +66,7 @@ test "a saving closes its dialog, can be undone from the list of materials, and 
 }
 
 test "a saving across materials is read, made and gives the counts that it promised" {
-  var screen = Screen.new(job_m())
+  var screen = Screen.new(three_materials())
   _ = screen.press("{ctrl_t}{left}1\r{escape}")
   text = screen.wait_for_savings()
   expect sheets_panel(text).first_items(4) == ["5 sheets", "Carcass 2", "Back 1", "Oak 2"]
@@ -95,7 +95,7 @@ test "an edit withdraws the savings that were found before it" {
 }
 
 test "with several materials, the search waits for a pause in the typing" {
-  var screen = Screen.new(job_m())
+  var screen = Screen.new(three_materials())
   for _ in 0..50 {
     expect not screen.press(up).contains("Saves")
     screen.session.advance(300ms)

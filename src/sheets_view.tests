@@ -1,6 +1,6 @@
 import ./job { Job, Material, Part }
 import ./keyboard { escape, up }
-import ./samples { job_m, job_of, plain_part }
+import ./samples { job_of, plain_part, three_materials }
 import ./screen { Screen, Spare, sheets_panel, shown_count }
 
 type MaterialCount = Int where 1 <= it <= 9
@@ -26,7 +26,7 @@ test "200 sides and 200 tops are shown as 134 sheets" {
 }
 
 test "the Sheets panel has the total, the parts that are too large, and each material's count" {
-  var screen = Screen.new(job_m())
+  var screen = Screen.new(three_materials())
   expect sheets_panel(screen.press("")) == ["4 sheets", "Carcass 2", "Back 1", "Oak 1", "65% used"]
   expect sheets_panel(screen.press("{up}{up}\r1900"))
     == ["3 sheets", "Too large, not", "counted: #2", "Carcass 2", "Back 0", "Oak 1", "65% used"]

@@ -4,7 +4,7 @@ import ./keyboard {
   right, up,
 }
 import ./report
-import ./samples { job_m, job_of, kitchens, plain_part }
+import ./samples { job_of, kitchens, plain_part, three_materials }
 import ./screen { Screen, Spare, shown_count }
 
 // Letters of one column, of two, and with a mark that takes none, as Vietnamese may be sent.
@@ -45,7 +45,7 @@ test "a Vietnamese keyboard's W puts the grain along the width" {
 }
 
 test "a digit moves a part to another material, which the hint names" {
-  var screen = Screen.new(job_m())
+  var screen = Screen.new(three_materials())
   expect screen.press(left).contains("\nOak. A digit chooses")
 
   text = screen.press("1")
@@ -55,7 +55,7 @@ test "a digit moves a part to another material, which the hint names" {
 
   expect shown_count(screen.press(ctrl_z)) == 4
   expect screen.press("4").contains("No material has that number")
-  expect screen.app.editor.table.job == job_m()
+  expect screen.app.editor.table.job == three_materials()
 }
 
 test "pasted text goes in one cell, and can't run over into the next" {
@@ -94,7 +94,7 @@ test "the cursor moves by a page, to either end and back a cell" {
 }
 
 test "with several materials, the top line has just the blade, and the cursor goes round by it" {
-  var screen = Screen.new(job_m())
+  var screen = Screen.new(three_materials())
   text = screen.press("")
   expect text.starts_with(" Blade 3.2 (all in mm)  ") and text.contains("Edges Mat Cutting")
 
@@ -182,10 +182,10 @@ test "the top line and the list of materials edit the same sheet and strip" {
 }
 
 test "a material can be erased once no row uses it, and both can be undone" {
-  var screen = Screen.new(job_m())
+  var screen = Screen.new(three_materials())
   erase_back = ctrl_t + home + down + ctrl_d
   expect screen.press(erase_back).contains("A row uses that material.")
-  expect screen.app.editor.table.job == job_m()
+  expect screen.app.editor.table.job == three_materials()
 
   _ = screen.press(escape + up + up + ctrl_d)
   expect screen.press(erase_back).contains("│2 Oak ")
@@ -193,13 +193,13 @@ test "a material can be erased once no row uses it, and both can be undone" {
   expect text.contains("LLWW  2   1196 × 608") and shown_count(text) == 3
 
   expect screen.press(ctrl_z).contains("│2 Back ")
-  expect shown_count(screen.press(ctrl_z)) == 4 and screen.app.editor.table.job == job_m()
+  expect shown_count(screen.press(ctrl_z)) == 4 and screen.app.editor.table.job == three_materials()
 }
 
 test "a name that's taken is refused in the list of materials, and Ctrl-T waits for a refused cell" {
-  var screen = Screen.new(job_m())
+  var screen = Screen.new(three_materials())
   expect screen.press(ctrl_t + "oak \r").contains("Another material has that name.")
-  expect screen.app.editor.table.job == job_m()
+  expect screen.app.editor.table.job == three_materials()
   expect screen.press("{escape}{escape}\r0{ctrl_t}").contains(" Parts ")
 }
 

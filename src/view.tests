@@ -3,11 +3,11 @@ import ./keyboard {
   backspace, ctrl_d, ctrl_k, ctrl_r, ctrl_t, ctrl_z, down, escape, left, right, up,
 }
 import ./quote { Quote }
-import ./samples { job_m, job_of, plain_part }
+import ./samples { job_of, plain_part, three_materials }
 import ./screen { Screen, shown_count }
 
 test "a screen of any size can be drawn" (columns: u8, rows: u8) {
-  job = each(job_of([plain_part(700, 400, 3), plain_part(600, 2000)]), job_m())
+  job = each(job_of([plain_part(700, 400, 3), plain_part(600, 2000)]), three_materials())
   var screen = Screen.new(job, (Int(columns), Int(rows)))
   _ = screen.frame()
   _ = screen.press(ctrl_t)
@@ -39,7 +39,11 @@ test "no keys leave a count on the screen out of step with the table" (choices: 
   // The first job has time for its savings to be found and made, and the second has materials.
   (job, own_keys, pause): (Job, List<Text>, Duration) = each(
     (job_of([plain_part(2400, 612, 2)]), [right, "6", "f"], 1s),
-    (Job { ..job_m(), parts: job_m().parts + more_parts }, [left, "3", ctrl_t], 0s),
+    (
+      Job { ..three_materials(), parts: three_materials().parts + more_parts },
+      [left, "3", ctrl_t],
+      0s,
+    ),
   )
 
   keys = shared_keys + own_keys

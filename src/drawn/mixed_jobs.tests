@@ -10,22 +10,22 @@ pub data SmallShare { name: Fragments, job: SmallJob }
 pub data RealShare { name: Fragments, job: RealJob }
 pub type SmallShares = List<SmallShare> where 1 <= it.size <= 9
 pub type RealShares = List<RealShare> where 2 <= it.size <= 3
-pub data SmallOrder { shares: SmallShares, seed: u64 }
-pub data RealOrder { shares: RealShares, seed: u64 }
+pub data SmallMixedJob { shares: SmallShares, seed: u64 }
+pub data RealMixedJob { shares: RealShares, seed: u64 }
 
-// Each share as a job of its own, with the order's blade.
-pub fn SmallOrder.jobs(self) -> List<Job> {
+// Each share as a job of its own, with the first one's blade.
+pub fn SmallMixedJob.jobs(self) -> List<Job> {
   blade = @shares[0].job.blade
   @shares.map(share => SmallJob { ..share.job, blade, parts: share.job.parts.first_items(4) }.job())
 }
 
-pub fn RealOrder.jobs(self) -> List<Job> {
+pub fn RealMixedJob.jobs(self) -> List<Job> {
   blade = @shares[0].job.blade
   @shares.map(share => RealJob { ..share.job, blade, parts: share.job.parts.first_items(3) }.job())
 }
 
-pub fn SmallOrder.job(self) -> Job { combine(@jobs(), @shares.map(share => share.name), @seed) }
-pub fn RealOrder.job(self) -> Job { combine(@jobs(), @shares.map(share => share.name), @seed) }
+pub fn SmallMixedJob.job(self) -> Job { combine(@jobs(), @shares.map(share => share.name), @seed) }
+pub fn RealMixedJob.job(self) -> Job { combine(@jobs(), @shares.map(share => share.name), @seed) }
 
 fn combine(jobs: [Job], names: [Fragments], seed: u64) -> Job {
   var materials = List<Material>(), parts = List<Part>()
