@@ -2,7 +2,7 @@ import ./drawn/two_kind_jobs { TwoKinds, draw_two_kinds, shape_of }
 import ./exhaustive
 import ./job { Part }
 import ./measure { Mm }
-import ./samples { batch_of, plain_part, side, top }
+import ./samples { batch_of, part_of, side, top }
 
 // The batch's first two rows are the two kinds.
 fn blocks_of(batch: Batch) -> Blocks {
@@ -22,8 +22,8 @@ test "a sheet gives two sides and a top, or a side and two tops" {
 test "no more parts are tried than are needed" { expect most_seconds(side(1), top(1)) == [1, 1] }
 
 test "parts only share a sheet if there's room for the blade between them" {
-  expect most_seconds(plain_part(2440, 600), plain_part(2440, 616.8)) == [1, 1]
-  expect most_seconds(plain_part(2440, 600), plain_part(2440, 616.81)) == [1, 0]
+  expect most_seconds(part_of(2440, 600), part_of(2440, 616.8)) == [1, 1]
+  expect most_seconds(part_of(2440, 600), part_of(2440, 616.81)) == [1, 0]
 }
 
 test "a sheet yields just what trying every cut finds, and each such sheet can be sawn" (

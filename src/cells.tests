@@ -1,7 +1,7 @@
-import ./samples { all_edges, job_of, plain_part, three_materials }
+import ./samples { all_edges, job_of, part_of, three_materials }
 
 fn door() -> Table {
-  Table { job: job_of([Part { ..plain_part(720, 400), edging: all_edges }]) }
+  Table { job: job_of([Part { ..part_of(720, 400), edging: all_edges }]) }
 }
 
 fn shown_after(cell: Cell, typed: Str) -> Text { door().with_typed(cell, typed).text_at(cell) }
@@ -40,12 +40,12 @@ test "the new row joins the job when it has both sizes" {
   half = door().with_typed(:entry(1, :quantity), "6").with_typed(:entry(1, :width), "300")
   expect half.job == door().job and half.text_at(:entry(1, :width)) == "300"
   whole = half.with_typed(:entry(1, :length), "500")
-  expect whole.job.parts[1] == plain_part(500, 300, quantity: 6) and whole.row(2) == Row {}
+  expect whole.job.parts[1] == part_of(500, 300, quantity: 6) and whole.row(2) == Row {}
 }
 
 test "removing a row leaves the others" {
-  table = Table { job: job_of([plain_part(1, 1), plain_part(2, 2)]), new_row: Row { name: "Top" } }
-  expect table.without_row(0) == Table { ..table, job: job_of([plain_part(2, 2)]) }
+  table = Table { job: job_of([part_of(1, 1), part_of(2, 2)]), new_row: Row { name: "Top" } }
+  expect table.without_row(0) == Table { ..table, job: job_of([part_of(2, 2)]) }
   expect table.without_row(2) == Table { job: table.job }
 }
 

@@ -1,7 +1,7 @@
 import ./job { Job, Part }
 import ./keyboard { ctrl_d, ctrl_k, down, escape, home, left, right, up }
 import ./quote { Quote }
-import ./samples { doors, job_of, kitchens, plain_part, three_materials }
+import ./samples { doors, job_of, kitchens, part_of, three_materials }
 import ./screen { Screen }
 
 // The lines that show in the panel of cuts, without its border or scroll bar.
@@ -36,7 +36,7 @@ fn Screen.read_cuts(edit self) -> List<Text> {
 }
 
 test "the cuts of each pattern can be read in turn" {
-  var screen = Screen.new(job_of([plain_part(2440, 1220, 3), plain_part(2440, 700)]))
+  var screen = Screen.new(job_of([part_of(2440, 1220, 3), part_of(2440, 700)]))
   expect screen.press(up + ctrl_k).contains("1.  A  2440 × 1220  rip at 700  → #2")
   expect screen.press(right).contains("No cuts: the whole sheet is #1")
   expect screen.press(right).contains("rip at 700")
@@ -44,7 +44,7 @@ test "the cuts of each pattern can be read in turn" {
 }
 
 test "Left goes round from the first pattern to the last" {
-  parts = [plain_part(2440, 1220, 3), plain_part(2440, 700), plain_part(2440, 900, 2)]
+  parts = [part_of(2440, 1220, 3), part_of(2440, 700), part_of(2440, 900, 2)]
   var screen = Screen.new(job_of(parts))
   expect screen.press(home + ctrl_k).contains("Pattern 1 of 3: 3 sheets of Plywood")
   text = screen.press(left)
@@ -63,7 +63,7 @@ test "the picture and the cuts are of the cursor's material, and name it" {
 }
 
 test "a long list of cuts scrolls" {
-  var screen = Screen.new(job_of([plain_part(2440, 50, 20)]))
+  var screen = Screen.new(job_of([part_of(2440, 50, 20)]))
   expect not screen.press(ctrl_k).contains("20.")
   expect screen.press(down.repeat(20)).contains("20.")
 }
@@ -76,7 +76,7 @@ test "the doors' cuts and settings all show at once, as they're printed" {
 }
 
 test "a pattern with no cuts has no line for the fence" {
-  var screen = Screen.new(job_of([Part { ..plain_part(2440, 1220), name: "Top" }]))
+  var screen = Screen.new(job_of([Part { ..part_of(2440, 1220), name: "Top" }]))
   expect cuts_panel(screen.press(ctrl_k)) == ["No cuts: the whole sheet is #1 Top"]
 }
 

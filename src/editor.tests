@@ -1,5 +1,5 @@
 import ./measure { Length }
-import ./samples { job_of, plain_part, three_materials }
+import ./samples { job_of, part_of, three_materials }
 
 // Types each text in a cell of its own, and moves on from all but the last.
 fn Editor.type_cells(edit self, texts: [Str]) {
@@ -11,7 +11,7 @@ fn Editor.type_cells(edit self, texts: [Str]) {
 
 // The cursor is on the length of the only part.
 fn on_length() -> Editor {
-  var editor = Editor.new(job_of([plain_part(720, 400)]))
+  var editor = Editor.new(job_of([part_of(720, 400)]))
   editor.move(:up)
   editor.move(:right)
   editor
@@ -22,7 +22,7 @@ fn Editor.value(self) -> Text { @table.text_at(@cursor) }
 test "parts are entered cell by cell, and count before the last cell is left" {
   var editor = Editor.new(Job {})
   editor.type_cells(["", "720", "560", "2", "f", "", "", "600", "3"])
-  expect editor.table.job == job_of([plain_part(720, 560, 2, :free), plain_part(600, 3)])
+  expect editor.table.job == job_of([part_of(720, 560, 2, :free), part_of(600, 3)])
 
   editor.backspace()
   expect editor.table.job.parts.size == 1 and editor.table.new_row?.length == 600
@@ -59,12 +59,7 @@ test "undo goes back a cell or a removed row at a time" {
   editor.type_cells(["800", "450"])
   editor.remove_row()
   expect editor.table.job.parts.is_empty()
-  for expected in [
-    plain_part(800, 450),
-    plain_part(800, 400),
-    plain_part(720, 400),
-    plain_part(720, 400),
-  ] {
+  for expected in [part_of(800, 450), part_of(800, 400), part_of(720, 400), part_of(720, 400)] {
     editor.undo()
     expect editor.table.job.parts == [expected]
   }

@@ -20,7 +20,7 @@ test "each part's material is saved" {
 
 test "a file may leave out what has a default" {
   io.save(path, `{"parts": [{"finished": {"length": 720, "width": 560.5}}]}`)
-  expect saved_job() == samples.job_of([samples.plain_part(720, 560.5)])
+  expect saved_job() == samples.job_of([samples.part_of(720, 560.5)])
 }
 
 test "a file that isn't a valid job is refused" {

@@ -9,7 +9,7 @@ import ./keyboard { ctrl_c, ctrl_d, ctrl_q, down, left, up }
 import ./main {
   door_keys, main_beside, run_main, saved_job, saved_names, saved_quantity, screen_text, side_keys,
 }
-import ./samples { job_of, order_a, order_b, plain_part }
+import ./samples { job_of, order_a, order_b, part_of }
 
 with main
 
@@ -168,7 +168,7 @@ test "a job whose file was replaced after its last change is printed at the end"
   theirs = job_file.encode(order_b())
   expect quit_after(() => io.save("order.json", theirs)) == 1
   expect io.read_text("order.json") == theirs
-  expect printed_job()?.parts == [Part { ..plain_part(1200, 612, 4), name: "Side" }]
+  expect printed_job()?.parts == [Part { ..part_of(1200, 612, 4), name: "Side" }]
 }
 
 test "a job that was only looked at isn't printed if its file is replaced" {
@@ -192,7 +192,7 @@ test "however a run ends, a job that it changed is in its file or printed, and n
 ) {
   run_as_written()
   sim.set_max_delay(0ms)
-  part = plain_part(5, 3)
+  part = part_of(5, 3)
   if not is_new { io.save("order.json", job_file.encode(job_of([part]))) }
 
   var typing = Typing { part_count: if is_new { 0 } else { 1 } }

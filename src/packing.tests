@@ -5,7 +5,7 @@ import ./drawn/two_kind_jobs { TwoKinds, draw_two_kinds }
 import ./exhaustive
 import ./job { Job, Part, Setup }
 import ./quote { Quote }
-import ./samples { job_of, kitchens, order_a, order_b, plain_part, plinth, side, top }
+import ./samples { job_of, kitchens, order_a, order_b, part_of, plinth, side, top }
 
 fn layout_of(job: Job) -> Layout { lay_out(job.batch(0)) }
 fn sheet_count(job: Job) -> Int { layout_of(job).sheet_count() }
@@ -14,22 +14,22 @@ fn sheets_for(take parts: List<Part>) -> Int { sheet_count(job_of(parts)) }
 test "an empty job needs no sheets" { expect sheets_for([]) == 0 }
 
 test "two halves only fit one sheet if there's room for the blade between them" {
-  expect sheets_for([plain_part(2440, 608.4, quantity: 2)]) == 1
-  expect sheets_for([plain_part(2440, 608.41, quantity: 2)]) == 2
+  expect sheets_for([part_of(2440, 608.4, quantity: 2)]) == 1
+  expect sheets_for([part_of(2440, 608.41, quantity: 2)]) == 2
 }
 
 test "a fixed grain is kept even though it costs a sheet" {
-  expect sheets_for([plain_part(1200, 800, quantity: 3, grain: :width)]) == 1
-  expect sheets_for([plain_part(1200, 800, quantity: 3, grain: :length)]) == 2
+  expect sheets_for([part_of(1200, 800, quantity: 3, grain: :width)]) == 1
+  expect sheets_for([part_of(1200, 800, quantity: 3, grain: :length)]) == 2
 }
 
 test "a part that's too large doesn't hold up the others" {
-  job = job_of([plain_part(2500, 600), plain_part(2440, 1220, quantity: 3)])
+  job = job_of([part_of(2500, 600), part_of(2440, 1220, quantity: 3)])
   expect sheet_count(job) == 3 and job.too_large() == [0]
 }
 
 test "a large quantity becomes a repeated pattern" {
-  layout = layout_of(job_of([plain_part(1200, 600, quantity: 99_999)]))
+  layout = layout_of(job_of([part_of(1200, 600, quantity: 99_999)]))
   expect layout.patterns.map(pattern => pattern.repeats) == [24_999, 1]
 }
 
@@ -83,20 +83,20 @@ test "no layout beats the lower bound" (small: SmallJob) {
 test "parts that tile their sheets exactly are put back together" {
   // One sheet was ripped in two and another crosscut in two, and then each half was cut again.
   parts = [
-    plain_part(1500, 700),
-    plain_part(936.8, 700),
-    plain_part(811.2, 516.8, quantity: 3),
-    plain_part(1000, 800),
-    plain_part(1000, 416.8),
-    plain_part(1436.8, 608.4, quantity: 2),
+    part_of(1500, 700),
+    part_of(936.8, 700),
+    part_of(811.2, 516.8, quantity: 3),
+    part_of(1000, 800),
+    part_of(1000, 416.8),
+    part_of(1436.8, 608.4, quantity: 2),
   ]
 
   expect sheets_for(parts) == 2
 }
 
 test "a free grain lets parts lie both ways on one sheet" {
-  expect sheets_for([plain_part(800, 400, quantity: 9, grain: :free)]) == 1
-  expect sheets_for([plain_part(700, 500, quantity: 7, grain: :free)]) == 1
+  expect sheets_for([part_of(800, 400, quantity: 9, grain: :free)]) == 1
+  expect sheets_for([part_of(700, 500, quantity: 7, grain: :free)]) == 1
 }
 
 test "an order of kitchens takes at most a tenth more sheets than its area needs" {
@@ -120,10 +120,10 @@ test "sides and tops go three to a sheet, at any quantity" {
 }
 
 test "other orders of two rows take the fewest sheets" {
-  expect sheets_for([plain_part(1820, 260, 10), plain_part(1200, 410, 20)]) == 6
-  expect sheets_for([plain_part(1460, 440, 40), plain_part(750, 620, 40)]) == 24
-  expect sheets_for([plain_part(1420, 560, 400), plain_part(790, 630, 400)]) == 240
-  expect sheets_for([plain_part(1570, 140, 100), plain_part(1880, 320, 200, :free)]) == 70
+  expect sheets_for([part_of(1820, 260, 10), part_of(1200, 410, 20)]) == 6
+  expect sheets_for([part_of(1460, 440, 40), part_of(750, 620, 40)]) == 24
+  expect sheets_for([part_of(1420, 560, 400), part_of(790, 630, 400)]) == 240
+  expect sheets_for([part_of(1570, 140, 100), part_of(1880, 320, 200, :free)]) == 70
 }
 
 test "one or two kinds of part take the fewest sheets that trying every cut finds" (
@@ -140,5 +140,5 @@ test "one or two kinds of part take the fewest sheets that trying every cut find
 
 // README.md gives this example, so change it there too if the search gets better.
 test "a third kind of part leaves the order to the search, which misses" {
-  expect sheets_for([side(200), top(200), plain_part(564, 100)]) == 149
+  expect sheets_for([side(200), top(200), part_of(564, 100)]) == 149
 }

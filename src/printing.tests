@@ -10,7 +10,7 @@ import ./main {
   door_keys, main_beside, run_main, saved_job, saved_names, screen_after, screen_text,
 }
 import ./quote { Quote }
-import ./samples { job_of, order_a, order_b, plain_part }
+import ./samples { job_of, order_a, order_b, part_of }
 import ./workshop
 
 with main
@@ -61,7 +61,7 @@ test "--print needs a job that exists" {
 
 test "--print takes no --out" {
   run_as_written()
-  io.save("order.json", job_file.encode(job_of([plain_part(720, 400)])))
+  io.save("order.json", job_file.encode(job_of([part_of(720, 400)])))
   Env.arguments = ["order.json", "--print", "--out", "list.txt"]
   expect run_main() == 2 and Stdout.out.is_empty() and not io.exists("list.txt")
   expect Log.lines.any(
@@ -105,7 +105,7 @@ test "Ctrl-P says that there are no parts" {
 
 test "an empty table doesn't replace the last list" {
   run_as_written()
-  last_list = list_file.encode(Quote.new(job_of([plain_part(720, 400)])), "b.json")
+  last_list = list_file.encode(Quote.new(job_of([part_of(720, 400)])), "b.json")
   io.save("cuts.txt", last_list)
   Stdin.after(1s, ctrl_p)
   Stdin.after(2s, ctrl_q)

@@ -6,7 +6,7 @@ import ./keyboard {
 import ./main {
   door_keys, run_main, saved_job, saved_names, saved_quantity, screen_after, side_keys,
 }
-import ./samples { job_of, plain_part }
+import ./samples { job_of, part_of }
 import ./screen { Screen }
 
 with main
@@ -115,7 +115,7 @@ test "Ctrl-Q only drops what was typed straight after warning of it, and changes
     ctrl_t,
     f5,
   ]
-  var screen = Screen.new(job_of([plain_part(700, 400)]))
+  var screen = Screen.new(job_of([part_of(700, 400)]))
   _ = screen.press(each("Side\r1", "{up}\r\r\r", "{up}{up}", "{ctrl_t}plywood"))
   var is_warned = false
   for choice in choices {

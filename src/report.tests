@@ -3,13 +3,13 @@ import ./drawn/real_jobs { RealJob }
 import ./drawn/small_jobs { SmallJob }
 import ./job { Edging, Name, Part, Quantity }
 import ./measure { Length }
-import ./samples { all_edges, doors, job_of, kitchens, plain_part, side, three_materials, top }
+import ./samples { all_edges, doors, job_of, kitchens, part_of, side, three_materials, top }
 import ./workshop
 
 test "the list has the count, the parts and each cut in order" {
   job = job_of([
-    Part { ..plain_part(1220.4, 1222, quantity: 5), name: "Cánh tủ", edging: all_edges },
-    Part { ..plain_part(2500, 600), name: "Worktop" },
+    Part { ..part_of(1220.4, 1222, quantity: 5), name: "Cánh tủ", edging: all_edges },
+    Part { ..part_of(2500, 600), name: "Worktop" },
   ])
 
   expected = """
@@ -38,7 +38,7 @@ test "the list has the count, the parts and each cut in order" {
 }
 
 test "a part that's a whole sheet needs no cuts" {
-  expect cutting_list(Quote.new(job_of([plain_part(2440, 1220)])))
+  expect cutting_list(Quote.new(job_of([part_of(2440, 1220)])))
     .ends_with("No cuts: the whole sheet is #1\n")
 }
 
@@ -69,8 +69,8 @@ test "following the printed cuts makes exactly the parts of a job of real sizes"
 
 test "the printed cuts can be followed past board Z, and for thousands of sheets" {
   job = job_of([
-    plain_part(70.25, 35.55, quantity: 99_999),
-    plain_part(1200.01, 600.99, quantity: 99_999),
+    part_of(70.25, 35.55, quantity: 99_999),
+    part_of(1200.01, 600.99, quantity: 99_999),
   ])
   list = cutting_list(Quote.new(job))
   expect list.contains("board AA") and list.lines()[0].contains(",")
@@ -82,10 +82,7 @@ test "a name isn't mistaken for the list's own words" {
 
   // The first part's cut leaves a rest, leaves none or isn't needed, or the part is too large.
   width: Length = each(600, 1218, 1220, 1221)
-  expect_workshop_can_make(job_of([
-    Part { ..plain_part(2440, width), name },
-    plain_part(2000, 1000),
-  ]))
+  expect_workshop_can_make(job_of([Part { ..part_of(2440, width), name }, part_of(2000, 1000)]))
 }
 
 test "following the printed cuts makes each part from its own material" (mixed: SmallMixedJob) {
@@ -106,7 +103,7 @@ test "a part is too large for its own material's sheet, and takes no strip" {
 }
 
 fn metres_for(length: Length) -> Text {
-  part = Part { ..plain_part(length, 100, quantity: 2), edging: Edging { first_side: true } }
+  part = Part { ..part_of(length, 100, quantity: 2), edging: Edging { first_side: true } }
   "{strip_to_buy(job_of([part]), 0)}"
 }
 
@@ -117,7 +114,7 @@ test metres_for {
 }
 
 test "a material's name is quoted as a part's is" {
-  job = Job { materials: [Material { name: "MDF board" }], parts: [plain_part(700, 400)] }
+  job = Job { materials: [Material { name: "MDF board" }], parts: [part_of(700, 400)] }
   list = cutting_list(Quote.new(job))
   expect list.contains("Material 1, “MDF board”: 1 sheet of") and list.contains("  1 “MDF board”\n")
   expect list.contains("Pattern 1 of 1: 1 sheet of “MDF board”\n")
@@ -150,19 +147,19 @@ fn outline(job: Job) -> Text {
 }
 
 test "the settings go by their first cuts" {
-  expect outline(job_of([plain_part(700, 200, 2), plain_part(1900, 350, 2)]))
+  expect outline(job_of([part_of(700, 200, 2), part_of(1900, 350, 2)]))
     == "rip A at 350, rip A at 350, crosscut B at 1900, crosscut C at 1900, crosscut A at 700, "
       + "rip D at 200, rip D at 200, Fence settings: 4"
 }
 
 test "600 isn't 600.5" {
-  expect outline(job_of([plain_part(1200, 600, 2), plain_part(1200, 600.5, 2)]))
+  expect outline(job_of([part_of(1200, 600, 2), part_of(1200, 600.5, 2)]))
     == "crosscut A at 1200, crosscut A at 1200, rip B at 600.5, rip B at 600.5, "
       + "rip C at 600, rip C at 600, Fence settings: 3"
 }
 
 test "rips and crosscuts at one setting stay in turn" {
-  expect outline(job_of([plain_part(600, 600, 4)]))
+  expect outline(job_of([part_of(600, 600, 4)]))
     == "crosscut A at 600, rip B at 600, rip B at 600, crosscut A at 600, "
       + "rip C at 600, rip C at 600, Fence settings: 1"
 }
@@ -227,7 +224,7 @@ test "sides and tops are listed on 134 sheets, however they're split into rows" 
 // Above thirty rows of two kinds the search is skipped, so the patterns come from elsewhere.
 test "thirty rows of two kinds are listed in full, and so are thirty-one" {
   (rows, sheet_count, pattern_count): (Size, Int, Int) = each((30, 27, 25), (31, 28, 28))
-  kinds = [plain_part(720, 560, 8), plain_part(564, 560, 4)]
+  kinds = [part_of(720, 560, 8), part_of(564, 560, 4)]
   quote = Quote.new(job_of(List.filled_by(rows, row => kinds[row % 2])))
   expect quote.sheet_count() == sheet_count and quote.pattern_count() == pattern_count
   workshop.follow(cutting_list(quote), quote.job)

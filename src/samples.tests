@@ -10,7 +10,7 @@ pub const all_edges = Edging {
   second_end: true,
 }
 
-pub fn plain_part(
+pub fn part_of(
   length: Length,
   width: Length,
   quantity: Quantity = 1,
@@ -73,11 +73,11 @@ pub fn three_materials() -> Job {
 }
 
 // Three of these fit a sheet, if they aren't all sides or all tops.
-pub fn side(quantity: Quantity) -> Part { Part { ..plain_part(1430, 520, quantity), name: "Side" } }
-pub fn top(quantity: Quantity) -> Part { Part { ..plain_part(1000, 630, quantity), name: "Top" } }
+pub fn side(quantity: Quantity) -> Part { Part { ..part_of(1430, 520, quantity), name: "Side" } }
+pub fn top(quantity: Quantity) -> Part { Part { ..part_of(1000, 630, quantity), name: "Top" } }
 
 pub fn doors(quantity: Quantity) -> Job {
-  job_of([Part { ..plain_part(1196, 608, quantity), name: "Door" }])
+  job_of([Part { ..part_of(1196, 608, quantity), name: "Door" }])
 }
 
 // Three of the workshop's own orders.
@@ -126,4 +126,4 @@ pub fn order_c() -> Job {
 }
 
 // It's too long for a sheet.
-pub fn plinth() -> Part { Part { ..plain_part(3000, 100), name: "Plinth" } }
+pub fn plinth() -> Part { Part { ..part_of(3000, 100), name: "Plinth" } }

@@ -3,7 +3,7 @@ import ./drawn/mixed_jobs { RealMixedJob, SmallMixedJob }
 import ./drawn/real_jobs { RealJob }
 import ./job { Edging, Material }
 import ./samples {
-  all_edges, job_of, kitchens, order_a, order_b, order_c, plain_part, plinth, three_materials,
+  all_edges, job_of, kitchens, order_a, order_b, order_c, part_of, plinth, three_materials,
 }
 
 fn search_all(job: Job) -> Search {
@@ -18,35 +18,35 @@ fn advice(take parts: List<Part>) -> List<Text> {
 }
 
 test "the smallest reduction that saves a sheet is pointed out" {
-  side = Part { ..plain_part(2400, 612, quantity: 2), name: "Side" }
+  side = Part { ..part_of(2400, 612, quantity: 2), name: "Side" }
   expect advice([side]) == ["Saves 1: 612 → 608, width of #1 Side"]
 }
 
 test "the strips count toward a reduction" {
-  expect advice([Part { ..plain_part(2400, 612, quantity: 2), edging: all_edges }])
+  expect advice([Part { ..part_of(2400, 612, quantity: 2), edging: all_edges }])
     == ["Saves 1: 612 → 610, width of #1"]
 }
 
 test "parts that share a size are reduced together when one isn't enough" {
-  expect advice([plain_part(2400, 616), plain_part(616, 2300, grain: :width)])
+  expect advice([part_of(2400, 616), part_of(616, 2300, grain: :width)])
     == ["Saves 1: 616 → 608 in 2 places, width of #1, length of #2"]
 }
 
 test "a reduction of more than 10 mm, or a twentieth, isn't small" {
-  expect advice([plain_part(2400, 618, quantity: 2)]).size == 1
-  expect advice([plain_part(2400, 619, quantity: 2)]).is_empty()
-  expect advice([plain_part(2400, 60, quantity: 20)]) == ["Saves 1: 60 → 57, width of #1"]
-  expect advice([plain_part(2400, 61, quantity: 20)]).is_empty()
+  expect advice([part_of(2400, 618, quantity: 2)]).size == 1
+  expect advice([part_of(2400, 619, quantity: 2)]).is_empty()
+  expect advice([part_of(2400, 60, quantity: 20)]) == ["Saves 1: 60 → 57, width of #1"]
+  expect advice([part_of(2400, 61, quantity: 20)]).is_empty()
 }
 
 test "a part isn't reduced to nothing" {
-  parts = [Part { ..plain_part(2400, 41), edging: all_edges }, plain_part(2400, 1220)]
+  parts = [Part { ..part_of(2400, 41), edging: all_edges }, part_of(2400, 1220)]
   search = search_all(Job.in_plywood(job.Setup { strip: 20 }, parts))
   expect search.found.all(saving => saving.reduction.from != 41)
 }
 
 test "nothing is suggested for an empty job, or for a part that's too large" {
-  expect advice([]).is_empty() and advice([plain_part(2441, 600, quantity: 4)]).is_empty()
+  expect advice([]).is_empty() and advice([part_of(2441, 600, quantity: 4)]).is_empty()
 }
 
 // The search lays a job out dozens of times, so it gets just the first two rows.
@@ -119,7 +119,7 @@ fn expect_advice_is_true(search: Search) {
 }
 
 test "a size that's shared isn't reduced in a part that's too large" {
-  search = search_all(job_of([plain_part(2400, 616), plain_part(2500, 616), plain_part(2300, 616)]))
+  search = search_all(job_of([part_of(2400, 616), part_of(2500, 616), part_of(2300, 616)]))
   expect search.found.size == 1
   expect_advice_is_true(search)
 }
@@ -175,13 +175,13 @@ test "a size is reduced across materials, and the saving says what it saves of e
 }
 
 fn back(length: Length, width: Length, quantity: job.Quantity) -> Part {
-  Part { ..plain_part(length, width, quantity, :free), material: 1 }
+  Part { ..part_of(length, width, quantity, :free), material: 1 }
 }
 
 test "a reduction that would raise one material's count isn't offered, though the total falls" {
   parts = [
-    Part { ..plain_part(1200, 612, 8), edging: Edging { first_side: true } },
-    Part { ..plain_part(1200, 612, 8), material: 2 },
+    Part { ..part_of(1200, 612, 8), edging: Edging { first_side: true } },
+    Part { ..part_of(1200, 612, 8), material: 2 },
     back(612, 100, 20),
     back(210, 110, 40),
     back(620, 240, 40),
@@ -230,7 +230,7 @@ test "a saving's words are true of each material, and no plain one is missed" (
 }
 
 test "a size that three materials share takes a step for each" {
-  parts = List.filled_by(3, material => Part { ..plain_part(1200, 612, 4), material })
+  parts = List.filled_by(3, material => Part { ..part_of(1200, 612, 4), material })
   materials = List.filled_by(3, index => Material { name: "M{index}" })
   var search = Search.new(Quote.new(Job { materials, parts }))
   for _ in 0..3 {

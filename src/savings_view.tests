@@ -1,12 +1,10 @@
 import ./drawn/names { Fragments, spell }
 import ./job { Job, Material, Part }
 import ./keyboard { ctrl_d, ctrl_r, ctrl_t, ctrl_z, down, escape, left, right, up }
-import ./samples { job_of, plain_part, three_materials }
+import ./samples { job_of, part_of, three_materials }
 import ./screen { Screen, Spare, sheets_panel, shown_count }
 
-fn pegs(rows: Size) -> List<Part> {
-  List.filled(rows, Part { ..plain_part(10, 10), name: "Peg" })
-}
+fn pegs(rows: Size) -> List<Part> { List.filled(rows, Part { ..part_of(10, 10), name: "Peg" }) }
 
 // Makes the first saving that changes this many sizes to 608, with the cursor in the last row.
 fn Screen.reduce_to_608(edit self, size_count: Size) {
@@ -34,13 +32,13 @@ fn dialog_words(screen: Str) -> List<Text> {
 
 // Two of these just miss sharing a sheet, so each row takes two.
 fn wardrobe_sides(rows: Size) -> Job {
-  job_of(List.filled_by(rows, row => Part { ..plain_part(2400, 612, 2), name: "Wardrobe side" }))
+  job_of(List.filled_by(rows, row => Part { ..part_of(2400, 612, 2), name: "Wardrobe side" }))
 }
 
 type Sharers = Int where 1 <= it <= 60
 
 test "a saving is pointed out, can be made, and can be undone" {
-  var screen = Screen.new(job_of([plain_part(2400, 612, 2), plain_part(1225, 1220, 4)]))
+  var screen = Screen.new(job_of([part_of(2400, 612, 2), part_of(1225, 1220, 4)]))
   text = screen.wait_for_savings()
   expect text.contains("6 sheets") and text.contains("Saves 2: 1225 → 1218, length of #2")
   expect text.contains("Saves 1: 612 → 608, width of #1")
@@ -88,7 +86,7 @@ test "a saving across materials is read, made and gives the counts that it promi
 }
 
 test "an edit withdraws the savings that were found before it" {
-  var screen = Screen.new(job_of([plain_part(2400, 612, 2)]))
+  var screen = Screen.new(job_of([part_of(2400, 612, 2)]))
   expect screen.wait_for_savings().contains("Saves 1")
   expect not screen.press("{up}\r\r700").contains("Saves")
   expect screen.wait_for_savings().contains("Found no small reduction")
@@ -105,7 +103,7 @@ test "with several materials, the search waits for a pause in the typing" {
 }
 
 test "the search waits while the dialog is open, and says so" {
-  var screen = Screen.new(job_of([plain_part(2400, 612, 2)]))
+  var screen = Screen.new(job_of([part_of(2400, 612, 2)]))
   expect screen.press(ctrl_r).contains("The search will go on")
   for _ in 0..20 {
     screen.session.advance(1s)
@@ -117,11 +115,11 @@ test "the search waits while the dialog is open, and says so" {
 }
 
 test "the table is left alone while the dialog is open" {
-  var screen = Screen.new(job_of([plain_part(700, 400)]))
+  var screen = Screen.new(job_of([part_of(700, 400)]))
   _ = screen.press(up + ctrl_r)
   expect screen.press("x\r" + ctrl_d).contains("None has been found.")
   expect not screen.press(escape).contains("Make a reduction")
-  expect screen.app.editor.table.job == job_of([plain_part(700, 400)])
+  expect screen.app.editor.table.job == job_of([part_of(700, 400)])
 }
 
 test "in a full panel, a saving that needs many parts doesn't read like one that needs the first" {
@@ -145,9 +143,9 @@ test "every size that a saving changes can be read in the dialog first, and no o
   spare_columns: Spare,
   spare_rows: Spare,
 ) {
-  side = if is_turned { plain_part(612, 2440, 2, :width) } else { plain_part(2440, 612, 2) }
+  side = if is_turned { part_of(612, 2440, 2, :width) } else { part_of(2440, 612, 2) }
   named = Part { ..side, name: spell(name).replace("#", "") }
-  before = job_of([plain_part(2440, 1220)] + List.filled(rows, named))
+  before = job_of([part_of(2440, 1220)] + List.filled(rows, named))
   var screen = Screen.new(before, (80 + spare_columns, 24 + spare_rows))
   while screen.app.search.found.is_empty() { screen.app.search_further() }
 
@@ -162,8 +160,7 @@ test "every size that a saving changes can be read in the dialog first, and no o
 
 test "what a saving saves of nine materials with long names can be read before it's made" {
   materials = List.filled_by(9, index => Material { name: "{"Veneered birch ".repeat(6)}M{index}" })
-  parts =
-    List.filled_by(9, material => Part { ..plain_part(2400, 612, 2 * (material + 1)), material })
+  parts = List.filled_by(9, material => Part { ..part_of(2400, 612, 2 * (material + 1)), material })
   var screen = Screen.new(Job { materials, parts })
   while screen.app.search.found.is_empty() { screen.app.search_further() }
 
@@ -180,7 +177,7 @@ test "what a saving saves of nine materials with long names can be read before i
 }
 
 test "undoing a saving brings its size into view, under the cursor" {
-  var screen = Screen.new(job_of([Part { ..plain_part(1200, 612, 4), name: "Side" }] + pegs(20)))
+  var screen = Screen.new(job_of([Part { ..part_of(1200, 612, 4), name: "Side" }] + pegs(20)))
   screen.reduce_to_608(1)
   expect not screen.press("").contains("│1 Side")
 
@@ -191,7 +188,7 @@ test "undoing a saving brings its size into view, under the cursor" {
 }
 
 test "undoing a saving in two rows puts the cursor in the first" {
-  sides = ["Left", "Right"].map(name => Part { ..plain_part(1200, 612, 2), name })
+  sides = ["Left", "Right"].map(name => Part { ..part_of(1200, 612, 2), name })
   job = job_of(pegs(3) + sides + pegs(20))
   var screen = Screen.new(job)
   screen.reduce_to_608(2)

@@ -1,6 +1,6 @@
 import ./job { Job, Material, Part }
 import ./keyboard { escape, up }
-import ./samples { job_of, plain_part, three_materials }
+import ./samples { job_of, part_of, three_materials }
 import ./screen { Screen, Spare, sheets_panel, shown_count }
 
 type MaterialCount = Int where 1 <= it <= 9
@@ -16,7 +16,7 @@ test "the sheet count follows each key" {
 }
 
 test "the count of a large order is shown in full" {
-  var screen = Screen.new(job_of(List.filled(11, plain_part(2440, 1220, 99_999))))
+  var screen = Screen.new(job_of(List.filled(11, part_of(2440, 1220, 99_999))))
   expect shown_count(screen.press("")) == 11 * 99_999
 }
 
@@ -34,7 +34,7 @@ test "the Sheets panel has the total, the parts that are too large, and each mat
 
 test "a long name doesn't crowd out its material's count" {
   materials = [Material { name: "Birch plywood, 18 mm" }]
-  var screen = Screen.new(Job { materials, parts: [plain_part(2440, 1220, 99_999)] })
+  var screen = Screen.new(Job { materials, parts: [part_of(2440, 1220, 99_999)] })
   expect sheets_panel(screen.press(""))[1] == "Birch … 99,999"
 }
 
@@ -44,10 +44,8 @@ test "the Sheets panel shows each material, or says how many it leaves out" (
   spare_rows: Spare,
 ) {
   materials = List.filled_by(count, index => Material { name: "M{index}" })
-  parts = List.filled_by(count, material => Part {
-    ..plain_part(2440, 1220, material + 1),
-    material,
-  }) + List.filled(too_large, plain_part(3000, 100))
+  parts = List.filled_by(count, material => Part { ..part_of(2440, 1220, material + 1), material })
+    + List.filled(too_large, part_of(3000, 100))
 
   var screen = Screen.new(Job { materials, parts }, (80, 24 + spare_rows))
   panel = sheets_panel(screen.press(""))

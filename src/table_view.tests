@@ -4,7 +4,7 @@ import ./keyboard {
   right, up,
 }
 import ./report
-import ./samples { job_of, kitchens, plain_part, three_materials }
+import ./samples { job_of, kitchens, part_of, three_materials }
 import ./screen { Screen, Spare, shown_count }
 
 // Letters of one column, of two, and with a mark that takes none, as Vietnamese may be sent.
@@ -25,14 +25,14 @@ test "the cutting size follows the strips" {
 }
 
 test "a part that's too large is shown in its row and beside the count" {
-  var screen = Screen.new(job_of([plain_part(700, 400), plain_part(600, 2000)]))
+  var screen = Screen.new(job_of([part_of(700, 400), part_of(600, 2000)]))
   text = screen.press("")
   expect text.contains("too large") and text.contains("counted: #2")
   expect not screen.press("{up}\r\r\r\rf").lower_ascii().contains("too large")
 }
 
 test "L fixes the grain along the length, even if the part then doesn't fit" {
-  var screen = Screen.new(job_of([plain_part(600, 2000, grain: :free)]))
+  var screen = Screen.new(job_of([part_of(600, 2000, grain: :free)]))
   expect screen.press("{up}\r\r\r\r" + each("l", "L")).contains("too large")
   expect screen.app.editor.table.job.parts[0].grain == :length
 }
@@ -59,11 +59,11 @@ test "a digit moves a part to another material, which the hint names" {
 }
 
 test "pasted text goes in one cell, and can't run over into the next" {
-  var screen = Screen.new(job_of([plain_part(700, 400)]))
+  var screen = Screen.new(job_of([part_of(700, 400)]))
   _ = screen.press("{up}\r" + pasted(" 650,25\r\n"))
-  expect screen.app.editor.table.job == job_of([plain_part(650.25, 400)])
+  expect screen.app.editor.table.job == job_of([part_of(650.25, 400)])
   expect screen.press("\r" + pasted("300\t5")).contains("at most two decimals")
-  expect screen.app.editor.table.job == job_of([plain_part(650.25, 400)])
+  expect screen.app.editor.table.job == job_of([part_of(650.25, 400)])
 }
 
 test "a refusal says why" {
@@ -78,7 +78,7 @@ test "a row can be deleted and brought back" {
 }
 
 test "the cursor moves by a page, to either end and back a cell" {
-  var screen = Screen.new(job_of(List.filled(25, plain_part(2440, 1220))))
+  var screen = Screen.new(job_of(List.filled(25, part_of(2440, 1220))))
   moves: List<(Text, Cell)> = [
     (page_up, :entry(15, :part)),
     (home, :entry(0, :part)),
@@ -115,7 +115,7 @@ test "with several materials, the top line has just the blade, and the cursor go
 }
 
 test "only the cursor's cell is highlighted in the table, and a long one scrolls to it" {
-  var screen = Screen.new(job_of(List.filled_by(60, row => plain_part(700, 400, row + 1))))
+  var screen = Screen.new(job_of(List.filled_by(60, row => part_of(700, 400, row + 1))))
   expect screen.press("{up}\r\r\r").contains("│60 ")
 
   // The picture highlights the part too.
@@ -137,7 +137,7 @@ test "the cell shows the last letters that were typed or left by Backspace, howe
   is_new_row: Bool,
   spare_columns: Spare,
 ) {
-  var screen = Screen.new(job_of([plain_part(2440, 1220, 99_999)]), (80 + spare_columns, 24))
+  var screen = Screen.new(job_of([part_of(2440, 1220, 99_999)]), (80 + spare_columns, 24))
   if not is_new_row { _ = screen.press(up) }
   texts = List.filled(8, "x") + letters.map(letter => letter.text)
   _ = screen.press(texts.join("") + "!")
@@ -148,7 +148,7 @@ test "the cell shows the last letters that were typed or left by Backspace, howe
 
 test "the list of materials has room for all nine, with their sheet counts" {
   materials = List.filled_by(9, index => Material { name: "M{index}" })
-  parts = List.filled_by(9, material => Part { ..plain_part(2440, 1220, material + 1), material })
+  parts = List.filled_by(9, material => Part { ..part_of(2440, 1220, material + 1), material })
   var screen = Screen.new(Job { materials, parts })
   lines = screen.press(ctrl_t).lines().map(line => line.words().list().join(" "))
   for index in 0..9 {

@@ -2,21 +2,21 @@ import ./drawn/two_kind_jobs { TwoKinds, draw_two_kinds }
 import ./exhaustive
 import ./job { Job, Part, Setup }
 import ./measure { Shape }
-import ./samples { all_edges, batch_of, plain_part, side, top }
+import ./samples { all_edges, batch_of, part_of, side, top }
 
 test "rows are one kind if they have the same cutting size and grain" {
-  edged = Part { ..plain_part(1432, 522, 5), edging: all_edges }
+  edged = Part { ..part_of(1432, 522, 5), edging: all_edges }
   kinds = kinds_of(batch_of([top(1), side(9), edged])) else panic("there are two kinds")
   expect kinds.first == [2, 1] and kinds.second == [0]
   expect kinds_of(batch_of([top(1), side(9), Part { ..side(9), grain: :free }])) is none
 }
 
 test "a part may be just a thirtieth of the sheet, and no less" {
-  expect kinds_of(batch_of([side(1), plain_part(406.67, 244)])) is not none
-  expect kinds_of(batch_of([side(1), plain_part(406.66, 244)])) is none
+  expect kinds_of(batch_of([side(1), part_of(406.67, 244)])) is not none
+  expect kinds_of(batch_of([side(1), part_of(406.66, 244)])) is none
 
   setup = Setup { sheet: Shape { length: 2400, width: 1200 } }
-  expect kinds_of(Batch { setup, parts: [plain_part(400, 240)] }) is not none
+  expect kinds_of(Batch { setup, parts: [part_of(400, 240)] }) is not none
 }
 
 fn kinds_in(batch: Batch) -> Kinds { kinds_of(batch) else panic("there are one or two kinds") }

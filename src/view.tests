@@ -3,18 +3,18 @@ import ./keyboard {
   backspace, ctrl_d, ctrl_k, ctrl_r, ctrl_t, ctrl_z, down, escape, left, right, up,
 }
 import ./quote { Quote }
-import ./samples { job_of, plain_part, three_materials }
+import ./samples { job_of, part_of, three_materials }
 import ./screen { Screen, shown_count }
 
 test "a screen of any size can be drawn" (columns: u8, rows: u8) {
-  job = each(job_of([plain_part(700, 400, 3), plain_part(600, 2000)]), three_materials())
+  job = each(job_of([part_of(700, 400, 3), part_of(600, 2000)]), three_materials())
   var screen = Screen.new(job, (Int(columns), Int(rows)))
   _ = screen.frame()
   _ = screen.press(ctrl_t)
 }
 
 test "the picture is of a sheet with the cursor's part on it" {
-  var screen = Screen.new(job_of([plain_part(2440, 1220, 3), plain_part(2400, 1200)]))
+  var screen = Screen.new(job_of([part_of(2440, 1220, 3), part_of(2400, 1200)]))
   expect screen.press(up).contains(" of 2: 1 sheet ")
   expect ui.highlighted_text(screen.frame()).contains("#2")
   expect screen.press(up).contains(" of 2: 3 sheets ")
@@ -34,11 +34,11 @@ test "no keys leave a count on the screen out of step with the table" (choices: 
     ctrl_d,
     ctrl_z,
   ]
-  more_parts = [plain_part(700, 400), plain_part(600, 2000)]
+  more_parts = [part_of(700, 400), part_of(600, 2000)]
 
   // The first job has time for its savings to be found and made, and the second has materials.
   (job, own_keys, pause): (Job, List<Text>, Duration) = each(
-    (job_of([plain_part(2400, 612, 2)]), [right, "6", "f"], 1s),
+    (job_of([part_of(2400, 612, 2)]), [right, "6", "f"], 1s),
     (
       Job { ..three_materials(), parts: three_materials().parts + more_parts },
       [left, "3", ctrl_t],
