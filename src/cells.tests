@@ -1,7 +1,7 @@
 import ./samples { all_edges, job_of, part_of, three_materials }
 
 fn door() -> Table {
-  Table { job: job_of([Part { ..part_of(720, 400), edging: all_edges }]) }
+  Table { job: job_of([part_of(720, 400, edging: all_edges)]) }
 }
 
 fn shown_after(cell: Cell, typed: Str) -> Text { door().with_typed(cell, typed).text_at(cell) }

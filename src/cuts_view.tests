@@ -76,7 +76,7 @@ test "the doors' cuts and settings all show at once, as they're printed" {
 }
 
 test "a pattern with no cuts has no line for the fence" {
-  var screen = Screen.new(job_of([Part { ..part_of(2440, 1220), name: "Top" }]))
+  var screen = Screen.new(job_of([part_of(2440, 1220, name: "Top")]))
   expect cuts_panel(screen.press(ctrl_k)) == ["No cuts: the whole sheet is #1 Top"]
 }
 

@@ -1,13 +1,9 @@
 import ./drawn/small_jobs { SmallJob }
-import ./job { Part }
 import ./packing
 import ./samples { job_of, part_of }
 
 test "parts are drawn to scale with as much of a label as fits, and offcuts are shaded" {
-  job = job_of([
-    Part { ..part_of(1200, 600), name: "Door" },
-    Part { ..part_of(300, 600), name: "Rail" },
-  ])
+  job = job_of([part_of(1200, 600, name: "Door"), part_of(300, 600, name: "Rail")])
   var sheet = Sheet.new(job.setup(0).sheet, job.setup(0).blade)
   strip = sheet.cut(0, :width, 600)
   sheet.mark(sheet.cut(strip, :length, 1200), 0)

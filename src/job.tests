@@ -1,6 +1,6 @@
 import ./samples { all_edges, job_of, part_of }
 
-fn door_size(edging: Edging) -> Text { "{Part { ..part_of(720, 400), edging }.cutting_size(0.45)}" }
+fn door_size(edging: Edging) -> Text { "{part_of(720, 400, edging: edging).cutting_size(0.45)}" }
 
 test "a strip on a side narrows the part, and one on an end shortens it" {
   expect door_size(Edging {}) == "720 × 400"
@@ -10,9 +10,8 @@ test "a strip on a side narrows the part, and one on an end shortens it" {
 }
 
 test "a job can't hold a part that's all strip" {
-  expect Job.checked(3.2, Job {}.materials, [Part { ..part_of(720, 2), edging: all_edges }]) is none
-  expect Job.checked(3.2, Job {}.materials, [Part { ..part_of(720, 2.01), edging: all_edges }])
-    is not none
+  expect Job.checked(3.2, Job {}.materials, [part_of(720, 2, edging: all_edges)]) is none
+  expect Job.checked(3.2, Job {}.materials, [part_of(720, 2.01, edging: all_edges)]) is not none
 }
 
 fn orientations_of(part: Part) -> Text { "{job_of([part]).batch(0).orientations(0)}" }
@@ -32,10 +31,10 @@ test "a part that would only fit against its grain is too large" {
 
 test "it's the cutting size that has to fit" {
   expect job_of([part_of(2440.01, 1220)]).is_too_large(0)
-  expect not job_of([Part { ..part_of(2442, 1222), edging: all_edges }]).is_too_large(0)
+  expect not job_of([part_of(2442, 1222, edging: all_edges)]).is_too_large(0)
 }
 
-fn label_for(name: Name) -> Text { job_of([Part { ..part_of(720, 400), name }]).label(0) }
+fn label_for(name: Name) -> Text { job_of([part_of(720, 400, name: name)]).label(0) }
 
 test label_for {
   ""                    => "#1"

@@ -3,7 +3,7 @@ import io
 import json
 import sim
 import tasks
-import ./job { Job, Part }
+import ./job { Job }
 import ./job_file
 import ./keyboard { ctrl_c, ctrl_d, ctrl_q, down, left, up }
 import ./main {
@@ -168,7 +168,7 @@ test "a job whose file was replaced after its last change is printed at the end"
   theirs = job_file.encode(order_b())
   expect quit_after(() => io.save("order.json", theirs)) == 1
   expect io.read_text("order.json") == theirs
-  expect printed_job()?.parts == [Part { ..part_of(1200, 612, 4), name: "Side" }]
+  expect printed_job()?.parts == [part_of(1200, 612, 4, name: "Side")]
 }
 
 test "a job that was only looked at isn't printed if its file is replaced" {

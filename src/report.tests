@@ -1,15 +1,17 @@
 import ./drawn/mixed_jobs { RealMixedJob, SmallMixedJob }
 import ./drawn/real_jobs { RealJob }
 import ./drawn/small_jobs { SmallJob }
-import ./job { Edging, Name, Part, Quantity }
+import ./job { Name, Part, Quantity }
 import ./measure { Length }
-import ./samples { all_edges, doors, job_of, kitchens, part_of, side, three_materials, top }
+import ./samples {
+  all_edges, doors, job_of, kitchens, one_side, part_of, side, three_materials, top,
+}
 import ./workshop
 
 test "the list has the count, the parts and each cut in order" {
   job = job_of([
-    Part { ..part_of(1220.4, 1222, quantity: 5), name: "Cánh tủ", edging: all_edges },
-    Part { ..part_of(2500, 600), name: "Worktop" },
+    part_of(1220.4, 1222, quantity: 5, edging: all_edges, name: "Cánh tủ"),
+    part_of(2500, 600, name: "Worktop"),
   ])
 
   expected = """
@@ -82,7 +84,7 @@ test "a name isn't mistaken for the list's own words" {
 
   // The first part's cut leaves a rest, leaves none or isn't needed, or the part is too large.
   width: Length = each(600, 1218, 1220, 1221)
-  expect_workshop_can_make(job_of([Part { ..part_of(2440, width), name }, part_of(2000, 1000)]))
+  expect_workshop_can_make(job_of([part_of(2440, width, name: name), part_of(2000, 1000)]))
 }
 
 test "following the printed cuts makes each part from its own material" (mixed: SmallMixedJob) {
@@ -103,7 +105,7 @@ test "a part is too large for its own material's sheet, and takes no strip" {
 }
 
 fn metres_for(length: Length) -> Text {
-  part = Part { ..part_of(length, 100, quantity: 2), edging: Edging { first_side: true } }
+  part = part_of(length, 100, quantity: 2, edging: one_side)
   "{strip_to_buy(job_of([part]), 0)}"
 }
 

@@ -1,9 +1,10 @@
 import random
 import ./drawn/mixed_jobs { RealMixedJob, SmallMixedJob }
 import ./drawn/real_jobs { RealJob }
-import ./job { Edging, Material }
+import ./job { Material }
 import ./samples {
-  all_edges, job_of, kitchens, order_a, order_b, order_c, part_of, plinth, three_materials,
+  all_edges, job_of, kitchens, one_side, order_a, order_b, order_c, part_of, plinth,
+  three_materials,
 }
 
 fn search_all(job: Job) -> Search {
@@ -18,12 +19,12 @@ fn advice(take parts: List<Part>) -> List<Text> {
 }
 
 test "the smallest reduction that saves a sheet is pointed out" {
-  side = Part { ..part_of(2400, 612, quantity: 2), name: "Side" }
+  side = part_of(2400, 612, quantity: 2, name: "Side")
   expect advice([side]) == ["Saves 1: 612 → 608, width of #1 Side"]
 }
 
 test "the strips count toward a reduction" {
-  expect advice([Part { ..part_of(2400, 612, quantity: 2), edging: all_edges }])
+  expect advice([part_of(2400, 612, quantity: 2, edging: all_edges)])
     == ["Saves 1: 612 → 610, width of #1"]
 }
 
@@ -40,7 +41,7 @@ test "a reduction of more than 10 mm, or a twentieth, isn't small" {
 }
 
 test "a part isn't reduced to nothing" {
-  parts = [Part { ..part_of(2400, 41), edging: all_edges }, part_of(2400, 1220)]
+  parts = [part_of(2400, 41, edging: all_edges), part_of(2400, 1220)]
   search = search_all(Job.in_plywood(job.Setup { strip: 20 }, parts))
   expect search.found.all(saving => saving.reduction.from != 41)
 }
@@ -175,13 +176,13 @@ test "a size is reduced across materials, and the saving says what it saves of e
 }
 
 fn back(length: Length, width: Length, quantity: job.Quantity) -> Part {
-  Part { ..part_of(length, width, quantity, :free), material: 1 }
+  part_of(length, width, quantity, :free, material: 1)
 }
 
 test "a reduction that would raise one material's count isn't offered, though the total falls" {
   parts = [
-    Part { ..part_of(1200, 612, 8), edging: Edging { first_side: true } },
-    Part { ..part_of(1200, 612, 8), material: 2 },
+    part_of(1200, 612, 8, edging: one_side),
+    part_of(1200, 612, 8, material: 2),
     back(612, 100, 20),
     back(210, 110, 40),
     back(620, 240, 40),
@@ -230,7 +231,7 @@ test "a saving's words are true of each material, and no plain one is missed" (
 }
 
 test "a size that three materials share takes a step for each" {
-  parts = List.filled_by(3, material => Part { ..part_of(1200, 612, 4), material })
+  parts = List.filled_by(3, material => part_of(1200, 612, 4, material: material))
   materials = List.filled_by(3, index => Material { name: "M{index}" })
   var search = Search.new(Quote.new(Job { materials, parts }))
   for _ in 0..3 {

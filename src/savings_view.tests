@@ -4,7 +4,7 @@ import ./keyboard { ctrl_d, ctrl_r, ctrl_t, ctrl_z, down, escape, left, right, u
 import ./samples { job_of, part_of, three_materials }
 import ./screen { Screen, Spare, sheets_panel, shown_count }
 
-fn pegs(rows: Size) -> List<Part> { List.filled(rows, Part { ..part_of(10, 10), name: "Peg" }) }
+fn pegs(rows: Size) -> List<Part> { List.filled(rows, part_of(10, 10, name: "Peg")) }
 
 // Makes the first saving that changes this many sizes to 608, with the cursor in the last row.
 fn Screen.reduce_to_608(edit self, size_count: Size) {
@@ -32,7 +32,7 @@ fn dialog_words(screen: Str) -> List<Text> {
 
 // Two of these just miss sharing a sheet, so each row takes two.
 fn wardrobe_sides(rows: Size) -> Job {
-  job_of(List.filled_by(rows, row => Part { ..part_of(2400, 612, 2), name: "Wardrobe side" }))
+  job_of(List.filled_by(rows, row => part_of(2400, 612, 2, name: "Wardrobe side")))
 }
 
 type Sharers = Int where 1 <= it <= 60
@@ -160,7 +160,7 @@ test "every size that a saving changes can be read in the dialog first, and no o
 
 test "what a saving saves of nine materials with long names can be read before it's made" {
   materials = List.filled_by(9, index => Material { name: "{"Veneered birch ".repeat(6)}M{index}" })
-  parts = List.filled_by(9, material => Part { ..part_of(2400, 612, 2 * (material + 1)), material })
+  parts = List.filled_by(9, material => part_of(2400, 612, 2 * (material + 1), material: material))
   var screen = Screen.new(Job { materials, parts })
   while screen.app.search.found.is_empty() { screen.app.search_further() }
 
@@ -177,7 +177,7 @@ test "what a saving saves of nine materials with long names can be read before i
 }
 
 test "undoing a saving brings its size into view, under the cursor" {
-  var screen = Screen.new(job_of([Part { ..part_of(1200, 612, 4), name: "Side" }] + pegs(20)))
+  var screen = Screen.new(job_of([part_of(1200, 612, 4, name: "Side")] + pegs(20)))
   screen.reduce_to_608(1)
   expect not screen.press("").contains("│1 Side")
 
@@ -188,7 +188,7 @@ test "undoing a saving brings its size into view, under the cursor" {
 }
 
 test "undoing a saving in two rows puts the cursor in the first" {
-  sides = ["Left", "Right"].map(name => Part { ..part_of(1200, 612, 2), name })
+  sides = ["Left", "Right"].map(name => part_of(1200, 612, 2, name: name))
   job = job_of(pegs(3) + sides + pegs(20))
   var screen = Screen.new(job)
   screen.reduce_to_608(2)

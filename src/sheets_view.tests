@@ -1,4 +1,4 @@
-import ./job { Job, Material, Part }
+import ./job { Job, Material }
 import ./keyboard { escape, up }
 import ./samples { job_of, part_of, three_materials }
 import ./screen { Screen, Spare, sheets_panel, shown_count }
@@ -44,7 +44,7 @@ test "the Sheets panel shows each material, or says how many it leaves out" (
   spare_rows: Spare,
 ) {
   materials = List.filled_by(count, index => Material { name: "M{index}" })
-  parts = List.filled_by(count, material => Part { ..part_of(2440, 1220, material + 1), material })
+  parts = List.filled_by(count, material => part_of(2440, 1220, material + 1, material: material))
     + List.filled(too_large, part_of(3000, 100))
 
   var screen = Screen.new(Job { materials, parts }, (80, 24 + spare_rows))

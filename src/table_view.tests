@@ -1,4 +1,4 @@
-import ./job { Job, Material, Part }
+import ./job { Job, Material }
 import ./keyboard {
   backspace, ctrl_d, ctrl_t, ctrl_z, down, end, escape, home, left, page_down, page_up, pasted,
   right, up,
@@ -148,7 +148,7 @@ test "the cell shows the last letters that were typed or left by Backspace, howe
 
 test "the list of materials has room for all nine, with their sheet counts" {
   materials = List.filled_by(9, index => Material { name: "M{index}" })
-  parts = List.filled_by(9, material => Part { ..part_of(2440, 1220, material + 1), material })
+  parts = List.filled_by(9, material => part_of(2440, 1220, material + 1, material: material))
   var screen = Screen.new(Job { materials, parts })
   lines = screen.press(ctrl_t).lines().map(line => line.words().list().join(" "))
   for index in 0..9 {

@@ -5,7 +5,7 @@ import ./measure { Shape }
 import ./samples { all_edges, batch_of, part_of, side, top }
 
 test "rows are one kind if they have the same cutting size and grain" {
-  edged = Part { ..part_of(1432, 522, 5), edging: all_edges }
+  edged = part_of(1432, 522, 5, edging: all_edges)
   kinds = kinds_of(batch_of([top(1), side(9), edged])) else panic("there are two kinds")
   expect kinds.first == [2, 1] and kinds.second == [0]
   expect kinds_of(batch_of([top(1), side(9), Part { ..side(9), grain: :free }])) is none
