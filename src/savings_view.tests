@@ -102,6 +102,18 @@ test "with several materials, the search waits for a pause in the typing" {
   expect screen.wait_for_savings().contains("Saves 1 of Carcass")
 }
 
+test "making a saving isn't typing, so the next search doesn't wait for a pause" {
+  var screen = Screen.new(Job { ..three_materials(), parts: [part_of(1200, 612, 4)] })
+  expect screen.wait_for_savings().contains("Saves 1")
+  expect screen.press(ctrl_r + "\r").contains("still looking")
+  for _ in 0..4 {
+    screen.session.advance(100ms)
+    _ = screen.frame()
+  }
+
+  expect screen.press("").contains("Found no small reduction")
+}
+
 test "the search waits while the dialog is open, and says so" {
   var screen = Screen.new(job_of([part_of(2400, 612, 2)]))
   expect screen.press(ctrl_r).contains("The search will go on")
