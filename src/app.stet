@@ -16,7 +16,7 @@ pub type App {
   pub readonly quote: Frozen<Quote>,
   pub readonly search: Search,
   // Whether the job has changed in this run, even if that has since been undone.
-  pub readonly has_changed: Bool,
+  pub readonly has_changed: Bool = false,
   pub mode: Mode = :editing,
   // Whether the last key asked to quit, and was answered with a warning.
   pub is_quit_pending: Bool = false,
@@ -29,13 +29,8 @@ pub type App {
   claim @search.job == @editor.table.job and @search.sheet_counts == @quote.value.sheet_counts()
 
 pub fn App.new(take job: Job) -> App {
-  App.from_quote(Editor.new(job), Quote.new(job), has_changed: false)
-}
-
-fn App.from_quote(take editor: Editor, take quote: Quote, has_changed: Bool) -> App {
-  proved require quote.job == editor.table.job
-
-  App { editor, search: Search.new(quote), quote: Frozen.of(quote), has_changed }
+  quote = Quote.new(job)
+  App { editor: Editor.new(job), search: Search.new(quote), quote: Frozen.of(quote) }
 }
 
 // All edits go through here, so that the layout follows them.
@@ -45,8 +40,10 @@ pub fn App.change(edit self, action: fn(edit Editor)) {
 
   action(edit @editor)
   if @editor.table.job == @quote.job { return }
-  changed = App.from_quote(@editor, @quote.value.updated(@editor.table.job), has_changed: true)
-  self = App { ..changed, last_key: @last_key }
+  quote = @quote.value.updated(@editor.table.job)
+  @search = Search.new(quote)
+  @quote = Frozen.of(quote)
+  @has_changed = true
 }
 
 pub fn App.search_further(edit self) { @search.step() }
@@ -80,6 +77,7 @@ spec fn is_nearly(size: Length, ordered: Length) -> Bool {
   ordered - 10 <= size <= ordered and 100 * size.units >= 95 * ordered.units
 }
 
+// Changes the table as this saving says, and closes the dialog.
 pub fn App.make_saving(edit self, index: Size) {
   require index < @search.found.size
   claim @editor.table.job
@@ -104,9 +102,11 @@ pub fn App.make_saving(edit self, index: Size) {
   }
 
   job = savings.reduce(@search.job, @search.found[index].reduction) else panic("it has been tried")
-  var editor = @editor
-  editor.replace_job(job)
-  self = App.from_quote(editor, @quote.value.updated(job), has_changed: true)
+  @change(editor => editor.replace_job(job))
+  @mode = :editing
+
+  // The keys that chose the saving weren't typing, so the next search needn't wait for a pause.
+  @last_key = none
 }
 
 // The first pattern with the cursor's part on it, or else the first of all.
