@@ -21,7 +21,7 @@ pub type App {
   // Whether the last key asked to quit, and was answered with a warning.
   pub is_quit_pending: Bool = false,
   // When the last key was pressed in a job with several materials, until the typing pauses.
-  pub last_key: Duration? = none,
+  pub last_key_time: Duration? = none,
 }
   // The quote is for the table as it is now.
   claim @quote.job == @editor.table.job
@@ -106,7 +106,7 @@ pub fn App.make_saving(edit self, index: Size) {
   @mode = :editing
 
   // The keys that chose the saving weren't typing, so the next search needn't wait for a pause.
-  @last_key = none
+  @last_key_time = none
 }
 
 // The first pattern with the cursor's part on it, or else the first of all.

@@ -38,7 +38,8 @@ pub fn screen_text() -> Text {
 }
 
 // Runs the program, and returns what it shows after these keys. It's over before the search for
-// savings has begun, since that's slow.
+// savings has begun, since that's slow. Each key takes a little simulated time, so this only
+// suits about twenty of them.
 pub fn screen_after(keys: Str) -> Text {
   sim.set_max_delay(0ms)
   Stdin.after(1ms, keys)

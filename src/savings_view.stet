@@ -4,26 +4,10 @@ import extra/tui { Style }
 import ./app { App }
 import ./savings { Saving, Search }
 
-// Keys are read between the steps of the search.
-const step_interval = 5ms
-
-// A step may lay out a much slower material than the one that's being typed in. So with several
-// materials, the search waits until there has been no key for this long.
-const typing_pause = 500ms
-
 // The smallest screen shows more of a saving's details than this, so none is skipped.
 const scroll_rows = 4
 
-pub fn panel(edit app: App) {
-  if app.last_key is some(time) and ui.after("pause {time}", typing_pause) { app.last_key = none }
-
-  // The search waits while the dialog is open, so that the list doesn't move under the cursor.
-  is_searching = not app.search.is_done() and app.mode is not :savings(_)
-  if is_searching and app.last_key is none and ui.every("search", step_interval) {
-    app.search_further()
-  }
-
-  search = app.search
+pub fn panel(search: Search) {
   ui.panel(
     if search.is_done() { "Savings" } else { "Savings (still looking)" },
     width: :fill,

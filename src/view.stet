@@ -8,23 +8,23 @@ import ./diagram
 import ./editor { Editor }
 import ./report
 import ./savings_view
+import ./search_timer
 import ./sheets_view
 import ./table_view
 
 // `warning` is about the job's file.
 pub fn show(edit app: App, warning: Str = "") {
-  // This has to come first, so that it sees every key.
-  ui.intercept_keys(event => {
-    if event is not :key(:char('q'), :ctrl) { app.is_quit_pending = false }
-    if app.editor.table.job.has_several_materials() { app.last_key = ui.elapsed() }
-    false
-  })
-
-  // Someone who means to undo would be startled if Ctrl-Z suspended the program.
-  ui.intercept_keys(event => app.mode is not :editing and event is :key(:char('z'), :ctrl))
+  // These two have to come first, so that they see every key.
+  search_timer.watch_keys(edit app)
+  cancel_quit_at_other_keys(edit app)
 
   // This comes before the screen is chosen, since Esc may leave the list of materials.
-  ui.intercept_keys(event => app.mode is :editing and table_view.handle(edit app, event))
+  ui.intercept_keys(event => {
+    if app.mode is :editing { return table_view.handle(edit app, event) }
+
+    // Someone who means to undo would be startled if Ctrl-Z suspended the program.
+    event is :key(:char('z'), :ctrl)
+  })
 
   if app.mode is :cuts(index, lines) {
     cuts_view.show(edit app, index, lines)
@@ -40,6 +40,14 @@ pub fn show(edit app: App, warning: Str = "") {
   ui.key_help()
 }
 
+// Only a second Ctrl-Q straight after its warning quits.
+fn cancel_quit_at_other_keys(edit app: App) {
+  ui.intercept_keys(event => {
+    if event is not :key(:char('q'), :ctrl) { app.is_quit_pending = false }
+    false
+  })
+}
+
 fn quit_warning(editor: Editor) -> Str {
   match (editor.has_refused_cell(), editor.table.has_unfinished_row()) {
     (true, true) => "This cell is refused, and the last row needs a size. Ctrl-Q again drops both."
@@ -51,6 +59,7 @@ fn quit_warning(editor: Editor) -> Str {
 fn warn(message: Str) { ui.text(message, style: Style { color: :red, bold: true }) }
 
 fn main_screen(edit app: App) {
+  search_timer.run(edit app)
   table_view.settings_line(app.editor)
   ui.row(height: :fill, () => {
     ui.panel("Parts", width: :fill, () => table_view.parts_table(app.editor))
@@ -59,7 +68,7 @@ fn main_screen(edit app: App) {
 
   ui.row(height: :percent(42), () => {
     preview(app)
-    savings_view.panel(edit app)
+    savings_view.panel(app.search)
   })
 
   status_line(app)
