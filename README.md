@@ -1,27 +1,68 @@
 # The Cabinet Cutting List
 
-A table of furniture parts that lays them out on sheets of plywood as you type. It allows for the
-grain, the saw's blade and the edging strips, shows the sheet count beside the table, points out
-small reductions that would save a sheet, and prints the cuts in order. One job can have up
-to nine materials, each with its own sheet, strips and count.
+A furniture workshop quotes an order by how many sheets of plywood it takes. This terminal program
+works that number out while the estimator types the order's parts into a table. It allows for the
+grain, the saw's blade and the edging strips, points out small reductions in size that would save a
+sheet, and prints the cuts in order for the person at the saw.
 
-    stet release -o out/cutlist
-    out/cutlist order.json                    # edit a job, which is saved as you go
-    out/cutlist order.json --out order.txt    # Ctrl-P then writes order.txt, and not cuts.txt
-    out/cutlist order.json --print            # print the cutting list, as for `| lp`
+## Quote your first order
+Build the program, which takes about 20 seconds, and start a new job. The terminal should be at least
+80 columns by 24 rows.
 
-To try it, type `Side`, `1200`, `612` and `4`, with Enter after each. That takes 2 sheets, and the
-Savings panel says that a width of 608 saves one. Ctrl-R and Enter make that change.
+    stet build
+    tmp/main order.json
 
-For a second material, press Ctrl-T, type its name, and press Enter and Esc. The table then has a Mat
-column, where `2` moves a part to it. The list gives each material's sheets and metres of strip.
+The job is saved in order.json as you go, and the same command opens it again. A new job has sheets of
+2440 × 1220, a 3.2 blade and strips that are 1 thick. All sizes are in millimetres, and you type each
+part's finished size, with its strips on.
 
-Each pattern's cuts come in an order that brings those at one setting of the fence together, and end
-with a line such as `Fence settings: 2`. Twenty kitchens take 95 settings, where finishing each strip
-before the next would take 126. On a sheet with dozens of small parts of many sizes, the search may
-not be able to weigh every order, and then one with fewer settings may exist.
+1. Type `Side`, `1200`, `612` and `4`, with Enter after each. Those are the part's name, length, width
+   and quantity. The Sheets panel says `2 sheets`.
+2. Press Enter to leave the grain along the length. Type `1` to put a strip on one long edge, which
+   makes the cutting size 1200 × 611. Press Enter again, and the cursor is ready for another part.
+3. The Savings panel says `Saves 1: 612 → 609, width of #1 Side`. Press Ctrl-R and Enter to make that
+   change. The order now takes `1 sheet`.
+4. Press Ctrl-P to write the cutting list to cuts.txt, and Ctrl-Q to quit.
 
-## Keys
+This is what cuts.txt then holds:
+
+    Job: order.json
+    Cutting list: 1 sheet
+    Blade 3.2
+    Material 1, Plywood: 1 sheet of 2440 × 1220; strips 1, 4.8 m
+
+    Part     Quantity  Finished    Grain   Edges  Cutting size  Material
+    #1 Side         4  1200 × 609  length  L···   1200 × 608    1 Plywood
+
+    Sizes are in mm. A board's first size runs with the grain, and so does a rip.
+    Set the fence to the size given, so that the blade eats into the rest.
+    Each sheet starts as board A, and the rest of a board keeps its letter.
+
+    Pattern 1 of 1: 1 sheet of Plywood
+    1.  A  2440 × 1220    crosscut at 1200  → board B
+    2.  A  1236.8 × 1220  crosscut at 1200  → board C; rest: offcut 33.6 × 1220
+    3.  B  1200 × 1220    rip at 608        → #1 Side
+    4.  B  1200 × 608.8   rip at 608        → #1 Side
+    5.  C  1200 × 1220    rip at 608        → #1 Side
+    6.  C  1200 × 608.8   rip at 608        → #1 Side
+    Fence settings: 2
+
+The second line has the number to quote. A part that's too large for a sheet isn't in that number, and
+is named above the table. Each material's line gives its sheets, and the thickness and metres of its strip.
+
+A pattern is one way to cut a sheet, and its heading says how many sheets are cut that way. Each numbered
+line names the board to pick up, gives its size and the cut to make, and says what comes off it. The last
+line says how often the saw's fence is set for one sheet.
+
+There are two other ways to get the list:
+
+    tmp/main order.json --out order.txt    # Ctrl-P then writes order.txt, and not cuts.txt
+    tmp/main order.json --print            # print the list and exit, as for `| lp`
+
+To ship the program, run `stet release -o out/cutlist`. That takes several minutes, since it runs all of
+the proofs and tests first.
+
+## Editing the table
 | Key | What it does |
 |-|-|
 | Enter, Tab, arrows | Move between cells. The blade is above the first row, with the sheet and strip if there's one material |
@@ -36,21 +77,22 @@ not be able to weigh every order, and then one with fewer settings may exist.
 | Ctrl-P | Write the cutting list to cuts.txt, unless that holds something other than a list |
 | Ctrl-D, Ctrl-Z, Ctrl-Q | Erase the row, undo, quit. If a cell is refused or the last row needs a size, Ctrl-Q warns first |
 
-Sizes are finished sizes in millimetres. The screen should be at least 80 by 24.
+A key takes about 70 ms with 12 rows, 90 ms with 100 and 150 ms with 1,000. Keys that are pressed while
+the program is busy wait their turn. But a waiting Esc with a capital `O` or a `[` straight after it is
+read as another key, such as an arrow. So if the screen is behind, let it catch up after Esc before you
+type a name such as `Oak`.
 
-Keys that are pressed while the program is busy wait their turn. But a waiting Esc with a capital `O` or
-a `[` straight after it is read as another key, such as an arrow. So if the screen is behind, let it
-catch up after Esc before you type a name such as `Oak`.
+## Several materials
+A job can have up to nine materials, each with its own name, sheet, strip and count. They share the
+blade. To add one, press Ctrl-T, type its name, and press Enter and Esc. The table then has a Mat column,
+where `2` moves a part to the second material.
 
-Ctrl-P only replaces an empty file or an earlier list, which is a file whose first line begins `Job: `
-and whose second begins `Cutting list: `. Notes that you've added further down a list are replaced with it.
+Only the rows of the material that's changed count toward the time that a key takes. With several
+materials, the search for savings waits for half a second without a key, and the next key may then wait
+for a layout of another material.
 
-If another program has replaced the job's file, the job is printed when you quit. There's no rescue
-file, so a job can be lost if the window closes while its file holds something else.
-
-A job from before there were materials opens with one, "Plywood". Once it has been changed and saved,
-an older version of the program can't open it.
-
+## How good the answers are
+### The sheet count
 Rows with the same cutting size and grain are one kind of part. If the parts that fit a material are
 of one or two kinds, each with a cutting size of at least a thirtieth of the sheet's area, that material
 takes the fewest sheets that edge-to-edge cuts allow. That's at any quantity, however the parts are
@@ -60,12 +102,11 @@ Any other layout comes from a quick search, so a better one may exist. 200 sides
 tops of 1000 × 630 take 134 sheets. With one rail of 564 × 100 as well they're quoted 149, though the
 rail could be cut from an offcut of the 134.
 
-There may also be savings that weren't found. A key takes about 70 ms with 12 rows, 90 ms with 100 and
-150 ms with 1,000. Only the rows of the material that's changed count toward that. With several
-materials, the search for savings waits for half a second without a key, and the next key may then wait
-for a layout of another material.
+### The savings
+A saving takes up to 10 mm off a size, and no more than 5% of it. There may be savings that the program
+doesn't find.
 
-A saving can be the search's luck: the smaller layout is real, but the parts would have fitted it at
+A saving can also be the search's luck: the smaller layout is real, but the parts would have fitted it at
 their full size. slow/luck.stet draws orders of twelve rows, and counts a saving as luck if the order
 also takes fewer sheets once one size has grown by 1 or 3 mm. Other luck may go unseen.
 
@@ -74,8 +115,28 @@ also takes fewer sheets once one size has grown by 1 or 3 mm. Other luck may go 
 | 600 of about 9 sheets | 79 | 6 |
 | 40 of about 330 sheets | 35 | 13 |
 
-## How sure it is
-**Proved of the layout,** for every job:
+### The order of the cuts
+Each pattern's cuts come in an order that brings those at one setting of the fence together. Twenty
+kitchens take 95 settings, where finishing each strip before the next would take 126. On a sheet with
+dozens of small parts of many sizes, the search may not be able to weigh every order, and then one with
+fewer settings may exist.
+
+## Your files
+Ctrl-P only replaces an empty file or an earlier list, which is a file whose first line begins `Job: `
+and whose second begins `Cutting list: `. Notes that you've added further down a list are replaced with it.
+
+If another program has replaced the job's file, the job is printed when you quit. There's no rescue
+file, so a job can be lost if the window closes while its file holds something else.
+
+A job from before there were materials opens with one, "Plywood". Once it has been changed and saved,
+an older version of the program can't open it.
+
+## What is proved, and what is only tested
+A proof covers every job, and `stet prove` checks the proofs. A test covers just the cases that it tries,
+and `stet test --scripts` runs the tests. Many of them try jobs that are drawn at random.
+
+### The layout
+These rules are proved:
 - Each part is in its material's layout as many times as its quantity, or is listed as too large. It's
   too large only if it fits that material's sheet in no way that its grain allows.
 - A part is only ever on a sheet of its own material, and is sized for that material's strips.
@@ -100,7 +161,8 @@ The proofs stop at the layout. That the list and the screen show each pattern on
 number of sheets and the right part numbers, is only tested. So are the metres of strip and all of the
 wording.
 
-**Proved of the order of a pattern's cuts:**
+### Putting the cuts in order
+These rules are proved:
 - The cuts can be made in the new order too, and all that's proved above of a sheet still holds.
 - The number of settings counts the first cut, and each whose size differs from the one before.
 
@@ -113,7 +175,8 @@ Two more rules hold because they're checked each time that the cuts are put in o
 That the search's order passes those checks is only tested, as is getting the cuts and the number of
 settings onto the paper and the screen.
 
-**Proved of a saving,** which is a reduction that the program has found:
+### Making a saving
+These rules are proved of each saving that the program finds:
 - Making it gives every material the count that was promised, raises none and lowers the total, and
   not by leaving out a part.
 - It changes just the sizes that it names, from its old size to its new one, and nothing else about
@@ -123,7 +186,8 @@ settings onto the paper and the screen.
 Finding the savings, putting them into words and making one with Enter are only tested. It isn't proved
 that a saving is needed, since it may be the search's luck.
 
-**Proved of the table:**
+### The table
+These rules are proved:
 - The layout and the savings are for the table as it stands. That Ctrl-K's cuts are too is only tested.
 - Giving a cell a new value leaves the parts in the other rows as they were. Giving a material's cell
   one leaves the other materials as they were.
@@ -131,7 +195,8 @@ that a saving is needed, since it may be the search's luck.
 
 Getting from the keys to those changes is only tested, as is what they do to a half-entered last row.
 
-**Proved of the files:**
+### The files
+These rules are proved:
 - Ctrl-P only writes the list after checking that its file isn't the job's. But if the job's file has
   been removed, the list may be written under that name.
 - After a save has failed, no job is taken to be saved until another save succeeds.
@@ -140,29 +205,33 @@ Getting from the keys to those changes is only tested, as is what they do to a h
 
 What a save leaves in the file is only tested, as is the exit status after one fails.
 
-**Checked as it runs:** indexes, and arithmetic that could overflow. The proofs are about the calls
-that pass those checks, and one that failed would show an error and not give a wrong layout.
+### What is checked as it runs
+Indexes, and arithmetic that could overflow, are checked as the program runs. The proofs are about the
+calls that pass those checks, and one that failed would show an error and not give a wrong layout.
 
-**Only tested:**
-- The printed list. A model of the workshop checks its totals, strips and table, follows its words cut by
-  cut, and has to end up with exactly the table's parts. That's done for drawn jobs of real sizes with
-  two decimals, whose names are made of the list's own words, and for tiny ones in up to nine materials.
-- That no order has fewer settings, and that the layout's order is kept otherwise. A model tries every
+### What is only tested
+- The printed list is right. A model of the workshop checks its totals, strips and table, follows its
+  words cut by cut, and has to end up with exactly the table's parts. That's done for drawn jobs of real
+  sizes with two decimals, whose names are made of the list's own words, and for tiny ones in up to nine
+  materials.
+- No order of the cuts has fewer settings, and the layout's order is kept otherwise. A model tries every
   order of drawn sheets with up to 13 cuts. The workshop's model checks the boards' letters and the
   number of settings.
-- That Ctrl-K has the list's lines for the table as it stands, and that all can be read at 80 by 24.
-- That a saving's words say just what it changes and saves, and that none is missed which taking the
-  most off one size would give. The drawn jobs for that have one or two rows.
-- That the savings and the numbered patterns are the same with parts that are too large as without.
-- That a material takes what it would as a job of its own, however the rows are mixed.
-- The rules for materials' names, the last row's material, and opening a job from before materials.
-- That one or two kinds of part take the fewest sheets possible. A model tries every cut and every run
-  of sheets, for drawn sheets, blades, grains and splits into rows, with up to 400 of each kind.
-- That other layouts are economical, and that no layout depends on the rows' names or order.
-- That Ctrl-P replaces just the files that are empty or have a list's first two lines.
-- That Ctrl-Q warns before it drops a refused cell or an unfinished row.
-- That Ctrl-R shows every size that a saving will change.
-- Reading the keys, whether they come singly or together, drawing the screen, its counts and a long
-  name, and undo, with where it puts the cursor.
-- Saving the job: within about a second, on a failing disk, beside another program, and after its file
-  has been removed or replaced.
+- One or two kinds of part take the fewest sheets possible. A model tries every cut and every run of
+  sheets, for drawn sheets, blades, grains and splits into rows, with up to 400 of each kind.
+- Other layouts are economical, and no layout depends on the rows' names or order.
+- A material takes what it would as a job of its own, however the rows are mixed.
+- The savings and the numbered patterns are the same with parts that are too large as without.
+- A saving's words say just what it changes and saves, and none is missed which taking the most off one
+  size would give. The drawn jobs for that have one or two rows.
+- Ctrl-R shows every size that a saving will change.
+- Ctrl-K has the list's lines for the table as it stands, and all of them can be read at 80 by 24.
+- Ctrl-P replaces just the files that are empty or have a list's first two lines.
+- Ctrl-Q warns before it drops a refused cell or an unfinished row.
+- Materials' names and the last row's material follow their rules, and a job from before materials opens.
+- Keys do the same whether they come singly or together. The screen shows the right counts and the end of
+  a long name, and undo puts the cursor on what it changes.
+- The job is saved within about a second. Saving is also tried on a failing disk, beside another program,
+  and after the file has been removed or replaced.
+
+NOTES.md has the program's finer rules, and AGENTS.md shows a programmer around the code.

@@ -1,7 +1,8 @@
 // Whole runs of the program, on the fake machine in main.fakes.
 import tasks
 import ./keyboard {
-  backspace, ctrl_d, ctrl_k, ctrl_p, ctrl_q, ctrl_t, ctrl_z, down, escape, left, shift_tab, up,
+  backspace, ctrl_d, ctrl_k, ctrl_p, ctrl_q, ctrl_r, ctrl_t, ctrl_z, down, escape, left, shift_tab,
+  up,
 }
 import ./samples { three_materials }
 import ./workshop
@@ -35,6 +36,25 @@ fn job_after(reads: [Text]) -> Text {
   Stdin.after(4s + 200ms * reads.size, ctrl_q + ctrl_q)
   expect run_main() == 0
   io.read_text("order.json")
+}
+
+// README.md walks through this order, so change it there too.
+test "a first order is typed, reduced and printed" {
+  run_as_written()
+  Stdin.after(1s, "Side\r1200\r612\r4\r\r1\r")
+  Stdin.after(3s, ctrl_r + "\r")
+  Stdin.after(4s, ctrl_p + ctrl_q)
+  code = main_beside(() => {
+    _ = tasks.sleep(2s)
+    for shown in ["1200 × 611", "│2 sheets ", "Saves 1: 612 → 609, width of #1 Side"] {
+      expect screen_text().contains(shown)
+    }
+  })
+
+  list = io.read_text("cuts.txt")
+  expect code == 0 and list.starts_with("Job: order.json\nCutting list: 1 sheet\n")
+  expect list.contains("#1 Side         4  1200 × 609  length  L···   1200 × 608    1 Plywood")
+  expect list.ends_with("6.  C  1200 × 608.8   rip at 608        → #1 Side\nFence settings: 2\n")
 }
 
 test "a job in three materials is typed, quoted, saved and printed" {
